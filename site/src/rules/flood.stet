@@ -1,0 +1,148 @@
+// What it means for two cells to connect, and the flood fill that finds the cells that do.
+import ./grid { Cell, Cells, around, cell_count, is_within, touch }
+
+// Whether a walk of at most `steps` steps leads from one cell to the other, on open cells only.
+pub spec fn has_walk(open: Cells, from: Cell, to: Cell, steps: Int) -> Bool {
+  decreases max(steps, 0)
+
+  if not open[from] or not open[to] { return false }
+  if to == from { return true }
+  steps > 0 and any last: Cell { touch(last, to) and has_walk(open, from, last, steps - 1) }
+}
+
+// A number of steps, with no upper limit.
+pub spec data Steps { count: Int }
+
+// This is what "connected" means in every rule: there's a walk of some length.
+pub spec fn connects(open: Cells, from: Cell, to: Cell) -> Bool {
+  any steps: Steps { has_walk(open, from, to, steps.count) }
+}
+
+// The open cells that connect to `start`.
+pub fn flood(open: Cells, start: Cell) -> Cells {
+  claim every cell: Cell { result[cell] == connects(open, start, cell) }
+
+  var reached = [false; cell_count]
+  if not open[start] { return reached }
+  reached[start] = true
+  var frontier: List<Cell> = [start]
+  proof walk_connects(open, start, start, Steps { count: 0 })
+  while not frontier.is_empty() {
+    invariant reached[start] and every cell in frontier { reached[cell] }
+    invariant every cell: Cell {
+      if reached[cell] { connects(open, start, cell) }
+    }
+
+    invariant every cell: Cell {
+      if reached[cell] { frontier.has(cell) or is_explored(open, reached, cell) }
+    }
+
+    from = frontier.pop() else break
+    neighbors = around(from)
+    for at, next in neighbors {
+      invariant reached[start] and reached[from] and every cell in frontier { reached[cell] }
+      invariant every cell: Cell {
+        if reached[cell] { connects(open, start, cell) }
+      }
+
+      invariant every cell: Cell {
+        if reached[cell] {
+          cell == from or frontier.has(cell) or is_explored(open, reached, cell)
+        }
+      }
+
+      invariant every i in 0..at {
+        if open[neighbors[i]] { reached[neighbors[i]] }
+      }
+
+      if open[next] and not reached[next] {
+        proof step_connects(open, start, from, next)
+        reached[next] = true
+        frontier.push(next)
+      }
+    }
+  }
+
+  prove every cell: Cell {
+    every steps: Steps {
+      if has_walk(open, start, cell, steps.count) { reached[cell] }
+    }
+  } by {
+    walk_stays_inside(open, reached, start, cell, steps.count)
+  }
+
+  reached
+}
+
+// The flood has reached every open cell that touches this one.
+spec fn is_explored(open: Cells, reached: Cells, cell: Cell) -> Bool {
+  every next: Cell {
+    if touch(cell, next) and open[next] { reached[next] }
+  }
+}
+
+proof fn walk_connects(open: Cells, from: Cell, to: Cell, steps: Steps) {
+  require has_walk(open, from, to, steps.count)
+  claim connects(open, from, to)
+}
+
+proof fn step_connects(open: Cells, from: Cell, last: Cell, to: Cell) {
+  require connects(open, from, last) and touch(last, to) and open[to]
+  claim connects(open, from, to)
+
+  prove every steps: Steps {
+    if has_walk(open, from, last, steps.count) { connects(open, from, to) }
+  } by {
+    prove has_walk(open, from, last, max(steps.count, 0))
+    walk_connects(open, from, to, Steps { count: max(steps.count, 0) + 1 })
+  }
+}
+
+// No walk can leave a set of cells that are all explored.
+proof fn walk_stays_inside(open: Cells, reached: Cells, from: Cell, to: Cell, steps: Int) {
+  require reached[from] and every cell: Cell {
+    if reached[cell] { is_explored(open, reached, cell) }
+  }
+
+  claim if has_walk(open, from, to, steps) { reached[to] }
+  decreases max(steps, 0)
+
+  if steps > 0 {
+    prove every last: Cell {
+      if has_walk(open, from, last, steps - 1) { reached[last] }
+    } by {
+      walk_stays_inside(open, reached, from, last, steps - 1)
+    }
+  }
+}
+
+// Opening more cells never breaks a connection.
+pub proof fn more_open_connects(open: Cells, wider: Cells, from: Cell) {
+  require is_within(open, wider)
+  claim every to: Cell {
+    if connects(open, from, to) { connects(wider, from, to) }
+  }
+
+  prove every to: Cell {
+    every steps: Steps {
+      if has_walk(open, from, to, steps.count) { connects(wider, from, to) }
+    }
+  } by {
+    more_open_walks(open, wider, from, to, steps.count)
+    walk_connects(wider, from, to, steps)
+  }
+}
+
+proof fn more_open_walks(open: Cells, wider: Cells, from: Cell, to: Cell, steps: Int) {
+  require is_within(open, wider)
+  claim if has_walk(open, from, to, steps) { has_walk(wider, from, to, steps) }
+  decreases max(steps, 0)
+
+  if steps > 0 {
+    prove every last: Cell {
+      if has_walk(open, from, last, steps - 1) { has_walk(wider, from, last, steps - 1) }
+    } by {
+      more_open_walks(open, wider, from, last, steps - 1)
+    }
+  }
+}
