@@ -1,5 +1,5 @@
 // What it means for two cells to connect, and the flood fill that finds the cells that do.
-import ./grid { Cell, Cells, around, cell_count, is_within, touch }
+import ./grid { Cell, Cells, around, cell_count, is_within, size_of, touch }
 
 // Whether a walk of at most `steps` steps leads from one cell to the other, on open cells only.
 pub spec fn has_walk(open: Cells, from: Cell, to: Cell, steps: Int) -> Bool {
@@ -21,6 +21,8 @@ pub spec fn connects(open: Cells, from: Cell, to: Cell) -> Bool {
 // The open cells that connect to `start`.
 pub fn flood(open: Cells, start: Cell) -> Cells {
   claim every cell: Cell { result[cell] == connects(open, start, cell) }
+  claim never panics
+  claim terminates
 
   var reached = [false; cell_count]
   if not open[start] { return reached }
@@ -28,6 +30,7 @@ pub fn flood(open: Cells, start: Cell) -> Cells {
   var frontier: List<Cell> = [start]
   proof walk_connects(open, start, start, Steps { count: 0 })
   while not frontier.is_empty() {
+    invariant frontier.size <= size_of(reached)
     invariant reached[start] and every cell in frontier { reached[cell] }
     invariant every cell: Cell {
       if reached[cell] { connects(open, start, cell) }
@@ -37,7 +40,10 @@ pub fn flood(open: Cells, start: Cell) -> Cells {
       if reached[cell] { frontier.has(cell) or is_explored(open, reached, cell) }
     }
 
+    decreases frontier.size - size_of(reached) + cell_count
+
     from = frontier.pop() else break
+    spec work_left = frontier.size - size_of(reached)
     neighbors = around(from)
     for at, next in neighbors {
       invariant reached[start] and reached[from] and every cell in frontier { reached[cell] }
@@ -51,6 +57,7 @@ pub fn flood(open: Cells, start: Cell) -> Cells {
         }
       }
 
+      invariant frontier.size - size_of(reached) == work_left
       invariant every i in 0..at {
         if open[neighbors[i]] { reached[neighbors[i]] }
       }

@@ -1,4 +1,4 @@
-import ./grid { cells_where, columns, size_of }
+import ./grid { cells_where, columns }
 
 fn flooded(open: [Int], start: Cell) -> Int {
   size_of(flood(cells_where(cell => open.has(cell)), start))
