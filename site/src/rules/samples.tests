@@ -1,4 +1,5 @@
 import ./cave { Cave }
+import ./chart { Chart, blank_chart }
 import ./drawing { read_cave }
 import ./grid { Cell, cell_at }
 
@@ -16,4 +17,17 @@ pub fn twin_cave() -> Cave {
   ]
 
   read_cave(drawing, high: 2, middle: 3) else panic("the sample is malformed")
+}
+
+// A blank chart, with `#` and `.` shaded in from the top left. Any other character is skipped.
+pub fn charted(cave: Cave, drawing: [Str]) -> Chart {
+  var chart = blank_chart(cave)
+  for row, line in drawing {
+    for column, symbol in line.bytes {
+      if symbol == '#' { chart[at(column, row)] = :rock }
+      if symbol == '.' { chart[at(column, row)] = :hollow }
+    }
+  }
+
+  chart
 }
