@@ -1,0 +1,32 @@
+// The water, which has one level for the open sea and for the cave.
+import browser
+import ../rules/cave { Plan }
+import ./outline { Point }
+import ./pen { Frame, Pen, downward, polygon, steps, stroke_through }
+
+pub fn surface(frame: Frame, level: F64, seconds: F64) -> List<Point> {
+  steps(frame.left, frame.right, 0.15).map(x => {
+    // The swell dies down under the cliff, where the water has to show which row it has reached.
+    swell = 0.02 + 0.07 * (-x / 3.0).clamp(0.0, 1.0)
+    Point {
+      x,
+      y: level + swell * ((x * 1.5 - seconds * 1.3).sin() + 0.5 * (x * 3.4 + seconds).sin()),
+    }
+  })
+}
+
+pub fn below(waves: [Point], frame: Frame) -> Path2D {
+  polygon(
+    waves + [Point { x: frame.right, y: frame.bottom }, Point { x: frame.left, y: frame.bottom }]
+  )
+}
+
+pub fn paint_water(pen: Pen, plan: Plan, frame: Frame, waves: [Point]) {
+  top = F64(plan.waterlines.high)
+  pen.fill_style =
+    downward(pen, top, F64(plan.waterlines.low) + 4.0, ["#35b0c4", "#1a7fa6", "#0f4670"])
+  pen.fill(below(waves, frame), :nonzero)
+  pen.stroke_style = "rgb(232 252 255 / 0.9)"
+  pen.line_width = 0.06
+  stroke_through(pen, waves)
+}

@@ -1,0 +1,42 @@
+// The sky, and the coast in the distance.
+import browser
+import ./outline { Point, noise }
+import ./pen { Frame, Pen, downward, halo, disc, polygon, steps }
+
+pub fn paint_sky(pen: Pen, frame: Frame, horizon: F64, seconds: F64) {
+  pen.fill_style = downward(pen, frame.top, horizon, ["#79b4d6", "#b7dbe4", "#f7ead0"])
+  frame.fill(pen)
+  sun = Point { x: min(frame.left * 0.62, -0.4), y: frame.top * 0.25 }
+  halo(pen, sun.x, sun.y, 4.0, "255 248 220", 0.8)
+  pen.fill_style = "#fffaea"
+  disc(pen, sun.x, sun.y, 0.5)
+  for cloud in 0..6 { paint_cloud(pen, frame, cloud, seconds) }
+  paint_far_coast(pen, frame, horizon - 1.6, 0.0, "rgb(120 156 184 / 0.35)")
+  paint_far_coast(pen, frame, horizon - 0.7, 2.4, "rgb(88 130 160 / 0.4)")
+}
+
+fn paint_cloud(pen: Pen, frame: Frame, cloud: Int, seconds: F64) {
+  lap = F64(cloud) / 6.0 + seconds * (0.03 + 0.05 * noise(cloud, 1)) / (frame.width() + 8.0)
+  x = frame.left - 6.0 + (lap - lap.floor()) * (frame.width() + 8.0)
+  y = frame.top * noise(cloud, 2) * 0.9
+  pen.fill_style = "rgb(255 255 255 / 0.34)"
+  pen.begin_path()
+  for streak in 0..3 {
+    length = 1.4 + 1.6 * noise(cloud, streak + 3)
+    pen.round_rect(x + noise(streak, cloud) * 1.2, y + F64(streak) * 0.2, length, 0.28, 0.14)
+  }
+
+  pen.fill()
+}
+
+fn paint_far_coast(pen: Pen, frame: Frame, height: F64, shift: F64, color: Str) {
+  ridge = steps(frame.left, frame.right, 0.2).map(x => {
+    rise =
+      0.7 * (x * 0.45 + shift).sin() + 0.25 * (x * 1.3 + shift * 2.0).sin() + 0.06 * (x * 4.1).sin()
+    Point { x, y: height + rise }
+  })
+
+  pen.fill_style = color
+  corners = [Point { x: frame.right, y: frame.bottom }, Point { x: frame.left, y: frame.bottom }]
+  pen.fill(polygon(ridge + corners), :nonzero)
+}

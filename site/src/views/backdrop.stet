@@ -1,0 +1,35 @@
+// The canvas, which fills the window. CSS lays the board out, and the scene is drawn to line up
+// with it.
+import browser
+import ../play
+import ../scene/pen { Frame }
+import ../scene/scene { Painter, Picture }
+
+live picture = Picture { cave: play.cave }
+
+pub view Backdrop() {
+  <canvas id="scene" aria-hidden="true" on.mount={await animate(element)}></canvas>
+}
+
+fn animate(canvas: HTMLCanvasElement) {
+  var painter = Painter.on(canvas) else return
+  loop {
+    now = await Window.next_frame()
+    frame = frame_of(canvas) else continue
+    painter.paint(@picture, frame, now / 1000.0)
+  }
+}
+
+fn frame_of(canvas: HTMLCanvasElement) -> Frame? {
+  board = (try document.get_element_by_id("board")).get_bounding_client_rect()
+  whole = canvas.get_bounding_client_rect()
+  cell = board.width / F64(play.cave.plan.width)
+  if cell < 1.0 { return none }
+  Frame {
+    left: (whole.left - board.left) / cell,
+    top: (whole.top - board.top) / cell,
+    right: (whole.right - board.left) / cell,
+    bottom: (whole.bottom - board.top) / cell,
+    scale: cell * min(window.device_pixel_ratio, 2.0),
+  }
+}
