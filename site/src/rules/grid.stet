@@ -48,6 +48,15 @@ pub fn cells_where(test: pure fn(Cell) -> Bool) -> Cells {
   cells
 }
 
+pub fn members(cells: Cells) -> List<Cell> {
+  var found = List<Cell>()
+  for cell in 0..cell_count {
+    if cells[cell] { found.push(cell) }
+  }
+
+  found
+}
+
 pub fn size_of(cells: Cells) -> Int { cells.count(is_in => is_in) }
 
 pub spec fn is_within(part: Cells, whole: Cells) -> Bool {

@@ -1,38 +1,85 @@
 // Paints the whole scene, from back to front, on every frame.
 import browser
 import ../rules/cave { Cave, Plan }
-import ./cliff { paint_cliff }
+import ../rules/chart { Chart, settled }
+import ../rules/grid { cell_count }
+import ./cavern { cavern_shape, paint_walls }
+import ./cliff { paint_cliff, silhouette }
+import ./marks { paint_clues, paint_joints, paint_paper }
+import ./outline { Point }
 import ./pen { Frame, Pen }
-import ./sea { paint_water, surface }
+import ./sea { paint_flood, paint_water, surface }
 import ./sky { paint_sky }
 
 // All that the scene needs to know of the game.
-pub data Picture { cave: Cave }
+pub data Picture { cave: Cave, chart: Chart }
 
 pub type Painter {
   pen: Pen,
+  seconds: F64 = 0.0,
+  covers: [F64; cell_count] = [0.0; cell_count],
 
   // The cliff is slow to paint, so it's kept on a canvas of its own.
   cliff: Pen,
+  cliff_shape: Path2D,
   cliff_shows: (Plan, Frame)? = none,
 }
 
 pub fn Painter.on(canvas: HTMLCanvasElement) -> Painter? {
   spare = try document.create_element("canvas").as<HTMLCanvasElement>()
-  Painter { pen: try canvas.get_context("2d"), cliff: try spare.get_context("2d") }
+  Painter {
+    pen: try canvas.get_context("2d"),
+    cliff: try spare.get_context("2d"),
+    cliff_shape: Path2D(),
+  }
 }
 
-pub fn Painter.paint(edit self, picture: Picture, frame: Frame, seconds: F64) {
+pub fn Painter.paint(edit self, picture: Picture, frame: Frame, elapsed: F64) {
   plan = picture.cave.plan
-  if @cliff_shows != (plan, frame) {
-    frame.prepare(@cliff)
-    paint_cliff(@cliff, plan, frame)
-    @cliff_shows = (plan, frame)
-  }
+  @advance(picture, elapsed)
+  @keep_cliff(plan, frame)
 
   frame.prepare(@pen)
-  waves = surface(frame, F64(plan.waterlines.middle), seconds)
-  paint_sky(@pen, frame, F64(plan.waterlines.high) + 0.5, seconds)
+  waves = surface(frame, F64(plan.waterlines.middle), @seconds)
+  paint_sky(@pen, frame, F64(plan.waterlines.high) + 0.5, @seconds)
   paint_water(@pen, plan, frame, waves)
   @pen.draw_image(@cliff.canvas, frame.left, frame.top, frame.width(), frame.height())
+  @paint_section(picture, frame, waves)
+}
+
+fn Painter.advance(edit self, picture: Picture, elapsed: F64) {
+  @seconds += elapsed
+  for cell, mark in picture.chart {
+    @covers[cell] = if mark == :unknown { 1.0 } else { max(@covers[cell] - elapsed * 7.0, 0.0) }
+  }
+}
+
+fn Painter.keep_cliff(edit self, plan: Plan, frame: Frame) {
+  if @cliff_shows == (plan, frame) { return }
+  frame.prepare(@cliff)
+  paint_cliff(@cliff, plan, frame)
+  @cliff_shape = silhouette(plan, frame)
+  @cliff_shows = (plan, frame)
+}
+
+// The cross section, which is all that lies within the cliff.
+fn Painter.paint_section(self, picture: Picture, frame: Frame, waves: [Point]) {
+  plan = picture.cave.plan
+  cavern = cavern_shape(plan, settled(picture.chart))
+  @pen.save()
+  @pen.clip(@cliff_shape, :nonzero)
+  paint_joints(@pen, plan, 1.0)
+  paint_walls(@pen, plan, cavern)
+  for cell, cover in @covers {
+    if cover > 0.0 { paint_paper(@pen, cell, cover) }
+  }
+
+  paint_flood(@pen, plan, frame, waves)
+  @pen.restore()
+
+  @pen.save()
+  @pen.clip(cavern, :nonzero)
+  paint_water(@pen, plan, frame, waves)
+  @pen.restore()
+  paint_clues(@pen, plan, @seconds)
 }

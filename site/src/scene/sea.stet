@@ -15,7 +15,7 @@ pub fn surface(frame: Frame, level: F64, seconds: F64) -> List<Point> {
   })
 }
 
-pub fn below(waves: [Point], frame: Frame) -> Path2D {
+fn below(waves: [Point], frame: Frame) -> Path2D {
   polygon(
     waves + [Point { x: frame.right, y: frame.bottom }, Point { x: frame.left, y: frame.bottom }]
   )
@@ -29,4 +29,23 @@ pub fn paint_water(pen: Pen, plan: Plan, frame: Frame, waves: [Point]) {
   pen.stroke_style = "rgb(232 252 255 / 0.9)"
   pen.line_width = 0.06
   stroke_through(pen, waves)
+}
+
+// A wash over the cliff shows which of its cells are under water, whatever they're marked as.
+pub fn paint_flood(pen: Pen, plan: Plan, frame: Frame, waves: [Point]) {
+  edge = F64(plan.width)
+  pen.fill_style = fading_inland(pen, edge, "140 205 255", 1.0)
+  pen.global_composite_operation = :multiply
+  pen.fill(below(waves, frame), :nonzero)
+  pen.global_composite_operation = :source_over
+  pen.stroke_style = fading_inland(pen, edge, "232 252 255", 0.8)
+  pen.line_width = 0.05
+  stroke_through(pen, waves)
+}
+
+fn fading_inland(pen: Pen, edge: F64, color: Str, strength: F64) -> CanvasGradient {
+  fade = pen.create_linear_gradient(edge, 0, edge + 0.5, 0)
+  fade.add_color_stop(0, "rgb({color} / {strength})")
+  fade.add_color_stop(1, "rgb({color} / 0)")
+  fade
 }

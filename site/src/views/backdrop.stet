@@ -5,7 +5,7 @@ import ../play
 import ../scene/pen { Frame }
 import ../scene/scene { Painter, Picture }
 
-live picture = Picture { cave: play.cave }
+live picture = Picture { cave: play.cave, chart: play.chart }
 
 pub view Backdrop() {
   <canvas id="scene" aria-hidden="true" on.mount={await animate(element)}></canvas>
@@ -13,10 +13,15 @@ pub view Backdrop() {
 
 fn animate(canvas: HTMLCanvasElement) {
   var painter = Painter.on(canvas) else return
+  var last_frame = await Window.next_frame()
   loop {
     now = await Window.next_frame()
+
+    // A hidden tab gets no frames, so a long gap counts as a short one.
+    elapsed = min(now - last_frame, 250.0) / 1000.0
+    last_frame = now
     frame = frame_of(canvas) else continue
-    painter.paint(@picture, frame, now / 1000.0)
+    painter.paint(@picture, frame, elapsed)
   }
 }
 
