@@ -42,26 +42,13 @@
   h2 { margin: 0; font: 600 clamp(1.2rem, 3vw, 1.8rem) / 1.15 var(--font-heading) }
 }
 
-/* The board is as large as fits, with room for the signs above it, the tide pole to its left and
-   the sea beneath. */
-.stage {
-  container-type: size;
-  display: grid;
-  place-items: center;
-  --sign-room: 7.25rem;
-  --pole-room: 3.5rem;
-}
+/* A sample of a cell, as it's drawn on the canvas. */
+.swatch {
+  flex: none;
+  width: 1.15rem;
+  height: 1.15rem;
+  border-radius: 25%;
 
-#board {
-  --cell: min(
-    (100cqw - var(--pole-room)) / (var(--columns) + 0.5),
-    (100cqh - var(--sign-room)) / (var(--rows) + 1.3),
-    5.25rem
-  );
-  position: relative;
-  width: calc(var(--cell) * var(--columns));
-  height: calc(var(--cell) * var(--rows));
-  margin: calc(var(--sign-room) + var(--cell) * 0.3) 0 var(--cell) var(--pole-room);
+  &.hollow { border-radius: 45%; background: #1c2140; box-shadow: 0 0 0 1.5px #8c93c9 }
+  &.rock { background: repeating-linear-gradient(172deg, #ad7047 0 4px, #8c5138 4px 8px) }
 }
-
-.dock { min-height: 7rem }

@@ -1,9 +1,70 @@
-// The game in progress.
+// The game in progress, and the moves that change it.
+import extra/undo
 import ./rules/atlas { atlas }
-import ./rules/chart { blank_chart }
+import ./rules/chart { Mark }
+import ./rules/survey { Stroke, Survey }
 
-pub var level = 1
+// A stroke that's under way. It remembers the survey from before, to undo or abandon it in one go.
+data Drag { pointer: Int, stroke: Stroke, before: Survey }
+
+pub var level = 0
+pub var survey = Survey(atlas[0].cave)
+pub var brush = Mark.hollow
+var history = undo.History<Survey>.new()
+var drag: Drag? = none
 
 pub live entry = atlas[@level]
-pub live cave = @entry.cave
-pub live chart = blank_chart(@cave)
+pub live cave = @survey.cave
+pub live chart = @survey.chart
+pub live can_undo = @history.can_undo()
+pub live can_redo = @history.can_redo()
+pub live is_blank = @survey == Survey(@cave)
+
+pub fn pick_brush(mark: Mark) { @brush = mark }
+
+pub fn other_brush() -> Mark {
+  if @brush == :hollow { :rock } else { :hollow }
+}
+
+// A second finger is ignored for as long as the first is down.
+pub fn press(pointer: Int, mark: Mark, x: F64, y: F64) {
+  if @drag is some(drag) and drag.pointer != pointer { return }
+  end_drag()
+  before = @survey
+  stroke = @survey.begin_stroke(mark, x, y)
+  @drag = Drag { pointer, stroke, before }
+}
+
+pub fn move(pointer: Int, x: F64, y: F64) {
+  if edit @drag is some(drag) and drag.pointer == pointer {
+    @survey.extend_stroke(edit drag.stroke, x, y)
+  }
+}
+
+pub fn release(pointer: Int) {
+  if @drag?.pointer == pointer { end_drag() }
+}
+
+// The browser has taken the pointer for a gesture of its own, so the stroke wasn't meant.
+pub fn abandon(pointer: Int) {
+  if @drag?.pointer == pointer and @drag.take() is some(drag) { @survey = drag.before }
+}
+
+fn end_drag() {
+  if @drag.take() is some(drag) and drag.before != @survey { @history.record(drag.before) }
+}
+
+pub fn step_back() {
+  end_drag()
+  @history.undo(edit @survey)
+}
+
+pub fn step_forward() {
+  end_drag()
+  @history.redo(edit @survey)
+}
+
+pub fn start_over() {
+  end_drag()
+  @history.change(edit @survey, it => it = Survey(it.cave))
+}

@@ -1,0 +1,43 @@
+// What the page tests do and see, in a player's terms. Columns and rows count from 0.
+import test_tabs { BrowserTab, TestColor, css, open_tab, wait }
+import ./rules/samples { at }
+
+// The first cave, The Twins, is this. High tide floods its third row, and middle tide its fourth.
+//
+//     #^#^.
+//     #.#..
+//     #...#
+//     ###..
+//     ####.
+pub fn open_game() -> BrowserTab {
+  tab = open_tab("/")
+  tab.resize(1000, 700)
+  tab.set_frame_rate(5)
+  tab
+}
+
+pub fn cell(column: Int, row: Int) -> Text { css("#cell-{at(column, row)}") }
+
+// One row of the chart, as a screen reader is told it, in a drawing's symbols.
+pub fn row_marks(tab: BrowserTab, row: Int) -> Text {
+  var marks = ""
+  for column in 0..tab.count(css("[role=row]:first-child > *")) {
+    label = tab.attribute(cell(column, row), "aria-label") else ""
+    marks.add(match label.cut_text(": ").1 else "" {
+      "unknown" => "?"
+      "hollow" | "hollow, given" => "."
+      "rock" | "rock, given" => "#"
+      "sky" => " "
+      else => "^"
+    })
+  }
+
+  marks
+}
+
+// The canvas's color in the lower part of a cell, once anything that's moving has settled.
+pub fn color_of(tab: BrowserTab, column: Int, row: Int) -> TestColor {
+  wait(2s)
+  box = tab.bounding_box(cell(column, row))
+  tab.color_at(css("#scene"), box.x + box.width * 0.5, box.y + box.height * 0.75)
+}

@@ -1,0 +1,55 @@
+// A survey is a cave and the player's chart of it. Every change to a chart goes through here.
+import ./cave { Cave }
+import ./chart { Chart, Mark, blank_chart, true_mark }
+import ./grid { Cell, cell_at }
+
+pub type Survey { pub readonly cave: Cave, pub readonly chart: Chart }
+  // What the cave shows can never be shaded over.
+  claim every cell: Cell {
+    if @cave.plan.shown[cell] { @chart[cell] == true_mark(@cave, cell) }
+  }
+
+pub fn Survey.new(cave: Cave) -> Survey { Survey { cave, chart: blank_chart(cave) } }
+
+pub fn Survey.shade(edit self, cell: Cell, mark: Mark) {
+  claim @cave == old @cave
+  claim @chart[cell] == if @cave.plan.shown[cell] { old @chart[cell] } else { mark }
+  claim every other: Cell { other == cell or @chart[other] == old @chart[other] }
+
+  if not @cave.plan.shown[cell] { @chart[cell] = mark }
+}
+
+// One drag of the brush. It only changes cells that look like the one where it began, so a sweep
+// over blank paper leaves earlier work alone. Its position is measured in cells.
+pub type Stroke { replaces: Mark, leaves: Mark, x: F64, y: F64 }
+
+// A stroke that begins on the brush's own mark rubs that out.
+pub fn Survey.begin_stroke(edit self, brush: Mark, x: F64, y: F64) -> Stroke {
+  replaces = if cell_under(x, y) is some(cell) and not @cave.plan.shown[cell] {
+    @chart[cell]
+  } else {
+    Mark.unknown
+  }
+
+  var stroke = Stroke { replaces, leaves: if replaces == brush { :unknown } else { brush }, x, y }
+  @extend_stroke(edit stroke, x, y)
+  stroke
+}
+
+// A quick pointer skips over cells, so this shades the whole line from where it last was.
+pub fn Survey.extend_stroke(edit self, edit stroke: Stroke, x: F64, y: F64) {
+  (across, down) = (x - stroke.x, y - stroke.y)
+  samples = ((across.abs() + down.abs()) * 4.0).ceil().to_int_clamped(1, 1000)
+  for sample in 1..=samples {
+    part = F64(sample) / F64(samples)
+    cell = cell_under(stroke.x + across * part, stroke.y + down * part) else continue
+    if @chart[cell] == stroke.replaces { @shade(cell, stroke.leaves) }
+  }
+
+  stroke.x = x
+  stroke.y = y
+}
+
+pub fn cell_under(x: F64, y: F64) -> Cell? {
+  cell_at(try x.floor().to_int(), try y.floor().to_int())
+}

@@ -1,0 +1,68 @@
+// The board lies unseen over the canvas's cells. It takes the pointer, and tells a screen reader
+// what's on the chart.
+import ../play
+import ../rules/grid { Cell, cell_at, column_of, row_of }
+
+const right_button = 2
+
+live row_count = play.cave.waterline(:low) + 1
+
+pub view Board() {
+  <div class="stage">
+    <div id="board" style.--columns={play.cave.plan.width} style.--rows={@row_count}>
+      <Grid/>
+    </div>
+  </div>
+}
+
+view Grid() {
+  <div
+    class="cells"
+    role="grid"
+    aria-label="The cliff"
+    on.pointerdown={press(event)}
+    on.pointermove={play.move(event.id, in_cells(event.x, event), in_cells(event.y, event))}
+    on.pointerup={play.release(event.id)}
+    on.pointercancel={play.abandon(event.id)}
+    on.contextmenu={event.prevent_default()}
+  >
+    for row in 0..@row_count {
+      <div role="row">
+        for column in 0..play.cave.plan.width {
+          cell = cell_at(column, row) else continue
+          <div
+            role="gridcell"
+            id="cell-{cell}"
+            aria-label={describe(cell)}
+            class.fixed={play.cave.plan.shown[cell]}
+          ></div>
+        }
+      </div>
+    }
+  </div>
+}
+
+fn press(event: PointerEvent) {
+  if event.button != 0 and event.button != right_button { return }
+  mark = if event.button == right_button or event.shift { play.other_brush() } else { play.brush }
+  play.press(event.id, mark, in_cells(event.x, event), in_cells(event.y, event))
+}
+
+fn in_cells(pixels: F64, event: PointerEvent) -> F64 {
+  pixels * F64(play.cave.plan.width) / event.width
+}
+
+fn describe(cell: Cell) -> Text {
+  plan = play.cave.plan
+  contents = if not plan.cliff[cell] {
+    "sky"
+  } else if plan.blowholes.has(cell) {
+    "blowhole"
+  } else if plan.shown[cell] {
+    "{play.chart[cell].name}, given"
+  } else {
+    "{play.chart[cell].name}"
+  }
+
+  "Row {row_of(cell) + 1}, column {column_of(cell) + 1}: {contents}"
+}

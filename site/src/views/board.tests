@@ -1,0 +1,81 @@
+import test_tabs
+import ../player { cell, open_game, row_marks }
+
+with test_tabs
+
+test "a click shades a cell with the brush, and a second click rubs it out" {
+  tab = open_game()
+  tab.click(cell(0, 1))
+  tab.click("Rock")
+  tab.click(cell(1, 1))
+  expect row_marks(tab, 1) == ".#???"
+  tab.click(cell(0, 1))
+  tab.click(cell(1, 1))
+  expect row_marks(tab, 1) == "#????"
+}
+
+test "the right button shades with the other brush" {
+  tab = open_game()
+  tab.right_click(cell(0, 1))
+  tab.click("Rock")
+  tab.right_click(cell(4, 1))
+  expect row_marks(tab, 1) == "#???."
+}
+
+test "what's given can't be shaded, and leaves nothing to undo" {
+  tab = open_game()
+  tab.click(cell(1, 0))
+  tab.click(cell(0, 4))
+  expect row_marks(tab, 0) == "?^?^?" and row_marks(tab, 4) == "####."
+  expect tab.is_disabled("Undo")
+}
+
+test "a drag is undone and redone as one move" {
+  tab = open_game()
+  tab.drag(cell(0, 2), cell(3, 2))
+  expect row_marks(tab, 2) == "....?"
+  tab.click("Undo")
+  expect row_marks(tab, 2) == "?????" and tab.is_disabled("Undo")
+  tab.click("Redo")
+  expect row_marks(tab, 2) == "....?" and tab.is_disabled("Redo")
+}
+
+test "starting over can be undone" {
+  tab = open_game()
+  expect tab.is_disabled("Start over")
+  tab.click(cell(0, 1))
+  tab.click("Start over")
+  expect row_marks(tab, 1) == "?????"
+  tab.click("Undo")
+  expect row_marks(tab, 1) == ".????"
+}
+
+test "a drag that's let go off the board ends there" {
+  tab = open_game()
+  tab.point_at(cell(1, 2), 20.0, 20.0)
+  tab.pointer_down()
+  tab.point_at(cell(0, 2), -150.0, 20.0)
+  tab.pointer_up()
+  tab.hover(cell(4, 2))
+  expect row_marks(tab, 2) == "..???"
+}
+
+test "a touch that the browser takes over leaves no marks" {
+  tab = open_game()
+  tab.finger_down(cell(0, 2), 20.0, 20.0)
+  tab.finger_move(cell(2, 2), 20.0, 20.0)
+  expect row_marks(tab, 2) == "...??"
+  tab.cancel_touch()
+  expect row_marks(tab, 2) == "?????" and tab.is_disabled("Undo")
+}
+
+test "a second finger neither shades nor ends the first one's stroke" {
+  tab = open_game()
+  tab.finger_down(cell(0, 2), 20.0, 20.0)
+  tab.finger_down(cell(4, 1), 20.0, 20.0, finger: 2)
+  tab.finger_move(cell(3, 1), 20.0, 20.0, finger: 2)
+  tab.finger_up(finger: 2)
+  tab.finger_move(cell(1, 2), 20.0, 20.0)
+  tab.finger_up()
+  expect row_marks(tab, 1) == "?????" and row_marks(tab, 2) == "..???"
+}
