@@ -1,4 +1,4 @@
-import test_tabs { css, wait }
+import test_tabs { TestColor, css, wait }
 import ./player { cell, color_of, open_game, row_marks }
 
 with test_tabs
@@ -22,3 +22,21 @@ test "the canvas draws each cell as it's marked" {
   expect paper.r > 200 and paper.b > 170
   expect color_of(tab, 4, 4).b > 120 and color_of(tab, 3, 4).b < 100
 }
+
+test "the sea floods the rows below the tide, and parts a shared chamber" {
+  tab = open_game()
+  tab.drag(cell(1, 0), cell(1, 2))
+  tab.drag(cell(3, 0), cell(3, 3))
+  tab.click(cell(2, 2))
+  expect [2, 3].map(row => is_blue(color_of(tab, 3, row))) == [false, false]
+  tab.type("Tide", "1")
+  expect [2, 3].map(row => is_blue(color_of(tab, 3, row))) == [false, true]
+  tab.type("Tide", "2")
+  expect [1, 2].map(row => is_blue(color_of(tab, 3, row))) == [false, true]
+
+  // A's air is tinted amber, and B's pink.
+  (first, second) = (color_of(tab, 1, 1), color_of(tab, 3, 1))
+  expect first.g > second.g and second.b > first.b + 8 and first.r > 50
+}
+
+fn is_blue(color: TestColor) -> Bool { color.b > color.r + 80 }

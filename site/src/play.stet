@@ -1,6 +1,7 @@
 // The game in progress, and the moves that change it.
 import extra/undo
 import ./rules/atlas { atlas }
+import ./rules/cave { Tide }
 import ./rules/chart { Mark }
 import ./rules/survey { Stroke, Survey }
 
@@ -10,6 +11,7 @@ data Drag { pointer: Int, stroke: Stroke, before: Survey }
 pub var level = 0
 pub var survey = Survey(atlas[0].cave)
 pub var brush = Mark.hollow
+pub var tide = Tide.low
 var history = undo.History<Survey>.new()
 var drag: Drag? = none
 
@@ -19,6 +21,8 @@ pub live chart = @survey.chart
 pub live can_undo = @history.can_undo()
 pub live can_redo = @history.can_redo()
 pub live is_blank = @survey == Survey(@cave)
+
+pub fn set_tide(wanted: Tide) { @tide = wanted }
 
 pub fn pick_brush(mark: Mark) { @brush = mark }
 

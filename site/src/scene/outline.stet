@@ -23,8 +23,9 @@ fn Side.turned(self, quarters: Int) -> Side { Side.all[(Int(self) + quarters).fl
 data Wall { column: Int, row: Int, side: Side }
 
 // The loops round a set of (column, row) squares. They run clockwise, or the other way round an
-// island. Squares that meet only at a corner are kept apart, as they are by the rules.
-pub fn outlines(squares: Set<(Int, Int)>, roughness: F64) -> List<List<Point>> {
+// island. Squares that meet only at a corner are kept apart, as they are by the rules. A
+// square in `vents` has a throat in its roof.
+pub fn outlines(squares: Set<(Int, Int)>, vents: [(Int, Int)] = []) -> List<List<Point>> {
   var loops = List<List<Point>>(), traced = Set<Wall>()
   for (column, row) in squares {
     for side in Side.all {
@@ -32,7 +33,10 @@ pub fn outlines(squares: Set<(Int, Int)>, roughness: F64) -> List<List<Point>> {
       var wall = Wall { column, row, side }, points = List<Point>()
       while not traced.has(wall) {
         traced.add(wall)
-        for step in -1..=1 { points.push(wall.point(step, roughness)) }
+        is_vent = wall.side == :top and vents.has((wall.column, wall.row))
+        points.append(
+          if is_vent { wall.throat() } else { [-1, 0, 1].map(step => wall.point(step)) }
+        )
         wall = wall.next(squares)
       }
 
@@ -58,12 +62,20 @@ fn Wall.next(self, squares: Set<(Int, Int)>) -> Wall {
 }
 
 // A point just inside the wall. Steps -1, 0 and 1 are at its start, its middle and its end.
-fn Wall.point(self, step: Int, roughness: F64) -> Point {
+fn Wall.point(self, step: Int) -> Point {
   heading = @side.turned(1)
-  outward = 0.46 - roughness * noise(@column * 4 + Int(@side), @row * 3 + step)
+  outward = 0.46 - 0.09 * noise(@column * 4 + Int(@side), @row * 3 + step)
   along = F64(step) * 0.29
   Point {
     x: F64(@column) + 0.5 + F64(@side.across) * outward + F64(heading.across) * along,
     y: F64(@row) + 0.5 + F64(@side.down) * outward + F64(heading.down) * along,
   }
+}
+
+// Up one side of a chimney and down the other.
+fn Wall.throat(self) -> List<Point> {
+  (x, y) = (F64(@column) + 0.5, F64(@row))
+  side = [(0.3, 0.08), (0.11, 0.03), (0.12, -0.26), (0.22, -0.46), (0.22, -0.9)]
+  side.map(((across, down)) => Point { x: x - across, y: y + down })
+    + side.reversed().map(((across, down)) => Point { x: x + across, y: y + down })
 }

@@ -1,5 +1,5 @@
 fn loop_sizes(squares: [(Int, Int)]) -> List<Int> {
-  outlines(Set.of(squares), 0.1).map(points => points.size / 3)
+  outlines(Set.of(squares)).map(points => points.size / 3)
 }
 
 test "squares that share a side have one outline" {
@@ -15,7 +15,7 @@ test "an island has an outline of its own" {
 
 test "an outline stays inside its squares" (corners: List<(u8, u8)>) {
   squares = Set.of(corners.map(((column, row)) => (Int(column % 5), Int(row % 5))))
-  for points in outlines(squares, 0.15) {
+  for points in outlines(squares) {
     for point in points {
       expect squares.has((point.x.to_int_clamped(-1, 9), point.y.to_int_clamped(-1, 9)))
     }

@@ -5,8 +5,9 @@ import ./outline { Point }
 
 pub type Pen = CanvasRenderingContext2D
 
-// The part of the scene that's in view, and how many of the canvas's pixels make one cell.
-pub data Frame { left: F64, top: F64, right: F64, bottom: F64, scale: F64 }
+// The part of the scene that's in view. `scale` is how many of the canvas's pixels make one cell,
+// and `rem` is 16 CSS pixels in cells, for things that shouldn't grow with the board.
+pub data Frame { left: F64, top: F64, right: F64, bottom: F64, scale: F64, rem: F64 }
 
 pub fn Frame.width(self) -> F64 { @right - @left }
 pub fn Frame.height(self) -> F64 { @bottom - @top }
@@ -49,6 +50,18 @@ pub fn halo(pen: Pen, x: F64, y: F64, radius: F64, color: Str, strength: F64) {
   light.add_color_stop(1, "rgb({color} / 0)")
   pen.fill_style = light
   disc(pen, x, y, radius)
+}
+
+// Centered text. Browsers set tiny fonts badly, so this scales down a large one.
+pub fn label(pen: Pen, text: Str, x: F64, y: F64, size: F64, color: Str) {
+  pen.save()
+  pen.translate(x, y)
+  pen.scale(size / 20.0, size / 20.0)
+  pen.font = "700 20px system-ui, sans-serif"
+  pen.text_align = :center
+  pen.fill_style = color
+  pen.fill_text(text, 0, 7)
+  pen.restore()
 }
 
 pub fn polygon(points: [Point]) -> Path2D {

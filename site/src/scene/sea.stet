@@ -34,7 +34,7 @@ pub fn paint_water(pen: Pen, plan: Plan, frame: Frame, waves: [Point]) {
 // A wash over the cliff shows which of its cells are under water, whatever they're marked as.
 pub fn paint_flood(pen: Pen, plan: Plan, frame: Frame, waves: [Point]) {
   edge = F64(plan.width)
-  pen.fill_style = fading_inland(pen, edge, "140 205 255", 1.0)
+  pen.fill_style = fading_inland(pen, edge, "168 212 255", 1.0)
   pen.global_composite_operation = :multiply
   pen.fill(below(waves, frame), :nonzero)
   pen.global_composite_operation = :source_over

@@ -2,10 +2,16 @@
 // with it.
 import browser
 import ../play
+import ../rules/chambers { chambers }
 import ../scene/pen { Frame }
 import ../scene/scene { Painter, Picture }
 
-live picture = Picture { cave: play.cave, chart: play.chart }
+live picture = Picture {
+  cave: play.cave,
+  chart: play.chart,
+  tide: play.tide,
+  chambers: chambers(play.cave, play.chart, play.tide),
+}
 
 pub view Backdrop() {
   <canvas id="scene" aria-hidden="true" on.mount={await animate(element)}></canvas>
@@ -36,5 +42,6 @@ fn frame_of(canvas: HTMLCanvasElement) -> Frame? {
     right: (whole.right - board.left) / cell,
     bottom: (whole.bottom - board.top) / cell,
     scale: cell * min(window.device_pixel_ratio, 2.0),
+    rem: 16.0 / cell,
   }
 }

@@ -5,19 +5,19 @@
   display: grid;
   place-items: center;
   --sign-room: 7.25rem;
-  --pole-room: 3.5rem;
+  --pole-room: 58px;
 }
 
 #board {
   --cell: min(
-    (100cqw - var(--pole-room)) / (var(--columns) + 0.5),
+    (100cqw - var(--pole-room)) / (var(--columns) + 0.65),
     (100cqh - var(--sign-room)) / (var(--rows) + 1.3),
     5.25rem
   );
   position: relative;
   width: calc(var(--cell) * var(--columns));
   height: calc(var(--cell) * var(--rows));
-  margin: calc(var(--sign-room) + var(--cell) * 0.3) 0 var(--cell) var(--pole-room);
+  margin: calc(var(--sign-room) + var(--cell) * 0.3) 0 var(--cell) calc(var(--pole-room) + var(--cell) * 0.25);
 }
 
 .cells {
@@ -42,4 +42,34 @@
     background: rgb(255 255 255 / 0.2);
     box-shadow: inset 0 0 0 2px white;
   }
+}
+
+/* The handle is a third of the slider's length, which puts its three stops on the waterlines. */
+.tide {
+  --step: calc(var(--cell) * (var(--low) - var(--high)) / 2);
+  position: absolute;
+  top: calc(var(--cell) * var(--high) - var(--step) / 2);
+  right: calc(100% + var(--cell) * 0.42);
+  width: 56px;
+  height: calc(var(--step) * 3);
+  border-radius: 28px;
+
+  &:has(:focus-visible) { outline: 2px solid white }
+
+  input {
+    appearance: none;
+    writing-mode: vertical-lr;
+    direction: rtl;
+    width: 100%;
+    height: 100%;
+    min-height: 0;
+    margin: 0;
+    padding: 0;
+    opacity: 0;
+    cursor: ns-resize;
+    touch-action: none;
+  }
+
+  input::-webkit-slider-thumb { appearance: none; width: 56px; height: var(--step) }
+  input::-moz-range-thumb { width: 56px; height: var(--step) }
 }

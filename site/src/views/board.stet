@@ -1,6 +1,7 @@
 // The board lies unseen over the canvas's cells. It takes the pointer, and tells a screen reader
 // what's on the chart.
 import ../play
+import ../rules/cave { Tide }
 import ../rules/grid { Cell, cell_at, column_of, row_of }
 
 const right_button = 2
@@ -10,8 +11,29 @@ live row_count = play.cave.waterline(:low) + 1
 pub view Board() {
   <div class="stage">
     <div id="board" style.--columns={play.cave.plan.width} style.--rows={@row_count}>
+      <TideSlider/>
       <Grid/>
     </div>
+  </div>
+}
+
+// This lies over the tide pole, whose float the canvas draws in place of the slider's own handle.
+view TideSlider() {
+  <div
+    class="tide"
+    style.--high={play.cave.waterline(:high)}
+    style.--low={play.cave.waterline(:low)}
+  >
+    <input
+      type="range"
+      aria-label="Tide"
+      aria-orientation="vertical"
+      aria-valuetext={play.tide.title}
+      min="0"
+      max="2"
+      value={Int(play.tide)}
+      on.input={play.set_tide(Tide.all[value])}
+    />
   </div>
 }
 

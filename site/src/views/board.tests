@@ -79,3 +79,17 @@ test "a second finger neither shades nor ends the first one's stroke" {
   tab.finger_up()
   expect row_marks(tab, 1) == "?????" and row_marks(tab, 2) == "..???"
 }
+
+test "the float can be dragged to each waterline" {
+  tab = open_game()
+  slider = tab.bounding_box("Tide")
+  var tides = List<Text>()
+  for row in [4, 3, 2, 4] {
+    tab.point_at("Tide", 28.0, tab.bounding_box(cell(0, row)).y - slider.y)
+    if tides.is_empty() { tab.pointer_down() }
+    tides.push(tab.attribute("Tide", "aria-valuetext") else "")
+  }
+
+  tab.pointer_up()
+  expect tides == ["Low", "Middle", "High", "Low"]
+}

@@ -1,0 +1,58 @@
+// The tide pole that stands in the sea, its float, and the lines that it rules across the cliff.
+import browser
+import ../rules/cave { Plan, Tide }
+import ./cliff { sea_bed }
+import ./outline { Point }
+import ./pen { Frame, Pen, label, stroke_through }
+
+// The slider in views/board.css lies over this.
+fn pole_x(frame: Frame) -> F64 { -0.42 - 1.75 * frame.rem }
+
+pub fn paint_pole(pen: Pen, plan: Plan, frame: Frame, tide: Tide) {
+  x = pole_x(frame)
+  top = Point { x, y: F64(plan.waterlines.high) - 0.5 - 0.8 * frame.rem }
+  pen.stroke_style = "#2a3346"
+  pen.line_width = 0.4 * frame.rem
+  stroke_through(pen, [top, Point { x, y: sea_bed(plan, x) }])
+  for stop in Tide.all {
+    if stop == tide { continue }
+    y = F64(plan.waterlines.at(stop))
+    paint_tide_line(pen, Point { x, y }, Point { x: F64(plan.width) + 0.2, y }, frame.rem)
+    plate(pen, x, y, 3.0 * frame.rem, 1.25 * frame.rem, "#fdf6e6")
+    label(pen, stop.title, x, y, 0.7 * frame.rem, "#14283c")
+  }
+}
+
+fn paint_tide_line(pen: Pen, from: Point, to: Point, rem: F64) {
+  pen.set_line_dash([0.35 * rem, 0.45 * rem])
+  for (color, width) in [("#0d3b5c", 0.24), ("#9fe8f7", 0.12)] {
+    pen.stroke_style = color
+    pen.line_width = width * rem
+    stroke_through(pen, [from, to])
+  }
+
+  pen.set_line_dash([])
+}
+
+// The float is the slider's handle, so it has an arrow for each way that it can go.
+pub fn paint_float(pen: Pen, frame: Frame, tide: Tide, level: F64) {
+  (x, rem) = (pole_x(frame), frame.rem)
+  plate(pen, x, level, 3.3 * rem, 2.3 * rem, "#fff6e8")
+  plate(pen, x, level, 3.05 * rem, 2.05 * rem, "#cf3f22")
+  label(pen, tide.title, x, level, 0.7 * rem, "white")
+  pen.stroke_style = "white"
+  pen.line_width = 0.1 * rem
+  for (way, is_open) in [(-1.0, tide != :high), (1.0, tide != :low)] {
+    if not is_open { continue }
+    y = level + way * 0.58 * rem
+    tip = Point { x, y: y + way * 0.22 * rem }
+    stroke_through(pen, [Point { x: x - 0.26 * rem, y }, tip, Point { x: x + 0.26 * rem, y }])
+  }
+}
+
+fn plate(pen: Pen, x: F64, y: F64, width: F64, height: F64, color: Str) {
+  pen.fill_style = color
+  pen.begin_path()
+  pen.round_rect(x - width / 2.0, y - height / 2.0, width, height, height / 2.0)
+  pen.fill()
+}
