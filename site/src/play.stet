@@ -3,7 +3,9 @@ import extra/undo
 import ./rules/atlas { atlas }
 import ./rules/cave { Tide }
 import ./rules/chart { Mark }
+import ./rules/report { report_on }
 import ./rules/survey { Stroke, Survey }
+import ./words { Remark }
 
 // A stroke that's under way. It remembers the survey from before, to undo or abandon it in one go.
 data Drag { pointer: Int, stroke: Stroke, before: Survey }
@@ -12,6 +14,7 @@ pub var level = 0
 pub var survey = Survey(atlas[0].cave)
 pub var brush = Mark.hollow
 pub var tide = Tide.low
+pub var inspected: Int? = none  // This is the blowhole whose sign was just pressed.
 var history = undo.History<Survey>.new()
 var drag: Drag? = none
 
@@ -21,6 +24,24 @@ pub live chart = @survey.chart
 pub live can_undo = @history.can_undo()
 pub live can_redo = @history.can_redo()
 pub live is_blank = @survey == Survey(@cave)
+
+pub live report = report_on(@survey)
+pub live remark = choose_remark()
+
+fn choose_remark() -> Remark {
+  if @inspected is some(blowhole) {
+    return Remark { text: words.about_line(@report.line(blowhole, @tide)) }
+  }
+
+  if words.trouble(@report, @tide) is some(text) { return Remark { text, tone: :trouble } }
+  Remark { text: words.progress(@report) }
+}
+
+// Pressing the same reading again puts it away.
+pub fn inspect(blowhole: Int, wanted: Tide) {
+  @inspected = if @inspected == blowhole and @tide == wanted { none } else { blowhole }
+  @tide = wanted
+}
 
 pub fn set_tide(wanted: Tide) { @tide = wanted }
 
@@ -33,7 +54,7 @@ pub fn other_brush() -> Mark {
 // A second finger is ignored for as long as the first is down.
 pub fn press(pointer: Int, mark: Mark, x: F64, y: F64) {
   if @drag is some(drag) and drag.pointer != pointer { return }
-  end_drag()
+  begin_move()
   before = @survey
   stroke = @survey.begin_stroke(mark, x, y)
   @drag = Drag { pointer, stroke, before }
@@ -58,17 +79,23 @@ fn end_drag() {
   if @drag.take() is some(drag) and drag.before != @survey { @history.record(drag.before) }
 }
 
-pub fn step_back() {
+// What was being said about the chart is about to go out of date.
+fn begin_move() {
   end_drag()
+  @inspected = none
+}
+
+pub fn step_back() {
+  begin_move()
   @history.undo(edit @survey)
 }
 
 pub fn step_forward() {
-  end_drag()
+  begin_move()
   @history.redo(edit @survey)
 }
 
 pub fn start_over() {
-  end_drag()
+  begin_move()
   @history.change(edit @survey, it => it = Survey(it.cave))
 }

@@ -41,3 +41,5 @@ pub fn color_of(tab: BrowserTab, column: Int, row: Int) -> TestColor {
   box = tab.bounding_box(cell(column, row))
   tab.color_at(css("#scene"), box.x + box.width * 0.5, box.y + box.height * 0.75)
 }
+
+pub fn remark(tab: BrowserTab) -> Text { tab.texts(css(".remark")).join("") }

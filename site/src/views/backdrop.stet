@@ -4,13 +4,16 @@ import browser
 import ../play
 import ../rules/chambers { chambers }
 import ../scene/pen { Frame }
-import ../scene/scene { Painter, Picture }
+import ../scene/picture { Picture }
+import ../scene/scene { Painter }
 
 live picture = Picture {
   cave: play.cave,
   chart: play.chart,
   tide: play.tide,
   chambers: chambers(play.cave, play.chart, play.tide),
+  report: play.report,
+  inspected: play.inspected,
 }
 
 pub view Backdrop() {

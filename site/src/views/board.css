@@ -4,7 +4,8 @@
   container-type: size;
   display: grid;
   place-items: center;
-  --sign-room: 7.25rem;
+  --sign-line: clamp(1.15rem, 3.3dvh, 1.65rem);
+  --sign-room: calc(var(--sign-line) * 3.75 + 1.2rem);
   --pole-room: 58px;
 }
 

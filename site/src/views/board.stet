@@ -1,8 +1,10 @@
 // The board lies unseen over the canvas's cells. It takes the pointer, and tells a screen reader
 // what's on the chart.
+import ../blowholes { badge }
 import ../play
 import ../rules/cave { Tide }
 import ../rules/grid { Cell, cell_at, column_of, row_of }
+import ./signs { Signs }
 
 const right_button = 2
 
@@ -11,6 +13,7 @@ live row_count = play.cave.waterline(:low) + 1
 pub view Board() {
   <div class="stage">
     <div id="board" style.--columns={play.cave.plan.width} style.--rows={@row_count}>
+      <Signs/>
       <TideSlider/>
       <Grid/>
     </div>
@@ -78,8 +81,8 @@ fn describe(cell: Cell) -> Text {
   plan = play.cave.plan
   contents = if not plan.cliff[cell] {
     "sky"
-  } else if plan.blowholes.has(cell) {
-    "blowhole"
+  } else if plan.blowholes.find(cell) is some(index) {
+    "blowhole {badge(index).letter}"
   } else if plan.shown[cell] {
     "{play.chart[cell].name}, given"
   } else {

@@ -3,6 +3,7 @@
   justify-items: center;
   gap: 0.5rem;
   padding: 0.25rem 0.75rem max(0.9rem, env(safe-area-inset-bottom));
+  background: linear-gradient(rgb(9 22 38 / 0), rgb(9 22 38 / 0.55) 1.6rem, rgb(9 22 38 / 0.9));
   color: var(--paper);
 }
 
@@ -31,4 +32,19 @@
   }
 
   [aria-pressed="true"] { background: var(--paper); color: var(--ink) }
+}
+
+/* There's always room for the longest remark, so that the board doesn't jump as it changes. */
+.remark {
+  display: grid;
+  place-content: center;
+  max-width: 44rem;
+  height: 3em;
+  margin: 0;
+  font-size: 0.95rem;
+  line-height: 1.3;
+  text-align: center;
+  text-wrap: balance;
+
+  &.trouble { color: #ffb3a6 }
 }

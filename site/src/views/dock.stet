@@ -5,6 +5,7 @@ import ../rules/chart { Mark }
 
 pub view Dock() {
   <footer class="dock">
+    <p role="status" class="remark {play.remark.tone.name}">{play.remark.text}</p>
     <div class="tools">
       <div class="brushes" role="group" aria-label="Brush">
         <Brush mark={:hollow} label="Hollow"/>

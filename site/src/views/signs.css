@@ -1,0 +1,80 @@
+/* The signs share one baseline, so that each tide's readings make a row. */
+.signs {
+  position: absolute;
+  bottom: calc(100% + var(--cell) * 0.34 + 0.85rem);
+  width: 100%;
+  color: var(--ink);
+}
+
+.sign,
+.legend {
+  position: absolute;
+  bottom: 0;
+  display: grid;
+  grid-auto-rows: var(--sign-line);
+}
+
+.legend {
+  right: calc(100% + 0.7rem);
+  align-items: center;
+  font-size: 0.72rem;
+  text-align: right;
+
+  .current { font-weight: 800; text-decoration: underline 2px; text-underline-offset: 3px }
+}
+
+.sign {
+  left: calc(var(--cell) * (var(--column) + 0.5));
+  width: min(var(--cell) * 1.8, 3.7rem);
+  translate: -50%;
+  grid-template-rows: calc(var(--sign-line) * 0.75);
+  border-radius: 8px;
+  background: #e9e2d0;
+  box-shadow: 0 2px 6px rgb(20 40 60 / 0.3);
+
+  /* A thread runs down to the blowhole. */
+  &::after {
+    content: "";
+    position: absolute;
+    top: 100%;
+    left: calc(50% - 1px);
+    height: calc(var(--cell) * var(--row) + 0.75rem);
+    border-left: 2px dotted var(--ink);
+    opacity: 0.6;
+  }
+
+  b {
+    display: grid;
+    place-content: center;
+    border-radius: 8px 8px 0 0;
+    background: var(--color);
+    font-size: 0.75rem;
+  }
+}
+
+.reading {
+  position: relative;
+  min-height: 0;
+  padding: 0;
+  border-radius: 0;
+  color: #46566a;
+  font-size: calc(var(--sign-line) * 0.58);
+  font-weight: 500;
+  font-variant-numeric: tabular-nums;
+  line-height: 1;
+  text-align: center;
+
+  &:last-child { border-radius: 0 0 8px 8px }
+  &.current { background: white; color: var(--ink); font-size: calc(var(--sign-line) * 0.7); font-weight: 800 }
+  &.met { color: #0c6b45 }
+  &.too_much, &.too_little { background: #c6281c; color: white }
+
+  :global(svg) {
+    position: absolute;
+    top: calc(50% - 0.35rem);
+    right: 3%;
+    width: 0.7rem;
+    height: 0.7rem;
+    stroke-width: 4;
+  }
+}

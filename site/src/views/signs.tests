@@ -1,0 +1,67 @@
+import test_tabs { BrowserTab, css, wait }
+import ../player { cell, open_game, remark }
+
+with test_tabs
+
+fn flags(tab: BrowserTab) -> Int { tab.count(css(".too_much, .too_little")) }
+
+test "each sign gives its readings from high tide down to low" {
+  tab = open_game()
+  expect tab.texts(css(".sign b")) == ["A", "B"]
+  expect tab.texts(css(".reading")) == ["2", "9", "11", "4", "9", "11"]
+  expect tab.texts(css(".reading.current")) == ["11", "11"]
+  tab.type("Tide", "2")
+  expect tab.texts(css(".reading.current")) == ["2", "4"]
+  expect flags(tab) == 0 and remark(tab) == "0 of 6 readings met."
+}
+
+test "a reading is ticked when it's met, and flagged by one cell more" {
+  tab = open_game()
+  tab.click(cell(1, 1))
+  expect tab.is_visible("A at high tide: 2, met") and remark(tab) == "1 of 6 readings met."
+  tab.click(cell(0, 1))
+  expect tab.is_visible("A at high tide: 2, too much air") and flags(tab) == 1
+  expect remark(tab) == "A reads 2 at high tide, but 3 cells of air already reach it."
+  tab.click("Undo")
+  expect flags(tab) == 0
+}
+
+test "a reading is flagged when rock leaves it too little room, and not before" {
+  tab = open_game()
+  for (column, row) in [(2, 0), (2, 1), (4, 0)] {
+    expect flags(tab) == 0
+    tab.right_click(cell(column, row))
+  }
+
+  expect tab.is_visible("B at high tide: 4, too little room") and flags(tab) == 1
+  expect remark(tab) == "B reads 4 at high tide, but the rock leaves room for only 3."
+}
+
+test "of several flags, the one at the present tide is explained" {
+  tab = open_game()
+  for (column, row) in [(0, 0), (2, 0), (1, 1)] { tab.right_click(cell(column, row)) }
+  expect remark(tab) == "A reads 11 at low tide, but the rock leaves room for only 1."
+  tab.type("Tide", "1")
+  expect remark(tab) == "A reads 9 at middle tide, but the rock leaves room for only 1."
+}
+
+test "hollows that are cut off from the sea are pointed out, but no reading is flagged" {
+  tab = open_game()
+  tab.right_click(cell(4, 3))
+  expect remark(tab) == "Rock has cut the hollows marked ! off from the sea." and flags(tab) == 0
+  wait(1s)
+  box = tab.bounding_box(cell(1, 0))
+  badge = tab.color_at(css("#scene"), box.x + box.width * 0.69, box.y + box.height * 0.8)
+  expect badge.r > 200 and badge.g < 90
+}
+
+test "pressing a reading goes to its tide and counts its air, until the next move" {
+  tab = open_game()
+  tab.click(cell(3, 1))
+  tab.right_click(cell(0, 0))
+  tab.click("B at middle tide: 9")
+  expect tab.attribute("Tide", "aria-valuetext") == "Middle"
+  expect remark(tab) == "B reads 9 at middle tide. Your chart has 2 settled, out of 14 possible."
+  tab.click(cell(3, 2))
+  expect remark(tab) == "0 of 6 readings met."
+}
