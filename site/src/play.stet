@@ -3,6 +3,8 @@ import extra/undo
 import ./rules/atlas { atlas }
 import ./rules/cave { Tide }
 import ./rules/chart { Mark }
+import ./rules/deduce { Shading }
+import ./rules/hint { Aid, find_hint }
 import ./rules/report { report_on }
 import ./rules/survey { Stroke, Survey }
 import ./words { Remark }
@@ -14,7 +16,7 @@ pub var level = 0
 pub var survey = Survey(atlas[0].cave)
 pub var brush = Mark.hollow
 pub var tide = Tide.low
-pub var inspected: Int? = none  // This is the blowhole whose sign was just pressed.
+pub var aid: Aid? = none
 var history = undo.History<Survey>.new()
 var drag: Drag? = none
 
@@ -29,18 +31,40 @@ pub live report = report_on(@survey)
 pub live remark = choose_remark()
 
 fn choose_remark() -> Remark {
-  if @inspected is some(blowhole) {
-    return Remark { text: words.about_line(@report.line(blowhole, @tide)) }
+  match @aid {
+    some(:inspection(blowhole)) => Remark { text: words.about_line(@report.line(blowhole, @tide)) }
+    some(:nudge(hint)) => Remark { text: words.nudge(hint), tone: :helpful }
+    some(:reasoning(found)) => Remark { text: words.reasoning(found, @cave), tone: :helpful }
+    none if words.trouble(@report, @tide) is some(text) => Remark { text, tone: :trouble }
+    none => Remark { text: words.progress(@report) }
   }
-
-  if words.trouble(@report, @tide) is some(text) { return Remark { text, tone: :trouble } }
-  Remark { text: words.progress(@report) }
 }
 
 // Pressing the same reading again puts it away.
 pub fn inspect(blowhole: Int, wanted: Tide) {
-  @inspected = if @inspected == blowhole and @tide == wanted { none } else { blowhole }
+  is_repeat = @aid == some(:inspection(blowhole)) and @tide == wanted
+  @aid = if is_repeat { none } else { some(:inspection(blowhole)) }
   @tide = wanted
+}
+
+// Each call gives more away: first the cell, then the reason, and then the move itself.
+pub fn ask_for_hint() {
+  end_drag()
+  match copy @aid {
+    some(:nudge(:deduction(found))) => @aid = :reasoning(found)
+    some(:nudge(hint)) => shade(hint.advice())
+    some(:reasoning(found)) => shade(found.shading)
+    else => {
+      hint = find_hint(@survey) else return
+      @tide = hint.tide() else @tide
+      @aid = :nudge(hint)
+    }
+  }
+}
+
+fn shade(shading: Shading) {
+  begin_move()
+  @history.change(edit @survey, it => it.shade(shading.cell, shading.mark))
 }
 
 pub fn set_tide(wanted: Tide) { @tide = wanted }
@@ -63,6 +87,7 @@ pub fn press(pointer: Int, mark: Mark, x: F64, y: F64) {
 pub fn move(pointer: Int, x: F64, y: F64) {
   if edit @drag is some(drag) and drag.pointer == pointer {
     @survey.extend_stroke(edit drag.stroke, x, y)
+    @aid = none
   }
 }
 
@@ -79,10 +104,9 @@ fn end_drag() {
   if @drag.take() is some(drag) and drag.before != @survey { @history.record(drag.before) }
 }
 
-// What was being said about the chart is about to go out of date.
 fn begin_move() {
   end_drag()
-  @inspected = none
+  @aid = none
 }
 
 pub fn step_back() {

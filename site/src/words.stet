@@ -1,9 +1,12 @@
 // The sentences that the page says about a chart.
 import ./blowholes { badge }
-import ./rules/cave { Tide }
+import ./rules/cave { Cave, Tide }
+import ./rules/clash { Budget, Clash, higher }
+import ./rules/deduce { Deduction, opposite }
+import ./rules/hint { Hint }
 import ./rules/report { Line, Report }
 
-pub type Tone = calm | trouble
+pub type Tone = calm | trouble | helpful
 pub data Remark { text: Text, tone: Tone = :calm }
 
 // What's wrong with the chart, if anything is.
@@ -30,4 +33,61 @@ pub fn about_line(line: Line) -> Text {
     :met | :undecided =>
       "{opening}. Your chart has {gauge.settled} settled, out of {gauge.possible} possible."
   }
+}
+
+// The first thing that a hint says, which leaves the reasoning to the player.
+pub fn nudge(hint: Hint) -> Text {
+  :deduction(found) = hint else return "The ringed cell is shaded wrongly."
+  if not found.forces.is_empty() {
+    return "Try the ringed cell each way, and follow where it leads. One way goes wrong."
+  }
+
+  match hint.tide() {
+    some(tide) => "The ringed cell can be worked out from the {tide.name} tide readings."
+    none => "The ringed cell can be worked out. Remember that every hollow reaches the sea."
+  }
+}
+
+pub fn reasoning(found: Deduction, cave: Cave) -> Text {
+  (mark, wrong) = (found.shading.mark, opposite(found.shading.mark))
+  forced = match found.forces.size {
+    0 => ""
+    1 => "that would force the small mark, and then "
+    else => "that would force the small marks, and then "
+  }
+
+  "It's {mark.name}. If it were {wrong.name}, {forced}{consequence(found.clash, cave)}."
+}
+
+fn consequence(clash: Clash, cave: Cave) -> Text {
+  match clash {
+    :stranded => "a hollow would be cut off from the sea"
+    :flagged(line) => overrun(line)
+    :too_deep(budget) => overspend(budget)
+    :joined(first, second, tide) => {
+      letters = "{badge(first).letter} and {badge(second).letter}"
+      readings = [first, second].map(index => "{cave.blowholes[index].reading.at(tide)}")
+      "{letters} would share their air at {tide.name} tide, but they read {readings.join(" and ")}"
+    }
+  }
+}
+
+fn overrun(line: Line) -> Text {
+  gauge = line.gauge
+  amount = if gauge.verdict() == :too_much {
+    "{gauge.settled} cells of air"
+  } else {
+    "room for only {gauge.possible}"
+  }
+
+  "{badge(line.blowhole).letter} would have {amount} at {line.tide.name} tide, but it reads {gauge.reading}"
+}
+
+fn overspend(budget: Budget) -> Text {
+  need = match higher(budget.tide) {
+    some(next) => "{budget.above} above the {next.name} line and {budget.below} below it"
+    none => "{budget.below} cells"
+  }
+
+  "{badge(budget.blowhole).letter} would need {need} to reach the water at {budget.tide.name} tide, but it reads {budget.reading}"
 }

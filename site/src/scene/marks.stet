@@ -2,9 +2,8 @@
 import browser
 import ../rules/cave { Plan }
 import ../rules/grid { Cell, cells_where, column_of, members, row_of }
-import ../rules/report { Line }
 import ./outline { Point, noise }
-import ./pen { Pen, disc, halo, label, steps, stroke_through }
+import ./pen { Pen, disc, halo, steps, stroke_through }
 
 pub fn center_of(cell: Cell) -> Point {
   Point { x: F64(column_of(cell)) + 0.5, y: F64(row_of(cell)) + 0.5 }
@@ -78,28 +77,4 @@ fn paint_glow_worms(pen: Pen, cell: Cell, seconds: F64) {
     pen.fill_style = "#effffa"
     disc(pen, x, y, 0.036)
   }
-}
-
-// How much of a reading is settled, written inside its blowhole.
-pub fn paint_tally(pen: Pen, cell: Cell, line: Line) {
-  center = center_of(cell)
-  color: Str = if line.gauge.is_flagged() { "#ff8f7d" } else { "white" }
-  text = "{line.gauge.settled}/{line.gauge.reading}"
-  label(pen, text, center.x, center.y + 0.03, if text.size > 3 { 0.25 } else { 0.3 }, color)
-}
-
-pub fn paint_stranded(pen: Pen, cell: Cell) {
-  center = center_of(cell)
-  pen.fill_style = "#e5392b"
-  disc(pen, center.x + 0.3, center.y + 0.3, 0.17)
-  label(pen, "!", center.x + 0.3, center.y + 0.3, 0.27, "white")
-}
-
-// A bubble, in a cell that a blowhole's air might reach.
-pub fn paint_bubble(pen: Pen, cell: Cell, color: Str) {
-  center = center_of(cell)
-  pen.fill_style = "#14283c"
-  disc(pen, center.x, center.y, 0.15)
-  pen.fill_style = color
-  disc(pen, center.x, center.y, 0.12)
 }

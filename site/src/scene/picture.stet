@@ -3,6 +3,7 @@ import ../rules/cave { Cave, Tide, chamber }
 import ../rules/chambers { Chamber }
 import ../rules/chart { Chart, possible }
 import ../rules/grid { Cell, members }
+import ../rules/hint { Aid }
 import ../rules/report { Report }
 
 pub data Picture {
@@ -11,7 +12,7 @@ pub data Picture {
   tide: Tide,
   chambers: List<Chamber>,
   report: Report,
-  inspected: Int?,
+  aid: Aid?,
 }
 
 // The unknown cells that might still be part of a blowhole's chamber.

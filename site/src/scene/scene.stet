@@ -1,12 +1,12 @@
 // Paints the whole scene, from back to front, on every frame.
 import browser
-import ../blowholes { badge }
 import ../rules/cave { Plan }
 import ../rules/chart { settled }
-import ../rules/grid { cell_count, members }
+import ../rules/grid { cell_count }
 import ./cavern { cavern_shape, paint_air, paint_walls }
 import ./cliff { paint_cliff, silhouette }
-import ./marks { paint_bubble, paint_clues, paint_joints, paint_paper, paint_stranded, paint_tally }
+import ./marks { paint_clues, paint_joints, paint_paper }
+import ./notes { paint_notes }
 import ./outline { Point }
 import ./pen { Frame, Pen }
 import ./picture { Picture }
@@ -47,7 +47,7 @@ pub fn Painter.paint(edit self, picture: Picture, frame: Frame, elapsed: F64) {
   @pen.draw_image(@cliff.canvas, frame.left, frame.top, frame.width(), frame.height())
   @paint_section(picture, frame, waves)
   paint_pole(@pen, plan, frame, picture.tide)
-  paint_notes(@pen, picture)
+  paint_notes(@pen, picture, @seconds)
   paint_float(@pen, frame, picture.tide, @level + 0.03 * (@seconds * 1.6).sin())
 }
 
@@ -90,16 +90,4 @@ fn Painter.paint_section(self, picture: Picture, frame: Frame, waves: [Point]) {
   paint_water(@pen, plan, frame, waves)
   @pen.restore()
   paint_clues(@pen, plan, @seconds)
-}
-
-// What's written over the cliff to help the player.
-fn paint_notes(pen: Pen, picture: Picture) {
-  for index, blowhole in picture.cave.blowholes {
-    paint_tally(pen, blowhole.cell, picture.report.line(index, picture.tide))
-  }
-
-  for cell in members(picture.report.stranded) { paint_stranded(pen, cell) }
-  if picture.inspected is some(index) {
-    for cell in picture.prospects(index) { paint_bubble(pen, cell, badge(index).color) }
-  }
 }

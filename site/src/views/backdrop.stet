@@ -13,7 +13,7 @@ live picture = Picture {
   tide: play.tide,
   chambers: chambers(play.cave, play.chart, play.tide),
   report: play.report,
-  inspected: play.inspected,
+  aid: play.aid,
 }
 
 pub view Backdrop() {

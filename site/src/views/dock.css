@@ -47,4 +47,19 @@
   text-wrap: balance;
 
   &.trouble { color: #ffb3a6 }
+  &.helpful { color: #ffe382 }
+}
+
+.tools > .hint {
+  display: flex;
+  align-items: center;
+  justify-content: center;
+  gap: 0.3rem;
+  width: 6.75rem;
+  margin-left: 0.3rem;
+  border: 1px solid rgb(255 227 130 / 0.55);
+  border-radius: 99px;
+  color: #ffe382;
+  font-weight: 600;
+  white-space: nowrap;
 }

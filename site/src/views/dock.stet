@@ -2,6 +2,7 @@
 import icons { Icon }
 import ../play
 import ../rules/chart { Mark }
+import ../rules/hint { Aid }
 
 pub view Dock() {
   <footer class="dock">
@@ -38,6 +39,10 @@ pub view Dock() {
       >
         <Icon name={icons.eraser}/>
       </button>
+      <button class="plain hint" on.click={play.ask_for_hint()}>
+        <Icon name={icons.lightbulb}/>
+        {hint_label(play.aid)}
+      </button>
     </div>
   </footer>
 }
@@ -47,4 +52,14 @@ view Brush(mark: Mark, label: Str) {
     <span class="swatch {mark.name}"></span>
     {label}
   </button>
+}
+
+// The button says what the next press will give away.
+fn hint_label(aid: Aid?) -> Str {
+  match aid {
+    some(:nudge(:mistake(_))) => "Clear it"
+    some(:nudge(_)) => "Explain"
+    some(:reasoning(_)) => "Shade it"
+    else => "Hint"
+  }
 }

@@ -1,0 +1,73 @@
+// What's written over the cliff to help the player: tallies, warnings and hints.
+import browser
+import ../blowholes { badge }
+import ../rules/deduce { Shading }
+import ../rules/grid { Cell, members }
+import ../rules/report { Line }
+import ./marks { center_of, trace_square }
+import ./pen { Pen, disc, label }
+import ./picture { Picture }
+
+pub fn paint_notes(pen: Pen, picture: Picture, seconds: F64) {
+  for index, blowhole in picture.cave.blowholes {
+    paint_tally(pen, blowhole.cell, picture.report.line(index, picture.tide))
+  }
+
+  for cell in members(picture.report.stranded) { paint_stranded(pen, cell) }
+  match picture.aid else return {
+    :inspection(index) => for cell in picture.prospects(index) {
+      paint_bubble(pen, cell, badge(index).color)
+    }
+    :nudge(hint) => paint_ring(pen, hint.advice().cell, seconds)
+    :reasoning(found) => {
+      paint_ring(pen, found.shading.cell, seconds)
+      for shading in found.forces { paint_supposed(pen, shading) }
+    }
+  }
+}
+
+// How much of a reading is settled, written inside its blowhole.
+fn paint_tally(pen: Pen, cell: Cell, line: Line) {
+  center = center_of(cell)
+  color: Str = if line.gauge.is_flagged() { "#ff8f7d" } else { "white" }
+  text = "{line.gauge.settled}/{line.gauge.reading}"
+  label(pen, text, center.x, center.y + 0.03, if text.size > 3 { 0.25 } else { 0.3 }, color)
+}
+
+fn paint_stranded(pen: Pen, cell: Cell) {
+  center = center_of(cell)
+  pen.fill_style = "#e5392b"
+  disc(pen, center.x + 0.3, center.y + 0.3, 0.17)
+  label(pen, "!", center.x + 0.3, center.y + 0.3, 0.27, "white")
+}
+
+// A bubble, in a cell that a blowhole's air might reach.
+fn paint_bubble(pen: Pen, cell: Cell, color: Str) {
+  center = center_of(cell)
+  pen.fill_style = "#14283c"
+  disc(pen, center.x, center.y, 0.15)
+  pen.fill_style = color
+  disc(pen, center.x, center.y, 0.12)
+}
+
+fn paint_ring(pen: Pen, cell: Cell, seconds: F64) {
+  trace_square(pen, cell, 0.94 + 0.05 * (seconds * 4.0).sin())
+  for (color, width) in [("#14283c", 0.17), ("#ffd21f", 0.1)] {
+    pen.stroke_style = color
+    pen.line_width = width
+    pen.stroke()
+  }
+}
+
+// A small mark, for a cell that a wrong guess would force.
+fn paint_supposed(pen: Pen, shading: Shading) {
+  if shading.mark == :hollow {
+    center = center_of(shading.cell)
+    pen.fill_style = "#1c2140"
+    disc(pen, center.x, center.y, 0.26)
+  } else {
+    pen.fill_style = "#9e6140"
+    trace_square(pen, shading.cell, 0.5)
+    pen.fill()
+  }
+}
