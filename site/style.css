@@ -37,6 +37,9 @@
   gap: 0.5rem;
   padding: 0.75rem clamp(0.75rem, 2.5vw, 1.75rem) 0;
   color: var(--ink);
+  transition: color 0.8s;
+
+  .evening > & { color: var(--paper) }
 
   h1 { font: 600 0.7rem var(--font-sans); letter-spacing: 0.16em; text-transform: uppercase }
   h2 { margin: 0; font: 600 clamp(1.2rem, 3vw, 1.8rem) / 1.15 var(--font-heading) }

@@ -6,7 +6,7 @@ import ./views/board { Board }
 import ./views/dock { Dock }
 
 view Page() {
-  <main class="game dark">
+  <main class="game dark" class.evening={play.is_won}>
     <Backdrop/>
     <header>
       <hgroup><h1>"The Breathing Sea Cave"</h1><h2>{play.entry.name}</h2></hgroup>

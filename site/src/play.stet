@@ -2,7 +2,7 @@
 import extra/undo
 import ./rules/atlas { atlas }
 import ./rules/cave { Tide }
-import ./rules/chart { Mark }
+import ./rules/chart { Mark, filled_in }
 import ./rules/deduce { Shading }
 import ./rules/hint { Aid, find_hint }
 import ./rules/report { report_on }
@@ -22,15 +22,19 @@ var drag: Drag? = none
 
 pub live entry = atlas[@level]
 pub live cave = @survey.cave
-pub live chart = @survey.chart
+pub live chart = if @is_won { filled_in(@survey.chart) } else { @survey.chart }
 pub live can_undo = @history.can_undo()
 pub live can_redo = @history.can_redo()
 pub live is_blank = @survey == Survey(@cave)
 
 pub live report = report_on(@survey)
+
+// A stroke may pass through the answer on its way to something else, so it has to end first.
+pub live is_won = @report.is_solved and @drag is none
 pub live remark = choose_remark()
 
 fn choose_remark() -> Remark {
+  if @is_won { return Remark { text: words.farewell } }
   match @aid {
     some(:inspection(blowhole)) => Remark { text: words.about_line(@report.line(blowhole, @tide)) }
     some(:nudge(hint)) => Remark { text: words.nudge(hint), tone: :helpful }
@@ -50,6 +54,7 @@ pub fn inspect(blowhole: Int, wanted: Tide) {
 // Each call gives more away: first the cell, then the reason, and then the move itself.
 pub fn ask_for_hint() {
   end_drag()
+  if @is_won { return }
   match copy @aid {
     some(:nudge(:deduction(found))) => @aid = :reasoning(found)
     some(:nudge(hint)) => shade(hint.advice())
@@ -77,7 +82,7 @@ pub fn other_brush() -> Mark {
 
 // A second finger is ignored for as long as the first is down.
 pub fn press(pointer: Int, mark: Mark, x: F64, y: F64) {
-  if @drag is some(drag) and drag.pointer != pointer { return }
+  if @is_won or (@drag is some(drag) and drag.pointer != pointer) { return }
   begin_move()
   before = @survey
   stroke = @survey.begin_stroke(mark, x, y)

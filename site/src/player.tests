@@ -43,3 +43,18 @@ pub fn color_of(tab: BrowserTab, column: Int, row: Int) -> TestColor {
 }
 
 pub fn remark(tab: BrowserTab) -> Text { tab.texts(css(".remark")).join("") }
+
+// Digs every hollow of The Twins but the last, which is at column 4 of row 3.
+pub fn almost_solve(tab: BrowserTab) {
+  tab.drag(cell(1, 0), cell(1, 2))
+  tab.drag(cell(3, 0), cell(3, 3))
+  tab.drag(cell(4, 0), cell(4, 1))
+  tab.click(cell(2, 2))
+}
+
+pub fn solve(tab: BrowserTab) {
+  almost_solve(tab)
+  tab.click(cell(4, 3))
+}
+
+pub fn tide(tab: BrowserTab) -> Text { tab.attribute("Tide", "aria-valuetext") else "" }

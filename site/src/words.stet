@@ -17,12 +17,14 @@ pub fn trouble(report: Report, tide: Tide) -> Text? {
 }
 
 pub fn progress(report: Report) -> Text {
-  if report.met_count() < report.lines.size {
+  if report.is_solved or report.met_count() < report.lines.size {
     "{report.met_count()} of {report.lines.size} readings met."
   } else {
     "Every reading is met, but not every hollow reaches the sea yet."
   }
 }
+
+pub const farewell = "Charted! The cave breathes with the sea. Slide the tide to make it spout."
 
 pub fn about_line(line: Line) -> Text {
   gauge = line.gauge

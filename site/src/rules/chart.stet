@@ -84,6 +84,15 @@ pub fn is_solved(cave: Cave, chart: Chart) -> Bool {
     and not cut_off(settled(chart), settled(chart), cave.plan.sea).has(true)
 }
 
+// The chart with rock wherever it was unknown.
+pub fn filled_in(take chart: Chart) -> Chart {
+  for edit mark in chart {
+    if mark == :unknown { mark = :rock }
+  }
+
+  chart
+}
+
 pub fn meets_readings(cave: Cave, chart: Chart) -> Bool {
   claim result == gives_readings(settled(chart), cave.plan.waterlines, cave.blowholes)
 

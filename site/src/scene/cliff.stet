@@ -132,3 +132,9 @@ fn paint_turf(pen: Pen, plan: Plan, frame: Frame) {
     }
   }
 }
+
+// Darkens the cliff for the evening. The pen has to be clipped to it.
+pub fn paint_nightfall(pen: Pen, frame: Frame, dusk: F64) {
+  pen.fill_style = "rgb(34 18 66 / {0.5 * dusk})"
+  frame.fill(pen)
+}

@@ -36,6 +36,12 @@ pub fn downward(pen: Pen, top: F64, bottom: F64, colors: [Str]) -> CanvasGradien
   gradient
 }
 
+// A color that turns from its daytime red, green and blue to its evening ones.
+pub fn mixed(day: [Int; 3], evening: [Int; 3], dusk: F64) -> Text {
+  parts = List.filled_by(3, i => (F64(day[i]) + F64(evening[i] - day[i]) * dusk).to_fixed(0))
+  "rgb({parts.join(" ")})"
+}
+
 pub fn disc(pen: Pen, x: F64, y: F64, radius: F64) {
   pen.begin_path()
   pen.arc(x, y, radius, 0, tau)

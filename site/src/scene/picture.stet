@@ -2,7 +2,7 @@
 import ../rules/cave { Cave, Tide, chamber }
 import ../rules/chambers { Chamber }
 import ../rules/chart { Chart, possible }
-import ../rules/grid { Cell, members }
+import ../rules/grid { Cell, cell_count, members }
 import ../rules/hint { Aid }
 import ../rules/report { Report }
 
@@ -10,13 +10,32 @@ pub data Picture {
   cave: Cave,
   chart: Chart,
   tide: Tide,
-  chambers: List<Chamber>,
+  chambers: List<List<Chamber>>,  // There's a list for each tide, from low to high.
   report: Report,
   aid: Aid?,
+  is_won: Bool,
+}
+
+pub fn Picture.waterline(self) -> F64 { F64(@cave.waterline(@tide)) }
+
+// This is 1 for each cell that's under paper, and 0 for the rest.
+pub fn Picture.covers(self) -> [F64; cell_count] {
+  var covers = [0.0; cell_count]
+  for cell, mark in @chart {
+    if mark == :unknown { covers[cell] = 1.0 }
+  }
+
+  covers
 }
 
 // The unknown cells that might still be part of a blowhole's chamber.
 pub fn Picture.prospects(self, blowhole: Int) -> List<Cell> {
   reach = chamber(possible(@chart), @cave.waterline(@tide), @cave.blowholes[blowhole].cell)
   members(reach).filter(cell => @chart[cell] == :unknown)
+}
+
+// While the water is on its way, chambers stay whole until it has risen far enough to part them.
+pub fn Picture.chambers_above(self, level: F64) -> [Chamber] {
+  reached = Tide.all.last_where(tide => level < F64(@cave.waterline(tide)) + 0.12) else :low
+  @chambers[Int(reached)]
 }

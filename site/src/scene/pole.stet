@@ -8,7 +8,7 @@ import ./pen { Frame, Pen, label, stroke_through }
 // The slider in views/board.css lies over this.
 fn pole_x(frame: Frame) -> F64 { -0.42 - 1.75 * frame.rem }
 
-pub fn paint_pole(pen: Pen, plan: Plan, frame: Frame, tide: Tide) {
+pub fn paint_pole(pen: Pen, plan: Plan, frame: Frame, tide: Tide, dusk: F64) {
   x = pole_x(frame)
   top = Point { x, y: F64(plan.waterlines.high) - 0.5 - 0.8 * frame.rem }
   pen.stroke_style = "#2a3346"
@@ -17,7 +17,9 @@ pub fn paint_pole(pen: Pen, plan: Plan, frame: Frame, tide: Tide) {
   for stop in Tide.all {
     if stop == tide { continue }
     y = F64(plan.waterlines.at(stop))
+    pen.global_alpha = 1.0 - dusk
     paint_tide_line(pen, Point { x, y }, Point { x: F64(plan.width) + 0.2, y }, frame.rem)
+    pen.global_alpha = 1
     plate(pen, x, y, 3.0 * frame.rem, 1.25 * frame.rem, "#fdf6e6")
     label(pen, stop.title, x, y, 0.7 * frame.rem, "#14283c")
   }

@@ -1,11 +1,11 @@
-// Paints the whole scene, from back to front, on every frame.
+// Paints the whole scene, from back to front.
 import browser
 import ../rules/cave { Plan }
 import ../rules/chart { settled }
-import ../rules/grid { cell_count }
 import ./cavern { cavern_shape, paint_air, paint_walls }
-import ./cliff { paint_cliff, silhouette }
+import ./cliff { paint_cliff, paint_nightfall, silhouette }
 import ./marks { paint_clues, paint_joints, paint_paper }
+import ./motion { Motion }
 import ./notes { paint_notes }
 import ./outline { Point }
 import ./pen { Frame, Pen }
@@ -16,9 +16,6 @@ import ./sky { paint_sky }
 
 pub type Painter {
   pen: Pen,
-  seconds: F64 = 0.0,
-  level: F64 = 0.0,  // The water takes a moment to reach the tide's line.
-  covers: [F64; cell_count] = [0.0; cell_count],
 
   // The cliff is slow to paint, so it's kept on a canvas of its own.
   cliff: Pen,
@@ -35,30 +32,21 @@ pub fn Painter.on(canvas: HTMLCanvasElement) -> Painter? {
   }
 }
 
-pub fn Painter.paint(edit self, picture: Picture, frame: Frame, elapsed: F64) {
+pub fn Painter.paint(edit self, picture: Picture, motion: Motion, frame: Frame) {
   plan = picture.cave.plan
-  @advance(picture, elapsed)
   @keep_cliff(plan, frame)
-
   frame.prepare(@pen)
-  waves = surface(frame, @level, @seconds)
-  paint_sky(@pen, frame, F64(plan.waterlines.high) + 0.5, @seconds)
-  paint_water(@pen, plan, frame, waves)
-  @pen.draw_image(@cliff.canvas, frame.left, frame.top, frame.width(), frame.height())
-  @paint_section(picture, frame, waves)
-  paint_pole(@pen, plan, frame, picture.tide)
-  paint_notes(@pen, picture, @seconds)
-  paint_float(@pen, frame, picture.tide, @level + 0.03 * (@seconds * 1.6).sin())
-}
 
-fn Painter.advance(edit self, picture: Picture, elapsed: F64) {
-  waterline = F64(picture.cave.waterline(picture.tide))
-  if @seconds == 0.0 { @level = waterline }
-  @level += (waterline - @level) * (1.0 - (-6.0 * elapsed).exp())
-  @seconds += elapsed
-  for cell, mark in picture.chart {
-    @covers[cell] = if mark == :unknown { 1.0 } else { max(@covers[cell] - elapsed * 7.0, 0.0) }
-  }
+  waves = surface(frame, motion.level, motion.seconds)
+  paint_sky(@pen, frame, F64(plan.waterlines.high) + 0.5, motion.seconds, motion.dusk)
+  paint_water(@pen, plan, frame, waves, motion.dusk)
+  @pen.draw_image(@cliff.canvas, frame.left, frame.top, frame.width(), frame.height())
+  @paint_section(picture, motion, frame, waves)
+
+  paint_pole(@pen, plan, frame, picture.tide, motion.dusk)
+  paint_notes(@pen, picture, motion.seconds)
+  paint_float(@pen, frame, picture.tide, motion.level + 0.03 * (motion.seconds * 1.6).sin())
+  motion.spray.paint(@pen)
 }
 
 fn Painter.keep_cliff(edit self, plan: Plan, frame: Frame) {
@@ -70,24 +58,30 @@ fn Painter.keep_cliff(edit self, plan: Plan, frame: Frame) {
 }
 
 // The cross section, which is all that lies within the cliff.
-fn Painter.paint_section(self, picture: Picture, frame: Frame, waves: [Point]) {
+fn Painter.paint_section(self, picture: Picture, motion: Motion, frame: Frame, waves: [Point]) {
   plan = picture.cave.plan
   cavern = cavern_shape(plan, settled(picture.chart))
   @pen.save()
   @pen.clip(@cliff_shape, :nonzero)
-  paint_joints(@pen, plan, 1.0)
+  paint_nightfall(@pen, frame, motion.dusk)
+  paint_joints(@pen, plan, 1.0 - motion.dusk)
   paint_walls(@pen, plan, cavern)
-  for chamber in picture.chambers { paint_air(@pen, plan, cavern, chamber, 1.0) }
-  for cell, cover in @covers {
+  brightness = 1.0 + motion.dusk * (0.7 + 1.6 * motion.swell)
+  for chamber in picture.chambers_above(motion.level) {
+    paint_air(@pen, plan, cavern, chamber, brightness)
+  }
+
+  for cell, cover in motion.covers {
     if cover > 0.0 { paint_paper(@pen, cell, cover) }
   }
 
+  @pen.global_alpha = 1.0 - motion.dusk
   paint_flood(@pen, plan, frame, waves)
   @pen.restore()
 
   @pen.save()
   @pen.clip(cavern, :nonzero)
-  paint_water(@pen, plan, frame, waves)
+  paint_water(@pen, plan, frame, waves, motion.dusk)
   @pen.restore()
-  paint_clues(@pen, plan, @seconds)
+  paint_clues(@pen, plan, motion.seconds)
 }

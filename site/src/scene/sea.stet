@@ -2,7 +2,7 @@
 import browser
 import ../rules/cave { Plan }
 import ./outline { Point }
-import ./pen { Frame, Pen, downward, polygon, steps, stroke_through }
+import ./pen { Frame, Pen, downward, mixed, polygon, steps, stroke_through }
 
 pub fn surface(frame: Frame, level: F64, seconds: F64) -> List<Point> {
   steps(frame.left, frame.right, 0.15).map(x => {
@@ -21,10 +21,15 @@ fn below(waves: [Point], frame: Frame) -> Path2D {
   )
 }
 
-pub fn paint_water(pen: Pen, plan: Plan, frame: Frame, waves: [Point]) {
+pub fn paint_water(pen: Pen, plan: Plan, frame: Frame, waves: [Point], dusk: F64) {
   top = F64(plan.waterlines.high)
+  colors = [
+    mixed([53, 176, 196], [52, 140, 184], dusk),
+    mixed([26, 127, 166], [28, 88, 150], dusk),
+    mixed([15, 70, 112], [16, 42, 96], dusk),
+  ]
   pen.fill_style =
-    downward(pen, top, F64(plan.waterlines.low) + 4.0, ["#35b0c4", "#1a7fa6", "#0f4670"])
+    downward(pen, top, F64(plan.waterlines.low) + 4.0, colors.map(color => color[..]))
   pen.fill(below(waves, frame), :nonzero)
   pen.stroke_style = "rgb(232 252 255 / 0.9)"
   pen.line_width = 0.06

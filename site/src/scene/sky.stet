@@ -1,25 +1,46 @@
 // The sky, and the coast in the distance.
 import browser
 import ./outline { Point, noise }
-import ./pen { Frame, Pen, downward, halo, disc, polygon, steps }
+import ./pen { Frame, Pen, downward, halo, mixed, disc, polygon, steps }
 
-pub fn paint_sky(pen: Pen, frame: Frame, horizon: F64, seconds: F64) {
+// `dusk` runs from 0 to 1 as the sun goes down.
+pub fn paint_sky(pen: Pen, frame: Frame, horizon: F64, seconds: F64, dusk: F64) {
   pen.fill_style = downward(pen, frame.top, horizon, ["#79b4d6", "#b7dbe4", "#f7ead0"])
   frame.fill(pen)
-  sun = Point { x: min(frame.left * 0.62, -0.4), y: frame.top * 0.25 }
+  if dusk > 0.01 { paint_evening(pen, frame, horizon, seconds, dusk) }
+  sun = Point {
+    x: min(frame.left * 0.62, -0.4),
+    y: frame.top * 0.25 * (1.0 - dusk) + (horizon - 1.9) * dusk,
+  }
+
   halo(pen, sun.x, sun.y, 4.0, "255 248 220", 0.8)
   pen.fill_style = "#fffaea"
   disc(pen, sun.x, sun.y, 0.5)
+  pen.fill_style = "rgb(255 255 255 / {0.34 - 0.24 * dusk})"
   for cloud in 0..6 { paint_cloud(pen, frame, cloud, seconds) }
-  paint_far_coast(pen, frame, horizon - 1.6, 0.0, "rgb(120 156 184 / 0.35)")
-  paint_far_coast(pen, frame, horizon - 0.7, 2.4, "rgb(88 130 160 / 0.4)")
+  paint_far_coast(pen, frame, horizon - 1.6, 0.0, mixed([183, 201, 206], [190, 124, 150], dusk))
+  paint_far_coast(pen, frame, horizon - 0.7, 2.4, mixed([152, 176, 190], [132, 96, 146], dusk))
+}
+
+fn paint_evening(pen: Pen, frame: Frame, horizon: F64, seconds: F64, dusk: F64) {
+  pen.global_alpha = dusk
+  pen.fill_style =
+    downward(pen, frame.top, horizon - 1.0, ["#232a66", "#65509a", "#ee8f96", "#ffe2a0"])
+  frame.fill(pen)
+  pen.fill_style = "white"
+  for star in 0..70 {
+    height = noise(star, 8)
+    pen.global_alpha = dusk * height * (0.7 + 0.3 * (seconds * 1.7 + F64(star)).sin())
+    disc(pen, frame.left + frame.width() * noise(star, 9), frame.top * height, 0.07 * frame.rem)
+  }
+
+  pen.global_alpha = 1
 }
 
 fn paint_cloud(pen: Pen, frame: Frame, cloud: Int, seconds: F64) {
   lap = F64(cloud) / 6.0 + seconds * (0.03 + 0.05 * noise(cloud, 1)) / (frame.width() + 8.0)
   x = frame.left - 6.0 + (lap - lap.floor()) * (frame.width() + 8.0)
   y = frame.top * noise(cloud, 2) * 0.9
-  pen.fill_style = "rgb(255 255 255 / 0.34)"
   pen.begin_path()
   for streak in 0..3 {
     length = 1.4 + 1.6 * noise(cloud, streak + 3)

@@ -1,8 +1,11 @@
 // The canvas, which fills the window. CSS lays the board out, and the scene is drawn to line up
 // with it.
 import browser
+import ../breath
 import ../play
+import ../rules/cave { Tide }
 import ../rules/chambers { chambers }
+import ../scene/motion { Motion }
 import ../scene/pen { Frame }
 import ../scene/picture { Picture }
 import ../scene/scene { Painter }
@@ -11,9 +14,10 @@ live picture = Picture {
   cave: play.cave,
   chart: play.chart,
   tide: play.tide,
-  chambers: chambers(play.cave, play.chart, play.tide),
+  chambers: Tide.all.map(tide => chambers(play.cave, play.chart, tide)),
   report: play.report,
   aid: play.aid,
+  is_won: play.is_won,
 }
 
 pub view Backdrop() {
@@ -22,6 +26,7 @@ pub view Backdrop() {
 
 fn animate(canvas: HTMLCanvasElement) {
   var painter = Painter.on(canvas) else return
+  var motion = Motion.at_rest(@picture)
   var last_frame = await Window.next_frame()
   loop {
     now = await Window.next_frame()
@@ -30,7 +35,13 @@ fn animate(canvas: HTMLCanvasElement) {
     elapsed = min(now - last_frame, 250.0) / 1000.0
     last_frame = now
     frame = frame_of(canvas) else continue
-    painter.paint(@picture, frame, elapsed)
+    if breath.prefers_stillness() {
+      motion = Motion.at_rest(@picture)
+    } else {
+      motion.advance(@picture, frame, elapsed)
+    }
+
+    painter.paint(@picture, motion, frame)
   }
 }
 

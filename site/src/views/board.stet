@@ -1,6 +1,7 @@
 // The board lies unseen over the canvas's cells. It takes the pointer, and tells a screen reader
 // what's on the chart.
 import ../blowholes { badge }
+import ../breath
 import ../play
 import ../rules/cave { Tide }
 import ../rules/grid { Cell, cell_at, column_of, row_of }
@@ -35,7 +36,7 @@ view TideSlider() {
       min="0"
       max="2"
       value={Int(play.tide)}
-      on.input={play.set_tide(Tide.all[value])}
+      on.input={breath.slide_tide(Tide.all[value])}
     />
   </div>
 }
@@ -59,7 +60,7 @@ view Grid() {
             role="gridcell"
             id="cell-{cell}"
             aria-label={describe(cell)}
-            class.fixed={play.cave.plan.shown[cell]}
+            class.fixed={play.is_won or play.cave.plan.shown[cell]}
           ></div>
         }
       </div>

@@ -11,8 +11,6 @@
   display: flex;
   align-items: center;
   gap: 0.2rem;
-
-  > button { min-width: 2.5rem; min-height: 2.75rem; color: inherit }
 }
 
 .brushes {
@@ -50,16 +48,18 @@
   &.helpful { color: #ffe382 }
 }
 
-.tools > .hint {
+.pill {
   display: flex;
   align-items: center;
   justify-content: center;
   gap: 0.3rem;
-  width: 6.75rem;
+  height: 2.75rem;
   margin-left: 0.3rem;
-  border: 1px solid rgb(255 227 130 / 0.55);
+  padding: 0 1.2rem;
+  border: 1px solid color-mix(in srgb, currentcolor 50%, transparent);
   border-radius: 99px;
-  color: #ffe382;
   font-weight: 600;
   white-space: nowrap;
+
+  &.hint { width: 6.5rem; padding: 0; color: #ffe382 }
 }

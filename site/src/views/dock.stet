@@ -3,48 +3,50 @@ import icons { Icon }
 import ../play
 import ../rules/chart { Mark }
 import ../rules/hint { Aid }
+import ./icon_button { IconButton }
 
 pub view Dock() {
   <footer class="dock">
     <p role="status" class="remark {play.remark.tone.name}">{play.remark.text}</p>
-    <div class="tools">
-      <div class="brushes" role="group" aria-label="Brush">
-        <Brush mark={:hollow} label="Hollow"/>
-        <Brush mark={:rock} label="Rock"/>
-      </div>
-      <button
-        class="ghost icon"
-        aria-label="Undo"
-        data-tip="Undo"
-        disabled={not play.can_undo}
-        on.click={play.step_back()}
-      >
-        <Icon name={icons.undo_2}/>
-      </button>
-      <button
-        class="ghost icon"
-        aria-label="Redo"
-        data-tip="Redo"
-        disabled={not play.can_redo}
-        on.click={play.step_forward()}
-      >
-        <Icon name={icons.redo_2}/>
-      </button>
-      <button
-        class="ghost icon"
-        aria-label="Start over"
-        data-tip="Start over"
-        disabled={play.is_blank}
-        on.click={play.start_over()}
-      >
-        <Icon name={icons.eraser}/>
-      </button>
-      <button class="plain hint" on.click={play.ask_for_hint()}>
-        <Icon name={icons.lightbulb}/>
-        {hint_label(play.aid)}
-      </button>
-    </div>
+    if play.is_won { <Onward/> } else { <Tools/> }
   </footer>
+}
+
+view Onward() {
+  <div class="tools">
+    <button class="plain pill" on.click={play.start_over()}>"Chart it again"</button>
+  </div>
+}
+
+view Tools() {
+  <div class="tools">
+    <div class="brushes" role="group" aria-label="Brush">
+      <Brush mark={:hollow} label="Hollow"/>
+      <Brush mark={:rock} label="Rock"/>
+    </div>
+    <IconButton
+      label="Undo"
+      icon={icons.undo_2}
+      disabled={not play.can_undo}
+      on.click={play.step_back()}
+    />
+    <IconButton
+      label="Redo"
+      icon={icons.redo_2}
+      disabled={not play.can_redo}
+      on.click={play.step_forward()}
+    />
+    <IconButton
+      label="Start over"
+      icon={icons.eraser}
+      disabled={play.is_blank}
+      on.click={play.start_over()}
+    />
+    <button class="plain pill hint" on.click={play.ask_for_hint()}>
+      <Icon name={icons.lightbulb}/>
+      {hint_label(play.aid)}
+    </button>
+  </div>
 }
 
 view Brush(mark: Mark, label: Str) {

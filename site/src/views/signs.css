@@ -4,6 +4,9 @@
   bottom: calc(100% + var(--cell) * 0.34 + 0.85rem);
   width: 100%;
   color: var(--ink);
+
+  /* They make way for the spouts. */
+  &.gone { visibility: hidden; opacity: 0; transition: opacity 0.8s 0.5s, visibility 0s 1.3s }
 }
 
 .sign,

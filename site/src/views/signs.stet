@@ -15,7 +15,7 @@ table spoken(verdict: Verdict) -> Str {
 }
 
 pub view Signs() {
-  <div class="signs">
+  <div class="signs" class.gone={play.is_won}>
     <div class="legend" aria-hidden="true">
       for tide in Tide.all.reversed() {
         <span class.current={tide == play.tide}>{tide.title}</span>

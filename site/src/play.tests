@@ -1,0 +1,81 @@
+import test_tabs { BrowserTab, css, wait }
+import ./player { almost_solve, cell, open_game, remark, row_marks, solve, tide }
+
+with test_tabs
+
+fn is_charted(tab: BrowserTab) -> Bool { remark(tab).starts_with("Charted!") }
+
+// The tides that come, without repeats, over some seconds.
+fn tides_during(tab: BrowserTab, seconds: Int) -> List<Text> {
+  var seen = List<Text>()
+  for _ in 0..seconds * 2 {
+    if seen.last() != tide(tab) { seen.push(tide(tab)) }
+    wait(500ms)
+  }
+
+  seen
+}
+
+test "the last hollow solves the cave, fills in the rock and locks the chart" {
+  tab = open_game()
+  almost_solve(tab)
+  expect remark(tab) == "4 of 6 readings met."
+  tab.click(cell(4, 3))
+  expect is_charted(tab) and row_marks(tab, 2) == "#...#"
+  tab.click(cell(2, 2))
+  expect is_charted(tab) and row_marks(tab, 2) == "#...#"
+  tab.click("Chart it again")
+  expect remark(tab) == "0 of 6 readings met." and row_marks(tab, 2) == "?????"
+}
+
+test "meeting every reading doesn't solve a cave that misses the sea" {
+  tab = open_game()
+  almost_solve(tab)
+  tab.click(cell(2, 3))
+  expect remark(tab) == "Every reading is met, but not every hollow reaches the sea yet."
+}
+
+test "a stroke that passes through the answer doesn't win" {
+  tab = open_game()
+  almost_solve(tab)
+  tab.finger_down(cell(4, 3), 20.0, 20.0)
+  expect not is_charted(tab)
+  tab.finger_move(cell(4, 2), 20.0, 20.0)
+  tab.finger_up()
+  expect remark(tab) == "A reads 11 at low tide, but 12 cells of air already reach it."
+}
+
+test "a solved cave breathes, and waits while the player has the slider" {
+  set_time_limit(120s)
+  tab = open_game()
+  solve(tab)
+  expect tides_during(tab, 9) == ["Low", "Middle", "High", "Middle", "Low"]
+  tab.type("Tide", "2")
+  expect tides_during(tab, 6) == ["High"]
+  expect tides_during(tab, 4).has("Low")
+}
+
+test "the sea stops when the cave is charted again" {
+  tab = open_game()
+  solve(tab)
+  wait(2s)
+  tab.click("Chart it again")
+  expect tides_during(tab, 5) == ["Middle"]
+}
+
+test "the sea is still for someone who asks for less motion" {
+  tab = open_game()
+  tab.set_reduced_motion(true)
+  solve(tab)
+  expect tides_during(tab, 4) == ["Low"]
+}
+
+test "a solved cave's blowholes spout into the evening sky" {
+  tab = open_game()
+  solve(tab)
+  wait(3600ms)
+  box = tab.bounding_box(cell(1, 0))
+  spout = tab.color_at(css("#scene"), box.x + box.width * 0.5, box.y - box.height * 0.7)
+  sky = tab.color_at(css("#scene"), box.x - box.width * 2.0, box.y - box.height * 0.7)
+  expect spout.g > sky.g + 40 and sky.g < 150
+}

@@ -1,0 +1,50 @@
+// The parts of the scene that take a moment to catch up with the game.
+import ../rules/grid { cell_count }
+import ./pen { Frame }
+import ./picture { Picture }
+import ./spray { Spray }
+
+pub data Motion {
+  seconds: F64 = 0.0,
+  level: F64,        // This is the water's height, in rows.
+  swell: F64 = 0.0,  // This runs from 0 to 1 as the rising sea squeezes the air.
+  dusk: F64,         // This runs from 0 to 1 once the cave is solved.
+  covers: [F64; cell_count] = [0.0; cell_count],
+  spray: Spray,
+}
+
+pub fn Motion.at_rest(picture: Picture) -> Motion {
+  Motion {
+    level: picture.waterline(),
+    dusk: if picture.is_won { 1.0 } else { 0.0 },
+    covers: picture.covers(),
+    spray: Spray(),
+  }
+}
+
+pub fn Motion.advance(edit self, picture: Picture, frame: Frame, elapsed: F64) {
+  if elapsed <= 0.0 { return }
+  @seconds += elapsed
+
+  // The sea answers the slider briskly during play, and is more stately afterward.
+  before = @level
+  @level = eased(@level, picture.waterline(), if picture.is_won { 2.4 } else { 7.0 }, elapsed)
+  rise = (before - @level) / elapsed
+  @swell = eased(@swell, rise.clamp(0.0, 1.0), 5.0, elapsed)
+  @dusk = eased(
+    @dusk,
+    if picture.is_won { 1.0 } else { 0.0 },
+    if picture.is_won { 1.2 } else { 5.0 },
+    elapsed,
+  )
+  for cell, cover in picture.covers() { @covers[cell] = max(cover, @covers[cell] - 7.0 * elapsed) }
+  if picture.is_won {
+    @spray.blow(picture.cave, rise, (-frame.top - 0.5).clamp(1.0, 5.0), elapsed)
+  }
+
+  @spray.advance(elapsed)
+}
+
+fn eased(from: F64, to: F64, rate: F64, elapsed: F64) -> F64 {
+  to + (from - to) * (-rate * elapsed).exp()
+}
