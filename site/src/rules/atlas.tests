@@ -1,0 +1,35 @@
+import ./chart { Chart, blank_chart, is_solved, settled }
+import ./deduce { direct_deductions, next_deduction, shaded, unknown_cells }
+import ./grid { column_of }
+
+// Shades all that can be deduced, and counts the times that it took a supposition to get further.
+fn work_out(cave: Cave) -> (Chart, Int) {
+  var chart = blank_chart(cave), suppositions = 0
+  loop {
+    var found = direct_deductions(cave, chart)
+    if found.is_empty() {
+      found.push(next_deduction(cave, chart) else return (chart, suppositions))
+      suppositions += 1
+    }
+
+    chart = shaded(chart, found.map(deduction => deduction.shading))
+  }
+}
+
+test "every cell of every cave can be deduced, and only the far cliffs need suppositions" {
+  set_time_limit(180s)
+  entry = atlas[each(0..atlas.size)]
+  (chart, suppositions) = work_out(entry.cave)
+  expect unknown_cells(chart).is_empty() and settled(chart) == entry.cave.plan.hollows
+  expect is_solved(entry.cave, chart)
+  expect (suppositions > 0) == (entry.coast == :far_cliffs)
+}
+
+test "every cave has its own name, and room for its signs" {
+  expect Set.of(atlas.map(entry => entry.name)).size == atlas.size
+  for entry in atlas {
+    columns = entry.cave.plan.blowholes.map(column_of)
+    expect 2 <= columns.size <= 5
+    for i in 1..columns.size { expect columns[i] - columns[i - 1] >= 2 }
+  }
+}
