@@ -41,6 +41,7 @@
 
   .evening > & { color: var(--paper) }
 
+  nav { display: flex }
   h1 { font: 600 0.7rem var(--font-sans); letter-spacing: 0.16em; text-transform: uppercase }
   h2 { margin: 0; font: 600 clamp(1.2rem, 3vw, 1.8rem) / 1.15 var(--font-heading) }
 }

@@ -1,18 +1,33 @@
 // The Breathing Sea Cave: shade a cliff's rock and hollows from the air that its blowholes report.
+import icons
 import widgets/tooltips
 import ./play
+import ./views/atlas_dialog { AtlasDialog }
 import ./views/backdrop { Backdrop }
 import ./views/board { Board }
 import ./views/dock { Dock }
+import ./views/icon_button { IconButton }
+
+type Overlay = caves
+
+var overlay: Overlay? = none
 
 view Page() {
   <main class="game dark" class.evening={play.is_won}>
     <Backdrop/>
-    <header>
-      <hgroup><h1>"The Breathing Sea Cave"</h1><h2>{play.entry.name}</h2></hgroup>
-    </header>
+    <Header/>
     <Board/>
-    <Dock/>
+    <Dock on.browse={@overlay = :caves}/>
+    if @overlay == :caves { <AtlasDialog on.close={@overlay = none}/> }
     <tooltips.Tooltips/>
   </main>
+}
+
+view Header() {
+  <header>
+    <hgroup><h1>"The Breathing Sea Cave"</h1><h2>"{play.level + 1}. {play.entry.name}"</h2></hgroup>
+    <nav>
+      <IconButton label="Caves" icon={icons.map} on.click={@overlay = :caves}/>
+    </nav>
+  </header>
 }

@@ -1,10 +1,12 @@
 // The game in progress, and the moves that change it.
+import storage
 import extra/undo
 import ./rules/atlas { atlas }
 import ./rules/cave { Tide }
 import ./rules/chart { Mark, filled_in }
 import ./rules/deduce { Shading }
 import ./rules/hint { Aid, find_hint }
+import ./rules/logbook { Logbook }
 import ./rules/report { report_on }
 import ./rules/survey { Stroke, Survey }
 import ./words { Remark }
@@ -12,10 +14,13 @@ import ./words { Remark }
 // A stroke that's under way. It remembers the survey from before, to undo or abandon it in one go.
 data Drag { pointer: Int, stroke: Stroke, before: Survey }
 
-pub var level = 0
-pub var survey = Survey(atlas[0].cave)
+live saved = storage.slot("sea-cave", Logbook {}, on.outside_change: follow_other_tab())
+pub live logbook = @saved.value
+
+pub var level = atlas.find_where(entry => entry.name == @logbook.open_cave) else 0
+pub var survey = @logbook.survey_of(atlas[@level])
 pub var brush = Mark.hollow
-pub var tide = Tide.low
+pub var tide = Tide.high
 pub var aid: Aid? = none
 var history = undo.History<Survey>.new()
 var drag: Drag? = none
@@ -32,6 +37,32 @@ pub live report = report_on(@survey)
 // A stroke may pass through the answer on its way to something else, so it has to end first.
 pub live is_won = @report.is_solved and @drag is none
 pub live remark = choose_remark()
+
+pub fn open_cave(wanted: Int) {
+  begin_move()
+  if wanted == @level { return }
+  @level = wanted
+  @survey = @logbook.survey_of(@entry)
+  @history.clear()
+  @tide = :high
+  @brush = :hollow
+  @saved.change(it => it.open_cave = atlas[wanted].name)
+}
+
+fn save() {
+  (name, charted) = (@entry.name, @survey)
+  @saved.change(it => it.write(name, charted))
+}
+
+// The history is dropped, or Undo would wipe out what was done in the other tab.
+fn follow_other_tab() {
+  theirs = @logbook.survey_of(@entry)
+  if theirs == (@drag?.before else @survey) { return }
+  @survey = theirs
+  @drag = none
+  @aid = none
+  @history.clear()
+}
 
 fn choose_remark() -> Remark {
   if @is_won { return Remark { text: words.farewell } }
@@ -70,6 +101,7 @@ pub fn ask_for_hint() {
 fn shade(shading: Shading) {
   begin_move()
   @history.change(edit @survey, it => it.shade(shading.cell, shading.mark))
+  save()
 }
 
 pub fn set_tide(wanted: Tide) { @tide = wanted }
@@ -106,7 +138,10 @@ pub fn abandon(pointer: Int) {
 }
 
 fn end_drag() {
-  if @drag.take() is some(drag) and drag.before != @survey { @history.record(drag.before) }
+  if @drag.take() is some(drag) and drag.before != @survey {
+    @history.record(drag.before)
+    save()
+  }
 }
 
 fn begin_move() {
@@ -117,14 +152,17 @@ fn begin_move() {
 pub fn step_back() {
   begin_move()
   @history.undo(edit @survey)
+  save()
 }
 
 pub fn step_forward() {
   begin_move()
   @history.redo(edit @survey)
+  save()
 }
 
 pub fn start_over() {
   begin_move()
   @history.change(edit @survey, it => it = Survey(it.cave))
+  save()
 }

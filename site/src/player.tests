@@ -9,10 +9,13 @@ import ./rules/samples { at }
 //     #...#
 //     ###..
 //     ####.
+//
+// This opens it at low tide.
 pub fn open_game() -> BrowserTab {
   tab = open_tab("/")
   tab.resize(1000, 700)
   tab.set_frame_rate(5)
+  tab.type("Tide", "0")
   tab
 }
 

@@ -27,6 +27,7 @@ pub view Backdrop() {
 fn animate(canvas: HTMLCanvasElement) {
   var painter = Painter.on(canvas) else return
   var motion = Motion.at_rest(@picture)
+  var level = play.level
   var last_frame = await Window.next_frame()
   loop {
     now = await Window.next_frame()
@@ -35,7 +36,8 @@ fn animate(canvas: HTMLCanvasElement) {
     elapsed = min(now - last_frame, 250.0) / 1000.0
     last_frame = now
     frame = frame_of(canvas) else continue
-    if breath.prefers_stillness() {
+    if level != play.level or breath.prefers_stillness() {
+      level = play.level
       motion = Motion.at_rest(@picture)
     } else {
       motion.advance(@picture, frame, elapsed)

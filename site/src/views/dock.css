@@ -61,5 +61,6 @@
   font-weight: 600;
   white-space: nowrap;
 
+  &.onward { border: none; background: #ffc857; color: var(--ink) }
   &.hint { width: 6.5rem; padding: 0; color: #ffe382 }
 }

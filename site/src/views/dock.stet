@@ -1,20 +1,28 @@
 // The tools along the bottom of the window.
 import icons { Icon }
 import ../play
+import ../rules/atlas { atlas }
 import ../rules/chart { Mark }
 import ../rules/hint { Aid }
 import ./icon_button { IconButton }
 
-pub view Dock() {
+pub view Dock(on.browse) {
   <footer class="dock">
     <p role="status" class="remark {play.remark.tone.name}">{play.remark.text}</p>
-    if play.is_won { <Onward/> } else { <Tools/> }
+    if play.is_won { <Onward on.browse={on.browse()}/> } else { <Tools/> }
   </footer>
 }
 
-view Onward() {
+view Onward(on.browse) {
   <div class="tools">
     <button class="plain pill" on.click={play.start_over()}>"Chart it again"</button>
+    if play.logbook.next_after(play.level, atlas) is some(next) {
+      <button class="plain pill onward" on.click={play.open_cave(next)}>
+        "Next cave" <Icon name={icons.arrow_right}/>
+      </button>
+    } else {
+      <button class="plain pill onward" on.click={on.browse()}>"See the whole coast"</button>
+    }
   </div>
 }
 

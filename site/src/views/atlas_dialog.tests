@@ -1,0 +1,91 @@
+import test_tabs { BrowserTab, css }
+import ../player { cell, open_game, remark, row_marks, solve, tide }
+import ../rules/atlas { atlas }
+
+with test_tabs
+
+fn title(tab: BrowserTab) -> Text { tab.texts(css("main > header h2")).join("") }
+
+fn choose(tab: BrowserTab, cave: Str) {
+  tab.click("Caves")
+  tab.click(cave)
+}
+
+test "each cave keeps its own chart, and Undo doesn't reach into another's" {
+  tab = open_game()
+  tab.click(cell(1, 1))
+  choose(tab, "Gull Rock: Uncharted")
+  expect title(tab) == "7. Gull Rock" and tide(tab) == "High" and tab.is_disabled("Undo")
+  expect tab.texts(css(".reading")) == ["6", "8", "19", "4", "7", "19", "3", "8", "11"]
+  expect row_marks(tab, 0) == "?^?^  ^?" and row_marks(tab, 1) == "????????"
+  choose(tab, "The Twins: Begun")
+  expect row_marks(tab, 1) == "?.???"
+}
+
+test "choosing the cave that's open changes nothing" {
+  tab = open_game()
+  tab.click(cell(1, 1))
+  choose(tab, "The Twins: Begun")
+  expect tab.is_enabled("Undo") and tide(tab) == "Low"
+}
+
+test "solving a cave charts it, and leads on to the next" {
+  tab = open_game()
+  solve(tab)
+  tab.click("Next cave")
+  expect title(tab) == "2. Limpet Hole" and remark(tab) == "0 of 6 readings met."
+  tab.click("Caves")
+  expect tab.is_visible("1 of 24 charted") and tab.count(css(".cave")) == 24
+  tab.click("The Twins: Charted")
+  expect remark(tab).starts_with("Charted!")
+}
+
+test "a reload comes back to the same cave and chart, even after Undo" {
+  tab = open_game()
+  choose(tab, "Limpet Hole: Uncharted")
+  tab.click(cell(1, 1))
+  tab.right_click(cell(2, 1))
+  tab.click(cell(3, 1))
+  tab.click("Undo")
+  tab.reload()
+  expect title(tab) == "2. Limpet Hole" and row_marks(tab, 1) == "?.#???"
+}
+
+test "two tabs on one cave keep each other's marks" {
+  (first, second) = (open_game(), open_game())
+  first.click(cell(0, 1))
+  second.right_click(cell(2, 1))
+  expect row_marks(first, 1) == ".?#??" and row_marks(second, 1) == ".?#??"
+  expect first.is_disabled("Undo")
+}
+
+test "two tabs on different caves leave each other alone" {
+  (first, second) = (open_game(), open_game())
+  first.click(cell(0, 1))
+  choose(second, "Limpet Hole: Uncharted")
+  second.click(cell(1, 1))
+  expect title(first) == "1. The Twins" and first.is_enabled("Undo")
+}
+
+test "saved text that makes no sense gives a fresh start" {
+  tab = open_game()
+  tab.store(:local, "sea-cave", each("[", `{"open_cave":"Atlantis","charts":{"The Twins":"."}}`))
+  tab.reload()
+  expect title(tab) == "1. The Twins" and row_marks(tab, 1) == "?????"
+}
+
+test "the game goes on when nothing can be saved" {
+  tab = open_game()
+  tab.set_storage_full(true)
+  solve(tab)
+  expect remark(tab).starts_with("Charted!")
+}
+
+test "after the last cave, there's the whole coast to look back on" {
+  tab = open_game()
+  names = atlas[1..].map(entry => "\"{entry.name}\"").join(",")
+  tab.store(:local, "sea-cave", "\{\"charted\":[{names}]}")
+  solve(tab)
+  tab.click("See the whole coast")
+  expect tab.is_visible("24 of 24 charted")
+}
