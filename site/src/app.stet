@@ -1,6 +1,7 @@
 // The Breathing Sea Cave: shade a cliff's rock and hollows from the air that its blowholes report.
 import icons
 import widgets/tooltips
+import ./keys
 import ./play
 import ./views/atlas_dialog { AtlasDialog }
 import ./views/backdrop { Backdrop }
@@ -13,7 +14,7 @@ type Overlay = caves
 var overlay: Overlay? = none
 
 view Page() {
-  <main class="game dark" class.evening={play.is_won}>
+  <main class="game dark" class.evening={play.is_won} on.keydown={keys.press(event)}>
     <Backdrop/>
     <Header/>
     <Board/>

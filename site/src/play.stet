@@ -5,6 +5,7 @@ import ./rules/atlas { atlas }
 import ./rules/cave { Tide }
 import ./rules/chart { Mark, filled_in }
 import ./rules/deduce { Shading }
+import ./rules/grid { Cell }
 import ./rules/hint { Aid, find_hint }
 import ./rules/logbook { Logbook }
 import ./rules/report { report_on }
@@ -96,6 +97,12 @@ pub fn ask_for_hint() {
       @aid = :nudge(hint)
     }
   }
+}
+
+// This is a click on a cell, as the keyboard makes it.
+pub fn dab(cell: Cell, mark: Mark) {
+  if @is_won { return }
+  shade(Shading { cell, mark: if @survey.chart[cell] == mark { :unknown } else { mark } })
 }
 
 fn shade(shading: Shading) {

@@ -25,6 +25,7 @@
   display: grid;
   grid-auto-rows: 1fr;
   height: 100%;
+  outline: none;
   touch-action: none;
   user-select: none;
   -webkit-user-select: none;
@@ -36,6 +37,8 @@
 }
 
 [role="gridcell"] { border-radius: 12% }
+
+.cells:focus-visible .cursor { box-shadow: inset 0 0 0 3px white, 0 0 0 3px var(--ink) }
 
 @media (hover: hover) {
   [role="gridcell"]:not(.fixed):hover {

@@ -4,12 +4,22 @@ import ../blowholes { badge }
 import ../breath
 import ../play
 import ../rules/cave { Tide }
-import ../rules/grid { Cell, cell_at, column_of, row_of }
+import ../rules/chart { Mark }
+import ../rules/grid { Cell, cell_at, column_of, columns, row_of, rows }
 import ./signs { Signs }
 
 const right_button = 2
 
 live row_count = play.cave.waterline(:low) + 1
+
+// The keyboard's place on the board. It's kept within whichever cave is open.
+var wanted_place = (0, 0)
+live cursor = place_within_board(@wanted_place.0, @wanted_place.1)
+
+fn place_within_board(column: Int, row: Int) -> Cell {
+  cell_at(column.clamp(0, play.cave.plan.width - 1), row.clamp(0, @row_count - 1))
+    else panic("a cave is larger than the grid")
+}
 
 pub view Board() {
   <div class="stage">
@@ -46,6 +56,9 @@ view Grid() {
     class="cells"
     role="grid"
     aria-label="The cliff"
+    aria-activedescendant="cell-{@cursor}"
+    tabindex="0"
+    on.keydown={press_key(event)}
     on.pointerdown={press(event)}
     on.pointermove={play.move(event.id, in_cells(event.x, event), in_cells(event.y, event))}
     on.pointerup={play.release(event.id)}
@@ -60,6 +73,7 @@ view Grid() {
             role="gridcell"
             id="cell-{cell}"
             aria-label={describe(cell)}
+            class.cursor={cell == @cursor}
             class.fixed={play.is_won or play.cave.plan.shown[cell]}
           ></div>
         }
@@ -70,8 +84,31 @@ view Grid() {
 
 fn press(event: PointerEvent) {
   if event.button != 0 and event.button != right_button { return }
-  mark = if event.button == right_button or event.shift { play.other_brush() } else { play.brush }
+  @wanted_place = (
+    in_cells(event.x, event).to_int_clamped(0, columns),
+    in_cells(event.y, event).to_int_clamped(0, rows),
+  )
+  mark = brush_for(event.button == right_button or event.shift)
   play.press(event.id, mark, in_cells(event.x, event), in_cells(event.y, event))
+}
+
+fn press_key(event: KeyEvent) {
+  if event.ctrl or event.meta or event.alt { return }
+  (column, row) = (column_of(@cursor), row_of(@cursor))
+  match event.key {
+    "ArrowLeft" => @wanted_place = (column - 1, row)
+    "ArrowRight" => @wanted_place = (column + 1, row)
+    "ArrowUp" => @wanted_place = (column, row - 1)
+    "ArrowDown" => @wanted_place = (column, row + 1)
+    " " | "Enter" => if not event.repeat { play.dab(@cursor, brush_for(event.shift)) }
+    else => return
+  }
+
+  event.prevent_default()
+}
+
+fn brush_for(is_swapped: Bool) -> Mark {
+  if is_swapped { play.other_brush() } else { play.brush }
 }
 
 fn in_cells(pixels: F64, event: PointerEvent) -> F64 {

@@ -1,0 +1,29 @@
+// The keyboard shortcuts. The help dialog lists them from here, so the two can't disagree.
+import widgets/shortcuts { Command }
+import ./breath
+import ./play
+import ./rules/cave { Tide }
+
+pub type Shortcut = tide(Tide) | swap_brush | hint | undo | redo
+
+pub const commands: List<Command<Shortcut>> = [
+  Command { id: :tide(:low), label: "Low tide", keys: "1" },
+  Command { id: :tide(:middle), label: "Middle tide", keys: "2" },
+  Command { id: :tide(:high), label: "High tide", keys: "3" },
+  Command { id: :swap_brush, label: "Swap the brush", keys: "b" },
+  Command { id: :hint, label: "Hint", keys: "h" },
+  Command { id: :undo, label: "Undo", keys: "mod+z" },
+  Command { id: :redo, label: "Redo", keys: "mod+shift+z" },
+]
+
+var listener = shortcuts.Listener()
+
+pub fn press(event: KeyEvent) {
+  match @listener.press(event, commands) else return {
+    :tide(tide) => breath.slide_tide(tide)
+    :swap_brush => play.pick_brush(play.other_brush())
+    :hint => if not event.repeat { play.ask_for_hint() }
+    :undo => play.step_back()
+    :redo => play.step_forward()
+  }
+}
