@@ -7,9 +7,10 @@ import ./views/atlas_dialog { AtlasDialog }
 import ./views/backdrop { Backdrop }
 import ./views/board { Board }
 import ./views/dock { Dock }
+import ./views/help_dialog { HelpDialog }
 import ./views/icon_button { IconButton }
 
-type Overlay = caves
+type Overlay = caves | help
 
 var overlay: Overlay? = none
 
@@ -20,6 +21,7 @@ view Page() {
     <Board/>
     <Dock on.browse={@overlay = :caves}/>
     if @overlay == :caves { <AtlasDialog on.close={@overlay = none}/> }
+    if @overlay == :help { <HelpDialog on.close={@overlay = none}/> }
     <tooltips.Tooltips/>
   </main>
 }
@@ -29,6 +31,7 @@ view Header() {
     <hgroup><h1>"The Breathing Sea Cave"</h1><h2>"{play.level + 1}. {play.entry.name}"</h2></hgroup>
     <nav>
       <IconButton label="Caves" icon={icons.map} on.click={@overlay = :caves}/>
+      <IconButton label="How to play" icon={icons.circle_question_mark} on.click={@overlay = :help}/>
     </nav>
   </header>
 }

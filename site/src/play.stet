@@ -72,9 +72,12 @@ fn choose_remark() -> Remark {
     some(:nudge(hint)) => Remark { text: words.nudge(hint), tone: :helpful }
     some(:reasoning(found)) => Remark { text: words.reasoning(found, @cave), tone: :helpful }
     none if words.trouble(@report, @tide) is some(text) => Remark { text, tone: :trouble }
-    none => Remark { text: words.progress(@report) }
+    none => Remark { text: words.progress(@report), tip: tip() }
   }
 }
+
+// A cave's tip stays up until the player is half way through.
+fn tip() -> Text { if @report.met_count() * 2 < @report.lines.size { @entry.tip } else { "" } }
 
 // Pressing the same reading again puts it away.
 pub fn inspect(blowhole: Int, wanted: Tide) {

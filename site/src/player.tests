@@ -45,7 +45,7 @@ pub fn color_of(tab: BrowserTab, column: Int, row: Int) -> TestColor {
   tab.color_at(css("#scene"), box.x + box.width * 0.5, box.y + box.height * 0.75)
 }
 
-pub fn remark(tab: BrowserTab) -> Text { tab.texts(css(".remark")).join("") }
+pub fn remark(tab: BrowserTab) -> Text { tab.texts(css(".remark [role=status]")).join("") }
 
 // Digs every hollow of The Twins but the last, which is at column 4 of row 3.
 pub fn almost_solve(tab: BrowserTab) {
@@ -61,3 +61,8 @@ pub fn solve(tab: BrowserTab) {
 }
 
 pub fn tide(tab: BrowserTab) -> Text { tab.attribute("Tide", "aria-valuetext") else "" }
+
+pub fn go_to(tab: BrowserTab, cave: Str) {
+  tab.click("Caves")
+  tab.click("{cave}: Uncharted")
+}

@@ -7,7 +7,7 @@ import ./rules/hint { Hint }
 import ./rules/report { Line, Report }
 
 pub type Tone = calm | trouble | helpful
-pub data Remark { text: Text, tone: Tone = :calm }
+pub data Remark { text: Text, tone: Tone = :calm, tip: Text = "" }
 
 // What's wrong with the chart, if anything is.
 pub fn trouble(report: Report, tide: Tide) -> Text? {

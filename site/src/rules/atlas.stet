@@ -31,7 +31,7 @@ pub const atlas: List<Entry> = [
       "###..",
       "####.",
     ],
-    tip: "Each number counts the air cells that join its blowhole at one tide, the blowhole included. A reads 2 at high tide, so dig one cell straight down.",
+    tip: "Chart the hidden cave. Each number counts the air cells that join a blowhole at one tide, itself included. A reads 2 at high tide, so dig the cell below it.",
   ),
   entry(
     "Limpet Hole",

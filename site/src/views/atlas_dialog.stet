@@ -3,9 +3,10 @@ import widgets/dialog
 import ../play
 import ../rules/atlas { Coast, Entry, atlas }
 import ../rules/cave { Plan }
-import ../rules/grid { Cell, column_of, members, row_of }
+import ../rules/grid { members }
 import ../rules/logbook { Standing }
 import ./dialog_title { DialogTitle }
+import ./squares { squares }
 
 table caption(standing: Standing) -> Str {
   :untouched => "Uncharted"
@@ -67,8 +68,4 @@ view Thumbnail(plan: Plan, is_revealed: Bool) {
       d={squares(if is_revealed { members(plan.hollows) } else { plan.blowholes })}
     />
   </svg>
-}
-
-fn squares(cells: [Cell]) -> Text {
-  cells.map(cell => "M{column_of(cell)} {row_of(cell)}h1v1h-1z").join("")
 }

@@ -37,12 +37,16 @@
   display: grid;
   place-content: center;
   max-width: 44rem;
-  height: 3em;
-  margin: 0;
+  height: 4em;
   font-size: 0.95rem;
   line-height: 1.3;
   text-align: center;
   text-wrap: balance;
+
+  p { margin: 0 }
+  .tip + p { font-size: 0.8em; opacity: 0.7 }
+
+  @media (width < 36rem) { height: 5.2em; font-size: 0.85rem }
 
   &.trouble { color: #ffb3a6 }
   &.helpful { color: #ffe382 }

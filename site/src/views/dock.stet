@@ -8,7 +8,10 @@ import ./icon_button { IconButton }
 
 pub view Dock(on.browse) {
   <footer class="dock">
-    <p role="status" class="remark {play.remark.tone.name}">{play.remark.text}</p>
+    <div class="remark {play.remark.tone.name}">
+      if not play.remark.tip.is_empty() { <p class="tip">{play.remark.tip}</p> }
+      <p role="status">{play.remark.text}</p>
+    </div>
     if play.is_won { <Onward on.browse={on.browse()}/> } else { <Tools/> }
   </footer>
 }

@@ -1,0 +1,19 @@
+import test_tabs { css }
+import ../player { almost_solve, open_game }
+
+with test_tabs
+
+test "the help's example gives the readings of the cave that it draws" {
+  tab = open_game()
+  tab.click("How to play")
+  expect tab.texts(css("figcaption small")) == ["A: 10, B: 10", "A: 8, B: 8", "A: 2, B: 3"]
+  tab.click("Close")
+  expect tab.count(css("dialog")) == 0
+}
+
+test "a cave's tip shows until half of its readings are met" {
+  tab = open_game()
+  expect tab.has_text(css(".tip"), "A reads 2 at high tide")
+  almost_solve(tab)
+  expect tab.count(css(".tip")) == 0
+}
