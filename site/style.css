@@ -41,8 +41,15 @@
 
   .evening > & { color: var(--paper) }
 
-  nav { display: flex }
-  h1 { font: 600 0.7rem var(--font-sans); letter-spacing: 0.16em; text-transform: uppercase }
+  nav {
+    display: flex;
+    padding: 0 0.4rem;
+    border-radius: 99px;
+    background: rgb(253 246 230 / 0.85);
+    color: var(--ink);
+  }
+
+  h1 { font: 600 clamp(0.6rem, 2vw, 0.7rem) var(--font-sans); letter-spacing: 0.12em; text-transform: uppercase }
   h2 { margin: 0; font: 600 clamp(1.2rem, 3vw, 1.8rem) / 1.15 var(--font-heading) }
 }
 
@@ -56,3 +63,13 @@
   &.hollow { border-radius: 45%; background: #1c2140; box-shadow: 0 0 0 1.5px #8c93c9 }
   &.rock { background: repeating-linear-gradient(172deg, #ad7047 0 4px, #8c5138 4px 8px) }
 }
+
+/* On a phone that's held sideways, the board takes the whole height. */
+@media (height < 32rem) and (width > 36rem) {
+  .game { grid-template: auto minmax(0, 1fr) / minmax(0, 1fr) 16rem; min-height: 0 }
+  .game > header { grid-area: 1 / 2; flex-wrap: wrap; padding: 0.5rem; background: rgb(9 22 38 / 0.8); color: var(--paper) }
+  .game > header h2 { font-size: 1.2rem }
+  .game > .stage { grid-area: 1 / 1 / -1 }
+}
+
+.game dialog { border-color: rgb(255 255 255 / 0.14); background: #12233a; --muted-foreground: #a9bace }

@@ -31,7 +31,11 @@ view Header() {
     <hgroup><h1>"The Breathing Sea Cave"</h1><h2>"{play.level + 1}. {play.entry.name}"</h2></hgroup>
     <nav>
       <IconButton label="Caves" icon={icons.map} on.click={@overlay = :caves}/>
-      <IconButton label="How to play" icon={icons.circle_question_mark} on.click={@overlay = :help}/>
+      <IconButton
+        label="How to play"
+        icon={icons.circle_question_mark}
+        on.click={@overlay = :help}
+      />
     </nav>
   </header>
 }

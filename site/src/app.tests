@@ -1,5 +1,5 @@
 import test_tabs { TestColor, css, wait }
-import ./player { cell, color_of, open_game, row_marks }
+import ./player { cell, color_of, go_to, open_game, row_marks }
 
 with test_tabs
 
@@ -40,3 +40,17 @@ test "the sea floods the rows below the tide, and parts a shared chamber" {
 }
 
 fn is_blue(color: TestColor) -> Bool { color.b > color.r + 80 }
+
+test "the widest and the tallest caves fit a phone, whichever way it's held" {
+  tab = open_game()
+  go_to(tab, each("The Leviathan", "Giant's Bellows"))
+  (width, height) = each((360, 640), (844, 390))
+  tab.resize(width, height)
+  expect not tab.overflows_horizontally(css("html"))
+  for box in tab.bounding_boxes(css("button, input, .sign, .legend, #board")) {
+    expect box.x >= 0.0 and box.x + box.width <= F64(width)
+    expect box.y >= 0.0 and box.y + box.height <= F64(height)
+  }
+
+  expect tab.bounding_box(cell(0, 3)).width >= 22.0
+}

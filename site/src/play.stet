@@ -77,7 +77,9 @@ fn choose_remark() -> Remark {
 }
 
 // A cave's tip stays up until the player is half way through.
-fn tip() -> Text { if @report.met_count() * 2 < @report.lines.size { @entry.tip } else { "" } }
+fn tip() -> Text {
+  if @report.met_count() * 2 < @report.lines.size { @entry.tip } else { "" }
+}
 
 // Pressing the same reading again puts it away.
 pub fn inspect(blowhole: Int, wanted: Tide) {

@@ -9,7 +9,7 @@ pub type Survey { pub readonly cave: Cave, pub readonly chart: Chart }
     if @cave.plan.shown[cell] { @chart[cell] == true_mark(@cave, cell) }
   }
 
-pub fn Survey.new(cave: Cave) -> Survey { Survey { cave, chart: blank_chart(cave) } }
+pub fn Survey.new(take cave: Cave) -> Survey { Survey { chart: blank_chart(cave), cave } }
 
 pub fn Survey.shade(edit self, cell: Cell, mark: Mark) {
   claim @cave == old @cave

@@ -20,9 +20,9 @@ fn top_row(plan: Plan, x: F64) -> F64 {
 
 // The height of the ground, which ramps over each step in the skyline and rolls away inland.
 pub fn ground(plan: Plan, x: F64) -> F64 {
-  highest = [-0.28, -0.21, -0.14, -0.07, 0.07, 0.14, 0.21, 0.28].sum(
-    offset => min(top_row(plan, x + offset - 0.2), top_row(plan, x + offset + 0.2))
-  ) / 8.0
+  nearby =
+    steps(0.0, 0.3, 0.05).map(shift => min(top_row(plan, x + shift), top_row(plan, x - shift)))
+  highest = nearby.sum() / F64(nearby.size)
   inland = max(x - F64(plan.width), 0.0)
   hills = 0.55 * (1.0 - (inland * 0.62).cos()) + 0.04 * inland
   highest - crust - hills + 0.025 * (x * 5.1).sin()

@@ -5,12 +5,12 @@ import ../rules/deduce { Shading }
 import ../rules/grid { Cell, members }
 import ../rules/report { Line }
 import ./marks { center_of, trace_square }
-import ./pen { Pen, disc, label }
+import ./pen { Pen, disc, label, plate }
 import ./picture { Picture }
 
-pub fn paint_notes(pen: Pen, picture: Picture, seconds: F64) {
+pub fn paint_notes(pen: Pen, picture: Picture, rem: F64, seconds: F64) {
   for index, blowhole in picture.cave.blowholes {
-    paint_tally(pen, blowhole.cell, picture.report.line(index, picture.tide))
+    paint_tally(pen, blowhole.cell, picture.report.line(index, picture.tide), rem)
   }
 
   for cell in members(picture.report.stranded) { paint_stranded(pen, cell) }
@@ -27,11 +27,20 @@ pub fn paint_notes(pen: Pen, picture: Picture, seconds: F64) {
 }
 
 // How much of a reading is settled, written inside its blowhole.
-fn paint_tally(pen: Pen, cell: Cell, line: Line) {
+fn paint_tally(pen: Pen, cell: Cell, line: Line, rem: F64) {
   center = center_of(cell)
   color: Str = if line.gauge.is_flagged() { "#ff8f7d" } else { "white" }
   text = "{line.gauge.settled}/{line.gauge.reading}"
-  label(pen, text, center.x, center.y + 0.03, if text.size > 3 { 0.25 } else { 0.3 }, color)
+  size = max(0.25, 0.62 * rem)
+  plate(
+    pen,
+    center.x,
+    center.y,
+    size * (0.62 * F64(text.size) + 0.4),
+    size * 1.4,
+    "rgb(20 24 48 / 0.7)",
+  )
+  label(pen, text, center.x, center.y, size, color)
 }
 
 fn paint_stranded(pen: Pen, cell: Cell) {

@@ -75,7 +75,7 @@ fn Wall.point(self, step: Int) -> Point {
 // Up one side of a chimney and down the other.
 fn Wall.throat(self) -> List<Point> {
   (x, y) = (F64(@column) + 0.5, F64(@row))
-  side = [(0.3, 0.08), (0.11, 0.03), (0.12, -0.26), (0.22, -0.46), (0.22, -0.9)]
+  side = [(0.3, 0.08), (0.11, 0.03), (0.12, -0.26), (0.2, -0.44), (0.2, -0.6)]
   side.map(((across, down)) => Point { x: x - across, y: y + down })
     + side.reversed().map(((across, down)) => Point { x: x + across, y: y + down })
 }

@@ -48,6 +48,14 @@ pub fn disc(pen: Pen, x: F64, y: F64, radius: F64) {
   pen.fill()
 }
 
+// A bar with round ends, centered on a point.
+pub fn plate(pen: Pen, x: F64, y: F64, width: F64, height: F64, color: Str) {
+  pen.fill_style = color
+  pen.begin_path()
+  pen.round_rect(x - width / 2.0, y - height / 2.0, width, height, height / 2.0)
+  pen.fill()
+}
+
 // A soft light. The color is written as "red green blue".
 pub fn halo(pen: Pen, x: F64, y: F64, radius: F64, color: Str, strength: F64) {
   light = pen.create_radial_gradient(x, y, 0, x, y, radius)

@@ -3,7 +3,7 @@ import browser
 import ../rules/cave { Plan, Tide }
 import ./cliff { sea_bed }
 import ./outline { Point }
-import ./pen { Frame, Pen, label, stroke_through }
+import ./pen { Frame, Pen, label, plate, stroke_through }
 
 // The slider in views/board.css lies over this.
 fn pole_x(frame: Frame) -> F64 { -0.42 - 1.75 * frame.rem }
@@ -50,11 +50,4 @@ pub fn paint_float(pen: Pen, frame: Frame, tide: Tide, level: F64) {
     tip = Point { x, y: y + way * 0.22 * rem }
     stroke_through(pen, [Point { x: x - 0.26 * rem, y }, tip, Point { x: x + 0.26 * rem, y }])
   }
-}
-
-fn plate(pen: Pen, x: F64, y: F64, width: F64, height: F64, color: Str) {
-  pen.fill_style = color
-  pen.begin_path()
-  pen.round_rect(x - width / 2.0, y - height / 2.0, width, height, height / 2.0)
-  pen.fill()
 }

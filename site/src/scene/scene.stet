@@ -44,7 +44,7 @@ pub fn Painter.paint(edit self, picture: Picture, motion: Motion, frame: Frame) 
   @paint_section(picture, motion, frame, waves)
 
   paint_pole(@pen, plan, frame, picture.tide, motion.dusk)
-  paint_notes(@pen, picture, motion.seconds)
+  paint_notes(@pen, picture, frame.rem, motion.seconds)
   paint_float(@pen, frame, picture.tide, motion.level + 0.03 * (motion.seconds * 1.6).sin())
   motion.spray.paint(@pen)
 }

@@ -1,4 +1,4 @@
-.atlas { width: 56rem; max-width: calc(100vw - 1rem) }
+.atlas { width: 52rem; max-width: calc(100vw - 1rem) }
 
 h3 { margin: 0 0 0.5rem; font-size: 1rem }
 h3 small { margin-left: 0.6rem; color: var(--muted-foreground); font-family: var(--font-sans); font-weight: 400 }
@@ -14,6 +14,7 @@ h3 small { margin-left: 0.6rem; color: var(--muted-foreground); font-family: var
 .cave {
   display: grid;
   align-content: start;
+  gap: 0;
   padding: 0.3rem;
   border-radius: var(--radius);
   font-size: 0.85rem;
@@ -34,14 +35,16 @@ svg {
   background: linear-gradient(#79b4d6, #d5e6df);
 
   .sea { fill: #1f86ab }
-  .cliff { fill: #9e6140 }
-  .hollows { fill: #1c2140 }
+  .turf, .cliff { stroke-width: 0.8; stroke-linejoin: round }
+  .turf { stroke: #6ca04c }
+  .cliff { fill: #9e6140; stroke: #9e6140 }
+  circle { stroke: var(--ink); stroke-width: 0.12 }
 }
 
 .charted svg {
   background: linear-gradient(#2e3272, #ee8f96 70%);
 
   .sea { fill: #1c5896 }
-  .cliff { fill: #43283e }
+  .cliff { fill: #43283e; stroke: #43283e }
   .hollows { fill: #ffc857 }
 }

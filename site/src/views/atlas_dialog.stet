@@ -1,10 +1,12 @@
 // The dialog in which to choose a cave.
 import widgets/dialog
+import ../blowholes { badge }
 import ../play
 import ../rules/atlas { Coast, Entry, atlas }
 import ../rules/cave { Plan }
-import ../rules/grid { members }
+import ../rules/grid { Cells, column_of, members, row_of }
 import ../rules/logbook { Standing }
+import ../scene/outline { outlines }
 import ./dialog_title { DialogTitle }
 import ./squares { squares }
 
@@ -59,13 +61,28 @@ view CaveButton(entry: Entry, is_open: Bool, on.choose) {
 // A cave's hollows only show once it has been charted.
 view Thumbnail(plan: Plan, is_revealed: Bool) {
   live height = plan.waterlines.low + 1
+  live cliff = squares(members(plan.cliff))
 
-  <svg viewBox="{F64(plan.width) / 2.0 - 7.0} {@height - 10} 14 10" aria-hidden="true">
-    <rect class="sea" x="-7" y={plan.waterlines.middle} width="28" height="10"/>
-    <path class="cliff" d={squares(members(plan.cliff))}/>
-    <path
-      class="hollows"
-      d={squares(if is_revealed { members(plan.hollows) } else { plan.blowholes })}
-    />
+  <svg viewBox="{F64(plan.width) / 2.0 - 8.0} {@height - 12} 16 12" aria-hidden="true">
+    <rect class="sea" x="-8" y={plan.waterlines.middle} width="32" height="12"/>
+    <path class="turf" d={@cliff} transform="translate(0 -0.3)"/>
+    <path class="cliff" d={@cliff}/>
+    if is_revealed { <path class="hollows" d={rough_path(plan.hollows)}/> }
+    for index, cell in plan.blowholes key index {
+      <circle
+        cx={F64(column_of(cell)) + 0.5}
+        cy={F64(row_of(cell)) - 0.5}
+        r="0.5"
+        fill={badge(index).color}
+      />
+    }
   </svg>
+}
+
+fn rough_path(cells: Cells) -> Text {
+  outlines(Set.of(members(cells).map(cell => (column_of(cell), row_of(cell)))))
+    .map(
+      points => "M{points.map(point => "{point.x.to_fixed(2)} {point.y.to_fixed(2)}").join("L")}z"
+    )
+    .join("")
 }

@@ -3,7 +3,7 @@
 .stage {
   container-type: size;
   display: grid;
-  place-items: center;
+  place-items: end center;
   --sign-line: clamp(1.15rem, 3.3dvh, 1.65rem);
   --sign-room: calc(var(--sign-line) * 3.75 + 1.2rem);
   --pole-room: 58px;
@@ -11,14 +11,14 @@
 
 #board {
   --cell: min(
-    (100cqw - var(--pole-room)) / (var(--columns) + 0.65),
+    (100cqw - var(--pole-room)) / (var(--columns) + 0.9),
     (100cqh - var(--sign-room)) / (var(--rows) + 1.3),
-    5.25rem
+    6rem
   );
   position: relative;
   width: calc(var(--cell) * var(--columns));
   height: calc(var(--cell) * var(--rows));
-  margin: calc(var(--sign-room) + var(--cell) * 0.3) 0 var(--cell) calc(var(--pole-room) + var(--cell) * 0.25);
+  margin: calc(var(--sign-room) + var(--cell) * 0.3) 0 var(--cell) var(--pole-room);
 }
 
 .cells {

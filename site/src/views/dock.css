@@ -1,8 +1,9 @@
 .dock {
   display: grid;
+  grid-template-columns: minmax(0, 1fr);
   justify-items: center;
   gap: 0.5rem;
-  padding: 0.25rem 0.75rem max(0.9rem, env(safe-area-inset-bottom));
+  padding: 0.5rem 0.5rem max(0.9rem, env(safe-area-inset-bottom));
   background: linear-gradient(rgb(9 22 38 / 0), rgb(9 22 38 / 0.55) 1.6rem, rgb(9 22 38 / 0.9));
   color: var(--paper);
 }
@@ -41,12 +42,11 @@
   font-size: 0.95rem;
   line-height: 1.3;
   text-align: center;
-  text-wrap: balance;
 
-  p { margin: 0 }
+  p { margin: 0; text-wrap: balance }
   .tip + p { font-size: 0.8em; opacity: 0.7 }
 
-  @media (width < 36rem) { height: 5.2em; font-size: 0.85rem }
+  @media (width < 36rem) { height: 6.3em; font-size: 0.85rem }
 
   &.trouble { color: #ffb3a6 }
   &.helpful { color: #ffe382 }
@@ -67,4 +67,24 @@
 
   &.onward { border: none; background: #ffc857; color: var(--ink) }
   &.hint { width: 6.5rem; padding: 0; color: #ffe382 }
+}
+
+@media (width < 28rem) {
+  .tools { gap: 0; font-size: 0.875rem }
+  .brushes { margin: 0 }
+  .brushes button { font-size: inherit }
+  .pill.hint { width: 4.75rem; margin: 0; font-size: inherit }
+  .hint :global(svg) { display: none }
+}
+
+@media (width < 22.5rem) {
+  .swatch { display: none }
+}
+
+/* On a phone that's held sideways, the dock stands beside the board. */
+@media (height < 32rem) and (width > 36rem) {
+  .dock { grid-area: 2 / 2; align-content: end; background: rgb(9 22 38 / 0.8) }
+  .remark { height: auto; font-size: 0.85rem }
+  .tools { flex-wrap: wrap; justify-content: center }
+  .brushes { margin: 0 1.5rem 0.3rem }
 }

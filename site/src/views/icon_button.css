@@ -1,1 +1,3 @@
-button { min-width: 2.3rem; height: 2.75rem; color: inherit; font-size: 1.15rem }
+button { width: clamp(2.1rem, 9vw, 2.6rem); min-width: 0; height: 2.6rem; padding: 0; border-radius: 99px; color: inherit }
+button:hover { background: rgb(128 140 160 / 0.25) }
+button :global(svg) { width: 1.25rem; height: 1.25rem }

@@ -18,7 +18,7 @@
 }
 
 .legend {
-  right: calc(100% + 0.7rem);
+  right: calc(100% + var(--cell) * 0.4 + 0.35rem);
   align-items: center;
   font-size: 0.72rem;
   text-align: right;
@@ -75,8 +75,8 @@
   :global(svg) {
     position: absolute;
     top: calc(50% - 0.35rem);
-    right: 3%;
-    width: 0.7rem;
+    right: 2%;
+    width: min(0.7rem, 22%);
     height: 0.7rem;
     stroke-width: 4;
   }
