@@ -3,6 +3,8 @@ import icons
 import widgets/tooltips
 import ./keys
 import ./play
+import ./sound/speaker { Speaker, WebSpeaker }
+import ./sound/voice
 import ./views/atlas_dialog { AtlasDialog }
 import ./views/backdrop { Backdrop }
 import ./views/board { Board }
@@ -10,12 +12,22 @@ import ./views/dock { Dock }
 import ./views/help_dialog { HelpDialog }
 import ./views/icon_button { IconButton }
 
+with Speaker = WebSpeaker {}
+
 type Overlay = caves | help
 
 var overlay: Overlay? = none
 
 view Page() {
-  <main class="game dark" class.evening={play.is_won} on.keydown={keys.press(event)}>
+  <main
+    class="game dark"
+    class.evening={play.is_won}
+    on.click={voice.wake()}
+    on.keydown={
+      voice.wake()
+      keys.press(event)
+    }
+  >
     <Backdrop/>
     <Header/>
     <Board/>
@@ -30,6 +42,12 @@ view Header() {
   <header>
     <hgroup><h1>"The Breathing Sea Cave"</h1><h2>"{play.level + 1}. {play.entry.name}"</h2></hgroup>
     <nav>
+      <IconButton
+        label="Sound"
+        icon={if voice.is_on { icons.volume_2 } else { icons.volume_x }}
+        aria-pressed={voice.is_on}
+        on.click={voice.toggle()}
+      />
       <IconButton label="Caves" icon={icons.map} on.click={@overlay = :caves}/>
       <IconButton
         label="How to play"

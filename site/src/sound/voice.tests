@@ -1,0 +1,46 @@
+import test_tabs { wait }
+import ../player { cell, go_to, open_game, solve }
+
+type FakeSpeaker {}
+
+FakeSpeaker is Speaker {
+  fn wake(self) -> Speaker.wake { :ok }
+  fn play(self, _sound: Sound) {}
+}
+
+with test_tabs, Speaker = FakeSpeaker {}
+
+fn heard() -> List<Text> {
+  Speaker.play.calls.map(call => match call.args.sound {
+    :spout(notes) => "spout of {notes.size}"
+    :sigh(notes) => "sigh of {notes.size}"
+    :drip => "drip"
+    :knock => "knock"
+  })
+}
+
+test "shading makes a sound, but the tide and a change of cave don't" {
+  tab = open_game()
+  tab.click(cell(0, 1))
+  tab.right_click(cell(2, 1))
+  tab.type("Tide", "2")
+  go_to(tab, "Gull Rock")
+  expect heard() == ["drip", "knock"]
+}
+
+test "a solved cave spouts as the sea rises, and sighs as it falls" {
+  tab = open_game()
+  solve(tab)
+  wait(8s)
+  expect heard().filter(sound => sound != "drip")
+    == ["spout of 1", "spout of 2", "sigh of 1", "sigh of 1"]
+}
+
+test "the sound can be turned off, and stays off" {
+  tab = open_game()
+  expect tab.attribute("Sound", "aria-pressed") == "true"
+  tab.click("Sound")
+  tab.reload()
+  tab.click(cell(0, 1))
+  expect tab.attribute("Sound", "aria-pressed") == "false" and heard().is_empty()
+}
