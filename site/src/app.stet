@@ -22,7 +22,7 @@ view Page() {
   <main
     class="game dark"
     class.evening={play.is_won}
-    on.click={voice.wake()}
+    on.pointerup={voice.wake()}
     on.keydown={
       voice.wake()
       keys.press(event)
