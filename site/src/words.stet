@@ -1,7 +1,8 @@
 // The sentences that the page says about a chart.
 import ./blowholes { badge }
+import ./rules/budget { higher }
 import ./rules/cave { Cave, Tide }
-import ./rules/clash { Budget, Clash, higher }
+import ./rules/clash { Budget, Clash }
 import ./rules/deduce { Deduction, opposite }
 import ./rules/hint { Hint }
 import ./rules/report { Line, Report }

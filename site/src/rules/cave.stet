@@ -28,7 +28,7 @@ pub data Plan {
   shown: Cells,    // The player sees these from the start, and can't change them.
   blowholes: List<Cell>,
   sea: Cell,
-}
+} where row_of(sea) >= waterlines.low
 
 pub data Reading { low: Int, middle: Int, high: Int }
 

@@ -117,6 +117,11 @@ pub spec fn could_become(chart: Chart, hollows: Cells) -> Bool {
   }
 }
 
+// These hollows are a right answer that agrees with the chart.
+pub spec fn is_answer(cave: Cave, chart: Chart, hollows: Cells) -> Bool {
+  could_become(chart, hollows) and obeys_rules(cave, hollows)
+}
+
 // The harm that a flag could do is to send a player back over good work. But if there's any way to
 // finish the chart that gives a reading, that reading isn't flagged.
 pub proof fn no_false_flag(
@@ -151,8 +156,9 @@ pub proof fn real_cave_solves(cave: Cave, chart: Chart) {
   prove settled(chart) == cave.plan.hollows
 }
 
-proof fn chamber_grows(fewer: Cells, more: Cells, waterline: Int, blowhole: Cell) {
+pub proof fn chamber_grows(fewer: Cells, more: Cells, waterline: Int, blowhole: Cell) {
   require is_within(fewer, more)
+  claim is_within(chamber(fewer, waterline, blowhole), chamber(more, waterline, blowhole))
   claim size_of(chamber(fewer, waterline, blowhole)) <= size_of(chamber(more, waterline, blowhole))
 
   more_open_connects(air(fewer, waterline), air(more, waterline), blowhole)

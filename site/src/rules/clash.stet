@@ -1,8 +1,12 @@
 // Finds a reason why a chart can't be finished. Hints are built on this, and it sees further than
 // the flags do. Each reason is one that a person can check by counting.
+import ./budget { least_air }
 import ./cave { Cave, Tide, air, chamber }
-import ./chart { Chart, gauge, possible, settled, stranded }
-import ./grid { Cell, Cells, around, cell_count, cells_where, row_of, size_of }
+import ./chart {
+  Chart, chamber_grows, gauge, is_answer, no_false_flag, no_false_stranding, settled, stranded,
+}
+import ./flood { floods_agree }
+import ./grid { Cells }
 import ./report { Line }
 
 // These are listed from the easiest to see to the hardest.
@@ -17,72 +21,59 @@ pub type Clash =
 pub data Budget { blowhole: Int, tide: Tide, reading: Int, above: Int, below: Int }
 
 pub fn find_clash(cave: Cave, chart: Chart) -> Clash? {
+  claim if result is not none { is_hopeless(cave, chart) }
+
   for tide in reverse Tide.all {
     for index in 0..cave.blowholes.size {
       if clash_at(cave, chart, index, tide) is some(clash) { return clash }
     }
   }
 
-  if stranded(cave, chart).has(true) { :stranded } else { none }
+  if not stranded(cave, chart).has(true) { return none }
+  prove every answer: Cells {
+    if is_answer(cave, chart, answer) { false }
+  } by {
+    no_false_stranding(cave, chart, answer)
+  }
+
+  :stranded
+}
+
+pub spec fn is_hopeless(cave: Cave, chart: Chart) -> Bool {
+  every hollows: Cells { not is_answer(cave, chart, hollows) }
 }
 
 fn clash_at(cave: Cave, chart: Chart, index: Int, tide: Tide) -> Clash? {
-  blowhole = cave.blowholes[index]
-  line = Line { blowhole: index, tide, gauge: gauge(cave, chart, blowhole, tide) }
-  cells = chamber(settled(chart), cave.waterline(tide), blowhole.cell)
-  reading = line.gauge.reading
+  claim if result is not none { is_hopeless(cave, chart) }
+
+  (blowhole, waterline) = (cave.blowholes[index], cave.waterline(tide))
+  reading = blowhole.reading.at(tide)
+  cells = chamber(settled(chart), waterline, blowhole.cell)
   rival =
     cave.blowholes.find_where(other => cells[other.cell] and other.reading.at(tide) != reading)
-  if rival is some(second) { return :joined(index, second, tide) }
-  if line.gauge.is_flagged() { return :flagged(line) }
-
-  ceiling = if higher(tide) is some(next) { cave.waterline(next) } else { 0 }
-  settled_above = size_of(air(cells, ceiling))
-  above = max(settled_above, air_at_higher_tide(cave, cells, tide))
-  digs = try digs_to_water(chart, cells, blowhole.cell, ceiling, cave.waterline(tide))
-  below = line.gauge.settled - settled_above + digs
-  if above + below <= reading { return none }
-  :too_deep(Budget { blowhole: index, tide, reading, above, below })
-}
-
-pub table higher(tide: Tide) -> Tide? {
-  :low    => some(:middle)
-  :middle => some(:high)
-  :high   => none
-}
-
-// A chamber takes in all the air that its blowholes have at a higher tide. Those whose readings
-// differ there can't be counting the same cells.
-fn air_at_higher_tide(cave: Cave, cells: Cells, tide: Tide) -> Int {
-  next = higher(tide) else return 0
-  var readings = List<Int>()
-  for blowhole in cave.blowholes {
-    reading = blowhole.reading.at(next)
-    if cells[blowhole.cell] and not readings.has(reading) { readings.push(reading) }
-  }
-
-  readings.sum()
-}
-
-// The fewest cells that a chamber has to gain, from the row `ceiling` down, before it touches the
-// water. Returns none if rock bars every way.
-fn digs_to_water(chart: Chart, cells: Cells, from: Cell, ceiling: Int, waterline: Int) -> Int? {
-  var is_seen = [false; cell_count], queue = Deque<(Cell, Int)>()
-  queue.push_back((from, 0))
-  while queue.pop_front() is some((cell, digs)) {
-    for next in around(cell) {
-      if is_seen[next] or chart[next] == :rock { continue }
-      if row_of(next) >= waterline { return digs }
-      is_seen[next] = true
-
-      // Free steps jump the queue, which keeps it in order of cost.
-      if cells[next] or row_of(next) < ceiling {
-        queue.push_front((next, digs))
-      } else {
-        queue.push_back((next, digs + 1))
-      }
+  if rival is some(second) {
+    prove every answer: Cells {
+      if is_answer(cave, chart, answer) { false }
+    } by {
+      chamber_grows(settled(chart), answer, waterline, blowhole.cell)
+      floods_agree(air(answer, waterline), blowhole.cell, cave.blowholes[second].cell)
     }
+
+    return :joined(index, second, tide)
   }
 
-  none
+  line = Line { blowhole: index, tide, gauge: gauge(cave, chart, blowhole, tide) }
+  if line.gauge.is_flagged() {
+    prove every answer: Cells {
+      if is_answer(cave, chart, answer) { false }
+    } by {
+      no_false_flag(cave, chart, answer, blowhole, tide)
+    }
+
+    return :flagged(line)
+  }
+
+  need = least_air(cave, chart, blowhole.cell, tide)
+  if need.above + need.below <= reading { return none }
+  :too_deep(Budget { blowhole: index, tide, reading, above: need.above, below: need.below })
 }

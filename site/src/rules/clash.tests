@@ -1,4 +1,5 @@
 import random
+import ./grid { cell_count }
 import ./chart { blank_chart, true_mark }
 import ./drawing { read_cave }
 import ./samples { charted, twin_cave }

@@ -1,5 +1,5 @@
 // What it means for two cells to connect, and the flood fill that finds the cells that do.
-import ./grid { Cell, Cells, around, cell_count, is_within, size_of, touch }
+import ./grid { Cell, Cells, around, cell_count, set_of, is_within, size_of, touch }
 
 // Whether a walk of at most `steps` steps leads from one cell to the other, on open cells only.
 pub spec fn has_walk(open: Cells, from: Cell, to: Cell, steps: Int) -> Bool {
@@ -151,5 +151,65 @@ proof fn more_open_walks(open: Cells, wider: Cells, from: Cell, to: Cell, steps:
     } by {
       more_open_walks(open, wider, from, last, steps - 1)
     }
+  }
+}
+
+// A set that has one end of a connection has the other too, unless there's a way out of it.
+pub proof fn stays_inside(open: Cells, inside: Cells, from: Cell) {
+  require inside[from]
+  require every cell: Cell {
+    every next: Cell {
+      if inside[cell] and open[cell] and touch(cell, next) and open[next] { inside[next] }
+    }
+  }
+
+  claim every to: Cell {
+    if connects(open, from, to) { inside[to] }
+  }
+
+  spec both = set_of(cell => inside[cell] and open[cell])
+  if open[from] {
+    prove every to: Cell {
+      every steps: Steps {
+        if has_walk(open, from, to, steps.count) { both[to] }
+      }
+    } by {
+      walk_stays_inside(open, both, from, to, steps.count)
+    }
+  }
+}
+
+pub proof fn flood_is_closed(open: Cells, from: Cell) {
+  claim flood(open, from)[from] == open[from] and is_within(flood(open, from), open)
+  claim every cell: Cell {
+    every next: Cell {
+      if flood(open, from)[cell] and touch(cell, next) and open[next] { flood(open, from)[next] }
+    }
+  }
+
+  if open[from] { walk_connects(open, from, from, Steps { count: 0 }) }
+  prove every cell: Cell {
+    every next: Cell {
+      if connects(open, from, cell) and touch(cell, next) and open[next] {
+        connects(open, from, next)
+      }
+    }
+  } by {
+    step_connects(open, from, cell, next)
+  }
+}
+
+// It makes no difference where a flood starts, within what it reaches.
+pub proof fn floods_agree(open: Cells, first: Cell, second: Cell) {
+  require connects(open, first, second)
+  claim flood(open, first) == flood(open, second)
+
+  flood_is_closed(open, first)
+  flood_is_closed(open, second)
+  stays_inside(open, flood(open, first), second)
+  if not flood(open, second)[first] {
+    stays_inside(open, set_of(cell => not flood(open, second)[cell]), first)
+  } else {
+    stays_inside(open, flood(open, second), first)
   }
 }
