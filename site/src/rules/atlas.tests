@@ -1,21 +1,8 @@
-import ./chart { Chart, blank_chart, is_solved, settled }
-import ./deduce { direct_deductions, next_deduction, shaded, unknown_cells }
+import ./chart { is_solved, settled }
+import ./deduce { unknown_cells, work_out }
 import ./grid { column_of }
 
-// Shades all that can be deduced, and counts the times that it took a supposition to get further.
-fn work_out(cave: Cave) -> (Chart, Int) {
-  var chart = blank_chart(cave), suppositions = 0
-  loop {
-    var found = direct_deductions(cave, chart)
-    if found.is_empty() {
-      found.push(next_deduction(cave, chart) else return (chart, suppositions))
-      suppositions += 1
-    }
-
-    chart = shaded(chart, found.map(deduction => deduction.shading))
-  }
-}
-
+// With the claim on `work_out`, this shows that each cave has just one answer.
 test "every cell of every cave can be deduced, and only the far cliffs need suppositions" {
   set_time_limit(180s)
   entry = atlas[each(0..atlas.size)]

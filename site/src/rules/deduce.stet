@@ -1,9 +1,9 @@
 // Works a cave out a cell at a time, as a person would: a cell must be rock if a hollow there would
 // lead to a clash, and the other way about.
 import ./cave { Cave }
-import ./chart { Chart, Mark, true_mark }
+import ./chart { Chart, Mark, blank_chart, could_become, is_answer, true_mark }
 import ./clash { Clash, find_clash }
-import ./grid { Cell, around, cells_where, members }
+import ./grid { Cell, Cells, around, cells_where, members }
 
 pub data Shading { cell: Cell, mark: Mark }
 
@@ -16,8 +16,17 @@ pub table opposite(mark: Mark) -> Mark {
   :unknown => :unknown
 }
 
+// Every right answer that agrees with the chart has this cell shaded this way.
+pub spec fn is_forced(cave: Cave, chart: Chart, shading: Shading) -> Bool {
+  shading.mark != :unknown and every answer: Cells {
+    if is_answer(cave, chart, answer) { answer[shading.cell] == (shading.mark == :hollow) }
+  }
+}
+
 // The easiest thing to be learned from a chart that has no mistakes.
 pub fn next_deduction(cave: Cave, chart: Chart) -> Deduction? {
+  claim if result is some(found) { is_forced(cave, chart, found.shading) }
+
   direct = direct_deductions(cave, chart)
   if not direct.is_empty() { return direct.min_by(found => difficulty(found.clash)) }
 
@@ -44,24 +53,37 @@ pub fn unknown_cells(chart: Chart) -> List<Cell> {
 
 // Every cell that clashes at once if it's shaded one way.
 pub fn direct_deductions(cave: Cave, chart: Chart) -> List<Deduction> {
-  unknown_cells(chart).filter_map(cell => {
-    for mark in [Mark.rock, Mark.hollow] {
-      clash =
-        find_clash(cave, shaded(chart, [Shading { cell, mark: opposite(mark) }])) else continue
-      return Deduction { shading: Shading { cell, mark }, clash }
-    }
+  claim every found in result { is_forced(cave, chart, found.shading) }
 
-    none
-  })
+  var deductions = List<Deduction>()
+  for cell in unknown_cells(chart) {
+    if (try_mark(cave, chart, cell, :rock) else try_mark(cave, chart, cell, :hollow))
+        is some(found) {
+      deductions.push(found)
+    }
+  }
+
+  deductions
+}
+
+// Deduces this mark if the opposite one clashes.
+fn try_mark(cave: Cave, chart: Chart, cell: Cell, mark: Mark) -> Deduction? {
+  claim if result is some(found) and mark != :unknown { is_forced(cave, chart, found.shading) }
+
+  supposed = shaded(chart, [Shading { cell, mark: opposite(mark) }])
+  Deduction { shading: Shading { cell, mark }, clash: try find_clash(cave, supposed) }
 }
 
 // Shades a cell wrongly, adds what follows directly from that, and looks for a clash. Peeking at
 // the real cave only saves time, since the right mark could never lead to one.
 fn suppose(cave: Cave, chart: Chart, cell: Cell) -> Deduction? {
+  claim if result is some(found) { is_forced(cave, chart, found.shading) }
+
   mark = true_mark(cave, cell)
   supposed = shaded(chart, [Shading { cell, mark: opposite(mark) }])
   var forces = direct_deductions(cave, supposed).map(found => found.shading)
   var clash = try find_clash(cave, shaded(supposed, forces))
+  prove is_forced(cave, chart, Shading { cell, mark })
 
   // The player is only shown the forced cells that matter.
   for at in reverse 0..forces.size {
@@ -73,7 +95,36 @@ fn suppose(cave: Cave, chart: Chart, cell: Cell) -> Deduction? {
   Deduction { shading: Shading { cell, mark }, forces, clash }
 }
 
-pub fn shaded(take chart: Chart, shadings: [Shading]) -> Chart {
-  for shading in shadings { chart[shading.cell] = shading.mark }
-  chart
+pub fn shaded(chart: Chart, shadings: [Shading]) -> Chart {
+  claim every cell: Cell {
+    result[cell] == chart[cell]
+      or any shading in shadings { shading == Shading { cell, mark: result[cell] } }
+  }
+
+  var changed = chart
+  for shading in shadings { changed[shading.cell] = shading.mark }
+  changed
+}
+
+// Shades all that can be deduced from a blank chart, and counts the suppositions that it took. If
+// no cell is left unknown, the cave has no other answer.
+pub fn work_out(cave: Cave) -> (Chart, Int) {
+  claim every answer: Cells {
+    if is_answer(cave, blank_chart(cave), answer) { could_become(result.0, answer) }
+  }
+
+  var chart = blank_chart(cave), suppositions = 0
+  loop {
+    invariant every answer: Cells {
+      if is_answer(cave, blank_chart(cave), answer) { could_become(chart, answer) }
+    }
+
+    var found = direct_deductions(cave, chart)
+    if found.is_empty() {
+      found.push(next_deduction(cave, chart) else return (chart, suppositions))
+      suppositions += 1
+    }
+
+    chart = shaded(chart, found.map(deduction => deduction.shading))
+  }
 }

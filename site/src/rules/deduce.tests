@@ -1,4 +1,3 @@
-import ./chart { blank_chart }
 import ./drawing { read_cave }
 import ./samples { at, charted, twin_cave }
 
