@@ -20,10 +20,13 @@ pub type Clash =
 // `above` is what lies over the next higher tide's line, and `below` is the rest.
 pub data Budget { blowhole: Int, tide: Tide, reading: Int, above: Int, below: Int }
 
-pub fn find_clash(cave: Cave, chart: Chart) -> Clash? {
+// If a chart had no clash until one cell changed, pass that cell's row. It saves looking at the
+// tides that have the cell deep under water.
+pub fn find_clash(cave: Cave, chart: Chart, changed_row: Int = 0) -> Clash? {
   claim if result is not none { is_hopeless(cave, chart) }
 
   for tide in reverse Tide.all {
+    if changed_row > cave.waterline(tide) { continue }
     for index in 0..cave.blowholes.size {
       if clash_at(cave, chart, index, tide) is some(clash) { return clash }
     }

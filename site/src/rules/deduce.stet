@@ -3,7 +3,13 @@
 import ./cave { Cave }
 import ./chart { Chart, Mark, blank_chart, could_become, is_answer, true_mark }
 import ./clash { Clash, find_clash }
-import ./grid { Cell, Cells, around, cells_where, members }
+import ./grid { Cell, Cells, around, cells_where, distance, members, row_of }
+
+// A supposition that forces no more cells than this is easy enough to stop looking.
+const short_chain = 3
+
+// A supposition is only followed this many cells away, which is as far as a person would look.
+const farthest_force = 4
 
 pub data Shading { cell: Cell, mark: Mark }
 
@@ -31,10 +37,15 @@ pub fn next_deduction(cave: Cave, chart: Chart) -> Deduction? {
   if not direct.is_empty() { return direct.min_by(found => difficulty(found.clash)) }
 
   // Supposing is slow, so it's only tried beside the hollows, where it's likely to bite.
-  unknown_cells(chart)
-    .filter(cell => around(cell).any(next => chart[next] == :hollow))
-    .filter_map(cell => suppose(cave, chart, cell))
-    .min_by(found => found.forces.size)
+  var supposed = List<Deduction>()
+  for cell in unknown_cells(chart) {
+    if not around(cell).any(next => chart[next] == :hollow) { continue }
+    found = suppose(cave, chart, cell) else continue
+    if found.forces.size <= short_chain { return found }
+    supposed.push(found)
+  }
+
+  supposed.min_by(found => found.forces.size)
 }
 
 // Small numbers are easier to count, so higher tides come first.
@@ -55,8 +66,14 @@ pub fn unknown_cells(chart: Chart) -> List<Cell> {
 pub fn direct_deductions(cave: Cave, chart: Chart) -> List<Deduction> {
   claim every found in result { is_forced(cave, chart, found.shading) }
 
+  deductions_among(cave, chart, unknown_cells(chart))
+}
+
+fn deductions_among(cave: Cave, chart: Chart, cells: [Cell]) -> List<Deduction> {
+  claim every found in result { is_forced(cave, chart, found.shading) }
+
   var deductions = List<Deduction>()
-  for cell in unknown_cells(chart) {
+  for cell in cells {
     if (try_mark(cave, chart, cell, :rock) else try_mark(cave, chart, cell, :hollow))
         is some(found) {
       deductions.push(found)
@@ -71,7 +88,10 @@ fn try_mark(cave: Cave, chart: Chart, cell: Cell, mark: Mark) -> Deduction? {
   claim if result is some(found) and mark != :unknown { is_forced(cave, chart, found.shading) }
 
   supposed = shaded(chart, [Shading { cell, mark: opposite(mark) }])
-  Deduction { shading: Shading { cell, mark }, clash: try find_clash(cave, supposed) }
+  Deduction {
+    shading: Shading { cell, mark },
+    clash: try find_clash(cave, supposed, changed_row: row_of(cell)),
+  }
 }
 
 // Shades a cell wrongly, adds what follows directly from that, and looks for a clash. Peeking at
@@ -81,7 +101,8 @@ fn suppose(cave: Cave, chart: Chart, cell: Cell) -> Deduction? {
 
   mark = true_mark(cave, cell)
   supposed = shaded(chart, [Shading { cell, mark: opposite(mark) }])
-  var forces = direct_deductions(cave, supposed).map(found => found.shading)
+  nearby = unknown_cells(supposed).filter(other => distance(cell, other) <= farthest_force)
+  var forces = deductions_among(cave, supposed, nearby).map(found => found.shading)
   var clash = try find_clash(cave, shaded(supposed, forces))
   prove is_forced(cave, chart, Shading { cell, mark })
 

@@ -18,6 +18,10 @@ pub fn cell_at(column: Int, row: Int) -> Cell? {
 pub fn column_of(cell: Cell) -> Int { cell % columns }
 pub fn row_of(cell: Cell) -> Int { cell / columns }
 
+pub fn distance(a: Cell, b: Cell) -> Int {
+  (column_of(a) - column_of(b)).abs() + (row_of(a) - row_of(b)).abs()
+}
+
 // Two cells touch if they share a side. A corner isn't enough.
 pub spec fn touch(a: Cell, b: Cell) -> Bool {
   (column_of(a) - column_of(b)).abs() + (row_of(a) - row_of(b)).abs() == 1

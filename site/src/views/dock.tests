@@ -1,5 +1,9 @@
+import json
 import test_tabs { css, wait }
 import ../player { cell, open_game, remark, row_marks }
+import ../rules/deduce { direct_deductions }
+import ../rules/logbook { Logbook }
+import ../rules/survey { Survey }
 
 with test_tabs
 
@@ -38,4 +42,27 @@ test "a move puts a hint away, so that it's never out of date" {
   tab.click("Explain")
   tab.click(cell(1, 1))
   expect remark(tab) == "1 of 6 readings met." and tab.is_visible("Hint")
+}
+
+// The hardest cave, shaded as far as counting alone can take it.
+fn stuck_survey() -> Survey {
+  var survey = Survey(atlas[23].cave)
+  loop {
+    found = direct_deductions(survey.cave, survey.chart)
+    if found.is_empty() { return survey }
+    for deduction in found { survey.shade(deduction.shading.cell, deduction.shading.mark) }
+  }
+}
+
+test "where counting isn't enough, a hint follows a wrong guess to its end" {
+  set_time_limit(120s)
+  var logbook = Logbook { open_cave: "The Leviathan" }
+  logbook.write("The Leviathan", stuck_survey())
+  tab = open_game()
+  tab.store(:local, "sea-cave", json.encode(logbook))
+  tab.reload()
+  tab.click("Hint")
+  expect remark(tab).starts_with("Try the ringed cell each way")
+  tab.click("Explain")
+  expect remark(tab).contains("that would force the small mark")
 }

@@ -1,0 +1,23 @@
+import random
+import ./atlas { atlas }
+import ./chart { is_solved }
+import ./grid { cell_count }
+
+// A player doesn't shade in the order that hints do, and makes mistakes on the way.
+test "hints lead to the answer from any chart" {
+  set_time_limit(180s)
+  level = each(0..atlas.size)
+  var survey = Survey(atlas[level].cave), rng = random.new(level)
+  for cell in 0..cell_count {
+    if rng.chance(0.4) { survey.shade(cell, true_mark(survey.cave, cell)) }
+    if rng.chance(0.05) {
+      survey.shade(cell, if rng.chance(0.5) { :rock } else { :hollow })
+    }
+  }
+
+  while not is_solved(survey.cave, survey.chart) {
+    advice = (find_hint(survey) else panic("there's no hint")).advice()
+    expect survey.chart[advice.cell] != advice.mark
+    survey.shade(advice.cell, advice.mark)
+  }
+}
