@@ -24,7 +24,7 @@ pub fn ground(plan: Plan, x: F64) -> F64 {
     steps(0.0, 0.3, 0.05).map(shift => min(top_row(plan, x + shift), top_row(plan, x - shift)))
   highest = nearby.sum() / F64(nearby.size)
   inland = max(x - F64(plan.width), 0.0)
-  hills = 0.55 * (1.0 - (inland * 0.62).cos()) + 0.04 * inland
+  hills = 0.3 * (1.0 - (inland * 0.62).cos()) + 0.03 * inland
   highest - crust - hills + 0.025 * (x * 5.1).sin()
 }
 

@@ -4,6 +4,7 @@ import ../rules/cave { Plan }
 import ../rules/chart { settled }
 import ./cavern { cavern_shape, paint_air, paint_walls }
 import ./cliff { paint_cliff, paint_nightfall, silhouette }
+import ./life { paint_gulls, paint_lighthouse, paint_sea_life }
 import ./marks { paint_clues, paint_joints, paint_paper }
 import ./motion { Motion }
 import ./notes { paint_notes }
@@ -39,7 +40,10 @@ pub fn Painter.paint(edit self, picture: Picture, motion: Motion, frame: Frame) 
 
   waves = surface(frame, motion.level, motion.seconds)
   paint_sky(@pen, frame, F64(plan.waterlines.high) + 0.5, motion.seconds, motion.dusk)
+  paint_gulls(@pen, frame, motion.seconds)
+  paint_lighthouse(@pen, plan, motion.seconds, motion.dusk)
   paint_water(@pen, plan, frame, waves, motion.dusk)
+  paint_sea_life(@pen, plan, frame, motion.seconds)
   @pen.draw_image(@cliff.canvas, frame.left, frame.top, frame.width(), frame.height())
   @paint_section(picture, motion, frame, waves)
 

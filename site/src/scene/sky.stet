@@ -8,9 +8,12 @@ pub fn paint_sky(pen: Pen, frame: Frame, horizon: F64, seconds: F64, dusk: F64) 
   pen.fill_style = downward(pen, frame.top, horizon, ["#79b4d6", "#b7dbe4", "#f7ead0"])
   frame.fill(pen)
   if dusk > 0.01 { paint_evening(pen, frame, horizon, seconds, dusk) }
+
+  // On a narrow screen the sun stands higher, to keep clear of the signs.
+  noon = frame.top * (if frame.left > -4.0 { 0.62 } else { 0.25 })
   sun = Point {
     x: min(frame.left * 0.62, -0.4),
-    y: frame.top * 0.25 * (1.0 - dusk) + (horizon - 1.9) * dusk,
+    y: noon * (1.0 - dusk) + (horizon - 2.7) * dusk,
   }
 
   halo(pen, sun.x, sun.y, 4.0, "255 248 220", 0.8)
@@ -18,8 +21,9 @@ pub fn paint_sky(pen: Pen, frame: Frame, horizon: F64, seconds: F64, dusk: F64) 
   disc(pen, sun.x, sun.y, 0.5)
   pen.fill_style = "rgb(255 255 255 / {0.34 - 0.24 * dusk})"
   for cloud in 0..6 { paint_cloud(pen, frame, cloud, seconds) }
-  paint_far_coast(pen, frame, horizon - 1.6, 0.0, mixed([183, 201, 206], [190, 124, 150], dusk))
-  paint_far_coast(pen, frame, horizon - 0.7, 2.4, mixed([152, 176, 190], [132, 96, 146], dusk))
+  haze = mixed([240, 234, 214], [246, 168, 150], dusk)
+  paint_far_coast(pen, frame, horizon - 1.6, [mixed([160, 192, 206], [164, 108, 150], dusk), haze])
+  paint_far_coast(pen, frame, horizon - 0.6, [mixed([118, 158, 180], [104, 78, 136], dusk), haze])
 }
 
 fn paint_evening(pen: Pen, frame: Frame, horizon: F64, seconds: F64, dusk: F64) {
@@ -50,14 +54,16 @@ fn paint_cloud(pen: Pen, frame: Frame, cloud: Int, seconds: F64) {
   pen.fill()
 }
 
-fn paint_far_coast(pen: Pen, frame: Frame, height: F64, shift: F64, color: Str) {
+// A line of hills, which fades downward into the haze.
+fn paint_far_coast(pen: Pen, frame: Frame, height: F64, colors: [Text]) {
+  shift = height * 2.4
   ridge = steps(frame.left, frame.right, 0.2).map(x => {
     rise =
       0.7 * (x * 0.45 + shift).sin() + 0.25 * (x * 1.3 + shift * 2.0).sin() + 0.06 * (x * 4.1).sin()
     Point { x, y: height + rise }
   })
 
-  pen.fill_style = color
+  pen.fill_style = downward(pen, height - 0.8, height + 6.0, colors.map(color => color[..]))
   corners = [Point { x: frame.right, y: frame.bottom }, Point { x: frame.left, y: frame.bottom }]
   pen.fill(polygon(ridge + corners), :nonzero)
 }
