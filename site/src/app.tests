@@ -54,3 +54,8 @@ test "the widest and the tallest caves fit a phone, whichever way it's held" {
 
   expect tab.bounding_box(cell(0, 3)).width >= 22.0
 }
+
+test "nothing that's done at random breaks the page" {
+  set_time_limit(120s)
+  open_game().run_random_steps(60)
+}

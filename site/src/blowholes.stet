@@ -6,7 +6,6 @@ pub table Badge | letter: Str | color: Literal {
   mint          | "C"         | "#74e6b4"
   violet        | "D"         | "#bfa6ff"
   lime          | "E"         | "#d6ef6e"
-  peach         | "F"         | "#ffab85"
 }
 
 pub fn badge(blowhole: Int) -> Badge { Badge.all[blowhole] }

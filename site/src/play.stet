@@ -149,6 +149,14 @@ pub fn abandon(pointer: Int) {
   if @drag?.pointer == pointer and @drag.take() is some(drag) { @survey = drag.before }
 }
 
+// A button that's let go while another window has the focus may never be reported.
+task end_drag_on_blur {
+  loop {
+    await Window.wait_for(["blur"])
+    end_drag()
+  }
+}
+
 fn end_drag() {
   if @drag.take() is some(drag) and drag.before != @survey {
     @history.record(drag.before)

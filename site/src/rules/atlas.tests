@@ -1,3 +1,4 @@
+import ../blowholes { Badge }
 import ./chart { is_solved, settled }
 import ./deduce { unknown_cells, work_out }
 import ./grid { column_of }
@@ -16,7 +17,7 @@ test "every cave has its own name, and room for its signs" {
   expect Set.of(atlas.map(entry => entry.name)).size == atlas.size
   for entry in atlas {
     columns = entry.cave.plan.blowholes.map(column_of)
-    expect 2 <= columns.size <= 5
+    expect 2 <= columns.size <= Badge.all.size
     for i in 1..columns.size { expect columns[i] - columns[i - 1] >= 2 }
   }
 }

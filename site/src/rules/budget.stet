@@ -3,7 +3,10 @@
 import ./cave { Blowhole, Cave, Tide, air, all_reach_sea, chamber }
 import ./chart { Chart, chamber_grows, is_answer, possible, settled }
 import ./flood { connects, flood, flood_is_closed, floods_agree, more_open_connects, stays_inside }
-import ./grid { Cell, Cells, around, cell_count, cells_where, is_within, part_is_no_larger, part_is_smaller, parts_add_up, row_of, set_of, size_of, touch }
+import ./grid {
+  Cell, Cells, around, cell_count, cells_where, is_within, part_is_no_larger, part_is_smaller,
+  parts_add_up, row_of, set_of, size_of, touch,
+}
 
 part proofs/budget
 
@@ -30,7 +33,9 @@ pub fn least_air(cave: Cave, chart: Chart, blowhole: Cell, tide: Tide) -> Need {
   }
 
   prove every answer: Cells {
-    if is_answer(cave, chart, answer) { need.above + need.below <= size_of(chamber(answer, waterline, blowhole)) }
+    if is_answer(cave, chart, answer) {
+      need.above + need.below <= size_of(chamber(answer, waterline, blowhole))
+    }
   } by {
     spec whole = chamber(answer, waterline, blowhole)
     chamber_grows(settled(chart), answer, waterline, blowhole)
@@ -59,9 +64,14 @@ fn under(cells: Cells, ceiling: Int) -> Cells {
 // What a chamber's blowholes read at the next higher tide. Equal readings may be counting the same
 // cells, so each is only listed once.
 fn higher_readings(cave: Cave, cells: Cells, tide: Tide) -> List<Int> {
-  claim every later in 0..result.size { every earlier in 0..later { result[earlier] != result[later] } }
+  claim every later in 0..result.size {
+    every earlier in 0..later { result[earlier] != result[later] }
+  }
+
   claim every reading in result {
-    higher(tide) is some(next) and any blowhole in cave.blowholes { cells[blowhole.cell] and blowhole.reading.at(next) == reading }
+    higher(tide) is some(next) and any blowhole in cave.blowholes {
+      cells[blowhole.cell] and blowhole.reading.at(next) == reading
+    }
   }
 
   next = higher(tide) else return []
@@ -86,11 +96,18 @@ fn digs_to_water(open: Cells, cells: Cells, from: Cell, ceiling: Int, waterline:
   var free = cells_where(cell => cells[cell] or (open[cell] and row_of(cell) < ceiling))
   var digs = 0
   prove every whole: Cells {
-    if is_within(cells, whole) { size_of(under(cells, ceiling)) <= size_of(shared(whole, free, ceiling)) }
-  } by { part_is_no_larger(under(cells, ceiling), shared(whole, free, ceiling)) }
+    if is_within(cells, whole) {
+      size_of(under(cells, ceiling)) <= size_of(shared(whole, free, ceiling))
+    }
+  } by {
+    part_is_no_larger(under(cells, ceiling), shared(whole, free, ceiling))
+  }
 
   loop {
-    invariant every cell: Cell { if cells[cell] or (open[cell] and row_of(cell) < ceiling) { free[cell] } }
+    invariant every cell: Cell {
+      if cells[cell] or (open[cell] and row_of(cell) < ceiling) { free[cell] }
+    }
+
     invariant every whole: Cells {
       if is_within(cells, whole) and cells[from] and leads_to_water(whole, open, from, waterline) {
         size_of(under(cells, ceiling)) + digs <= size_of(shared(whole, free, ceiling))
@@ -110,13 +127,17 @@ fn digs_to_water(open: Cells, cells: Cells, from: Cell, ceiling: Int, waterline:
       if cells[from] and leads_to_water(whole, open, from, waterline) {
         size_of(shared(whole, free, ceiling)) < size_of(shared(whole, wider, ceiling))
       }
-    } by { layer_gains_a_cell(whole, open, free, from, ceiling, waterline) }
+    } by {
+      layer_gains_a_cell(whole, open, free, from, ceiling, waterline)
+    }
 
     free = wider
     digs += 1
   }
 
-  prove every whole: Cells { size_of(shared(whole, free, ceiling)) <= size_of(under(whole, ceiling)) } by {
+  prove every whole: Cells {
+    size_of(shared(whole, free, ceiling)) <= size_of(under(whole, ceiling))
+  } by {
     part_is_no_larger(shared(whole, free, ceiling), under(whole, ceiling))
   }
 
@@ -126,7 +147,11 @@ fn digs_to_water(open: Cells, cells: Cells, from: Cell, ceiling: Int, waterline:
 // The free cells, and a layer of open ones round those that connect to `from`.
 fn widened(free: Cells, open: Cells, from: Cell) -> Cells {
   claim is_within(free, result)
-  claim every cell: Cell { every next: Cell { if connects(free, from, cell) and touch(cell, next) and open[next] { result[next] } } }
+  claim every cell: Cell {
+    every next: Cell {
+      if connects(free, from, cell) and touch(cell, next) and open[next] { result[next] }
+    }
+  }
 
   reached = flood(free, from)
   cells_where(cell => free[cell] or (open[cell] and around(cell).any(next => reached[next])))
@@ -136,7 +161,10 @@ fn widened(free: Cells, open: Cells, from: Cell) -> Cells {
 spec fn leads_to_water(whole: Cells, open: Cells, from: Cell, waterline: Int) -> Bool {
   is_within(whole, open) and any edge: Cell {
     any water: Cell {
-      connects(whole, from, edge) and touch(edge, water) and open[water] and row_of(water) >= waterline
+      connects(whole, from, edge)
+        and touch(edge, water)
+        and open[water]
+        and row_of(water) >= waterline
     }
   }
 }

@@ -84,7 +84,8 @@ pub proof fn parts_add_up(first: Cells, second: Cells, whole: Cells) {
   claim size_of(first) + size_of(second) <= size_of(whole)
 
   prove every end in 0..=cell_count {
-    first[..end].count(is_in => is_in) + second[..end].count(is_in => is_in) <= whole[..end].count(is_in => is_in)
+    first[..end].count(is_in => is_in) + second[..end].count(is_in => is_in)
+      <= whole[..end].count(is_in => is_in)
   }
 }
 

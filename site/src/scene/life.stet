@@ -1,4 +1,5 @@
-// What lives around the cliff: gulls, fish, kelp and a lighthouse. None of it is part of the puzzle.
+// What lives around the cliff: gulls, fish, kelp and a lighthouse. None of it is part of the
+// puzzle.
 import browser
 import ../rules/cave { Plan }
 import ./cliff { ground, sea_bed }
@@ -28,7 +29,10 @@ pub fn paint_sea_life(pen: Pen, plan: Plan, frame: Frame, seconds: F64) {
     seed = (x / 0.34).round().to_int_clamped(-5000, 0)
     if noise(seed, 1) < 0.45 { continue }
     pen.line_width = 0.06 + 0.06 * noise(seed, 2)
-    stroke_through(pen, frond(Point { x, y: sea_bed(plan, x) }, 0.6 + 1.5 * noise(seed, 3), seconds))
+    stroke_through(
+      pen,
+      frond(Point { x, y: sea_bed(plan, x) }, 0.6 + 1.5 * noise(seed, 3), seconds),
+    )
   }
 
   pen.fill_style = "rgb(190 236 244 / 0.4)"
@@ -49,8 +53,14 @@ fn frond(root: Point, height: F64, seconds: F64) -> List<Point> {
 
 // `facing` runs from -1 to 1 as the fish turns from left to right.
 fn paint_fish(pen: Pen, at: Point, facing: F64) {
-  body = [(0.14, 0.0), (0.04, -0.05), (-0.09, -0.01), (-0.16, -0.05), (-0.16, 0.05), (-0.09, 0.01), (0.04, 0.05)]
-  pen.fill(polygon(body.map(((along, down)) => Point { x: at.x + along * facing, y: at.y + down })), :nonzero)
+  body = [
+    (0.14, 0.0), (0.04, -0.05), (-0.09, -0.01), (-0.16, -0.05), (-0.16, 0.05), (-0.09, 0.01),
+    (0.04, 0.05),
+  ]
+  pen.fill(
+    polygon(body.map(((along, down)) => Point { x: at.x + along * facing, y: at.y + down })),
+    :nonzero,
+  )
 }
 
 // It's lit when the cave is solved.
@@ -59,7 +69,12 @@ pub fn paint_lighthouse(pen: Pen, plan: Plan, seconds: F64, dusk: F64) {
   pen.save()
   pen.translate(x, ground(plan, x) + 0.15)
   for band in 0..4 {
-    pen.fill_style = if band % 2 == 0 { mixed([250, 244, 230], [176, 150, 186], dusk) } else { mixed([207, 63, 34], [126, 44, 70], dusk) }
+    pen.fill_style = if band % 2 == 0 {
+      mixed([250, 244, 230], [176, 150, 186], dusk)
+    } else {
+      mixed([207, 63, 34], [126, 44, 70], dusk)
+    }
+
     pen.fill(tapered(F64(band) * 0.26, F64(band + 1) * 0.26 + 0.01), :nonzero)
   }
 
@@ -67,7 +82,10 @@ pub fn paint_lighthouse(pen: Pen, plan: Plan, seconds: F64, dusk: F64) {
   pen.fill_rect(-0.09, -1.26, 0.18, 0.2)
   pen.fill_style = "#2a3346"
   pen.fill_rect(-0.18, -1.09, 0.36, 0.05)
-  pen.fill(polygon([Point { x: -0.15, y: -1.25 }, Point { x: 0.0, y: -1.4 }, Point { x: 0.15, y: -1.25 }]), :nonzero)
+  pen.fill(
+    polygon([Point { x: -0.15, y: -1.25 }, Point { x: 0.0, y: -1.4 }, Point { x: 0.15, y: -1.25 }]),
+    :nonzero,
+  )
   flash = max((seconds * 1.3).sin(), 0.0)
   halo(pen, 0.0, -1.16, 0.6 + 1.1 * flash, "255 236 160", dusk * (0.5 + 0.5 * flash))
   pen.restore()

@@ -5,12 +5,14 @@ import ../rules/deduce { Shading }
 import ../rules/grid { Cell, members }
 import ../rules/report { Line }
 import ./marks { center_of, trace_square }
+import ./motion { Motion }
 import ./pen { Pen, disc, label, plate }
 import ./picture { Picture }
 
-pub fn paint_notes(pen: Pen, picture: Picture, rem: F64, seconds: F64) {
+pub fn paint_notes(pen: Pen, picture: Picture, motion: Motion, rem: F64) {
+  tide = picture.tide_at(motion.level)
   for index, blowhole in picture.cave.blowholes {
-    paint_tally(pen, blowhole.cell, picture.report.line(index, picture.tide), rem)
+    paint_tally(pen, blowhole.cell, picture.report.line(index, tide), rem)
   }
 
   for cell in members(picture.report.stranded) { paint_stranded(pen, cell) }
@@ -18,9 +20,9 @@ pub fn paint_notes(pen: Pen, picture: Picture, rem: F64, seconds: F64) {
     :inspection(index) => for cell in picture.prospects(index) {
       paint_bubble(pen, cell, badge(index).color)
     }
-    :nudge(hint) => paint_ring(pen, hint.advice().cell, seconds)
+    :nudge(hint) => paint_ring(pen, hint.advice().cell, motion.seconds)
     :reasoning(found) => {
-      paint_ring(pen, found.shading.cell, seconds)
+      paint_ring(pen, found.shading.cell, motion.seconds)
       for shading in found.forces { paint_supposed(pen, shading) }
     }
   }

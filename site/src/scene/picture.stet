@@ -34,8 +34,8 @@ pub fn Picture.prospects(self, blowhole: Int) -> List<Cell> {
   members(reach).filter(cell => @chart[cell] == :unknown)
 }
 
-// While the water is on its way, chambers stay whole until it has risen far enough to part them.
-pub fn Picture.chambers_above(self, level: F64) -> [Chamber] {
-  reached = Tide.all.last_where(tide => level < F64(@cave.waterline(tide)) + 0.12) else :low
-  @chambers[Int(reached)]
+// The highest tide that the water has reached. While it's on its way, chambers stay whole until it
+// has risen far enough to part them.
+pub fn Picture.tide_at(self, level: F64) -> Tide {
+  Tide.all.last_where(tide => level < F64(@cave.waterline(tide)) + 0.12) else :low
 }

@@ -48,7 +48,7 @@ pub fn Painter.paint(edit self, picture: Picture, motion: Motion, frame: Frame) 
   @paint_section(picture, motion, frame, waves)
 
   paint_pole(@pen, plan, frame, picture.tide, motion.dusk)
-  paint_notes(@pen, picture, frame.rem, motion.seconds)
+  paint_notes(@pen, picture, motion, frame.rem)
   paint_float(@pen, frame, picture.tide, motion.level + 0.03 * (motion.seconds * 1.6).sin())
   motion.spray.paint(@pen)
 }
@@ -71,7 +71,7 @@ fn Painter.paint_section(self, picture: Picture, motion: Motion, frame: Frame, w
   paint_joints(@pen, plan, 1.0 - motion.dusk)
   paint_walls(@pen, plan, cavern)
   brightness = 1.0 + motion.dusk * (0.7 + 1.6 * motion.swell)
-  for chamber in picture.chambers_above(motion.level) {
+  for chamber in picture.chambers[Int(picture.tide_at(motion.level))] {
     paint_air(@pen, plan, cavern, chamber, brightness)
   }
 

@@ -11,10 +11,7 @@ pub fn paint_sky(pen: Pen, frame: Frame, horizon: F64, seconds: F64, dusk: F64) 
 
   // On a narrow screen the sun stands higher, to keep clear of the signs.
   noon = frame.top * (if frame.left > -4.0 { 0.62 } else { 0.25 })
-  sun = Point {
-    x: min(frame.left * 0.62, -0.4),
-    y: noon * (1.0 - dusk) + (horizon - 2.7) * dusk,
-  }
+  sun = Point { x: min(frame.left * 0.62, -0.4), y: noon * (1.0 - dusk) + (horizon - 2.7) * dusk }
 
   halo(pen, sun.x, sun.y, 4.0, "255 248 220", 0.8)
   pen.fill_style = "#fffaea"

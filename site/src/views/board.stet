@@ -62,6 +62,7 @@ view Grid() {
     on.pointerdown={press(event)}
     on.pointermove={play.move(event.id, in_cells(event.x, event), in_cells(event.y, event))}
     on.pointerup={play.release(event.id)}
+    on.lostpointercapture={play.release(event.id)}
     on.pointercancel={play.abandon(event.id)}
     on.contextmenu={event.prevent_default()}
   >

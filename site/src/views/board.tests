@@ -93,3 +93,13 @@ test "the float can be dragged to each waterline" {
   tab.pointer_up()
   expect tides == ["Low", "Middle", "High", "Low"]
 }
+
+test "a drag ends when the page loses the focus" {
+  tab = open_game()
+  tab.point_at(cell(0, 2), 20.0, 20.0)
+  tab.pointer_down()
+  tab.hide()
+  tab.show()
+  tab.point_at(cell(3, 2), 20.0, 20.0)
+  expect row_marks(tab, 2) == ".????" and tab.is_enabled("Undo")
+}

@@ -65,3 +65,21 @@ test "pressing a reading goes to its tide and counts its air, until the next mov
   tab.click(cell(3, 2))
   expect remark(tab) == "0 of 6 readings met."
 }
+
+test "a pressed reading puts a bubble in just the cells that its air could reach" {
+  tab = open_game()
+  tab.drag(cell(2, 0), cell(2, 1))
+  tab.click("Rock")
+  tab.drag(cell(2, 0), cell(2, 1))
+  tab.click("A at high tide: 2")
+  wait(2s)
+  has_bubble = [(0, 1), (1, 1), (3, 1), (0, 2)].map(((column, row)) => {
+    box = tab.bounding_box(cell(column, row))
+    color = tab.color_at(css("#scene"), box.x + box.width / 2.0, box.y + box.height / 2.0)
+    color.r > 240 and color.b < 110
+  })
+
+  expect has_bubble == [true, true, false, false]
+  tab.click("A at high tide: 2")
+  expect remark(tab) == "0 of 6 readings met."
+}
