@@ -67,15 +67,26 @@ test "the sea is still for someone who asks for less motion" {
   tab = open_game()
   tab.set_reduced_motion(true)
   solve(tab)
-  expect tides_during(tab, 4) == ["Low"]
+  expect tides_during(tab, 4) == ["Low"] and not is_spouting(tab)
+  tab.type("Tide", "2")
+  wait(1s)
+  expect is_spouting(tab)
 }
 
 test "a solved cave's blowholes spout into the evening sky" {
   tab = open_game()
   solve(tab)
   wait(3600ms)
+  expect is_spouting(tab)
+}
+
+// Whether there's white water over blowhole A, against an evening sky.
+fn is_spouting(tab: BrowserTab) -> Bool {
   box = tab.bounding_box(cell(1, 0))
-  spout = tab.color_at(css("#scene"), box.x + box.width * 0.5, box.y - box.height * 0.7)
-  sky = tab.color_at(css("#scene"), box.x - box.width * 2.0, box.y - box.height * 0.7)
-  expect spout.g > sky.g + 40 and sky.g < 150
+  sky = tab.color_at(css("#scene"), box.x + box.width * 1.5, box.y - box.height * 0.7)
+  jet = [0.5, 0.6, 0.7].map(height => {
+    tab.color_at(css("#scene"), box.x + box.width * 0.5, box.y - box.height * height)
+  })
+
+  sky.g < 150 and jet.any(color => color.g > 200)
 }

@@ -22,6 +22,21 @@ pub fn Motion.at_rest(picture: Picture) -> Motion {
   }
 }
 
+// This is for someone who has asked for less motion. A solved cave's spouts hang still in the air,
+// as in a photograph, unless the tide is out.
+pub fn Motion.frozen(picture: Picture, frame: Frame) -> Motion {
+  var motion = Motion.at_rest(picture)
+  if not picture.is_won { return motion }
+  for _ in 0..24 {
+    motion.spray.advance(0.04)
+    motion.spray.blow(picture.cave, 0.75 * F64(Int(picture.tide)), headroom(frame), 0.04)
+  }
+
+  motion
+}
+
+fn headroom(frame: Frame) -> F64 { (-frame.top - 0.5).clamp(1.0, 5.0) }
+
 pub fn Motion.advance(edit self, picture: Picture, frame: Frame, elapsed: F64) {
   if elapsed <= 0.0 { return }
   @seconds += elapsed
@@ -38,11 +53,11 @@ pub fn Motion.advance(edit self, picture: Picture, frame: Frame, elapsed: F64) {
     elapsed,
   )
   for cell, cover in picture.covers() { @covers[cell] = max(cover, @covers[cell] - 7.0 * elapsed) }
+  @spray.advance(elapsed)
   if picture.is_won {
-    @spray.blow(picture.cave, rise, (-frame.top - 0.5).clamp(1.0, 5.0), elapsed)
+    @spray.blow(picture.cave, rise, headroom(frame), elapsed)
   }
 
-  @spray.advance(elapsed)
 }
 
 fn eased(from: F64, to: F64, rate: F64, elapsed: F64) -> F64 {

@@ -78,6 +78,8 @@ test "the game goes on when nothing can be saved" {
   tab = open_game()
   tab.set_storage_full(true)
   solve(tab)
+  tab.click("Next cave")
+  choose(tab, "The Twins: Charted")
   expect remark(tab).starts_with("Charted!")
 }
 

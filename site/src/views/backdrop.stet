@@ -28,6 +28,7 @@ fn animate(canvas: HTMLCanvasElement) {
   var painter = Painter.on(canvas) else return
   var motion = Motion.at_rest(@picture)
   var level = play.level
+  var still_of: (Picture, Frame)? = none
   var last_frame = await Window.next_frame()
   loop {
     now = await Window.next_frame()
@@ -36,13 +37,17 @@ fn animate(canvas: HTMLCanvasElement) {
     elapsed = min(now - last_frame, 250.0) / 1000.0
     last_frame = now
     frame = frame_of(canvas) else continue
-    if level != play.level or breath.prefers_stillness() {
-      level = play.level
-      motion = Motion.at_rest(@picture)
+    if breath.prefers_stillness() {
+      if still_of == (@picture, frame) { continue }
+      still_of = (@picture, frame)
+      motion = Motion.frozen(@picture, frame)
     } else {
+      still_of = none
+      if level != play.level { motion = Motion.at_rest(@picture) }
       motion.advance(@picture, frame, elapsed)
     }
 
+    level = play.level
     painter.paint(@picture, motion, frame)
   }
 }
