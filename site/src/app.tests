@@ -1,5 +1,5 @@
 import test_tabs { TestColor, css, wait }
-import ./player { cell, color_of, go_to, open_game, row_marks }
+import ./player { cell, color_of, go_to, open_game }
 
 with test_tabs
 

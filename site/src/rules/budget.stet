@@ -1,11 +1,11 @@
 // A chamber has to get down to the water, since every hollow connects to the sea. This works out
 // the least air that it needs for that.
-import ./cave { Blowhole, Cave, Tide, air, all_reach_sea, chamber }
+import ./cave { Cave, Tide, air, all_reach_sea, chamber }
 import ./chart { Chart, chamber_grows, is_answer, possible, settled }
 import ./flood { connects, flood, flood_is_closed, floods_agree, more_open_connects, stays_inside }
 import ./grid {
-  Cell, Cells, around, cell_count, cells_where, is_within, part_is_no_larger, part_is_smaller,
-  parts_add_up, row_of, set_of, size_of, touch,
+  Cell, Cells, around, cells_where, is_within, part_is_no_larger, part_is_smaller, parts_add_up,
+  row_of, set_of, size_of, touch,
 }
 
 part proofs/budget
@@ -95,19 +95,8 @@ fn digs_to_water(open: Cells, cells: Cells, from: Cell, ceiling: Int, waterline:
 
   var free = cells_where(cell => cells[cell] or (open[cell] and row_of(cell) < ceiling))
   var digs = 0
-  prove every whole: Cells {
-    if is_within(cells, whole) {
-      size_of(under(cells, ceiling)) <= size_of(shared(whole, free, ceiling))
-    }
-  } by {
-    part_is_no_larger(under(cells, ceiling), shared(whole, free, ceiling))
-  }
 
   loop {
-    invariant every cell: Cell {
-      if cells[cell] or (open[cell] and row_of(cell) < ceiling) { free[cell] }
-    }
-
     invariant every whole: Cells {
       if is_within(cells, whole) and cells[from] and leads_to_water(whole, open, from, waterline) {
         size_of(under(cells, ceiling)) + digs <= size_of(shared(whole, free, ceiling))

@@ -1,6 +1,6 @@
 // A cave: the hollows that are really inside the cliff, and what its blowholes read.
 import ./flood { connects, flood }
-import ./grid { Cell, Cells, cell_count, cells_where, column_of, row_of, rows, size_of }
+import ./grid { Cell, Cells, cells_where, row_of, rows, size_of }
 
 pub table Tide | title: Str {
   low          | "Low"

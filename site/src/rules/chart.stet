@@ -2,7 +2,7 @@
 // solved.
 import ./cave { Blowhole, Cave, Tide, air, all_reach_sea, chamber, cut_off, gives_readings }
 import ./flood { more_open_connects }
-import ./grid { Cell, Cells, cell_count, cells_where, is_within, part_is_no_larger, size_of }
+import ./grid { Cell, Cells, cell_count, cells_where, is_within, size_of }
 
 pub type Mark = unknown | rock | hollow
 pub type Chart = [Mark; cell_count]
@@ -152,8 +152,6 @@ pub proof fn no_false_stranding(cave: Cave, chart: Chart, finished: Cells) {
 pub proof fn real_cave_solves(cave: Cave, chart: Chart) {
   require every cell: Cell { (chart[cell] == :hollow) == cave.plan.hollows[cell] }
   claim is_solved(cave, chart)
-
-  prove settled(chart) == cave.plan.hollows
 }
 
 pub proof fn chamber_grows(fewer: Cells, more: Cells, waterline: Int, blowhole: Cell) {
@@ -162,5 +160,4 @@ pub proof fn chamber_grows(fewer: Cells, more: Cells, waterline: Int, blowhole: 
   claim size_of(chamber(fewer, waterline, blowhole)) <= size_of(chamber(more, waterline, blowhole))
 
   more_open_connects(air(fewer, waterline), air(more, waterline), blowhole)
-  part_is_no_larger(chamber(fewer, waterline, blowhole), chamber(more, waterline, blowhole))
 }

@@ -136,10 +136,6 @@ pub fn work_out(cave: Cave) -> (Chart, Int) {
 
   var chart = blank_chart(cave), suppositions = 0
   loop {
-    invariant every answer: Cells {
-      if is_answer(cave, blank_chart(cave), answer) { could_become(chart, answer) }
-    }
-
     var found = direct_deductions(cave, chart)
     if found.is_empty() {
       found.push(next_deduction(cave, chart) else return (chart, suppositions))

@@ -7,7 +7,7 @@
 // The last row is the cliff's foot, which is just under water at low tide and is always shown. The
 // open sea runs beneath it, and isn't drawn.
 import ./cave { Cave, Plan, Waterlines }
-import ./grid { Cell, cell_at, cell_count, columns, rows }
+import ./grid { cell_at, cell_count, rows }
 
 // Returns none if the drawing is malformed, or if one of its hollows is cut off from the sea.
 pub fn read_cave(drawing: [Str], high: Int, middle: Int) -> Cave? {

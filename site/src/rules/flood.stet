@@ -1,5 +1,7 @@
 // What it means for two cells to connect, and the flood fill that finds the cells that do.
-import ./grid { Cell, Cells, around, cell_count, set_of, is_within, size_of, touch }
+import ./grid { Cell, Cells, around, cell_count, is_within, set_of, size_of, touch }
+
+part proofs/flood
 
 // Whether a walk of at most `steps` steps leads from one cell to the other, on open cells only.
 pub spec fn has_walk(open: Cells, from: Cell, to: Cell, steps: Int) -> Bool {
@@ -28,7 +30,6 @@ pub fn flood(open: Cells, start: Cell) -> Cells {
   if not open[start] { return reached }
   reached[start] = true
   var frontier: List<Cell> = [start]
-  proof walk_connects(open, start, start, Steps { count: 0 })
   while not frontier.is_empty() {
     invariant frontier.size <= size_of(reached)
     invariant reached[start] and every cell in frontier { reached[cell] }
@@ -36,6 +37,7 @@ pub fn flood(open: Cells, start: Cell) -> Cells {
       if reached[cell] { connects(open, start, cell) }
     }
 
+    // Once the frontier is empty, this says that there's no way out of what has been reached.
     invariant every cell: Cell {
       if reached[cell] { frontier.has(cell) or is_explored(open, reached, cell) }
     }
@@ -47,9 +49,6 @@ pub fn flood(open: Cells, start: Cell) -> Cells {
     neighbors = around(from)
     for at, next in neighbors {
       invariant reached[start] and reached[from] and every cell in frontier { reached[cell] }
-      invariant every cell: Cell {
-        if reached[cell] { connects(open, start, cell) }
-      }
 
       invariant every cell: Cell {
         if reached[cell] {
@@ -81,48 +80,6 @@ pub fn flood(open: Cells, start: Cell) -> Cells {
   reached
 }
 
-// The flood has reached every open cell that touches this one.
-spec fn is_explored(open: Cells, reached: Cells, cell: Cell) -> Bool {
-  every next: Cell {
-    if touch(cell, next) and open[next] { reached[next] }
-  }
-}
-
-proof fn walk_connects(open: Cells, from: Cell, to: Cell, steps: Steps) {
-  require has_walk(open, from, to, steps.count)
-  claim connects(open, from, to)
-}
-
-proof fn step_connects(open: Cells, from: Cell, last: Cell, to: Cell) {
-  require connects(open, from, last) and touch(last, to) and open[to]
-  claim connects(open, from, to)
-
-  prove every steps: Steps {
-    if has_walk(open, from, last, steps.count) { connects(open, from, to) }
-  } by {
-    prove has_walk(open, from, last, max(steps.count, 0))
-    walk_connects(open, from, to, Steps { count: max(steps.count, 0) + 1 })
-  }
-}
-
-// No walk can leave a set of cells that are all explored.
-proof fn walk_stays_inside(open: Cells, reached: Cells, from: Cell, to: Cell, steps: Int) {
-  require reached[from] and every cell: Cell {
-    if reached[cell] { is_explored(open, reached, cell) }
-  }
-
-  claim if has_walk(open, from, to, steps) { reached[to] }
-  decreases max(steps, 0)
-
-  if steps > 0 {
-    prove every last: Cell {
-      if has_walk(open, from, last, steps - 1) { reached[last] }
-    } by {
-      walk_stays_inside(open, reached, from, last, steps - 1)
-    }
-  }
-}
-
 // Opening more cells never breaks a connection.
 pub proof fn more_open_connects(open: Cells, wider: Cells, from: Cell) {
   require is_within(open, wider)
@@ -136,21 +93,6 @@ pub proof fn more_open_connects(open: Cells, wider: Cells, from: Cell) {
     }
   } by {
     more_open_walks(open, wider, from, to, steps.count)
-    walk_connects(wider, from, to, steps)
-  }
-}
-
-proof fn more_open_walks(open: Cells, wider: Cells, from: Cell, to: Cell, steps: Int) {
-  require is_within(open, wider)
-  claim if has_walk(open, from, to, steps) { has_walk(wider, from, to, steps) }
-  decreases max(steps, 0)
-
-  if steps > 0 {
-    prove every last: Cell {
-      if has_walk(open, from, last, steps - 1) { has_walk(wider, from, last, steps - 1) }
-    } by {
-      more_open_walks(open, wider, from, last, steps - 1)
-    }
   }
 }
 
@@ -187,7 +129,6 @@ pub proof fn flood_is_closed(open: Cells, from: Cell) {
     }
   }
 
-  if open[from] { walk_connects(open, from, from, Steps { count: 0 }) }
   prove every cell: Cell {
     every next: Cell {
       if connects(open, from, cell) and touch(cell, next) and open[next] {
@@ -204,7 +145,6 @@ pub proof fn floods_agree(open: Cells, first: Cell, second: Cell) {
   require connects(open, first, second)
   claim flood(open, first) == flood(open, second)
 
-  flood_is_closed(open, first)
   flood_is_closed(open, second)
   stays_inside(open, flood(open, first), second)
   if not flood(open, second)[first] {

@@ -72,30 +72,17 @@ pub spec fn is_within(part: Cells, whole: Cells) -> Bool {
 pub proof fn part_is_no_larger(part: Cells, whole: Cells) {
   require is_within(part, whole)
   claim size_of(part) <= size_of(whole)
-
-  prove every end in 0..=cell_count {
-    part[..end].count(is_in => is_in) <= whole[..end].count(is_in => is_in)
-  }
 }
 
 pub proof fn parts_add_up(first: Cells, second: Cells, whole: Cells) {
   require is_within(first, whole) and is_within(second, whole)
   require every cell: Cell { not (first[cell] and second[cell]) }
   claim size_of(first) + size_of(second) <= size_of(whole)
-
-  prove every end in 0..=cell_count {
-    first[..end].count(is_in => is_in) + second[..end].count(is_in => is_in)
-      <= whole[..end].count(is_in => is_in)
-  }
 }
 
 pub proof fn part_is_smaller(part: Cells, whole: Cells, extra: Cell) {
   require is_within(part, whole) and whole[extra] and not part[extra]
   claim size_of(part) < size_of(whole)
-
-  prove every end in 0..=cell_count {
-    part[..end].count(is_in => is_in) + Int(extra < end) <= whole[..end].count(is_in => is_in)
-  }
 }
 
 // This is `cells_where` for proofs, whose tests may be spec functions.

@@ -12,6 +12,8 @@ pub data Report { lines: List<Line>, stranded: Cells, is_solved: Bool }
 // The lines go from the left blowhole to the right, and from high tide down to low.
 pub fn report_on(survey: Survey) -> Report {
   claim result.lines.size == 3 * survey.cave.blowholes.size
+  claim result.stranded == stranded(survey.cave, survey.chart)
+  claim result.is_solved == is_solved(survey.cave, survey.chart)
   claim every at, line in result.lines {
     line.blowhole == at / 3
       and Int(line.tide) == 2 - at % 3

@@ -46,18 +46,15 @@ pub fn Motion.advance(edit self, picture: Picture, frame: Frame, elapsed: F64) {
   @level = eased(@level, picture.waterline(), if picture.is_won { 2.4 } else { 7.0 }, elapsed)
   rise = (before - @level) / elapsed
   @swell = eased(@swell, rise.clamp(0.0, 1.0), 5.0, elapsed)
-  @dusk = eased(
-    @dusk,
-    if picture.is_won { 1.0 } else { 0.0 },
-    if picture.is_won { 1.2 } else { 5.0 },
-    elapsed,
-  )
-  for cell, cover in picture.covers() { @covers[cell] = max(cover, @covers[cell] - 7.0 * elapsed) }
-  @spray.advance(elapsed)
-  if picture.is_won {
-    @spray.blow(picture.cave, rise, headroom(frame), elapsed)
+  @dusk = if picture.is_won {
+    eased(@dusk, 1.0, 1.2, elapsed)
+  } else {
+    eased(@dusk, 0.0, 5.0, elapsed)
   }
 
+  for cell, cover in picture.covers() { @covers[cell] = max(cover, @covers[cell] - 7.0 * elapsed) }
+  @spray.advance(elapsed)
+  if picture.is_won { @spray.blow(picture.cave, rise, headroom(frame), elapsed) }
 }
 
 fn eased(from: F64, to: F64, rate: F64, elapsed: F64) -> F64 {

@@ -1,7 +1,7 @@
 // The sky, and the coast in the distance.
 import browser
 import ./outline { Point, noise }
-import ./pen { Frame, Pen, downward, halo, mixed, disc, polygon, steps }
+import ./pen { Frame, Pen, disc, downward, halo, mixed, polygon, steps }
 
 // `dusk` runs from 0 to 1 as the sun goes down.
 pub fn paint_sky(pen: Pen, frame: Frame, horizon: F64, seconds: F64, dusk: F64) {
