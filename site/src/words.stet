@@ -27,6 +27,9 @@ pub fn progress(report: Report) -> Text {
 
 pub const farewell = "Charted! The cave breathes with the sea. Slide the tide to make it spout."
 
+// How much of a reading is settled.
+pub fn tally(line: Line) -> Text { "{line.gauge.settled}/{line.gauge.reading}" }
+
 pub fn about_line(line: Line) -> Text {
   gauge = line.gauge
   opening = "{badge(line.blowhole).letter} reads {gauge.reading} at {line.tide.name} tide"

@@ -4,6 +4,7 @@ import ../blowholes { badge }
 import ../rules/deduce { Shading }
 import ../rules/grid { Cell, members }
 import ../rules/report { Line }
+import ../words { tally }
 import ./marks { center_of, trace_square }
 import ./motion { Motion }
 import ./pen { Pen, disc, label, plate }
@@ -32,7 +33,7 @@ pub fn paint_notes(pen: Pen, picture: Picture, motion: Motion, rem: F64) {
 fn paint_tally(pen: Pen, cell: Cell, line: Line, rem: F64) {
   center = center_of(cell)
   color: Str = if line.gauge.is_flagged() { "#ff8f7d" } else { "white" }
-  text = "{line.gauge.settled}/{line.gauge.reading}"
+  text = tally(line)
   size = max(0.25, 0.62 * rem)
   plate(
     pen,

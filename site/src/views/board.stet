@@ -6,6 +6,7 @@ import ../play
 import ../rules/cave { Tide }
 import ../rules/chart { Mark }
 import ../rules/grid { Cell, cell_at, column_of, columns, row_of, rows }
+import ../words { tally }
 import ./signs { Signs }
 
 const right_button = 2
@@ -121,7 +122,7 @@ fn describe(cell: Cell) -> Text {
   contents = if not plan.cliff[cell] {
     "sky"
   } else if plan.blowholes.find(cell) is some(index) {
-    "blowhole {badge(index).letter}"
+    "blowhole {badge(index).letter}, with {tally(play.report.line(index, play.tide))} of its air"
   } else if plan.shown[cell] {
     "{play.chart[cell].name}, given"
   } else {

@@ -103,3 +103,16 @@ test "a drag ends when the page loses the focus" {
   tab.point_at(cell(3, 2), 20.0, 20.0)
   expect row_marks(tab, 2) == ".????" and tab.is_enabled("Undo")
 }
+
+test "a blowhole keeps a tally of its air at the present tide" {
+  tab = open_game()
+  tab.drag(cell(3, 0), cell(3, 3))
+  var tallies = List<Text>()
+  for stop in ["0", "1", "2"] {
+    tab.type("Tide", stop)
+    tallies.push(tab.attribute(cell(3, 0), "aria-label") else "")
+  }
+
+  expect tallies
+    == ["4/11", "3/9", "2/4"].map(tally => "Row 1, column 4: blowhole B, with {tally} of its air")
+}
