@@ -1,4 +1,4 @@
-import test_tabs { TestColor, css, wait }
+import test_tabs { BrowserTab, TestColor, css, wait }
 import ./player { cell, color_of, go_to, open_game }
 
 with test_tabs
@@ -58,4 +58,41 @@ test "the widest and the tallest caves fit a phone, whichever way it's held" {
 test "nothing that's done at random breaks the page" {
   set_time_limit(120s)
   open_game().run_random_steps(60)
+}
+
+test "the pole has a plate at each waterline, and its float at the tide's" {
+  tab = open_game()
+  wait(2s)
+  pole = tab.bounding_box("Tide")
+  [high, middle, low] = [2, 3, 4].map(row => {
+    tab.color_at(css("#scene"), pole.x + 18.0, tab.bounding_box(cell(0, row)).y + 7.0)
+  }) else panic("there are three tides")
+
+  expect high.b > 220 and high.r > 240 and middle == high
+  expect low.r > 190 and low.b < 60
+}
+
+test "a given rock has a pale fossil, and a given hollow has green glow-worms" {
+  tab = open_game()
+  go_to(tab, "Lantern Gallery")
+  tab.type("Tide", "0")
+  wait(2s)
+  (fossil, worms) = (colors_across(tab, 0, 4), colors_across(tab, 2, 5))
+  expect fossil.any(is_pale) and not fossil.any(is_green)
+  expect worms.any(is_green) and not worms.any(is_pale)
+}
+
+fn is_pale(color: TestColor) -> Bool { color.r > 200 and color.r > color.b + 40 }
+fn is_green(color: TestColor) -> Bool { color.g > 120 and color.g > color.r + 30 }
+
+// The canvas's colors along the middle of a cell.
+fn colors_across(tab: BrowserTab, column: Int, row: Int) -> List<TestColor> {
+  box = tab.bounding_box(cell(column, row))
+  List.filled_by(24, step => {
+    tab.color_at(
+      css("#scene"),
+      box.x + box.width * (0.26 + 0.02 * F64(step)),
+      box.y + box.height / 2.0,
+    )
+  })
 }

@@ -1,7 +1,9 @@
 import random
 import ./atlas { atlas }
-import ./chart { is_solved }
+import ./chart { Gauge, is_solved }
+import ./clash { Budget, Clash }
 import ./grid { cell_count }
+import ./report { Line }
 
 // A player doesn't shade in the order that hints do, and makes mistakes on the way.
 test "hints lead to the answer from any chart" {
@@ -20,4 +22,12 @@ test "hints lead to the answer from any chart" {
     expect survey.chart[advice.cell] != advice.mark
     survey.shade(advice.cell, advice.mark)
   }
+}
+
+test "a hint is shown at the tide that its reason is about" {
+  line = Line { blowhole: 0, tide: :middle, gauge: Gauge { reading: 2, settled: 3, possible: 3 } }
+  budget = Budget { blowhole: 0, tide: :middle, reading: 2, above: 1, below: 2 }
+  clash: Clash = each(:flagged(line), :joined(0, 1, :middle), :too_deep(budget))
+  expect Hint.deduction(Deduction { shading: Shading { cell: 0, mark: :rock }, clash }).tide()
+    == :middle
 }

@@ -91,3 +91,17 @@ test "after the last cave, there's the whole coast to look back on" {
   tab.click("See the whole coast")
   expect tab.is_visible("24 of 24 charted")
 }
+
+test "every kind of move is saved" {
+  tab = open_game()
+  tab.click(cell(0, 0))
+  (buttons, marks) = each(
+    ("Undo,Redo", ".^?^?"),
+    ("Start over", "?^?^?"),
+    ("Hint,Clear it,Hint,Explain,Shade it", "?^#^?"),
+  )
+
+  for button in buttons.split(',') { tab.click(button) }
+  tab.reload()
+  expect row_marks(tab, 0) == marks
+}

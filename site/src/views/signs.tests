@@ -83,3 +83,12 @@ test "a pressed reading puts a bubble in just the cells that its air could reach
   tab.click("A at high tide: 2")
   expect remark(tab) == "0 of 6 readings met."
 }
+
+test "each sign stands over its own blowhole" {
+  tab = open_game()
+  for (name, column) in [("Blowhole A", 1), ("Blowhole B", 3)] {
+    (sign, blowhole) =
+      (tab.bounding_box(css("[aria-label='{name}']")), tab.bounding_box(cell(column, 0)))
+    expect (sign.x + sign.width / 2.0 - blowhole.x - blowhole.width / 2.0).abs() < 1.0
+  }
+}
