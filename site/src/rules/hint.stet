@@ -1,7 +1,7 @@
 // Chooses what to tell a player who is stuck.
 import ./cave { Tide }
 import ./chart { true_mark }
-import ./deduce { Deduction, Shading, next_deduction }
+import ./deduce { Deduction, Shading, is_forced, next_deduction }
 import ./grid { Cell, cells_where, members }
 import ./survey { Survey }
 
@@ -13,6 +13,8 @@ pub type Aid = inspection(blowhole: Int) | nudge(Hint) | reasoning(Deduction)
 // A mistake comes first, since nothing can be deduced from a chart that's wrong. This relies on the
 // cave having just one solution.
 pub fn find_hint(survey: Survey) -> Hint? {
+  claim if result is some(:deduction(found)) { is_forced(survey.cave, survey.chart, found.shading) }
+
   wrong = cells_where(
     cell => survey.chart[cell] != :unknown and survey.chart[cell] != true_mark(survey.cave, cell)
   )
