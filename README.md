@@ -51,6 +51,7 @@ The brief left these open, so they're this page's choices.
 ## What's only tested
 
 - That the solver does finish each of the 24 caves, which with the last proof shows that each has one answer. A hint that points out a mistake relies on that.
+- The one-line helpers that the claims share with the code: a cell's row and column, the size of a set, and picking a tide's waterline or reading. Tests compare their results with counts made by hand.
 - That there's always a hint to give, and the wording and numbers of its reasons.
 - Reading a cave's drawing, brush strokes, undo, saving, and grouping the air into colored chambers.
 - The page: what the signs and remarks say, the pointer, touch and keys, two tabs at once, and the fit on a phone. The canvas is checked at sample pixels, and the rest of it, such as the text that's drawn there, only by eye.
