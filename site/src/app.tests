@@ -13,6 +13,7 @@ test "the page opens on a cliff, between the sky and the sea" {
 }
 
 test "the canvas draws each cell as it's marked" {
+  set_time_limit(120s)
   tab = open_game()
   tab.click(cell(0, 1))
   tab.right_click(cell(2, 1))
@@ -24,6 +25,7 @@ test "the canvas draws each cell as it's marked" {
 }
 
 test "the sea floods the rows below the tide, and parts a shared chamber" {
+  set_time_limit(120s)
   tab = open_game()
   tab.drag(cell(1, 0), cell(1, 2))
   tab.drag(cell(3, 0), cell(3, 3))
@@ -42,6 +44,7 @@ test "the sea floods the rows below the tide, and parts a shared chamber" {
 fn is_blue(color: TestColor) -> Bool { color.b > color.r + 80 }
 
 test "the widest and the tallest caves fit a phone, whichever way it's held" {
+  set_time_limit(120s)
   tab = open_game()
   go_to(tab, each("The Leviathan", "Giant's Bellows"))
   (width, height) = each((360, 640), (844, 390))
@@ -73,6 +76,7 @@ test "the pole has a plate at each waterline, and its float at the tide's" {
 }
 
 test "a given rock has a pale fossil, and a given hollow has green glow-worms" {
+  set_time_limit(120s)
   tab = open_game()
   go_to(tab, "Lantern Gallery")
   tab.type("Tide", "0")

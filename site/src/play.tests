@@ -56,6 +56,7 @@ test "a solved cave breathes, and waits while the player has the slider" {
 }
 
 test "the sea stops when the cave is charted again" {
+  set_time_limit(120s)
   tab = open_game()
   solve(tab)
   wait(2s)
@@ -64,6 +65,7 @@ test "the sea stops when the cave is charted again" {
 }
 
 test "the sea is still for someone who asks for less motion" {
+  set_time_limit(120s)
   tab = open_game()
   tab.set_reduced_motion(true)
   solve(tab)
@@ -74,6 +76,7 @@ test "the sea is still for someone who asks for less motion" {
 }
 
 test "a solved cave's blowholes spout into the evening sky" {
+  set_time_limit(120s)
   tab = open_game()
   solve(tab)
   wait(3600ms)

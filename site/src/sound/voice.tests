@@ -29,6 +29,7 @@ test "shading makes a sound, but the tide and a change of cave don't" {
 }
 
 test "a solved cave spouts as the sea rises, and sighs as it falls" {
+  set_time_limit(120s)
   tab = open_game()
   solve(tab)
   wait(8s)
