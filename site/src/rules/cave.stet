@@ -1,6 +1,6 @@
 // A cave: the hollows that are really inside the cliff, and what its blowholes read.
 import ./flood { connects, flood }
-import ./grid { Cell, Cells, cells_where, row_of, rows, size_of }
+import ./grid { Cell, Cells, cell_count, cells_where, column_of, columns, row_of, rows, size_of }
 
 pub table Tide | title: Str {
   low          | "Low"
@@ -47,6 +47,10 @@ pub type Cave { pub readonly plan: Plan, pub readonly blowholes: List<Blowhole> 
   claim gives_readings(@plan.hollows, @plan.waterlines, @blowholes)
   // Every hollow connects to the sea.
   claim all_reach_sea(@plan.hollows, @plan.sea)
+  claim is_playable(@plan)
+  // The page finds a blowhole by its position, in either list.
+  claim @blowholes.size == @plan.blowholes.size
+  claim every index, blowhole in @blowholes { blowhole.cell == @plan.blowholes[index] }
 
 pub spec fn gives_readings(hollows: Cells, waterlines: Waterlines, blowholes: [Blowhole]) -> Bool {
   every blowhole in blowholes {
@@ -62,16 +66,71 @@ pub spec fn all_reach_sea(hollows: Cells, sea: Cell) -> Bool {
   }
 }
 
-// Returns none if a hollow is cut off from the sea.
+// What the page takes for granted about where things are.
+pub spec fn is_playable(plan: Plan) -> Bool {
+  has_fixed_surroundings(plan) and has_sound_blowholes(plan)
+}
+
+// The player can only shade the cliff, on the board and above its foot. No air passes through the
+// sky, and the sea is open.
+pub spec fn has_fixed_surroundings(plan: Plan) -> Bool {
+  0 < plan.width <= columns and plan.hollows[plan.sea] and every cell: Cell {
+    (plan.shown[cell] or (plan.cliff[cell] and row_of(cell) < plan.waterlines.low))
+      and (if plan.cliff[cell] { column_of(cell) < plan.width })
+      and (if plan.hollows[cell] { plan.cliff[cell] or row_of(cell) > plan.waterlines.low })
+  }
+}
+
+// Each blowhole is a given hollow that's dry at high tide. They go from left to right.
+pub spec fn has_sound_blowholes(plan: Plan) -> Bool {
+  every index, cell in plan.blowholes {
+    plan.hollows[cell]
+      and plan.shown[cell]
+      and row_of(cell) < plan.waterlines.high
+      and every earlier in 0..index { column_of(plan.blowholes[earlier]) < column_of(cell) }
+  }
+}
+
+// Returns none if the plan isn't playable, or if a hollow is cut off from the sea.
 pub fn Cave.from(take plan: Plan) -> Cave? {
-  claim (result is not none) == all_reach_sea(plan.hollows, plan.sea)
+  claim (result is not none) == (is_playable(plan) and all_reach_sea(plan.hollows, plan.sea))
   claim if result is some(cave) {
     cave.plan == plan and cave.blowholes.map(blowhole => blowhole.cell) == plan.blowholes
   }
 
+  if not surroundings_are_fixed(plan) or not blowholes_are_sound(plan) { return none }
   if cut_off(plan.hollows, plan.hollows, plan.sea).has(true) { return none }
   blowholes = plan.blowholes.map(cell => Blowhole { cell, reading: measure(plan, cell) })
   Cave { plan, blowholes }
+}
+
+fn surroundings_are_fixed(plan: Plan) -> Bool {
+  claim result == has_fixed_surroundings(plan)
+
+  for cell in 0..cell_count {
+    (row, foot) = (row_of(cell), plan.waterlines.low)
+    if row >= foot and not plan.shown[cell] { return false }
+    if plan.cliff[cell] {
+      if column_of(cell) >= plan.width { return false }
+    } else if not plan.shown[cell] or (plan.hollows[cell] and row <= foot) {
+      return false
+    }
+  }
+
+  0 < plan.width <= columns and plan.hollows[plan.sea]
+}
+
+fn blowholes_are_sound(plan: Plan) -> Bool {
+  claim result == has_sound_blowholes(plan)
+
+  var last_column = -1
+  for cell in plan.blowholes {
+    if not plan.hollows[cell] or not plan.shown[cell] { return false }
+    if row_of(cell) >= plan.waterlines.high or column_of(cell) <= last_column { return false }
+    last_column = column_of(cell)
+  }
+
+  true
 }
 
 fn measure(plan: Plan, blowhole: Cell) -> Reading {

@@ -1,6 +1,7 @@
 // A survey is a cave and the player's chart of it. Every change to a chart goes through here.
-import ./cave { Cave }
-import ./chart { Chart, Mark, blank_chart, true_mark }
+import ./cave { Cave, Tide, air, chamber }
+import ./chart { Chart, Mark, blank_chart, settled, true_mark }
+import ./flood { flood_is_closed }
 import ./grid { Cell, cell_at }
 
 pub type Survey { pub readonly cave: Cave, pub readonly chart: Chart }
@@ -52,4 +53,16 @@ pub fn Survey.extend_stroke(edit self, edit stroke: Stroke, x: F64, y: F64) {
 
 pub fn cell_under(x: F64, y: F64) -> Cell? {
   cell_at(try x.floor().to_int(), try y.floor().to_int())
+}
+
+// Whatever the player does, each blowhole has air at every tide, so no reading is 0.
+pub proof fn blowholes_breathe(survey: Survey, index: Int, tide: Tide) {
+  require 0 <= index < survey.cave.blowholes.size
+
+  spec cell = survey.cave.blowholes[index].cell
+  claim chamber(settled(survey.chart), survey.cave.waterline(tide), cell)[cell]
+  claim survey.cave.blowholes[index].reading.at(tide) > 0
+
+  flood_is_closed(air(settled(survey.chart), survey.cave.waterline(tide)), cell)
+  flood_is_closed(air(survey.cave.plan.hollows, survey.cave.waterline(tide)), cell)
 }

@@ -1,0 +1,30 @@
+import ./samples { at, twin_cave }
+
+type Flaw =
+  | rock_blowhole
+  | hidden_blowhole
+  | drowned_blowhole
+  | blowholes_out_of_order
+  | hidden_sky
+  | hollow_sky
+  | hidden_foot
+  | hidden_sea
+  | cliff_off_the_board
+
+test "a plan is refused for any one flaw" {
+  var plan = twin_cave().plan
+  expect Cave.from(plan) == twin_cave()
+  match each(Flaw.all) {
+    :rock_blowhole => plan.hollows[at(0, 0)] = false
+    :hidden_blowhole => plan.shown[at(0, 0)] = false
+    :drowned_blowhole => plan.blowholes.push(at(5, 2))
+    :blowholes_out_of_order => plan.blowholes.reverse()
+    :hidden_sky => plan.cliff[at(1, 0)] = false
+    :hollow_sky => plan.cliff[at(5, 2)] = false
+    :hidden_foot => plan.shown[at(0, 4)] = false
+    :hidden_sea => plan.shown[plan.sea] = false
+    :cliff_off_the_board => plan.width = 5
+  }
+
+  expect Cave.from(plan) is none
+}
