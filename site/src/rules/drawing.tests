@@ -27,3 +27,9 @@ test "a malformed drawing is refused" {
   expect read_cave(["^##", ".##", ".##", ".##"], high: 2, middle: 2) is none
   expect read_cave([".".repeat(17)[..]; 4], high: 1, middle: 2) is none
 }
+
+test "a blowhole has to be above high tide, and have a column to itself" {
+  expect read_cave([" ##", "^##", ".##", ".##", ".##"], high: 2, middle: 3) is not none
+  expect read_cave([" ##", "^##", ".##", ".##", ".##"], high: 1, middle: 3) is none
+  expect read_cave(["^##", "^##", ".##", ".##", ".##"], high: 2, middle: 3) is none
+}

@@ -11,6 +11,9 @@ pub type Cell = Int where 0 <= it < cell_count
 pub type Cells = [Bool; cell_count]
 
 pub fn cell_at(column: Int, row: Int) -> Cell? {
+  claim (result is not none) == (0 <= column < columns and 0 <= row < rows)
+  claim if result is some(cell) { column_of(cell) == column and row_of(cell) == row }
+
   if not (0 <= column < columns and 0 <= row < rows) { return none }
   row * columns + column
 }
