@@ -1,7 +1,7 @@
 // A chart is the player's picture of a cave. This says when its readings are flagged, and when it's
 // solved.
 import ./cave { Blowhole, Cave, Tide, air, all_reach_sea, chamber, cut_off, gives_readings }
-import ./flood { more_open_connects }
+import ./flood { connects, more_open_connects }
 import ./grid { Cell, Cells, cell_count, cells_where, is_within, size_of }
 
 pub type Mark = unknown | rock | hollow
@@ -22,6 +22,8 @@ pub fn blank_chart(cave: Cave) -> Chart {
 }
 
 pub fn true_mark(cave: Cave, cell: Cell) -> Mark {
+  claim result != :unknown and (result == :hollow) == cave.plan.hollows[cell]
+
   if cave.plan.hollows[cell] { :hollow } else { :rock }
 }
 
@@ -60,9 +62,10 @@ pub fn gauge(cave: Cave, chart: Chart, blowhole: Blowhole, tide: Tide) -> Gauge 
   // A reading is flagged just when the settled air exceeds it or the possible air falls short.
   claim result.is_flagged() == (settled_air > reading or possible_air < reading)
   claim (result.verdict() == :too_much) == (settled_air > reading)
-  claim if result.verdict() == :met { settled_air == reading }
+  claim (result.verdict() == :met) == (settled_air == reading)
   claim result == Gauge { reading, settled: settled_air, possible: possible_air }
 
+  proof chamber_grows(settled(chart), possible(chart), cave.waterline(tide), blowhole.cell)
   Gauge {
     reading: blowhole.reading.at(tide),
     settled: size_of(chamber(settled(chart), cave.waterline(tide), blowhole.cell)),
@@ -72,6 +75,10 @@ pub fn gauge(cave: Cave, chart: Chart, blowhole: Blowhole, tide: Tide) -> Gauge 
 
 // The chart's hollows that its rock has walled off from the sea.
 pub fn stranded(cave: Cave, chart: Chart) -> Cells {
+  claim every cell: Cell {
+    result[cell] == (chart[cell] == :hollow and not connects(possible(chart), cave.plan.sea, cell))
+  }
+
   cut_off(settled(chart), possible(chart), cave.plan.sea)
 }
 
@@ -86,6 +93,10 @@ pub fn is_solved(cave: Cave, chart: Chart) -> Bool {
 
 // The chart with rock wherever it was unknown.
 pub fn filled_in(take chart: Chart) -> Chart {
+  claim every cell: Cell {
+    result[cell] == if (old chart)[cell] == :hollow { :hollow } else { :rock }
+  }
+
   for edit mark in chart {
     if mark == :unknown { mark = :rock }
   }
@@ -152,6 +163,19 @@ pub proof fn no_false_stranding(cave: Cave, chart: Chart, finished: Cells) {
 pub proof fn real_cave_solves(cave: Cave, chart: Chart) {
   require every cell: Cell { (chart[cell] == :hollow) == cave.plan.hollows[cell] }
   claim is_solved(cave, chart)
+}
+
+// The chart that a solved cave shows is still solved, and no reading on it is flagged.
+pub proof fn filling_in_spoils_nothing(cave: Cave, chart: Chart) {
+  require is_solved(cave, chart)
+  claim is_solved(cave, filled_in(chart))
+  claim every blowhole in cave.blowholes {
+    every tide: Tide {
+      gauge(cave, filled_in(chart), blowhole, tide).verdict() == :met
+    }
+  }
+
+  prove settled(filled_in(chart)) == settled(chart)
 }
 
 pub proof fn chamber_grows(fewer: Cells, more: Cells, waterline: Int, blowhole: Cell) {

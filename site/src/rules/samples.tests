@@ -2,6 +2,7 @@ import ./cave { Cave }
 import ./chart { Chart, blank_chart }
 import ./drawing { read_cave }
 import ./grid { Cell, cell_at }
+import ./survey { Survey }
 
 pub fn at(column: Int, row: Int) -> Cell { cell_at(column, row) else panic("off the grid") }
 
@@ -30,4 +31,11 @@ pub fn charted(cave: Cave, drawing: [Str]) -> Chart {
   }
 
   chart
+}
+
+// The same, as a player would have shaded it.
+pub fn surveyed(cave: Cave, drawing: [Str]) -> Survey {
+  var survey = Survey(cave)
+  for cell, mark in charted(cave, drawing) { survey.shade(cell, mark) }
+  survey
 }
