@@ -1,7 +1,7 @@
 // A chamber has to get down to the water, since every hollow connects to the sea. This works out
 // the least air that it needs for that.
 import ./cave { Cave, Tide, air, all_reach_sea, chamber }
-import ./chart { Chart, chamber_grows, is_answer, possible, settled }
+import ./chart { Chart, chamber_grows, could_become, is_answer, possible, settled }
 import ./flood { connects, flood, flood_is_closed, floods_agree, more_open_connects, stays_inside }
 import ./grid {
   Cell, Cells, around, cells_where, is_within, part_is_no_larger, part_is_smaller, parts_add_up,
@@ -13,7 +13,48 @@ part proofs/budget
 // `above` is the air over the next higher tide's line, and `below` is the rest.
 pub data Need { above: Int, below: Int }
 
+// However the chart is finished, the chamber needs this much above the line if the next higher
+// tide's readings are to be right, and this much below it to reach the water. This isn't said of
+// right answers alone, since a hint gives these numbers for a chart that has none.
+pub spec fn is_needed(cave: Cave, chart: Chart, blowhole: Cell, tide: Tide, need: Need) -> Bool {
+  line = match tide {
+    :low => cave.plan.waterlines.middle
+    :middle => cave.plan.waterlines.high
+    :high => 0
+  }
+
+  (tide != :high or need.above == 0) and every hollows: Cells {
+    whole = chamber(hollows, cave.waterline(tide), blowhole)
+    if could_become(chart, hollows) {
+      (if gives_higher_readings(cave, hollows, tide) { need.above <= size_of(air(whole, line)) })
+        and if reaches_water(hollows, cave.waterline(tide), blowhole) {
+          need.below <= size_of(under(whole, line))
+        }
+    }
+  }
+}
+
+spec fn gives_higher_readings(cave: Cave, hollows: Cells, tide: Tide) -> Bool {
+  next = higher(tide) else return true
+  every blowhole in cave.blowholes {
+    blowhole.reading.at(next) == size_of(chamber(hollows, cave.waterline(next), blowhole.cell))
+  }
+}
+
+// The blowhole's air touches a hollow that's flooded.
+spec fn reaches_water(hollows: Cells, waterline: Int, blowhole: Cell) -> Bool {
+  any edge: Cell {
+    any water: Cell {
+      chamber(hollows, waterline, blowhole)[edge]
+        and touch(edge, water)
+        and hollows[water]
+        and row_of(water) >= waterline
+    }
+  }
+}
+
 pub fn least_air(cave: Cave, chart: Chart, blowhole: Cell, tide: Tide) -> Need {
+  claim is_needed(cave, chart, blowhole, tide, result)
   claim every answer: Cells {
     if is_answer(cave, chart, answer) {
       result.above + result.below <= size_of(chamber(answer, cave.waterline(tide), blowhole))
@@ -32,6 +73,27 @@ pub fn least_air(cave: Cave, chart: Chart, blowhole: Cell, tide: Tide) -> Need {
     below: size_of(under(cells, ceiling)) + digs,
   }
 
+  prove every hollows: Cells {
+    if could_become(chart, hollows) and gives_higher_readings(cave, hollows, tide) {
+      need.above <= size_of(air(chamber(hollows, waterline, blowhole), ceiling))
+    }
+  } by {
+    spec whole = chamber(hollows, waterline, blowhole)
+    chamber_grows(settled(chart), hollows, waterline, blowhole)
+    part_is_no_larger(air(cells, ceiling), air(whole, ceiling))
+    prove every reading in readings { is_size_within(hollows, whole, ceiling, reading) }
+    sizes_fit(hollows, blowhole, ceiling, waterline, readings)
+  }
+
+  prove every hollows: Cells {
+    if could_become(chart, hollows) and reaches_water(hollows, waterline, blowhole) {
+      need.below <= size_of(under(chamber(hollows, waterline, blowhole), ceiling))
+    }
+  } by {
+    chamber_grows(settled(chart), hollows, waterline, blowhole)
+    chamber_leads_to_water(hollows, possible(chart), blowhole, waterline)
+  }
+
   prove every answer: Cells {
     if is_answer(cave, chart, answer) {
       need.above + need.below <= size_of(chamber(answer, waterline, blowhole))
@@ -39,10 +101,8 @@ pub fn least_air(cave: Cave, chart: Chart, blowhole: Cell, tide: Tide) -> Need {
   } by {
     spec whole = chamber(answer, waterline, blowhole)
     chamber_grows(settled(chart), answer, waterline, blowhole)
-    chamber_meets_water(answer, possible(chart), cave.plan.sea, blowhole, waterline)
-    part_is_no_larger(air(cells, ceiling), air(whole, ceiling))
-    prove every reading in readings { is_size_within(answer, whole, ceiling, reading) }
-    sizes_fit(answer, blowhole, ceiling, waterline, readings)
+    chamber_meets_water(answer, cave.plan.sea, blowhole, waterline)
+    prove gives_higher_readings(cave, answer, tide)
     parts_add_up(air(whole, ceiling), under(whole, ceiling), whole)
   }
 
@@ -54,6 +114,8 @@ pub table higher(tide: Tide) -> Tide? {
   :middle => some(:high)
   :high   => none
 }
+
+claim every tide: Tide { higher(tide) == Tide.all.get(Int(tide) + 1) }
 
 fn under(cells: Cells, ceiling: Int) -> Cells {
   claim every cell: Cell { result[cell] == (cells[cell] and row_of(cell) >= ceiling) }

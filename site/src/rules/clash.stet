@@ -1,13 +1,14 @@
 // Finds a reason why a chart can't be finished. Hints are built on this, and it sees further than
 // the flags do. Each reason is one that a person can check by counting.
-import ./budget { least_air }
+import ./budget { Need, is_needed, least_air }
 import ./cave { Cave, Tide, air, chamber }
 import ./chart {
-  Chart, chamber_grows, gauge, is_answer, no_false_flag, no_false_stranding, settled, stranded,
+  Chart, chamber_grows, gauge, is_answer, no_false_flag, no_false_stranding, possible, settled,
+  stranded,
 }
-import ./flood { floods_agree }
-import ./grid { Cells }
-import ./report { Line }
+import ./flood { connects, floods_agree }
+import ./grid { Cell, Cells }
+import ./report { Line, is_true_line }
 
 // These are listed from the easiest to see to the hardest.
 pub type Clash =
@@ -20,9 +21,33 @@ pub type Clash =
 // `above` is what lies over the next higher tide's line, and `below` is the rest.
 pub data Budget { blowhole: Int, tide: Tide, reading: Int, above: Int, below: Int }
 
+// Each blowhole, tide and number in the clash is true of this chart, and they do conflict.
+pub spec fn is_true_clash(cave: Cave, chart: Chart, clash: Clash) -> Bool {
+  count = cave.blowholes.size
+  match clash {
+    :flagged(line) => is_true_line(cave, chart, line) and line.gauge.is_flagged()
+    :stranded => any cell: Cell {
+      chart[cell] == :hollow and not connects(possible(chart), cave.plan.sea, cell)
+    }
+    :joined(first, second, tide) => 0 <= first < count
+      and 0 <= second < count
+      and cave.blowholes[first].reading.at(tide) != cave.blowholes[second].reading.at(tide)
+      and connects(
+        air(settled(chart), cave.waterline(tide)),
+        cave.blowholes[first].cell,
+        cave.blowholes[second].cell,
+      )
+    :too_deep(Budget { blowhole, tide, reading, above, below }) => 0 <= blowhole < count
+      and reading == cave.blowholes[blowhole].reading.at(tide)
+      and above + below > reading
+      and is_needed(cave, chart, cave.blowholes[blowhole].cell, tide, Need { above, below })
+  }
+}
+
 // If a chart had no clash until one cell changed, pass that cell's row. It saves looking at the
 // tides that have the cell deep under water.
 pub fn find_clash(cave: Cave, chart: Chart, changed_row: Int = 0) -> Clash? {
+  claim if result is some(clash) { is_true_clash(cave, chart, clash) }
   claim if result is not none { is_hopeless(cave, chart) }
 
   for tide in reverse Tide.all {
@@ -47,6 +72,7 @@ pub spec fn is_hopeless(cave: Cave, chart: Chart) -> Bool {
 }
 
 fn clash_at(cave: Cave, chart: Chart, index: Int, tide: Tide) -> Clash? {
+  claim if result is some(clash) { is_true_clash(cave, chart, clash) }
   claim if result is not none { is_hopeless(cave, chart) }
 
   (blowhole, waterline) = (cave.blowholes[index], cave.waterline(tide))

@@ -44,22 +44,29 @@ proof fn layer_gains_a_cell(
 }
 
 // A chamber that never touched the water would be cut off from the sea.
-proof fn chamber_meets_water(hollows: Cells, open: Cells, sea: Cell, from: Cell, waterline: Int) {
+proof fn chamber_meets_water(hollows: Cells, sea: Cell, from: Cell, waterline: Int) {
   spec whole = chamber(hollows, waterline, from)
 
-  require all_reach_sea(hollows, sea)
-    and row_of(sea) >= waterline
-    and is_within(hollows, open)
-    and whole[from]
+  require all_reach_sea(hollows, sea) and row_of(sea) >= waterline and whole[from]
+
+  claim reaches_water(hollows, waterline, from)
+
+  flood_is_closed(air(hollows, waterline), from)
+  if not reaches_water(hollows, waterline, from) {
+    stays_inside(hollows, set_of(cell => not whole[cell]), sea)
+  }
+}
+
+proof fn chamber_leads_to_water(hollows: Cells, open: Cells, from: Cell, waterline: Int) {
+  spec whole = chamber(hollows, waterline, from)
+
+  require reaches_water(hollows, waterline, from) and is_within(hollows, open) and whole[from]
 
   claim leads_to_water(whole, open, from, waterline)
 
   flood_is_closed(air(hollows, waterline), from)
   flood_is_closed(whole, from)
   stays_inside(air(hollows, waterline), flood(whole, from), from)
-  if not leads_to_water(whole, open, from, waterline) {
-    stays_inside(hollows, set_of(cell => not whole[cell]), sea)
-  }
 }
 
 // Some cell of `whole` has a chamber of this size when the water is up to the ceiling.
