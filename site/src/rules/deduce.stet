@@ -2,7 +2,7 @@
 // lead to a clash, and the other way about.
 import ./cave { Cave }
 import ./chart { Chart, Mark, blank_chart, could_become, is_answer, true_mark }
-import ./clash { Clash, find_clash }
+import ./clash { Clash, find_clash, is_true_clash }
 import ./grid { Cell, Cells, around, cells_where, distance, members, row_of }
 
 // A supposition that forces no more cells than this is easy enough to stop looking.
@@ -29,9 +29,47 @@ pub spec fn is_forced(cave: Cave, chart: Chart, shading: Shading) -> Bool {
   }
 }
 
+// The reason holds as a player reads it. With the wrong mark in the ringed cell, each small mark is
+// forced, and with those in too, the clash is there to be counted.
+pub spec fn has_true_reason(cave: Cave, chart: Chart, found: Deduction) -> Bool {
+  supposed = with_wrong_mark(chart, found.shading)
+  is_new(chart, found.shading)
+    and are_in_order(found.forces)
+    and (every force in found.forces { is_forced_at_once(cave, supposed, force) })
+    and is_true_clash(cave, shaded(supposed, found.forces), found.clash)
+}
+
+// The other mark would clash. `is_forced` wouldn't do for a small mark, since anything is forced on
+// a chart that has no right answer.
+spec fn is_forced_at_once(cave: Cave, chart: Chart, force: Shading) -> Bool {
+  opaque
+
+  is_new(chart, force)
+    and find_clash(cave, with_wrong_mark(chart, force), row_of(force.cell)) is not none
+}
+
+// They're in the grid's order, so no two are for the same cell.
+spec fn are_in_order(shadings: [Shading]) -> Bool {
+  every later in 0..shadings.size {
+    every earlier in 0..later { shadings[earlier].cell < shadings[later].cell }
+  }
+}
+
+// It shades a cell that's unknown.
+spec fn is_new(chart: Chart, shading: Shading) -> Bool {
+  chart[shading.cell] == :unknown and shading.mark != :unknown
+}
+
+spec fn with_wrong_mark(chart: Chart, shading: Shading) -> Chart {
+  var changed = chart
+  changed[shading.cell] = if shading.mark == :rock { :hollow } else { :rock }
+  changed
+}
+
 // The easiest thing to be learned from a chart that has no mistakes.
 pub fn next_deduction(cave: Cave, chart: Chart) -> Deduction? {
   claim if result is some(found) { is_forced(cave, chart, found.shading) }
+  claim if result is some(found) { has_true_reason(cave, chart, found) }
 
   direct = direct_deductions(cave, chart)
   if not direct.is_empty() { return direct.min_by(found => difficulty(found.clash)) }
@@ -39,6 +77,8 @@ pub fn next_deduction(cave: Cave, chart: Chart) -> Deduction? {
   // Supposing is slow, so it's only tried beside the hollows, where it's likely to bite.
   var supposed = List<Deduction>()
   for cell in unknown_cells(chart) {
+    invariant every found in supposed { has_true_reason(cave, chart, found) }
+
     if not around(cell).any(next => chart[next] == :hollow) { continue }
     found = suppose(cave, chart, cell) else continue
     if found.forces.size <= short_chain { return found }
@@ -65,15 +105,27 @@ pub fn unknown_cells(chart: Chart) -> List<Cell> {
 // Every cell that clashes at once if it's shaded one way.
 pub fn direct_deductions(cave: Cave, chart: Chart) -> List<Deduction> {
   claim every found in result { is_forced(cave, chart, found.shading) }
+  claim every found in result { has_true_reason(cave, chart, found) }
 
   deductions_among(cave, chart, unknown_cells(chart))
 }
 
 fn deductions_among(cave: Cave, chart: Chart, cells: [Cell]) -> List<Deduction> {
+  proved require every cell in cells { chart[cell] == :unknown }
+  proved require every later in 0..cells.size {
+    every earlier in 0..later { cells[earlier] < cells[later] }
+  }
+
   claim every found in result { is_forced(cave, chart, found.shading) }
+  claim every found in result { has_true_reason(cave, chart, found) }
+  claim every found in result { is_forced_at_once(cave, chart, found.shading) }
+  claim are_in_order(result.map(found => found.shading))
 
   var deductions = List<Deduction>()
-  for cell in cells {
+  for at, cell in cells {
+    invariant every found in deductions { cells[..at].has(found.shading.cell) }
+    invariant are_in_order(deductions.map(found => found.shading))
+
     if (try_mark(cave, chart, cell, :rock) else try_mark(cave, chart, cell, :hollow))
         is some(found) {
       deductions.push(found)
@@ -85,7 +137,13 @@ fn deductions_among(cave: Cave, chart: Chart, cells: [Cell]) -> List<Deduction> 
 
 // Deduces this mark if the opposite one clashes.
 fn try_mark(cave: Cave, chart: Chart, cell: Cell, mark: Mark) -> Deduction? {
-  claim if result is some(found) and mark != :unknown { is_forced(cave, chart, found.shading) }
+  proved require is_new(chart, Shading { cell, mark })
+  claim if result is some(found) { is_forced(cave, chart, found.shading) }
+  claim if result is some(found) {
+    found.shading == Shading { cell, mark }
+      and has_true_reason(cave, chart, found)
+      and is_forced_at_once(cave, chart, found.shading)
+  }
 
   supposed = shaded(chart, [Shading { cell, mark: opposite(mark) }])
   Deduction {
@@ -97,7 +155,9 @@ fn try_mark(cave: Cave, chart: Chart, cell: Cell, mark: Mark) -> Deduction? {
 // Shades a cell wrongly, adds what follows directly from that, and looks for a clash. Peeking at
 // the real cave only saves time, since the right mark could never lead to one.
 fn suppose(cave: Cave, chart: Chart, cell: Cell) -> Deduction? {
+  proved require chart[cell] == :unknown
   claim if result is some(found) { is_forced(cave, chart, found.shading) }
+  claim if result is some(found) { has_true_reason(cave, chart, found) }
 
   mark = true_mark(cave, cell)
   supposed = shaded(chart, [Shading { cell, mark: opposite(mark) }])
@@ -107,7 +167,12 @@ fn suppose(cave: Cave, chart: Chart, cell: Cell) -> Deduction? {
   prove is_forced(cave, chart, Shading { cell, mark })
 
   // The player is only shown the forced cells that matter.
+  prove supposed == with_wrong_mark(chart, Shading { cell, mark })
   for at in reverse 0..forces.size {
+    invariant are_in_order(forces)
+    invariant every force in forces { is_forced_at_once(cave, supposed, force) }
+    invariant is_true_clash(cave, shaded(supposed, forces), clash)
+
     fewer = forces[..at] + forces[at + 1..]
     clash = find_clash(cave, shaded(supposed, fewer)) else continue
     forces = fewer
@@ -120,6 +185,12 @@ pub fn shaded(chart: Chart, shadings: [Shading]) -> Chart {
   claim every cell: Cell {
     result[cell] == chart[cell]
       or any shading in shadings { shading == Shading { cell, mark: result[cell] } }
+  }
+
+  // Each mark is made, unless a later one is for the same cell.
+  claim every at, shading in shadings {
+    result[shading.cell] == shading.mark
+      or any later in at + 1..shadings.size { shadings[later].cell == shading.cell }
   }
 
   var changed = chart

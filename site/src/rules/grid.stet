@@ -56,6 +56,11 @@ pub fn cells_where(test: pure fn(Cell) -> Bool) -> Cells {
 }
 
 pub fn members(cells: Cells) -> List<Cell> {
+  claim every cell: Cell { result.has(cell) == cells[cell] }
+  claim every later in 0..result.size {
+    every earlier in 0..later { result[earlier] < result[later] }
+  }
+
   var found = List<Cell>()
   for cell in 0..cell_count {
     if cells[cell] { found.push(cell) }

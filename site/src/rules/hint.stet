@@ -1,7 +1,7 @@
 // Chooses what to tell a player who is stuck.
 import ./cave { Tide }
-import ./chart { true_mark }
-import ./deduce { Deduction, Shading, is_forced, next_deduction }
+import ./chart { is_answer, true_mark }
+import ./deduce { Deduction, Shading, has_true_reason, is_forced, next_deduction }
 import ./grid { Cell, cells_where, members }
 import ./survey { Survey }
 
@@ -14,12 +14,32 @@ pub type Aid = inspection(blowhole: Int) | nudge(Hint) | reasoning(Deduction)
 // cave having just one solution.
 pub fn find_hint(survey: Survey) -> Hint? {
   claim if result is some(:deduction(found)) { is_forced(survey.cave, survey.chart, found.shading) }
+  claim if result is some(:deduction(found)) { has_true_reason(survey.cave, survey.chart, found) }
+  claim if result is some(:mistake(cell)) { is_mistake(survey, cell) }
+  claim result is some(:mistake(_)) or every cell: Cell { not is_mistake(survey, cell) }
+
+  // The harm that a hint could do is to mislead, or to waste a press. But its move can be made,
+  // changes the chart, and neither makes a mistake nor rubs out good work.
+  claim if result is some(hint) {
+    Shading { cell, mark } = hint.advice()
+    truth = true_mark(survey.cave, cell)
+    not survey.cave.plan.shown[cell]
+      and mark != survey.chart[cell]
+      and survey.chart[cell] != truth
+      and (mark == truth or mark == :unknown)
+  }
 
   wrong = cells_where(
     cell => survey.chart[cell] != :unknown and survey.chart[cell] != true_mark(survey.cave, cell)
   )
   if members(wrong).first() is some(cell) { return :mistake(cell) }
+  prove is_answer(survey.cave, survey.chart, survey.cave.plan.hollows)
   :deduction(try next_deduction(survey.cave, survey.chart))
+}
+
+// The cell is shaded, and not as it is in the real cave.
+spec fn is_mistake(survey: Survey, cell: Cell) -> Bool {
+  survey.chart[cell] == if survey.cave.plan.hollows[cell] { :rock } else { :hollow }
 }
 
 // The move that follows the hint.
