@@ -1,4 +1,8 @@
-import ./samples { surveyed, twin_cave }
+import random
+import ./chart { Mark, true_mark }
+import ./grid { cell_count, members }
+import ./model { landlocked }
+import ./samples { random_pair, sketch_of, surveyed, twin_cave }
 
 // A has just its 2 cells at high tide, and is still open below. B is walled in with 3.
 fn sample() -> Report { report_on(surveyed(twin_cave(), ["^#^.#", ".#.#", "..#"])) }
@@ -14,4 +18,33 @@ test "the flag that's explained is the leftmost at this tide, or else the first 
   flags = Tide.all.map(tide => sample().first_flag(tide).map(line => (line.blowhole, line.tide)))
   expect flags == [some((0, :low)), some((0, :middle)), some((0, :middle))]
   expect report_on(Survey(twin_cave())).first_flag(:high) is none
+}
+
+test "a report agrees with the plain model, on caves of every size" (seed: u32) {
+  var rng = random.new(seed)
+  (cave, model) = random_pair(edit rng)
+  var survey = Survey(cave)
+  (shaded_share, scribbled_share) = ([0.3, 0.9, 1.0][rng.below(3)], [0.0, 0.03, 0.3][rng.below(3)])
+  for cell in 0..cell_count {
+    if rng.chance(shaded_share) { survey.shade(cell, true_mark(cave, cell)) }
+    if rng.chance(scribbled_share) { survey.shade(cell, Mark.all[rng.below(3)]) }
+  }
+
+  (report, sketch) = (report_on(survey), sketch_of(model, survey.chart))
+  var met = 0
+  for blowhole in 0..model.blowholes.size {
+    for tide in Tide.all {
+      reading = model.reading(blowhole, tide.name)
+      settled = model.air(sketch, blowhole, tide.name).size
+      possible = model.air(sketch, blowhole, tide.name, symbols: ".?").size
+      found = report.line(blowhole, tide).gauge
+      expect found == Gauge { reading, settled, possible }
+      expect found.is_flagged() == (settled > reading or possible < reading)
+      if settled == reading { met += 1 }
+    }
+  }
+
+  expect report.lines.size == 3 * model.blowholes.size and report.met_count() == met
+  expect members(report.stranded) == landlocked(sketch, ".?").map(((x, y)) => 16 * y + x).sorted()
+  expect report.is_solved == (met == report.lines.size and landlocked(sketch, ".").is_empty())
 }

@@ -1,7 +1,9 @@
+import random
 import ./cave { Cave }
 import ./chart { Chart, blank_chart }
 import ./drawing { read_cave }
 import ./grid { Cell, cell_at }
+import ./model { Model, Sketch, landlocked }
 import ./survey { Survey }
 
 pub fn at(column: Int, row: Int) -> Cell { cell_at(column, row) else panic("off the grid") }
@@ -38,4 +40,34 @@ pub fn surveyed(cave: Cave, drawing: [Str]) -> Survey {
   var survey = Survey(cave)
   for cell, mark in charted(cave, drawing) { survey.shade(cell, mark) }
   survey
+}
+
+// A cave of any size that fits the grid, with up to five blowholes and a ragged top, and its model.
+pub fn random_pair(edit rng: random.Rng, widest: Int = 16, deepest: Int = 10) -> (Cave, Model) {
+  (width, foot) = (3 + rng.below(widest - 2), 3 + rng.below(deepest - 2))
+  high = 1 + rng.below(foot - 2)
+  middle = high + 1 + rng.below(foot - high - 1)
+  var lines = List.filled(foot + 1, List<u8>()), blowholes = 0
+  for _ in 0..width {
+    top = rng.below(high)
+    has_blowhole = blowholes < 5 and rng.chance(0.5)
+    if has_blowhole { blowholes += 1 }
+    for row in 0..=foot {
+      symbol = "......*###@"[rng.below(11)]
+      lines[row].push(if row < top { ' ' } else if row == top and has_blowhole { '^' } else { symbol })
+    }
+  }
+
+  // Whatever misses the sea is turned to rock.
+  for (x, y) in landlocked(Model.of(lines, high, middle).truth, ".") { lines[y][x] = '#' }
+  drawing = lines.map(line => line.utf8_lossy())
+  cave = read_cave(drawing.map(line => line[..]), high, middle) else panic("refused: {drawing.join("/")}")
+  (cave, Model.of(lines, high, middle))
+}
+
+// The chart, as the model takes it.
+pub fn sketch_of(model: Model, chart: Chart) -> Sketch {
+  List.filled_by(model.truth.size, y => {
+    List.filled_by(model.truth[0].size, x => "?#."[Int(chart[16 * y + x])])
+  })
 }
