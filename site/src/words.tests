@@ -1,6 +1,10 @@
+import random
 import ./rules/chart { Gauge, Mark }
 import ./rules/deduce { Shading }
-import ./rules/samples { twin_cave }
+import ./rules/hint { find_hint }
+import ./rules/model { Model, Sketch, digs, landlocked }
+import ./rules/samples { random_pair, sketch_of, twin_cave }
+import ./rules/survey { Survey }
 
 fn explained(mark: Mark, clash: Clash, forces: List<Shading> = []) -> Text {
   reasoning(Deduction { shading: Shading { cell: 0, mark }, forces, clash }, twin_cave())
@@ -27,4 +31,70 @@ test "a chamber that can't get down to the water is explained by what it needs" 
 test "a supposition mentions what it forces" {
   expect explained(:hollow, :stranded, forces: [Shading { cell: 1, mark: :rock }])
     == "It's hollow. If it were rock, that would force the small mark, and then a hollow would be cut off from the sea."
+}
+
+// The claims stop at the reason that's handed to `reasoning`, so this goes by the sentence itself.
+test "a player who checks a hint by counting finds just what it says" (seed: u32) {
+  set_time_limit(120s)
+  var rng = random.new(seed)
+  (cave, model) = random_pair(edit rng, widest: 8, deepest: 6)
+  var survey = Survey(cave)
+  while find_hint(survey) is some(:deduction(found)) {
+    sentence = reasoning(found, cave)
+    var sketch = sketch_of(model, survey.chart)
+    (x, y) = (found.shading.cell % 16, found.shading.cell / 16)
+    is_rock = model.truth[y][x] == '#'
+    expect sentence.starts_with(
+      if is_rock { "It's rock. If it were hollow, " } else { "It's hollow. If it were rock, " }
+    )
+
+    sketch[y][x] = if is_rock { '.' } else { '#' }
+    for force in found.forces {
+      sketch[force.cell / 16][force.cell % 16] = "?#."[Int(force.mark)]
+    }
+
+    expect sentence.contains("the small mark") == (found.forces.size > 0)
+    expect sentence.contains("the small marks") == (found.forces.size > 1)
+    check_by_counting(sentence, model, sketch)
+    survey.shade(found.shading.cell, found.shading.mark)
+  }
+}
+
+fn check_by_counting(sentence: Str, model: Model, sketch: Sketch) {
+  if sentence.ends_with("a hollow would be cut off from the sea.") {
+    expect not landlocked(sketch, ".?").is_empty()
+    return
+  }
+
+  words = sentence.replace(".", "").replace(",", "").words().list()
+  numbers = words.filter_map(word => word.to_int())
+  named = words.filter_map(word => ["A", "B", "C", "D", "E"].find(word))
+  tide = words[(words.find("tide") else panic("there's no tide")) - 1]
+  (air, reading) = (model.air(sketch, named[0], tide), model.reading(named[0], tide))
+  if sentence.contains("would share their air") {
+    expect air.has(model.blowholes[named[1]])
+    expect numbers == [reading, model.reading(named[1], tide)] and numbers[0] != numbers[1]
+  } else if sentence.contains("cells of air") {
+    expect numbers == [air.size, reading] and air.size > reading
+  } else if sentence.contains("room for only") {
+    room = model.air(sketch, named[0], tide, symbols: ".?").size
+    expect numbers == [room, reading] and room < reading
+  } else if tide == "high" {
+    need = air.size + (digs(sketch, air, 0, model.water(tide)) else 0)
+    expect numbers == [need, reading] and need > reading
+  } else {
+    next = if tide == "low" { "middle" } else { "high" }
+    line = model.water(next)
+    var promised = List<Int>()
+    for other, place in model.blowholes {
+      higher_reading = model.reading(other, next)
+      if air.has(place) and not promised.has(higher_reading) { promised.push(higher_reading) }
+    }
+
+    dry = air.count(((_, y)) => y < line)
+    above = max(dry, promised.sum())
+    below = air.size - dry + (digs(sketch, air, line, model.water(tide)) else 0)
+    expect sentence.contains("above the {next} line")
+    expect numbers == [above, below, reading] and above + below > reading
+  }
 }

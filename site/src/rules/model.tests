@@ -51,9 +51,33 @@ pub fn Model.of(drawing: [List<u8>], high: Int, middle: Int) -> Model {
   Model { truth, blowholes: places(drawing, '^'), waters }
 }
 
+pub fn Model.water(self, tide: Str) -> Int { @waters.get(tide) else panic("no such tide") }
+
 // A blowhole's air in this sketch, at the tide with this name.
 pub fn Model.air(self, sketch: Sketch, blowhole: Int, tide: Str, symbols: Str = ".") -> List<Place> {
-  reach(sketch, @blowholes[blowhole], symbols, @waters.get(tide) else panic("no such tide"))
+  reach(sketch, @blowholes[blowhole], symbols, @water(tide))
 }
 
 pub fn Model.reading(self, blowhole: Int, tide: Str) -> Int { @air(@truth, blowhole, tide).size }
+
+// The least that has to be added to this air to touch the water, counting only what's dug from the
+// row `line` down. It's none if rock is in the way.
+pub fn digs(sketch: Sketch, air: [Place], line: Int, water: Int) -> Int? {
+  var costs = Map.of(air, place => (place, 0)), waiting = Deque<Place>(), best: Int? = none
+  for place in air { waiting.push_back(place) }
+  while waiting.pop_front() is some((x, y)) {
+    cost = costs.get((x, y)) else panic("every waiting place has a cost")
+    for (a, b) in [(x - 1, y), (x + 1, y), (x, y - 1), (x, y + 1)] {
+      if not (0 <= b and 0 <= a < sketch[b].size) or sketch[b][a] == '#' { continue }
+      further = if b < line { cost } else { cost + 1 }
+      if b == water {
+        best = min(best else cost, cost)
+      } else if further < (costs.get((a, b)) else further + 1) {
+        costs[(a, b)] = further
+        waiting.push_back((a, b))
+      }
+    }
+  }
+
+  best
+}
