@@ -1,10 +1,9 @@
 import random
-import ./rules/chart { Gauge, Mark }
-import ./rules/deduce { Shading }
-import ./rules/hint { find_hint }
+import ./rules/atlas { atlas }
+import ./rules/chart { Chart, Gauge, Mark, blank_chart }
+import ./rules/deduce { Shading, direct_deductions, next_deduction }
 import ./rules/model { Model, Sketch, digs, landlocked }
-import ./rules/samples { random_pair, sketch_of, twin_cave }
-import ./rules/survey { Survey }
+import ./rules/samples { model_of, random_pair, sketch_of, twin_cave }
 
 fn explained(mark: Mark, clash: Clash, forces: List<Shading> = []) -> Text {
   reasoning(Deduction { shading: Shading { cell: 0, mark }, forces, clash }, twin_cave())
@@ -33,31 +32,58 @@ test "a supposition mentions what it forces" {
     == "It's hollow. If it were rock, that would force the small mark, and then a hollow would be cut off from the sea."
 }
 
-// The claims stop at the reason that's handed to `reasoning`, so this goes by the sentence itself.
+// The claims stop at the reason that's handed to `reasoning`, so these go by the sentence itself.
 test "a player who checks a hint by counting finds just what it says" (seed: u32) {
   set_time_limit(120s)
   var rng = random.new(seed)
   (cave, model) = random_pair(edit rng, widest: 8, deepest: 6)
-  var survey = Survey(cave)
-  while find_hint(survey) is some(:deduction(found)) {
-    sentence = reasoning(found, cave)
-    var sketch = sketch_of(model, survey.chart)
-    (x, y) = (found.shading.cell % 16, found.shading.cell / 16)
-    is_rock = model.truth[y][x] == '#'
-    expect sentence.starts_with(
-      if is_rock { "It's rock. If it were hollow, " } else { "It's hollow. If it were rock, " }
-    )
+  check_reasons(cave, model)
+}
 
-    sketch[y][x] = if is_rock { '.' } else { '#' }
-    for force in found.forces {
-      sketch[force.cell / 16][force.cell % 16] = "?#."[Int(force.mark)]
-    }
+// A random cave is too roomy to run short of air on the way to the water, as these do.
+test "counting bears out the reasons in every cave of the atlas" {
+  set_time_limit(180s)
+  cave = atlas[each(0..atlas.size)].cave
+  check_reasons(cave, model_of(cave))
+}
 
-    expect sentence.contains("the small mark") == (found.forces.size > 0)
-    expect sentence.contains("the small marks") == (found.forces.size > 1)
-    check_by_counting(sentence, model, sketch)
-    survey.shade(found.shading.cell, found.shading.mark)
+// Works the cave out, and checks every reason that could be given on the way.
+fn check_reasons(cave: Cave, model: Model) {
+  var chart = blank_chart(cave)
+  loop {
+    var deductions = direct_deductions(cave, chart)
+    if deductions.is_empty() { deductions.push(next_deduction(cave, chart) else return) }
+    for found in deductions { check_reason(cave, model, chart, found) }
+    for found in deductions { chart[found.shading.cell] = found.shading.mark }
   }
+}
+
+fn check_reason(cave: Cave, model: Model, chart: Chart, found: Deduction) {
+  sentence = reasoning(found, cave)
+  (x, y) = (found.shading.cell % 16, found.shading.cell / 16)
+  is_rock = model.truth[y][x] == '#'
+  expect sentence.starts_with(
+    if is_rock { "It's rock. If it were hollow, " } else { "It's hollow. If it were rock, " }
+  )
+
+  expect sentence.contains("the small mark") == (found.forces.size > 0)
+  expect sentence.contains("the small marks") == (found.forces.size > 1)
+
+  // A nudge sends the player to the tide that the reason is about.
+  if found.forces.is_empty() {
+    nudged = nudge(:deduction(found))
+    for tide in ["low tide", "middle tide", "high tide"] {
+      expect nudged.contains(tide) == sentence.contains(tide)
+    }
+  }
+
+  var sketch = sketch_of(model, chart)
+  sketch[y][x] = if is_rock { '.' } else { '#' }
+  for force in found.forces {
+    sketch[force.cell / 16][force.cell % 16] = "?#."[Int(force.mark)]
+  }
+
+  check_by_counting(sentence, model, sketch)
 }
 
 fn check_by_counting(sentence: Str, model: Model, sketch: Sketch) {

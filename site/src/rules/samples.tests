@@ -71,3 +71,15 @@ pub fn sketch_of(model: Model, chart: Chart) -> Sketch {
     List.filled_by(model.truth[0].size, x => "?#."[Int(chart[16 * y + x])])
   })
 }
+
+// The model of a cave whose drawing wasn't kept.
+pub fn model_of(cave: Cave) -> Model {
+  plan = cave.plan
+  drawing = List.filled_by(plan.waterlines.low + 1, y => {
+    List.filled_by(plan.width, x => {
+      "#.^"[Int(plan.hollows[16 * y + x]) + Int(plan.blowholes.has(16 * y + x))]
+    })
+  })
+
+  Model.of(drawing, plan.waterlines.high, plan.waterlines.middle)
+}
