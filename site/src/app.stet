@@ -3,6 +3,7 @@ import icons
 import widgets/tooltips
 import ./keys
 import ./play
+import ./scene/lettering { CanvasLettering, Lettering }
 import ./sound/speaker { Speaker, WebSpeaker }
 import ./sound/voice
 import ./views/atlas_dialog { AtlasDialog }
@@ -12,7 +13,7 @@ import ./views/dock { Dock }
 import ./views/help_dialog { HelpDialog }
 import ./views/icon_button { IconButton }
 
-with Speaker = WebSpeaker {}
+with Speaker = WebSpeaker {}, Lettering = CanvasLettering {}
 
 type Overlay = caves | help
 

@@ -5,9 +5,10 @@ import ../rules/deduce { Shading }
 import ../rules/grid { Cell, members }
 import ../rules/report { Line }
 import ../words { tally }
+import ./lettering { Lettering }
 import ./marks { center_of, trace_square }
 import ./motion { Motion }
-import ./pen { Pen, disc, label, plate }
+import ./pen { Pen, disc, plate }
 import ./picture { Picture }
 
 pub fn paint_notes(pen: Pen, picture: Picture, motion: Motion, rem: F64) {
@@ -43,14 +44,14 @@ fn paint_tally(pen: Pen, cell: Cell, line: Line, rem: F64) {
     size * 1.4,
     "rgb(20 24 48 / 0.7)",
   )
-  label(pen, text, center.x, center.y, size, color)
+  Lettering.write(pen, text, center.x, center.y, size, color)
 }
 
 fn paint_stranded(pen: Pen, cell: Cell) {
   center = center_of(cell)
   pen.fill_style = "#e5392b"
   disc(pen, center.x + 0.3, center.y + 0.3, 0.17)
-  label(pen, "!", center.x + 0.3, center.y + 0.3, 0.27, "white")
+  Lettering.write(pen, "!", center.x + 0.3, center.y + 0.3, 0.27, "white")
 }
 
 // A bubble, in a cell that a blowhole's air might reach.

@@ -66,18 +66,6 @@ pub fn halo(pen: Pen, x: F64, y: F64, radius: F64, color: Str, strength: F64) {
   disc(pen, x, y, radius)
 }
 
-// Centered text. Browsers set tiny fonts badly, so this scales down a large one.
-pub fn label(pen: Pen, text: Str, x: F64, y: F64, size: F64, color: Str) {
-  pen.save()
-  pen.translate(x, y)
-  pen.scale(size / 20.0, size / 20.0)
-  pen.font = "700 20px system-ui, sans-serif"
-  pen.text_align = :center
-  pen.fill_style = color
-  pen.fill_text(text, 0, 7)
-  pen.restore()
-}
-
 pub fn polygon(points: [Point]) -> Path2D {
   path = Path2D()
   for point in points { path.line_to(point.x, point.y) }

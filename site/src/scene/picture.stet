@@ -1,7 +1,8 @@
 // All that the scene needs to know of the game.
-import ../rules/cave { Cave, Tide, chamber }
+import ../rules/cave { Cave, Tide, air, chamber }
 import ../rules/chambers { Chamber }
 import ../rules/chart { Chart, possible }
+import ../rules/flood { connects }
 import ../rules/grid { Cell, cell_count, members }
 import ../rules/hint { Aid }
 import ../rules/report { Report }
@@ -30,6 +31,12 @@ pub fn Picture.covers(self) -> [F64; cell_count] {
 
 // The unknown cells that might still be part of a blowhole's chamber.
 pub fn Picture.prospects(self, blowhole: Int) -> List<Cell> {
+  spec open = air(possible(@chart), @cave.waterline(@tide))
+  claim every cell: Cell {
+    result.has(cell)
+      == (@chart[cell] == :unknown and connects(open, @cave.blowholes[blowhole].cell, cell))
+  }
+
   reach = chamber(possible(@chart), @cave.waterline(@tide), @cave.blowholes[blowhole].cell)
   members(reach).filter(cell => @chart[cell] == :unknown)
 }

@@ -1,9 +1,10 @@
 // The tide pole that stands in the sea, its float, and the lines that it rules across the cliff.
 import browser
 import ../rules/cave { Plan, Tide }
+import ./lettering { Lettering }
 import ./cliff { sea_bed }
 import ./outline { Point }
-import ./pen { Frame, Pen, label, plate, stroke_through }
+import ./pen { Frame, Pen, plate, stroke_through }
 
 // The slider in views/board.css lies over this.
 fn pole_x(frame: Frame) -> F64 { -0.42 - 1.75 * frame.rem }
@@ -21,7 +22,7 @@ pub fn paint_pole(pen: Pen, plan: Plan, frame: Frame, tide: Tide, dusk: F64) {
     paint_tide_line(pen, Point { x, y }, Point { x: F64(plan.width) + 0.2, y }, frame.rem)
     pen.global_alpha = 1
     plate(pen, x, y, 3.0 * frame.rem, 1.25 * frame.rem, "#fdf6e6")
-    label(pen, stop.title, x, y, 0.7 * frame.rem, "#14283c")
+    Lettering.write(pen, stop.title, x, y, 0.7 * frame.rem, "#14283c")
   }
 }
 
@@ -41,7 +42,7 @@ pub fn paint_float(pen: Pen, frame: Frame, tide: Tide, level: F64) {
   (x, rem) = (pole_x(frame), frame.rem)
   plate(pen, x, level, 3.3 * rem, 2.3 * rem, "#fff6e8")
   plate(pen, x, level, 3.05 * rem, 2.05 * rem, "#cf3f22")
-  label(pen, tide.title, x, level, 0.7 * rem, "white")
+  Lettering.write(pen, tide.title, x, level, 0.7 * rem, "white")
   pen.stroke_style = "white"
   pen.line_width = 0.1 * rem
   for (way, is_open) in [(-1.0, tide != :high), (1.0, tide != :low)] {

@@ -1,7 +1,9 @@
 import json
-import test_tabs { css, wait }
+import test_tabs { BrowserTab, css, wait }
 import ../player { cell, open_game, remark, row_marks }
 import ../rules/deduce { direct_deductions }
+import ../rules/grid { Cell, column_of, row_of }
+import ../rules/hint { find_hint }
 import ../rules/logbook { Logbook }
 import ../rules/survey { Survey }
 
@@ -44,9 +46,9 @@ test "a move puts a hint away, so that it's never out of date" {
   expect remark(tab) == "1 of 6 readings met." and tab.is_visible("Hint")
 }
 
-// The hardest cave, shaded as far as counting alone can take it.
-fn stuck_survey() -> Survey {
-  var survey = Survey(atlas[23].cave)
+// A cave on the far cliffs, shaded as far as counting alone can take it.
+fn stuck_survey(level: Int) -> Survey {
+  var survey = Survey(atlas[level].cave)
   loop {
     found = direct_deductions(survey.cave, survey.chart)
     if found.is_empty() { return survey }
@@ -56,13 +58,31 @@ fn stuck_survey() -> Survey {
 
 test "where counting isn't enough, a hint follows a wrong guess to its end" {
   set_time_limit(120s)
-  var logbook = Logbook { open_cave: "The Leviathan" }
-  logbook.write("The Leviathan", stuck_survey())
+  level = each(18, 23)  // The small marks are rock in the first, and hollows in the second.
+  survey = stuck_survey(level)
+  var logbook = Logbook { open_cave: atlas[level].name }
+  logbook.write(atlas[level].name, survey)
   tab = open_game()
   tab.store(:local, "sea-cave", json.encode(logbook))
   tab.reload()
   tab.click("Hint")
   expect remark(tab).starts_with("Try the ringed cell each way")
+  some(:deduction(found)) = find_hint(survey) else panic("there's no deduction")
+  wait(1s)
+  expect found.forces.all(force => middle_of(tab, force.cell) == :unknown)
   tab.click("Explain")
   expect remark(tab).contains("that would force the small mark")
+
+  // The small marks are on the canvas, and the ringed cell is still blank.
+  wait(1s)
+  expect found.forces.map(force => middle_of(tab, force.cell))
+    == found.forces.map(force => force.mark)
+  expect middle_of(tab, found.shading.cell) == :unknown
+}
+
+// Paper is pale, rock is brown, and a hollow is dark.
+fn middle_of(tab: BrowserTab, place: Cell) -> Mark {
+  box = tab.bounding_box(cell(column_of(place), row_of(place)))
+  color = tab.color_at(css("#scene"), box.x + box.width / 2.0, box.y + box.height / 2.0)
+  if color.b > 130 { :unknown } else if color.r > 120 { :rock } else { :hollow }
 }

@@ -1,0 +1,78 @@
+import test_tabs { BrowserTab, TestColor, css, wait }
+import ../player { cell, go_to, open_game }
+
+type FakeLettering {}
+
+FakeLettering is Lettering {
+  fn write(self, _pen: Pen, _text: Str, _x: F64, _y: F64, _size: F64, _color: Str) {}
+}
+
+with test_tabs
+
+// What one frame writes over the cliff, with its column and row, once the water has settled.
+fn written() -> List<Text> {
+  wait(1s)
+  before = Lettering.write.calls.size
+  wait(400ms)
+  var notes = List<Text>()
+  for call in Lettering.write.calls[before..] {
+    (x, y) = (call.args.x.floor().to_fixed(0), call.args.y.floor().to_fixed(0))
+    note = "{call.args.text} at {x},{y}{if call.args.color == "white" { "" } else { " in red" }}"
+    if call.args.x > 0.0 and not notes.has(note) { notes.push(note) }
+  }
+
+  notes
+}
+
+test "the canvas has each blowhole's tally at the present tide" with Lettering = FakeLettering {} {
+  set_time_limit(120s)
+  tab = open_game()
+  tab.drag(cell(3, 0), cell(3, 3))
+  tab.drag(cell(1, 1), cell(0, 1))
+  expect written() == ["3/11 at 1,0", "4/11 at 3,0"]
+  tab.type("Tide", "1")
+  expect written() == ["3/9 at 1,0", "3/9 at 3,0"]
+  tab.type("Tide", "2")
+  expect written() == ["3/2 at 1,0 in red", "2/4 at 3,0"]
+}
+
+test "five blowholes each have their own tally" with Lettering = FakeLettering {} {
+  set_time_limit(120s)
+  tab = open_game()
+  go_to(tab, "Five Pipers")
+  tab.click(cell(8, 1))
+  expect written() == ["1/3 at 0,1", "1/3 at 2,1", "1/5 at 5,0", "2/4 at 8,0", "1/2 at 10,1"]
+}
+
+test "just the hollows that are cut off have a mark" with Lettering = FakeLettering {} {
+  set_time_limit(120s)
+  tab = open_game()
+  tab.click(cell(4, 2))
+  for (column, row) in [(0, 0), (2, 0), (1, 1)] { tab.right_click(cell(column, row)) }
+  expect written() == ["1/11 at 1,0 in red", "1/11 at 3,0", "! at 1,0"]
+}
+
+test "a tally is really inked, in white and then in red" {
+  set_time_limit(120s)
+  tab = open_game()
+  tab.type("Tide", "2")
+  calm = ink(tab)
+  expect calm.any(is_white) and not calm.any(is_red)
+  tab.drag(cell(1, 1), cell(0, 1))
+  flagged = ink(tab)
+  expect flagged.any(is_red) and not flagged.any(is_white)
+}
+
+// The colors on three lines through the middle of blowhole A.
+fn ink(tab: BrowserTab) -> List<TestColor> {
+  wait(1s)
+  box = tab.bounding_box(cell(1, 0))
+  (x, y) = (box.x + box.width / 2.0, box.y + box.height / 2.0)
+  List.filled_by(
+    75,
+    i => tab.color_at(css("#scene"), x + F64(i / 3 - 12), y + F64(3 * (i % 3 - 1))),
+  )
+}
+
+fn is_white(color: TestColor) -> Bool { color.g > 200 and color.b > 200 }
+fn is_red(color: TestColor) -> Bool { color.r > 200 and color.g < 160 }
