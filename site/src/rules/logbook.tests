@@ -1,6 +1,7 @@
 import ./atlas { atlas }
 import ./chart { true_mark }
 import ./grid { cell_count }
+import ./samples { surveyed }
 
 test "a chart reads back as it was written" (moves: List<(Cell, Mark)>) {
   entry = atlas[6]
@@ -36,4 +37,12 @@ test "the next cave skips those that are charted, and there's none after the las
   expect logbook.next_after(2, atlas[..4]) == 0
   logbook.charted.push("The Twins")
   expect logbook.next_after(2, atlas[..4]) is none
+}
+
+// Writing and reading share their symbols and their order, so a change to both would still read
+// back, and would scramble every chart that's already in a browser.
+test "a chart that was saved by an earlier version still means the same" {
+  saved = `{"open_cave":"The Twins","charts":{"The Twins":"#?.?.???????????#?"},"charted":[]}`
+  survey = surveyed(atlas[0].cave, ["#^?^.", "?.", "", "???#"])
+  expect json.decode<Logbook>(saved).survey_of(atlas[0]) == survey
 }

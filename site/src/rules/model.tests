@@ -1,5 +1,5 @@
-// The rules again, written plainly from SPEC.md, on lines of text. It calls none of the game's code,
-// so it would notice a slip in a helper that the game shares with its claims.
+// The rules again, written plainly from SPEC.md, on lines of text. It calls none of the game's
+// code, so it would notice a slip in a helper that the game shares with its claims.
 
 // A chart, with the sea as its last row. `.` is hollow, `?` is unknown, and `#` is rock or sky.
 pub type Sketch = List<List<u8>>
@@ -42,7 +42,8 @@ pub fn landlocked(sketch: Sketch, symbols: Str) -> List<Place> {
 pub data Model { truth: Sketch, blowholes: List<Place>, waters: Map<Text, Int> }
 
 pub fn Model.of(drawing: [List<u8>], high: Int, middle: Int) -> Model {
-  var truth: Sketch = drawing.map(line => line.map(symbol => if ".*^".has(symbol) { u8('.') } else { u8('#') }))
+  var truth: Sketch =
+    drawing.map(line => line.map(symbol => if ".*^".has(symbol) { u8('.') } else { u8('#') }))
   truth.push(List.filled(drawing[0].size, u8('.')))
   var waters = Map<Text, Int>()
   waters["low"] = drawing.size - 1
@@ -54,7 +55,13 @@ pub fn Model.of(drawing: [List<u8>], high: Int, middle: Int) -> Model {
 pub fn Model.water(self, tide: Str) -> Int { @waters.get(tide) else panic("no such tide") }
 
 // A blowhole's air in this sketch, at the tide with this name.
-pub fn Model.air(self, sketch: Sketch, blowhole: Int, tide: Str, symbols: Str = ".") -> List<Place> {
+pub fn Model.air(
+  self,
+  sketch: Sketch,
+  blowhole: Int,
+  tide: Str,
+  symbols: Str = ".",
+) -> List<Place> {
   reach(sketch, @blowholes[blowhole], symbols, @water(tide))
 }
 

@@ -54,14 +54,17 @@ pub fn random_pair(edit rng: random.Rng, widest: Int = 16, deepest: Int = 10) ->
     if has_blowhole { blowholes += 1 }
     for row in 0..=foot {
       symbol = "......*###@"[rng.below(11)]
-      lines[row].push(if row < top { ' ' } else if row == top and has_blowhole { '^' } else { symbol })
+      lines[row].push(
+        if row < top { ' ' } else if row == top and has_blowhole { '^' } else { symbol }
+      )
     }
   }
 
   // Whatever misses the sea is turned to rock.
   for (x, y) in landlocked(Model.of(lines, high, middle).truth, ".") { lines[y][x] = '#' }
   drawing = lines.map(line => line.utf8_lossy())
-  cave = read_cave(drawing.map(line => line[..]), high, middle) else panic("refused: {drawing.join("/")}")
+  cave = read_cave(drawing.map(line => line[..]), high, middle)
+    else panic("refused: {drawing.join("/")}")
   (cave, Model.of(lines, high, middle))
 }
 

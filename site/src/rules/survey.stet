@@ -10,7 +10,11 @@ pub type Survey { pub readonly cave: Cave, pub readonly chart: Chart }
     if @cave.plan.shown[cell] { @chart[cell] == true_mark(@cave, cell) }
   }
 
-pub fn Survey.new(take cave: Cave) -> Survey { Survey { chart: blank_chart(cave), cave } }
+pub fn Survey.new(take cave: Cave) -> Survey {
+  claim result.cave == cave and result.chart == blank_chart(cave)
+
+  Survey { chart: blank_chart(cave), cave }
+}
 
 pub fn Survey.shade(edit self, cell: Cell, mark: Mark) {
   claim @cave == old @cave
@@ -26,6 +30,9 @@ pub type Stroke { replaces: Mark, leaves: Mark, x: F64, y: F64 }
 
 // A stroke that begins on the brush's own mark rubs that out.
 pub fn Survey.begin_stroke(edit self, brush: Mark, x: F64, y: F64) -> Stroke {
+  claim is_stroked(old self, self, result)
+  claim result.leaves == if result.replaces == brush { :unknown } else { brush }
+
   replaces = if cell_under(x, y) is some(cell) and not @cave.plan.shown[cell] {
     @chart[cell]
   } else {
@@ -39,6 +46,9 @@ pub fn Survey.begin_stroke(edit self, brush: Mark, x: F64, y: F64) -> Stroke {
 
 // A quick pointer skips over cells, so this shades the whole line from where it last was.
 pub fn Survey.extend_stroke(edit self, edit stroke: Stroke, x: F64, y: F64) {
+  claim is_stroked(old self, self, stroke)
+  claim stroke.replaces == old stroke.replaces and stroke.leaves == old stroke.leaves
+
   (across, down) = (x - stroke.x, y - stroke.y)
   samples = ((across.abs() + down.abs()) * 4.0).ceil().to_int_clamped(1, 1000)
   for sample in 1..=samples {
@@ -49,6 +59,14 @@ pub fn Survey.extend_stroke(edit self, edit stroke: Stroke, x: F64, y: F64) {
 
   stroke.x = x
   stroke.y = y
+}
+
+// The only change is that some cells with the mark that the stroke replaces have the one it leaves.
+spec fn is_stroked(before: Survey, after: Survey, stroke: Stroke) -> Bool {
+  after.cave == before.cave and every cell: Cell {
+    after.chart[cell] == before.chart[cell]
+      or (before.chart[cell] == stroke.replaces and after.chart[cell] == stroke.leaves)
+  }
 }
 
 pub fn cell_under(x: F64, y: F64) -> Cell? {
