@@ -39,6 +39,13 @@ pub live report = report_on(@survey)
 pub live is_won = @report.is_solved and @drag is none
 pub live remark = choose_remark()
 
+// All that's proved of a hint is about the chart that it was found for, so it mustn't outlast that.
+tested claim if @aid is some(:nudge(hint)) { find_hint(@survey) == hint }
+tested claim if @aid is some(:reasoning(found)) { find_hint(@survey) == some(:deduction(found)) }
+
+// Charts are saved by the entry's name, so one from another cave would overwrite this cave's.
+tested claim @survey.cave == @entry.cave
+
 pub fn open_cave(wanted: Int) {
   begin_move()
   if wanted == @level { return }

@@ -1,6 +1,6 @@
 import json
 import test_tabs { BrowserTab, css, wait }
-import ../player { cell, open_game, remark, row_marks }
+import ../player { cell, go_to, open_game, remark, row_marks }
 import ../rules/deduce { direct_deductions }
 import ../rules/grid { Cell, column_of, row_of }
 import ../rules/hint { find_hint }
@@ -44,6 +44,29 @@ test "a move puts a hint away, so that it's never out of date" {
   tab.click("Explain")
   tab.click(cell(1, 1))
   expect remark(tab) == "1 of 6 readings met." and tab.is_visible("Hint")
+}
+
+type Change = undo | redo | start_over | key | other_tab | other_cave
+
+test "so does every other way of changing the chart" {
+  set_time_limit(120s)
+  tab = open_game()
+  tab.click(cell(1, 1))
+  tab.click(cell(3, 1))
+  tab.click("Undo")
+  tab.click("Hint")
+  tab.click("Explain")
+  expect tab.is_visible("Shade it")
+  match each(Change.all) {
+    :undo => tab.click("Undo")
+    :redo => tab.click("Redo")
+    :start_over => tab.click("Start over")
+    :key => tab.press_in("The cliff", "space")
+    :other_tab => open_game().click(cell(1, 2))
+    :other_cave => go_to(tab, "Gull Rock")
+  }
+
+  expect tab.is_visible("Hint") and remark(tab).ends_with("readings met.")
 }
 
 // A cave on the far cliffs, shaded as far as counting alone can take it.
