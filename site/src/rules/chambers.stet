@@ -1,7 +1,7 @@
 // Sorts a chart's air into the chambers that its blowholes breathe through.
 import ./cave { Blowhole, Cave, Tide, air, chamber }
 import ./chart { Chart, settled }
-import ./flood { flood_is_closed, floods_agree }
+import ./flood { floods_agree }
 import ./grid { Cell, Cells }
 
 // `blowholes` has positions in the cave's list, and has several if they share the air.
@@ -15,7 +15,6 @@ pub fn chambers(cave: Cave, chart: Chart, tide: Tide) -> List<Chamber> {
   var found = List<Chamber>()
   for index, blowhole in cave.blowholes {
     invariant are_chambers_of(cave.blowholes[..index], hollows, waterline, found)
-    invariant are_apart(found)
 
     prove every known in found {
       is_same_or_apart(known.cells, chamber(hollows, waterline, blowhole.cell), blowhole.cell)
@@ -76,8 +75,9 @@ proof fn same_or_apart(hollows: Cells, waterline: Int, start: Cell, blowhole: Ce
   claim is_same_or_apart(other, own, blowhole)
 
   spec open = air(hollows, waterline)
-  flood_is_closed(open, blowhole)
   if other[blowhole] { floods_agree(open, start, blowhole) }
+
+  // If they share a cell, each is the flood from that cell.
   prove every cell: Cell {
     if other[cell] and own[cell] { other == own }
   } by {

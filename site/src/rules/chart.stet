@@ -174,8 +174,6 @@ pub proof fn filling_in_spoils_nothing(cave: Cave, chart: Chart) {
       gauge(cave, filled_in(chart), blowhole, tide).verdict() == :met
     }
   }
-
-  prove settled(filled_in(chart)) == settled(chart)
 }
 
 pub proof fn chamber_grows(fewer: Cells, more: Cells, waterline: Int, blowhole: Cell) {

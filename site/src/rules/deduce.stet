@@ -124,7 +124,6 @@ fn deductions_among(cave: Cave, chart: Chart, cells: [Cell]) -> List<Deduction> 
   var deductions = List<Deduction>()
   for at, cell in cells {
     invariant every found in deductions { cells[..at].has(found.shading.cell) }
-    invariant are_in_order(deductions.map(found => found.shading))
 
     if (try_mark(cave, chart, cell, :rock) else try_mark(cave, chart, cell, :hollow))
         is some(found) {
@@ -169,8 +168,7 @@ fn suppose(cave: Cave, chart: Chart, cell: Cell) -> Deduction? {
   // The player is only shown the forced cells that matter.
   prove supposed == with_wrong_mark(chart, Shading { cell, mark })
   for at in reverse 0..forces.size {
-    invariant are_in_order(forces)
-    invariant every force in forces { is_forced_at_once(cave, supposed, force) }
+    // The clash is found afresh whenever a mark is dropped, since its numbers may change.
     invariant is_true_clash(cave, shaded(supposed, forces), clash)
 
     fewer = forces[..at] + forces[at + 1..]

@@ -5,7 +5,7 @@
 //     ^  a blowhole         a space is the sky
 //
 // The last row is the cliff's foot, which is just under water at low tide and is always shown. The
-// open sea runs beneath it, and isn't drawn.
+// open sea runs beneath it, and isn't drawn. Each blowhole is above high tide, in its own column.
 import ./cave { Cave, Plan, Waterlines, all_reach_sea }
 import ./grid { Cell, Cells, cell_at, cell_count, column_of, columns, row_of, rows, set_of }
 

@@ -32,7 +32,6 @@ pub fn flood(open: Cells, start: Cell) -> Cells {
   var frontier: List<Cell> = [start]
   while not frontier.is_empty() {
     invariant frontier.size <= size_of(reached)
-    invariant reached[start] and every cell in frontier { reached[cell] }
     invariant every cell: Cell {
       if reached[cell] { connects(open, start, cell) }
     }

@@ -33,6 +33,8 @@ pub fn find_hint(survey: Survey) -> Hint? {
     cell => survey.chart[cell] != :unknown and survey.chart[cell] != true_mark(survey.cave, cell)
   )
   if members(wrong).first() is some(cell) { return :mistake(cell) }
+
+  // With no mistakes, the real cave is a right answer, so whatever is forced is true of it.
   prove is_answer(survey.cave, survey.chart, survey.cave.plan.hollows)
   :deduction(try next_deduction(survey.cave, survey.chart))
 }

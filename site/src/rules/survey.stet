@@ -81,6 +81,5 @@ pub proof fn blowholes_breathe(survey: Survey, index: Int, tide: Tide) {
   claim chamber(settled(survey.chart), survey.cave.waterline(tide), cell)[cell]
   claim survey.cave.blowholes[index].reading.at(tide) > 0
 
-  flood_is_closed(air(settled(survey.chart), survey.cave.waterline(tide)), cell)
   flood_is_closed(air(survey.cave.plan.hollows, survey.cave.waterline(tide)), cell)
 }

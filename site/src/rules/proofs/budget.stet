@@ -65,7 +65,6 @@ proof fn chamber_leads_to_water(hollows: Cells, open: Cells, from: Cell, waterli
   claim leads_to_water(whole, open, from, waterline)
 
   flood_is_closed(air(hollows, waterline), from)
-  flood_is_closed(whole, from)
   stays_inside(air(hollows, waterline), flood(whole, from), from)
 }
 
@@ -102,7 +101,6 @@ proof fn sizes_fit(hollows: Cells, from: Cell, ceiling: Int, waterline: Int, siz
 
   decreases sizes.size
 
-  part_is_no_larger(covered, air(whole, ceiling))
   last = sizes.last() else return
   rest = sizes[..sizes.size - 1]
   sizes_fit(hollows, from, ceiling, waterline, rest)
@@ -136,7 +134,6 @@ proof fn higher_chamber_is_within(
     if upper[other] { chamber(hollows, ceiling, other) == upper }
   }
 
-  floods_agree(air(hollows, waterline), from, cell)
   more_open_connects(air(hollows, ceiling), air(hollows, waterline), cell)
   prove every other: Cell {
     if upper[other] { chamber(hollows, ceiling, other) == upper }
