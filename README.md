@@ -37,25 +37,47 @@ The brief left these open, so they're this page's choices.
 
 ## What's proved
 
-"Connects" is defined once, in site/src/rules/flood.stet, as a walk between cells that share a side. The flood fill is proved to find just those cells. On top of that, for every cave and every chart:
+"Connects" is defined once, in site/src/rules/flood.stet, as a walk between cells that share a side. The flood fill is proved to find just those cells. The rest holds for every cave and every chart, of calls that return: a panic or an endless search isn't ruled out.
 
-- A cave's readings obey rule 1, and its hollows obey rule 2. The second is checked as each cave is made, and a cave is refused only if it breaks it.
+**Caves**
+
+- A cave is the one that was drawn, cell for cell, with the waterlines that it was given.
+- Its readings obey rule 1, and its hollows obey rule 2.
+- Each blowhole is a given hollow that's dry at high tide, so no reading is 0. They go from left to right, with at most one in a column.
+- The player can only shade the cliff, above its foot. No air passes through the sky.
+- Rule 2 and the blowholes' places are checked as each cave is made. A drawing is refused only if it breaks those, or isn't a rectangle of known symbols that fits the grid with its waterlines in order.
+
+**Charts**
+
 - A reading is flagged exactly as rule 3 says. So it's never flagged while there's some way to finish the chart that would give it.
-- No hollow is marked as cut off while there's a way to finish that joins them all to the sea.
-- A chart counts as solved exactly when its hollows obey rules 1 and 2, and the real cave always does.
-- The report that the signs are drawn from has each blowhole's own counts at each tide.
-- A given cell can't be shaded over, even by a saved chart that was edited by hand.
-- When a hint deduces a cell, every right answer that agrees with your chart has that cell shaded that way.
+- A hollow is marked as cut off exactly when rock walls it off from the sea, and so never while there's a way to finish that joins them all to it.
+- A chart counts as solved exactly when its hollows obey rules 1 and 2, and the real cave always does. Filling it in keeps its hollows, makes the rest rock, and leaves every reading met.
+- The counts that are picked for a sign, a tally or a pressed reading are that blowhole's own, at the tide that's asked for. A pressed reading's bubbles are in just the unknown cells that its air could reach.
+- The count of readings met is of those whose settled air equals them. If any reading is flagged, a flagged one is picked to be explained, and that's at the present tide if there's one there.
+- Each blowhole is listed in a chamber that has just the air that connects to it, and no cell is in two chambers.
+- A given cell can't be shaded over, even by a saved chart that was edited by hand. A stroke only turns one kind of mark into one other.
+- A chart comes back from the logbook as it was written. Writing it leaves the other caves' charts alone, charts its cave only if it's solved, and never uncharts one.
+
+**Hints**
+
+- A hint points out a mistake exactly when some cell is shaded otherwise than in the real cave, and it points to such a cell.
+- When a hint deduces a cell, that cell is unknown, and every right answer that agrees with your chart has it shaded that way.
+- A hint's move always changes the chart, and neither makes a mistake nor rubs out a right mark.
+- A reason's blowholes, tide and numbers are true of your chart with the wrong mark and the small marks in it, and they do conflict. What a chamber "would need" is proved as a lower bound: any way of finishing that chart has that much above the line if it gives the next higher tide's readings, and that much below it if the chamber reaches the water.
+- Each small mark is in an unknown cell of its own, and is itself forced: with the wrong mark in, its opposite would give a true conflict of its own, with no more supposing.
 - If the solver leaves no cell of a cave unknown, the cave has no other answer.
 
 ## What's only tested
 
-- That the solver does finish each of the 24 caves, which with the last proof shows that each has one answer. A hint that points out a mistake relies on that.
-- The one-line helpers that the claims share with the code: a cell's row and column, the size of a set, and picking a tide's waterline or reading. Tests compare their results with counts made by hand.
-- That there's always a hint to give, and the wording and numbers of its reasons.
-- Reading a cave's drawing, brush strokes, undo, saving, and grouping the air into colored chambers.
-- The page: what the signs and remarks say, the pointer, touch and keys, two tabs at once, and the fit on a phone. The canvas is checked at sample pixels, and the rest of it, such as the text that's drawn there, only by eye.
-- Which sounds are asked for, and their pitches. Nobody has listened to them, or tried the page with a screen reader.
+- That the solver does finish each of the 24 caves, which with the last proof shows that each has one answer. Calling a cell a mistake relies on that.
+- That each of them has at most five blowholes, with room for their signs.
+- That there's always a deduction to give on a chart that has no mistakes.
+- The wording. A plain model recounts the sentence of every deduction on the solver's way through the 24 caves and through random ones. It also finds that what a chamber "would need" is no looser than counting gives.
+- The one-line helpers that the claims share with the code: a cell's row and column, the size of a set, and picking a tide's waterline or reading. Reports are compared with the same model, which uses none of them.
+- That the hint on show is about the chart on show, and that the chart belongs to the open cave. These are the three `tested claim`s in play.stet, which the page's tests check after each event.
+- Which cells a stroke crosses and which mark it replaces, undo, choosing the next cave, and the logbook's trip through JSON and the browser's storage.
+- The page: that the views ask for the right blowhole and tide, what the signs and remarks say, the pointer, touch and keys, two tabs at once, and the fit on a phone. On the canvas, the tallies and the cut-off marks are read back as text, with their cells and colors. The shading, the chambers' colors, the ring, the bubbles and the small marks are checked at sample pixels, and the rest only by eye.
+- Which sounds are asked for, and that their pitches are those of the solved cave's chambers. Nobody has listened to them, or tried the page with a screen reader.
 
 ## The code
 
@@ -65,7 +87,7 @@ The brief left these open, so they're this page's choices.
 | play.stet, breath.stet, keys.stet | The game's state, and the moves that change it |
 | words.stet | What the page says about a chart |
 | views/ | The signs, the tools, the dialogs, and the unseen board that lies over the canvas |
-| scene/ | The painting |
+| scene/ | The painting. Its text goes through a port, so that tests can read it |
 | sound/ | The synthesizer |
 
 The caves were found by a throwaway search that isn't in this project, and then picked by hand. To add one, draw it in rules/atlas.stet, and the tests will say whether it can be deduced.
