@@ -73,7 +73,7 @@ The brief left these open, so they're this page's choices.
 - That each of them has at most five blowholes, with room for their signs.
 - That there's always a deduction to give on a chart that has no mistakes.
 - The wording. A plain model recounts the sentence of every deduction on the solver's way through the 24 caves and through random ones. It also finds that what a chamber "would need" is no looser than counting gives.
-- The one-line helpers that the claims share with the code: a cell's row and column, the size of a set, and picking a tide's waterline or reading. Reports are compared with the same model, which uses none of them.
+- The one-line helpers that the claims share with the code: a cell's row and column, the size of a set, and picking a tide's waterline or reading. Reports are compared with the same model, which uses none of them. The logbook's claims share its symbols and its order of cells, which a test holds to a saved sample.
 - That the hint on show is about the chart on show, and that the chart belongs to the open cave. These are the three `tested claim`s in play.stet, which the page's tests check after each event.
 - Which cells a stroke crosses and which mark it replaces, undo, choosing the next cave, and the logbook's trip through JSON and the browser's storage.
 - The page: that the views ask for the right blowhole and tide, what the signs and remarks say, the pointer, touch and keys, two tabs at once, and the fit on a phone. On the canvas, the tallies and the cut-off marks are read back as text, with their cells and colors. The shading, the chambers' colors, the ring, the bubbles and the small marks are checked at sample pixels, and the rest only by eye.
