@@ -105,3 +105,10 @@ test "every kind of move is saved" {
   tab.reload()
   expect row_marks(tab, 0) == marks
 }
+
+test "a double click on a cave opens it, and doesn't shade the cell beneath" {
+  tab = open_game()
+  tab.click("Caves")
+  tab.double_click("Selkie's Comb: Uncharted")
+  expect title(tab) == "9. Selkie's Comb" and tab.is_disabled("Start over")
+}
