@@ -1,5 +1,6 @@
 import test_tabs { BrowserTab, TestColor, css, wait }
-import ./player { cell, color_of, go_to, open_game }
+import ./player { cell, color_of, go_to, open_game, saved_logbook, solve }
+import ./rules/atlas { atlas }
 
 with test_tabs
 
@@ -56,6 +57,52 @@ test "the widest and the tallest caves fit a phone, whichever way it's held" {
   }
 
   expect tab.bounding_box(cell(0, 3)).width >= 22.0
+}
+
+type Pointer = mouse | finger
+
+// The second press is at the same point, whatever the first has put there.
+fn press_twice(tab: BrowserTab, target: Str, pointer: Pointer) {
+  tab.hover(target)
+  box = tab.bounding_box(target)
+  if pointer == :mouse {
+    tab.double_click(target)
+  } else {
+    tab.tap(target)
+    wait(150ms)
+    tab.finger_down(css("main"), box.x + box.width / 2.0 + 6.0, box.y + box.height / 2.0 - 6.0)
+    tab.finger_up()
+  }
+
+  wait(1s)
+}
+
+test "no chart is changed by pressing twice on something that leads to it" {
+  set_time_limit(180s)
+  (pointer, width, height) =
+    each((Pointer.mouse, 1000, 700), (Pointer.finger, 390, 700), (Pointer.finger, 844, 390))
+  tab = open_game()
+  tab.set_reduced_motion(true)
+  tab.resize(width, height)
+  go_to(tab, "Limpet Hole")
+  tab.click(cell(1, 1))
+  go_to(tab, "The Twins")
+  solve(tab)
+  charts = saved_logbook(tab).charts
+
+  press_twice(tab, "Next cave", pointer)
+  expect saved_logbook(tab).charts == charts
+  for entry in atlas {
+    tab.click("Caves")
+    press_twice(tab, css(".cave", showing: entry.name), pointer)
+    expect saved_logbook(tab).open_cave == entry.name and saved_logbook(tab).charts == charts
+  }
+
+  for dialog in ["Caves", "How to play"] {
+    tab.click(dialog)
+    press_twice(tab, "Close", pointer)
+    expect saved_logbook(tab).charts == charts
+  }
 }
 
 test "nothing that's done at random breaks the page" {

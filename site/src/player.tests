@@ -1,5 +1,7 @@
 // What the page tests do and see, in a player's terms. Columns and rows count from 0.
+import json
 import test_tabs { BrowserTab, TestColor, css, open_tab, wait }
+import ./rules/logbook { Logbook }
 import ./rules/samples { at }
 
 // The first cave, The Twins, is this. High tide floods its third row, and middle tide its fourth.
@@ -65,4 +67,9 @@ pub fn tide(tab: BrowserTab) -> Text { tab.attribute("Tide", "aria-valuetext") e
 pub fn go_to(tab: BrowserTab, cave: Str) {
   tab.click("Caves")
   tab.click("{cave}: Uncharted")
+}
+
+// What a reload would find.
+pub fn saved_logbook(tab: BrowserTab) -> Logbook {
+  json.decode<Logbook>(tab.stored(:local, "sea-cave") else "\{}")
 }
