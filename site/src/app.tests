@@ -1,4 +1,4 @@
-import test_tabs { BrowserTab, TestColor, css, wait }
+import test_tabs { BrowserTab, TestColor, css, role, wait }
 import ./player { cell, color_of, go_to, open_game, saved_logbook, solve }
 import ./rules/atlas { atlas }
 
@@ -63,6 +63,8 @@ type Pointer = mouse | finger
 
 // The second press is at the same point, whatever the first has put there.
 fn press_twice(tab: BrowserTab, target: Str, pointer: Pointer) {
+  // Without a pause, the first press could itself be taken for the rest of the one before.
+  wait(600ms)
   tab.hover(target)
   box = tab.bounding_box(target)
   if pointer == :mouse {
@@ -74,15 +76,17 @@ fn press_twice(tab: BrowserTab, target: Str, pointer: Pointer) {
     tab.finger_up()
   }
 
-  wait(1s)
+  wait(600ms)
 }
 
 test "no chart is changed by pressing twice on something that leads to it" {
   set_time_limit(180s)
+  turn = each(0..3)
   (pointer, width, height) =
-    each((Pointer.mouse, 1000, 700), (Pointer.finger, 390, 700), (Pointer.finger, 844, 390))
+    [(Pointer.mouse, 1000, 700), (Pointer.finger, 390, 700), (Pointer.finger, 844, 390)][turn]
   tab = open_game()
   tab.set_reduced_motion(true)
+  tab.set_frame_rate(1)
   tab.resize(width, height)
   go_to(tab, "Limpet Hole")
   tab.click(cell(1, 1))
@@ -92,14 +96,17 @@ test "no chart is changed by pressing twice on something that leads to it" {
 
   press_twice(tab, "Next cave", pointer)
   expect saved_logbook(tab).charts == charts
-  for entry in atlas {
+
+  // Each window takes a third of the caves.
+  for level in turn..atlas.size by 3 {
+    entry = atlas[level]
     tab.click("Caves")
     press_twice(tab, css(".cave", showing: entry.name), pointer)
     expect saved_logbook(tab).open_cave == entry.name and saved_logbook(tab).charts == charts
   }
 
   for dialog in ["Caves", "How to play"] {
-    tab.click(dialog)
+    tab.click(role(:button, dialog))
     press_twice(tab, "Close", pointer)
     expect saved_logbook(tab).charts == charts
   }

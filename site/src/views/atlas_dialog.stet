@@ -8,6 +8,7 @@ import ../rules/grid { Cells, column_of, members, row_of }
 import ../rules/logbook { Standing }
 import ../scene/outline { outlines }
 import ./dialog_title { DialogTitle }
+import ./double_press
 import ./squares { squares }
 
 table caption(standing: Standing) -> Str {
@@ -19,7 +20,12 @@ table caption(standing: Standing) -> Str {
 pub view AtlasDialog(on.close) {
   live charted = atlas.count(entry => play.logbook.standing(entry.name) == :charted)
 
-  <dialog.Dialog class="atlas" aria-label="Caves" on.close={on.close()}>
+  <dialog.Dialog
+    class="atlas"
+    aria-label="Caves"
+    on.close={on.close()}
+    on.pointerdown={double_press.note_first_half(event)}
+  >
     <DialogTitle title="Caves" detail="{@charted} of {atlas.size} charted" on.close={on.close()}/>
     for coast in Coast.all {
       <section>

@@ -1,4 +1,4 @@
-import test_tabs { BrowserTab, css }
+import test_tabs { BrowserTab, css, wait }
 import ../player { cell, open_game, remark, row_marks, solve, tide }
 import ../rules/atlas { atlas }
 
@@ -111,4 +111,30 @@ test "a double click on a cave opens it, and doesn't shade the cell beneath" {
   tab.click("Caves")
   tab.double_click("Selkie's Comb: Uncharted")
   expect title(tab) == "9. Selkie's Comb" and tab.is_disabled("Start over")
+}
+
+test "a press that's later or somewhere else isn't part of a double click" {
+  tab = open_game()
+  tab.click("Caves")
+  box = tab.bounding_box("Selkie's Comb: Uncharted")
+  tab.click("Selkie's Comb: Uncharted")
+  (pause, shift) = each((600ms, 0.0), (0ms, 40.0))
+  wait(pause)
+  tab.point_at(css("main"), box.x + box.width / 2.0, box.y + box.height / 2.0 - shift)
+  tab.pointer_down()
+  tab.pointer_up()
+  expect tab.is_enabled("Start over")
+}
+
+test "a double click beside a dialog closes it, and doesn't shade the cell beneath" {
+  tab = open_game()
+  tab.resize(1400, 1000)
+  choose(tab, "The Leviathan: Uncharted")
+  place = tab.bounding_box(cell(0, 5))
+  tab.click("How to play")
+  dialog = tab.bounding_box(css("dialog"))
+  expect not dialog.overlaps(place)
+  tab.point_at(css("dialog"), place.x + 20.0 - dialog.x, place.y + 20.0 - dialog.y)
+  tab.double_click(css("dialog"))
+  expect tab.count(css("dialog")) == 0 and tab.is_disabled("Start over")
 }

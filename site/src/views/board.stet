@@ -7,6 +7,7 @@ import ../rules/cave { Tide }
 import ../rules/chart { Mark }
 import ../rules/grid { Cell, cell_at, column_of, columns, row_of, rows }
 import ../words { tally }
+import ./double_press
 import ./signs { Signs }
 
 const right_button = 2
@@ -86,6 +87,7 @@ view Grid() {
 
 fn press(event: PointerEvent) {
   if event.button != 0 and event.button != right_button { return }
+  if double_press.is_second_half(event) { return }
   @wanted_place = (
     in_cells(event.x, event).to_int_clamped(0, columns),
     in_cells(event.y, event).to_int_clamped(0, rows),

@@ -7,13 +7,19 @@ import ../rules/cave { Cave, Tide, chamber }
 import ../rules/drawing { read_cave }
 import ../rules/grid { members }
 import ./dialog_title { DialogTitle }
+import ./double_press
 import ./squares { squares }
 
 const example: Cave = read_cave(["^#^.", ".#.#", "...#", "#..#", "##.#"], high: 2, middle: 3)
   else panic("the example is drawn wrongly")
 
 pub view HelpDialog(on.close) {
-  <dialog.Dialog class="help" aria-label="How to play" on.close={on.close()}>
+  <dialog.Dialog
+    class="help"
+    aria-label="How to play"
+    on.close={on.close()}
+    on.pointerdown={double_press.note_first_half(event)}
+  >
     <DialogTitle
       title="How to play"
       detail="Nobody can enter the cave, but you can listen to it."
