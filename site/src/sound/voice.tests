@@ -45,3 +45,12 @@ test "the sound can be turned off, and stays off" {
   tab.click(cell(0, 1))
   expect tab.attribute("Sound", "aria-pressed") == "false" and heard().is_empty()
 }
+
+test "turning the sound on wakes the speaker" {
+  tab = open_game()
+  tab.click("Sound")
+  tab.reload()
+  before = Speaker.wake.calls.size
+  tab.click("Sound")
+  expect Speaker.wake.calls.size > before
+}
