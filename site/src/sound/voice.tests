@@ -1,4 +1,4 @@
-import test_tabs { wait }
+import test_tabs { open_blank_tab, wait }
 import ../player { cell, go_to, open_game, solve }
 
 type FakeSpeaker {}
@@ -53,4 +53,29 @@ test "turning the sound on wakes the speaker" {
   before = Speaker.wake.calls.size
   tab.click("Sound")
   expect Speaker.wake.calls.size > before
+}
+
+type Press = mouse | finger | enter | space
+
+test "after any press, a solved cave can be heard just when the button says so" {
+  set_time_limit(120s)
+  tab = open_blank_tab()
+  tab.store(:local, "sea-cave", `{"charts":{"The Twins":"##.#.#..#...####.."}}`)
+  tab.store(:local, "sea-cave-sound", each("true", "false"))
+  tab.visit("/")
+  tab.set_frame_rate(1)
+  way = each(Press.all)
+  for _ in 0..2 {
+    match way {
+      :mouse => tab.click("Sound")
+      :finger => tab.tap("Sound")
+      :enter | :space => tab.press_in("Sound", way.name)
+    }
+
+    // The real speaker drops every sound until it has been woken.
+    (is_awake, before) = (Speaker.wake.calls.size > 0, heard().size)
+    wait(4s)
+    expect (is_awake and heard().size > before)
+      == (tab.attribute("Sound", "aria-pressed") == "true")
+  }
 }
