@@ -7,7 +7,11 @@ import ./tuning { chord }
 live setting = storage.slot("sea-cave-sound", true)
 pub live is_on = @setting.value
 
-pub fn toggle() { @setting.set(not @is_on) }
+// The press that turns the sound on began while it was off, so it hasn't woken the speaker.
+pub fn toggle() {
+  @setting.set(not @is_on)
+  wake()
+}
 
 // A browser only allows sound after a click or a key press, so each of those calls this.
 pub action wake() {
