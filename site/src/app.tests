@@ -59,6 +59,18 @@ test "the widest and the tallest caves fit a phone, whichever way it's held" {
   expect tab.bounding_box(cell(0, 3)).width >= 22.0
 }
 
+test "a short window still has a board to play on" {
+  tab = open_game()
+  tab.resize(568, 320)
+  expect tab.bounding_box(cell(0, 3)).width >= 18.0
+}
+
+test "on a small phone that's held sideways, the tip doesn't cover the header's buttons" {
+  tab = open_game()
+  tab.resize(667, 331)
+  expect not tab.bounding_box(css(".tip")).overlaps(tab.bounding_box(css("nav")))
+}
+
 type Pointer = mouse | finger
 
 // The second press is at the same point, whatever the first has put there.
