@@ -71,6 +71,39 @@ test "on a small phone that's held sideways, the tip doesn't cover the header's 
   expect not tab.bounding_box(css(".tip")).overlaps(tab.bounding_box(css("nav")))
 }
 
+// The page may scroll down, but never sideways. The sizes take in both sides of each breakpoint.
+test "in any window, the cells can be pressed and no part of the page covers another" {
+  set_time_limit(180s)
+  tab = open_game()
+  tab.set_reduced_motion(true)
+
+  // These have the longest tip, the most columns and the most rows.
+  go_to(tab, each("The Twins", "The Leviathan", "Giant's Bellows"))
+  for width in [320, 448, 576, 577, 1280] {
+    for height in [200, 300, 400, 511, 512, 900] {
+      tab.resize(width, height)
+      expect (width, height, layout_faults(tab)) == (width, height, [])
+    }
+  }
+}
+
+fn layout_faults(tab: BrowserTab) -> List<Text> {
+  var faults = List<Text>()
+  if tab.bounding_box(cell(0, 3)).width < 18.0 { faults.push("the cells are tiny") }
+  if tab.overflows_horizontally(css("html")) { faults.push("it's too wide") }
+  page = tab.bounding_box(css("main"))
+  parts = tab.bounding_boxes(css("hgroup, nav, .sign, .tide, #board, .remark p, .tools"))
+  for i, part in parts {
+    if part.y < page.y or part.y + part.height > page.y + page.height {
+      faults.push("part {i} is off the page")
+    }
+
+    if parts[..i].any(other => other.overlaps(part)) { faults.push("part {i} covers another") }
+  }
+
+  faults
+}
+
 type Pointer = mouse | finger
 
 // The second press is at the same point, whatever the first has put there.
