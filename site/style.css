@@ -14,9 +14,8 @@
   position: relative;
   isolation: isolate;
   display: grid;
-  grid-template: auto minmax(0, 1fr) auto / minmax(0, 1fr);
-  height: 100dvh;
-  min-height: 20rem;
+  grid-template: auto 1fr auto / minmax(0, 1fr);
+  min-height: 100dvh;
   max-width: none;
   margin: 0;
   padding: 0;
@@ -66,7 +65,7 @@
 
 /* On a phone that's held sideways, the board takes the whole height. */
 @media (height < 32rem) and (width > 36rem) {
-  .game { grid-template: auto minmax(0, 1fr) / minmax(0, 1fr) 16rem; min-height: 0 }
+  .game { grid-template: auto 1fr / minmax(0, 1fr) 16rem }
   .game > header { grid-area: 1 / 2; flex-wrap: wrap; padding: 0.5rem; background: rgb(9 22 38 / 0.8); color: var(--paper) }
   .game > header h2 { font-size: 1.2rem }
   .game > .stage { grid-area: 1 / 1 / -1 }

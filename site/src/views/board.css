@@ -1,5 +1,5 @@
 /* The board is as large as fits, with room for the signs above it, the tide pole to its left and
-   the sea beneath. */
+   the sea beneath. In a window that's too short for its smallest cells, the page scrolls. */
 .stage {
   container-type: size;
   display: grid;
@@ -7,6 +7,8 @@
   --sign-line: clamp(1.15rem, 3.3dvh, 1.65rem);
   --sign-room: calc(var(--sign-line) * 3.75 + 1.2rem);
   --pole-room: 58px;
+  --smallest-cell: 20px;
+  min-height: calc(var(--sign-room) + var(--smallest-cell) * (var(--rows) + 1.3));
 }
 
 #board {

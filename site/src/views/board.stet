@@ -24,8 +24,8 @@ fn place_within_board(column: Int, row: Int) -> Cell {
 }
 
 pub view Board() {
-  <div class="stage">
-    <div id="board" style.--columns={play.cave.plan.width} style.--rows={@row_count}>
+  <div class="stage" style.--columns={play.cave.plan.width} style.--rows={@row_count}>
+    <div id="board">
       <Signs/>
       <TideSlider/>
       <Grid/>

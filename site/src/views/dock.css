@@ -83,8 +83,9 @@
 
 /* On a phone that's held sideways, the dock stands beside the board. */
 @media (height < 32rem) and (width > 36rem) {
-  .dock { grid-area: 2 / 2; align-content: end; background: rgb(9 22 38 / 0.8) }
-  .remark { height: auto; font-size: 0.85rem }
+  .dock { grid-area: 2 / 2; align-content: end; padding-block: 0 max(0.5rem, env(safe-area-inset-bottom)); background: rgb(9 22 38 / 0.8) }
+  .remark { height: 7.8em; font-size: 0.85rem }
   .tools { flex-wrap: wrap; justify-content: center }
   .brushes { margin: 0 1.5rem 0.3rem }
+  .pill.hint { width: 6rem }
 }
