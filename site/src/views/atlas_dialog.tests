@@ -138,3 +138,11 @@ test "a double click beside a dialog closes it, and doesn't shade the cell benea
   tab.double_click(css("dialog"))
   expect tab.count(css("dialog")) == 0 and tab.is_disabled("Start over")
 }
+
+test "a move doesn't save over another tab's marks that this one hasn't heard of yet" {
+  tab = open_game()
+  tab.store(:local, "sea-cave", `{"charts":{"The Twins":"???#.#..??????????"}}`, is_heard: false)
+  tab.click(cell(1, 2))
+  tab.reload()
+  expect row_marks(tab, 1) == "#.#.." and row_marks(tab, 2) == "?.???"
+}
