@@ -46,6 +46,9 @@ tested claim if @aid is some(:reasoning(found)) { find_hint(@survey) == some(:de
 // Charts are saved by the entry's name, so one from another cave would overwrite this cave's.
 tested claim @survey.cave == @entry.cave
 
+// Apart from a stroke that's under way, the chart on show is the one in the logbook.
+tested claim @logbook.survey_of(@entry) == (@drag?.before else @survey)
+
 pub fn open_cave(wanted: Int) {
   begin_move()
   if wanted == @level { return }

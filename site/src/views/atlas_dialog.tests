@@ -1,5 +1,6 @@
+import json
 import test_tabs { BrowserTab, css, wait }
-import ../player { cell, open_game, remark, row_marks, solve, tide }
+import ../player { cell, open_game, remark, row_marks, saved_logbook, solve, tide }
 import ../rules/atlas { atlas }
 
 with test_tabs
@@ -145,4 +146,40 @@ test "a move doesn't save over another tab's marks that this one hasn't heard of
   tab.click(cell(1, 2))
   tab.reload()
   expect row_marks(tab, 1) == "#.#.." and row_marks(tab, 2) == "?.???"
+}
+
+type Move = click | key | end_of_drag | undo | redo | hint | other_cave
+
+test "no move loses a save that this tab hasn't heard of, in this cave or another" {
+  set_time_limit(120s)
+  (move, level) = (each(Move.all), each(0, 1))
+  tab = open_game()
+  tab.click(cell(1, 1))
+  tab.click(cell(3, 1))
+  tab.click("Undo")
+  if move == :hint {
+    for button in ["Hint", "Explain"] { tab.click(button) }
+  }
+
+  if move == :end_of_drag { tab.finger_down(cell(1, 2), 20.0, 20.0) }
+
+  var theirs = saved_logbook(tab)
+  var survey = theirs.survey_of(atlas[level])
+  survey.shade(0, :rock)
+  theirs.write(atlas[level].name, survey)
+  tab.store(:local, "sea-cave", json.encode(theirs), is_heard: false)
+  match move {
+    :click => tab.click(cell(1, 2))
+    :key => tab.press_in("The cliff", "space")
+    :end_of_drag => tab.finger_up()
+    :undo => tab.click("Undo")
+    :redo => tab.click("Redo")
+    :hint => tab.click("Shade it")
+    :other_cave => {
+      tab.click("Caves")
+      tab.click(css(".cave", showing: "Limpet Hole"))
+    }
+  }
+
+  expect saved_logbook(tab).survey_of(atlas[level]).chart[0] == :rock
 }
