@@ -167,7 +167,10 @@ task end_drag_on_blur {
   }
 }
 
+// Every move starts here, so this is where the page catches up with a save that it hasn't heard of.
+// If `save` were the first to find that, the move would already have been made on the old chart.
 fn end_drag() {
+  @saved.read_again()
   if @drag.take() is some(drag) and drag.before != @survey {
     @history.record(drag.before)
     save()
