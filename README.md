@@ -9,6 +9,12 @@ A logic puzzle on a 2D canvas. Blowholes along a cliff lead into a cave that nob
 
 It's written in Stet, whose pages are experimental. It needs Node 22.15 or later to build, and has only been tried in Chromium.
 
+## Open questions for the owner
+
+- **Should Start over ask first?** It's one press, next to Hint. Undo brings the chart back, but not after a reload or a change of cave. Asking would cost a press each time.
+- **Should a screen reader's user be able to follow a hint?** Cells and signs are read out, but nothing says which cell is ringed, or where the small marks, the bubbles and the cut-off marks are. The cells' labels could.
+- **Should each tab remember its own cave?** A reload opens the cave that was last chosen in any tab. No chart is lost.
+
 ## How to play
 
 - Click or drag to shade with the Hollow or the Rock brush, and click again to rub out. The right button, or Shift, uses the other brush.
@@ -33,6 +39,9 @@ The brief left these open, so they're this page's choices.
 - A hollow that your rock has cut off from the sea gets a mark of its own, and that doesn't flag a reading.
 - A cave is solved once your hollows obey rules 1 and 2, and you've let go of the brush. What's still unshaded then becomes rock.
 - A cave stays charted in the atlas when you play it again. Undo doesn't outlast a reload, a change of cave, or a move that another tab makes in the same cave.
+- The second half of a double click or tap in a dialog doesn't reach the board.
+- In a window that's too short for cells of about 20 pixels, the page scrolls.
+- Sound starts once the first click or key press after a load is over, so a first stroke may be silent.
 - If your device asks for less motion, the scene is still, and a solved cave waits for you to move the tide.
 
 ## What's proved
@@ -74,10 +83,10 @@ The brief left these open, so they're this page's choices.
 - That there's always a deduction to give on a chart that has no mistakes.
 - The wording. A plain model recounts the sentence of every deduction on the solver's way through the 24 caves and through random ones. It also finds that what a chamber "would need" is no looser than counting gives.
 - The one-line helpers that the claims share with the code: a cell's row and column, the size of a set, and picking a tide's waterline or reading. Reports are compared with the same model, which uses none of them. The logbook's claims share its symbols and its order of cells, which a test holds to a saved sample.
-- That the hint on show is about the chart on show, and that the chart belongs to the open cave. These are the three `tested claim`s in play.stet, which the page's tests check after each event.
+- That the hint on show is about the chart on show, and that the chart belongs to the open cave and is the one in the logbook. These are the four `tested claim`s in play.stet, which the page's tests check after each event.
 - Which cells a stroke crosses and which mark it replaces, undo, choosing the next cave, and the logbook's trip through JSON and the browser's storage.
-- The page: that the views ask for the right blowhole and tide, what the signs and remarks say, the pointer, touch and keys, two tabs at once, and the fit on a phone. On the canvas, the tallies and the cut-off marks are read back as text, with their cells and colors. The shading, the chambers' colors, the ring, the bubbles and the small marks are checked at sample pixels, and the rest only by eye.
-- Which sounds are asked for, and that their pitches are those of the solved cave's chambers. Nobody has listened to them, or tried the page with a screen reader.
+- The page: that the views ask for the right blowhole and tide, what the signs and remarks say, the pointer, touch and keys, double presses, two tabs at once, and the fit in windows from 320 pixels wide. On the canvas, the tallies and the cut-off marks are read back as text, with their cells and colors. The shading, the chambers' colors, the ring, the bubbles and the small marks are checked at sample pixels, and the rest only by eye.
+- Which sounds are asked for, that the speaker is woken for them, and that their pitches are those of the solved cave's chambers. Nobody has listened to them, or tried the page with a screen reader.
 
 ## The code
 
