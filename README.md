@@ -9,12 +9,6 @@ A logic puzzle on a 2D canvas. Blowholes along a cliff lead into a cave that nob
 
 It's written in Stet, whose pages are experimental. It needs Node 22.15 or later to build, and has only been tried in Chromium.
 
-## Open questions for the owner
-
-- **Should Start over ask first?** It's one press, next to Hint. Undo brings the chart back, but not after a reload or a change of cave. Asking would cost a press each time.
-- **Should a screen reader's user be able to follow a hint?** Cells and signs are read out, but nothing says which cell is ringed, or where the small marks, the bubbles and the cut-off marks are. The cells' labels could.
-- **Should each tab remember its own cave?** A reload opens the cave that was last chosen in any tab. No chart is lost.
-
 ## How to play
 
 - Click or drag to shade with the Hollow or the Rock brush, and click again to rub out. The right button, or Shift, uses the other brush.
@@ -39,6 +33,10 @@ The brief left these open, so they're this page's choices.
 - A hollow that your rock has cut off from the sea gets a mark of its own, and that doesn't flag a reading.
 - A cave is solved once your hollows obey rules 1 and 2, and you've let go of the brush. What's still unshaded then becomes rock.
 - A cave stays charted in the atlas when you play it again. Undo doesn't outlast a reload, a change of cave, or a move that another tab makes in the same cave.
+- A reload opens the cave that was last chosen in any tab.
+- Start over asks first, and clears only the chart that it asked about: if another tab changes that chart, the question closes. Keeping the chart keeps Undo, Redo and any hint too. The game's keys do nothing while the question is up. Chart it again, on a solved cave, doesn't ask.
+- A cell's label tells of a cut-off mark, a hint's ring, a small mark and a bubble, in that order, just while the canvas shows them there.
+- When a cave opens, the keyboard's place is its first cell that isn't given, reading by rows. Choosing the cave that's already open leaves the place alone. It moves to a cell when a hint first rings that, and the focus stays where it was.
 - The second half of a double click or tap in a dialog doesn't reach the board.
 - In a window that's too short for cells of about 20 pixels, the page scrolls.
 - Sound starts once the first click or key press after a load is over, so a first stroke may be silent.
