@@ -33,6 +33,7 @@ The brief left these open, so they're this page's choices.
 - A hollow that your rock has cut off from the sea gets a mark of its own, and that doesn't flag a reading.
 - A cave is solved once your hollows obey rules 1 and 2, and you've let go of the brush. What's still unshaded then becomes rock.
 - A cave stays charted in the atlas when you play it again. Undo doesn't outlast a reload, a change of cave, or a move that another tab makes in the same cave.
+- A press on the float, even while it's gliding, leaves the tide alone until it's dragged. A press on the slider's other parts, such as a name, sets the tide whose waterline is nearest. A solved cave's sea waits while the float is held, and for six seconds more.
 - A reload opens the cave that was last chosen in any tab.
 - Start over asks first, and clears only the chart that it asked about: if another tab changes that chart, the question closes. Keeping the chart keeps Undo, Redo and any hint too. The game's keys do nothing while the question is up. Chart it again, on a solved cave, doesn't ask.
 - A cell's label tells of a cut-off mark, a hint's ring, a small mark and a bubble, in that order, just while the canvas shows them there.

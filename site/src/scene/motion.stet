@@ -35,6 +35,9 @@ pub fn Motion.frozen(picture: Picture, frame: Frame) -> Motion {
   motion
 }
 
+// The float bobs on the water.
+pub fn Motion.float_level(self) -> F64 { @level + 0.03 * (@seconds * 1.6).sin() }
+
 fn headroom(frame: Frame) -> F64 { (-frame.top - 0.5).clamp(1.0, 5.0) }
 
 pub fn Motion.advance(edit self, picture: Picture, frame: Frame, elapsed: F64) {

@@ -5,6 +5,8 @@ import ./outline { Point }
 
 pub type Pen = CanvasRenderingContext2D
 
+pub const pixels_per_rem = 16.0
+
 // The part of the scene that's in view. `scale` is how many of the canvas's pixels make one cell,
 // and `rem` is 16 CSS pixels in cells, for things that shouldn't grow with the board.
 pub data Frame { left: F64, top: F64, right: F64, bottom: F64, scale: F64, rem: F64 }

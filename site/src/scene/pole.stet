@@ -6,7 +6,11 @@ import ./cliff { sea_bed }
 import ./outline { Point }
 import ./pen { Frame, Pen, plate, stroke_through }
 
-// The slider in views/board.css lies over this.
+// These are in rems.
+const float_width = 3.3
+const float_height = 2.3
+
+// The slider in views/tide_slider.css lies over this.
 fn pole_x(frame: Frame) -> F64 { -0.42 - 1.75 * frame.rem }
 
 pub fn paint_pole(pen: Pen, plan: Plan, frame: Frame, tide: Tide, dusk: F64) {
@@ -37,10 +41,16 @@ fn paint_tide_line(pen: Pen, from: Point, to: Point, rem: F64) {
   pen.set_line_dash([])
 }
 
+// Whether the float covers a point that's so many rems from its middle. Its ends are round.
+pub fn float_covers(across: F64, down: F64) -> Bool {
+  radius = float_height / 2.0
+  max(across.abs() - (float_width / 2.0 - radius), 0.0).hypot(down) <= radius
+}
+
 // The float is the slider's handle, so it has an arrow for each way that it can go.
 pub fn paint_float(pen: Pen, frame: Frame, tide: Tide, level: F64) {
   (x, rem) = (pole_x(frame), frame.rem)
-  plate(pen, x, level, 3.3 * rem, 2.3 * rem, "#fff6e8")
+  plate(pen, x, level, float_width * rem, float_height * rem, "#fff6e8")
   plate(pen, x, level, 3.05 * rem, 2.05 * rem, "#cf3f22")
   Lettering.write(pen, tide.title, x, level, 0.7 * rem, "white")
   pen.stroke_style = "white"

@@ -4,28 +4,36 @@ import ../rules/atlas { atlas }
 
 with test_tabs
 
-// Points to a place that's so many pixels from where the pole meets the top of a row.
-fn point_at_pole(tab: BrowserTab, row: Int, across: F64, down: F64) {
+// How far down the page the top of a row is.
+fn line_at(tab: BrowserTab, row: Int) -> F64 { tab.bounding_box(cell(0, row)).y }
+
+// Points to the pole, so many pixels below the top of a row.
+fn point_at_pole(tab: BrowserTab, row: Int, down: F64) {
   pole = tab.bounding_box("Tide")
-  y = tab.bounding_box(cell(0, row)).y + down
-  tab.point_at(css("main"), pole.x + pole.width / 2.0 + across, y)
+  tab.point_at("Tide", pole.width / 2.0, line_at(tab, row) + down - pole.y)
 }
 
-fn click_pole(tab: BrowserTab, row: Int, across: F64, down: F64) {
-  point_at_pole(tab, row, across, down)
+fn click_pole(tab: BrowserTab, row: Int, down: F64) {
+  point_at_pole(tab, row, down)
   tab.pointer_down()
   tab.pointer_up()
 }
 
-test "a press below the float's middle leaves the tide alone, and one on Low sets it" {
+// This opens it on a phone, at middle tide.
+fn open_limpet_hole() -> BrowserTab {
   tab = open_game()
   tab.resize(390, 800)
   go_to(tab, "Limpet Hole")
   tab.type("Tide", "1")
   wait(1s)
-  click_pole(tab, 4, 0.0, 14.0)
+  tab
+}
+
+test "a press below the float's middle leaves the tide alone, and one on Low sets it" {
+  tab = open_limpet_hole()
+  click_pole(tab, 4, 14.0)
   expect tide(tab) == "Middle"
-  click_pole(tab, 5, 0.0, 0.0)
+  click_pole(tab, 5, 0.0)
   expect tide(tab) == "Low"
 }
 
@@ -87,7 +95,7 @@ test "a press on the float keeps the tide, and one on a name sets it, wherever t
   go_to(tab, entry.name)
   tab.resize(width, height)
   wait(600ms)
-  lines = Tide.all.map(stop => tab.bounding_box(cell(0, entry.cave.waterline(stop))).y)
+  lines = Tide.all.map(stop => line_at(tab, entry.cave.waterline(stop)))
   for start in Tide.all {
     rest_at(tab, start)
     float = edges(tab, float_colors, lines[Int(start)] - 24.0, lines[Int(start)] + 24.0)
@@ -119,8 +127,84 @@ test "a press on the float keeps the tide while the float is still on its way" {
   wait(200ms)
   tab.type("Tide", "2")
   wait(pause)
-  (high, low) = (tab.bounding_box(cell(0, 2)).y, tab.bounding_box(cell(0, 4)).y)
+  (high, low) = (line_at(tab, 2), line_at(tab, 4))
   float = edges(tab, float_colors[..1], high + 30.0, low)
   expect float.size == 6
   for point in float { expect tide_after_click(tab, point) == "High" }
+}
+
+// In Limpet Hole the waterlines are at rows 2, 4 and 5, so halfway between them is at 3 and 4.5.
+test "a dragged float goes to the waterline that's nearest its middle, wherever it's held" {
+  set_time_limit(120s)
+  is_finger = each(false, true)
+  tab = open_limpet_hole()
+  (pole, top) = (tab.bounding_box("Tide"), tab.bounding_box(cell(0, 0)))
+  var tides = List<Text>()
+  for level in [4.0, 4.05, 4.4, 4.6, 9.0, 3.1, 2.9, -1.0, 4.0] {
+    y = top.y + level * top.height + 14.0 - pole.y
+    if not is_finger {
+      tab.point_at("Tide", 28.0, y)
+      if tides.is_empty() { tab.pointer_down() }
+    } else if tides.is_empty() {
+      tab.finger_down("Tide", 28.0, y)
+    } else {
+      tab.finger_move("Tide", 28.0, y)
+    }
+
+    tides.push(tide(tab))
+  }
+
+  if is_finger { tab.finger_up() } else { tab.pointer_up() }
+  expect tides == ["Middle", "Middle", "Middle", "Low", "Low", "Middle", "High", "High", "Middle"]
+  point_at_pole(tab, 2, 0.0)
+  expect tide(tab) == "Middle" and tab.value("Tide") == "1"
+}
+
+test "a second finger on the pole neither sets the tide nor ends the first one's drag" {
+  tab = open_limpet_hole()
+  pole = tab.bounding_box("Tide")
+  (high, middle, low) = (line_at(tab, 2), line_at(tab, 4), line_at(tab, 5))
+  tab.finger_down("Tide", 28.0, middle - pole.y)
+  tab.finger_down("Tide", 28.0, high - pole.y, finger: 2)
+  tab.finger_up(finger: 2)
+  expect tide(tab) == "Middle"
+  tab.finger_move("Tide", 28.0, low - pole.y)
+  expect tide(tab) == "Low"
+}
+
+test "the float is let go when the page loses the focus" {
+  tab = open_limpet_hole()
+  point_at_pole(tab, 4, 0.0)
+  tab.pointer_down()
+  tab.hide()
+  tab.show()
+  point_at_pole(tab, 2, 0.0)
+  expect tide(tab) == "Middle"
+}
+
+test "the slider's keys go on from a click on the pole" {
+  tab = open_limpet_hole()
+  click_pole(tab, 5, 0.0)
+  expect tab.is_focused("Tide")
+  for (key, name) in [("up", "Middle"), ("up", "High"), ("down", "Middle"), ("home", "Low")] {
+    tab.press(key)
+    expect tide(tab) == name
+  }
+}
+
+test "a solved cave's sea waits for as long as the float is held" {
+  set_time_limit(120s)
+  tab = open_game()
+  tab.set_frame_rate(1)
+  wait(2s)
+  solve(tab)
+  pole = tab.bounding_box("Tide")
+  tab.finger_down("Tide", 28.0, line_at(tab, 4) - pole.y)
+  wait(9s)
+  expect tide(tab) == "Low"
+  if each(false, true) { tab.cancel_touch() } else { tab.finger_up() }
+  wait(5s)
+  expect tide(tab) == "Low"
+  wait(3s)
+  expect tide(tab) == "Middle"
 }

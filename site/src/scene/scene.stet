@@ -49,7 +49,7 @@ pub fn Painter.paint(edit self, picture: Picture, motion: Motion, frame: Frame) 
 
   paint_pole(@pen, plan, frame, picture.tide, motion.dusk)
   paint_notes(@pen, picture, motion, frame.rem)
-  paint_float(@pen, frame, picture.tide, motion.level + 0.03 * (motion.seconds * 1.6).sin())
+  paint_float(@pen, frame, picture.tide, motion.float_level())
   motion.spray.paint(@pen)
 }
 

@@ -6,7 +6,7 @@ import ../play
 import ../rules/cave { Tide }
 import ../rules/chambers { chambers }
 import ../scene/motion { Motion }
-import ../scene/pen { Frame }
+import ../scene/pen { Frame, pixels_per_rem }
 import ../scene/picture { Picture }
 import ../scene/scene { Painter }
 
@@ -19,6 +19,9 @@ live picture = Picture {
   aid: play.aid,
   is_won: play.is_won,
 }
+
+// Where the float was last drawn, in rows. It takes a while to follow the tide.
+pub var float_level = 0.0
 
 pub view Backdrop() {
   <canvas id="scene" aria-hidden="true" on.mount={await animate(element)}></canvas>
@@ -49,6 +52,7 @@ fn animate(canvas: HTMLCanvasElement) {
 
     level = play.level
     painter.paint(@picture, motion, frame)
+    @float_level = motion.float_level()
   }
 }
 
@@ -63,6 +67,6 @@ fn frame_of(canvas: HTMLCanvasElement) -> Frame? {
     right: (whole.right - board.left) / cell,
     bottom: (whole.bottom - board.top) / cell,
     scale: cell * min(window.device_pixel_ratio, 2.0),
-    rem: 16.0 / cell,
+    rem: pixels_per_rem / cell,
   }
 }

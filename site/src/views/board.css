@@ -49,33 +49,3 @@
     box-shadow: inset 0 0 0 2px white;
   }
 }
-
-/* The handle is a third of the slider's length, which puts its three stops on the waterlines. */
-.tide {
-  --step: calc(var(--cell) * (var(--low) - var(--high)) / 2);
-  position: absolute;
-  top: calc(var(--cell) * var(--high) - var(--step) / 2);
-  right: calc(100% + var(--cell) * 0.42);
-  width: 56px;
-  height: calc(var(--step) * 3);
-  border-radius: 28px;
-
-  &:has(:focus-visible) { outline: 2px solid white }
-
-  input {
-    appearance: none;
-    writing-mode: vertical-lr;
-    direction: rtl;
-    width: 100%;
-    height: 100%;
-    min-height: 0;
-    margin: 0;
-    padding: 0;
-    opacity: 0;
-    cursor: ns-resize;
-    touch-action: none;
-  }
-
-  input::-webkit-slider-thumb { appearance: none; width: 56px; height: var(--step) }
-  input::-moz-range-thumb { width: 56px; height: var(--step) }
-}

@@ -1,14 +1,13 @@
 // The board lies unseen over the canvas's cells. It takes the pointer, and tells a screen reader
 // what's on the chart.
 import ../blowholes { badge }
-import ../breath
 import ../play
-import ../rules/cave { Tide }
 import ../rules/chart { Mark }
 import ../rules/grid { Cell, cell_at, column_of, columns, row_of, rows }
 import ../words { tally }
 import ./double_press
 import ./signs { Signs }
+import ./tide_slider { TideSlider }
 
 const right_button = 2
 
@@ -30,26 +29,6 @@ pub view Board() {
       <TideSlider/>
       <Grid/>
     </div>
-  </div>
-}
-
-// This lies over the tide pole, whose float the canvas draws in place of the slider's own handle.
-view TideSlider() {
-  <div
-    class="tide"
-    style.--high={play.cave.waterline(:high)}
-    style.--low={play.cave.waterline(:low)}
-  >
-    <input
-      type="range"
-      aria-label="Tide"
-      aria-orientation="vertical"
-      aria-valuetext={play.tide.title}
-      min="0"
-      max="2"
-      value={Int(play.tide)}
-      on.input={breath.slide_tide(Tide.all[value])}
-    />
   </div>
 }
 

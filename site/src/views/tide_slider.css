@@ -1,0 +1,33 @@
+/* It reaches past the highest and the lowest waterline, far enough to take in all of the float. */
+.tide {
+  --span: calc(var(--cell) * (var(--low) - var(--high)));
+  --overhang: max(var(--span) / 4, 28px);
+  position: absolute;
+  top: calc(var(--cell) * var(--high) - var(--overhang));
+  right: calc(100% + var(--cell) * 0.42);
+  width: 56px;
+  height: calc(var(--span) + var(--overhang) * 2);
+  margin: 0;
+  border-radius: 28px;
+  cursor: ns-resize;
+  touch-action: none;
+  user-select: none;
+  -webkit-user-select: none;
+  -webkit-tap-highlight-color: transparent;
+
+  &:has(:focus-visible) { outline: 2px solid white }
+
+  input {
+    appearance: none;
+    position: absolute;
+    writing-mode: vertical-lr;
+    direction: rtl;
+    width: 100%;
+    height: 100%;
+    min-height: 0;
+    margin: 0;
+    padding: 0;
+    opacity: 0;
+    cursor: inherit;
+  }
+}

@@ -1,0 +1,86 @@
+// The tide's slider lies unseen over the pole, whose float the canvas draws as its handle.
+import page
+import ../breath
+import ../play
+import ../rules/cave { Tide }
+import ../scene/pen { pixels_per_rem }
+import ../scene/pole { float_covers }
+import ./backdrop
+import ./double_press
+
+// A pointer that's down on the pole. It holds the float `offset` rows below the tide's waterline.
+data Grip { pointer: Int, offset: F64 }
+
+var grip: Grip? = none
+
+// The input is for the keys and for screen readers. It mustn't follow the pointer, since its stops
+// are evenly spaced and the waterlines needn't be. A click on the label still gives it the focus.
+pub view TideSlider() {
+  <label
+    class="tide"
+    style.--high={play.cave.waterline(:high)}
+    style.--low={play.cave.waterline(:low)}
+    on.pointerdown={press(event)}
+    on.pointermove={move(event)}
+    on.pointerup={release(event.id)}
+    on.lostpointercapture={release(event.id)}
+  >
+    <input
+      type="range"
+      aria-label="Tide"
+      aria-orientation="vertical"
+      aria-valuetext={play.tide.title}
+      min="0"
+      max="2"
+      value={Int(play.tide)}
+      on.mousedown.prevent={}
+      on.touchstart.prevent={}
+      on.input={breath.slide_tide(Tide.all[value])}
+    />
+  </label>
+}
+
+fn press(event: PointerEvent) {
+  if event.button != 0 or double_press.is_second_half(event) { return }
+  if @grip is some(grip) and grip.pointer != event.id { return }
+  (level, cell) = measure(event)
+  across = (event.x - event.width / 2.0) / pixels_per_rem
+  down = (level - backdrop.float_level) * cell / pixels_per_rem
+  breath.hold_float()
+  if float_covers(across, down) {
+    @grip = Grip { pointer: event.id, offset: level - F64(play.cave.waterline(play.tide)) }
+  } else {
+    @grip = Grip { pointer: event.id, offset: 0.0 }
+    slide_to(level)
+  }
+}
+
+fn move(event: PointerEvent) {
+  if @grip is some(grip) and grip.pointer == event.id { slide_to(measure(event).0 - grip.offset) }
+}
+
+fn release(pointer: Int) {
+  if @grip?.pointer != pointer { return }
+  @grip = none
+  breath.release_float()
+}
+
+// A button that's let go while another window has the focus may never be reported.
+task release_on_blur {
+  loop {
+    await Window.wait_for(["blur"])
+    if @grip?.pointer is some(pointer) { release(pointer) }
+  }
+}
+
+// The pointer's level in rows, and a cell's size in pixels.
+fn measure(event: PointerEvent) -> (F64, F64) {
+  board = page.rect("#board") else panic("the slider is on the board")
+  cell = board.width / F64(play.cave.plan.width)
+  ((event.client_y - board.y) / cell, cell)
+}
+
+fn slide_to(level: F64) {
+  nearest = Tide.all.min_by(tide => (F64(play.cave.waterline(tide)) - level).abs())
+  breath.slide_tide(nearest else panic("there are three tides"))
+}
