@@ -12,6 +12,7 @@ import ./views/board { Board }
 import ./views/dock { Dock }
 import ./views/help_dialog { HelpDialog }
 import ./views/icon_button { IconButton }
+import ./views/start_over_dialog { StartOverDialog }
 
 with Speaker = WebSpeaker {}, Lettering = CanvasLettering {}
 
@@ -35,6 +36,7 @@ view Page() {
     <Dock on.browse={@overlay = :caves}/>
     if @overlay == :caves { <AtlasDialog on.close={@overlay = none}/> }
     if @overlay == :help { <HelpDialog on.close={@overlay = none}/> }
+    if play.is_asking { <StartOverDialog/> }
     <tooltips.Tooltips/>
   </main>
 }

@@ -1,5 +1,5 @@
 import test_tabs { BrowserTab, TestColor, css, role, wait }
-import ./player { cell, color_of, go_to, open_game, saved_logbook, solve }
+import ./player { Pointer, cell, color_of, go_to, open_game, press_twice, saved_logbook, solve }
 import ./rules/atlas { atlas }
 
 with test_tabs
@@ -102,26 +102,6 @@ fn layout_faults(tab: BrowserTab) -> List<Text> {
   }
 
   faults
-}
-
-type Pointer = mouse | finger
-
-// The second press is at the same point, whatever the first has put there.
-fn press_twice(tab: BrowserTab, target: Str, pointer: Pointer) {
-  // Without a pause, the first press could itself be taken for the rest of the one before.
-  wait(600ms)
-  tab.hover(target)
-  box = tab.bounding_box(target)
-  if pointer == :mouse {
-    tab.double_click(target)
-  } else {
-    tab.tap(target)
-    wait(150ms)
-    tab.finger_down(css("main"), box.x + box.width / 2.0 + 6.0, box.y + box.height / 2.0 - 6.0)
-    tab.finger_up()
-  }
-
-  wait(600ms)
 }
 
 test "no chart is changed by pressing twice on something that leads to it" {

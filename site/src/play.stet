@@ -26,12 +26,16 @@ pub var aid: Aid? = none
 var history = undo.History<Survey>.new()
 var drag: Drag? = none
 
+// The chart that Start over is asking about, while its question is up.
+var asked_about: Survey? = none
+
 pub live entry = atlas[@level]
 pub live cave = @survey.cave
 pub live chart = if @is_won { filled_in(@survey.chart) } else { @survey.chart }
 pub live can_undo = @history.can_undo()
 pub live can_redo = @history.can_redo()
 pub live is_blank = @survey == Survey(@cave)
+pub live is_asking = @asked_about is not none
 
 pub live report = report_on(@survey)
 
@@ -48,6 +52,9 @@ tested claim @survey.cave == @entry.cave
 
 // Apart from a stroke that's under way, the chart on show is the one in the logbook.
 tested claim @logbook.survey_of(@entry) == (@drag?.before else @survey)
+
+// The question never outlasts its chart, so agreeing can't clear any other.
+tested claim if @asked_about is some(asked) { asked == @survey }
 
 pub fn open_cave(wanted: Int) {
   begin_move()
@@ -72,6 +79,7 @@ fn follow_other_tab() {
   @survey = theirs
   @drag = none
   @aid = none
+  @asked_about = none
   @history.clear()
 }
 
@@ -194,8 +202,27 @@ pub fn step_forward() {
   save()
 }
 
-pub fn start_over() {
-  begin_move()
+pub fn ask_to_start_over() {
+  end_drag()
+  @asked_about = @survey
+}
+
+pub fn keep_chart() { @asked_about = none }
+
+// Catching up with another tab may withdraw the question, so that comes first.
+pub fn agree_to_start_over() {
+  end_drag()
+  if @asked_about.take() == @survey { clear_chart() }
+}
+
+// Only a solved chart is cleared without asking.
+pub fn chart_again() {
+  end_drag()
+  if @is_won { clear_chart() }
+}
+
+fn clear_chart() {
+  @aid = none
   @history.change(edit @survey, it => it = Survey(it.cave))
   save()
 }

@@ -73,3 +73,26 @@ pub fn go_to(tab: BrowserTab, cave: Str) {
 pub fn saved_logbook(tab: BrowserTab) -> Logbook {
   json.decode<Logbook>(tab.stored(:local, "sea-cave") else "\{}")
 }
+
+pub type Pointer = mouse | finger
+
+// The second press is at the same point, whatever the first has put there.
+pub fn press_twice(tab: BrowserTab, target: Str, pointer: Pointer) {
+  // Without a pause, the first press could itself be taken for the rest of the one before.
+  wait(600ms)
+  tab.hover(target)
+  box = tab.bounding_box(target)
+  if pointer == :mouse {
+    tab.double_click(target)
+  } else {
+    tab.tap(target)
+    wait(150ms)
+    front = if tab.count(css("dialog")) > 0 { css("dialog") } else { css("main") }
+    corner = tab.bounding_box(front)
+    (x, y) = (box.x + box.width / 2.0 + 6.0, box.y + box.height / 2.0 - 6.0)
+    tab.finger_down(front, x - corner.x, y - corner.y)
+    tab.finger_up()
+  }
+
+  wait(600ms)
+}

@@ -98,7 +98,7 @@ test "every kind of move is saved" {
   tab.click(cell(0, 0))
   (buttons, marks) = each(
     ("Undo,Redo", ".^?^?"),
-    ("Start over", "?^?^?"),
+    ("Start over,Clear the chart", "?^?^?"),
     ("Hint,Clear it,Hint,Explain,Shade it", "?^#^?"),
   )
 

@@ -45,6 +45,7 @@ test "starting over can be undone" {
   expect tab.is_disabled("Start over")
   tab.click(cell(0, 1))
   tab.click("Start over")
+  tab.click("Clear the chart")
   expect row_marks(tab, 1) == "?????"
   tab.click("Undo")
   expect row_marks(tab, 1) == ".????"

@@ -18,7 +18,7 @@ pub view Dock(on.browse) {
 
 view Onward(on.browse) {
   <div class="tools">
-    <button class="plain pill" on.click={play.start_over()}>"Chart it again"</button>
+    <button class="plain pill" on.click={play.chart_again()}>"Chart it again"</button>
     if play.logbook.next_after(play.level, atlas) is some(next) {
       <button class="plain pill onward" on.click={play.open_cave(next)}>
         "Next cave" <Icon name={icons.arrow_right}/>
@@ -51,7 +51,7 @@ view Tools() {
       label="Start over"
       icon={icons.eraser}
       disabled={play.is_blank}
-      on.click={play.start_over()}
+      on.click={play.ask_to_start_over()}
     />
     <button class="plain pill hint" on.click={play.ask_for_hint()}>
       <Icon name={icons.lightbulb}/>

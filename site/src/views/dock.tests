@@ -60,7 +60,7 @@ test "so does every other way of changing the chart" {
   match each(Change.all) {
     :undo => tab.click("Undo")
     :redo => tab.click("Redo")
-    :start_over => tab.click("Start over")
+    :start_over => for button in ["Start over", "Clear the chart"] { tab.click(button) }
     :key => tab.press_in("The cliff", "space")
     :other_tab => open_game().click(cell(1, 2))
     :other_cave => go_to(tab, "Gull Rock")
