@@ -1,8 +1,11 @@
 // What the page tests do and see, in a player's terms. Columns and rows count from 0.
 import json
 import test_tabs { BrowserTab, TestColor, css, open_tab, wait }
+import ./rules/atlas { atlas }
+import ./rules/deduce { direct_deductions }
 import ./rules/logbook { Logbook }
 import ./rules/samples { at }
+import ./rules/survey { Survey }
 
 // The first cave, The Twins, is this. High tide floods its third row, and middle tide its fourth.
 //
@@ -21,17 +24,41 @@ pub fn open_game() -> BrowserTab {
   tab
 }
 
+// This opens a cave whose chart was begun on an earlier visit.
+pub fn open_with(level: Int, survey: Survey) -> BrowserTab {
+  var logbook = Logbook { open_cave: atlas[level].name }
+  logbook.write(atlas[level].name, survey)
+  tab = open_game()
+  tab.store(:local, "sea-cave", json.encode(logbook))
+  tab.reload()
+  tab
+}
+
+// A cave on the far cliffs, shaded as far as counting alone can take it.
+pub fn stuck_survey(level: Int) -> Survey {
+  var survey = Survey(atlas[level].cave)
+  loop {
+    found = direct_deductions(survey.cave, survey.chart)
+    if found.is_empty() { return survey }
+    for deduction in found { survey.shade(deduction.shading.cell, deduction.shading.mark) }
+  }
+}
+
 pub fn cell(column: Int, row: Int) -> Text { css("#cell-{at(column, row)}") }
+
+pub fn label(tab: BrowserTab, column: Int, row: Int) -> Text {
+  tab.attribute(cell(column, row), "aria-label") else ""
+}
 
 // One row of the chart, as a screen reader is told it, in a drawing's symbols.
 pub fn row_marks(tab: BrowserTab, row: Int) -> Text {
   var marks = ""
   for column in 0..tab.count(css("[role=row]:first-child > *")) {
-    label = tab.attribute(cell(column, row), "aria-label") else ""
-    marks.add(match label.cut_text(": ").1 else "" {
+    contents = label(tab, column, row).cut_text(": ").1 else ""
+    marks.add(match contents.cut(',').0 {
       "unknown" => "?"
-      "hollow" | "hollow, given" => "."
-      "rock" | "rock, given" => "#"
+      "hollow" => "."
+      "rock" => "#"
       "sky" => " "
       else => "^"
     })

@@ -1,8 +1,8 @@
 // What's written over the cliff to help the player: tallies, warnings and hints.
 import browser
 import ../blowholes { badge }
-import ../rules/deduce { Shading }
-import ../rules/grid { Cell, members }
+import ../rules/chart { Mark }
+import ../rules/grid { Cell }
 import ../rules/report { Line }
 import ../words { tally }
 import ./lettering { Lettering }
@@ -17,15 +17,12 @@ pub fn paint_notes(pen: Pen, picture: Picture, motion: Motion, rem: F64) {
     paint_tally(pen, blowhole.cell, picture.report.line(index, tide), rem)
   }
 
-  for cell in members(picture.report.stranded) { paint_stranded(pen, cell) }
-  match picture.aid else return {
-    :inspection(index) => for cell in picture.prospects(index) {
-      paint_bubble(pen, cell, badge(index).color)
-    }
-    :nudge(hint) => paint_ring(pen, hint.advice().cell, motion.seconds)
-    :reasoning(found) => {
-      paint_ring(pen, found.shading.cell, motion.seconds)
-      for shading in found.forces { paint_supposed(pen, shading) }
+  for note in picture.notes() {
+    match note.symbol {
+      :cut_off => paint_stranded(pen, note.cell)
+      :ring => paint_ring(pen, note.cell, motion.seconds)
+      :small(mark) => paint_supposed(pen, note.cell, mark)
+      :bubble(blowhole) => paint_bubble(pen, note.cell, badge(blowhole).color)
     }
   }
 }
@@ -73,14 +70,14 @@ fn paint_ring(pen: Pen, cell: Cell, seconds: F64) {
 }
 
 // A small mark, for a cell that a wrong guess would force.
-fn paint_supposed(pen: Pen, shading: Shading) {
-  if shading.mark == :hollow {
-    center = center_of(shading.cell)
+fn paint_supposed(pen: Pen, cell: Cell, mark: Mark) {
+  if mark == :hollow {
+    center = center_of(cell)
     pen.fill_style = "#1c2140"
     disc(pen, center.x, center.y, 0.26)
   } else {
     pen.fill_style = "#9e6140"
-    trace_square(pen, shading.cell, 0.5)
+    trace_square(pen, cell, 0.5)
     pen.fill()
   }
 }

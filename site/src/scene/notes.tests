@@ -1,5 +1,8 @@
 import test_tabs { BrowserTab, TestColor, css, wait }
-import ../player { cell, go_to, open_game }
+import ../player { cell, go_to, label, open_game, open_with, stuck_survey }
+import ../rules/atlas { atlas }
+import ../rules/samples { at }
+import ../rules/survey { Survey }
 
 type FakeLettering {}
 
@@ -76,3 +79,63 @@ fn ink(tab: BrowserTab) -> List<TestColor> {
 
 fn is_white(color: TestColor) -> Bool { color.g > 200 and color.b > 200 }
 fn is_red(color: TestColor) -> Bool { color.r > 200 and color.g < 160 }
+
+table color_words(red: Int, green: Int, blue: Int) -> Str {
+  229 | 57  | 43  => ", cut off from the sea"
+  255 | 210 | 31  => ", ringed"
+  28  | 33  | 64  => ", small hollow mark"
+  158 | 97  | 64  => ", small rock mark"
+  255 | 200 | 87  => ", A's air could reach here"
+  255 | 156 | 194 => ", B's air could reach here"
+  _   | _   | _   => ""
+}
+
+// What a cell's label should add, going by the canvas alone. A shaded cell's middle is left out,
+// since it may have a small mark's color.
+fn symbols_seen(tab: BrowserTab, column: Int, row: Int, is_unknown: Bool) -> Text {
+  box = tab.bounding_box(cell(column, row))
+  var seen = ""
+  for (x, y, colors) in [(0.69, 0.8, "cut off"), (0.05, 0.5, "ringed"), (0.5, 0.5, "")] {
+    color = tab.color_at(css("#scene"), box.x + box.width * x, box.y + box.height * y)
+    words = color_words(color.r, color.g, color.b)
+    if words.contains(colors) and (is_unknown or not colors.is_empty()) { seen.add(words) }
+  }
+
+  seen
+}
+
+test "each cell's label tells of just the symbols that the canvas has in it" {
+  set_time_limit(180s)
+  (level, buttons) = each(
+    (0, "Hint;A at low tide: 11, too little room;B at high tide: 4;Hint;Clear it;Undo"),
+    (18, "Hint;Explain;Shade it"),  // Its small marks are rock, and the next cave's are hollows.
+    (23, "Hint;Explain;B at high tide: 5"),
+  )
+
+  tab = open_with(level, if level == 0 { walled_twins() } else { stuck_survey(level) })
+  tab.set_reduced_motion(true)
+  plan = atlas[level].cave.plan
+  for button in buttons.split(';') {
+    tab.click(button)
+    wait(600ms)
+    for row in 0..=plan.waterlines.low {
+      for column in 0..plan.width {
+        told = label(tab, column, row)
+        (contents, _) = (told.cut_text(": ").1 else "").cut(',')
+        added = told.split_text(", ")
+          .list()[2..]
+          .filter(part => part != "given" and not part.starts_with("with "))
+        expect (told, added.map(part => ", {part}").join(""))
+          == (told, symbols_seen(tab, column, row, contents == "unknown"))
+      }
+    }
+  }
+}
+
+// Rock has cut off blowhole A, and a hollow beside it.
+fn walled_twins() -> Survey {
+  var survey = Survey(atlas[0].cave)
+  for (column, row) in [(2, 0), (2, 1), (1, 2), (0, 2)] { survey.shade(at(column, row), :rock) }
+  survey.shade(at(0, 1), :hollow)
+  survey
+}

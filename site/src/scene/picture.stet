@@ -1,7 +1,8 @@
 // All that the scene needs to know of the game.
 import ../rules/cave { Cave, Tide, air, chamber }
 import ../rules/chambers { Chamber }
-import ../rules/chart { Chart, possible }
+import ../rules/chart { Chart, Mark, possible }
+import ../rules/deduce { Shading }
 import ../rules/flood { connects }
 import ../rules/grid { Cell, cell_count, members }
 import ../rules/hint { Aid }
@@ -17,6 +18,41 @@ pub data Picture {
   is_won: Bool,
 }
 
+pub type Symbol = cut_off | ring | small(Mark) | bubble(blowhole: Int)
+
+// A symbol that's drawn over a cell, to warn or help the player.
+pub data Note { cell: Cell, symbol: Symbol }
+
+// The canvas paints just these, and the cells' labels tell of just these, in this order.
+pub fn Picture.notes(self) -> List<Note> {
+  claim every note: Note { result.has(note) == @shows(note) }
+
+  var notes = members(@report.stranded).map(cell => Note { cell, symbol: :cut_off })
+  match @aid else return notes {
+    :inspection(blowhole) =>
+      notes.append(@prospects(blowhole).map(cell => Note { cell, symbol: :bubble(blowhole) }))
+    :nudge(hint) => notes.push(Note { cell: hint.advice().cell, symbol: :ring })
+    :reasoning(found) => {
+      notes.push(Note { cell: found.shading.cell, symbol: :ring })
+      notes.append(found.forces.map(force => Note { cell: force.cell, symbol: :small(force.mark) }))
+    }
+  }
+
+  notes
+}
+
+spec fn Picture.shows(self, note: Note) -> Bool {
+  match note.symbol {
+    :cut_off => @report.stranded[note.cell]
+    :ring =>
+      (@aid is some(:nudge(hint)) and hint.advice().cell == note.cell)
+        or (@aid is some(:reasoning(found)) and found.shading.cell == note.cell)
+    :small(mark) =>
+      @aid is some(:reasoning(found)) and found.forces.has(Shading { cell: note.cell, mark })
+    :bubble(blowhole) => @aid == some(:inspection(blowhole)) and @prospects(blowhole).has(note.cell)
+  }
+}
+
 pub fn Picture.waterline(self) -> F64 { F64(@cave.waterline(@tide)) }
 
 // This is 1 for each cell that's under paper, and 0 for the rest.
@@ -30,7 +66,7 @@ pub fn Picture.covers(self) -> [F64; cell_count] {
 }
 
 // The unknown cells that might still be part of a blowhole's chamber.
-pub fn Picture.prospects(self, blowhole: Int) -> List<Cell> {
+fn Picture.prospects(self, blowhole: Int) -> List<Cell> {
   spec open = air(possible(@chart), @cave.waterline(@tide))
   claim every cell: Cell {
     result.has(cell)

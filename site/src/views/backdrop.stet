@@ -10,7 +10,7 @@ import ../scene/pen { Frame, pixels_per_rem }
 import ../scene/picture { Picture }
 import ../scene/scene { Painter }
 
-live picture = Picture {
+pub live picture = Picture {
   cave: play.cave,
   chart: play.chart,
   tide: play.tide,

@@ -4,7 +4,9 @@ import ../blowholes { badge }
 import ../play
 import ../rules/chart { Mark }
 import ../rules/grid { Cell, cell_at, column_of, columns, row_of, rows }
+import ../scene/picture { Symbol }
 import ../words { tally }
+import ./backdrop
 import ./double_press
 import ./signs { Signs }
 import ./tide_slider { TideSlider }
@@ -12,6 +14,7 @@ import ./tide_slider { TideSlider }
 const right_button = 2
 
 live row_count = play.cave.waterline(:low) + 1
+live notes = backdrop.picture.notes()
 
 // The keyboard's place on the board. It's kept within whichever cave is open.
 var wanted_place = (0, 0)
@@ -110,5 +113,15 @@ fn describe(cell: Cell) -> Text {
     "{play.chart[cell].name}"
   }
 
-  "Row {row_of(cell) + 1}, column {column_of(cell) + 1}: {contents}"
+  symbols = @notes.filter(note => note.cell == cell).map(note => ", {spoken(note.symbol)}")
+  "Row {row_of(cell) + 1}, column {column_of(cell) + 1}: {contents}{symbols.join("")}"
+}
+
+fn spoken(symbol: Symbol) -> Text {
+  match symbol {
+    :cut_off => "cut off from the sea"
+    :ring => "ringed"
+    :small(mark) => "small {mark.name} mark"
+    :bubble(blowhole) => "{badge(blowhole).letter}'s air could reach here"
+  }
 }

@@ -1,5 +1,5 @@
-import test_tabs
-import ../player { cell, open_game, row_marks }
+import test_tabs { BrowserTab, css }
+import ../player { cell, go_to, label, open_game, row_marks }
 
 with test_tabs
 
@@ -116,4 +116,68 @@ test "a blowhole keeps a tally of its air at the present tide" {
 
   expect tallies
     == ["4/11", "3/9", "2/4"].map(tally => "Row 1, column 4: blowhole B, with {tally} of its air")
+}
+
+fn count_labels(tab: BrowserTab, words: Str) -> Int {
+  tab.count(css("[role=gridcell][aria-label*='{words}']"))
+}
+
+test "a hint's cell is labelled as ringed until it's shaded" {
+  tab = open_game()
+  for button in ["Hint", "Explain"] {
+    tab.click(button)
+    expect label(tab, 2, 0) == "Row 1, column 3: unknown, ringed"
+      and count_labels(tab, "ringed") == 1
+  }
+
+  tab.click("Shade it")
+  expect label(tab, 2, 0) == "Row 1, column 3: rock" and count_labels(tab, "ringed") == 0
+}
+
+test "a cut-off hollow's label says so, before it tells of a ring" {
+  tab = open_game()
+  for (column, row) in [(0, 0), (1, 1), (0, 2)] { tab.right_click(cell(column, row)) }
+  tab.click(cell(0, 1))
+  expect label(tab, 0, 1) == "Row 2, column 1: hollow, cut off from the sea"
+  tab.click("Hint")
+  expect label(tab, 0, 1) == "Row 2, column 1: hollow, cut off from the sea, ringed"
+}
+
+test "a given hollow's label says when it's cut off too" {
+  tab = open_game()
+  tab.right_click(cell(4, 3))
+  expect label(tab, 1, 0)
+    == "Row 1, column 2: blowhole A, with 1/11 of its air, cut off from the sea"
+  go_to(tab, "Lantern Gallery")
+  for (column, row) in [(2, 4), (1, 5), (3, 5), (2, 6)] { tab.right_click(cell(column, row)) }
+  expect label(tab, 2, 5) == "Row 6, column 3: hollow, given, cut off from the sea"
+}
+
+test "the small marks are in the labels once a hint is explained" {
+  set_time_limit(120s)
+  tab = open_game()
+  go_to(tab, "The Leviathan")
+  tab.click("Hint")
+  expect label(tab, 1, 2) == "Row 3, column 2: unknown, ringed" and count_labels(tab, "small") == 0
+  tab.click("Explain")
+  expect count_labels(tab, "small") == 3
+  for column in 0..3 {
+    expect label(tab, column, 3) == "Row 4, column {column + 1}: unknown, small hollow mark"
+  }
+}
+
+test "a pressed reading's bubbles are in the labels, and follow the tide" {
+  tab = open_game()
+  tab.click("A at high tide: 2")
+  expect count_labels(tab, "could reach") == 8
+  for (column, row) in [(0, 0), (2, 0), (4, 0), (0, 1), (1, 1), (2, 1), (3, 1), (4, 1)] {
+    expect label(tab, column, row).ends_with(": unknown, A's air could reach here")
+  }
+
+  tab.click("A at high tide: 2")
+  expect count_labels(tab, "could reach") == 0
+  tab.click("B at high tide: 4")
+  tab.press("2")
+  expect count_labels(tab, "could reach") == 13
+  expect label(tab, 0, 2) == "Row 3, column 1: unknown, B's air could reach here"
 }

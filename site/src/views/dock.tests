@@ -1,11 +1,7 @@
-import json
 import test_tabs { BrowserTab, css, wait }
-import ../player { cell, go_to, open_game, remark, row_marks }
-import ../rules/deduce { direct_deductions }
+import ../player { cell, go_to, open_game, open_with, remark, row_marks, stuck_survey }
 import ../rules/grid { Cell, column_of, row_of }
 import ../rules/hint { find_hint }
-import ../rules/logbook { Logbook }
-import ../rules/survey { Survey }
 
 with test_tabs
 
@@ -69,25 +65,11 @@ test "so does every other way of changing the chart" {
   expect tab.is_visible("Hint") and remark(tab).ends_with("readings met.")
 }
 
-// A cave on the far cliffs, shaded as far as counting alone can take it.
-fn stuck_survey(level: Int) -> Survey {
-  var survey = Survey(atlas[level].cave)
-  loop {
-    found = direct_deductions(survey.cave, survey.chart)
-    if found.is_empty() { return survey }
-    for deduction in found { survey.shade(deduction.shading.cell, deduction.shading.mark) }
-  }
-}
-
 test "where counting isn't enough, a hint follows a wrong guess to its end" {
   set_time_limit(120s)
   level = each(18, 23)  // The small marks are rock in the first, and hollows in the second.
   survey = stuck_survey(level)
-  var logbook = Logbook { open_cave: atlas[level].name }
-  logbook.write(atlas[level].name, survey)
-  tab = open_game()
-  tab.store(:local, "sea-cave", json.encode(logbook))
-  tab.reload()
+  tab = open_with(level, survey)
   tab.click("Hint")
   expect remark(tab).starts_with("Try the ringed cell each way")
   some(:deduction(found)) = find_hint(survey) else panic("there's no deduction")
