@@ -1,5 +1,5 @@
-import test_tabs
-import ./player { cell, open_game, remark, row_marks, solve, tide }
+import test_tabs { BrowserTab, css }
+import ./player { cell, go_to, open_game, remark, row_marks, solve, tide }
 
 with test_tabs
 
@@ -59,4 +59,50 @@ test "Undo in the middle of a drag takes back the drag, and ends it" {
   tab.point_at(cell(3, 2), 20.0, 20.0)
   tab.pointer_up()
   expect row_marks(tab, 2) == "?????" and tab.is_disabled("Undo")
+}
+
+// The label of the cell that a screen reader is told is the keyboard's place.
+fn place(tab: BrowserTab) -> Text {
+  id = tab.attribute("The cliff", "aria-activedescendant") else panic("the board has no place")
+  tab.attribute(css("#{id}"), "aria-label") else panic("the cell has no label")
+}
+
+test "the cursor goes to a cell when a hint first rings it, and the focus stays" {
+  tab = open_game()
+  tab.click("Hint")
+  expect place(tab) == "Row 1, column 3: unknown, ringed" and tab.is_focused("Explain")
+  tab.press_in("The cliff", "down")
+  tab.press("h")
+  expect place(tab) == "Row 2, column 3: unknown" and tab.is_visible("Shade it")
+  tab.press("h")
+  expect place(tab) == "Row 2, column 3: unknown" and row_marks(tab, 0) == "?^#^?"
+}
+
+test "the cursor goes to a mistake too, where Space can rub it out" {
+  tab = open_game()
+  tab.click(cell(0, 3))
+  tab.click(cell(1, 1))
+  tab.press("h")
+  expect place(tab) == "Row 4, column 1: hollow, ringed" and tab.is_focused("The cliff")
+  tab.press("space")
+  expect place(tab) == "Row 4, column 1: unknown"
+}
+
+test "a cave opens with the cursor on its first cell that can be shaded" {
+  set_time_limit(120s)
+  tab = open_game()
+  solve(tab)
+  tab.click("Next cave")
+  expect place(tab) == "Row 1, column 1: unknown"
+  go_to(tab, "Giant's Bellows")
+  expect place(tab) == "Row 1, column 5: unknown"
+  tab.press_in("The cliff", "down")
+  go_to(tab, "Giant's Bellows")
+  expect place(tab) == "Row 2, column 5: unknown"
+  tab.reload()
+  expect place(tab) == "Row 1, column 5: unknown"
+
+  // This one's top row begins with the sky, and then a blowhole.
+  go_to(tab, "The Leviathan")
+  expect place(tab) == "Row 1, column 7: unknown"
 }

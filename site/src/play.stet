@@ -5,7 +5,7 @@ import ./rules/atlas { atlas }
 import ./rules/cave { Tide }
 import ./rules/chart { Mark, filled_in }
 import ./rules/deduce { Shading }
-import ./rules/grid { Cell }
+import ./rules/grid { Cell, cell_at }
 import ./rules/hint { Aid, find_hint }
 import ./rules/logbook { Logbook }
 import ./rules/report { report_on }
@@ -23,6 +23,10 @@ pub var survey = @logbook.survey_of(atlas[@level])
 pub var brush = Mark.hollow
 pub var tide = Tide.high
 pub var aid: Aid? = none
+
+// The keyboard's place on the board.
+pub var cursor = atlas[@level].cave.first_free_cell()
+
 var history = undo.History<Survey>.new()
 var drag: Drag? = none
 
@@ -32,6 +36,7 @@ var asked_about: Survey? = none
 pub live entry = atlas[@level]
 pub live cave = @survey.cave
 pub live chart = if @is_won { filled_in(@survey.chart) } else { @survey.chart }
+pub live row_count = @cave.waterline(:low) + 1
 pub live can_undo = @history.can_undo()
 pub live can_redo = @history.can_redo()
 pub live is_blank = @survey == Survey(@cave)
@@ -64,6 +69,7 @@ pub fn open_cave(wanted: Int) {
   @history.clear()
   @tide = :high
   @brush = :hollow
+  @cursor = @cave.first_free_cell()
   @saved.change(it => it.open_cave = atlas[wanted].name)
 }
 
@@ -117,6 +123,7 @@ pub fn ask_for_hint() {
     else => {
       hint = find_hint(@survey) else return
       @tide = hint.tide() else @tide
+      @cursor = hint.advice().cell
       @aid = :nudge(hint)
     }
   }
@@ -132,6 +139,12 @@ fn shade(shading: Shading) {
   begin_move()
   @history.change(edit @survey, it => it.shade(shading.cell, shading.mark))
   save()
+}
+
+// The cursor stops at the board's edges.
+pub fn move_cursor(column: Int, row: Int) {
+  @cursor = cell_at(column.clamp(0, @cave.plan.width - 1), row.clamp(0, @row_count - 1))
+    else panic("a cave is larger than the grid")
 }
 
 pub fn set_tide(wanted: Tide) { @tide = wanted }

@@ -13,6 +13,10 @@ test "every cell of every cave can be deduced, and only the far cliffs need supp
   expect (suppositions > 0) == (entry.coast == :far_cliffs)
 }
 
+test "every cave has a cell to shade" {
+  for entry in atlas { expect entry.cave.plan.shown.has(false) }
+}
+
 test "every cave has its own name, and room for its signs" {
   expect Set.of(atlas.map(entry => entry.name)).size == atlas.size
   for entry in atlas {

@@ -143,6 +143,14 @@ fn measure(plan: Plan, blowhole: Cell) -> Reading {
 
 pub fn Cave.waterline(self, tide: Tide) -> Int { @plan.waterlines.at(tide) }
 
+// The first cell that the player can shade, reading by rows from the top left.
+pub fn Cave.first_free_cell(self) -> Cell {
+  claim not @plan.shown[result] and every earlier in 0..result { @plan.shown[earlier] }
+  claim column_of(result) < @plan.width and row_of(result) < @waterline(:low)
+
+  @plan.shown.find(false) else panic("the cave has nothing to shade")
+}
+
 // The hollows that aren't flooded.
 pub fn air(hollows: Cells, waterline: Int) -> Cells {
   claim every cell: Cell { result[cell] == (hollows[cell] and row_of(cell) < waterline) }

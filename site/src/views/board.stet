@@ -13,20 +13,10 @@ import ./tide_slider { TideSlider }
 
 const right_button = 2
 
-live row_count = play.cave.waterline(:low) + 1
 live notes = backdrop.picture.notes()
 
-// The keyboard's place on the board. It's kept within whichever cave is open.
-var wanted_place = (0, 0)
-live cursor = place_within_board(@wanted_place.0, @wanted_place.1)
-
-fn place_within_board(column: Int, row: Int) -> Cell {
-  cell_at(column.clamp(0, play.cave.plan.width - 1), row.clamp(0, @row_count - 1))
-    else panic("a cave is larger than the grid")
-}
-
 pub view Board() {
-  <div class="stage" style.--columns={play.cave.plan.width} style.--rows={@row_count}>
+  <div class="stage" style.--columns={play.cave.plan.width} style.--rows={play.row_count}>
     <div id="board">
       <Signs/>
       <TideSlider/>
@@ -40,7 +30,7 @@ view Grid() {
     class="cells"
     role="grid"
     aria-label="The cliff"
-    aria-activedescendant="cell-{@cursor}"
+    aria-activedescendant="cell-{play.cursor}"
     tabindex="0"
     on.keydown={press_key(event)}
     on.pointerdown={press(event)}
@@ -50,7 +40,7 @@ view Grid() {
     on.pointercancel={play.abandon(event.id)}
     on.contextmenu={event.prevent_default()}
   >
-    for row in 0..@row_count {
+    for row in 0..play.row_count {
       <div role="row">
         for column in 0..play.cave.plan.width {
           cell = cell_at(column, row) else continue
@@ -58,7 +48,7 @@ view Grid() {
             role="gridcell"
             id="cell-{cell}"
             aria-label={describe(cell)}
-            class.cursor={cell == @cursor}
+            class.cursor={cell == play.cursor}
             class.fixed={play.is_won or play.cave.plan.shown[cell]}
           ></div>
         }
@@ -70,7 +60,7 @@ view Grid() {
 fn press(event: PointerEvent) {
   if event.button != 0 and event.button != right_button { return }
   if double_press.is_second_half(event) { return }
-  @wanted_place = (
+  play.move_cursor(
     in_cells(event.x, event).to_int_clamped(0, columns),
     in_cells(event.y, event).to_int_clamped(0, rows),
   )
@@ -80,13 +70,13 @@ fn press(event: PointerEvent) {
 
 fn press_key(event: KeyEvent) {
   if event.ctrl or event.meta or event.alt { return }
-  (column, row) = (column_of(@cursor), row_of(@cursor))
+  (column, row) = (column_of(play.cursor), row_of(play.cursor))
   match event.key {
-    "ArrowLeft" => @wanted_place = (column - 1, row)
-    "ArrowRight" => @wanted_place = (column + 1, row)
-    "ArrowUp" => @wanted_place = (column, row - 1)
-    "ArrowDown" => @wanted_place = (column, row + 1)
-    " " | "Enter" => if not event.repeat { play.dab(@cursor, brush_for(event.shift)) }
+    "ArrowLeft" => play.move_cursor(column - 1, row)
+    "ArrowRight" => play.move_cursor(column + 1, row)
+    "ArrowUp" => play.move_cursor(column, row - 1)
+    "ArrowDown" => play.move_cursor(column, row + 1)
+    " " | "Enter" => if not event.repeat { play.dab(play.cursor, brush_for(event.shift)) }
     else => return
   }
 
