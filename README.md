@@ -53,6 +53,7 @@ The brief left these open, so they're this page's choices.
 - Its readings obey rule 1, and its hollows obey rule 2.
 - Each blowhole is a given hollow that's dry at high tide, so no reading is 0. They go from left to right, with at most one in a column.
 - The player can only shade the cliff, above its foot. No air passes through the sky.
+- The cell that's picked for the keyboard to start on is the first that isn't given, and is on the board.
 - Rule 2 and the blowholes' places are checked as each cave is made. A drawing is refused only if it breaks those, or isn't a rectangle of known symbols that fits the grid with its waterlines in order.
 
 **Charts**
@@ -61,6 +62,7 @@ The brief left these open, so they're this page's choices.
 - A hollow is marked as cut off exactly when rock walls it off from the sea, and so never while there's a way to finish that joins them all to it.
 - A chart counts as solved exactly when its hollows obey rules 1 and 2, and the real cave always does. Filling it in keeps its hollows, makes the rest rock, and leaves every reading met.
 - The counts that are picked for a sign, a tally or a pressed reading are that blowhole's own, at the tide that's asked for. A pressed reading's bubbles are in just the unknown cells that its air could reach.
+- The list of symbols, from which both the canvas and the labels are made, has a cut-off mark, a ring, a small mark or a bubble in just the cells that the chart, the hint or the pressed reading calls for. Painting that list and putting it into words are only tested.
 - The count of readings met is of those whose settled air equals them. If any reading is flagged, a flagged one is picked to be explained, and that's at the present tide if there's one there.
 - Each blowhole is listed in a chamber that has just the air that connects to it, and no cell is in two chambers.
 - A given cell can't be shaded over, even by a saved chart that was edited by hand. A stroke only turns one kind of mark into one other.
@@ -78,13 +80,16 @@ The brief left these open, so they're this page's choices.
 ## What's only tested
 
 - That the solver does finish each of the 24 caves, which with the last proof shows that each has one answer. Calling a cell a mistake relies on that.
-- That each of them has at most five blowholes, with room for their signs.
+- That each of them has a cell to shade, and at most five blowholes, with room for their signs.
 - That there's always a deduction to give on a chart that has no mistakes.
 - The wording. A plain model recounts the sentence of every deduction on the solver's way through the 24 caves and through random ones. It also finds that what a chamber "would need" is no looser than counting gives.
 - The one-line helpers that the claims share with the code: a cell's row and column, the size of a set, and picking a tide's waterline or reading. Reports are compared with the same model, which uses none of them. The logbook's claims share its symbols and its order of cells, which a test holds to a saved sample.
-- That the hint on show is about the chart on show, and that the chart belongs to the open cave and is the one in the logbook. These are the four `tested claim`s in play.stet, which the page's tests check after each event.
+- That the hint on show and Start over's question are about the chart on show, and that the chart belongs to the open cave and is the one in the logbook. These are the five `tested claim`s in play.stet, which the page's tests check after each event.
 - Which cells a stroke crosses and which mark it replaces, undo, choosing the next cave, and the logbook's trip through JSON and the browser's storage.
 - The page: that the views ask for the right blowhole and tide, what the signs and remarks say, the pointer, touch and keys, double presses, two tabs at once, and the fit in windows from 320 pixels wide. On the canvas, the tallies and the cut-off marks are read back as text, with their cells and colors. The shading, the chambers' colors, the ring, the bubbles and the small marks are checked at sample pixels, and the rest only by eye.
+- That Start over clears nothing until you agree, and where the keyboard's place goes.
+- That a press on the float keeps the tide, and one on a name sets it. Their edges are found in the canvas's pixels and pressed, for each spacing of the waterlines in three windows.
+- That the labels tell of just the symbols on the canvas. Every cell's label is compared with its pixels, in three caves.
 - Which sounds are asked for, that the speaker is woken for them, and that their pitches are those of the solved cave's chambers. Nobody has listened to them, or tried the page with a screen reader.
 
 ## The code
@@ -94,10 +99,10 @@ The brief left these open, so they're this page's choices.
 | rules/ | The rules, the solver and the caves, with no vars or views. Start at cave.stet and chart.stet |
 | play.stet, breath.stet, keys.stet | The game's state, and the moves that change it |
 | words.stet | What the page says about a chart |
-| views/ | The signs, the tools, the dialogs, and the unseen board that lies over the canvas |
+| views/ | The signs, the tools, the dialogs, and the unseen board and slider that lie over the canvas |
 | scene/ | The painting. Its text goes through a port, so that tests can read it |
 | sound/ | The synthesizer |
 
 The caves were found by a throwaway search that isn't in this project, and then picked by hand. To add one, draw it in rules/atlas.stet, and the tests will say whether it can be deduced.
 
-The page uses Stet's look, icons, dialog, tooltips, shortcuts and extra/undo. It leaves extra/data_table, since each sign has to stand over its own blowhole and there's nothing to sort, and widgets/range_slider, since the tide has one handle. It leaves extra/gestures, since a drag shades and never pans, widgets/list_keys, since the cursor moves in two directions, and widgets/toasts, since a remark has to stay until the chart changes.
+The page uses Stet's look, icons, dialog, tooltips, shortcuts and extra/undo. It leaves extra/data_table, since each sign has to stand over its own blowhole and there's nothing to sort, and widgets/range_slider, since the tide has one handle. Start over draws a `dialog.Dialog` and doesn't call `dialog.confirm`, which gives no way to note a press for the board's double-press rule. It leaves extra/gestures, since a drag shades and never pans, widgets/list_keys, since the cursor moves in two directions, and widgets/toasts, since a remark has to stay until the chart changes.
