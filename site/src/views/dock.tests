@@ -57,7 +57,7 @@ test "so does every other way of changing the chart" {
     :undo => tab.click("Undo")
     :redo => tab.click("Redo")
     :start_over => for button in ["Start over", "Clear the chart"] { tab.click(button) }
-    :key => tab.press_in("The cliff", "space")
+    :key => tab.press_in("The cliff", "shift+space")
     :other_tab => open_game().click(cell(1, 2))
     :other_cave => go_to(tab, "Gull Rock")
   }
