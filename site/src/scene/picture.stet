@@ -44,9 +44,8 @@ pub fn Picture.notes(self) -> List<Note> {
 spec fn Picture.shows(self, note: Note) -> Bool {
   match note.symbol {
     :cut_off => @report.stranded[note.cell]
-    :ring =>
-      (@aid is some(:nudge(hint)) and hint.advice().cell == note.cell)
-        or (@aid is some(:reasoning(found)) and found.shading.cell == note.cell)
+    :ring => (@aid is some(:nudge(hint)) and hint.advice().cell == note.cell)
+      or (@aid is some(:reasoning(found)) and found.shading.cell == note.cell)
     :small(mark) =>
       @aid is some(:reasoning(found)) and found.forces.has(Shading { cell: note.cell, mark })
     :bubble(blowhole) => @aid == some(:inspection(blowhole)) and @prospects(blowhole).has(note.cell)
