@@ -40,7 +40,20 @@
 
 [role="gridcell"] { border-radius: 12% }
 
-.cells:focus-visible .cursor { box-shadow: inset 0 0 0 3px white, 0 0 0 3px var(--ink) }
+.cells:focus-visible .cursor {
+  position: relative;
+
+  &::after {
+    content: "";
+    position: absolute;
+    inset: 0;
+    border-radius: inherit;
+    box-shadow: inset 0 0 0 3px white, 0 0 0 3px var(--ink);
+  }
+
+  /* It would hide a hint's ring, so it goes inside that. */
+  &.ringed::after { inset: 27% }
+}
 
 @media (hover: hover) {
   [role="gridcell"]:not(.fixed):hover {

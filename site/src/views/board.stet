@@ -4,7 +4,7 @@ import ../blowholes { badge }
 import ../play
 import ../rules/chart { Mark }
 import ../rules/grid { Cell, cell_at, column_of, columns, row_of, rows }
-import ../scene/picture { Symbol }
+import ../scene/picture { Note, Symbol }
 import ../words { tally }
 import ./backdrop
 import ./double_press
@@ -49,6 +49,7 @@ view Grid() {
             id="cell-{cell}"
             aria-label={describe(cell)}
             class.cursor={cell == play.cursor}
+            class.ringed={@notes.has(Note { cell, symbol: :ring })}
             class.fixed={play.is_won or play.cave.plan.shown[cell]}
           ></div>
         }
