@@ -15,6 +15,7 @@ It's written in Stet, whose pages are experimental. It needs Node 22.15 or later
 - Slide the red float to move the tide. Each chamber glows in its blowhole's color, and the blowhole keeps a tally of its air.
 - Press a number on a sign to see where that air could still go.
 - Hint points to a cell. Press it again for the reason, and again to make the move.
+- What if? starts a trial in pencil. Follow a guess to where it leads, and then Ink in, Drop or Rule out.
 - The arrows and Space work on the board, and 1, 2 and 3 set the tide. How to play lists the other keys.
 
 ## The rules
@@ -36,12 +37,41 @@ The brief left these open, so they're this page's choices.
 - A press on the float, even while it's gliding, leaves the tide alone until it's dragged. A press on the slider's other parts, such as a name, sets the tide whose waterline is nearest. A solved cave's sea waits while the float is held, and for six seconds more.
 - A reload opens the cave that was last chosen in any tab.
 - Start over asks first, and clears only the chart that it asked about: if another tab changes that chart, the question closes. Keeping the chart keeps Undo, Redo and any hint too. The game's keys do nothing while the question is up. Chart it again, on a solved cave, doesn't ask.
-- A cell's label tells of a cut-off mark, a hint's ring, a small mark and a bubble, in that order, just while the canvas shows them there.
+- A cell's label tells of pencil, the guess, a cut-off mark, a hint's ring, a small mark and a bubble, in that order, just while the canvas shows them there.
 - When a cave opens, the keyboard's place is its first cell that isn't given, reading by rows. Choosing the cave that's already open leaves the place alone. It moves to a cell when a hint first rings that, and the focus stays where it was.
 - The second half of a double click or tap in a dialog doesn't reach the board.
 - In a window that's too short for cells of about 20 pixels, the page scrolls.
 - Sound starts once the first click or key press after a load is over, so a first stroke may be silent.
 - If your device asks for less motion, the scene is still, and a solved cave waits for you to move the tide.
+
+### Trials
+
+Marks that are made outside a trial are *ink*. These three must always hold.
+
+- Pencil never changes ink. Whatever is shaded in a trial, and across reloads and tabs, Drop leaves exactly the chart that it began with.
+- In a trial, a reading is flagged or a hollow is marked as cut off exactly when it would be if the pencil were ink.
+- Rule out changes just one cell of ink: the guess, to the opposite mark.
+
+The owner gave these too.
+
+- What if? (W) starts a trial in an unsolved cave that has none. Strokes and keys then shade and rub out in pencil, and treat ink as they treat what's given. All that the page counts, it counts of ink and pencil together. Hint and its key are off.
+- The first cell pencilled is *the guess*, even if it's then shaded the other way. If it's rubbed out, there's none until the next cell is pencilled.
+- Starting a trial puts any hint away. If a hint's reason is on show, the ringed cell becomes the guess, shaded the wrong way, and the small marks are pencilled in.
+- Ink in (I) turns the pencil to ink, and Drop (D) rubs it out. Rule out (R) rubs it out and inks the guess the other way. It needs a guess, and never consults the real cave.
+- A move that solves the cave inks the trial in too.
+- Starting a trial and ending it are each one move for Undo and Redo. A stroke that's under way ends first.
+- Start over needs some ink or pencil. It clears both, and ends the trial.
+- Each cave's trial is saved with its guess, even if it's empty, and to other tabs it's part of the chart. Pencil makes a cave Begun, and an empty trial doesn't. A saved trial that doesn't fit its cave or its ink is dropped, and the ink stays.
+- The board stays put when a trial starts or ends. A double press on a trial's button acts once. If a focused button goes, the focus passes to one that replaces it.
+
+These are this page's choices.
+
+- Pencil is hatched, and the guess has a diamond. In a trial the board has a tag under it, and the three endings take the place of Hint and What if?.
+- While there's no guess, shading a pencilled cell the other way counts as pencilling it, so it becomes the guess.
+- The focus passes to Drop in a trial, to What if? outside one, and to the way onward in a solved cave.
+- A key that's off does nothing at all, so it neither ends a stroke nor puts a hint away.
+- Only the trial on show is ended. If the press finds that another tab has changed the chart, it shows that chart and ends nothing.
+- A saved trial doesn't fit if it has the wrong length, an unknown symbol, two guesses or pencil over ink, or if the cave is solved with or without its pencil. The page never saves such a trial.
 
 ## What's proved
 
