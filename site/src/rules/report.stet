@@ -97,3 +97,11 @@ pub proof fn met_count_is_true(survey: Survey, report: Report) {
     line_is_the_one_asked_for(survey, report, index, tide)
   }
 }
+
+// In a trial, a reading is flagged or a hollow is cut off just when it would be if the pencil were
+// ink.
+pub proof fn pencil_counts_as_ink(pencilled: Survey, inked: Survey) {
+  require inked.cave == pencilled.cave and inked.trial is none and inked.ink() == pencilled.chart
+  claim report_on(pencilled).lines == report_on(inked).lines
+  claim report_on(pencilled).stranded == report_on(inked).stranded
+}

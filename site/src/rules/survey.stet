@@ -1,27 +1,126 @@
 // A survey is a cave and the player's chart of it. Every change to a chart goes through here.
 import ./cave { Cave, Tide, air, chamber }
-import ./chart { Chart, Mark, blank_chart, settled, true_mark }
+import ./chart { Chart, Mark, blank_chart, is_solved, settled, true_mark }
+import ./deduce { opposite }
 import ./flood { flood_is_closed }
 import ./grid { Cell, cell_at }
 
-pub type Survey { pub readonly cave: Cave, pub readonly chart: Chart }
+// `ink` is the chart as it was when the trial began. Whatever has been shaded since is pencil.
+pub data Trial { ink: Chart, guess: Cell? = none }
+
+// The chart has ink and pencil together, so nothing that judges it can tell them apart.
+pub type Survey { pub readonly cave: Cave, pub readonly chart: Chart, pub readonly trial: Trial? }
   // What the cave shows can never be shaded over.
   claim every cell: Cell {
     if @cave.plan.shown[cell] { @chart[cell] == true_mark(@cave, cell) }
   }
+  claim if @trial is some(trial) { fits(trial, @cave, @chart) }
+
+// What's given is ink, pencil is only where there's no ink, and the guess is in pencil.
+spec fn fits(trial: Trial, cave: Cave, chart: Chart) -> Bool {
+  (if trial.guess is some(guess) { chart[guess] != trial.ink[guess] }) and every cell: Cell {
+    if cave.plan.shown[cell] or trial.ink[cell] != :unknown { chart[cell] == trial.ink[cell] }
+  }
+}
 
 pub fn Survey.new(take cave: Cave) -> Survey {
-  claim result.cave == cave and result.chart == blank_chart(cave)
+  claim result.cave == cave and result.chart == blank_chart(cave) and result.trial is none
 
-  Survey { chart: blank_chart(cave), cave }
+  Survey { chart: blank_chart(cave), cave, trial: none }
+}
+
+pub fn Survey.ink(self) -> Chart { @trial?.ink else @chart }
+
+pub fn Survey.guess(self) -> Cell? { (try @trial).guess }
+
+pub fn Survey.is_pencilled(self, cell: Cell) -> Bool {
+  claim result == (@ink()[cell] == :unknown and @chart[cell] != :unknown)
+
+  @trial is some(trial) and @chart[cell] != trial.ink[cell]
+}
+
+// There's neither ink nor pencil, though there may be an empty trial.
+pub fn Survey.is_blank(self) -> Bool { @chart == blank_chart(@cave) }
+
+// A trial treats ink as it treats what's given.
+pub fn Survey.is_fixed(self, cell: Cell) -> Bool {
+  @cave.plan.shown[cell] or (@trial is some(trial) and trial.ink[cell] != :unknown)
 }
 
 pub fn Survey.shade(edit self, cell: Cell, mark: Mark) {
   claim @cave == old @cave
-  claim @chart[cell] == if @cave.plan.shown[cell] { old @chart[cell] } else { mark }
-  claim every other: Cell { other == cell or @chart[other] == old @chart[other] }
+  claim @chart[cell]
+    == if @cave.plan.shown[cell] or (@trial is not none and @ink()[cell] != :unknown) {
+      old @chart[cell]
+    } else {
+      mark
+    }
 
-  if not @cave.plan.shown[cell] { @chart[cell] = mark }
+  claim every other: Cell { other == cell or @chart[other] == old @chart[other] }
+  claim keeps_trial(old self, self)
+
+  // The guess stays until it's rubbed out, and the next cell to be pencilled then takes over.
+  claim @guess() == match (old self).guess() {
+    some(guess) => if @chart[guess] == :unknown { none } else { some(guess) }
+    none => if @is_pencilled(cell) { some(cell) } else { none }
+  }
+
+  if @is_fixed(cell) { return }
+  @chart[cell] = mark
+  if edit @trial is some(trial) and (trial.guess else cell) == cell {
+    trial.guess = if mark == :unknown { none } else { some(cell) }
+  }
+}
+
+// No trial has begun or ended, and if one is on, its ink is as it was.
+spec fn keeps_trial(before: Survey, after: Survey) -> Bool { after.trial?.ink == before.trial?.ink }
+
+// This does nothing in a cave that's solved, or that already has a trial.
+pub fn Survey.begin_trial(edit self) {
+  claim @cave == old @cave and @chart == old @chart
+  claim if (old @trial) is none and not is_solved(@cave, @chart) {
+    @trial == Trial { ink: @chart, guess: none }
+  } else {
+    @trial == old @trial
+  }
+
+  if @trial is none and not is_solved(@cave, @chart) { @trial = Trial { ink: @chart } }
+}
+
+pub type Ending = ink_in | drop | rule_out
+
+pub fn Survey.can_end_trial(self, ending: Ending) -> Bool {
+  @trial is some(trial) and (ending != :rule_out or trial.guess is not none)
+}
+
+pub fn Survey.end_trial(edit self, ending: Ending) {
+  spec ink = (old self).ink()
+  claim @cave == old @cave
+  claim if ending == :ink_in { @trial is none and @chart == old @chart }
+  claim if ending == :drop { @trial is none and @chart == ink }
+  claim if ending == :rule_out and (old self).guess() is none { self == old self }
+
+  // Rule out changes just one cell of ink: the guess, to the opposite mark.
+  claim if ending == :rule_out and (old self).guess() is some(guess) {
+    @trial is none
+      and ink[guess] == :unknown
+      and @chart[guess] == (if (old @chart)[guess] == :rock { :hollow } else { :rock })
+      and every other: Cell { other == guess or @chart[other] == ink[other] }
+  }
+
+  if not @can_end_trial(ending) { return }
+  var kept = if ending == :ink_in { @chart } else { @ink() }
+  if ending == :rule_out and @guess() is some(guess) { kept[guess] = opposite(@chart[guess]) }
+  @chart = kept
+  @trial = none
+}
+
+// This ends each move that shades, so a solved cave is never left in pencil.
+pub fn Survey.ink_in_if_solved(edit self) {
+  claim @cave == old @cave and @chart == old @chart
+  claim @trial == if is_solved(@cave, @chart) { none } else { old @trial }
+
+  if @trial is not none and is_solved(@cave, @chart) { @end_trial(:ink_in) }
 }
 
 // One drag of the brush. It only changes cells that look like the one where it began, so a sweep
@@ -33,7 +132,7 @@ pub fn Survey.begin_stroke(edit self, brush: Mark, x: F64, y: F64) -> Stroke {
   claim is_stroked(old self, self, result)
   claim result.leaves == if result.replaces == brush { :unknown } else { brush }
 
-  replaces = if cell_under(x, y) is some(cell) and not @cave.plan.shown[cell] {
+  replaces = if cell_under(x, y) is some(cell) and not @is_fixed(cell) {
     @chart[cell]
   } else {
     Mark.unknown
@@ -63,7 +162,7 @@ pub fn Survey.extend_stroke(edit self, edit stroke: Stroke, x: F64, y: F64) {
 
 // The only change is that some cells with the mark that the stroke replaces have the one it leaves.
 spec fn is_stroked(before: Survey, after: Survey, stroke: Stroke) -> Bool {
-  after.cave == before.cave and every cell: Cell {
+  after.cave == before.cave and keeps_trial(before, after) and every cell: Cell {
     after.chart[cell] == before.chart[cell]
       or (before.chart[cell] == stroke.replaces and after.chart[cell] == stroke.leaves)
   }

@@ -1,4 +1,4 @@
-import ./samples { at, twin_cave }
+import ./samples { at, surveyed, twin_cave }
 
 fn row_marks(survey: Survey, row: Int) -> Text {
   List
@@ -40,4 +40,94 @@ test "a stroke can begin on a blowhole, and run off the edge" {
   var survey = Survey(twin_cave())
   sweep(edit survey, :hollow, 0.5, 2.5, -40.0)
   expect row_marks(survey, 0) == "...???"
+}
+
+test "in a trial, a stroke treats ink as it treats what's given" {
+  var survey = surveyed(twin_cave(), ["", "", "", ".?#"])
+  survey.begin_trial()
+  sweep(edit survey, :hollow, 3.5, 0.5, 4.5)
+  expect row_marks(survey, 3) == "..#..?" and survey.guess() == at(1, 3)
+  sweep(edit survey, :hollow, 3.5, 3.5, 0.5)
+  expect row_marks(survey, 3) == ".?#?.?" and survey.guess() is none
+}
+
+test "the guess is the first cell that a stroke meets, whichever way it goes" {
+  var survey = Survey(twin_cave())
+  survey.begin_trial()
+  sweep(edit survey, :rock, 3.5, 4.5, 0.5)
+  expect survey.guess() == at(4, 3)
+}
+
+test "a trial is inked in once it solves the cave, and no other can then begin" {
+  var survey = surveyed(twin_cave(), ["???.?.", ".?.??.", "...", "?..."])
+  survey.begin_trial()
+  for column in [4, 5] {
+    expect survey.trial is not none
+    survey.shade(at(column, 3), :hollow)
+    survey.ink_in_if_solved()
+  }
+
+  survey.begin_trial()
+  expect survey.trial is none and row_marks(survey, 3) == "?....."
+}
+
+type Column = Int where 0 <= it < 6
+type Move = shade(Column, Mark) | what_if | end(Ending)
+
+// The ticket's words, for one row. Unlike a survey, this keeps ink and pencil on separate sheets.
+data Sheets {
+  ink: [Mark; 6] = [Mark.unknown; 6],
+  pencil: Map<Int, Mark> = Map(),
+  guess: Int? = none,
+  is_trying: Bool = false,
+}
+
+fn Sheets.play(edit self, move: Move) {
+  match move {
+    :what_if => @is_trying = true
+    :shade(column, mark) if not @is_trying => @ink[column] = mark
+    :shade(column, :unknown) => {
+      _ = @pencil.swap_remove(column)
+      if @guess == column { @guess = none }
+    }
+    :shade(column, mark) => if @ink[column] == :unknown {
+      @pencil[column] = mark
+      if @guess is none { @guess = column }
+    }
+    :end(ending) => {
+      if ending == :ink_in {
+        for column, mark in @pencil { @ink[column] = mark }
+      }
+
+      if ending == :rule_out {
+        guess = @guess else return
+        @ink[guess] = if @pencil.get(guess) == :rock { :hollow } else { :rock }
+      }
+
+      self = Sheets { ink: @ink }
+    }
+  }
+}
+
+test "trials go as they would on two sheets" (rounds: List<(List<(Column, Mark)>, Move)>) {
+  var survey = Survey(twin_cave()), sheets = Sheets {}
+  for (shadings, last) in rounds {
+    // Several cells are shaded for each other move, so that trials are seldom empty.
+    for move in shadings.map(((column, mark)) => Move.shade(column, mark)) + [last] {
+      sheets.play(move)
+      match move {
+        :shade(column, mark) => survey.shade(at(column, 3), mark)
+        :what_if => survey.begin_trial()
+        :end(ending) => survey.end_trial(ending)
+      }
+
+      expect (survey.trial is not none) == sheets.is_trying
+      expect survey.guess() == sheets.guess.map(column => at(column, 3))
+      for column, ink in sheets.ink {
+        cell = at(column, 3)
+        expect survey.ink()[cell] == ink and survey.is_pencilled(cell) == sheets.pencil.has(column)
+        expect survey.chart[cell] == (sheets.pencil.get(column) else ink)
+      }
+    }
+  }
 }
