@@ -2,12 +2,20 @@
 import json { Json }
 import ./atlas { Entry }
 import ./cave { Cave }
-import ./chart { Mark, blank_chart, is_solved }
-import ./grid { Cell, cells_where, members }
+import ./chart { Chart, Mark, blank_chart, is_solved }
+import ./grid { Cell, cell_count, cells_where, members }
 import ./survey { Survey }
 
 // Caves go by their names. A chart has a character for each cell that the player can shade.
-pub data Logbook { open_cave: Text = "", charts: Map<Text, Text> = Map(), charted: List<Text> = [] }
+pub data Logbook {
+  open_cave: Text = "",
+  charts: Map<Text, Text> = Map(),  // These have only the ink.
+  charted: List<Text> = [],
+
+  // A trial is text too. It's read as any JSON, so that a spoiled one can't take the ink with it.
+  trials: Map<Text, json.Tree> = Map(),
+}
+
 Logbook is Json
 
 pub type Standing = untouched | begun | charted
@@ -16,37 +24,81 @@ pub type Standing = untouched | begun | charted
 pub fn Logbook.write(edit self, name: Str, survey: Survey) {
   claim every other: Text {
     @charted.has(other)
-      == ((old @charted).has(other) or (other == name and is_solved(survey.cave, survey.chart)))
+      == ((old @charted).has(other) or (other == name and is_solved(survey.cave, survey.ink())))
   }
 
   claim every other: Text {
-    other == name or @charts.get(other) == (old @charts).get(other)
+    other == name
+      or (@charts.get(other) == (old @charts).get(other)
+        and @trial_text(other) == (old self).trial_text(other))
   }
 
   claim @open_cave == old @open_cave
-  claim @has_chart(name, survey)
+  claim @has_ink(name, survey) and @has_trial(name, survey)
 
-  if survey == Survey(survey.cave) {
+  if survey.ink() == blank_chart(survey.cave) {
     _ = @charts.swap_remove(name)
   } else {
     @charts[name] = spelled(survey)
   }
 
-  if is_solved(survey.cave, survey.chart) and not @charted.has(name) { @charted.push(name) }
+  if survey.trial is none {
+    _ = @trials.swap_remove(name)
+  } else {
+    @trials[name] = :text(spelled_trial(survey))
+  }
+
+  if is_solved(survey.cave, survey.ink()) and not @charted.has(name) { @charted.push(name) }
+}
+
+// A trial that doesn't fit is dropped, and the ink stays.
+pub fn Logbook.survey_of(self, entry: Entry) -> Survey {
+  claim result.cave == entry.cave
+  claim result.trial is none or is_unsolved(result)
+
+  // The ink comes back as it was written, whatever has become of the trial.
+  claim every written: Survey {
+    if written.cave == entry.cave and @has_ink(entry.name, written) {
+      result.ink() == written.ink()
+    }
+  }
+
+  claim every written: Survey {
+    if written.cave == entry.cave
+        and @has_ink(entry.name, written)
+        and @has_trial(entry.name, written)
+        and (written.trial is none or is_unsolved(written)) {
+      result == written
+    }
+  }
+
+  inked = @ink_of(entry)
+  symbols = @trial_text(entry.name) else return inked
+  tried = with_trial(inked, symbols)
+
+  // Whatever couldn't be pencilled, such as a second guess or a mark over ink, is missed here.
+  if spelled_trial(tried) == symbols and is_unsolved(tried) { tried } else { inked }
+}
+
+// A trial can't begin in a solved cave, and ends when it solves one.
+fn is_unsolved(survey: Survey) -> Bool {
+  not is_solved(survey.cave, survey.ink()) and not is_solved(survey.cave, survey.chart)
 }
 
 // A chart that doesn't fit its cave is left blank.
-pub fn Logbook.survey_of(self, entry: Entry) -> Survey {
-  claim result.cave == entry.cave
+fn Logbook.ink_of(self, entry: Entry) -> Survey {
+  claim result.cave == entry.cave and result.trial is none
   claim every written: Survey {
-    if written.cave == entry.cave and @has_chart(entry.name, written) { result == written }
+    if written.cave == entry.cave and @has_ink(entry.name, written) {
+      result.chart == written.ink()
+    }
   }
 
   var survey = Survey(entry.cave)
   cells = free_cells(entry.cave)
   if @charts.get(entry.name) is some(symbols) and symbols.size == cells.size {
     for at, cell in cells {
-      invariant survey.cave == entry.cave
+      invariant survey.cave == entry.cave and survey.trial is none
       invariant every done in 0..at {
         every mark: Mark {
           if symbol(mark) == symbols[done] { survey.chart[cells[done]] == mark }
@@ -61,14 +113,40 @@ pub fn Logbook.survey_of(self, entry: Entry) -> Survey {
   survey
 }
 
-// This is what `write` leaves and `survey_of` reads, so a chart comes back as it was written.
-spec fn Logbook.has_chart(self, name: Str, survey: Survey) -> Bool {
-  symbols = @charts.get(name) else return survey.chart == blank_chart(survey.cave)
+fn Logbook.trial_text(self, name: Str) -> Str? {
+  some(:text(symbols)) = @trials.get(name) else return none
+  symbols
+}
+
+// Begins a trial, and pencils what it can of the symbols.
+fn with_trial(inked: Survey, symbols: Str) -> Survey {
+  cells = free_cells(inked.cave)
+  if symbols.size != cells.size { return inked }
+  var pencil = [Mark.unknown; cell_count], guess: Cell? = none
+  for at, cell in cells {
+    (mark, is_guess) = read_pencil(symbols[at])
+    pencil[cell] = mark
+    if is_guess { guess = cell }
+  }
+
+  inked.resumed(pencil, guess)
+}
+
+// These two are what `write` leaves and `survey_of` reads, so a chart comes back as it was written.
+spec fn Logbook.has_ink(self, name: Str, survey: Survey) -> Bool {
+  symbols = @charts.get(name) else return survey.ink() == blank_chart(survey.cave)
   spells(symbols, survey)
 }
 
-pub fn Logbook.standing(self, name: Str) -> Standing {
-  if @charted.has(name) { :charted } else if @charts.has(name) { :begun } else { :untouched }
+spec fn Logbook.has_trial(self, name: Str, survey: Survey) -> Bool {
+  symbols = @trial_text(name) else return survey.trial is none
+  survey.trial is not none and spells_trial(symbols, survey)
+}
+
+// A trial only counts if it fits, and has some pencil.
+pub fn Logbook.standing(self, entry: Entry) -> Standing {
+  if @charted.has(entry.name) { return :charted }
+  if @charts.has(entry.name) or not @survey_of(entry).is_blank() { :begun } else { :untouched }
 }
 
 // The first cave after this one that's yet to be charted, going round to the start if need be.
@@ -85,14 +163,34 @@ fn spelled(survey: Survey) -> Text {
   claim spells(result, survey)
 
   var symbols = ""
-  for cell in free_cells(survey.cave) { symbols.push(symbol(survey.chart[cell])) }
+  ink = survey.ink()
+  for cell in free_cells(survey.cave) { symbols.push(symbol(ink[cell])) }
   symbols
 }
 
 spec fn spells(symbols: Str, survey: Survey) -> Bool {
   cells = free_cells(survey.cave)
   symbols.size == cells.size
-    and every at, cell in cells { symbols[at] == symbol(survey.chart[cell]) }
+    and every at, cell in cells { symbols[at] == symbol(survey.ink()[cell]) }
+}
+
+fn spelled_trial(survey: Survey) -> Text {
+  claim spells_trial(result, survey)
+
+  var symbols = ""
+  for cell in free_cells(survey.cave) { symbols.push(trial_symbol(survey, cell)) }
+  symbols
+}
+
+spec fn spells_trial(symbols: Str, survey: Survey) -> Bool {
+  cells = free_cells(survey.cave)
+  symbols.size == cells.size
+    and every at, cell in cells { symbols[at] == trial_symbol(survey, cell) }
+}
+
+fn trial_symbol(survey: Survey, cell: Cell) -> u8 {
+  mark = if survey.is_pencilled(cell) { survey.chart[cell] } else { Mark.unknown }
+  pencil_symbol(mark, survey.guess() == cell)
 }
 
 fn free_cells(cave: Cave) -> List<Cell> { members(cells_where(cell => not cave.plan.shown[cell])) }
@@ -101,4 +199,18 @@ table symbol(mark: Mark) -> u8 {
   :unknown => '?'
   :rock    => '#'
   :hollow  => '.'
+}
+
+table pencil_symbol(mark: Mark, is_guess: Bool) -> u8 {
+  :rock   | true => 'R'
+  :hollow | true => 'H'
+  _       | _    => symbol(mark)
+}
+
+table read_pencil(written: u8) -> (Mark, Bool) {
+  '#'  => (:rock, false)
+  '.'  => (:hollow, false)
+  'R'  => (:rock, true)
+  'H'  => (:hollow, true)
+  else => (:unknown, false)
 }

@@ -87,6 +87,25 @@ pub fn Survey.begin_trial(edit self) {
   if @trial is none and not is_solved(@cave, @chart) { @trial = Trial { ink: @chart } }
 }
 
+// The same ink, under a trial that was saved. Pencil or a guess that lies over ink is left out.
+pub fn Survey.resumed(self, pencil: Chart, guess: Cell?) -> Survey {
+  claim result.cave == @cave and result.trial?.ink == @ink()
+  claim every cell: Cell {
+    result.chart[cell] == if @ink()[cell] == :unknown { pencil[cell] } else { @ink()[cell] }
+  }
+
+  claim result.guess() == if guess is some(cell) and result.is_pencilled(cell) { guess } else { none }
+
+  ink = @ink()
+  var chart = ink
+  for cell, mark in pencil {
+    if ink[cell] == :unknown { chart[cell] = mark }
+  }
+
+  is_kept = guess is some(cell) and chart[cell] != ink[cell]
+  Survey { cave: @cave, chart, trial: Trial { ink, guess: if is_kept { guess } else { none } } }
+}
+
 pub type Ending = ink_in | drop | rule_out
 
 pub fn Survey.can_end_trial(self, ending: Ending) -> Bool {

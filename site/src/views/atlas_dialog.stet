@@ -18,7 +18,7 @@ table caption(standing: Standing) -> Str {
 }
 
 pub view AtlasDialog(on.close) {
-  live charted = atlas.count(entry => play.logbook.standing(entry.name) == :charted)
+  live charted = atlas.count(entry => play.logbook.standing(entry) == :charted)
 
   <dialog.Dialog
     class="atlas"
@@ -49,7 +49,7 @@ pub view AtlasDialog(on.close) {
 }
 
 view CaveButton(entry: Entry, is_open: Bool, on.choose) {
-  live standing = play.logbook.standing(entry.name)
+  live standing = play.logbook.standing(entry)
 
   <button
     class="plain cave {@standing.name}"
