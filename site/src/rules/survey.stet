@@ -3,7 +3,7 @@ import ./cave { Cave, Tide, air, chamber }
 import ./chart { Chart, Mark, blank_chart, is_solved, settled, true_mark }
 import ./deduce { opposite }
 import ./flood { flood_is_closed }
-import ./grid { Cell, cell_at }
+import ./grid { Cell, Cells, cell_at, cells_where }
 
 // `ink` is the chart as it was when the trial began. Whatever has been shaded since is pencil.
 pub data Trial { ink: Chart, guess: Cell? = none }
@@ -37,6 +37,12 @@ pub fn Survey.is_pencilled(self, cell: Cell) -> Bool {
   claim result == (@ink()[cell] == :unknown and @chart[cell] != :unknown)
 
   @trial is some(trial) and @chart[cell] != trial.ink[cell]
+}
+
+pub fn Survey.pencil(self) -> Cells {
+  claim every cell: Cell { result[cell] == @is_pencilled(cell) }
+
+  cells_where(cell => @is_pencilled(cell))
 }
 
 // There's neither ink nor pencil, though there may be an empty trial.

@@ -1,4 +1,4 @@
-// What's written over the cliff to help the player: tallies, warnings and hints.
+// What's written over the cliff to help the player: tallies, pencil, warnings and hints.
 import browser
 import ../blowholes { badge }
 import ../rules/chart { Mark }
@@ -8,7 +8,8 @@ import ../words { tally }
 import ./lettering { Lettering }
 import ./marks { center_of, trace_square }
 import ./motion { Motion }
-import ./pen { Pen, disc, plate }
+import ./outline { Point }
+import ./pen { Pen, disc, plate, polygon, stroke_through }
 import ./picture { Picture }
 
 pub fn paint_notes(pen: Pen, picture: Picture, motion: Motion, rem: F64) {
@@ -19,6 +20,8 @@ pub fn paint_notes(pen: Pen, picture: Picture, motion: Motion, rem: F64) {
 
   for note in picture.notes() {
     match note.symbol {
+      :pencil => paint_pencil(pen, note.cell, rem)
+      :guess => paint_guess(pen, note.cell)
       :cut_off => paint_stranded(pen, note.cell)
       :ring => paint_ring(pen, note.cell, motion.seconds)
       :small(mark) => paint_supposed(pen, note.cell, mark)
@@ -42,6 +45,37 @@ fn paint_tally(pen: Pen, cell: Cell, line: Line, rem: F64) {
     "rgb(20 24 48 / 0.7)",
   )
   Lettering.write(pen, text, center.x, center.y, size, color)
+}
+
+// Pale hatching, as if the paper were only half rubbed away. It never gets too fine to see.
+fn paint_pencil(pen: Pen, cell: Cell, rem: F64) {
+  Point { x, y } = center_of(cell)
+  pen.save()
+  trace_square(pen, cell, 0.84)
+  pen.clip(:nonzero)
+  pen.stroke_style = "#fdf6e6"
+  pen.line_width = max(0.04, 0.085 * rem)
+  for shift in [-0.6, -0.2, 0.2, 0.6] {
+    stroke_through(pen, [
+      Point { x: x + shift - 0.5, y: y + 0.5 },
+      Point { x: x + shift + 0.5, y: y - 0.5 },
+    ])
+  }
+
+  pen.restore()
+}
+
+// A diamond, with a dark edge to part it from the hatching.
+fn paint_guess(pen: Pen, cell: Cell) {
+  Point { x, y } = center_of(cell)
+  for (color, reach) in [("#14283c", 0.3), ("white", 0.24)] {
+    corners = [(0.0, -reach), (reach, 0.0), (0.0, reach), (-reach, 0.0)]
+    pen.fill_style = color
+    pen.fill(
+      polygon(corners.map(((across, down)) => Point { x: x + across, y: y + down })),
+      :nonzero,
+    )
+  }
 }
 
 fn paint_stranded(pen: Pen, cell: Cell) {

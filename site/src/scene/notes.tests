@@ -1,6 +1,7 @@
-import test_tabs { BrowserTab, TestColor, css, wait }
+import test_tabs { BoundingBox, BrowserTab, TestColor, css, wait }
 import ../player { cell, go_to, label, open_game, open_with, stuck_survey }
 import ../rules/atlas { atlas }
+import ../rules/grid { cell_count }
 import ../rules/samples { at }
 import ../rules/survey { Survey }
 
@@ -138,4 +139,65 @@ fn walled_twins() -> Survey {
   for (column, row) in [(2, 0), (2, 1), (1, 2), (0, 2)] { survey.shade(at(column, row), :rock) }
   survey.shade(at(0, 1), :hollow)
   survey
+}
+
+// In the widest cave, two rows each have ink and pencil of both kinds. High tide floods the second.
+fn pencilled_leviathan(guess: Cell) -> Survey {
+  var survey = Survey(atlas[23].cave), pencil = [Mark.unknown; cell_count]
+  for row in [3, 6] {
+    for column, mark in [Mark.rock, Mark.hollow] {
+      pencil[at(column + 3, row)] = mark
+      survey.shade(at(column + 5, row), mark)
+    }
+  }
+
+  survey.resumed(pencil, guess)
+}
+
+// What the canvas has in a cell, going only by light and dark. Hatching is pale stripes across the
+// cell's top, and the guess is solid white in the middle too.
+fn pencil_seen(tab: BrowserTab, column: Int, row: Int) -> Text {
+  box = tab.bounding_box(cell(column, row))
+  pixels = (box.width * 0.8).to_int_clamped(0, 100)
+  across = List.filled_by(pixels, pixel => lightness(tab, box, 0.1 + F64(pixel) / box.width, 0.17))
+  var stripes = 0, was_dark = false
+  for light in across {
+    if light > 175 and was_dark { stripes += 1 }
+    if light > 175 or light < 140 { was_dark = light < 140 }
+  }
+
+  is_solid = [0.4, 0.5, 0.6].all(x => lightness(tab, box, x, 0.5) > 240)
+  "{if stripes >= 2 { ", pencil" } else { "" }}{if is_solid { ", the guess" } else { "" }}"
+}
+
+fn lightness(tab: BrowserTab, box: BoundingBox, x: F64, y: F64) -> Int {
+  color = tab.color_at(css("#scene"), box.x + box.width * x, box.y + box.height * y)
+  (3 * color.r + 6 * color.g + color.b) / 10
+}
+
+test "pencil and the guess show without color, wet or dry, in the smallest cells and in large ones" {
+  set_time_limit(180s)
+  guess = each(at(3, 3), at(4, 3), at(3, 6), at(4, 6))
+  tab = open_with(23, pencilled_leviathan(guess))
+  tab.set_reduced_motion(true)
+  for (width, height) in [(320, 640), (1000, 800)] {
+    tab.resize(width, height)
+    wait(600ms)
+    for row in [3, 6] {
+      for i, mark in ["rock", "hollow", "rock", "hollow", "unknown"] {
+        column = i + 3
+        added = if at(column, row) == guess {
+          ", pencil, the guess"
+        } else if column < 5 {
+          ", pencil"
+        } else {
+          ""
+        }
+
+        expect label(tab, column, row) == "Row {row + 1}, column {column + 1}: {mark}{added}"
+        expect (width, column, row, pencil_seen(tab, column, row))
+          == (width, column, row, "{added}")
+      }
+    }
+  }
 }

@@ -4,13 +4,15 @@ import ../rules/chambers { Chamber }
 import ../rules/chart { Chart, Mark, possible }
 import ../rules/deduce { Shading }
 import ../rules/flood { connects }
-import ../rules/grid { Cell, cell_count, members }
+import ../rules/grid { Cell, Cells, cell_count, members }
 import ../rules/hint { Aid }
 import ../rules/report { Report }
 
 pub data Picture {
   cave: Cave,
   chart: Chart,
+  pencil: Cells,
+  guess: Cell?,
   tide: Tide,
   chambers: List<List<Chamber>>,  // There's a list for each tide, from low to high.
   report: Report,
@@ -18,7 +20,7 @@ pub data Picture {
   is_won: Bool,
 }
 
-pub type Symbol = cut_off | ring | small(Mark) | bubble(blowhole: Int)
+pub type Symbol = pencil | guess | cut_off | ring | small(Mark) | bubble(blowhole: Int)
 
 // A symbol that's drawn over a cell, to warn or help the player.
 pub data Note { cell: Cell, symbol: Symbol }
@@ -27,7 +29,9 @@ pub data Note { cell: Cell, symbol: Symbol }
 pub fn Picture.notes(self) -> List<Note> {
   claim every note: Note { result.has(note) == @shows(note) }
 
-  var notes = members(@report.stranded).map(cell => Note { cell, symbol: :cut_off })
+  var notes = members(@pencil).map(cell => Note { cell, symbol: :pencil })
+  if @guess is some(cell) { notes.push(Note { cell, symbol: :guess }) }
+  notes.append(members(@report.stranded).map(cell => Note { cell, symbol: :cut_off }))
   match @aid else return notes {
     :inspection(blowhole) =>
       notes.append(@prospects(blowhole).map(cell => Note { cell, symbol: :bubble(blowhole) }))
@@ -43,6 +47,8 @@ pub fn Picture.notes(self) -> List<Note> {
 
 spec fn Picture.shows(self, note: Note) -> Bool {
   match note.symbol {
+    :pencil => @pencil[note.cell]
+    :guess => @guess == note.cell
     :cut_off => @report.stranded[note.cell]
     :ring => (@aid is some(:nudge(hint)) and hint.advice().cell == note.cell)
       or (@aid is some(:reasoning(found)) and found.shading.cell == note.cell)

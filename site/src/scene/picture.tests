@@ -7,6 +7,8 @@ test "the water counts as a tide's once it has all but reached that line" {
   picture = Picture {
     cave: survey.cave,
     chart: survey.chart,
+    pencil: [false; cell_count],
+    guess: none,
     tide: :high,
     chambers: [],
     report: report_on(survey),

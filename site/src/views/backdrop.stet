@@ -13,6 +13,8 @@ import ../scene/scene { Painter }
 pub live picture = Picture {
   cave: play.cave,
   chart: play.chart,
+  pencil: play.survey.pencil(),
+  guess: play.survey.guess(),
   tide: play.tide,
   chambers: Tide.all.map(tide => chambers(play.cave, play.chart, tide)),
   report: play.report,

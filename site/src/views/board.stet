@@ -50,7 +50,7 @@ view Grid() {
             aria-label={describe(cell)}
             class.cursor={cell == play.cursor}
             class.ringed={@notes.has(Note { cell, symbol: :ring })}
-            class.fixed={play.is_won or play.cave.plan.shown[cell]}
+            class.fixed={play.is_won or play.survey.is_fixed(cell)}
           ></div>
         }
       </div>
@@ -110,6 +110,8 @@ fn describe(cell: Cell) -> Text {
 
 fn spoken(symbol: Symbol) -> Text {
   match symbol {
+    :pencil => "pencil"
+    :guess => "the guess"
     :cut_off => "cut off from the sea"
     :ring => "ringed"
     :small(mark) => "small {mark.name} mark"
