@@ -3,8 +3,9 @@ import widgets/shortcuts { Command }
 import ./breath
 import ./play
 import ./rules/cave { Tide }
+import ./rules/survey { Ending }
 
-pub type Shortcut = tide(Tide) | swap_brush | hint | undo | redo
+pub type Shortcut = tide(Tide) | swap_brush | hint | begin_trial | end_trial(Ending) | undo | redo
 
 pub const commands: List<Command<Shortcut>> = [
   Command { id: :tide(:low), label: "Low tide", keys: "1" },
@@ -12,6 +13,10 @@ pub const commands: List<Command<Shortcut>> = [
   Command { id: :tide(:high), label: "High tide", keys: "3" },
   Command { id: :swap_brush, label: "Swap the brush", keys: "b" },
   Command { id: :hint, label: "Hint", keys: "h" },
+  Command { id: :begin_trial, label: "What if?", keys: "w" },
+  Command { id: :end_trial(:ink_in), label: "Ink in", keys: "i" },
+  Command { id: :end_trial(:drop), label: "Drop", keys: "d" },
+  Command { id: :end_trial(:rule_out), label: "Rule out", keys: "r" },
   Command { id: :undo, label: "Undo", keys: "mod+z" },
   Command { id: :redo, label: "Redo", keys: "mod+shift+z" },
 ]
@@ -23,6 +28,8 @@ pub fn press(event: KeyEvent) {
     :tide(tide) => breath.slide_tide(tide)
     :swap_brush => play.pick_brush(play.other_brush())
     :hint => if not event.repeat { play.ask_for_hint() }
+    :begin_trial => play.begin_trial()
+    :end_trial(ending) => play.end_trial(ending)
     :undo => play.step_back()
     :redo => play.step_forward()
   }

@@ -1,5 +1,7 @@
 import test_tabs { BrowserTab, css }
-import ./player { cell, go_to, open_game, remark, row_marks, solve, tide }
+import ./player {
+  almost_solve, cell, contents, go_to, open_game, remark, row_marks, saved_logbook, solve, tide,
+}
 
 with test_tabs
 
@@ -105,4 +107,88 @@ test "a cave opens with the cursor on its first cell that can be shaded" {
   // This one's top row begins with the sky, and then a blowhole.
   go_to(tab, "The Leviathan")
   expect place(tab) == "Row 1, column 7: unknown"
+}
+
+fn has_trial(tab: BrowserTab) -> Bool { saved_logbook(tab).trials.has("The Twins") }
+
+test "W starts a trial, where keys shade in pencil and leave ink alone, and I, D or R ends it" {
+  (ending, marks) = each(("i", "?..#?"), ("d", "?.???"), ("r", "?.#??"))
+  tab = open_game()
+  tab.click(cell(1, 1))
+  for key in "w space shift+space right space right shift+space right space space".words() {
+    tab.press(key)
+  }
+
+  expect [1, 2, 3, 4].map(column => contents(tab, column, 1))
+    == ["hollow", "hollow, pencil, the guess", "rock, pencil", "unknown"]
+  expect has_trial(tab)
+  tab.press(ending)
+  expect row_marks(tab, 1) == marks and not has_trial(tab) and tab.is_focused("The cliff")
+}
+
+test "a key that's off neither puts a hint away nor ends a stroke" {
+  tab = open_game()
+  for key in ["h", "i", "d", "r"] { tab.press(key) }
+  expect tab.is_visible("Explain") and tab.is_disabled("Undo")
+  tab.press("w")
+  expect contents(tab, 2, 0) == "unknown" and remark(tab) == "0 of 6 readings met."
+  tab.finger_down(cell(1, 0), 20.0, 20.0)
+  for key in ["r", "h", "w"] { tab.press(key) }
+  expect contents(tab, 2, 0) == "unknown"
+  tab.finger_move(cell(1, 1), 20.0, 20.0)
+  tab.finger_up()
+  expect contents(tab, 1, 1) == "hollow, pencil, the guess"
+}
+
+test "a stroke that's under way ends before a trial starts or ends, and each is one move" {
+  tab = open_game()
+  for (column, key) in [(0, "w"), (2, "r")] {
+    tab.finger_down(cell(column, 2), 20.0, 20.0)
+    tab.press(key)
+    tab.finger_move(cell(column + 1, 2), 20.0, 20.0)
+    tab.finger_up()
+  }
+
+  states = [("?????", false), (".????", false), (".????", true), (".?.??", true), (".?#??", false)]
+  for state in reverse states {
+    expect (row_marks(tab, 2)[..], has_trial(tab)) == state
+    tab.press("ctrl+z")
+  }
+
+  for state in states {
+    expect (row_marks(tab, 2)[..], has_trial(tab)) == state
+    tab.press("ctrl+shift+z")
+  }
+}
+
+test "a stroke that solves the cave inks the trial in, whichever key ends it" {
+  tab = open_game()
+  almost_solve(tab)
+  tab.press("w")
+  tab.finger_down(cell(3, 3), 20.0, 20.0)
+  tab.finger_move(cell(4, 3), 20.0, 20.0)
+  expect contents(tab, 4, 3) == "hollow, pencil, the guess"
+  tab.press_in("The cliff", each("d", "r", "space"))
+  expect remark(tab).starts_with("Charted!") and row_marks(tab, 3) == "###.."
+}
+
+test "a key that solves the cave ends the trial, and no other can start" {
+  tab = open_game()
+  almost_solve(tab)
+  for key in "w right right down {each("space", "shift+space r")} w".words() { tab.press(key) }
+  expect remark(tab).starts_with("Charted!") and contents(tab, 4, 3) == "hollow"
+  expect saved_logbook(tab).charted == ["The Twins"] and not has_trial(tab)
+  tab.press("ctrl+z")
+  expect has_trial(tab)
+}
+
+test "a trial's keys do nothing while Start over's question is up" {
+  tab = open_game()
+  is_trying = each(false, true)
+  if is_trying { tab.press("w") }
+  tab.click(cell(1, 1))
+  before = saved_logbook(tab)
+  tab.click("Start over")
+  for key in ["w", "i", "d", "r"] { tab.press(key) }
+  expect tab.is_visible("Keep it") and saved_logbook(tab) == before
 }

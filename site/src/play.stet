@@ -9,7 +9,7 @@ import ./rules/grid { Cell, cell_at }
 import ./rules/hint { Aid, find_hint }
 import ./rules/logbook { Logbook }
 import ./rules/report { report_on }
-import ./rules/survey { Stroke, Survey }
+import ./rules/survey { Ending, Stroke, Survey }
 import ./words { Remark }
 
 // A stroke that's under way. It remembers the survey from before, to undo or abandon it in one go.
@@ -39,7 +39,8 @@ pub live chart = if @is_won { filled_in(@survey.chart) } else { @survey.chart }
 pub live row_count = @cave.waterline(:low) + 1
 pub live can_undo = @history.can_undo()
 pub live can_redo = @history.can_redo()
-pub live is_blank = @survey == Survey(@cave)
+pub live is_blank = @survey.is_blank()
+pub live is_in_trial = @survey.trial is not none
 pub live is_asking = @asked_about is not none
 
 pub live report = report_on(@survey)
@@ -51,6 +52,9 @@ pub live remark = choose_remark()
 // All that's proved of a hint is about the chart that it was found for, so it mustn't outlast that.
 tested claim if @aid is some(:nudge(hint)) { find_hint(@survey) == hint }
 tested claim if @aid is some(:reasoning(found)) { find_hint(@survey) == some(:deduction(found)) }
+
+// A hint would give the guess away, and a cave is only charted in ink.
+tested claim if @is_in_trial { not @is_won and @aid is none | some(:inspection(_)) }
 
 // Charts are saved by the entry's name, so one from another cave would overwrite this cave's.
 tested claim @survey.cave == @entry.cave
@@ -114,8 +118,9 @@ pub fn inspect(blowhole: Int, wanted: Tide) {
 
 // Each call gives more away: first the cell, then the reason, and then the move itself.
 pub fn ask_for_hint() {
+  if @is_in_trial { return }
   end_drag()
-  if @is_won { return }
+  if @is_won or @is_in_trial { return }
   match copy @aid {
     some(:nudge(:deduction(found))) => @aid = :reasoning(found)
     some(:nudge(hint)) => shade(hint.advice())
@@ -136,8 +141,30 @@ pub fn dab(cell: Cell, mark: Mark) {
 }
 
 fn shade(shading: Shading) {
+  if not begin_shading() { return }
+  @history.change(edit @survey, it => {
+    it.shade(shading.cell, shading.mark)
+    it.ink_in_if_solved()
+  })
+
+  save()
+}
+
+pub fn begin_trial() {
+  if @is_in_trial or @is_won { return }
   begin_move()
-  @history.change(edit @survey, it => it.shade(shading.cell, shading.mark))
+  @history.change(edit @survey, it => it.begin_trial())
+  save()
+}
+
+// This only ends the trial on show. Another tab may turn out to have changed that, or the stroke
+// that's under way may solve the cave.
+pub fn end_trial(ending: Ending) {
+  if not @survey.can_end_trial(ending) { return }
+  on_show = @survey
+  begin_move()
+  if @survey != on_show { return }
+  @history.change(edit @survey, it => it.end_trial(ending))
   save()
 }
 
@@ -158,7 +185,7 @@ pub fn other_brush() -> Mark {
 // A second finger is ignored for as long as the first is down.
 pub fn press(pointer: Int, mark: Mark, x: F64, y: F64) {
   if @is_won or (@drag is some(drag) and drag.pointer != pointer) { return }
-  begin_move()
+  if not begin_shading() { return }
   before = @survey
   stroke = @survey.begin_stroke(mark, x, y)
   @drag = Drag { pointer, stroke, before }
@@ -193,6 +220,7 @@ task end_drag_on_blur {
 fn end_drag() {
   @saved.read_again()
   if @drag.take() is some(drag) and drag.before != @survey {
+    @survey.ink_in_if_solved()
     @history.record(drag.before)
     save()
   }
@@ -201,6 +229,13 @@ fn end_drag() {
 fn begin_move() {
   end_drag()
   @aid = none
+}
+
+// Returns false if the trial turns out to be over, so that what was meant as pencil isn't inked.
+fn begin_shading() -> Bool {
+  was_in_trial = @is_in_trial
+  begin_move()
+  @is_in_trial or not was_in_trial
 }
 
 pub fn step_back() {

@@ -54,8 +54,7 @@ pub fn label(tab: BrowserTab, column: Int, row: Int) -> Text {
 pub fn row_marks(tab: BrowserTab, row: Int) -> Text {
   var marks = ""
   for column in 0..tab.count(css("[role=row]:first-child > *")) {
-    contents = label(tab, column, row).cut_text(": ").1 else ""
-    marks.add(match contents.cut(',').0 {
+    marks.add(match contents(tab, column, row).cut(',').0 {
       "unknown" => "?"
       "hollow" => "."
       "rock" => "#"
@@ -65,6 +64,11 @@ pub fn row_marks(tab: BrowserTab, row: Int) -> Text {
   }
 
   marks
+}
+
+// What a cell's label says after its row and column.
+pub fn contents(tab: BrowserTab, column: Int, row: Int) -> Text {
+  label(tab, column, row).cut_text(": ").1 else panic("the cell has no label")
 }
 
 // The canvas's color in the lower part of a cell, once anything that's moving has settled.
