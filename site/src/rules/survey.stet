@@ -100,7 +100,8 @@ pub fn Survey.resumed(self, pencil: Chart, guess: Cell?) -> Survey {
     result.chart[cell] == if @ink()[cell] == :unknown { pencil[cell] } else { @ink()[cell] }
   }
 
-  claim result.guess() == if guess is some(cell) and result.is_pencilled(cell) { guess } else { none }
+  claim result.guess()
+    == if guess is some(cell) and result.is_pencilled(cell) { guess } else { none }
 
   ink = @ink()
   var chart = ink

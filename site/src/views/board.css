@@ -23,6 +23,30 @@
   margin: calc(var(--sign-room) + var(--cell) * 0.3) 0 var(--cell) var(--pole-room);
 }
 
+/* A trial's tag lies in the sea beneath the board, so it takes no room. */
+.trial {
+  position: absolute;
+  inset: 100% 0 auto;
+  display: grid;
+  place-content: center;
+  height: var(--cell);
+
+  p {
+    display: flex;
+    align-items: center;
+    gap: 0.35em;
+    margin: 0;
+    padding: 0 0.8em;
+    border-radius: 99px;
+    background: var(--paper);
+    color: var(--ink);
+    font-size: clamp(0.75rem, var(--cell) * 0.35, 1.05rem);
+    font-weight: 600;
+    line-height: 1.5;
+    white-space: nowrap;
+  }
+}
+
 .cells {
   display: grid;
   grid-auto-rows: 1fr;

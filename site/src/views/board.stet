@@ -1,5 +1,6 @@
 // The board lies unseen over the canvas's cells. It takes the pointer, and tells a screen reader
 // what's on the chart.
+import icons { Icon }
 import ../blowholes { badge }
 import ../play
 import ../rules/chart { Mark }
@@ -21,6 +22,9 @@ pub view Board() {
       <Signs/>
       <TideSlider/>
       <Grid/>
+      <div class="trial" aria-live="polite">
+        if play.is_in_trial { <p><Icon name={icons.pencil}/> "Trial in pencil"</p> }
+      </div>
     </div>
   </div>
 }

@@ -8,10 +8,12 @@
   color: var(--paper);
 }
 
+/* The tools take the same room in a trial, outside one and in a solved cave, so the board stays put. */
 .tools {
   display: flex;
   align-items: center;
   gap: 0.2rem;
+  height: 2.75rem;
 }
 
 .brushes {
@@ -66,15 +68,34 @@
   white-space: nowrap;
 
   &.onward { border: none; background: #ffc857; color: var(--ink) }
-  &.hint { width: 6.5rem; padding: 0; color: #ffe382 }
+  &.hint { color: #ffe382 }
+}
+
+.choices {
+  display: flex;
+  gap: 0.4rem;
+  width: 17rem;
+  margin-left: 0.3rem;
+
+  .pill { flex: 1; min-width: 0; margin: 0; padding: 0 }
+}
+
+.endings .pill {
+  border: 1.5px dashed;
+
+  &:disabled { opacity: 0.4 }
+}
+
+@media (width < 42rem) {
+  .tools { flex-wrap: wrap; place-content: center; row-gap: 0.3rem; max-width: 24rem; height: 5.55rem }
+  .choices { margin: 0 }
+  .choices .pill { height: 2.5rem }
 }
 
 @media (width < 28rem) {
-  .tools { gap: 0; font-size: 0.875rem }
+  .tools { column-gap: 0; font-size: 0.875rem }
   .brushes { margin: 0 }
-  .brushes button { font-size: inherit }
-  .pill.hint { width: 4.75rem; margin: 0; font-size: inherit }
-  .hint :global(svg) { display: none }
+  .brushes button, .choices .pill { font-size: inherit }
 }
 
 @media (width < 22.5rem) {
@@ -85,7 +106,11 @@
 @media (height < 32rem) and (width > 36rem) {
   .dock { grid-area: 2 / 2; align-content: end; padding-block: 0 max(0.5rem, env(safe-area-inset-bottom)); background: rgb(9 22 38 / 0.8) }
   .remark { height: 7.8em; font-size: 0.85rem }
-  .tools { flex-wrap: wrap; justify-content: center }
-  .brushes { margin: 0 1.5rem 0.3rem }
-  .pill.hint { width: 6rem }
+  .tools { flex-wrap: wrap; place-content: center; gap: 0.3rem 0; height: 5.8rem }
+  .tools > :global(.icon) { width: 2.1rem }
+  .brushes { margin: 0 }
+  .brushes button { padding-inline: 0.55rem; font-size: 0.875rem }
+  .swatch { display: none }
+  .choices { width: 100%; margin: 0 }
+  .choices .pill { height: 2.5rem; font-size: 0.875rem }
 }

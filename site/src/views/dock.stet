@@ -4,7 +4,14 @@ import ../play
 import ../rules/atlas { atlas }
 import ../rules/chart { Mark }
 import ../rules/hint { Aid }
+import ../rules/survey { Ending }
 import ./icon_button { IconButton }
+
+table ending_label(ending: Ending) -> Str {
+  :ink_in   => "Ink in"
+  :drop     => "Drop"
+  :rule_out => "Rule out"
+}
 
 pub view Dock(on.browse) {
   <footer class="dock">
@@ -53,10 +60,33 @@ view Tools() {
       disabled={play.is_blank}
       on.click={play.ask_to_start_over()}
     />
+    if play.is_in_trial { <Endings/> } else { <Aids/> }
+  </div>
+}
+
+view Aids() {
+  <div class="choices">
     <button class="plain pill hint" on.click={play.ask_for_hint()}>
       <Icon name={icons.lightbulb}/>
       {hint_label(play.aid)}
     </button>
+    <button class="plain pill" on.click={play.begin_trial()}>
+      <Icon name={icons.pencil}/> "What if?"
+    </button>
+  </div>
+}
+
+view Endings() {
+  <div class="choices endings" role="group" aria-label="End the trial">
+    for ending in Ending.all {
+      <button
+        class="plain pill"
+        disabled={not play.survey.can_end_trial(ending)}
+        on.click={play.end_trial(ending)}
+      >
+        {ending_label(ending)}
+      </button>
+    }
   </div>
 }
 

@@ -1,9 +1,7 @@
-import json
 import test_tabs { BrowserTab, css, role, wait }
 import ../player {
   Pointer, cell, go_to, open_game, press_twice, remark, row_marks, saved_logbook, solve, tide,
 }
-import ../rules/atlas { atlas }
 
 with test_tabs
 
