@@ -6,7 +6,7 @@ import ./rules/cave { Tide }
 import ./rules/chart { Mark, filled_in }
 import ./rules/deduce { Shading }
 import ./rules/grid { Cell, cell_at }
-import ./rules/hint { Aid, find_hint }
+import ./rules/hint { Aid, act_out, find_hint }
 import ./rules/logbook { Logbook }
 import ./rules/report { report_on }
 import ./rules/survey { Ending, Stroke, Survey }
@@ -150,10 +150,16 @@ fn shade(shading: Shading) {
   save()
 }
 
+// A reason that's on show is acted out. Catching up with another tab may first put it away.
 pub fn begin_trial() {
   if @is_in_trial or @is_won { return }
-  begin_move()
-  @history.change(edit @survey, it => it.begin_trial())
+  end_drag()
+  on_show = @aid.take()
+  @history.change(edit @survey, it => {
+    it.begin_trial()
+    if on_show is some(:reasoning(found)) { act_out(edit it, found) }
+  })
+
   save()
 }
 

@@ -60,7 +60,7 @@ spec fn is_new(chart: Chart, shading: Shading) -> Bool {
   chart[shading.cell] == :unknown and shading.mark != :unknown
 }
 
-spec fn with_wrong_mark(chart: Chart, shading: Shading) -> Chart {
+pub spec fn with_wrong_mark(chart: Chart, shading: Shading) -> Chart {
   var changed = chart
   changed[shading.cell] = if shading.mark == :rock { :hollow } else { :rock }
   changed

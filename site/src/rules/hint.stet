@@ -1,9 +1,11 @@
 // Chooses what to tell a player who is stuck.
 import ./cave { Tide }
 import ./chart { is_answer, true_mark }
-import ./deduce { Deduction, Shading, has_true_reason, is_forced, next_deduction }
+import ./deduce {
+  Deduction, Shading, has_true_reason, is_forced, next_deduction, opposite, shaded, with_wrong_mark,
+}
 import ./grid { Cell, cells_where, members }
-import ./survey { Survey }
+import ./survey { Survey, Trial }
 
 pub type Hint = mistake(Cell) | deduction(Deduction)
 
@@ -50,6 +52,27 @@ pub fn Hint.advice(self) -> Shading {
     :mistake(cell) => Shading { cell, mark: :unknown }
     :deduction(found) => found.shading
   }
+}
+
+// Pencils a hint's reason into an empty trial.
+pub fn act_out(edit survey: Survey, found: Deduction) {
+  spec is_apt = (old survey).trial == Trial { ink: old survey.chart }
+    and has_true_reason(old survey.cave, old survey.chart, found)
+  claim survey.cave == old survey.cave and survey.trial?.ink == (old survey).trial?.ink
+
+  // The ringed cell is the guess, and the chart is the one in which the reason finds its conflict.
+  claim if is_apt {
+    survey.guess() == found.shading.cell
+      and survey.chart == shaded(with_wrong_mark(old survey.chart, found.shading), found.forces)
+  }
+
+  // So Rule out would then make the hint's own move.
+  claim if is_apt {
+    opposite(survey.chart[found.shading.cell]) == found.shading.mark
+  }
+
+  survey.shade(found.shading.cell, opposite(found.shading.mark))
+  for force in found.forces { survey.shade(force.cell, force.mark) }
 }
 
 // The tide at which the hint's reason can be seen.
