@@ -6,6 +6,7 @@
   padding: 0.5rem 0.5rem max(0.9rem, env(safe-area-inset-bottom));
   background: linear-gradient(rgb(9 22 38 / 0), rgb(9 22 38 / 0.55) 1.6rem, rgb(9 22 38 / 0.9));
   color: var(--paper);
+  outline: none;
 }
 
 /* The tools take the same room in a trial, outside one and in a solved cave, so the board stays put. */

@@ -13,8 +13,19 @@ table ending_label(ending: Ending) -> Str {
   :rule_out => "Rule out"
 }
 
+// One button of each set has this id, and gets the focus from a button that has gone.
+const heir = "focus-heir"
+
 pub view Dock(on.browse) {
-  <footer class="dock">
+  // When a focused button is removed, Stet gives the focus to the dock, which passes it on.
+  task pass_focus {
+    restart on play.is_in_trial, play.is_won
+
+    await next_draw()
+    if not Window.find("footer:focus", "class").is_empty() { Window.focus(heir) }
+  }
+
+  <footer class="dock" tabindex="-1">
     <div class="remark {play.remark.tone.name}">
       if not play.remark.tip.is_empty() { <p class="tip">{play.remark.tip}</p> }
       <p role="status">{play.remark.text}</p>
@@ -27,11 +38,13 @@ view Onward(on.browse) {
   <div class="tools">
     <button class="plain pill" on.click={play.chart_again()}>"Chart it again"</button>
     if play.logbook.next_after(play.level, atlas) is some(next) {
-      <button class="plain pill onward" on.click={play.open_cave(next)}>
+      <button class="plain pill onward" id={heir} on.click={play.open_cave(next)}>
         "Next cave" <Icon name={icons.arrow_right}/>
       </button>
     } else {
-      <button class="plain pill onward" on.click={on.browse()}>"See the whole coast"</button>
+      <button class="plain pill onward" id={heir} on.click={on.browse()}>
+        "See the whole coast"
+      </button>
     }
   </div>
 }
@@ -70,7 +83,7 @@ view Aids() {
       <Icon name={icons.lightbulb}/>
       {hint_label(play.aid)}
     </button>
-    <button class="plain pill" on.click={play.begin_trial()}>
+    <button class="plain pill" id={heir} on.click={play.begin_trial()}>
       <Icon name={icons.pencil}/> "What if?"
     </button>
   </div>
@@ -81,6 +94,7 @@ view Endings() {
     for ending in Ending.all {
       <button
         class="plain pill"
+        id={if ending == :drop { heir } else { ending.name }}
         disabled={not play.survey.can_end_trial(ending)}
         on.click={play.end_trial(ending)}
       >
