@@ -77,8 +77,8 @@ test "in any window, the cells can be pressed and no part of the page covers ano
   tab = open_game()
   tab.set_reduced_motion(true)
 
-  // These have the longest tip, the most columns and the most rows.
-  go_to(tab, each("The Twins", "The Leviathan", "Giant's Bellows"))
+  // These have the longest tips, the most columns and the most rows.
+  go_to(tab, each("The Twins", "Siren's Throat", "The Leviathan", "Giant's Bellows"))
   for width in [320, 448, 576, 577, 1280] {
     for height in [200, 300, 400, 511, 512, 900] {
       tab.resize(width, height)

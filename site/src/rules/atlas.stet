@@ -254,7 +254,7 @@ pub const atlas: List<Entry> = [
       "##.#..##",
       "##.#.###",
     ],
-    tip: "From here on, counting won't always be enough. Try a cell one way, follow what that forces, and undo it if it goes wrong.",
+    tip: "Counting won't always be enough now. Press What if? to start a trial, and follow a guess in pencil. If it goes wrong, Rule out inks it the other way.",
   ),
   entry("Thunder Hole", :far_cliffs, (3, 5), [
     "  #.^#^#^",

@@ -49,6 +49,10 @@ pub view HelpDialog(on.close) {
     <p>
       "Click or drag to shade, and click again to rub out. Right-click for the other brush. Slide the red float to move the tide. You've finished once all the hollows are dug."
     </p>
+    <p>
+      <strong>"What if? starts a trial in pencil, "</strong>
+      "which is hatched, and never changes your ink. The first cell that you pencil is the guess (◆), so follow where that leads. Ink in keeps all the pencil, and Drop rubs it out. Rule out rubs it out too, and inks the guess the other way. Hints are off in a trial, but What if? will act out one that has just been explained."
+    </p>
     <details>
       <summary>"Keys"</summary>
       <p>"On the board, the arrows move, Space shades, and Shift+Space uses the other brush."</p>
