@@ -120,10 +120,25 @@ fn Logbook.trial_text(self, name: Str) -> Str? {
 
 // Begins a trial, and pencils what it can of the symbols.
 fn with_trial(inked: Survey, symbols: Str) -> Survey {
+  claim result.cave == inked.cave and result.ink() == inked.ink()
+  claim every written: Survey {
+    if written.cave == inked.cave
+        and written.trial?.ink == inked.ink()
+        and spells_trial(symbols, written) {
+      result == written
+    }
+  }
+
   cells = free_cells(inked.cave)
   if symbols.size != cells.size { return inked }
   var pencil = [Mark.unknown; cell_count], guess: Cell? = none
   for at, cell in cells {
+    invariant if guess is some(found) {
+      any done in 0..at { cells[done] == found and read_pencil(symbols[done]).1 }
+    } else {
+      every done in 0..at { not read_pencil(symbols[done]).1 }
+    }
+
     (mark, is_guess) = read_pencil(symbols[at])
     pencil[cell] = mark
     if is_guess { guess = cell }
