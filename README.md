@@ -66,11 +66,11 @@ The owner gave these too.
 
 These are this page's choices.
 
-- Pencil is hatched, and the guess has a diamond. In a trial the board has a tag under it, and the three endings take the place of Hint and What if?.
+- Pencil is hatched, and the guess has a diamond. In a trial the board has a tag under it, and the three endings take the place of Hint and What if?, which have a row of their own in a narrow window.
 - While there's no guess, shading a pencilled cell the other way counts as pencilling it, so it becomes the guess.
 - The focus passes to Drop in a trial, to What if? outside one, and to the way onward in a solved cave.
 - A key that's off does nothing at all, so it neither ends a stroke nor puts a hint away.
-- Only the trial on show is ended. If the press finds that another tab has changed the chart, it shows that chart and ends nothing.
+- Only the trial on show is ended. If the press finds that another tab has changed the chart, it shows that chart and ends nothing. Likewise, a press that was meant as pencil shades nothing if the trial turns out to be over.
 - A saved trial doesn't fit if it has the wrong length, an unknown symbol, two guesses or pencil over ink, or if the cave is solved with or without its pencil. The page never saves such a trial.
 
 ## What's proved
@@ -92,11 +92,21 @@ These are this page's choices.
 - A hollow is marked as cut off exactly when rock walls it off from the sea, and so never while there's a way to finish that joins them all to it.
 - A chart counts as solved exactly when its hollows obey rules 1 and 2, and the real cave always does. Filling it in keeps its hollows, makes the rest rock, and leaves every reading met.
 - The counts that are picked for a sign, a tally or a pressed reading are that blowhole's own, at the tide that's asked for. A pressed reading's bubbles are in just the unknown cells that its air could reach.
-- The list of symbols, from which both the canvas and the labels are made, has a cut-off mark, a ring, a small mark or a bubble in just the cells that the chart, the hint or the pressed reading calls for. Painting that list and putting it into words are only tested.
+- The list of symbols, from which both the canvas and the labels are made, has hatching, a diamond, a cut-off mark, a ring, a small mark or a bubble in just the cells that the pencil, the guess, the chart, the hint or the pressed reading calls for. Painting that list and putting it into words are only tested.
 - The count of readings met is of those whose settled air equals them. If any reading is flagged, a flagged one is picked to be explained, and that's at the present tide if there's one there.
 - Each blowhole is listed in a chamber that has just the air that connects to it, and no cell is in two chambers.
 - A given cell can't be shaded over, even by a saved chart that was edited by hand. A stroke only turns one kind of mark into one other.
-- A chart comes back from the logbook as it was written. Writing it leaves the other caves' charts alone, charts its cave only if it's solved, and never uncharts one.
+- A chart's ink comes back from the logbook as it was written, whatever has become of its trial. Writing it leaves the other caves' charts and trials alone, charts its cave only if the ink solves it, and never uncharts one.
+
+**Trials**
+
+- A trial begins exactly when the cave is unsolved and has none, and its ink is then the whole chart. No shading or stroke changes that ink, and pencil never lies over it. Any other cell takes the mark that it's given.
+- Drop leaves exactly that ink, and Ink in leaves ink and pencil together. Rule out leaves the ink with one cell changed: the guess, to the opposite mark. With no guess, it changes nothing.
+- Every reading's counts, and so its flag, and the cut-off marks are the same as on that chart in ink.
+- The guess is always in pencil. As each cell is shaded, the guess stays until it's rubbed out, and the next cell to be pencilled takes over. The order in which a stroke meets its cells is only tested.
+- The step that ends a move inks a trial in exactly when the cave is solved. That each move takes that step is only tested.
+- Acting out a reason makes the ringed cell the guess, shaded the wrong way, and gives just the chart in which the reason finds its conflict.
+- A trial comes back from the logbook with its pencil and its guess, if neither its ink nor the whole chart solves the cave. No other is ever read from it.
 
 **Hints**
 
@@ -113,10 +123,12 @@ These are this page's choices.
 - That each of them has a cell to shade, and at most five blowholes, with room for their signs.
 - That there's always a deduction to give on a chart that has no mistakes.
 - The wording. A plain model recounts the sentence of every deduction on the solver's way through the 24 caves and through random ones. It also finds that what a chamber "would need" is no looser than counting gives.
-- The one-line helpers that the claims share with the code: a cell's row and column, the size of a set, and picking a tide's waterline or reading. Reports are compared with the same model, which uses none of them. The logbook's claims share its symbols and its order of cells, which a test holds to a saved sample.
-- That the hint on show and Start over's question are about the chart on show, and that the chart belongs to the open cave and is the one in the logbook. These are the five `tested claim`s in play.stet, which the page's tests check after each event.
+- The one-line helpers that the claims share with the code: a cell's row and column, the size of a set, and picking a tide's waterline or reading. Reports are compared with the same model, which uses none of them. The logbook's claims share its symbols and its order of cells, which tests hold to saved samples. The trials' claims share the picking of a survey's ink and guess, which are compared with a model that keeps ink and pencil on separate sheets.
+- That the hint on show and Start over's question are about the chart on show, that a trial has no hint and is never shown as solved, and that the chart belongs to the open cave and is the one in the logbook. These are the six `tested claim`s in play.stet, which the page's tests check after each event.
 - Which cells a stroke crosses and which mark it replaces, undo, choosing the next cave, and the logbook's trip through JSON and the browser's storage.
 - The page: that the views ask for the right blowhole and tide, what the signs and remarks say, the pointer, touch and keys, double presses, two tabs at once, and the fit in windows from 320 pixels wide. On the canvas, the tallies and the cut-off marks are read back as text, with their cells and colors. The shading, the chambers' colors, the ring, the bubbles and the small marks are checked at sample pixels, and the rest only by eye.
+- Trials on the page: their buttons and keys, Undo and Redo, other tabs, the focus, and that the board stays put. Also that a saved trial is dropped if it's misspelled or lies over ink, and when a cave counts as Begun.
+- That pencil and the guess show by light and dark alone, wet and dry, in cells of 20 pixels and of 47. Whether that's "at a glance" was judged by eye.
 - That Start over clears nothing until you agree, and where the keyboard's place goes.
 - That a press on the float keeps the tide, and one on a name sets it. Their edges are found in the canvas's pixels and pressed, for each spacing of the waterlines in three windows.
 - That the labels tell of just the symbols on the canvas. Every cell's label is compared with its pixels, in three caves.
