@@ -16,6 +16,7 @@ It's written in Stet, whose pages are experimental. It needs Node 22.15 or later
 - Press a number on a sign to see where that air could still go.
 - Hint points to a cell. Press it again for the reason, and again to make the move.
 - What if? starts a trial in pencil. Follow a guess to where it leads, and then Ink in, Drop or Rule out.
+- Turn on Auto wall, and the rock round each chamber that you finish is shaded for you.
 - The arrows and Space work on the board, and 1, 2 and 3 set the tide. How to play lists the other keys.
 
 ## The rules
@@ -56,7 +57,7 @@ The owner gave these too.
 
 - What if? (W) starts a trial in an unsolved cave that has none. Strokes and keys then shade and rub out in pencil, and treat ink as they treat what's given. All that the page counts, it counts of ink and pencil together. Hint and its key are off.
 - The first cell pencilled is *the guess*, even if it's then shaded the other way. If it's rubbed out, there's none until the next cell is pencilled.
-- Starting a trial puts any hint away. If a hint's reason is on show, the ringed cell becomes the guess, shaded the wrong way, and the small marks are pencilled in.
+- Starting a trial puts any hint away. If a hint's reason is on show, the ringed cell becomes the guess, shaded the wrong way, and the small marks are pencilled in. If nothing is then flagged or cut off, the reason's sentence stays as the remark, until whatever would put a hint away.
 - Ink in (I) turns the pencil to ink, and Drop (D) rubs it out. Rule out (R) rubs it out and inks the guess the other way. It needs a guess, and never consults the real cave.
 - A move that solves the cave inks the trial in too.
 - Starting a trial and ending it are each one move for Undo and Redo. A stroke that's under way ends first.
@@ -72,6 +73,29 @@ These are this page's choices.
 - A key that's off does nothing at all, so it neither ends a stroke nor puts a hint away.
 - Only the trial on show is ended. If the press finds that another tab has changed the chart, it shows that chart and ends nothing. Likewise, a press that was meant as pencil shades nothing if the trial turns out to be over.
 - A saved trial doesn't fit if it has the wrong length, an unknown symbol, two guesses or pencil over ink, or if the cave is solved with or without its pencil. The page never saves such a trial.
+
+### Auto wall
+
+To *wall* a reading is to shade as rock every unknown cell that shares a side with its settled air and is above its tide's waterline. These three must always hold.
+
+- A wall only turns unknown cells to rock.
+- If the chart has no mistake in it, a wall adds none.
+- With Auto wall off, no move builds a wall.
+
+The owner gave these too.
+
+- Auto wall (A) is a switch that's off at first. Every cave and tab shares it, and it outlasts a reload. Switching it shades nothing, and isn't a move.
+- While it's on, a move that turns a cell hollow also walls each reading that's met after the move and wasn't before, at all three tides. It goes by the chart, and never consults the real cave.
+- A stroke is judged when it's let go, against the chart from before it.
+- The wall is part of its move, for Undo and Redo. Those two never build a wall, and nor does starting a trial.
+- In a trial, the wall is pencil. Afterwards it's ordinary rock, which can be rubbed out, and stays if the hollow is rubbed out.
+
+**A question for the owner: should Rule out build a wall?** It can turn a cell hollow, and Auto wall was asked for on every such move. But "Rule out changes just one cell of ink" must always hold, so Rule out builds none.
+
+These are this page's choices.
+
+- The switch is in the dock, so a solved cave doesn't show it. Its key still works there, as the brush's does, and holding the key switches it once.
+- Switching it neither ends a stroke nor puts a hint away. A stroke goes by the switch as it is when the stroke ends, and one that's ended by a key gets its wall before the key acts.
 
 ## What's proved
 
