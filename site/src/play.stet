@@ -18,6 +18,9 @@ data Drag { pointer: Int, stroke: Stroke, before: Survey }
 live saved = storage.slot("sea-cave", Logbook {}, on.outside_change: follow_other_tab())
 pub live logbook = @saved.value
 
+live auto_wall = storage.slot("sea-cave-auto-wall", false)
+pub live has_auto_wall = @auto_wall.value
+
 pub var level = atlas.find_where(entry => entry.name == @logbook.open_cave) else 0
 pub var survey = @logbook.survey_of(atlas[@level])
 pub var brush = Mark.hollow
@@ -142,9 +145,10 @@ pub fn dab(cell: Cell, mark: Mark) {
 
 fn shade(shading: Shading) {
   if not begin_shading() { return }
+  before = @survey.chart
   @history.change(edit @survey, it => {
     it.shade(shading.cell, shading.mark)
-    it.ink_in_if_solved()
+    it.finish_move(before, @has_auto_wall)
   })
 
   save()
@@ -163,13 +167,14 @@ pub fn begin_trial() {
   save()
 }
 
-// This only ends the trial on show. Another tab may turn out to have changed that, or the stroke
-// that's under way may solve the cave.
+// This only ends the trial on show, which another tab may turn out to have changed. Rule out can
+// turn a cell hollow, but it builds no wall, since it must change just one cell of ink.
 pub fn end_trial(ending: Ending) {
   if not @survey.can_end_trial(ending) { return }
   on_show = @survey
-  begin_move()
+  @saved.read_again()
   if @survey != on_show { return }
+  begin_move()
   @history.change(edit @survey, it => it.end_trial(ending))
   save()
 }
@@ -183,6 +188,8 @@ pub fn move_cursor(column: Int, row: Int) {
 pub fn set_tide(wanted: Tide) { @tide = wanted }
 
 pub fn pick_brush(mark: Mark) { @brush = mark }
+
+pub fn set_auto_wall(is_on: Bool) { @auto_wall.set(is_on) }
 
 pub fn other_brush() -> Mark {
   if @brush == :hollow { :rock } else { :hollow }
@@ -225,8 +232,9 @@ task end_drag_on_blur {
 // If `save` were the first to find that, the move would already have been made on the old chart.
 fn end_drag() {
   @saved.read_again()
+  @auto_wall.read_again()
   if @drag.take() is some(drag) and drag.before != @survey {
-    @survey.ink_in_if_solved()
+    @survey.finish_move(drag.before.chart, @has_auto_wall)
     @history.record(drag.before)
     save()
   }

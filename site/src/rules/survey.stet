@@ -4,6 +4,7 @@ import ./chart { Chart, Mark, blank_chart, is_solved, settled, true_mark }
 import ./deduce { opposite }
 import ./flood { flood_is_closed }
 import ./grid { Cell, Cells, cell_at, cells_where }
+import ./wall { is_walled, wall_for }
 
 // `ink` is the chart as it was when the trial began. Whatever has been shaded since is pencil.
 pub data Trial { ink: Chart, guess: Cell? = none }
@@ -141,10 +142,23 @@ pub fn Survey.end_trial(edit self, ending: Ending) {
   @trial = none
 }
 
-// This ends each move that shades, so a solved cave is never left in pencil.
-pub fn Survey.ink_in_if_solved(edit self) {
-  claim @cave == old @cave and @chart == old @chart
+// This ends each move that shades, and `before` is the chart from before that move. It builds the
+// move's wall, and never leaves a solved cave in pencil.
+pub fn Survey.finish_move(edit self, before: Chart, has_auto_wall: Bool) {
+  claim @cave == old @cave
+  claim every cell: Cell {
+    is_due = is_walled(@cave.blowholes, @cave.plan.waterlines, before, old @chart, cell)
+    @chart[cell] == if has_auto_wall and is_due { :rock } else { old @chart[cell] }
+  }
+
+  // A trial that goes on keeps its ink and its guess, so the wall is pencil.
   claim @trial == if is_solved(@cave, @chart) { none } else { old @trial }
+
+  if has_auto_wall {
+    for cell, is_wall in wall_for(@cave.blowholes, @cave.plan.waterlines, before, @chart) {
+      if is_wall { @chart[cell] = :rock }
+    }
+  }
 
   if @trial is not none and is_solved(@cave, @chart) { @end_trial(:ink_in) }
 }

@@ -63,12 +63,24 @@ test "a trial is inked in once it solves the cave, and no other can then begin" 
   survey.begin_trial()
   for column in [4, 5] {
     expect survey.trial is not none
+    before = survey.chart
     survey.shade(at(column, 3), :hollow)
-    survey.ink_in_if_solved()
+    survey.finish_move(before, false)
   }
 
   survey.begin_trial()
   expect survey.trial is none and row_marks(survey, 3) == "?....."
+}
+
+test "a move is walled just if Auto wall is on, and in a trial the wall is pencil" {
+  (has_auto_wall, is_trial) = (each(false, true), each(false, true))
+  var survey = Survey(twin_cave())
+  if is_trial { survey.begin_trial() }
+  before = survey.chart
+  survey.shade(at(0, 1), :hollow)
+  survey.finish_move(before, has_auto_wall)
+  expect row_marks(survey, 1) == if has_auto_wall { ".#????" } else { ".?????" }
+  if is_trial { expect survey.ink() == before and survey.guess() == at(0, 1) }
 }
 
 type Column = Int where 0 <= it < 6
