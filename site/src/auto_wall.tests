@@ -1,14 +1,18 @@
 // Auto wall, as it's played on the page. Places are (row, column), from 1, as in the cells' labels.
-import test_tabs { BrowserTab, wait }
-import ./player { almost_solve, cell, contents, go_to, open_game, remark, row_marks }
+import test_tabs { BrowserTab, css, role, wait }
+import ./player {
+  Pointer, almost_solve, cell, contents, go_to, open_game, remark, row_marks, solve,
+}
 
 with test_tabs
 
 fn open_walling() -> BrowserTab {
   tab = open_game()
-  tab.press("a")
+  tab.click("Auto wall")
   tab
 }
+
+fn is_on(tab: BrowserTab) -> Bool { tab.is_checked(role(:switch, "Auto wall")) }
 
 fn place(row: Int, column: Int) -> Text { cell(column - 1, row - 1) }
 
@@ -33,9 +37,9 @@ test "a wall is part of its move, for Undo and Redo" {
   expect marks(tab) == walled and says(tab, 1, 1) == "rock"
   tab.click("Undo")
   expect marks(tab) == blank and tab.is_disabled("Undo")
-  tab.press("a")
+  tab.click("Auto wall")
   tab.click("Redo")
-  expect marks(tab) == walled
+  expect marks(tab) == walled and not is_on(tab)
 }
 
 test "Undo and Redo never build a wall" {
@@ -52,10 +56,11 @@ test "Undo and Redo never build a wall" {
 
 test "Auto wall is off at first, outlasts a reload, and walls only what's newly met" {
   tab = open_game()
+  expect not is_on(tab)
   tab.click(place(2, 2))
   tab.press("a")
   tab.reload()
-  expect marks(tab) == "?^?^? ?.??? ????? ?????"
+  expect is_on(tab) and marks(tab) == "?^?^? ?.??? ????? ?????"
   for column in [4, 5] { tab.click(place(2, column)) }
   expect marks(tab) == "?^?^? ?.?.. ????? ?????"
   tab.click(place(1, 5))
@@ -182,6 +187,7 @@ test "every tab and cave shares it, and a move goes by a change that this tab ha
   set_time_limit(120s)
   (tab, second) = (open_game(), open_game())
   second.press("a")
+  expect is_on(tab)
   tab.click(place(2, 2))
   for either in [tab, second] { expect marks(either) == walled }
   go_to(tab, "Limpet Hole")
@@ -191,7 +197,7 @@ test "every tab and cave shares it, and a move goes by a change that this tab ha
   tab.click("Undo")
   tab.store(:local, "sea-cave-auto-wall", "false", is_heard: false)
   tab.click(place(2, 2))
-  expect row_marks(tab, 1) == "?.????"
+  expect row_marks(tab, 1) == "?.????" and not is_on(tab)
 }
 
 test "it works for the rest of a visit when the browser has no room to save it" {
@@ -200,4 +206,50 @@ test "it works for the rest of a visit when the browser has no room to save it" 
   tab.press("a")
   tab.click(place(2, 2))
   expect marks(tab) == walled
+}
+
+test "the game's keys work while the switch has the focus, and Space switches it" {
+  tab = open_walling()
+  expect is_on(tab) and tab.is_focused("Auto wall")
+  for (key, is_wanted) in [("a", false), ("space", true), ("w", true), ("a", false)] {
+    tab.press(key)
+    expect (key, is_on(tab)) == (key, is_wanted)
+  }
+
+  expect marks(tab) == blank and tab.is_visible("Drop") and tab.is_focused("Auto wall")
+}
+
+test "the switch is in view on a phone, and its name fits under it" {
+  set_time_limit(120s)
+  tab = open_game()
+  tab.set_reduced_motion(true)
+  for (width, height) in [(320, 640), (360, 640), (667, 375), (672, 640)] {
+    tab.resize(width, height)
+    box = tab.bounding_box(css(".auto-wall"))
+    expect box.x >= 0.0 and box.x + box.width <= F64(width) and box.y + box.height <= F64(height)
+    expect not tab.overflows_horizontally(css(".auto-wall"))
+  }
+}
+
+test "the second half of a double press on Next cave doesn't flip the switch that takes its place" {
+  set_time_limit(120s)
+  (pointer, depth) = (each(Pointer.all), each(0.3, 0.85))  // These are the switch and its name.
+  tab = open_game()
+  tab.set_reduced_motion(true)
+  box = tab.bounding_box(css(".auto-wall"))
+  (x, y) = (box.x + box.width * 0.6, box.y + box.height * depth)
+  solve(tab)
+  wait(600ms)
+  if pointer == :mouse {
+    tab.point_at(css("main"), x, y)
+    tab.double_click(css("main"))
+  } else {
+    for _ in 0..2 {
+      tab.finger_down(css("main"), x, y)
+      tab.finger_up()
+      wait(150ms)
+    }
+  }
+
+  expect tab.is_visible("2. Limpet Hole") and not is_on(tab)
 }

@@ -299,7 +299,8 @@ test "in any window, the buttons fit, and the board stays put when a trial start
 }
 
 fn do_buttons_fit(tab: BrowserTab) -> Bool {
-  (tools, buttons) = (tab.bounding_box(css(".tools")), tab.bounding_boxes(css(".tools button")))
+  tools = tab.bounding_box(css(".tools"))
+  buttons = tab.bounding_boxes(css(".tools button, .tools label"))
   for i, button in buttons {
     if button.y < tools.y - 0.5 or button.y + button.height > tools.y + tools.height + 0.5 {
       return false

@@ -14,6 +14,7 @@
   display: flex;
   align-items: center;
   gap: 0.2rem;
+  max-width: 100%;
   height: 2.75rem;
 }
 
@@ -34,6 +35,28 @@
   }
 
   [aria-pressed="true"] { background: var(--paper); color: var(--ink) }
+}
+
+/* Its name is under the switch, so that it fits beside the other tools on a phone. */
+.auto-wall {
+  display: flex;
+  flex: none;
+  flex-direction: column;
+  align-items: center;
+  justify-content: center;
+  gap: 0.2rem;
+  width: 3.4rem;
+  height: 2.5rem;
+  color: inherit;
+  font-size: 0.7rem;
+  font-weight: 600;
+  line-height: 1;
+  white-space: nowrap;
+  cursor: pointer;
+  user-select: none;
+  -webkit-user-select: none;
+
+  input { margin: 0; font-size: 0.95rem }
 }
 
 /* There's always room for the longest remark, so that the board doesn't jump as it changes. */
@@ -76,6 +99,7 @@
   display: flex;
   gap: 0.4rem;
   width: 17rem;
+  min-width: 0;
   margin-left: 0.3rem;
 
   .pill { flex: 1; min-width: 0; margin: 0; padding: 0 }
@@ -88,7 +112,7 @@
 }
 
 @media (width < 42rem) {
-  .tools { flex-wrap: wrap; place-content: center; row-gap: 0.3rem; max-width: 24rem; height: 5.55rem }
+  .tools { flex-wrap: wrap; place-content: center; row-gap: 0.3rem; max-width: min(27rem, 100%); height: 5.55rem }
   .choices { margin: 0 }
   .choices .pill { height: 2.5rem }
 }
@@ -112,6 +136,7 @@
   .brushes { margin: 0 }
   .brushes button { padding-inline: 0.55rem; font-size: 0.875rem }
   .swatch { display: none }
-  .choices { width: 100%; margin: 0 }
+  .choices { gap: 0.25rem; width: calc(100% - 3.6rem); margin: 0 0 0 0.2rem }
   .choices .pill { height: 2.5rem; font-size: 0.875rem }
+  .endings .pill { flex: auto }
 }

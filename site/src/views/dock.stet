@@ -73,8 +73,21 @@ view Tools() {
       disabled={play.is_blank}
       on.click={play.ask_to_start_over()}
     />
+    <AutoWall/>
     if play.is_in_trial { <Endings/> } else { <Aids/> }
   </div>
+}
+
+view AutoWall() {
+  <label class="auto-wall">
+    <input
+      type="checkbox"
+      role="switch"
+      checked={play.has_auto_wall}
+      on.change={play.set_auto_wall(checked)}
+    />
+    "Auto wall"
+  </label>
 }
 
 view Aids() {
