@@ -53,6 +53,10 @@ pub view HelpDialog(on.close) {
       <strong>"What if? starts a trial in pencil, "</strong>
       "which is hatched, and never changes your ink. The first cell that you pencil is the guess (◆), so follow where that leads. Ink in keeps all the pencil, and Drop rubs it out. Rule out rubs it out too, and inks the guess the other way. Hints are off in a trial, but What if? will act out one that has just been explained."
     </p>
+    <p>
+      <strong>"Auto wall shades the rock round a finished chamber. "</strong>
+      "While it's on, whenever you dig the last air that a reading needs, at any tide, the unknown cells beside that air and above that waterline become rock. It takes your word for the chart, so a wrong hollow can get a wrong wall. Undo takes the wall back with its move. In a trial the wall is pencil, and Rule out never builds one."
+    </p>
     <details>
       <summary>"Keys"</summary>
       <p>"On the board, the arrows move, Space shades, and Shift+Space uses the other brush."</p>

@@ -29,3 +29,11 @@ test "the help explains trials and lists their keys, and Siren's Throat's tip te
     expect tab.has_text(css("dialog dl"), button)
   }
 }
+
+test "the help explains Auto wall, and lists its key" {
+  tab = open_game()
+  tab.click("How to play")
+  tab.click(css("summary"))
+  expect tab.has_text(css("dialog p", showing: "Auto wall"), "become rock")
+  expect tab.has_text(css("dialog dl"), "Auto wall")
+}
