@@ -137,6 +137,13 @@ test "so does turning rock to hollow" {
   expect marks(tab) == walled
 }
 
+test "starting a trial builds no wall, even if the reason that it acts out meets a reading" {
+  tab = open_walling()
+  for _ in 0..8 { tab.press("h") }
+  tab.press("w")
+  expect marks(tab) == ".^#^? ???.? ????? ?????" and tab.is_visible("A at high tide: 2, met")
+}
+
 test "Rule out changes just one cell of ink, even if that meets a reading" {
   tab = open_walling()
   tab.press("w")

@@ -119,6 +119,7 @@ test "a trial acts out the reason that's on show, even from a double click" {
   expect contents(tab, 1, 2) == "rock, pencil, the guess" and count_labels(tab, "pencil") == 4
   for column in 0..3 { expect contents(tab, column, 3) == "hollow, pencil" }
   expect flags(tab) == 1 and tab.is_visible("A at high tide: 4, too much air")
+  expect remark(tab) == "A reads 4 at high tide, but 5 cells of air already reach it."
   expect contents(tab, 0, 2) == "blowhole A, with 5/4 of its air"
   before = tab.screen()
   tab.press("h")
@@ -128,12 +129,51 @@ test "a trial acts out the reason that's on show, even from a double click" {
   expect saved_logbook(tab).charts.values().map(chart => chart.replace("?", "")) == ["."]
 }
 
+const thunder_reason = "It's rock. If it were hollow, B would need 5 cells to reach the water at high tide, but it reads 4."
+
+fn act_out_in_thunder_hole() -> BrowserTab {
+  tab = open_game()
+  go_to(tab, "Thunder Hole")
+  tab.press("a")
+  for button in ["Hint", "Explain", "What if?"] { press(tab, button) }
+  tab
+}
+
+test "a reason that's acted out without raising a flag stays as the remark, until a move" {
+  set_time_limit(120s)
+  tab = act_out_in_thunder_hole()
+  expect contents(tab, 5, 0) == "hollow, pencil, the guess" and count_labels(tab, "pencil") == 1
+  expect flags(tab) == 0 and remark(tab) == thunder_reason
+  for key in ["1", "b", "b", "a", "h", "w"] { tab.press(key) }
+  for button in ["Start over", "Keep it"] { press(tab, button) }
+  expect remark(tab) == thunder_reason
+  wait(600ms)
+  tab.click(cell(5, 0))
+  expect remark(tab) == "0 of 12 readings met."
+}
+
+type Dismissal = ink_in | undo_and_redo | reading | other_tab
+
+test "whatever else would put a hint away puts that reason away too" {
+  set_time_limit(120s)
+  tab = act_out_in_thunder_hole()
+  match each(Dismissal.all) {
+    :ink_in => tab.press("i")
+    :undo_and_redo => for key in ["ctrl+z", "ctrl+shift+z"] { tab.press(key) }
+    :reading => for _ in 0..2 { tab.click("B at high tide: 4") }
+    :other_tab => open_game().right_click(cell(0, 5))
+  }
+
+  expect remark(tab) == "0 of 12 readings met." and contents(tab, 5, 0).starts_with("hollow")
+}
+
 test "a reason isn't acted out on a chart that another tab turns out to have changed" {
   tab = open_game()
   for button in ["Hint", "Explain"] { press(tab, button) }
   tab.store(:local, "sea-cave", `{"charts":{"The Twins":"???#.#..??????????"}}`, is_heard: false)
   press(tab, "What if?")
   expect is_in_trial(tab) and count_labels(tab, "pencil") == 0 and row_marks(tab, 1) == "#.#.."
+  expect remark(tab) == "1 of 6 readings met."
 }
 
 test "pencil can be cut off, and Start over clears both ink and pencil in one move" {

@@ -10,7 +10,11 @@ import ./survey { Survey, Trial }
 pub type Hint = mistake(Cell) | deduction(Deduction)
 
 // What a player has asked to be shown. It's about the chart as it stands, so a move puts it away.
-pub type Aid = inspection(blowhole: Int) | nudge(Hint) | reasoning(Deduction)
+pub type Aid =
+  | inspection(blowhole: Int)
+  | nudge(Hint)
+  | reasoning(Deduction)
+  | acted_out(Deduction)  // A trial has the reason in pencil, so only its sentence is left to show.
 
 // A mistake comes first, since nothing can be deduced from a chart that's wrong. This relies on the
 // cave having just one solution.

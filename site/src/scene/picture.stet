@@ -40,6 +40,7 @@ pub fn Picture.notes(self) -> List<Note> {
       notes.push(Note { cell: found.shading.cell, symbol: :ring })
       notes.append(found.forces.map(force => Note { cell: force.cell, symbol: :small(force.mark) }))
     }
+    :acted_out(_) => {}
   }
 
   notes
