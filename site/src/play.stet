@@ -55,13 +55,16 @@ pub live remark = choose_remark()
 // All that's proved of a hint is about the chart that it was found for, so it mustn't outlast that.
 tested claim if @aid is some(:nudge(hint)) { find_hint(@survey) == hint }
 tested claim if @aid is some(:reasoning(found)) { find_hint(@survey) == some(:deduction(found)) }
+
 tested claim if @aid is some(:acted_out(found)) {
   guess = Shading { ..found.shading, mark: opposite(found.shading.mark) }
   @is_in_trial and @survey.chart == shaded(@survey.ink(), [guess] + found.forces)
 }
 
 // A hint would give the guess away, and a cave is only charted in ink.
-tested claim if @is_in_trial { not @is_won and @aid is none | some(:inspection(_) | :acted_out(_)) }
+tested claim if @is_in_trial {
+  not @is_won and @aid is none | some(:inspection(_) | :acted_out(_))
+}
 
 // Charts are saved by the entry's name, so one from another cave would overwrite this cave's.
 tested claim @survey.cave == @entry.cave
@@ -105,7 +108,10 @@ fn choose_remark() -> Remark {
   match @aid {
     some(:inspection(blowhole)) => Remark { text: words.about_line(@report.line(blowhole, @tide)) }
     some(:nudge(hint)) => Remark { text: words.nudge(hint), tone: :helpful }
-    some(:reasoning(found) | :acted_out(found)) => Remark { text: words.reasoning(found, @cave), tone: :helpful }
+    some(:reasoning(found) | :acted_out(found)) => Remark {
+      text: words.reasoning(found, @cave),
+      tone: :helpful,
+    }
     none if words.trouble(@report, @tide) is some(text) => Remark { text, tone: :trouble }
     none => Remark { text: words.progress(@report), tip: tip() }
   }
