@@ -1,10 +1,10 @@
 // A survey is a cave and the player's chart of it. Every change to a chart goes through here.
 import ./cave { Cave, Tide, air, chamber }
-import ./chart { Chart, Mark, blank_chart, is_solved, settled, true_mark }
+import ./chart { Chart, Mark, blank_chart, could_become, is_solved, settled, true_mark }
 import ./deduce { opposite }
 import ./flood { flood_is_closed }
 import ./grid { Cell, Cells, cell_at, cells_where }
-import ./wall { is_walled, wall_for }
+import ./wall { is_walled, no_false_wall, wall_for }
 
 // `ink` is the chart as it was when the trial began. Whatever has been shaded since is pencil.
 pub data Trial { ink: Chart, guess: Cell? = none }
@@ -151,8 +151,19 @@ pub fn Survey.finish_move(edit self, before: Chart, has_auto_wall: Bool) {
     @chart[cell] == if has_auto_wall and is_due { :rock } else { old @chart[cell] }
   }
 
+  // A wall only turns unknown cells to rock, and if the chart has no mistake in it, adds none.
+  claim every cell: Cell {
+    @chart[cell] == old @chart[cell] or (old @chart[cell] == :unknown and @chart[cell] == :rock)
+  }
+
+  claim if could_become(old @chart, @cave.plan.hollows) { could_become(@chart, @cave.plan.hollows) }
+
   // A trial that goes on keeps its ink and its guess, so the wall is pencil.
   claim @trial == if is_solved(@cave, @chart) { none } else { old @trial }
+
+  proof if could_become(@chart, @cave.plan.hollows) {
+    no_false_wall(@cave.blowholes, @cave.plan.waterlines, before, @chart, @cave.plan.hollows)
+  }
 
   if has_auto_wall {
     for cell, is_wall in wall_for(@cave.blowholes, @cave.plan.waterlines, before, @chart) {

@@ -1,7 +1,10 @@
 // Once a chamber has all its air, the cells around it can only be rock. This finds them.
-import ./cave { Blowhole, Tide, Waterlines, chamber }
-import ./chart { Chart, settled }
-import ./grid { Cell, Cells, around, cell_count, cells_where, row_of, size_of, touch }
+import ./cave { Blowhole, Tide, Waterlines, air, chamber, gives_readings }
+import ./chart { Chart, chamber_grows, could_become, settled }
+import ./flood { flood_is_closed }
+import ./grid {
+  Cell, Cells, around, cell_count, cells_where, part_is_smaller, row_of, size_of, touch,
+}
 
 // The cells that Auto wall shades for a move from one chart to another. It's given just the
 // readings and the waterlines, so it can't consult the real cave.
@@ -15,26 +18,42 @@ pub fn wall_for(
     result[cell] == is_walled(blowholes, waterlines, before, after, cell)
   }
 
-  var wall = [false; cell_count]
-  if not cells_where(cell => after[cell] == :hollow and before[cell] != :hollow).has(true) {
-    return wall
+  has_dug = cells_where(cell => after[cell] == :hollow and before[cell] != :hollow).has(true)
+  if not has_dug { return [false; cell_count] }
+  walls = blowholes.map(
+    blowhole => Tide.all.map(tide => reading_wall(blowhole, waterlines, tide, before, after))
+  )
+
+  cells_where(cell => walls.any(by_tide => by_tide.any(wall => wall[cell])))
+}
+
+// This is empty unless the reading is met after the move and wasn't before.
+fn reading_wall(
+  blowhole: Blowhole,
+  waterlines: Waterlines,
+  tide: Tide,
+  before: Chart,
+  after: Chart,
+) -> Cells {
+  claim every cell: Cell {
+    result[cell]
+      == (after[cell] == :unknown
+        and is_met(after, waterlines, blowhole, tide)
+        and not is_met(before, waterlines, blowhole, tide)
+        and borders(after, waterlines.at(tide), blowhole.cell, cell))
   }
 
-  for blowhole in blowholes {
-    for tide in Tide.all {
-      (reading, waterline) = (blowhole.reading.at(tide), waterlines.at(tide))
-      air = chamber(settled(after), waterline, blowhole.cell)
-      if size_of(air) != reading { continue }
-      if size_of(chamber(settled(before), waterline, blowhole.cell)) == reading { continue }
-      for cell, mark in after {
-        if mark == :unknown and row_of(cell) < waterline and around(cell).any(next => air[next]) {
-          wall[cell] = true
-        }
-      }
-    }
-  }
+  (reading, waterline) = (blowhole.reading.at(tide), waterlines.at(tide))
+  (was, now) = (
+    chamber(settled(before), waterline, blowhole.cell),
+    chamber(settled(after), waterline, blowhole.cell),
+  )
 
-  wall
+  if size_of(now) != reading or size_of(was) == reading { return [false; cell_count] }
+  proof flood_is_closed(air(settled(after), waterline), blowhole.cell)
+  cells_where(cell => {
+    after[cell] == :unknown and row_of(cell) < waterline and around(cell).any(next => now[next])
+  })
 }
 
 // The move turned some cell hollow, and this one is unknown and borders a reading that's newly met.
@@ -65,4 +84,57 @@ spec fn borders(chart: Chart, waterline: Int, blowhole: Cell, cell: Cell) -> Boo
   row_of(cell) < waterline and any air: Cell {
     touch(air, cell) and chamber(settled(chart), waterline, blowhole)[air]
   }
+}
+
+// The harm that a wall could do is to shut off the answer. But however the chart could have been
+// finished to give the readings, the wall is rock there too.
+pub proof fn no_false_wall(
+  blowholes: [Blowhole],
+  waterlines: Waterlines,
+  before: Chart,
+  after: Chart,
+  finished: Cells,
+) {
+  require could_become(after, finished) and gives_readings(finished, waterlines, blowholes)
+  claim every cell: Cell {
+    if is_walled(blowholes, waterlines, before, after, cell) { not finished[cell] }
+  }
+
+  prove every blowhole in blowholes {
+    every tide: Tide {
+      every cell: Cell {
+        if finished[cell]
+            and after[cell] == :unknown
+            and borders(after, waterlines.at(tide), blowhole.cell, cell) {
+          not is_met(after, waterlines, blowhole, tide)
+        }
+      }
+    }
+  } by {
+    hollow_border_adds_air(after, finished, waterlines.at(tide), blowhole.cell, cell)
+  }
+}
+
+proof fn hollow_border_adds_air(
+  chart: Chart,
+  finished: Cells,
+  waterline: Int,
+  blowhole: Cell,
+  cell: Cell,
+) {
+  spec so_far = chamber(settled(chart), waterline, blowhole)
+  spec whole = chamber(finished, waterline, blowhole)
+
+  require could_become(chart, finished)
+
+  claim if finished[cell]
+      and chart[cell] == :unknown
+      and borders(chart, waterline, blowhole, cell) {
+    size_of(so_far) < size_of(whole)
+  }
+
+  chamber_grows(settled(chart), finished, waterline, blowhole)
+  flood_is_closed(air(settled(chart), waterline), blowhole)
+  flood_is_closed(air(finished, waterline), blowhole)
+  if whole[cell] and not so_far[cell] { part_is_smaller(so_far, whole, cell) }
 }
