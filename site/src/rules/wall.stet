@@ -2,9 +2,7 @@
 import ./cave { Blowhole, Tide, Waterlines, air, chamber, gives_readings }
 import ./chart { Chart, chamber_grows, could_become, settled }
 import ./flood { flood_is_closed }
-import ./grid {
-  Cell, Cells, around, cell_count, cells_where, part_is_smaller, row_of, size_of, touch,
-}
+import ./grid { Cell, Cells, around, cell_count, cells_where, row_of, size_of, touch }
 
 // The cells that Auto wall shades for a move from one chart to another. It's given just the
 // readings and the waterlines, so it can't consult the real cave.
@@ -50,7 +48,6 @@ fn reading_wall(
   )
 
   if size_of(now) != reading or size_of(was) == reading { return [false; cell_count] }
-  proof flood_is_closed(air(settled(after), waterline), blowhole.cell)
   cells_where(cell => {
     after[cell] == :unknown and row_of(cell) < waterline and around(cell).any(next => now[next])
   })
@@ -135,6 +132,4 @@ proof fn hollow_border_adds_air(
 
   chamber_grows(settled(chart), finished, waterline, blowhole)
   flood_is_closed(air(settled(chart), waterline), blowhole)
-  flood_is_closed(air(finished, waterline), blowhole)
-  if whole[cell] and not so_far[cell] { part_is_smaller(so_far, whole, cell) }
 }
