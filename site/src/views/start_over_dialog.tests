@@ -73,13 +73,14 @@ test "the game's keys do nothing while the question is up, wherever the focus is
     :outside => tab.press("shift+tab")
   }
 
-  for key in ["2", "3", "b", "h", "ctrl+z", "ctrl+shift+z"] {
+  for key in ["2", "3", "a", "b", "h", "ctrl+z", "ctrl+shift+z"] {
     tab.press(key)
     expect is_asking(tab) and row_marks(tab, 1) == "?.???" and tide(tab) == "Low"
   }
 
   tab.click("Keep it")
   expect tab.is_visible("Hint") and tab.attribute("Hollow", "aria-pressed") == "true"
+  expect not tab.is_checked("Auto wall")
   tab.press("ctrl+z")
   expect row_marks(tab, 1) == "?????"
 }
