@@ -132,6 +132,15 @@ These are this page's choices.
 - Acting out a reason makes the ringed cell the guess, shaded the wrong way, and gives just the chart in which the reason finds its conflict.
 - A trial comes back from the logbook with its pencil and its guess, if neither its ink nor the whole chart solves the cave. No other is ever read from it.
 
+**Auto wall**
+
+These are proved of the step that ends a move. That strokes, keys and hints take that step, with the right switch and the right chart from before, and that Undo, Redo and What if? don't, is only tested.
+
+- With the switch on, it shades just the unknown cells that share a side with the settled air of a newly met reading and are above its waterline, and only if the move turned a cell hollow. With the switch off, it shades nothing.
+- It only turns unknown cells to rock.
+- If the chart has no mistake once the move's own cells are shaded, the wall adds none. In fact the wall is rock in every way of finishing that chart that gives the readings.
+- A trial that goes on keeps its ink and its guess, so its wall is pencil.
+
 **Hints**
 
 - A hint points out a mistake exactly when some cell is shaded otherwise than in the real cave, and it points to such a cell.
@@ -147,11 +156,13 @@ These are this page's choices.
 - That each of them has a cell to shade, and at most five blowholes, with room for their signs.
 - That there's always a deduction to give on a chart that has no mistakes.
 - The wording. A plain model recounts the sentence of every deduction on the solver's way through the 24 caves and through random ones. It also finds that what a chamber "would need" is no looser than counting gives.
-- The one-line helpers that the claims share with the code: a cell's row and column, the size of a set, and picking a tide's waterline or reading. Reports are compared with the same model, which uses none of them. The logbook's claims share its symbols and its order of cells, which tests hold to saved samples. The trials' claims share the picking of a survey's ink and guess, which are compared with a model that keeps ink and pencil on separate sheets.
-- That the hint on show and Start over's question are about the chart on show, that a trial has no hint and is never shown as solved, and that the chart belongs to the open cave and is the one in the logbook. These are the six `tested claim`s in play.stet, which the page's tests check after each event.
+- The one-line helpers that the claims share with the code: a cell's row and column, the size of a set, and picking a tide's waterline or reading. Reports and walls are compared with the same model, which uses none of them. The logbook's claims share its symbols and its order of cells, which tests hold to saved samples. The trials' claims share the picking of a survey's ink and guess, which are compared with a model that keeps ink and pencil on separate sheets.
+- That the hint on show and Start over's question are about the chart on show, that a trial has no hint but the sentence of a reason that it acts out, and is never shown as solved, and that the chart belongs to the open cave and is the one in the logbook. These are the seven `tested claim`s in play.stet, which the page's tests check after each event.
 - Which cells a stroke crosses and which mark it replaces, undo, choosing the next cave, and the logbook's trip through JSON and the browser's storage.
 - The page: that the views ask for the right blowhole and tide, what the signs and remarks say, the pointer, touch and keys, double presses, two tabs at once, and the fit in windows from 320 pixels wide. On the canvas, the tallies and the cut-off marks are read back as text, with their cells and colors. The shading, the chambers' colors, the ring, the bubbles and the small marks are checked at sample pixels, and the rest only by eye.
 - Trials on the page: their buttons and keys, Undo and Redo, other tabs, the focus, and that the board stays put. Also that a saved trial is dropped if it's misspelled or lies over ink, and when a cave counts as Begun.
+- When a reason that's acted out stays as the remark, and what puts it away.
+- Auto wall on the page: its switch and key, reloads and other tabs, when a stroke is judged, and that a wall is undone with its move.
 - That pencil and the guess show by light and dark alone, wet and dry, in cells of 20 pixels and of 47. Whether that's "at a glance" was judged by eye.
 - That Start over clears nothing until you agree, and where the keyboard's place goes.
 - That a press on the float keeps the tide, and one on a name sets it. Their edges are found in the canvas's pixels and pressed, for each spacing of the waterlines in three windows.
@@ -171,4 +182,4 @@ These are this page's choices.
 
 The caves were found by a throwaway search that isn't in this project, and then picked by hand. To add one, draw it in rules/atlas.stet, and the tests will say whether it can be deduced.
 
-The page uses Stet's look, icons, dialog, tooltips, shortcuts and extra/undo. It leaves extra/data_table, since each sign has to stand over its own blowhole and there's nothing to sort, and widgets/range_slider, since the tide has one handle. Start over draws a `dialog.Dialog` and doesn't call `dialog.confirm`, which gives no way to note a press for the board's double-press rule. It leaves extra/gestures, since a drag shades and never pans, widgets/list_keys, since the cursor moves in two directions, and widgets/toasts, since a remark has to stay until the chart changes.
+The page uses Stet's look, its switch, icons, dialog, tooltips, shortcuts and extra/undo. It leaves extra/data_table, since each sign has to stand over its own blowhole and there's nothing to sort, and widgets/range_slider, since the tide has one handle. Start over draws a `dialog.Dialog` and doesn't call `dialog.confirm`, which gives no way to note a press for the board's double-press rule. It leaves extra/gestures, since a drag shades and never pans, widgets/list_keys, since the cursor moves in two directions, and widgets/toasts, since a remark has to stay until the chart changes.
