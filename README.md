@@ -101,6 +101,8 @@ These are this page's choices.
 
 "Connects" is defined once, in site/src/rules/flood.stet, as a walk between cells that share a side. The flood fill is proved to find just those cells. The rest holds for every cave and every chart, of calls that return: a panic or an endless search isn't ruled out.
 
+The proofs cover the rules, and not the page that uses them. So it's only tested that a click or a key makes the right move, and that the page shows the right chart, counts and symbols. In particular, one step *finishes a move*, by building its wall and inking in a trial that solves the cave. What that step does is proved. It's only tested that strokes, Space and hints take it, with the right switch and the right chart from before, and that Undo, Redo, What if? and Rule out don't.
+
 **Caves**
 
 - A cave is the one that was drawn, cell for cell, with the waterlines that it was given.
@@ -116,10 +118,10 @@ These are this page's choices.
 - A hollow is marked as cut off exactly when rock walls it off from the sea, and so never while there's a way to finish that joins them all to it.
 - A chart counts as solved exactly when its hollows obey rules 1 and 2, and the real cave always does. Filling it in keeps its hollows, makes the rest rock, and leaves every reading met.
 - The counts that are picked for a sign, a tally or a pressed reading are that blowhole's own, at the tide that's asked for. A pressed reading's bubbles are in just the unknown cells that its air could reach.
-- The list of symbols, from which both the canvas and the labels are made, has hatching, a diamond, a cut-off mark, a ring, a small mark or a bubble in just the cells that the pencil, the guess, the chart, the hint or the pressed reading calls for. Painting that list and putting it into words are only tested.
+- The canvas and the labels share one list of symbols: hatching, the guess's diamond, cut-off marks, a hint's ring and small marks, and bubbles. It has each in just the cells that call for it.
 - The count of readings met is of those whose settled air equals them. If any reading is flagged, a flagged one is picked to be explained, and that's at the present tide if there's one there.
 - Each blowhole is listed in a chamber that has just the air that connects to it, and no cell is in two chambers.
-- A given cell can't be shaded over, even by a saved chart that was edited by hand. A stroke only turns one kind of mark into one other.
+- A given cell can't be shaded over, even by a saved chart that was edited by hand. Apart from its wall, a stroke only turns one kind of mark into one other.
 - A chart's ink comes back from the logbook as it was written, whatever has become of its trial. Writing it leaves the other caves' charts and trials alone, charts its cave only if the ink solves it, and never uncharts one.
 
 **Trials**
@@ -128,16 +130,14 @@ These are this page's choices.
 - Drop leaves exactly that ink, and Ink in leaves ink and pencil together. Rule out leaves the ink with one cell changed: the guess, to the opposite mark. With no guess, it changes nothing.
 - Every reading's counts, and so its flag, and the cut-off marks are the same as on that chart in ink.
 - The guess is always in pencil. As each cell is shaded, the guess stays until it's rubbed out, and the next cell to be pencilled takes over. The order in which a stroke meets its cells is only tested.
-- The step that ends a move inks a trial in exactly when the cave is solved. That each move takes that step is only tested.
+- Finishing a move inks a trial in exactly when the cave is solved.
 - Acting out a reason makes the ringed cell the guess, shaded the wrong way, and gives just the chart in which the reason finds its conflict.
-- A trial comes back from the logbook with its pencil and its guess, if neither its ink nor the whole chart solves the cave. No other is ever read from it.
+- A trial comes back from the logbook with its pencil and its guess, if neither its ink nor the whole chart solves the cave. A solved cave never comes back with a trial.
 
 **Auto wall**
 
-These are proved of the step that ends a move. That strokes, keys and hints take that step, with the right switch and the right chart from before, and that Undo, Redo and What if? don't, is only tested.
-
-- With the switch on, it shades just the unknown cells that share a side with the settled air of a newly met reading and are above its waterline, and only if the move turned a cell hollow. With the switch off, it shades nothing.
-- It only turns unknown cells to rock.
+- Finishing a move builds a wall just when the switch is on and the move turned a cell hollow. The wall is exactly the unknown cells that share a side with the settled air of a newly met reading and are above its waterline.
+- A wall only turns unknown cells to rock.
 - If the chart has no mistake once the move's own cells are shaded, the wall adds none. In fact the wall is rock in every way of finishing that chart that gives the readings.
 - A trial that goes on keeps its ink and its guess, so its wall is pencil.
 
@@ -146,8 +146,9 @@ These are proved of the step that ends a move. That strokes, keys and hints take
 - A hint points out a mistake exactly when some cell is shaded otherwise than in the real cave, and it points to such a cell.
 - When a hint deduces a cell, that cell is unknown, and every right answer that agrees with your chart has it shaded that way.
 - A hint's move always changes the chart, and neither makes a mistake nor rubs out a right mark.
-- A reason's blowholes, tide and numbers are true of your chart with the wrong mark and the small marks in it, and they do conflict. What a chamber "would need" is proved as a lower bound: any way of finishing that chart has that much above the line if it gives the next higher tide's readings, and that much below it if the chamber reaches the water.
-- Each small mark is in an unknown cell of its own, and is itself forced: with the wrong mark in, its opposite would give a true conflict of its own, with no more supposing.
+- A reason's blowholes, tide and numbers are true of your chart with the wrong mark and the small marks in it, and they do conflict.
+- What a chamber "would need" is never overstated. However that chart is finished, it takes at least that much air above the line to give the next higher tide's readings, and at least that much below it to reach the water.
+- Each small mark is in an unknown cell of its own, and is forced: once the wrong mark is in, shading that cell the other way would give a conflict at once.
 - If the solver leaves no cell of a cave unknown, the cave has no other answer.
 
 ## What's only tested
