@@ -1,0 +1,153 @@
+// Opens the built site in Chromium, through DevTools. This is for the two things that a page test
+// can't ask of a browser: to reset its graphics, and to use a high contrast theme.
+import { spawn } from "node:child_process"
+import { once } from "node:events"
+import { mkdtemp, readFile, rm } from "node:fs/promises"
+import { createServer } from "node:http"
+import { tmpdir } from "node:os"
+import { extname, join } from "node:path"
+import { setTimeout as sleep } from "node:timers/promises"
+import { pixelsOf } from "./picture.mjs"
+
+const contentTypes = { ".html": "text/html", ".js": "text/javascript", ".svg": "image/svg+xml" }
+
+async function serve(folder) {
+  const server = createServer(async (request, response) => {
+    const path = new URL(request.url, "http://site").pathname.replace(/\/$/, "/index.html")
+    const body = await readFile(join(folder, path)).catch(() => null)
+    response.writeHead(body ? 200 : 404, { "content-type": contentTypes[extname(path)] ?? "text/plain" })
+    response.end(body)
+  })
+  await once(server.listen(0, "127.0.0.1"), "listening")
+  return server
+}
+
+// Returns a function that sends a DevTools command, and gives its answer.
+function connect(chromium) {
+  const waiting = new Map()
+  let lastId = 0, unread = ""
+  chromium.stdio[4].setEncoding("utf8").on("data", text => {
+    const messages = (unread + text).split("\0")
+    unread = messages.pop()
+    for (const message of messages.map(JSON.parse)) waiting.get(message.id)?.(message)
+  })
+
+  return (method, params = {}, sessionId) => new Promise((resolve, reject) => {
+    const timer = setTimeout(() => reject(new Error(`${method} got no answer`)), 60_000).unref()
+    waiting.set(++lastId, ({ result, error }) => {
+      clearTimeout(timer)
+      if (error) reject(new Error(`${method}: ${error.message}`)); else resolve(result)
+    })
+    chromium.stdio[3].write(JSON.stringify({ id: lastId, method, params, sessionId }) + "\0")
+  })
+}
+
+// Calls `use` with a tab on the game, and then closes the browser. `media` has media features, and
+// `setUp` is a function that runs in the page before the game does.
+export async function withGame({ flags = [], media = {}, setUp = () => {} }, use) {
+  const server = await serve(process.env.SITE)
+  const profile = await mkdtemp(join(tmpdir(), "sea-cave-"))
+  const chromium = spawn(process.env.CHROME_PATH || "chromium", [
+    "--headless", "--remote-debugging-pipe", `--user-data-dir=${profile}`, "--mute-audio",
+    ...(process.env.STET_NO_BROWSER_SANDBOX ? ["--no-sandbox"] : []), ...flags,
+  ], { stdio: ["ignore", "ignore", "ignore", "pipe", "pipe"] })
+  const exit = once(chromium, "exit")
+  const send = connect(chromium)
+  try {
+    const { targetId } = await send("Target.createTarget", { url: "about:blank" })
+    const { sessionId } = await send("Target.attachToTarget", { targetId, flatten: true })
+    const tab = new Tab(send, sessionId)
+    await tab.resize(800, 600)
+    await tab.setMedia(media)
+    await tab.send("Emulation.setFocusEmulationEnabled", { enabled: true })
+    await tab.send("Page.enable")
+    await tab.send("Page.addScriptToEvaluateOnNewDocument", { source: `(${setUp})()` })
+    await tab.send("Page.navigate", { url: `http://127.0.0.1:${server.address().port}/` })
+    await tab.until(() => document.querySelector("#scene")?.width > 300)
+    await use(tab)
+  } finally {
+    send("Browser.close").catch(() => chromium.kill())
+    await exit
+    server.close()
+    await rm(profile, { recursive: true, force: true, maxRetries: 10 })
+  }
+}
+
+const keyCodes = { Tab: 9, Enter: 13, Escape: 27, " ": 32, ArrowLeft: 37, ArrowUp: 38, ArrowRight: 39, ArrowDown: 40 }
+
+class Tab {
+  constructor(send, sessionId) {
+    this.sendToBrowser = send
+    this.send = (method, params) => send(method, params, sessionId)
+  }
+
+  // Calls a function in the page, where it sees only its arguments.
+  async run(code, ...values) {
+    const { result, exceptionDetails } = await this.send("Runtime.evaluate", {
+      expression: `(${code})(...${JSON.stringify(values)})`, awaitPromise: true, returnByValue: true,
+    })
+    if (exceptionDetails) throw new Error(exceptionDetails.exception.description)
+    return result.value
+  }
+
+  async until(condition, ...values) {
+    for (let tries = 0; !(await this.run(condition, ...values)); tries++) {
+      if (tries === 1200) throw new Error(`this never came true: ${condition}`)
+      await sleep(50)
+    }
+  }
+
+  // Waits until the page has drawn all that has happened.
+  settle() {
+    return this.run(() => new Promise(done => requestAnimationFrame(() => requestAnimationFrame(done))))
+  }
+
+  resize(width, height) {
+    return this.send("Emulation.setDeviceMetricsOverride", { width, height, deviceScaleFactor: 1, mobile: false })
+  }
+
+  setMedia(media) {
+    const features = Object.entries(media).map(([name, value]) => ({ name, value }))
+    return this.send("Emulation.setEmulatedMedia", { features })
+  }
+
+  async press(...keys) {
+    for (const key of keys) {
+      const event = { key, windowsVirtualKeyCode: keyCodes[key] ?? key.toUpperCase().charCodeAt(0) }
+      await this.send("Input.dispatchKeyEvent", { ...event, type: "keyDown", text: key === "Enter" ? "\r" : key.length === 1 ? key : "" })
+      await this.send("Input.dispatchKeyEvent", { ...event, type: "keyUp" })
+    }
+    await this.settle()
+  }
+
+  // Presses the button that has this label, or whose label starts with it and a colon.
+  async choose(label) {
+    await this.run(label => [...document.querySelectorAll("button")]
+      .find(button => (button.ariaLabel ?? button.innerText).trim().split(":")[0] === label).focus(), label)
+    await this.press("Enter")
+  }
+
+  async goTo(cave) {
+    await this.choose("Caves")
+    await this.choose(cave)
+  }
+
+  labels() {
+    return this.run(() => [...document.querySelectorAll("[role=gridcell]")].map(cell => cell.ariaLabel))
+  }
+
+  // Where each match is on the page.
+  boxes(selector) {
+    return this.run(selector => [...document.querySelectorAll(selector)].map(element => {
+      const { x, y, width, height } = element.getBoundingClientRect()
+      return { x: x + scrollX, y: y + scrollY, width, height }
+    }), selector)
+  }
+
+  // What the player sees in a box, or in the whole window.
+  async pixels(box) {
+    const clip = box && { ...box, scale: 1 }
+    const { data } = await this.send("Page.captureScreenshot", { clip, optimizeForSpeed: true })
+    return pixelsOf(Buffer.from(data, "base64"))
+  }
+}
