@@ -2,7 +2,7 @@
 // The picture comes back when the browser loses its canvases and restores them.
 import assert from "node:assert/strict"
 import test from "node:test"
-import { withGame } from "./support/chromium.mjs"
+import { keepPens, lessMotion, withGame } from "./support/chromium.mjs"
 import { countChanged, isIn } from "./support/picture.mjs"
 
 // With these, canvases are kept by the graphics process, even on a machine that has no GPU.
@@ -10,24 +10,12 @@ const flags = [
   "--enable-gpu", "--use-angle=swiftshader", "--ignore-gpu-blocklist", "--disable-gpu-process-crash-limit",
 ]
 
-const lessMotion = { "prefers-reduced-motion": "reduce" }
-
-// This keeps the pen of every canvas that the page draws on, whether or not it's on show.
-function setUp() {
-  window.pens = []
-  window.restoredCount = 0
-  const getContext = HTMLCanvasElement.prototype.getContext
-  HTMLCanvasElement.prototype.getContext = function (...choices) {
-    const pen = getContext.apply(this, choices)
-    if (!pens.includes(pen)) pens.push(pen)
-    this.oncontextrestored = () => restoredCount++
-    return pen
-  }
-}
-
 // The page then gets two frames, which asks more than a second would, however slow the machine is.
 async function resetGraphics(tab) {
-  await tab.run(() => { restoredCount = 0 })
+  await tab.run(() => {
+    window.restoredCount = 0
+    for (const pen of pens) pen.canvas.oncontextrestored = () => restoredCount++
+  })
   await tab.sendToBrowser("Browser.crashGpuProcess")
   await tab.until(() => restoredCount >= pens.length)
   await tab.settle()
@@ -43,7 +31,7 @@ async function takeEightHints(tab) {
 }
 
 test("the cliff and its rock come back after each reset, and Undo is as it was", () =>
-  withGame({ flags, setUp, media: lessMotion }, async tab => {
+  withGame({ flags, setUp: keepPens, media: lessMotion }, async tab => {
     // A scene that moves is slow to draw without a GPU, so it only starts once the chart is ready.
     const beforeLastHint = await takeEightHints(tab)
     await tab.setMedia({})
@@ -67,7 +55,7 @@ test("the cliff and its rock come back after each reset, and Undo is as it was",
   }))
 
 test("with less motion, the picture is just what it was before each reset", () =>
-  withGame({ flags, setUp, media: lessMotion }, async tab => {
+  withGame({ flags, setUp: keepPens, media: lessMotion }, async tab => {
     await takeEightHints(tab)
     await tab.run(() => document.activeElement.blur())
     await tab.settle()

@@ -62,14 +62,26 @@ export async function withGame({ flags = [], media = {}, setUp = () => {} }, use
     await tab.send("Emulation.setFocusEmulationEnabled", { enabled: true })
     await tab.send("Page.enable")
     await tab.send("Page.addScriptToEvaluateOnNewDocument", { source: `(${setUp})()` })
-    await tab.send("Page.navigate", { url: `http://127.0.0.1:${server.address().port}/` })
-    await tab.until(() => document.querySelector("#scene")?.width > 300)
+    await tab.load(`http://127.0.0.1:${server.address().port}/`)
     await use(tab)
   } finally {
     send("Browser.close").catch(() => chromium.kill())
     await exit
     server.close()
     await rm(profile, { recursive: true, force: true, maxRetries: 10 })
+  }
+}
+
+export const lessMotion = { "prefers-reduced-motion": "reduce" }
+
+// A `setUp` that lists the pen of every canvas that the page draws on, on show or not, as `pens`.
+export function keepPens() {
+  window.pens = []
+  const getContext = HTMLCanvasElement.prototype.getContext
+  HTMLCanvasElement.prototype.getContext = function (...choices) {
+    const pen = getContext.apply(this, choices)
+    if (!pens.includes(pen)) pens.push(pen)
+    return pen
   }
 }
 
@@ -100,6 +112,15 @@ class Tab {
   // Waits until the page has drawn all that has happened.
   settle() {
     return this.run(() => new Promise(done => requestAnimationFrame(() => requestAnimationFrame(done))))
+  }
+
+  async load(url) {
+    await this.send("Page.navigate", { url })
+    await this.until(() => document.querySelector("#scene")?.hasAttribute("width"))
+  }
+
+  async reload() {
+    await this.load(await this.run(() => location.href))
   }
 
   resize(width, height) {
