@@ -4,6 +4,7 @@ A logic puzzle on a 2D canvas. Blowholes along a cliff lead into a cave that nob
 
     stet run --watch    # serves it at http://127.0.0.1:8080
     stet test           # most of the page's tests need Chromium
+    stet test --scripts # also runs test/, which drives Chromium itself
     stet prove
     stet release        # writes the site to site/dist
 
@@ -44,6 +45,12 @@ The brief left these open, so they're this page's choices.
 - In a window that's too short for cells of about 20 pixels, the page scrolls.
 - Sound starts once the first click or key press after a load is over, so a first stroke may be silent.
 - If your device asks for less motion, the scene is still, and a solved cave waits for you to move the tide.
+
+### Seeing the game, and its keys
+
+These must always hold.
+
+- The picture always comes back to showing your whole chart, whatever the browser did to its canvases. It's repainted as soon as the browser restores one, with less motion too.
 
 ### Trials
 
@@ -168,6 +175,7 @@ The proofs cover the rules, and not the page that uses them. So it's only tested
 - That Start over clears nothing until you agree, and where the keyboard's place goes.
 - That a press on the float keeps the tide, and one on a name sets it. Their edges are found in the canvas's pixels and pressed, for each spacing of the waterlines in three windows.
 - That the labels tell of just the symbols on the canvas. Every cell's label is compared with its pixels, in three caves.
+- That the picture comes back. One script ends Chromium's graphics process, and another wipes each choice of the canvases in each order. The page relies on the browser to say that it has restored a canvas.
 - Which sounds are asked for, that the speaker is woken for them, and that their pitches are those of the solved cave's chambers. Nobody has listened to them, or tried the page with a screen reader.
 
 ## The code

@@ -33,6 +33,11 @@ pub fn Painter.on(canvas: HTMLCanvasElement) -> Painter? {
   }
 }
 
+pub fn Painter.canvases(self) -> List<HTMLCanvasElement> { [@pen.canvas, @cliff.canvas] }
+
+// The next `paint` won't count on anything that's been painted before.
+pub fn Painter.start_afresh(edit self) { @cliff_shows = none }
+
 pub fn Painter.paint(edit self, picture: Picture, motion: Motion, frame: Frame) {
   plan = picture.cave.plan
   @keep_cliff(plan, frame)

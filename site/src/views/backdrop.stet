@@ -25,12 +25,16 @@ pub live picture = Picture {
 // Where the float was last drawn, in rows. It takes a while to follow the tide.
 pub var float_level = 0.0
 
+// A canvas comes back blank after the browser has reset its graphics.
+var is_wiped = false
+
 pub view Backdrop() {
   <canvas id="scene" aria-hidden="true" on.mount={await animate(element)}></canvas>
 }
 
 fn animate(canvas: HTMLCanvasElement) {
   var painter = Painter.on(canvas) else return
+  for sheet in painter.canvases() { sheet.on_contextrestored(_ => @is_wiped = true) }
   var motion = Motion.at_rest(@picture)
   var level = play.level
   var still_of: (Picture, Frame)? = none
@@ -41,6 +45,12 @@ fn animate(canvas: HTMLCanvasElement) {
     // A hidden tab gets no frames, so a long gap counts as a short one.
     elapsed = min(now - last_frame, 250.0) / 1000.0
     last_frame = now
+    if @is_wiped {
+      @is_wiped = false
+      painter.start_afresh()
+      still_of = none
+    }
+
     frame = frame_of(canvas) else continue
     if breath.prefers_stillness() {
       if still_of == (@picture, frame) { continue }
