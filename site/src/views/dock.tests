@@ -91,3 +91,20 @@ fn middle_of(tab: BrowserTab, place: Cell) -> Mark {
   color = tab.color_at(css("#scene"), box.x + box.width / 2.0, box.y + box.height / 2.0)
   if color.b > 130 { :unknown } else if color.r > 120 { :rock } else { :hollow }
 }
+
+fn tip(tab: BrowserTab) -> Text { tab.texts(css(".tip")).join("") }
+
+test "Otter's Stair's tip counts the dry chambers that a falling tide joins up" {
+  tab = open_game()
+  tab.resize(320, 640)
+  go_to(tab, "Otter's Stair")
+  expect tip(tab)
+    == "Subtract one reading from the next to see how much air a falling tide adds. That includes any dry chamber that joins up."
+}
+
+test "The Twins' tip is still true once its cell has been dug" {
+  tab = open_game()
+  tab.click(cell(1, 1))
+  expect tip(tab).ends_with(". A reads 2 at high tide, so the cell below it must be hollow.")
+  expect remark(tab) == "1 of 6 readings met."
+}
