@@ -164,6 +164,7 @@ The proofs cover the rules, and not the page that uses them. So it's only tested
 - That each of them has a cell to shade, and at most five blowholes, with room for their signs.
 - That there's always a deduction to give on a chart that has no mistakes.
 - The wording. A plain model recounts the sentence of every deduction on the solver's way through the 24 caves and through random ones. It also finds that what a chamber "would need" is no looser than counting gives.
+- That each tip fits a small phone, and gives no order to shade a cell. Whether a tip is true was judged by reading it.
 - The one-line helpers that the claims share with the code: a cell's row and column, the size of a set, and picking a tide's waterline or reading. Reports and walls are compared with the same model, which uses none of them. The logbook's claims share its symbols and its order of cells, which tests hold to saved samples. The trials' claims share the picking of a survey's ink and guess, which are compared with a model that keeps ink and pencil on separate sheets.
 - That the hint on show and Start over's question are about the chart on show, that a trial has no hint but the sentence of a reason that it acts out, and is never shown as solved, and that the chart belongs to the open cave and is the one in the logbook. These are the seven `tested claim`s in play.stet, which the page's tests check after each event.
 - Which cells a stroke crosses and which mark it replaces, undo, choosing the next cave, and the logbook's trip through JSON and the browser's storage.

@@ -31,7 +31,7 @@ pub const atlas: List<Entry> = [
       "###..",
       "####.",
     ],
-    tip: "Chart the hidden cave. Each number counts the air cells that join a blowhole at one tide, itself included. A reads 2 at high tide, so dig the cell below it.",
+    tip: "Chart the hidden cave. Each number counts the air cells that join a blowhole at one tide, itself included. A reads 2 at high tide, so the cell below it must be hollow.",
   ),
   entry(
     "Limpet Hole",
@@ -91,7 +91,7 @@ pub const atlas: List<Entry> = [
       "##@.###",
       "###.###",
     ],
-    tip: "Subtract one reading from the next to see how much air a falling tide uncovers.",
+    tip: "Subtract one reading from the next to see how much air a falling tide adds. That includes any dry chamber that joins up.",
   ),
   entry(
     "Smuggler's Attic",

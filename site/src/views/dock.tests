@@ -1,5 +1,6 @@
 import test_tabs { BrowserTab, css, wait }
 import ../player { cell, go_to, open_game, open_with, remark, row_marks, stuck_survey }
+import ../rules/atlas { atlas }
 import ../rules/grid { Cell, column_of, row_of }
 import ../rules/hint { find_hint }
 
@@ -107,4 +108,21 @@ test "The Twins' tip is still true once its cell has been dug" {
   tab.click(cell(1, 1))
   expect tip(tab).ends_with(". A reads 2 at high tide, so the cell below it must be hollow.")
   expect remark(tab) == "1 of 6 readings met."
+}
+
+test "every tip shows whole on a small phone, whichever way it's held" {
+  set_time_limit(120s)
+  tab = open_game()
+  tab.set_reduced_motion(true)
+  (width, height) = each((320, 640), (640, 320))
+  tab.resize(width, height)
+  for entry in atlas.filter(entry => not entry.tip.is_empty()) {
+    go_to(tab, entry.name)
+    expect tip(tab) == entry.tip and not tab.overflows_horizontally(css(".remark"))
+    room = tab.bounding_box(css(".remark"))
+    for line in tab.bounding_boxes(css(".remark p")) {
+      is_within = room.y <= line.y and line.y + line.height <= room.y + room.height
+      expect (entry.name, is_within) == (entry.name, true)
+    }
+  }
 }
