@@ -192,3 +192,43 @@ test "a trial's keys do nothing while Start over's question is up" {
   for key in ["w", "i", "d", "r"] { tab.press(key) }
   expect tab.is_visible("Keep it") and saved_logbook(tab) == before
 }
+
+test "with nothing to redo, Redo's key leaves an acted-out reason as the remark" {
+  set_time_limit(120s)
+  tab = open_game()
+  go_to(tab, "Thunder Hole")
+  for key in ["h", "h", "w", "ctrl+shift+z"] { tab.press(key) }
+  expect remark(tab)
+    == "It's rock. If it were hollow, B would need 5 cells to reach the water at high tide, but it reads 4."
+  tab.press("ctrl+z")
+  expect tab.is_disabled("Start over") and tab.is_visible("What if?")
+}
+
+test "with nothing to undo or redo, their keys leave a hint and a stroke alone" {
+  set_time_limit(120s)
+  tab = open_game()
+  for key in ["h", "ctrl+z", "ctrl+shift+z"] { tab.press(key) }
+  expect contents(tab, 2, 0) == "unknown, ringed" and tab.is_visible("Explain")
+  tab.point_at(cell(1, 1), 20.0, 20.0)
+  tab.pointer_down()
+  tab.press("ctrl+shift+z")
+  tab.point_at(cell(1, 2), 20.0, 20.0)
+  tab.pointer_up()
+  expect contents(tab, 1, 1) == "hollow" and contents(tab, 1, 2) == "hollow"
+  tab.press("ctrl+z")
+  expect tab.is_disabled("Start over") and tab.is_disabled("Undo")
+}
+
+test "the keys for Undo and Redo work in a solved cave" {
+  set_time_limit(120s)
+  tab = open_game()
+  for (column, row) in [(1, 1), (1, 2), (3, 1), (3, 2), (3, 3), (4, 0), (4, 1), (2, 2), (4, 3)] {
+    tab.click(cell(column, row))
+  }
+
+  expect remark(tab).starts_with("Charted!")
+  tab.press("ctrl+z")
+  expect contents(tab, 4, 3) == "unknown" and remark(tab) == "4 of 6 readings met."
+  tab.press("ctrl+shift+z")
+  expect remark(tab).starts_with("Charted!")
+}
