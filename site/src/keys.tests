@@ -1,4 +1,4 @@
-import test_tabs { BrowserTab, css }
+import test_tabs { BrowserTab, css, role }
 import ./player {
   almost_solve, cell, contents, go_to, open_game, remark, row_marks, saved_logbook, solve, tide,
 }
@@ -231,4 +231,57 @@ test "the keys for Undo and Redo work in a solved cave" {
   expect contents(tab, 4, 3) == "unknown" and remark(tab) == "4 of 6 readings met."
   tab.press("ctrl+shift+z")
   expect remark(tab).starts_with("Charted!")
+}
+
+type Past = nothing | a_move | an_undone_move
+type Busy = reading_a_sign | idle_stroke | shading_stroke
+
+// Every shortcut has to be listed here, so a new one has to say when it's off.
+fn is_off(shortcut: Shortcut, past: Past, busy: Busy, is_in_trial: Bool) -> Bool {
+  has_shaded = past == :a_move or busy == :shading_stroke
+  match shortcut {
+    :tide(_) | :swap_brush | :auto_wall => false
+    :hint | :begin_trial => is_in_trial
+    :end_trial(ending) => not is_in_trial or (ending == :rule_out and not has_shaded)
+    :undo => not has_shaded
+    :redo => past != :an_undone_move or busy == :shading_stroke
+  }
+}
+
+test "a key is off just when its button is, and then it does nothing at all" {
+  set_time_limit(120s)
+  (past, busy, is_in_trial) = (each(Past.all), each(Busy.all), each(false, true))
+  tab = open_game()
+  tab.set_reduced_motion(true)
+  if is_in_trial {
+    tab.press("w")
+    tab.reload()
+  }
+
+  if past != :nothing { tab.click(cell(4, 0)) }
+  if past == :an_undone_move { tab.click("Undo") }
+  if busy == :reading_a_sign {
+    tab.click("A at high tide: 2")
+  } else {
+    tab.point_at(cell(1, if busy == :idle_stroke { 0 } else { 1 }), 20.0, 20.0)
+    tab.pointer_down()
+  }
+
+  before = (tab.screen(), place(tab), saved_logbook(tab))
+  off = commands.filter(command => is_off(command.id, past, busy, is_in_trial))
+  for command in off {
+    tab.press(command.keys.replace("mod", "ctrl"))
+    expect (command.label, (tab.screen(), place(tab), saved_logbook(tab)))
+      == (command.label, before)
+  }
+
+  for command in commands.filter(command => tab.count(role(:button, command.label)) == 1) {
+    is_disabled = tab.is_disabled(role(:button, command.label))
+    expect (command.label, is_disabled) == (command.label, off.has(command))
+  }
+
+  if busy != :reading_a_sign {
+    tab.point_at(cell(1, 2), 20.0, 20.0)
+    expect row_marks(tab, 2) == "?.???"
+  }
 }
