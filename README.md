@@ -51,6 +51,15 @@ The brief left these open, so they're this page's choices.
 These must always hold.
 
 - The picture always comes back to showing your whole chart, whatever the browser did to its canvases. It's repainted as soon as the browser restores one, with less motion too.
+- A key that's off does nothing at all, so it neither ends a stroke nor puts a hint away.
+
+The owner gave these too.
+
+- The keys for Undo and Redo are off while there's nothing to undo or to redo. A stroke that has shaded something counts as something to undo. Both keys work in a solved cave.
+
+These are this page's choices.
+
+- Like any move, a stroke that has shaded something leaves nothing to redo. The buttons go by the same rule as the keys.
 
 ### Trials
 
@@ -77,7 +86,6 @@ These are this page's choices.
 - Pencil is hatched, and the guess has a diamond. In a trial the board has a tag under it, and the three endings take the place of Hint and What if?, which have a row of their own in a narrow window.
 - While there's no guess, shading a pencilled cell the other way counts as pencilling it, so it becomes the guess.
 - The focus passes to Drop in a trial, to What if? outside one, and to the way onward in a solved cave.
-- A key that's off does nothing at all, so it neither ends a stroke nor puts a hint away.
 - Only the trial on show is ended. If the press finds that another tab has changed the chart, it shows that chart and ends nothing. Likewise, a press that was meant as pencil shades nothing if the trial turns out to be over.
 - A saved trial doesn't fit if it has the wrong length, an unknown symbol, two guesses or pencil over ink, or if the cave is solved with or without its pencil. The page never saves such a trial.
 
@@ -170,6 +178,7 @@ The proofs cover the rules, and not the page that uses them. So it's only tested
 - Which cells a stroke crosses and which mark it replaces, undo, choosing the next cave, and the logbook's trip through JSON and the browser's storage.
 - The page: that the views ask for the right blowhole and tide, what the signs and remarks say, the pointer, touch and keys, double presses, two tabs at once, and the fit in windows from 320 pixels wide. On the canvas, the tallies and the cut-off marks are read back as text, with their cells and colors. The shading, the chambers' colors, the ring, the bubbles and the small marks are checked at sample pixels, and the rest only by eye.
 - Trials on the page: their buttons and keys, Undo and Redo, other tabs, the focus, and that the board stays put. Also that a saved trial is dropped if it's misspelled or lies over ink, and when a cave counts as Begun.
+- That a key that's off does nothing. Every shortcut is compared with a plain model of when it's off, and with its button.
 - When a reason that's acted out stays as the remark, and what puts it away.
 - Auto wall on the page: its switch and key, reloads and other tabs, when a stroke is judged, and that a wall is undone with its move.
 - That pencil and the guess show by light and dark alone, wet and dry, in cells of 20 pixels and of 47. Whether that's "at a glance" was judged by eye.

@@ -40,11 +40,14 @@ pub live entry = atlas[@level]
 pub live cave = @survey.cave
 pub live chart = if @is_won { filled_in(@survey.chart) } else { @survey.chart }
 pub live row_count = @cave.waterline(:low) + 1
-pub live can_undo = @history.can_undo()
-pub live can_redo = @history.can_redo()
 pub live is_blank = @survey.is_blank()
 pub live is_in_trial = @survey.trial is not none
 pub live is_asking = @asked_about is not none
+
+// A stroke that has shaded something counts as the latest move, though it isn't in the history yet.
+live has_stroked = @drag is some(drag) and drag.before != @survey
+pub live can_undo = @has_stroked or @history.can_undo()
+pub live can_redo = not @has_stroked and @history.can_redo()
 
 pub live report = report_on(@survey)
 
@@ -268,12 +271,14 @@ fn begin_shading() -> Bool {
 }
 
 pub fn step_back() {
+  if not @can_undo { return }
   begin_move()
   @history.undo(edit @survey)
   save()
 }
 
 pub fn step_forward() {
+  if not @can_redo { return }
   begin_move()
   @history.redo(edit @survey)
   save()
