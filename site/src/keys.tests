@@ -1,6 +1,6 @@
 import test_tabs { BrowserTab, css, role }
 import ./player {
-  almost_solve, cell, contents, go_to, open_game, remark, row_marks, saved_logbook, solve, tide,
+  almost_solve, cell, contents, go_to, open_game, place, remark, row_marks, saved_logbook, solve, tide,
 }
 
 with test_tabs
@@ -61,12 +61,6 @@ test "Undo in the middle of a drag takes back the drag, and ends it" {
   tab.point_at(cell(3, 2), 20.0, 20.0)
   tab.pointer_up()
   expect row_marks(tab, 2) == "?????" and tab.is_disabled("Undo")
-}
-
-// The label of the cell that a screen reader is told is the keyboard's place.
-fn place(tab: BrowserTab) -> Text {
-  id = tab.attribute("The cliff", "aria-activedescendant") else panic("the board has no place")
-  tab.attribute(css("#{id}"), "aria-label") else panic("the cell has no label")
 }
 
 test "the cursor goes to a cell when a hint first rings it, and the focus stays" {

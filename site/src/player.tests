@@ -71,6 +71,12 @@ pub fn contents(tab: BrowserTab, column: Int, row: Int) -> Text {
   label(tab, column, row).cut_text(": ").1 else panic("the cell has no label")
 }
 
+// The label of the cell that a screen reader is told is the keyboard's place.
+pub fn place(tab: BrowserTab) -> Text {
+  id = tab.attribute("The cliff", "aria-activedescendant") else panic("the board has no place")
+  tab.attribute(css("#{id}"), "aria-label") else panic("the cell has no label")
+}
+
 // The canvas's color in the lower part of a cell, once anything that's moving has settled.
 pub fn color_of(tab: BrowserTab, column: Int, row: Int) -> TestColor {
   wait(2s)

@@ -1,5 +1,5 @@
 import test_tabs { BrowserTab, TestColor, css, wait }
-import ../player { cell, go_to, open_game, solve, tide }
+import ../player { cell, go_to, open_game, place, solve, tide }
 import ../rules/atlas { atlas }
 
 with test_tabs
@@ -184,12 +184,30 @@ test "the float is let go when the page loses the focus" {
 
 test "the slider's keys go on from a click on the pole" {
   tab = open_limpet_hole()
+  tab.focus("The cliff")
   click_pole(tab, 5, 0.0)
   expect tab.is_focused("Tide")
   for (key, name) in [("up", "Middle"), ("up", "High"), ("down", "Middle"), ("home", "Low")] {
     tab.press(key)
     expect tide(tab) == name
   }
+}
+
+test "the arrows move the tide after a click on a name or the float, and H still works" {
+  set_time_limit(120s)
+  tab = open_game()
+  tab.reload()
+  tab.click(cell(1, 1))
+  click_pole(tab, 3, 0.0)
+  tab.press("up")
+  expect tide(tab) == "High" and place(tab) == "Row 2, column 2: hollow"
+  tab.reload()
+  wait(1s)
+  click_pole(tab, 2, 0.0)
+  tab.press("down")
+  expect tide(tab) == "Middle"
+  tab.press("h")
+  expect tab.is_visible("Explain")
 }
 
 test "a solved cave's sea waits for as long as the float is held" {
