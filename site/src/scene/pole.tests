@@ -1,5 +1,5 @@
 import test_tabs { BrowserTab, TestColor, css, wait }
-import ../player { cell, go_to, open_game, place, solve, tide }
+import ../player { Pointer, cell, go_to, open_game, place, solve, tide }
 import ../rules/atlas { atlas }
 
 with test_tabs
@@ -208,6 +208,42 @@ test "the arrows move the tide after a click on a name or the float, and H still
   expect tide(tab) == "Middle"
   tab.press("h")
   expect tab.is_visible("Explain")
+}
+
+// In The Twins the waterlines are at rows 2, 3 and 4, and the pole runs on above and below them.
+const pole_parts = [(0.7, Tide.high), (2.0, :high), (3.0, :middle), (4.0, :low), (5.9, :high)]
+
+// The window ends just below each press, so most of the slider is out of sight for some of them.
+test "any press on the pole gives the slider the keys, and never scrolls the page" {
+  set_time_limit(180s)
+  (pointer, is_dragged) = (each(Pointer.all), each(false, true))
+  tab = open_game()
+  tab.set_reduced_motion(true)
+  for (level, name) in pole_parts {
+    tab.resize(390, 400)
+    tab.reload()
+    wait(1s)
+    (pole, top) = (tab.bounding_box("Tide"), tab.bounding_box(cell(0, 0)))
+    (x, y) = (pole.x + pole.width / 2.0, top.y + level * top.height)
+    if is_dragged { tab.focus("The cliff") }
+    tab.resize(390, y.to_int_clamped(0, 400) + 4)
+    if pointer == :mouse {
+      tab.point_at(css("main"), x, y)
+      tab.pointer_down()
+      if is_dragged { tab.point_at(css("main"), x + 60.0, y) }
+      tab.pointer_up()
+    } else {
+      tab.finger_down(css("main"), x, y)
+      if is_dragged { tab.finger_move(css("main"), x + 60.0, y) }
+      tab.finger_up()
+    }
+
+    expect (level, tab.is_focused("Tide"), tide(tab)) == (level, true, name.title)
+    expect (level, tab.bounding_box(cell(0, 0))) == (level, top)
+    tab.press(if name == :high { "down" } else { "up" })
+    expect (level, tide(tab)) == (level, if name == :middle { "High" } else { "Middle" })
+    expect place(tab) == "Row 1, column 1: unknown"
+  }
 }
 
 test "a solved cave's sea waits for as long as the float is held" {
