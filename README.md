@@ -56,10 +56,12 @@ These must always hold.
 The owner gave these too.
 
 - The keys for Undo and Redo are off while there's nothing to undo or to redo. A stroke that has shaded something counts as something to undo. Both keys work in a solved cave.
+- Any press or drag on the pole, its names or its float gives the slider the focus, without scrolling the page.
 
 These are this page's choices.
 
 - Like any move, a stroke that has shaded something leaves nothing to redo. The buttons go by the same rule as the keys.
+- A press on the pole's top or foot, beyond the slider's ends, gives it the focus and leaves the tide alone.
 
 ### Trials
 
@@ -183,7 +185,7 @@ The proofs cover the rules, and not the page that uses them. So it's only tested
 - Auto wall on the page: its switch and key, reloads and other tabs, when a stroke is judged, and that a wall is undone with its move.
 - That pencil and the guess show by light and dark alone, wet and dry, in cells of 20 pixels and of 47. Whether that's "at a glance" was judged by eye.
 - That Start over clears nothing until you agree, and where the keyboard's place goes.
-- That a press on the float keeps the tide, and one on a name sets it. Their edges are found in the canvas's pixels and pressed, for each spacing of the waterlines in three windows.
+- That a press on the float keeps the tide, and one on a name sets it. Their edges are found in the canvas's pixels and pressed, for each spacing of the waterlines in three windows. Also that a press on each part of the pole gives the slider the keys.
 - That the labels tell of just the symbols on the canvas. Every cell's label is compared with its pixels, in three caves.
 - That the picture comes back. One script ends Chromium's graphics process, and another wipes each choice of the canvases in each order. The page relies on the browser to say that it has restored a canvas.
 - Which sounds are asked for, that the speaker is woken for them, and that their pitches are those of the solved cave's chambers. Nobody has listened to them, or tried the page with a screen reader.

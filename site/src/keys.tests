@@ -1,6 +1,7 @@
 import test_tabs { BrowserTab, css, role }
 import ./player {
-  almost_solve, cell, contents, go_to, open_game, place, remark, row_marks, saved_logbook, solve, tide,
+  almost_solve, cell, contents, go_to, open_game, place, remark, row_marks, saved_logbook, solve,
+  tide,
 }
 
 with test_tabs

@@ -193,7 +193,7 @@ test "the slider's keys go on from a click on the pole" {
   }
 }
 
-test "the arrows move the tide after a click on a name or the float, and H still works" {
+test "the arrows move the tide after a click on a name or the float, and shortcuts still work" {
   set_time_limit(120s)
   tab = open_game()
   tab.reload()
@@ -201,6 +201,8 @@ test "the arrows move the tide after a click on a name or the float, and H still
   click_pole(tab, 3, 0.0)
   tab.press("up")
   expect tide(tab) == "High" and place(tab) == "Row 2, column 2: hollow"
+  tab.press("ctrl+z")
+  expect place(tab) == "Row 2, column 2: unknown"
   tab.reload()
   wait(1s)
   click_pole(tab, 2, 0.0)

@@ -1,3 +1,13 @@
+/* The pole runs on above and below the slider, where a press only gives that the focus. */
+.pole {
+  position: absolute;
+  top: calc(var(--cell) * (var(--high) - 0.5) - 16px);
+  right: calc(100% + var(--cell) * 0.42 + 20px);
+  bottom: calc(var(--cell) * -1);
+  width: 16px;
+  touch-action: none;
+}
+
 /* It reaches past the highest and the lowest waterline, far enough to take in all of the float. */
 .tide {
   --span: calc(var(--cell) * (var(--low) - var(--high)));
@@ -15,7 +25,7 @@
   -webkit-user-select: none;
   -webkit-tap-highlight-color: transparent;
 
-  &:has(:focus-visible) { outline: 2px solid white }
+  &:has(:focus-visible), &.keyed:focus-within { outline: 2px solid white }
 
   input {
     appearance: none;

@@ -1,4 +1,5 @@
 // The tide's slider lies unseen over the pole, whose float the canvas draws as its handle.
+import browser
 import page
 import ../breath
 import ../play
@@ -13,19 +14,34 @@ data Grip { pointer: Int, offset: F64 }
 
 var grip: Grip? = none
 
+// A press gives the focus without its outline, which waits for a key, as the board's does.
+var has_had_key = false
+
 // The input is for the keys and for screen readers. It mustn't follow the pointer, since its stops
-// are evenly spaced and the waterlines needn't be. A click on the label still gives it the focus.
+// are evenly spaced and the waterlines needn't be.
 pub view TideSlider() {
+  <div
+    class="pole"
+    style.--high={play.cave.waterline(:high)}
+    on.pointerdown={take_keys(event)}
+    on.mousedown.prevent={}
+  ></div>
   <label
     class="tide"
+    class.keyed={@has_had_key}
     style.--high={play.cave.waterline(:high)}
     style.--low={play.cave.waterline(:low)}
-    on.pointerdown={press(event)}
+    on.pointerdown={
+      take_keys(event)
+      press(event)
+    }
+    on.mousedown.prevent={}
     on.pointermove={move(event)}
     on.pointerup={release(event.id)}
     on.lostpointercapture={release(event.id)}
   >
     <input
+      id="tide"
       type="range"
       aria-label="Tide"
       aria-orientation="vertical"
@@ -33,11 +49,18 @@ pub view TideSlider() {
       min="0"
       max="2"
       value={Int(play.tide)}
-      on.mousedown.prevent={}
+      on.keydown={@has_had_key = true}
       on.touchstart.prevent={}
       on.input={breath.slide_tide(Tide.all[value])}
     />
   </label>
+}
+
+// The browser would do this itself, if a press weren't kept from moving the input.
+fn take_keys(event: PointerEvent) {
+  if double_press.is_second_half(event) { return }
+  @has_had_key = false
+  document.element("input#tide").focus(focus_visible: false, prevent_scroll: true)
 }
 
 fn press(event: PointerEvent) {
