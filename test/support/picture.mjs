@@ -42,3 +42,27 @@ export function countChanged(before, after) {
 export function isIn(box, { x, y }) {
   return box.x <= x && x < box.x + box.width && box.y <= y && y < box.y + box.height
 }
+
+function luminance(color) {
+  const [red, green, blue] = color.map(value => value / 255)
+    .map(value => value <= 0.04045 ? value / 12.92 : ((value + 0.055) / 1.055) ** 2.4)
+  return 0.2126 * red + 0.7152 * green + 0.0722 * blue
+}
+
+// WCAG's ratio, from 1 to 21. It asks for 4.5 of text, and 3 of a mark that shows a state.
+function contrast(first, second) {
+  const [darker, lighter] = [luminance(first), luminance(second)].sort((a, b) => a - b)
+  return (lighter + 0.05) / (darker + 0.05)
+}
+
+// The pixels of `after` that are plainly different from how they were.
+export function plainlyChanged(before, after) {
+  return after.filter(({ color }, i) => contrast(color, before[i].color) >= 3)
+}
+
+// How well the boldest of these pixels stands out from their commonest color.
+export function boldness(pixels) {
+  const groups = [...Map.groupBy(pixels, pixel => `${pixel.color}`).values()]
+  const [ground] = groups.sort((a, b) => b.length - a.length)
+  return Math.max(...groups.map(group => contrast(group[0].color, ground[0].color)))
+}
