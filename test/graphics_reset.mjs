@@ -3,7 +3,7 @@
 import assert from "node:assert/strict"
 import test from "node:test"
 import { keepPens, lessMotion, withGame } from "./support/chromium.mjs"
-import { countChanged, isIn } from "./support/picture.mjs"
+import { changed, isIn } from "./support/picture.mjs"
 
 // With these, canvases are kept by the graphics process, even on a machine that has no GPU.
 const flags = [
@@ -47,7 +47,7 @@ test("the cliff and its rock come back after each reset, and Undo is as it was",
     const before = await look()
     for (const reset of ["first", "second"]) {
       await resetGraphics(tab)
-      assert.equal(countChanged(before, await look()), 0, `after the ${reset} reset`)
+      assert.equal(changed(before, await look()).length, 0, `after the ${reset} reset`)
     }
 
     await tab.choose("Undo")
@@ -62,6 +62,6 @@ test("with less motion, the picture is just what it was before each reset", () =
     const before = await tab.pixels()
     for (const reset of ["first", "second"]) {
       await resetGraphics(tab)
-      assert.equal(countChanged(before, await tab.pixels()), 0, `after the ${reset} reset`)
+      assert.equal(changed(before, await tab.pixels()).length, 0, `after the ${reset} reset`)
     }
   }))

@@ -15,10 +15,7 @@ const meanwhile = {
   "nothing": async () => {},
   "a move": tab => tab.press(..."hhh3"),
   "a resize": async tab => tab.resize(await tab.run(() => innerWidth) + 10, 480),
-  "solving the cave": async tab => {
-    while (!await tab.run(() => document.querySelector(".onward"))) await tab.press(..."hhh3")
-    await tab.until(() => !document.querySelector(".signs").checkVisibility({ visibilityProperty: true }))
-  },
+  "solving the cave": tab => tab.solve(),
 }
 
 // A real reset takes every canvas at once, but the standard lets a browser take any, and give each

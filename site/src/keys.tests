@@ -280,3 +280,25 @@ test "a key is off just when its button is, and then it does nothing at all" {
     expect row_marks(tab, 2) == "?.???"
   }
 }
+
+fn is_place_in_sight(tab: BrowserTab, height: Int) -> Bool {
+  box = tab.bounding_box(css(".cursor"))
+  0.0 <= box.y and box.y + box.height <= F64(height)
+}
+
+test "in a window that scrolls, the keyboard's place stays in sight while the board has the keys" {
+  set_time_limit(120s)
+  tab = open_game()
+  tab.set_reduced_motion(true)
+  go_to(tab, "Giant's Bellows")
+  (width, height) = each((320, 200), (640, 160))
+  tab.resize(width, height)
+  tab.focus("Tide")
+  tab.scroll_by(css("main"), 0.0, 1000.0)
+  for (key, times) in [("tab", 1), ("down", 10), ("h", 1), ("down", 10), ("up", 10)] {
+    for _ in 0..times {
+      tab.press(key)
+      expect (place(tab), is_place_in_sight(tab, height)) == (place(tab), true)
+    }
+  }
+}

@@ -85,6 +85,7 @@ export function keepPens() {
   }
 }
 
+const margin = 12
 const keyCodes = { Tab: 9, Enter: 13, Escape: 27, " ": 32, ArrowLeft: 37, ArrowUp: 38, ArrowRight: 39, ArrowDown: 40 }
 
 class Tab {
@@ -141,6 +142,13 @@ class Tab {
     await this.settle()
   }
 
+  async click({ x, y, width, height }) {
+    const event = { x: x + width / 2, y: y + height / 2, button: "left", clickCount: 1 }
+    for (const type of ["mousePressed", "mouseReleased"]) await this.send("Input.dispatchMouseEvent", { ...event, type })
+    await this.send("Input.dispatchMouseEvent", { type: "mouseMoved", x: 0, y: 0 })
+    await this.settle()
+  }
+
   // Presses the button that has this label, or whose label starts with it and a colon.
   async choose(label) {
     await this.run(label => [...document.querySelectorAll("button")]
@@ -148,27 +156,43 @@ class Tab {
     await this.press("Enter")
   }
 
+  async tabToBoard() {
+    for (let presses = 0; !await this.run(() => document.activeElement.role === "grid"); presses++) {
+      if (presses === 30) throw new Error("Tab never reached the board")
+      await this.press("Tab")
+    }
+  }
+
   async goTo(cave) {
     await this.choose("Caves")
     await this.choose(cave)
+  }
+
+  // This takes hints until the cave is solved, and leaves it at high tide with its signs gone.
+  async solve() {
+    while (!await this.run(() => document.querySelector(".onward") !== null)) await this.press(..."hhh3")
+    await this.until(() => !document.querySelector(".signs").checkVisibility({ visibilityProperty: true }))
   }
 
   labels() {
     return this.run(() => [...document.querySelectorAll("[role=gridcell]")].map(cell => cell.ariaLabel))
   }
 
-  // Where each match is on the page.
+  // Where each match is in the window.
   boxes(selector) {
-    return this.run(selector => [...document.querySelectorAll(selector)].map(element => {
-      const { x, y, width, height } = element.getBoundingClientRect()
-      return { x: x + scrollX, y: y + scrollY, width, height }
-    }), selector)
+    return this.run(selector =>
+      [...document.querySelectorAll(selector)].map(element => element.getBoundingClientRect().toJSON()), selector)
   }
 
-  // What the player sees in a box, or in the whole window.
+  // What the player sees in the window. For speed, it may be cut down to a box and a margin round it.
   async pixels(box) {
-    const clip = box && { ...box, scale: 1 }
+    const [left, top] = box ? [box.x, box.y].map(edge => Math.max(Math.floor(edge) - margin, 0)) : [0, 0]
+    const clip = box && {
+      x: left + await this.run(() => scrollX), y: top + await this.run(() => scrollY),
+      width: Math.ceil(box.width) + 2 * margin, height: Math.ceil(box.height) + 2 * margin, scale: 1,
+    }
+
     const { data } = await this.send("Page.captureScreenshot", { clip, optimizeForSpeed: true })
-    return pixelsOf(Buffer.from(data, "base64"))
+    return pixelsOf(Buffer.from(data, "base64"), left, top)
   }
 }

@@ -23,19 +23,20 @@ export async function isReadable(tab, selector) {
     return boxes.map(({ x, y, width, height }) => ({ x, y: y + height / 6, width, height: height * 2 / 3 }))
   }, selector)
 
-  const pixels = await tab.pixels()
+  const pixels = await tab.pixels(...await tab.boxes(selector))
   return parts.length > 0 && parts.every(part => boldness(pixels.filter(pixel => isIn(part, pixel))) >= 4.5)
 }
 
-// The pixels of the window that plainly change, when `change` is made in the page.
-export async function effectOf(tab, change, ...values) {
-  const before = await tab.pixels()
+// The pixels round a box that plainly change, when `change` is made in the page.
+export async function effectOf(tab, box, change, ...values) {
+  const before = await tab.pixels(box)
   await tab.run(change, ...values)
   await tab.settle()
-  return plainlyChanged(before, await tab.pixels())
+  return plainlyChanged(before, await tab.pixels(box))
 }
 
-// Whether these pixels mark just this box: there are some near each side, and none far outside.
+// Whether these pixels mark just this box: there are some near each side, and none far outside,
+// apart from the odd one that Chromium leaves behind where an outline has been.
 export function isOutline(pixels, { x, y, width, height }, reach) {
   const sides = [
     { x: x - reach, y, width: reach + width * 0.4, height },
@@ -45,6 +46,6 @@ export function isOutline(pixels, { x, y, width, height }, reach) {
   ]
 
   const whole = { x: x - reach, y: y - reach, width: width + 2 * reach, height: height + 2 * reach }
-  return pixels.every(pixel => isIn(whole, pixel))
+  return pixels.filter(pixel => !isIn(whole, pixel)).length < 10
     && sides.every(side => pixels.filter(pixel => isIn(side, pixel)).length >= Math.min(width, height))
 }

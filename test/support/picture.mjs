@@ -2,7 +2,7 @@
 import { inflateSync } from "node:zlib"
 
 // Each pixel has `x`, `y` and a `color` of [red, green, blue].
-export function pixelsOf(png) {
+export function pixelsOf(png, left, top) {
   const [width, height, channels] = [png.readUInt32BE(16), png.readUInt32BE(20), png[25] === 6 ? 4 : 3]
   const chunks = []
   for (let at = 8; at < png.length; at += png.readUInt32BE(at) + 12) {
@@ -19,7 +19,7 @@ export function pixelsOf(png) {
     }
 
     for (let x = 0, i = 0; x < width; x++, i += channels) {
-      pixels.push({ x, y, color: [row[i], row[i + 1], row[i + 2]] })
+      pixels.push({ x: left + x, y: top + y, color: [row[i], row[i + 1], row[i + 2]] })
     }
 
     above = row
@@ -34,9 +34,9 @@ function predicted(filter, left, up, corner) {
   return [left, up, corner].reduce((best, next) => distance(next) < distance(best) ? next : best)
 }
 
-// How many pixels differ between two pictures of one size.
-export function countChanged(before, after) {
-  return before.filter(({ color }, i) => color.some((value, c) => value !== after[i].color[c])).length
+// The pixels of `after` that aren't as they were.
+export function changed(before, after) {
+  return after.filter(({ color }, i) => color.some((value, c) => value !== before[i].color[c]))
 }
 
 export function isIn(box, { x, y }) {
