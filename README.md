@@ -51,17 +51,22 @@ The brief left these open, so they're this page's choices.
 These must always hold.
 
 - The picture always comes back to showing your whole chart, whatever the browser did to its canvases. It's repainted as soon as the browser restores one, with less motion too.
+- While the board has the keyboard, you can see which cell Space would shade. Its outline goes inside a hint's ring.
 - A key that's off does nothing at all, so it neither ends a stroke nor puts a hint away.
 
 The owner gave these too.
 
 - The keys for Undo and Redo are off while there's nothing to undo or to redo. A stroke that has shaded something counts as something to undo. Both keys work in a solved cave.
 - Any press or drag on the pole, its names or its float gives the slider the focus, without scrolling the page.
+- In a high contrast theme, light or dark, every control can be read, and shows whether it's chosen, disabled or focused.
+
+**A question for the owner: should a click outline its cell in the ordinary look?** A click gives the board the keyboard, but the ordinary look was to stay as it is. So there the outline waits for the first key, and until then the place is the cell that was pressed. In high contrast it shows at once.
 
 These are this page's choices.
 
 - Like any move, a stroke that has shaded something leaves nothing to redo. The buttons go by the same rule as the keys.
 - A press on the pole's top or foot, beyond the slider's ends, gives it the focus and leaves the tide alone.
+- In high contrast the scene keeps its colors, and a flagged reading stays red. What's chosen is filled in, and a disabled button loses its border.
 
 ### Trials
 
@@ -188,6 +193,7 @@ The proofs cover the rules, and not the page that uses them. So it's only tested
 - That a press on the float keeps the tide, and one on a name sets it. Their edges are found in the canvas's pixels and pressed, for each spacing of the waterlines in three windows. Also that a press on each part of the pole gives the slider the keys.
 - That the labels tell of just the symbols on the canvas. Every cell's label is compared with its pixels, in three caves.
 - That the picture comes back. One script ends Chromium's graphics process, and another wipes each choice of the canvases in each order. The page relies on the browser to say that it has restored a canvas.
+- High contrast, in Chromium's own light and dark themes. Scripts judge screenshots of each kind of control on each screen, and of the keyboard's place on every cell of one cave. Nobody has tried a real device's theme.
 - Which sounds are asked for, that the speaker is woken for them, and that their pitches are those of the solved cave's chambers. Nobody has listened to them, or tried the page with a screen reader.
 
 ## The code

@@ -72,3 +72,21 @@
 }
 
 .game dialog { border-color: rgb(255 255 255 / 0.14); background: #12233a; --muted-foreground: #a9bace }
+
+/* A high contrast theme recolors all but the canvas, so whatever lies over that needs the theme's
+   ground behind it. It also drops shadows and backgrounds, so states can't rest on those. */
+@media (forced-colors: active) {
+  .game > header nav { margin-block: -0.4rem; padding: 0.4rem; background: Canvas }
+  .swatch { forced-color-adjust: none }
+  .game :focus-visible { outline-color: CanvasText }
+  .game button:disabled { border-color: Canvas; color: GrayText; opacity: 1 }
+
+  .game button:is([aria-pressed="true"], [aria-current="true"]) {
+    border-color: Highlight;
+    background: Highlight;
+    box-shadow: none;
+    color: HighlightText;
+
+    small { color: inherit }
+  }
+}

@@ -12,7 +12,7 @@ for (const theme of themes) {
     await tab.tabToBoard()
     await tab.press("ArrowDown", "ArrowDown", "ArrowRight", " ")
     const [dug] = await tab.boxes("[aria-label='Row 3, column 2: hollow']")
-    assert.ok(isOutline(await effectOf(tab, dug, () => document.activeElement.blur()), dug, 4))
+    assert.ok(isOutline(await effectOf(tab, dug, () => document.activeElement.blur()), dug))
   }))
 
   test(`in a ${theme} theme, the icon buttons can be read`, () => withTheme(theme, async tab => {
@@ -111,10 +111,11 @@ async function faultsOf(tab, { selector, label, hasState, isDisabled }) {
   if (hasState) {
     if ((await effectOf(tab, box, flipState, selector)).length < box.width + box.height) faults.push("hides its state")
     await tab.run(flipState, selector)
+    await tab.settle()
   }
 
   const focus = selector => document.querySelector(selector).focus({ focusVisible: true })
-  if (!isDisabled && !isOutline(await effectOf(tab, box, focus, selector), box, 7)) faults.push("hides its focus")
+  if (!isDisabled && !isOutline(await effectOf(tab, box, focus, selector), box)) faults.push("hides its focus")
   return faults
 }
 

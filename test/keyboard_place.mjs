@@ -24,7 +24,7 @@ async function faultsOnEveryCell(tab, ringShare) {
   for (const [i, cell] of cells.entries()) {
     // No one color stands out on both paper and a hollow, so the outline needs a light and a dark.
     const seen = await tab.pixels(board), outline = changed(plain, seen)
-    if (!isOutline(outline, cell, 4) || boldness(outline) < 7) faults.push(`no outline at ${labels[i]}`)
+    if (!isOutline(outline, cell) || boldness(outline) < 7) faults.push(`no outline at ${labels[i]}`)
     if (ringSize(seen) < ringSize(plain) * ringShare) faults.push(`the ring is hidden from ${labels[i]}`)
     await tab.press(...(i + 1) % columns ? ["ArrowRight"] : ["ArrowDown", ...Array(columns).fill("ArrowLeft")])
   }
@@ -44,7 +44,7 @@ for (const theme of themes) {
     for (const selector of ["[aria-label^='Row 2, column 3']", ".tide"]) {
       const [box] = await tab.boxes(selector)
       await tab.click(box)
-      assert.ok(isOutline(await effectOf(tab, box, blur), box, 7), selector)
+      assert.ok(isOutline(await effectOf(tab, box, blur), box), selector)
     }
   }))
 }

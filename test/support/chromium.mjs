@@ -49,6 +49,7 @@ export async function withGame({ flags = [], media = {}, setUp = () => {} }, use
   const profile = await mkdtemp(join(tmpdir(), "sea-cave-"))
   const chromium = spawn(process.env.CHROME_PATH || "chromium", [
     "--headless", "--remote-debugging-pipe", `--user-data-dir=${profile}`, "--mute-audio",
+    "--disable-partial-raster", // Without this, an outline that moves leaves faint pixels behind.
     ...(process.env.STET_NO_BROWSER_SANDBOX ? ["--no-sandbox"] : []), ...flags,
   ], { stdio: ["ignore", "ignore", "ignore", "pipe", "pipe"] })
   const exit = once(chromium, "exit")
@@ -110,9 +111,13 @@ class Tab {
     }
   }
 
-  // Waits until the page has drawn all that has happened.
+  // Waits until the page has drawn all that has happened, and whatever fades has finished.
   settle() {
-    return this.run(() => new Promise(done => requestAnimationFrame(() => requestAnimationFrame(done))))
+    return this.run(async () => {
+      await new Promise(requestAnimationFrame)
+      await Promise.allSettled(document.getAnimations().map(animation => animation.finished))
+      await new Promise(requestAnimationFrame)
+    })
   }
 
   async load(url) {
@@ -151,8 +156,13 @@ class Tab {
 
   // Presses the button that has this label, or whose label starts with it and a colon.
   async choose(label) {
-    await this.run(label => [...document.querySelectorAll("button")]
-      .find(button => (button.ariaLabel ?? button.innerText).trim().split(":")[0] === label).focus(), label)
+    await this.run(label => {
+      const button = [...document.querySelectorAll("button")]
+        .find(button => (button.ariaLabel ?? button.innerText).trim().split(":")[0] === label)
+      button.focus()
+      if (document.activeElement !== button) throw new Error(`${label} can't be pressed`)
+    }, label)
+
     await this.press("Enter")
   }
 
@@ -168,10 +178,9 @@ class Tab {
     await this.choose(cave)
   }
 
-  // This takes hints until the cave is solved, and leaves it at high tide with its signs gone.
+  // This takes hints until the cave is solved, and leaves it at high tide.
   async solve() {
     while (!await this.run(() => document.querySelector(".onward") !== null)) await this.press(..."hhh3")
-    await this.until(() => !document.querySelector(".signs").checkVisibility({ visibilityProperty: true }))
   }
 
   labels() {
@@ -188,7 +197,7 @@ class Tab {
   async pixels(box) {
     const [left, top] = box ? [box.x, box.y].map(edge => Math.max(Math.floor(edge) - margin, 0)) : [0, 0]
     const clip = box && {
-      x: left + await this.run(() => scrollX), y: top + await this.run(() => scrollY),
+      x: left, y: top + await this.run(() => scrollY),
       width: Math.ceil(box.width) + 2 * margin, height: Math.ceil(box.height) + 2 * margin, scale: 1,
     }
 

@@ -35,9 +35,9 @@ export async function effectOf(tab, box, change, ...values) {
   return plainlyChanged(before, await tab.pixels(box))
 }
 
-// Whether these pixels mark just this box: there are some near each side, and none far outside,
-// apart from the odd one that Chromium leaves behind where an outline has been.
-export function isOutline(pixels, { x, y, width, height }, reach) {
+// Whether these pixels mark just this box: there are some near each side, and none far outside.
+export function isOutline(pixels, { x, y, width, height }) {
+  const reach = 7
   const sides = [
     { x: x - reach, y, width: reach + width * 0.4, height },
     { x: x + width * 0.6, y, width: reach + width * 0.4, height },
@@ -46,6 +46,6 @@ export function isOutline(pixels, { x, y, width, height }, reach) {
   ]
 
   const whole = { x: x - reach, y: y - reach, width: width + 2 * reach, height: height + 2 * reach }
-  return pixels.filter(pixel => !isIn(whole, pixel)).length < 10
+  return pixels.every(pixel => isIn(whole, pixel))
     && sides.every(side => pixels.filter(pixel => isIn(side, pixel)).length >= Math.min(width, height))
 }

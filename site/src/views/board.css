@@ -64,11 +64,10 @@
 
 [role="gridcell"] { border-radius: 12% }
 
-.cells:focus-visible .cursor {
+.cursor {
   position: relative;
 
   &::after {
-    content: "";
     position: absolute;
     inset: 0;
     border-radius: inherit;
@@ -77,6 +76,15 @@
 
   /* It would hide a hint's ring, so it goes inside that. */
   &.ringed::after { inset: 27% }
+}
+
+.cells:focus-visible .cursor::after { content: "" }
+
+/* The canvas keeps its colors, so the outline does too. It shows after a click as well as a key,
+   and stays within its cell. */
+@media (forced-colors: active) {
+  .cursor::after { forced-color-adjust: none; inset: 3px }
+  .cells:focus .cursor::after { content: "" }
 }
 
 @media (hover: hover) {

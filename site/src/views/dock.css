@@ -140,3 +140,12 @@
   .choices .pill { height: 2.5rem; font-size: 0.875rem }
   .endings .pill { flex: auto }
 }
+
+@media (forced-colors: active) {
+  .dock { background: Canvas }
+  .pill.onward { border: 1px solid }
+  .endings .pill:disabled { opacity: 1 }
+
+  /* Its name gets a backing, which would otherwise cover the outline. */
+  .auto-wall input { position: relative }
+}

@@ -81,3 +81,15 @@
     stroke-width: 4;
   }
 }
+
+/* The present tide's readings are filled in, and a flagged one stays red. The focus goes inside,
+   since any of those colors may lie next to it. */
+@media (forced-colors: active) {
+  .reading {
+    &.current { forced-color-adjust: none; border-color: Highlight; background: Highlight; color: HighlightText }
+    &.too_much, &.too_little { forced-color-adjust: none; border: 2px solid #c6281c; background: white; color: #c6281c }
+    &.current:is(.too_much, .too_little) { background: #c6281c; color: white }
+  }
+
+  .sign .reading:focus-visible { outline-color: currentcolor; outline-offset: -4px }
+}

@@ -41,3 +41,8 @@
     cursor: inherit;
   }
 }
+
+/* As on the board, the outline is light and dark, and shows after a press as well as a key. */
+@media (forced-colors: active) {
+  .tide:focus-within { forced-color-adjust: none; outline: 2px solid white; box-shadow: 0 0 0 5px var(--ink) }
+}
