@@ -66,6 +66,7 @@ These are this page's choices.
 
 - Like any move, a stroke that has shaded something leaves nothing to redo. The buttons go by the same rule as the keys.
 - A press on the pole's top or foot, beyond the slider's ends, gives it the focus and leaves the tide alone.
+- In a window that scrolls, the page follows the keyboard's place while the keys are in use on the board, but never during a stroke.
 - In high contrast the scene keeps its colors, and a flagged reading stays red. What's chosen is filled in, and a disabled button loses its border.
 
 ### Trials
@@ -189,7 +190,7 @@ The proofs cover the rules, and not the page that uses them. So it's only tested
 - When a reason that's acted out stays as the remark, and what puts it away.
 - Auto wall on the page: its switch and key, reloads and other tabs, when a stroke is judged, and that a wall is undone with its move.
 - That pencil and the guess show by light and dark alone, wet and dry, in cells of 20 pixels and of 47. Whether that's "at a glance" was judged by eye.
-- That Start over clears nothing until you agree, and where the keyboard's place goes.
+- That Start over clears nothing until you agree, where the keyboard's place goes, and that it stays in sight.
 - That a press on the float keeps the tide, and one on a name sets it. Their edges are found in the canvas's pixels and pressed, for each spacing of the waterlines in three windows. Also that a press on each part of the pole gives the slider the keys.
 - That the labels tell of just the symbols on the canvas. Every cell's label is compared with its pixels, in three caves.
 - That the picture comes back. One script ends Chromium's graphics process, and another wipes each choice of the canvases in each order. The page relies on the browser to say that it has restored a canvas.

@@ -302,3 +302,15 @@ test "in a window that scrolls, the keyboard's place stays in sight while the bo
     }
   }
 }
+
+test "a stroke doesn't scroll the page, even on a cell that's partly out of sight" {
+  set_time_limit(120s)
+  tab = open_game()
+  tab.resize(320, 300)
+  tab.press_in("The cliff", "right")
+  box = tab.bounding_box(cell(0, 2))
+  tab.resize(320, box.y.to_int_clamped(0, 300) + 10)
+  tab.point_at(css("main"), box.x + 5.0, box.y + 5.0)
+  tab.pointer_down()
+  expect tab.bounding_box(cell(0, 2)) == box and row_marks(tab, 2) == ".????"
+}

@@ -42,6 +42,7 @@ pub live chart = if @is_won { filled_in(@survey.chart) } else { @survey.chart }
 pub live row_count = @cave.waterline(:low) + 1
 pub live is_blank = @survey.is_blank()
 pub live is_in_trial = @survey.trial is not none
+pub live is_stroking = @drag is not none
 pub live is_asking = @asked_about is not none
 
 // A stroke that has shaded something counts as the latest move, though it isn't in the history yet.

@@ -66,6 +66,7 @@
 
 .cursor {
   position: relative;
+  scroll-margin: 6px;
 
   &::after {
     position: absolute;

@@ -30,12 +30,19 @@ pub view Board() {
 }
 
 view Grid() {
+  task follow_cursor {
+    restart on play.cursor
+
+    show_cursor()
+  }
+
   <div
     class="cells"
     role="grid"
     aria-label="The cliff"
     aria-activedescendant="cell-{play.cursor}"
     tabindex="0"
+    on.focus={show_cursor()}
     on.keydown={press_key(event)}
     on.pointerdown={press(event)}
     on.pointermove={play.move(event.id, in_cells(event.x, event), in_cells(event.y, event))}
@@ -60,6 +67,12 @@ view Grid() {
       </div>
     }
   </div>
+}
+
+// The page may scroll to the keyboard's place, but not under a pointer that's using the board.
+fn show_cursor() {
+  if play.is_stroking or Window.find(".cells:focus-visible", "class").is_empty() { return }
+  Window.scroll_into_view("cell-{play.cursor}")
 }
 
 fn press(event: PointerEvent) {
