@@ -37,13 +37,14 @@ The brief left these open, so they're this page's choices.
 - A cave is solved once your hollows obey rules 1 and 2, and you've let go of the brush. What's still unshaded then becomes rock.
 - A cave stays charted in the atlas when you play it again. Undo doesn't outlast a reload, a change of cave, or a move that another tab makes in the same cave.
 - A press on the float, even while it's gliding, leaves the tide alone until it's dragged. A press on the slider's other parts, such as a name, sets the tide whose waterline is nearest. A solved cave's sea waits while the float is held, and for six seconds more.
-- A reload opens the cave that was last chosen in any tab.
+- A reload opens the cave that was last chosen in any tab, but see Limits.
+- A logbook that can't be read starts afresh, with no message. The owner settled that.
 - Start over asks first, and clears only the chart that it asked about: if another tab changes that chart, the question closes. Keeping the chart keeps Undo, Redo and any hint too. The game's keys do nothing while the question is up. Chart it again, on a solved cave, doesn't ask.
 - A cell's label tells of pencil, the guess, a cut-off mark, a hint's ring, a small mark and a bubble, in that order, just while the canvas shows them there.
 - When a cave opens, the keyboard's place is its first cell that isn't given, reading by rows. Choosing the cave that's already open leaves the place alone. It moves to a cell when a hint first rings that, and the focus stays where it was.
 - The second half of a double click or tap in a dialog doesn't reach the board.
 - In a window that's too short for cells of about 20 pixels, the page scrolls.
-- Sound starts once the first click or key press after a load is over, so a first stroke may be silent.
+- Sound starts once the first click or key press after a load is over, so a first stroke may be silent. See Limits too.
 - If your device asks for less motion, the scene is still, and a solved cave waits for you to move the tide.
 
 ### Seeing the game, and its keys
@@ -87,7 +88,7 @@ The owner gave these too.
 - Starting a trial and ending it are each one move for Undo and Redo. A stroke that's under way ends first.
 - Start over needs some ink or pencil. It clears both, and ends the trial.
 - Each cave's trial is saved with its guess, even if it's empty, and to other tabs it's part of the chart. Pencil makes a cave Begun, and an empty trial doesn't. A saved trial that doesn't fit its cave or its ink is dropped, and the ink stays.
-- The board stays put when a trial starts or ends. A double press on a trial's button acts once. If a focused button goes, the focus passes to one that replaces it.
+- The board stays put when a trial starts or ends. A double click or tap on a trial's button acts once, but each press of Enter counts, however quick. If a focused button goes, the focus passes to one that replaces it.
 
 These are this page's choices.
 
@@ -111,14 +112,21 @@ The owner gave these too.
 - While it's on, a move that turns a cell hollow also walls each reading that's met after the move and wasn't before, at all three tides. It goes by the chart, and never consults the real cave.
 - A stroke is judged when it's let go, against the chart from before it.
 - The wall is part of its move, for Undo and Redo. Those two never build a wall, and nor does starting a trial.
+- Rule out builds no wall, even when it turns a cell hollow.
 - In a trial, the wall is pencil. Afterwards it's ordinary rock, which can be rubbed out, and stays if the hollow is rubbed out.
-
-**A question for the owner: should Rule out build a wall?** It can turn a cell hollow, and Auto wall was asked for on every such move. But "Rule out changes just one cell of ink" must always hold, so Rule out builds none.
 
 These are this page's choices.
 
 - The switch is in the dock, so a solved cave doesn't show it. Its key still works there, as the brush's does, and holding the key switches it once.
 - Switching it neither ends a stroke nor puts a hint away. A stroke goes by the switch as it is when the stroke ends, and one that's ended by a key gets its wall before the key acts.
+
+## Limits
+
+These three rare bugs are known, and the owner has chosen to leave them.
+
+- Choosing the cave that's already open isn't remembered over another tab's choice, so a reload opens the other tab's cave.
+- Space during the stroke that solves a cave can rub its cell out. The cave still counts as charted.
+- Sound can start late if Shift or Escape is the first key after a load. Clicks in the next two seconds or so don't start it.
 
 ## What's proved
 
@@ -207,6 +215,8 @@ The proofs cover the rules, and not the page that uses them. So it's only tested
 | views/ | The signs, the tools, the dialogs, and the unseen board and slider that lie over the canvas |
 | scene/ | The painting. Its text goes through a port, so that tests can read it |
 | sound/ | The synthesizer |
+
+The scripts in test/ are for what a page test can't ask of the browser: a graphics reset, and high contrast. To run one by itself, `stet build` and then set `SITE=site/tmp/site` for it.
 
 The caves were found by a throwaway search that isn't in this project, and then picked by hand. To add one, draw it in rules/atlas.stet, and the tests will say whether it can be deduced.
 

@@ -278,6 +278,15 @@ test "pressing twice on any of a trial's buttons acts once, whatever takes its p
   }
 }
 
+test "each press of Enter on a trial's button counts, however quick" {
+  tab = open_game()
+  tab.focus("What if?")
+  for is_expected in [true, false, true, false] {
+    tab.press("enter")
+    expect is_in_trial(tab) == is_expected
+  }
+}
+
 test "when a focused button goes, the focus passes to one that replaces it" {
   set_time_limit(120s)
   tab = open_game()

@@ -68,11 +68,14 @@ test "two tabs on different caves leave each other alone" {
   expect title(first) == "1. The Twins" and first.is_enabled("Undo")
 }
 
-test "saved text that makes no sense gives a fresh start" {
+test "saved text that makes no sense gives a fresh start, with no message" {
   tab = open_game()
+  tab.reload()
+  fresh = tab.screen()
   tab.store(:local, "sea-cave", each("[", `{"open_cave":"Atlantis","charts":{"The Twins":"."}}`))
   tab.reload()
   expect title(tab) == "1. The Twins" and row_marks(tab, 1) == "?????"
+  expect tab.screen() == fresh
 }
 
 test "the game goes on when nothing can be saved" {
