@@ -52,7 +52,7 @@ The brief left these open, so they're this page's choices.
 These must always hold.
 
 - The picture always comes back to showing your whole chart, whatever the browser did to its canvases. It's repainted as soon as the browser restores one, with less motion too.
-- While the board has the keyboard, you can see which cell Space would shade. Its outline goes inside a hint's ring.
+- While the board has the keyboard, an outline shows which cell Space would shade. After a click, the outline waits for the first key in the ordinary look, and shows at once in high contrast. It goes inside a hint's ring.
 - A key that's off does nothing at all, so it neither ends a stroke nor puts a hint away.
 
 The owner gave these too.
@@ -60,8 +60,6 @@ The owner gave these too.
 - The keys for Undo and Redo are off while there's nothing to undo or to redo. A stroke that has shaded something counts as something to undo. Both keys work in a solved cave.
 - Any press or drag on the pole, its names or its float gives the slider the focus, without scrolling the page.
 - In a high contrast theme, light or dark, every control can be read, and shows whether it's chosen, disabled or focused.
-
-**A question for the owner: should a click outline its cell in the ordinary look?** A click gives the board the keyboard, but the ordinary look was to stay as it is. So there the outline waits for the first key, and until then the place is the cell that was pressed. In high contrast it shows at once.
 
 These are this page's choices.
 
