@@ -16,29 +16,29 @@ test "the page opens on a cliff, between the sky and the sea" {
 test "the canvas draws each cell as it's marked" {
   set_time_limit(120s)
   tab = open_game()
-  tab.click(cell(0, 1))
-  tab.right_click(cell(2, 1))
-  (hollow, rock, paper) = (color_of(tab, 0, 1), color_of(tab, 2, 1), color_of(tab, 4, 1))
+  tab.click(cell(2, 1))
+  tab.right_click(cell(2, 3))
+  (hollow, rock, paper) = (color_of(tab, 2, 1), color_of(tab, 2, 3), color_of(tab, 2, 5))
   expect hollow.r < 60 and hollow.b > hollow.r
   expect 120 < rock.r < 190 and rock.b < 90
   expect paper.r > 200 and paper.b > 170
-  expect color_of(tab, 4, 4).b > 120 and color_of(tab, 3, 4).b < 100
+  expect color_of(tab, 5, 5).b > 120 and color_of(tab, 5, 4).b < 100
 }
 
 test "the sea floods the rows below the tide, and parts a shared chamber" {
   set_time_limit(120s)
   tab = open_game()
-  tab.drag(cell(1, 0), cell(1, 2))
-  tab.drag(cell(3, 0), cell(3, 3))
-  tab.click(cell(2, 2))
-  expect [2, 3].map(row => is_blue(color_of(tab, 3, row))) == [false, false]
+  tab.drag(cell(1, 2), cell(3, 2))
+  tab.drag(cell(1, 4), cell(4, 4))
+  tab.click(cell(3, 3))
+  expect [3, 4].map(row => is_blue(color_of(tab, row, 4))) == [false, false]
   tab.type("Tide", "1")
-  expect [2, 3].map(row => is_blue(color_of(tab, 3, row))) == [false, true]
+  expect [3, 4].map(row => is_blue(color_of(tab, row, 4))) == [false, true]
   tab.type("Tide", "2")
-  expect [1, 2].map(row => is_blue(color_of(tab, 3, row))) == [false, true]
+  expect [2, 3].map(row => is_blue(color_of(tab, row, 4))) == [false, true]
 
   // A's air is tinted amber, and B's pink.
-  (first, second) = (color_of(tab, 1, 1), color_of(tab, 3, 1))
+  (first, second) = (color_of(tab, 2, 2), color_of(tab, 2, 4))
   expect first.g > second.g and second.b > first.b + 8 and first.r > 50
 }
 
@@ -56,13 +56,13 @@ test "the widest and the tallest caves fit a phone, whichever way it's held" {
     expect box.y >= 0.0 and box.y + box.height <= F64(height)
   }
 
-  expect tab.bounding_box(cell(0, 3)).width >= 22.0
+  expect tab.bounding_box(cell(4, 1)).width >= 22.0
 }
 
 test "a short window still has a board to play on" {
   tab = open_game()
   tab.resize(568, 320)
-  expect tab.bounding_box(cell(0, 3)).width >= 18.0
+  expect tab.bounding_box(cell(4, 1)).width >= 18.0
 }
 
 test "on a small phone that's held sideways, the tip doesn't cover the header's buttons" {
@@ -89,7 +89,7 @@ test "in any window, the cells can be pressed and no part of the page covers ano
 
 fn layout_faults(tab: BrowserTab) -> List<Text> {
   var faults = List<Text>()
-  if tab.bounding_box(cell(0, 3)).width < 18.0 { faults.push("the cells are tiny") }
+  if tab.bounding_box(cell(4, 1)).width < 18.0 { faults.push("the cells are tiny") }
   if tab.overflows_horizontally(css("html")) { faults.push("it's too wide") }
   page = tab.bounding_box(css("main"))
   parts = tab.bounding_boxes(css("hgroup, nav, .sign, .tide, #board, .remark p, .tools"))
@@ -114,7 +114,7 @@ test "no chart is changed by pressing twice on something that leads to it" {
   tab.set_frame_rate(1)
   tab.resize(width, height)
   go_to(tab, "Limpet Hole")
-  tab.click(cell(1, 1))
+  tab.click(cell(2, 2))
   go_to(tab, "The Twins")
   solve(tab)
   charts = saved_logbook(tab).charts
@@ -146,8 +146,8 @@ test "the pole has a plate at each waterline, and its float at the tide's" {
   tab = open_game()
   wait(2s)
   pole = tab.bounding_box("Tide")
-  [high, middle, low] = [2, 3, 4].map(row => {
-    tab.color_at(css("#scene"), pole.x + 18.0, tab.bounding_box(cell(0, row)).y + 7.0)
+  [high, middle, low] = [3, 4, 5].map(row => {
+    tab.color_at(css("#scene"), pole.x + 18.0, tab.bounding_box(cell(row, 1)).y + 7.0)
   }) else panic("there are three tides")
 
   expect high.b > 220 and high.r > 240 and middle == high
@@ -160,7 +160,7 @@ test "a given rock has a pale fossil, and a given hollow has green glow-worms" {
   go_to(tab, "Lantern Gallery")
   tab.type("Tide", "0")
   wait(2s)
-  (fossil, worms) = (colors_across(tab, 0, 4), colors_across(tab, 2, 5))
+  (fossil, worms) = (colors_across(tab, 5, 1), colors_across(tab, 6, 3))
   expect fossil.any(is_pale) and not fossil.any(is_green)
   expect worms.any(is_green) and not worms.any(is_pale)
 }
@@ -169,8 +169,8 @@ fn is_pale(color: TestColor) -> Bool { color.r > 200 and color.r > color.b + 40 
 fn is_green(color: TestColor) -> Bool { color.g > 120 and color.g > color.r + 30 }
 
 // The canvas's colors along the middle of a cell.
-fn colors_across(tab: BrowserTab, column: Int, row: Int) -> List<TestColor> {
-  box = tab.bounding_box(cell(column, row))
+fn colors_across(tab: BrowserTab, row: Int, column: Int) -> List<TestColor> {
+  box = tab.bounding_box(cell(row, column))
   List.filled_by(24, step => {
     tab.color_at(
       css("#scene"),

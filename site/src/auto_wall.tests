@@ -1,4 +1,4 @@
-// Auto wall, as it's played on the page. Places are (row, column), from 1, as in the cells' labels.
+// Auto wall, as it's played on the page.
 import test_tabs { BrowserTab, css, role, wait }
 import ./player {
   Pointer, almost_solve, cell, contents, go_to, open_game, remark, row_marks, solve,
@@ -14,12 +14,8 @@ fn open_walling() -> BrowserTab {
 
 fn is_on(tab: BrowserTab) -> Bool { tab.is_checked(role(:switch, "Auto wall")) }
 
-fn place(row: Int, column: Int) -> Text { cell(column - 1, row - 1) }
-
-fn says(tab: BrowserTab, row: Int, column: Int) -> Text { contents(tab, column - 1, row - 1) }
-
 // The rows of The Twins that can be shaded.
-fn marks(tab: BrowserTab) -> Text { List.filled_by(4, row => row_marks(tab, row)).join(" ") }
+fn marks(tab: BrowserTab) -> Text { [1, 2, 3, 4].map(row => row_marks(tab, row)).join(" ") }
 
 const blank = "?^?^? ????? ????? ?????"
 
@@ -27,14 +23,14 @@ const blank = "?^?^? ????? ????? ?????"
 const walled = "#^#^? #.#?? ????? ?????"
 
 fn hold(tab: BrowserTab, row: Int, column: Int) {
-  tab.point_at(place(row, column), 20.0, 20.0)
+  tab.point_at(cell(row, column), 20.0, 20.0)
   tab.pointer_down()
 }
 
 test "a wall is part of its move, for Undo and Redo" {
   tab = open_walling()
-  tab.click(place(2, 2))
-  expect marks(tab) == walled and says(tab, 1, 1) == "rock"
+  tab.click(cell(2, 2))
+  expect marks(tab) == walled and contents(tab, 1, 1) == "rock"
   tab.click("Undo")
   expect marks(tab) == blank and tab.is_disabled("Undo")
   tab.click("Auto wall")
@@ -44,55 +40,55 @@ test "a wall is part of its move, for Undo and Redo" {
 
 test "Undo and Redo never build a wall" {
   tab = open_game()
-  for _ in 0..2 { tab.click(place(2, 2)) }
+  for _ in 0..2 { tab.click(cell(2, 2)) }
   tab.press("a")
   for key in ["ctrl+z", "ctrl+z", "ctrl+shift+z"] {
     tab.press(key)
     expect not marks(tab).has('#')
   }
 
-  expect says(tab, 2, 2) == "hollow"
+  expect contents(tab, 2, 2) == "hollow"
 }
 
 test "Auto wall is off at first, outlasts a reload, and walls only what's newly met" {
   tab = open_game()
   expect not is_on(tab)
-  tab.click(place(2, 2))
+  tab.click(cell(2, 2))
   tab.press("a")
   tab.reload()
   expect is_on(tab) and marks(tab) == "?^?^? ?.??? ????? ?????"
-  for column in [4, 5] { tab.click(place(2, column)) }
+  for column in [4, 5] { tab.click(cell(2, column)) }
   expect marks(tab) == "?^?^? ?.?.. ????? ?????"
-  tab.click(place(1, 5))
+  tab.click(cell(1, 5))
   expect marks(tab) == "?^#^. ?.#.. ????? ?????"
 }
 
 test "a stroke is judged when it's let go, and rubbing out builds no wall" {
   tab = open_walling()
-  tab.drag(place(2, 2), place(2, 3))
+  tab.drag(cell(2, 2), cell(2, 3))
   expect marks(tab) == "?^?^? ?..?? ????? ?????"
     and tab.is_visible("A at high tide: 2, too much air")
-  tab.click(place(2, 3))
+  tab.click(cell(2, 3))
   expect marks(tab) == "?^?^? ?.??? ????? ?????" and tab.is_visible("A at high tide: 2, met")
 }
 
 test "a stroke is judged against the chart from before it, and one that's abandoned has no wall" {
   tab = open_walling()
-  tab.finger_down(place(2, 2), 20.0, 20.0)
+  tab.finger_down(cell(2, 2), 20.0, 20.0)
   expect marks(tab) == "?^?^? ?.??? ????? ?????"
   tab.cancel_touch()
   expect marks(tab) == blank
-  tab.drag(place(2, 2), place(4, 2))
+  tab.drag(cell(2, 2), cell(4, 2))
   expect marks(tab) == "#^#^? #.#?? ?.??? ?.???"
 }
 
 test "in a trial the wall is pencil, and Drop rubs it out" {
   tab = open_walling()
   tab.click("What if?")
-  tab.click(place(2, 2))
-  expect marks(tab) == walled and says(tab, 2, 2) == "hollow, pencil, the guess"
+  tab.click(cell(2, 2))
+  expect marks(tab) == walled and contents(tab, 2, 2) == "hollow, pencil, the guess"
   for (row, column) in [(1, 1), (1, 3), (2, 1), (2, 3)] {
-    expect says(tab, row, column) == "rock, pencil"
+    expect contents(tab, row, column) == "rock, pencil"
   }
 
   tab.click("Drop")
@@ -102,20 +98,20 @@ test "in a trial the wall is pencil, and Drop rubs it out" {
 test "a wall takes the chart's word, and is then ordinary rock" {
   tab = open_walling()
   tab.press("3")
-  tab.click(place(1, 1))
+  tab.click(cell(1, 1))
   expect marks(tab) == ".^#^? ##??? ????? ?????"
-    and says(tab, 1, 1) == "hollow, cut off from the sea"
+    and contents(tab, 1, 1) == "hollow, cut off from the sea"
   expect remark(tab) == "A reads 9 at middle tide, but the rock leaves room for only 2."
-  tab.click(place(1, 1))
+  tab.click(cell(1, 1))
   expect marks(tab) == "?^#^? ##??? ????? ?????"
-  tab.right_click(place(2, 2))
+  tab.right_click(cell(2, 2))
   expect marks(tab) == "?^#^? #???? ????? ?????"
 }
 
 test "Space builds a wall too, at a tide that the slider isn't at" {
   tab = open_game()
   for (row, column) in [(2, 2), (1, 5), (2, 4), (2, 5), (3, 2), (3, 4)] {
-    tab.click(place(row, column))
+    tab.click(cell(row, column))
   }
 
   for key in ["a", "left", "space"] { tab.press(key) }
@@ -132,8 +128,8 @@ test "so does a hint's move" {
 
 test "so does turning rock to hollow" {
   tab = open_walling()
-  tab.right_click(place(2, 2))
-  tab.click(place(2, 2))
+  tab.right_click(cell(2, 2))
+  tab.click(cell(2, 2))
   expect marks(tab) == walled
 }
 
@@ -147,7 +143,7 @@ test "starting a trial builds no wall, even if the reason that it acts out meets
 test "Rule out changes just one cell of ink, even if that meets a reading" {
   tab = open_walling()
   tab.press("w")
-  tab.right_click(place(2, 2))
+  tab.right_click(cell(2, 2))
   tab.press("r")
   expect marks(tab) == "?^?^? ?.??? ????? ?????" and tab.is_visible("A at high tide: 2, met")
 }
@@ -161,7 +157,7 @@ test "a key that ends a trial in the middle of a stroke acts on the stroke and i
   tab.pointer_up()
   expect marks(tab) == left and tab.is_visible("What if?")
   tab.press("ctrl+z")
-  expect marks(tab) == walled and says(tab, 1, 1) == "rock, pencil"
+  expect marks(tab) == walled and contents(tab, 1, 1) == "rock, pencil"
 }
 
 test "the move that solves the cave is inked in with its wall, and one Undo takes both back" {
@@ -169,15 +165,15 @@ test "the move that solves the cave is inked in with its wall, and one Undo take
   almost_solve(tab)
   before = marks(tab)
   for key in ["a", "w"] { tab.press(key) }
-  tab.click(place(4, 5))
-  expect remark(tab).starts_with("Charted!") and says(tab, 1, 1) == "rock"
+  tab.click(cell(4, 5))
+  expect remark(tab).starts_with("Charted!") and contents(tab, 1, 1) == "rock"
   tab.press("ctrl+z")
   expect marks(tab) == before and tab.is_visible("Drop")
 }
 
 test "switching it keeps a hint, Redo and a stroke, and a held key switches it once" {
   tab = open_game()
-  tab.click(place(4, 4))
+  tab.click(cell(4, 4))
   for key in ["ctrl+z", "h"] { tab.press(key) }
   for _ in 0..2 { tab.press("a") }
   expect tab.is_visible("Explain") and tab.is_enabled("Redo") and tab.is_disabled("Undo")
@@ -185,7 +181,7 @@ test "switching it keeps a hint, Redo and a stroke, and a held key switches it o
   tab.key_down("a")
   tab.key_repeat("a")
   tab.key_up("a")
-  tab.point_at(place(2, 2), 20.0, 20.0)
+  tab.point_at(cell(2, 2), 20.0, 20.0)
   tab.pointer_up()
   expect marks(tab) == "#^#^? #.#?? ?.??? ?????"
 }
@@ -195,23 +191,23 @@ test "every tab and cave shares it, and a move goes by a change that this tab ha
   (tab, second) = (open_game(), open_game())
   second.press("a")
   expect is_on(tab)
-  tab.click(place(2, 2))
+  tab.click(cell(2, 2))
   for either in [tab, second] { expect marks(either) == walled }
   go_to(tab, "Limpet Hole")
   wait(600ms)
-  tab.click(place(2, 2))
-  expect row_marks(tab, 1) == "#.#???"
+  tab.click(cell(2, 2))
+  expect row_marks(tab, 2) == "#.#???"
   tab.click("Undo")
   tab.store(:local, "sea-cave-auto-wall", "false", is_heard: false)
-  tab.click(place(2, 2))
-  expect row_marks(tab, 1) == "?.????" and not is_on(tab)
+  tab.click(cell(2, 2))
+  expect row_marks(tab, 2) == "?.????" and not is_on(tab)
 }
 
 test "it works for the rest of a visit when the browser has no room to save it" {
   tab = open_game()
   tab.set_storage_full(true)
   tab.press("a")
-  tab.click(place(2, 2))
+  tab.click(cell(2, 2))
   expect marks(tab) == walled
 }
 

@@ -13,21 +13,21 @@ test "the board can be shaded from the keyboard" {
     tab.press(key)
   }
 
-  expect row_marks(tab, 1) == ".##??"
+  expect row_marks(tab, 2) == ".##??"
   tab.press("space")
-  expect row_marks(tab, 1) == ".#???"
+  expect row_marks(tab, 2) == ".#???"
   tab.press("ctrl+z")
   tab.press("ctrl+z")
-  expect row_marks(tab, 1) == ".#???"
+  expect row_marks(tab, 2) == ".#???"
   tab.press("ctrl+shift+z")
-  expect row_marks(tab, 1) == ".##??"
+  expect row_marks(tab, 2) == ".##??"
 }
 
 test "the cursor goes on from the last click, and stops at the edge" {
   tab = open_game()
-  tab.click(cell(3, 2))
+  tab.click(cell(3, 4))
   for key in ["right", "right", "right", "left", "left", "space"] { tab.press(key) }
-  expect row_marks(tab, 2) == "??..?"
+  expect row_marks(tab, 3) == "??..?"
 }
 
 test "the number keys set the tide, and H asks for a hint" {
@@ -55,13 +55,13 @@ test "keys don't shade a solved cave, or one that's behind a dialog" {
 
 test "Undo in the middle of a drag takes back the drag, and ends it" {
   tab = open_game()
-  tab.point_at(cell(0, 2), 20.0, 20.0)
+  tab.point_at(cell(3, 1), 20.0, 20.0)
   tab.pointer_down()
-  tab.point_at(cell(1, 2), 20.0, 20.0)
-  tab.press("ctrl+z")
   tab.point_at(cell(3, 2), 20.0, 20.0)
+  tab.press("ctrl+z")
+  tab.point_at(cell(3, 4), 20.0, 20.0)
   tab.pointer_up()
-  expect row_marks(tab, 2) == "?????" and tab.is_disabled("Undo")
+  expect row_marks(tab, 3) == "?????" and tab.is_disabled("Undo")
 }
 
 test "the cursor goes to a cell when a hint first rings it, and the focus stays" {
@@ -72,13 +72,13 @@ test "the cursor goes to a cell when a hint first rings it, and the focus stays"
   tab.press("h")
   expect place(tab) == "Row 2, column 3: unknown" and tab.is_visible("Shade it")
   tab.press("h")
-  expect place(tab) == "Row 2, column 3: unknown" and row_marks(tab, 0) == "?^#^?"
+  expect place(tab) == "Row 2, column 3: unknown" and row_marks(tab, 1) == "?^#^?"
 }
 
 test "the cursor goes to a mistake too, where Space can rub it out" {
   tab = open_game()
-  tab.click(cell(0, 3))
-  tab.click(cell(1, 1))
+  tab.click(cell(4, 1))
+  tab.click(cell(2, 2))
   tab.press("h")
   expect place(tab) == "Row 4, column 1: hollow, ringed" and tab.is_focused("The cliff")
   tab.press("space")
@@ -109,16 +109,16 @@ fn has_trial(tab: BrowserTab) -> Bool { saved_logbook(tab).trials.has("The Twins
 test "W starts a trial, where keys shade in pencil and leave ink alone, and I, D or R ends it" {
   (ending, marks) = each(("i", "?..#?"), ("d", "?.???"), ("r", "?.#??"))
   tab = open_game()
-  tab.click(cell(1, 1))
+  tab.click(cell(2, 2))
   for key in "w space shift+space right space right shift+space right space space".words() {
     tab.press(key)
   }
 
-  expect [1, 2, 3, 4].map(column => contents(tab, column, 1))
+  expect [2, 3, 4, 5].map(column => contents(tab, 2, column))
     == ["hollow", "hollow, pencil, the guess", "rock, pencil", "unknown"]
   expect has_trial(tab)
   tab.press(ending)
-  expect row_marks(tab, 1) == marks and not has_trial(tab) and tab.is_focused("The cliff")
+  expect row_marks(tab, 2) == marks and not has_trial(tab) and tab.is_focused("The cliff")
 }
 
 test "a key that's off neither puts a hint away nor ends a stroke" {
@@ -126,32 +126,32 @@ test "a key that's off neither puts a hint away nor ends a stroke" {
   for key in ["h", "i", "d", "r"] { tab.press(key) }
   expect tab.is_visible("Explain") and tab.is_disabled("Undo")
   tab.press("w")
-  expect contents(tab, 2, 0) == "unknown" and remark(tab) == "0 of 6 readings met."
-  tab.finger_down(cell(1, 0), 20.0, 20.0)
+  expect contents(tab, 1, 3) == "unknown" and remark(tab) == "0 of 6 readings met."
+  tab.finger_down(cell(1, 2), 20.0, 20.0)
   for key in ["r", "h", "w"] { tab.press(key) }
-  expect contents(tab, 2, 0) == "unknown"
-  tab.finger_move(cell(1, 1), 20.0, 20.0)
+  expect contents(tab, 1, 3) == "unknown"
+  tab.finger_move(cell(2, 2), 20.0, 20.0)
   tab.finger_up()
-  expect contents(tab, 1, 1) == "hollow, pencil, the guess"
+  expect contents(tab, 2, 2) == "hollow, pencil, the guess"
 }
 
 test "a stroke that's under way ends before a trial starts or ends, and each is one move" {
   tab = open_game()
-  for (column, key) in [(0, "w"), (2, "r")] {
-    tab.finger_down(cell(column, 2), 20.0, 20.0)
+  for (column, key) in [(1, "w"), (3, "r")] {
+    tab.finger_down(cell(3, column), 20.0, 20.0)
     tab.press(key)
-    tab.finger_move(cell(column + 1, 2), 20.0, 20.0)
+    tab.finger_move(cell(3, column + 1), 20.0, 20.0)
     tab.finger_up()
   }
 
   states = [("?????", false), (".????", false), (".????", true), (".?.??", true), (".?#??", false)]
   for state in reverse states {
-    expect (row_marks(tab, 2)[..], has_trial(tab)) == state
+    expect (row_marks(tab, 3)[..], has_trial(tab)) == state
     tab.press("ctrl+z")
   }
 
   for state in states {
-    expect (row_marks(tab, 2)[..], has_trial(tab)) == state
+    expect (row_marks(tab, 3)[..], has_trial(tab)) == state
     tab.press("ctrl+shift+z")
   }
 }
@@ -160,18 +160,18 @@ test "a stroke that solves the cave inks the trial in, whichever key ends it" {
   tab = open_game()
   almost_solve(tab)
   tab.press("w")
-  tab.finger_down(cell(3, 3), 20.0, 20.0)
-  tab.finger_move(cell(4, 3), 20.0, 20.0)
-  expect contents(tab, 4, 3) == "hollow, pencil, the guess"
+  tab.finger_down(cell(4, 4), 20.0, 20.0)
+  tab.finger_move(cell(4, 5), 20.0, 20.0)
+  expect contents(tab, 4, 5) == "hollow, pencil, the guess"
   tab.press_in("The cliff", each("d", "r", "space"))
-  expect remark(tab).starts_with("Charted!") and row_marks(tab, 3) == "###.."
+  expect remark(tab).starts_with("Charted!") and row_marks(tab, 4) == "###.."
 }
 
 test "a key that solves the cave ends the trial, and no other can start" {
   tab = open_game()
   almost_solve(tab)
   for key in "w right right down {each("space", "shift+space r")} w".words() { tab.press(key) }
-  expect remark(tab).starts_with("Charted!") and contents(tab, 4, 3) == "hollow"
+  expect remark(tab).starts_with("Charted!") and contents(tab, 4, 5) == "hollow"
   expect saved_logbook(tab).charted == ["The Twins"] and not has_trial(tab)
   tab.press("ctrl+z")
   expect has_trial(tab)
@@ -181,7 +181,7 @@ test "a trial's keys do nothing while Start over's question is up" {
   tab = open_game()
   is_trying = each(false, true)
   if is_trying { tab.press("w") }
-  tab.click(cell(1, 1))
+  tab.click(cell(2, 2))
   before = saved_logbook(tab)
   tab.click("Start over")
   for key in ["w", "i", "d", "r"] { tab.press(key) }
@@ -203,13 +203,13 @@ test "with nothing to undo or redo, their keys leave a hint and a stroke alone" 
   set_time_limit(120s)
   tab = open_game()
   for key in ["h", "ctrl+z", "ctrl+shift+z"] { tab.press(key) }
-  expect contents(tab, 2, 0) == "unknown, ringed" and tab.is_visible("Explain")
-  tab.point_at(cell(1, 1), 20.0, 20.0)
+  expect contents(tab, 1, 3) == "unknown, ringed" and tab.is_visible("Explain")
+  tab.point_at(cell(2, 2), 20.0, 20.0)
   tab.pointer_down()
   tab.press("ctrl+shift+z")
-  tab.point_at(cell(1, 2), 20.0, 20.0)
+  tab.point_at(cell(3, 2), 20.0, 20.0)
   tab.pointer_up()
-  expect contents(tab, 1, 1) == "hollow" and contents(tab, 1, 2) == "hollow"
+  expect contents(tab, 2, 2) == "hollow" and contents(tab, 3, 2) == "hollow"
   tab.press("ctrl+z")
   expect tab.is_disabled("Start over") and tab.is_disabled("Undo")
 }
@@ -217,13 +217,13 @@ test "with nothing to undo or redo, their keys leave a hint and a stroke alone" 
 test "the keys for Undo and Redo work in a solved cave" {
   set_time_limit(120s)
   tab = open_game()
-  for (column, row) in [(1, 1), (1, 2), (3, 1), (3, 2), (3, 3), (4, 0), (4, 1), (2, 2), (4, 3)] {
-    tab.click(cell(column, row))
+  for (row, column) in [(2, 2), (3, 2), (2, 4), (3, 4), (4, 4), (1, 5), (2, 5), (3, 3), (4, 5)] {
+    tab.click(cell(row, column))
   }
 
   expect remark(tab).starts_with("Charted!")
   tab.press("ctrl+z")
-  expect contents(tab, 4, 3) == "unknown" and remark(tab) == "4 of 6 readings met."
+  expect contents(tab, 4, 5) == "unknown" and remark(tab) == "4 of 6 readings met."
   tab.press("ctrl+shift+z")
   expect remark(tab).starts_with("Charted!")
 }
@@ -253,12 +253,12 @@ test "a key is off just when its button is, and then it does nothing at all" {
     tab.reload()
   }
 
-  if past != :nothing { tab.click(cell(4, 0)) }
+  if past != :nothing { tab.click(cell(1, 5)) }
   if past == :an_undone_move { tab.click("Undo") }
   if busy == :reading_a_sign {
     tab.click("A at high tide: 2")
   } else {
-    tab.point_at(cell(1, if busy == :idle_stroke { 0 } else { 1 }), 20.0, 20.0)
+    tab.point_at(cell(if busy == :idle_stroke { 1 } else { 2 }, 2), 20.0, 20.0)
     tab.pointer_down()
   }
 
@@ -276,8 +276,8 @@ test "a key is off just when its button is, and then it does nothing at all" {
   }
 
   if busy != :reading_a_sign {
-    tab.point_at(cell(1, 2), 20.0, 20.0)
-    expect row_marks(tab, 2) == "?.???"
+    tab.point_at(cell(3, 2), 20.0, 20.0)
+    expect row_marks(tab, 3) == "?.???"
   }
 }
 
@@ -308,9 +308,9 @@ test "a stroke doesn't scroll the page, even on a cell that's partly out of sigh
   tab = open_game()
   tab.resize(320, 300)
   tab.press_in("The cliff", "right")
-  box = tab.bounding_box(cell(0, 2))
+  box = tab.bounding_box(cell(3, 1))
   tab.resize(320, box.y.to_int_clamped(0, 300) + 10)
   tab.point_at(css("main"), box.x + 5.0, box.y + 5.0)
   tab.pointer_down()
-  expect tab.bounding_box(cell(0, 2)) == box and row_marks(tab, 2) == ".????"
+  expect tab.bounding_box(cell(3, 1)) == box and row_marks(tab, 3) == ".????"
 }

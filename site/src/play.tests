@@ -20,27 +20,27 @@ test "the last hollow solves the cave, fills in the rock and locks the chart" {
   tab = open_game()
   almost_solve(tab)
   expect remark(tab) == "4 of 6 readings met."
-  tab.click(cell(4, 3))
-  expect is_charted(tab) and row_marks(tab, 2) == "#...#"
-  tab.click(cell(2, 2))
-  expect is_charted(tab) and row_marks(tab, 2) == "#...#"
+  tab.click(cell(4, 5))
+  expect is_charted(tab) and row_marks(tab, 3) == "#...#"
+  tab.click(cell(3, 3))
+  expect is_charted(tab) and row_marks(tab, 3) == "#...#"
   tab.click("Chart it again")
-  expect remark(tab) == "0 of 6 readings met." and row_marks(tab, 2) == "?????"
+  expect remark(tab) == "0 of 6 readings met." and row_marks(tab, 3) == "?????"
 }
 
 test "meeting every reading doesn't solve a cave that misses the sea" {
   tab = open_game()
   almost_solve(tab)
-  tab.click(cell(2, 3))
+  tab.click(cell(4, 3))
   expect remark(tab) == "Every reading is met, but not every hollow reaches the sea yet."
 }
 
 test "a stroke that passes through the answer doesn't win" {
   tab = open_game()
   almost_solve(tab)
-  tab.finger_down(cell(4, 3), 20.0, 20.0)
+  tab.finger_down(cell(4, 5), 20.0, 20.0)
   expect not is_charted(tab)
-  tab.finger_move(cell(4, 2), 20.0, 20.0)
+  tab.finger_move(cell(3, 5), 20.0, 20.0)
   tab.finger_up()
   expect remark(tab) == "A reads 11 at low tide, but 12 cells of air already reach it."
 }
@@ -85,7 +85,7 @@ test "a solved cave's blowholes spout into the evening sky" {
 
 // Whether there's white water over blowhole A, against an evening sky.
 fn is_spouting(tab: BrowserTab) -> Bool {
-  box = tab.bounding_box(cell(1, 0))
+  box = tab.bounding_box(cell(1, 2))
   sky = tab.color_at(css("#scene"), box.x + box.width * 1.5, box.y - box.height * 0.7)
   jet = [0.5, 0.6, 0.7].map(height => {
     tab.color_at(css("#scene"), box.x + box.width * 0.5, box.y - box.height * height)

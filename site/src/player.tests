@@ -1,10 +1,11 @@
-// What the page tests do and see, in a player's terms. Columns and rows count from 0.
+// What the page tests do and see, in a player's terms. In every page test, a cell is given as
+// (row, column), counting from 1, as it is in the cells' labels.
 import json
 import test_tabs { BrowserTab, TestColor, css, open_tab, wait }
 import ./rules/atlas { atlas }
 import ./rules/deduce { direct_deductions }
+import ./rules/grid { Cell, cell_at }
 import ./rules/logbook { Logbook }
-import ./rules/samples { at }
 import ./rules/survey { Survey }
 
 // The first cave, The Twins, is this. High tide floods its third row, and middle tide its fourth.
@@ -44,17 +45,22 @@ pub fn stuck_survey(level: Int) -> Survey {
   }
 }
 
-pub fn cell(column: Int, row: Int) -> Text { css("#cell-{at(column, row)}") }
+// The number by which the rules know a cell.
+pub fn cell_number(row: Int, column: Int) -> Cell {
+  cell_at(column - 1, row - 1) else panic("off the grid")
+}
 
-pub fn label(tab: BrowserTab, column: Int, row: Int) -> Text {
-  tab.attribute(cell(column, row), "aria-label") else ""
+pub fn cell(row: Int, column: Int) -> Text { css("#cell-{cell_number(row, column)}") }
+
+pub fn label(tab: BrowserTab, row: Int, column: Int) -> Text {
+  tab.attribute(cell(row, column), "aria-label") else ""
 }
 
 // One row of the chart, as a screen reader is told it, in a drawing's symbols.
 pub fn row_marks(tab: BrowserTab, row: Int) -> Text {
   var marks = ""
-  for column in 0..tab.count(css("[role=row]:first-child > *")) {
-    marks.add(match contents(tab, column, row).cut(',').0 {
+  for column in 1..=tab.count(css("[role=row]:first-child > *")) {
+    marks.add(match contents(tab, row, column).cut(',').0 {
       "unknown" => "?"
       "hollow" => "."
       "rock" => "#"
@@ -67,8 +73,8 @@ pub fn row_marks(tab: BrowserTab, row: Int) -> Text {
 }
 
 // What a cell's label says after its row and column.
-pub fn contents(tab: BrowserTab, column: Int, row: Int) -> Text {
-  label(tab, column, row).cut_text(": ").1 else panic("the cell has no label")
+pub fn contents(tab: BrowserTab, row: Int, column: Int) -> Text {
+  label(tab, row, column).cut_text(": ").1 else panic("the cell has no label")
 }
 
 // The label of the cell that a screen reader is told is the keyboard's place.
@@ -78,25 +84,25 @@ pub fn place(tab: BrowserTab) -> Text {
 }
 
 // The canvas's color in the lower part of a cell, once anything that's moving has settled.
-pub fn color_of(tab: BrowserTab, column: Int, row: Int) -> TestColor {
+pub fn color_of(tab: BrowserTab, row: Int, column: Int) -> TestColor {
   wait(2s)
-  box = tab.bounding_box(cell(column, row))
+  box = tab.bounding_box(cell(row, column))
   tab.color_at(css("#scene"), box.x + box.width * 0.5, box.y + box.height * 0.75)
 }
 
 pub fn remark(tab: BrowserTab) -> Text { tab.texts(css(".remark [role=status]")).join("") }
 
-// Digs every hollow of The Twins but the last, which is at column 4 of row 3.
+// Digs every hollow of The Twins but the last, which is at (4, 5).
 pub fn almost_solve(tab: BrowserTab) {
-  tab.drag(cell(1, 0), cell(1, 2))
-  tab.drag(cell(3, 0), cell(3, 3))
-  tab.drag(cell(4, 0), cell(4, 1))
-  tab.click(cell(2, 2))
+  tab.drag(cell(1, 2), cell(3, 2))
+  tab.drag(cell(1, 4), cell(4, 4))
+  tab.drag(cell(1, 5), cell(2, 5))
+  tab.click(cell(3, 3))
 }
 
 pub fn solve(tab: BrowserTab) {
   almost_solve(tab)
-  tab.click(cell(4, 3))
+  tab.click(cell(4, 5))
 }
 
 pub fn tide(tab: BrowserTab) -> Text { tab.attribute("Tide", "aria-valuetext") else "" }

@@ -1,12 +1,11 @@
-// Trials, as they're played on the page. Columns and rows count from 0, and the column comes first.
+// Trials, as they're played on the page.
 import json
 import test_tabs { BrowserTab, css, role, wait }
 import ./player {
-  Pointer, almost_solve, cell, contents, go_to, label, open_game, press_twice, remark, row_marks,
-  saved_logbook,
+  Pointer, almost_solve, cell, cell_number, contents, go_to, label, open_game, press_twice, remark,
+  row_marks, saved_logbook,
 }
 import ./rules/atlas { atlas }
-import ./rules/samples { at }
 
 with test_tabs
 
@@ -38,54 +37,54 @@ fn is_blank(tab: BrowserTab) -> Bool { count_labels(tab, "unknown") == 18 }
 
 test "pencil can flag a reading, and Rule out inks the guess the other way" {
   tab = open_game()
-  tab.click(cell(1, 1))
+  tab.click(cell(2, 2))
   press(tab, "What if?")
-  tab.click(cell(2, 1))
-  expect label(tab, 2, 1) == "Row 2, column 3: hollow, pencil, the guess" and flags(tab) == 1
+  tab.click(cell(2, 3))
+  expect label(tab, 2, 3) == "Row 2, column 3: hollow, pencil, the guess" and flags(tab) == 1
   expect remark(tab) == "A reads 2 at high tide, but 3 cells of air already reach it."
   press(tab, "Rule out")
-  expect contents(tab, 1, 1) == "hollow" and contents(tab, 2, 1) == "rock"
+  expect contents(tab, 2, 2) == "hollow" and contents(tab, 2, 3) == "rock"
   expect flags(tab) == 0 and tab.is_visible("What if?") and not is_in_trial(tab)
 }
 
 test "Drop rubs the pencil out, Undo brings it back, and Ink in keeps it" {
   tab = open_game()
-  tab.click(cell(1, 1))
+  tab.click(cell(2, 2))
   for button in ["What if?", "Rock"] { press(tab, button) }
-  tab.drag(cell(1, 1), cell(3, 1))
-  pencilled = [1, 2, 3].map(column => contents(tab, column, 1))
+  tab.drag(cell(2, 2), cell(2, 4))
+  pencilled = [2, 3, 4].map(column => contents(tab, 2, column))
   expect pencilled == ["hollow", "rock, pencil, the guess", "rock, pencil"]
   press(tab, "Drop")
-  expect [1, 2, 3].map(column => contents(tab, column, 1)) == ["hollow", "unknown", "unknown"]
+  expect [2, 3, 4].map(column => contents(tab, 2, column)) == ["hollow", "unknown", "unknown"]
   press(tab, "Undo")
-  expect [1, 2, 3].map(column => contents(tab, column, 1)) == pencilled and is_in_trial(tab)
+  expect [2, 3, 4].map(column => contents(tab, 2, column)) == pencilled and is_in_trial(tab)
   press(tab, "Ink in")
-  expect [1, 2, 3].map(column => contents(tab, column, 1)) == ["hollow", "rock", "rock"]
+  expect [2, 3, 4].map(column => contents(tab, 2, column)) == ["hollow", "rock", "rock"]
 }
 
 test "once the guess is rubbed out, the next cell to be pencilled takes over" {
   tab = open_game()
   press(tab, "What if?")
-  for column in [1, 3, 1] { tab.click(cell(column, 1)) }
-  expect tab.is_disabled("Rule out") and contents(tab, 3, 1) == "hollow, pencil"
-  tab.click(cell(2, 2))
-  tab.right_click(cell(2, 2))
-  expect contents(tab, 2, 2) == "rock, pencil, the guess" and tab.is_enabled("Rule out")
+  for column in [2, 4, 2] { tab.click(cell(2, column)) }
+  expect tab.is_disabled("Rule out") and contents(tab, 2, 4) == "hollow, pencil"
+  tab.click(cell(3, 3))
+  tab.right_click(cell(3, 3))
+  expect contents(tab, 3, 3) == "rock, pencil, the guess" and tab.is_enabled("Rule out")
   tab.press("r")
-  expect contents(tab, 2, 2) == "hollow" and contents(tab, 3, 1) == "unknown"
+  expect contents(tab, 3, 3) == "hollow" and contents(tab, 2, 4) == "unknown"
 }
 
 test "a trial outlasts a change of cave and a reload, and another tab can end it" {
   set_time_limit(120s)
   tab = open_game()
   press(tab, "What if?")
-  for column in [3, 1] { tab.click(cell(column, 1)) }
+  for column in [4, 2] { tab.click(cell(2, column)) }
   go_to(tab, "Limpet Hole")
   expect not is_in_trial(tab)
   tab.reload()
   for button in ["Caves", "The Twins: Begun"] { press(tab, button) }
-  expect contents(tab, 3, 1) == "hollow, pencil, the guess"
-    and contents(tab, 1, 1) == "hollow, pencil"
+  expect contents(tab, 2, 4) == "hollow, pencil, the guess"
+    and contents(tab, 2, 2) == "hollow, pencil"
   press(tab, "Start over")
   second = open_game()
   expect tab.is_visible("Clear this chart?")
@@ -97,17 +96,17 @@ test "a trial outlasts a change of cave and a reload, and another tab can end it
 test "the move that solves the cave inks the trial in, and Undo brings that back" {
   set_time_limit(120s)
   tab = open_game()
-  tab.click(cell(1, 1))
+  tab.click(cell(2, 2))
   press(tab, "What if?")
-  for (column, row) in [(4, 0), (3, 1), (4, 1), (1, 2), (2, 2), (3, 2), (3, 3), (4, 3)] {
-    tab.click(cell(column, row))
+  for (row, column) in [(1, 5), (2, 4), (2, 5), (3, 2), (3, 3), (3, 4), (4, 4), (4, 5)] {
+    tab.click(cell(row, column))
   }
 
   expect remark(tab).starts_with("Charted!") and count_labels(tab, "pencil") == 0
   expect saved_logbook(tab).charted == ["The Twins"] and not is_in_trial(tab)
   tab.press("ctrl+z")
   expect is_in_trial(tab) and count_labels(tab, "hollow, pencil") == 7
-  expect contents(tab, 4, 0) == "hollow, pencil, the guess" and contents(tab, 4, 3) == "unknown"
+  expect contents(tab, 1, 5) == "hollow, pencil, the guess" and contents(tab, 4, 5) == "unknown"
 }
 
 test "a trial acts out the reason that's on show, even from a double click" {
@@ -116,16 +115,16 @@ test "a trial acts out the reason that's on show, even from a double click" {
   go_to(tab, "The Leviathan")
   for button in ["Hint", "Explain"] { press(tab, button) }
   press_twice(tab, "What if?", :mouse)
-  expect contents(tab, 1, 2) == "rock, pencil, the guess" and count_labels(tab, "pencil") == 4
-  for column in 0..3 { expect contents(tab, column, 3) == "hollow, pencil" }
+  expect contents(tab, 3, 2) == "rock, pencil, the guess" and count_labels(tab, "pencil") == 4
+  for column in 1..=3 { expect contents(tab, 4, column) == "hollow, pencil" }
   expect flags(tab) == 1 and tab.is_visible("A at high tide: 4, too much air")
   expect remark(tab) == "A reads 4 at high tide, but 5 cells of air already reach it."
-  expect contents(tab, 0, 2) == "blowhole A, with 5/4 of its air"
+  expect contents(tab, 3, 1) == "blowhole A, with 5/4 of its air"
   before = tab.screen()
   tab.press("h")
   expect tab.screen() == before
   press(tab, "Rule out")
-  expect contents(tab, 1, 2) == "hollow" and count_labels(tab, "pencil") == 0
+  expect contents(tab, 3, 2) == "hollow" and count_labels(tab, "pencil") == 0
   expect saved_logbook(tab).charts.values().map(chart => chart.replace("?", "")) == ["."]
 }
 
@@ -142,13 +141,13 @@ fn act_out_in_thunder_hole() -> BrowserTab {
 test "a reason that's acted out without raising a flag stays as the remark, until a move" {
   set_time_limit(120s)
   tab = act_out_in_thunder_hole()
-  expect contents(tab, 5, 0) == "hollow, pencil, the guess" and count_labels(tab, "pencil") == 1
+  expect contents(tab, 1, 6) == "hollow, pencil, the guess" and count_labels(tab, "pencil") == 1
   expect flags(tab) == 0 and remark(tab) == thunder_reason
   for key in ["1", "b", "b", "a", "h", "w"] { tab.press(key) }
   for button in ["Start over", "Keep it"] { press(tab, button) }
   expect remark(tab) == thunder_reason
   wait(600ms)
-  tab.click(cell(5, 0))
+  tab.click(cell(1, 6))
   expect remark(tab) == "0 of 12 readings met."
 }
 
@@ -161,10 +160,10 @@ test "whatever else would put a hint away puts that reason away too" {
     :ink_in => tab.press("i")
     :undo_and_redo => for key in ["ctrl+z", "ctrl+shift+z"] { tab.press(key) }
     :reading => for _ in 0..2 { tab.click("B at high tide: 4") }
-    :other_tab => open_game().right_click(cell(0, 5))
+    :other_tab => open_game().right_click(cell(6, 1))
   }
 
-  expect remark(tab) == "0 of 12 readings met." and contents(tab, 5, 0).starts_with("hollow")
+  expect remark(tab) == "0 of 12 readings met." and contents(tab, 1, 6).starts_with("hollow")
 }
 
 test "a reason isn't acted out on a chart that another tab turns out to have changed" {
@@ -172,22 +171,22 @@ test "a reason isn't acted out on a chart that another tab turns out to have cha
   for button in ["Hint", "Explain"] { press(tab, button) }
   tab.store(:local, "sea-cave", `{"charts":{"The Twins":"???#.#..??????????"}}`, is_heard: false)
   press(tab, "What if?")
-  expect is_in_trial(tab) and count_labels(tab, "pencil") == 0 and row_marks(tab, 1) == "#.#.."
+  expect is_in_trial(tab) and count_labels(tab, "pencil") == 0 and row_marks(tab, 2) == "#.#.."
   expect remark(tab) == "1 of 6 readings met."
 }
 
 test "pencil can be cut off, and Start over clears both ink and pencil in one move" {
   tab = open_game()
-  rocks = [(0, 0), (1, 1), (0, 2)]
-  for (column, row) in rocks { tab.right_click(cell(column, row)) }
+  rocks = [(1, 1), (2, 2), (3, 1)]
+  for (row, column) in rocks { tab.right_click(cell(row, column)) }
   tab.press("w")
-  tab.click(cell(0, 1))
-  expect contents(tab, 0, 1) == "hollow, pencil, the guess, cut off from the sea"
+  tab.click(cell(2, 1))
+  expect contents(tab, 2, 1) == "hollow, pencil, the guess, cut off from the sea"
   for button in ["Start over", "Clear the chart"] { press(tab, button) }
   expect is_blank(tab) and not is_in_trial(tab)
   press(tab, "Undo")
-  for (column, row) in rocks { expect contents(tab, column, row) == "rock" }
-  expect contents(tab, 0, 1) == "hollow, pencil, the guess, cut off from the sea"
+  for (row, column) in rocks { expect contents(tab, row, column) == "rock" }
+  expect contents(tab, 2, 1) == "hollow, pencil, the guess, cut off from the sea"
 }
 
 test "an old logbook opens as ink on a small phone, where double taps act once" {
@@ -196,7 +195,7 @@ test "an old logbook opens as ink on a small phone, where double taps act once" 
   tab.resize(320, 640)
   tab.store(:local, "sea-cave", `{"charts":{"The Twins":"???#.#..??????????"}}`)
   tab.reload()
-  inked = List.filled_by(5, column => contents(tab, column, 1))
+  inked = [1, 2, 3, 4, 5].map(column => contents(tab, 2, column))
   expect inked == ["rock", "hollow", "rock", "hollow", "hollow"] and not is_in_trial(tab)
   board = tab.bounding_box(css("#board"))
   press_twice(tab, "What if?", :finger)
@@ -204,7 +203,7 @@ test "an old logbook opens as ink on a small phone, where double taps act once" 
   expect tab.bounding_box(css("#board")) == board
   press_twice(tab, "Drop", :finger)
   expect not is_in_trial(tab) and tab.is_visible("Hint") and tab.count(css("dialog")) == 0
-  expect List.filled_by(5, column => contents(tab, column, 1)) == inked
+  expect [1, 2, 3, 4, 5].map(column => contents(tab, 2, column)) == inked
 }
 
 test "an empty trial is kept and reaches other tabs, but is nothing to clear or to call begun" {
@@ -222,21 +221,21 @@ test "an empty trial is kept and reaches other tabs, but is nothing to clear or 
 test "tallies and bubbles count the pencil" {
   tab = open_game()
   press(tab, "What if?")
-  for row in [0, 1] { tab.right_click(cell(2, row)) }
-  tab.click(cell(1, 1))
+  for row in [1, 2] { tab.right_click(cell(row, 3)) }
+  tab.click(cell(2, 2))
   tab.click("A at high tide: 2, met")
-  expect contents(tab, 1, 0) == "blowhole A, with 2/2 of its air"
+  expect contents(tab, 1, 2) == "blowhole A, with 2/2 of its air"
     and count_labels(tab, "could reach") == 2
 }
 
 test "a touch that the browser takes over gives the guess back" {
   tab = open_game()
   press(tab, "What if?")
-  tab.click(cell(1, 1))
-  tab.finger_down(cell(1, 1), 20.0, 20.0)
+  tab.click(cell(2, 2))
+  tab.finger_down(cell(2, 2), 20.0, 20.0)
   expect tab.is_disabled("Rule out")
   tab.cancel_touch()
-  expect contents(tab, 1, 1) == "hollow, pencil, the guess"
+  expect contents(tab, 2, 2) == "hollow, pencil, the guess"
 }
 
 test "no move in a trial spoils what another tab has made of it, even if this one hasn't heard" {
@@ -245,16 +244,16 @@ test "no move in a trial spoils what another tab has made of it, even if this on
     each((false, "Drop"), (false, "Rule out"), (true, "Drop"), (true, "the guess"))
   tab = open_game()
   tab.press("w")
-  tab.click(cell(1, 1))
+  tab.click(cell(2, 2))
   var theirs = saved_logbook(tab)
   var survey = theirs.survey_of(atlas[0])
-  survey.shade(at(0, 1), :rock)
+  survey.shade(cell_number(2, 1), :rock)
   if is_inked { survey.end_trial(:ink_in) }
   theirs.write("The Twins", survey)
   tab.store(:local, "sea-cave", json.encode(theirs), is_heard: false)
-  if target == "the guess" { tab.click(cell(1, 1)) } else { tab.click(target) }
+  if target == "the guess" { tab.click(cell(2, 2)) } else { tab.click(target) }
   expect saved_logbook(tab) == theirs
-    and row_marks(tab, 1) == "#.???"
+    and row_marks(tab, 2) == "#.???"
     and is_in_trial(tab) != is_inked
 }
 
@@ -267,14 +266,14 @@ test "pressing twice on any of a trial's buttons acts once, whatever takes its p
   almost_solve(tab)
   tab.resize(width, height)
   for (column, ending, marks) in [
-    (0, "Drop", "???.?"), (0, "Ink in", "#??.?"), (4, "Rule out", "###.."),
+    (1, "Drop", "???.?"), (1, "Ink in", "#??.?"), (5, "Rule out", "###.."),
   ] {
     expect tab.is_visible("Hint")
     press_twice(tab, "What if?", pointer)
     expect is_in_trial(tab)
-    tab.right_click(cell(column, 3))
+    tab.right_click(cell(4, column))
     press_twice(tab, ending, pointer)
-    expect not is_in_trial(tab) and row_marks(tab, 3) == marks
+    expect not is_in_trial(tab) and row_marks(tab, 4) == marks
   }
 }
 
@@ -304,7 +303,7 @@ test "when a focused button goes, the focus passes to one that replaces it" {
   press(tab, "Ink in")
   expect tab.is_focused("What if?")
   tab.press("w")
-  tab.right_click(cell(4, 3))
+  tab.right_click(cell(4, 5))
   tab.press_in("Rule out", "enter")
   expect tab.is_focused("Next cave")
   tab.press("ctrl+z")
@@ -335,7 +334,7 @@ test "in any window, the buttons fit, and the board stays put when a trial start
   tab.set_reduced_motion(true)
   almost_solve(tab)
   tab.press("w")
-  tab.click(cell(4, 3))
+  tab.click(cell(4, 5))
   height = each(300, 511, 640)
   for width in [320, 360, 447, 448, 576, 577, 671, 672, 1280] {
     tab.resize(width, height)

@@ -1,8 +1,7 @@
 import test_tabs { BoundingBox, BrowserTab, TestColor, css, wait }
-import ../player { cell, go_to, label, open_game, open_with, stuck_survey }
+import ../player { cell, cell_number, go_to, label, open_game, open_with, stuck_survey }
 import ../rules/atlas { atlas }
 import ../rules/grid { cell_count }
-import ../rules/samples { at }
 import ../rules/survey { Survey }
 
 type FakeLettering {}
@@ -13,15 +12,16 @@ FakeLettering is Lettering {
 
 with test_tabs
 
-// What one frame writes over the cliff, with its column and row, once the water has settled.
+// What one frame writes over the cliff, with its row and column, once the water has settled.
 fn written() -> List<Text> {
   wait(1s)
   before = Lettering.write.calls.size
   wait(400ms)
   var notes = List<Text>()
   for call in Lettering.write.calls[before..] {
-    (x, y) = (call.args.x.floor().to_fixed(0), call.args.y.floor().to_fixed(0))
-    note = "{call.args.text} at {x},{y}{if call.args.color == "white" { "" } else { " in red" }}"
+    (row, column) = (call.args.y.floor() + 1.0, call.args.x.floor() + 1.0)
+    place = "({row.to_fixed(0)}, {column.to_fixed(0)})"
+    note = "{call.args.text} at {place}{if call.args.color == "white" { "" } else { " in red" }}"
     if call.args.x > 0.0 and not notes.has(note) { notes.push(note) }
   }
 
@@ -31,29 +31,30 @@ fn written() -> List<Text> {
 test "the canvas has each blowhole's tally at the present tide" with Lettering = FakeLettering {} {
   set_time_limit(120s)
   tab = open_game()
-  tab.drag(cell(3, 0), cell(3, 3))
-  tab.drag(cell(1, 1), cell(0, 1))
-  expect written() == ["3/11 at 1,0", "4/11 at 3,0"]
+  tab.drag(cell(1, 4), cell(4, 4))
+  tab.drag(cell(2, 2), cell(2, 1))
+  expect written() == ["3/11 at (1, 2)", "4/11 at (1, 4)"]
   tab.type("Tide", "1")
-  expect written() == ["3/9 at 1,0", "3/9 at 3,0"]
+  expect written() == ["3/9 at (1, 2)", "3/9 at (1, 4)"]
   tab.type("Tide", "2")
-  expect written() == ["3/2 at 1,0 in red", "2/4 at 3,0"]
+  expect written() == ["3/2 at (1, 2) in red", "2/4 at (1, 4)"]
 }
 
 test "five blowholes each have their own tally" with Lettering = FakeLettering {} {
   set_time_limit(120s)
   tab = open_game()
   go_to(tab, "Five Pipers")
-  tab.click(cell(8, 1))
-  expect written() == ["1/3 at 0,1", "1/3 at 2,1", "1/5 at 5,0", "2/4 at 8,0", "1/2 at 10,1"]
+  tab.click(cell(2, 9))
+  expect written()
+    == ["1/3 at (2, 1)", "1/3 at (2, 3)", "1/5 at (1, 6)", "2/4 at (1, 9)", "1/2 at (2, 11)"]
 }
 
 test "just the hollows that are cut off have a mark" with Lettering = FakeLettering {} {
   set_time_limit(120s)
   tab = open_game()
-  tab.click(cell(4, 2))
-  for (column, row) in [(0, 0), (2, 0), (1, 1)] { tab.right_click(cell(column, row)) }
-  expect written() == ["1/11 at 1,0 in red", "1/11 at 3,0", "! at 1,0"]
+  tab.click(cell(3, 5))
+  for (row, column) in [(1, 1), (1, 3), (2, 2)] { tab.right_click(cell(row, column)) }
+  expect written() == ["1/11 at (1, 2) in red", "1/11 at (1, 4)", "! at (1, 2)"]
 }
 
 test "a tally is really inked, in white and then in red" {
@@ -62,7 +63,7 @@ test "a tally is really inked, in white and then in red" {
   tab.type("Tide", "2")
   calm = ink(tab)
   expect calm.any(is_white) and not calm.any(is_red)
-  tab.drag(cell(1, 1), cell(0, 1))
+  tab.drag(cell(2, 2), cell(2, 1))
   flagged = ink(tab)
   expect flagged.any(is_red) and not flagged.any(is_white)
 }
@@ -70,7 +71,7 @@ test "a tally is really inked, in white and then in red" {
 // The colors on three lines through the middle of blowhole A.
 fn ink(tab: BrowserTab) -> List<TestColor> {
   wait(1s)
-  box = tab.bounding_box(cell(1, 0))
+  box = tab.bounding_box(cell(1, 2))
   (x, y) = (box.x + box.width / 2.0, box.y + box.height / 2.0)
   List.filled_by(
     75,
@@ -93,8 +94,8 @@ table color_words(red: Int, green: Int, blue: Int) -> Str {
 
 // What a cell's label should add, going by the canvas alone. A shaded cell's middle is left out,
 // since it may have a small mark's color.
-fn symbols_seen(tab: BrowserTab, column: Int, row: Int, is_unknown: Bool) -> Text {
-  box = tab.bounding_box(cell(column, row))
+fn symbols_seen(tab: BrowserTab, row: Int, column: Int, is_unknown: Bool) -> Text {
+  box = tab.bounding_box(cell(row, column))
   var seen = ""
   for (x, y, colors) in [(0.69, 0.8, "cut off"), (0.05, 0.5, "ringed"), (0.5, 0.5, "")] {
     color = tab.color_at(css("#scene"), box.x + box.width * x, box.y + box.height * y)
@@ -119,15 +120,15 @@ test "each cell's label tells of just the symbols that the canvas has in it" {
   for button in buttons.split(';') {
     tab.click(button)
     wait(600ms)
-    for row in 0..=plan.waterlines.low {
-      for column in 0..plan.width {
-        told = label(tab, column, row)
+    for row in 1..=plan.waterlines.low + 1 {
+      for column in 1..=plan.width {
+        told = label(tab, row, column)
         (contents, _) = (told.cut_text(": ").1 else "").cut(',')
         added = told.split_text(", ")
           .list()[2..]
           .filter(part => part != "given" and not part.starts_with("with "))
         expect (told, added.map(part => ", {part}").join(""))
-          == (told, symbols_seen(tab, column, row, contents == "unknown"))
+          == (told, symbols_seen(tab, row, column, contents == "unknown"))
       }
     }
   }
@@ -136,18 +137,21 @@ test "each cell's label tells of just the symbols that the canvas has in it" {
 // Rock has cut off blowhole A, and a hollow beside it.
 fn walled_twins() -> Survey {
   var survey = Survey(atlas[0].cave)
-  for (column, row) in [(2, 0), (2, 1), (1, 2), (0, 2)] { survey.shade(at(column, row), :rock) }
-  survey.shade(at(0, 1), :hollow)
+  for (row, column) in [(1, 3), (2, 3), (3, 2), (3, 1)] {
+    survey.shade(cell_number(row, column), :rock)
+  }
+
+  survey.shade(cell_number(2, 1), :hollow)
   survey
 }
 
 // In the widest cave, two rows each have ink and pencil of both kinds. High tide floods the second.
 fn pencilled_leviathan(guess: Cell) -> Survey {
   var survey = Survey(atlas[23].cave), pencil = [Mark.unknown; cell_count]
-  for row in [3, 6] {
-    for column, mark in [Mark.rock, Mark.hollow] {
-      pencil[at(column + 3, row)] = mark
-      survey.shade(at(column + 5, row), mark)
+  for row in [4, 7] {
+    for i, mark in [Mark.rock, Mark.hollow] {
+      pencil[cell_number(row, i + 4)] = mark
+      survey.shade(cell_number(row, i + 6), mark)
     }
   }
 
@@ -156,8 +160,8 @@ fn pencilled_leviathan(guess: Cell) -> Survey {
 
 // What the canvas has in a cell, going only by light and dark. Hatching is pale stripes across the
 // cell's top, and the guess is solid white in the middle too.
-fn pencil_seen(tab: BrowserTab, column: Int, row: Int) -> Text {
-  box = tab.bounding_box(cell(column, row))
+fn pencil_seen(tab: BrowserTab, row: Int, column: Int) -> Text {
+  box = tab.bounding_box(cell(row, column))
   pixels = (box.width * 0.8).to_int_clamped(0, 100)
   across = List.filled_by(pixels, pixel => lightness(tab, box, 0.1 + F64(pixel) / box.width, 0.17))
   var stripes = 0, was_dark = false
@@ -177,26 +181,26 @@ fn lightness(tab: BrowserTab, box: BoundingBox, x: F64, y: F64) -> Int {
 
 test "pencil and the guess show without color, wet or dry, in the smallest cells and in large ones" {
   set_time_limit(180s)
-  guess = each(at(3, 3), at(4, 3), at(3, 6), at(4, 6))
+  guess = each(cell_number(4, 4), cell_number(4, 5), cell_number(7, 4), cell_number(7, 5))
   tab = open_with(23, pencilled_leviathan(guess))
   tab.set_reduced_motion(true)
   for (width, height) in [(320, 640), (1000, 800)] {
     tab.resize(width, height)
     wait(600ms)
-    for row in [3, 6] {
+    for row in [4, 7] {
       for i, mark in ["rock", "hollow", "rock", "hollow", "unknown"] {
-        column = i + 3
-        added = if at(column, row) == guess {
+        column = i + 4
+        added = if cell_number(row, column) == guess {
           ", pencil, the guess"
-        } else if column < 5 {
+        } else if column < 6 {
           ", pencil"
         } else {
           ""
         }
 
-        expect label(tab, column, row) == "Row {row + 1}, column {column + 1}: {mark}{added}"
-        expect (width, column, row, pencil_seen(tab, column, row))
-          == (width, column, row, "{added}")
+        expect label(tab, row, column) == "Row {row}, column {column}: {mark}{added}"
+        expect (width, row, column, pencil_seen(tab, row, column))
+          == (width, row, column, "{added}")
       }
     }
   }

@@ -5,7 +5,7 @@ import ../rules/atlas { atlas }
 with test_tabs
 
 // How far down the page the top of a row is.
-fn line_at(tab: BrowserTab, row: Int) -> F64 { tab.bounding_box(cell(0, row)).y }
+fn line_at(tab: BrowserTab, row: Int) -> F64 { tab.bounding_box(cell(row, 1)).y }
 
 // Points to the pole, so many pixels below the top of a row.
 fn point_at_pole(tab: BrowserTab, row: Int, down: F64) {
@@ -31,9 +31,9 @@ fn open_limpet_hole() -> BrowserTab {
 
 test "a press below the float's middle leaves the tide alone, and one on Low sets it" {
   tab = open_limpet_hole()
-  click_pole(tab, 4, 14.0)
+  click_pole(tab, 5, 14.0)
   expect tide(tab) == "Middle"
-  click_pole(tab, 5, 0.0)
+  click_pole(tab, 6, 0.0)
   expect tide(tab) == "Low"
 }
 
@@ -95,7 +95,7 @@ test "a press on the float keeps the tide, and one on a name sets it, wherever t
   go_to(tab, entry.name)
   tab.resize(width, height)
   wait(600ms)
-  lines = Tide.all.map(stop => line_at(tab, entry.cave.waterline(stop)))
+  lines = Tide.all.map(stop => line_at(tab, entry.cave.waterline(stop) + 1))
   for start in Tide.all {
     rest_at(tab, start)
     float = edges(tab, float_colors, lines[Int(start)] - 24.0, lines[Int(start)] + 24.0)
@@ -127,18 +127,18 @@ test "a press on the float keeps the tide while the float is still on its way" {
   wait(200ms)
   tab.type("Tide", "2")
   wait(pause)
-  (high, low) = (line_at(tab, 2), line_at(tab, 4))
+  (high, low) = (line_at(tab, 3), line_at(tab, 5))
   float = edges(tab, float_colors[..1], high + 30.0, low)
   expect float.size == 6
   for point in float { expect tide_after_click(tab, point) == "High" }
 }
 
-// In Limpet Hole the waterlines are at rows 2, 4 and 5, so halfway between them is at 3 and 4.5.
+// In Limpet Hole the waterlines are 2, 4 and 5 cells down, so halfway between them is 3 and 4.5.
 test "a dragged float goes to the waterline that's nearest its middle, wherever it's held" {
   set_time_limit(120s)
   is_finger = each(false, true)
   tab = open_limpet_hole()
-  (pole, top) = (tab.bounding_box("Tide"), tab.bounding_box(cell(0, 0)))
+  (pole, top) = (tab.bounding_box("Tide"), tab.bounding_box(cell(1, 1)))
   var tides = List<Text>()
   for level in [4.0, 4.05, 4.4, 4.6, 9.0, 3.1, 2.9, -1.0, 4.0] {
     y = top.y + level * top.height + 14.0 - pole.y
@@ -156,14 +156,14 @@ test "a dragged float goes to the waterline that's nearest its middle, wherever 
 
   if is_finger { tab.finger_up() } else { tab.pointer_up() }
   expect tides == ["Middle", "Middle", "Middle", "Low", "Low", "Middle", "High", "High", "Middle"]
-  point_at_pole(tab, 2, 0.0)
+  point_at_pole(tab, 3, 0.0)
   expect tide(tab) == "Middle" and tab.value("Tide") == "1"
 }
 
 test "a second finger on the pole neither sets the tide nor ends the first one's drag" {
   tab = open_limpet_hole()
   pole = tab.bounding_box("Tide")
-  (high, middle, low) = (line_at(tab, 2), line_at(tab, 4), line_at(tab, 5))
+  (high, middle, low) = (line_at(tab, 3), line_at(tab, 5), line_at(tab, 6))
   tab.finger_down("Tide", 28.0, middle - pole.y)
   tab.finger_down("Tide", 28.0, high - pole.y, finger: 2)
   tab.finger_up(finger: 2)
@@ -174,18 +174,18 @@ test "a second finger on the pole neither sets the tide nor ends the first one's
 
 test "the float is let go when the page loses the focus" {
   tab = open_limpet_hole()
-  point_at_pole(tab, 4, 0.0)
+  point_at_pole(tab, 5, 0.0)
   tab.pointer_down()
   tab.hide()
   tab.show()
-  point_at_pole(tab, 2, 0.0)
+  point_at_pole(tab, 3, 0.0)
   expect tide(tab) == "Middle"
 }
 
 test "the slider's keys go on from a click on the pole" {
   tab = open_limpet_hole()
   tab.focus("The cliff")
-  click_pole(tab, 5, 0.0)
+  click_pole(tab, 6, 0.0)
   expect tab.is_focused("Tide")
   for (key, name) in [("up", "Middle"), ("up", "High"), ("down", "Middle"), ("home", "Low")] {
     tab.press(key)
@@ -197,22 +197,22 @@ test "the arrows move the tide after a click on a name or the float, and shortcu
   set_time_limit(120s)
   tab = open_game()
   tab.reload()
-  tab.click(cell(1, 1))
-  click_pole(tab, 3, 0.0)
+  tab.click(cell(2, 2))
+  click_pole(tab, 4, 0.0)
   tab.press("up")
   expect tide(tab) == "High" and place(tab) == "Row 2, column 2: hollow"
   tab.press("ctrl+z")
   expect place(tab) == "Row 2, column 2: unknown"
   tab.reload()
   wait(1s)
-  click_pole(tab, 2, 0.0)
+  click_pole(tab, 3, 0.0)
   tab.press("down")
   expect tide(tab) == "Middle"
   tab.press("h")
   expect tab.is_visible("Explain")
 }
 
-// In The Twins the waterlines are at rows 2, 3 and 4, and the pole runs on above and below them.
+// In The Twins the waterlines are 2, 3 and 4 cells down, and the pole runs on past them.
 const pole_parts = [(0.7, Tide.high), (2.0, :high), (3.0, :middle), (4.0, :low), (5.9, :high)]
 
 // The window ends just below each press, so most of the slider is out of sight for some of them.
@@ -225,7 +225,7 @@ test "any press on the pole gives the slider the keys, and never scrolls the pag
     tab.resize(390, 400)
     tab.reload()
     wait(1s)
-    (pole, top) = (tab.bounding_box("Tide"), tab.bounding_box(cell(0, 0)))
+    (pole, top) = (tab.bounding_box("Tide"), tab.bounding_box(cell(1, 1)))
     (x, y) = (pole.x + pole.width / 2.0, top.y + level * top.height)
     if is_dragged { tab.focus("The cliff") }
     tab.resize(390, y.to_int_clamped(0, 400) + 4)
@@ -241,7 +241,7 @@ test "any press on the pole gives the slider the keys, and never scrolls the pag
     }
 
     expect (level, tab.is_focused("Tide"), tide(tab)) == (level, true, name.title)
-    expect (level, tab.bounding_box(cell(0, 0))) == (level, top)
+    expect (level, tab.bounding_box(cell(1, 1))) == (level, top)
     tab.press(if name == :high { "down" } else { "up" })
     expect (level, tide(tab)) == (level, if name == :middle { "High" } else { "Middle" })
     expect place(tab) == "Row 1, column 1: unknown"
@@ -255,7 +255,7 @@ test "a solved cave's sea waits for as long as the float is held" {
   wait(2s)
   solve(tab)
   pole = tab.bounding_box("Tide")
-  tab.finger_down("Tide", 28.0, line_at(tab, 4) - pole.y)
+  tab.finger_down("Tide", 28.0, line_at(tab, 5) - pole.y)
   wait(9s)
   expect tide(tab) == "Low"
   if each(false, true) { tab.cancel_touch() } else { tab.finger_up() }

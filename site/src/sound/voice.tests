@@ -21,8 +21,8 @@ fn heard() -> List<Text> {
 
 test "shading makes a sound, but the tide and a change of cave don't" {
   tab = open_game()
-  tab.click(cell(0, 1))
-  tab.right_click(cell(2, 1))
+  tab.click(cell(2, 1))
+  tab.right_click(cell(2, 3))
   tab.type("Tide", "2")
   go_to(tab, "Gull Rock")
   expect heard() == ["drip", "knock"]
@@ -42,7 +42,7 @@ test "the sound can be turned off, and stays off" {
   expect tab.attribute("Sound", "aria-pressed") == "true"
   tab.click("Sound")
   tab.reload()
-  tab.click(cell(0, 1))
+  tab.click(cell(2, 1))
   expect tab.attribute("Sound", "aria-pressed") == "false" and heard().is_empty()
 }
 

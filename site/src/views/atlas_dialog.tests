@@ -14,18 +14,18 @@ fn choose(tab: BrowserTab, cave: Str) {
 
 test "each cave keeps its own chart, and Undo doesn't reach into another's" {
   tab = open_game()
-  tab.click(cell(1, 1))
+  tab.click(cell(2, 2))
   choose(tab, "Gull Rock: Uncharted")
   expect title(tab) == "7. Gull Rock" and tide(tab) == "High" and tab.is_disabled("Undo")
   expect tab.texts(css(".reading")) == ["6", "8", "19", "4", "7", "19", "3", "8", "11"]
-  expect row_marks(tab, 0) == "?^?^  ^?" and row_marks(tab, 1) == "????????"
+  expect row_marks(tab, 1) == "?^?^  ^?" and row_marks(tab, 2) == "????????"
   choose(tab, "The Twins: Begun")
-  expect row_marks(tab, 1) == "?.???"
+  expect row_marks(tab, 2) == "?.???"
 }
 
 test "choosing the cave that's open changes nothing" {
   tab = open_game()
-  tab.click(cell(1, 1))
+  tab.click(cell(2, 2))
   choose(tab, "The Twins: Begun")
   expect tab.is_enabled("Undo") and tide(tab) == "Low"
 }
@@ -44,27 +44,27 @@ test "solving a cave charts it, and leads on to the next" {
 test "a reload comes back to the same cave and chart, even after Undo" {
   tab = open_game()
   choose(tab, "Limpet Hole: Uncharted")
-  tab.click(cell(1, 1))
-  tab.right_click(cell(2, 1))
-  tab.click(cell(3, 1))
+  tab.click(cell(2, 2))
+  tab.right_click(cell(2, 3))
+  tab.click(cell(2, 4))
   tab.click("Undo")
   tab.reload()
-  expect title(tab) == "2. Limpet Hole" and row_marks(tab, 1) == "?.#???"
+  expect title(tab) == "2. Limpet Hole" and row_marks(tab, 2) == "?.#???"
 }
 
 test "two tabs on one cave keep each other's marks" {
   (first, second) = (open_game(), open_game())
-  first.click(cell(0, 1))
-  second.right_click(cell(2, 1))
-  expect row_marks(first, 1) == ".?#??" and row_marks(second, 1) == ".?#??"
+  first.click(cell(2, 1))
+  second.right_click(cell(2, 3))
+  expect row_marks(first, 2) == ".?#??" and row_marks(second, 2) == ".?#??"
   expect first.is_disabled("Undo")
 }
 
 test "two tabs on different caves leave each other alone" {
   (first, second) = (open_game(), open_game())
-  first.click(cell(0, 1))
+  first.click(cell(2, 1))
   choose(second, "Limpet Hole: Uncharted")
-  second.click(cell(1, 1))
+  second.click(cell(2, 2))
   expect title(first) == "1. The Twins" and first.is_enabled("Undo")
 }
 
@@ -74,7 +74,7 @@ test "saved text that makes no sense gives a fresh start, with no message" {
   fresh = tab.screen()
   tab.store(:local, "sea-cave", each("[", `{"open_cave":"Atlantis","charts":{"The Twins":"."}}`))
   tab.reload()
-  expect title(tab) == "1. The Twins" and row_marks(tab, 1) == "?????"
+  expect title(tab) == "1. The Twins" and row_marks(tab, 2) == "?????"
   expect tab.screen() == fresh
 }
 
@@ -98,7 +98,7 @@ test "after the last cave, there's the whole coast to look back on" {
 
 test "every kind of move is saved" {
   tab = open_game()
-  tab.click(cell(0, 0))
+  tab.click(cell(1, 1))
   (buttons, marks) = each(
     ("Undo,Redo", ".^?^?"),
     ("Start over,Clear the chart", "?^?^?"),
@@ -107,7 +107,7 @@ test "every kind of move is saved" {
 
   for button in buttons.split(',') { tab.click(button) }
   tab.reload()
-  expect row_marks(tab, 0) == marks
+  expect row_marks(tab, 1) == marks
 }
 
 test "a double click on a cave opens it, and doesn't shade the cell beneath" {
@@ -134,7 +134,7 @@ test "a double click beside a dialog closes it, and doesn't shade the cell benea
   tab = open_game()
   tab.resize(1400, 1000)
   choose(tab, "The Leviathan: Uncharted")
-  place = tab.bounding_box(cell(0, 5))
+  place = tab.bounding_box(cell(6, 1))
   tab.click("How to play")
   dialog = tab.bounding_box(css("dialog"))
   expect not dialog.overlaps(place)
@@ -146,9 +146,9 @@ test "a double click beside a dialog closes it, and doesn't shade the cell benea
 test "a move doesn't save over another tab's marks that this one hasn't heard of yet" {
   tab = open_game()
   tab.store(:local, "sea-cave", `{"charts":{"The Twins":"???#.#..??????????"}}`, is_heard: false)
-  tab.click(cell(1, 2))
+  tab.click(cell(3, 2))
   tab.reload()
-  expect row_marks(tab, 1) == "#.#.." and row_marks(tab, 2) == "?.???"
+  expect row_marks(tab, 2) == "#.#.." and row_marks(tab, 3) == "?.???"
 }
 
 type Move = click | key | end_of_drag | undo | redo | hint | other_cave
@@ -157,14 +157,14 @@ test "no move loses a save that this tab hasn't heard of, in this cave or anothe
   set_time_limit(120s)
   (move, level) = (each(Move.all), each(0, 1))
   tab = open_game()
-  tab.click(cell(1, 1))
-  tab.click(cell(3, 1))
+  tab.click(cell(2, 2))
+  tab.click(cell(2, 4))
   tab.click("Undo")
   if move == :hint {
     for button in ["Hint", "Explain"] { tab.click(button) }
   }
 
-  if move == :end_of_drag { tab.finger_down(cell(1, 2), 20.0, 20.0) }
+  if move == :end_of_drag { tab.finger_down(cell(3, 2), 20.0, 20.0) }
 
   var theirs = saved_logbook(tab)
   var survey = theirs.survey_of(atlas[level])
@@ -172,7 +172,7 @@ test "no move loses a save that this tab hasn't heard of, in this cave or anothe
   theirs.write(atlas[level].name, survey)
   tab.store(:local, "sea-cave", json.encode(theirs), is_heard: false)
   match move {
-    :click => tab.click(cell(1, 2))
+    :click => tab.click(cell(3, 2))
     :key => tab.press_in("The cliff", "space")
     :end_of_drag => tab.finger_up()
     :undo => tab.click("Undo")

@@ -5,88 +5,88 @@ with test_tabs
 
 test "a click shades a cell with the brush, and a second click rubs it out" {
   tab = open_game()
-  tab.click(cell(0, 1))
+  tab.click(cell(2, 1))
   tab.click("Rock")
-  tab.click(cell(1, 1))
-  expect row_marks(tab, 1) == ".#???"
-  tab.click(cell(0, 1))
-  tab.click(cell(1, 1))
-  expect row_marks(tab, 1) == "#????"
+  tab.click(cell(2, 2))
+  expect row_marks(tab, 2) == ".#???"
+  tab.click(cell(2, 1))
+  tab.click(cell(2, 2))
+  expect row_marks(tab, 2) == "#????"
 }
 
 test "the right button shades with the other brush" {
   tab = open_game()
-  tab.right_click(cell(0, 1))
+  tab.right_click(cell(2, 1))
   tab.click("Rock")
-  tab.right_click(cell(4, 1))
-  expect row_marks(tab, 1) == "#???."
+  tab.right_click(cell(2, 5))
+  expect row_marks(tab, 2) == "#???."
 }
 
 test "what's given can't be shaded, and leaves nothing to undo" {
   tab = open_game()
-  tab.click(cell(1, 0))
-  tab.click(cell(0, 4))
-  expect row_marks(tab, 0) == "?^?^?" and row_marks(tab, 4) == "####."
+  tab.click(cell(1, 2))
+  tab.click(cell(5, 1))
+  expect row_marks(tab, 1) == "?^?^?" and row_marks(tab, 5) == "####."
   expect tab.is_disabled("Undo")
 }
 
 test "a drag is undone and redone as one move" {
   tab = open_game()
-  tab.drag(cell(0, 2), cell(3, 2))
-  expect row_marks(tab, 2) == "....?"
+  tab.drag(cell(3, 1), cell(3, 4))
+  expect row_marks(tab, 3) == "....?"
   tab.click("Undo")
-  expect row_marks(tab, 2) == "?????" and tab.is_disabled("Undo")
+  expect row_marks(tab, 3) == "?????" and tab.is_disabled("Undo")
   tab.click("Redo")
-  expect row_marks(tab, 2) == "....?" and tab.is_disabled("Redo")
+  expect row_marks(tab, 3) == "....?" and tab.is_disabled("Redo")
 }
 
 test "starting over can be undone" {
   tab = open_game()
   expect tab.is_disabled("Start over")
-  tab.click(cell(0, 1))
+  tab.click(cell(2, 1))
   tab.click("Start over")
   tab.click("Clear the chart")
-  expect row_marks(tab, 1) == "?????"
+  expect row_marks(tab, 2) == "?????"
   tab.click("Undo")
-  expect row_marks(tab, 1) == ".????"
+  expect row_marks(tab, 2) == ".????"
 }
 
 test "a drag that's let go off the board ends there" {
   tab = open_game()
-  tab.point_at(cell(1, 2), 20.0, 20.0)
+  tab.point_at(cell(3, 2), 20.0, 20.0)
   tab.pointer_down()
-  tab.point_at(cell(0, 2), -150.0, 20.0)
+  tab.point_at(cell(3, 1), -150.0, 20.0)
   tab.pointer_up()
-  tab.hover(cell(4, 2))
-  expect row_marks(tab, 2) == "..???"
+  tab.hover(cell(3, 5))
+  expect row_marks(tab, 3) == "..???"
 }
 
 test "a touch that the browser takes over leaves no marks" {
   tab = open_game()
-  tab.finger_down(cell(0, 2), 20.0, 20.0)
-  tab.finger_move(cell(2, 2), 20.0, 20.0)
-  expect row_marks(tab, 2) == "...??"
+  tab.finger_down(cell(3, 1), 20.0, 20.0)
+  tab.finger_move(cell(3, 3), 20.0, 20.0)
+  expect row_marks(tab, 3) == "...??"
   tab.cancel_touch()
-  expect row_marks(tab, 2) == "?????" and tab.is_disabled("Undo")
+  expect row_marks(tab, 3) == "?????" and tab.is_disabled("Undo")
 }
 
 test "a second finger neither shades nor ends the first one's stroke" {
   tab = open_game()
-  tab.finger_down(cell(0, 2), 20.0, 20.0)
-  tab.finger_down(cell(4, 1), 20.0, 20.0, finger: 2)
-  tab.finger_move(cell(3, 1), 20.0, 20.0, finger: 2)
+  tab.finger_down(cell(3, 1), 20.0, 20.0)
+  tab.finger_down(cell(2, 5), 20.0, 20.0, finger: 2)
+  tab.finger_move(cell(2, 4), 20.0, 20.0, finger: 2)
   tab.finger_up(finger: 2)
-  tab.finger_move(cell(1, 2), 20.0, 20.0)
+  tab.finger_move(cell(3, 2), 20.0, 20.0)
   tab.finger_up()
-  expect row_marks(tab, 1) == "?????" and row_marks(tab, 2) == "..???"
+  expect row_marks(tab, 2) == "?????" and row_marks(tab, 3) == "..???"
 }
 
 test "the float can be dragged to each waterline" {
   tab = open_game()
   slider = tab.bounding_box("Tide")
   var tides = List<Text>()
-  for row in [4, 3, 2, 4] {
-    tab.point_at("Tide", 28.0, tab.bounding_box(cell(0, row)).y - slider.y)
+  for row in [5, 4, 3, 5] {
+    tab.point_at("Tide", 28.0, tab.bounding_box(cell(row, 1)).y - slider.y)
     if tides.is_empty() { tab.pointer_down() }
     tides.push(tab.attribute("Tide", "aria-valuetext") else "")
   }
@@ -97,21 +97,21 @@ test "the float can be dragged to each waterline" {
 
 test "a drag ends when the page loses the focus" {
   tab = open_game()
-  tab.point_at(cell(0, 2), 20.0, 20.0)
+  tab.point_at(cell(3, 1), 20.0, 20.0)
   tab.pointer_down()
   tab.hide()
   tab.show()
-  tab.point_at(cell(3, 2), 20.0, 20.0)
-  expect row_marks(tab, 2) == ".????" and tab.is_enabled("Undo")
+  tab.point_at(cell(3, 4), 20.0, 20.0)
+  expect row_marks(tab, 3) == ".????" and tab.is_enabled("Undo")
 }
 
 test "a blowhole keeps a tally of its air at the present tide" {
   tab = open_game()
-  tab.drag(cell(3, 0), cell(3, 3))
+  tab.drag(cell(1, 4), cell(4, 4))
   var tallies = List<Text>()
   for stop in ["0", "1", "2"] {
     tab.type("Tide", stop)
-    tallies.push(tab.attribute(cell(3, 0), "aria-label") else "")
+    tallies.push(tab.attribute(cell(1, 4), "aria-label") else "")
   }
 
   expect tallies
@@ -126,31 +126,31 @@ test "a hint's cell is labelled as ringed until it's shaded" {
   tab = open_game()
   for button in ["Hint", "Explain"] {
     tab.click(button)
-    expect label(tab, 2, 0) == "Row 1, column 3: unknown, ringed"
+    expect label(tab, 1, 3) == "Row 1, column 3: unknown, ringed"
       and count_labels(tab, "ringed") == 1
   }
 
   tab.click("Shade it")
-  expect label(tab, 2, 0) == "Row 1, column 3: rock" and count_labels(tab, "ringed") == 0
+  expect label(tab, 1, 3) == "Row 1, column 3: rock" and count_labels(tab, "ringed") == 0
 }
 
 test "a cut-off hollow's label says so, before it tells of a ring" {
   tab = open_game()
-  for (column, row) in [(0, 0), (1, 1), (0, 2)] { tab.right_click(cell(column, row)) }
-  tab.click(cell(0, 1))
-  expect label(tab, 0, 1) == "Row 2, column 1: hollow, cut off from the sea"
+  for (row, column) in [(1, 1), (2, 2), (3, 1)] { tab.right_click(cell(row, column)) }
+  tab.click(cell(2, 1))
+  expect label(tab, 2, 1) == "Row 2, column 1: hollow, cut off from the sea"
   tab.click("Hint")
-  expect label(tab, 0, 1) == "Row 2, column 1: hollow, cut off from the sea, ringed"
+  expect label(tab, 2, 1) == "Row 2, column 1: hollow, cut off from the sea, ringed"
 }
 
 test "a given hollow's label says when it's cut off too" {
   tab = open_game()
-  tab.right_click(cell(4, 3))
-  expect label(tab, 1, 0)
+  tab.right_click(cell(4, 5))
+  expect label(tab, 1, 2)
     == "Row 1, column 2: blowhole A, with 1/11 of its air, cut off from the sea"
   go_to(tab, "Lantern Gallery")
-  for (column, row) in [(2, 4), (1, 5), (3, 5), (2, 6)] { tab.right_click(cell(column, row)) }
-  expect label(tab, 2, 5) == "Row 6, column 3: hollow, given, cut off from the sea"
+  for (row, column) in [(5, 3), (6, 2), (6, 4), (7, 3)] { tab.right_click(cell(row, column)) }
+  expect label(tab, 6, 3) == "Row 6, column 3: hollow, given, cut off from the sea"
 }
 
 test "the small marks are in the labels once a hint is explained" {
@@ -158,11 +158,11 @@ test "the small marks are in the labels once a hint is explained" {
   tab = open_game()
   go_to(tab, "The Leviathan")
   tab.click("Hint")
-  expect label(tab, 1, 2) == "Row 3, column 2: unknown, ringed" and count_labels(tab, "small") == 0
+  expect label(tab, 3, 2) == "Row 3, column 2: unknown, ringed" and count_labels(tab, "small") == 0
   tab.click("Explain")
   expect count_labels(tab, "small") == 3
-  for column in 0..3 {
-    expect label(tab, column, 3) == "Row 4, column {column + 1}: unknown, small hollow mark"
+  for column in 1..=3 {
+    expect label(tab, 4, column) == "Row 4, column {column}: unknown, small hollow mark"
   }
 }
 
@@ -170,8 +170,8 @@ test "a pressed reading's bubbles are in the labels, and follow the tide" {
   tab = open_game()
   tab.click("A at high tide: 2")
   expect count_labels(tab, "could reach") == 8
-  for (column, row) in [(0, 0), (2, 0), (4, 0), (0, 1), (1, 1), (2, 1), (3, 1), (4, 1)] {
-    expect label(tab, column, row).ends_with(": unknown, A's air could reach here")
+  for (row, column) in [(1, 1), (1, 3), (1, 5), (2, 1), (2, 2), (2, 3), (2, 4), (2, 5)] {
+    expect label(tab, row, column).ends_with(": unknown, A's air could reach here")
   }
 
   tab.click("A at high tide: 2")
@@ -179,5 +179,5 @@ test "a pressed reading's bubbles are in the labels, and follow the tide" {
   tab.click("B at high tide: 4")
   tab.press("2")
   expect count_labels(tab, "could reach") == 13
-  expect label(tab, 0, 2) == "Row 3, column 1: unknown, B's air could reach here"
+  expect label(tab, 3, 1) == "Row 3, column 1: unknown, B's air could reach here"
 }

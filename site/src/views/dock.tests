@@ -12,34 +12,34 @@ test "a hint points to a cell, then explains it, and then shades it" {
   expect remark(tab) == "The ringed cell can be worked out from the high tide readings."
   expect tab.attribute("Tide", "aria-valuetext") == "High"
   wait(1s)
-  box = tab.bounding_box(cell(2, 0))
+  box = tab.bounding_box(cell(1, 3))
   ring = tab.color_at(css("#scene"), box.x + box.width * 0.03, box.y + box.height / 2.0)
   expect ring.r > 240 and ring.b < 70
 
   tab.click("Explain")
   expect remark(tab)
     == "It's rock. If it were hollow, A and B would share their air at high tide, but they read 2 and 4."
-  expect row_marks(tab, 0) == "?^?^?"
+  expect row_marks(tab, 1) == "?^?^?"
   tab.click("Shade it")
-  expect row_marks(tab, 0) == "?^#^?" and tab.is_visible("Hint")
+  expect row_marks(tab, 1) == "?^#^?" and tab.is_visible("Hint")
   tab.click("Undo")
-  expect row_marks(tab, 0) == "?^?^?"
+  expect row_marks(tab, 1) == "?^?^?"
 }
 
 test "a hint finds a mistake that no flag has caught" {
   tab = open_game()
-  tab.click(cell(0, 3))
+  tab.click(cell(4, 1))
   tab.click("Hint")
   expect remark(tab) == "The ringed cell is shaded wrongly."
   tab.click("Clear it")
-  expect row_marks(tab, 3) == "?????"
+  expect row_marks(tab, 4) == "?????"
 }
 
 test "a move puts a hint away, so that it's never out of date" {
   tab = open_game()
   tab.click("Hint")
   tab.click("Explain")
-  tab.click(cell(1, 1))
+  tab.click(cell(2, 2))
   expect remark(tab) == "1 of 6 readings met." and tab.is_visible("Hint")
 }
 
@@ -48,8 +48,8 @@ type Change = undo | redo | start_over | key | other_tab | other_cave
 test "so does every other way of changing the chart" {
   set_time_limit(120s)
   tab = open_game()
-  tab.click(cell(1, 1))
-  tab.click(cell(3, 1))
+  tab.click(cell(2, 2))
+  tab.click(cell(2, 4))
   tab.click("Undo")
   tab.click("Hint")
   tab.click("Explain")
@@ -59,7 +59,7 @@ test "so does every other way of changing the chart" {
     :redo => tab.click("Redo")
     :start_over => for button in ["Start over", "Clear the chart"] { tab.click(button) }
     :key => tab.press_in("The cliff", "shift+space")
-    :other_tab => open_game().click(cell(1, 2))
+    :other_tab => open_game().click(cell(3, 2))
     :other_cave => go_to(tab, "Gull Rock")
   }
 
@@ -88,7 +88,7 @@ test "where counting isn't enough, a hint follows a wrong guess to its end" {
 
 // Paper is pale, rock is brown, and a hollow is dark.
 fn middle_of(tab: BrowserTab, place: Cell) -> Mark {
-  box = tab.bounding_box(cell(column_of(place), row_of(place)))
+  box = tab.bounding_box(cell(row_of(place) + 1, column_of(place) + 1))
   color = tab.color_at(css("#scene"), box.x + box.width / 2.0, box.y + box.height / 2.0)
   if color.b > 130 { :unknown } else if color.r > 120 { :rock } else { :hollow }
 }
@@ -105,7 +105,7 @@ test "Otter's Stair's tip counts the dry chambers that a falling tide joins up" 
 
 test "The Twins' tip is still true once its cell has been dug" {
   tab = open_game()
-  tab.click(cell(1, 1))
+  tab.click(cell(2, 2))
   expect tip(tab).ends_with(". A reads 2 at high tide, so the cell below it must be hollow.")
   expect remark(tab) == "1 of 6 readings met."
 }

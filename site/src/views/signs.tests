@@ -17,9 +17,9 @@ test "each sign gives its readings from high tide down to low" {
 
 test "a reading is ticked when it's met, and flagged by one cell more" {
   tab = open_game()
-  tab.click(cell(1, 1))
+  tab.click(cell(2, 2))
   expect tab.is_visible("A at high tide: 2, met") and remark(tab) == "1 of 6 readings met."
-  tab.click(cell(0, 1))
+  tab.click(cell(2, 1))
   expect tab.is_visible("A at high tide: 2, too much air") and flags(tab) == 1
   expect remark(tab) == "A reads 2 at high tide, but 3 cells of air already reach it."
   tab.click("Undo")
@@ -28,9 +28,9 @@ test "a reading is ticked when it's met, and flagged by one cell more" {
 
 test "a reading is flagged when rock leaves it too little room, and not before" {
   tab = open_game()
-  for (column, row) in [(2, 0), (2, 1), (4, 0)] {
+  for (row, column) in [(1, 3), (2, 3), (1, 5)] {
     expect flags(tab) == 0
-    tab.right_click(cell(column, row))
+    tab.right_click(cell(row, column))
   }
 
   expect tab.is_visible("B at high tide: 4, too little room") and flags(tab) == 1
@@ -39,7 +39,7 @@ test "a reading is flagged when rock leaves it too little room, and not before" 
 
 test "of several flags, the one at the present tide is explained" {
   tab = open_game()
-  for (column, row) in [(0, 0), (2, 0), (1, 1)] { tab.right_click(cell(column, row)) }
+  for (row, column) in [(1, 1), (1, 3), (2, 2)] { tab.right_click(cell(row, column)) }
   expect remark(tab) == "A reads 11 at low tide, but the rock leaves room for only 1."
   tab.type("Tide", "1")
   expect remark(tab) == "A reads 9 at middle tide, but the rock leaves room for only 1."
@@ -47,34 +47,34 @@ test "of several flags, the one at the present tide is explained" {
 
 test "hollows that are cut off from the sea are pointed out, but no reading is flagged" {
   tab = open_game()
-  tab.right_click(cell(4, 3))
+  tab.right_click(cell(4, 5))
   expect remark(tab) == "Rock has cut the hollows marked ! off from the sea." and flags(tab) == 0
   wait(1s)
-  box = tab.bounding_box(cell(1, 0))
+  box = tab.bounding_box(cell(1, 2))
   badge = tab.color_at(css("#scene"), box.x + box.width * 0.69, box.y + box.height * 0.8)
   expect badge.r > 200 and badge.g < 90
 }
 
 test "pressing a reading goes to its tide and counts its air, until the next move" {
   tab = open_game()
-  tab.click(cell(3, 1))
-  tab.right_click(cell(0, 0))
+  tab.click(cell(2, 4))
+  tab.right_click(cell(1, 1))
   tab.click("B at middle tide: 9")
   expect tab.attribute("Tide", "aria-valuetext") == "Middle"
   expect remark(tab) == "B reads 9 at middle tide. Your chart has 2 settled, out of 14 possible."
-  tab.click(cell(3, 2))
+  tab.click(cell(3, 4))
   expect remark(tab) == "0 of 6 readings met."
 }
 
 test "a pressed reading puts a bubble in just the cells that its air could reach" {
   tab = open_game()
-  tab.drag(cell(2, 0), cell(2, 1))
+  tab.drag(cell(1, 3), cell(2, 3))
   tab.click("Rock")
-  tab.drag(cell(2, 0), cell(2, 1))
+  tab.drag(cell(1, 3), cell(2, 3))
   tab.click("A at high tide: 2")
   wait(2s)
-  has_bubble = [(0, 1), (1, 1), (3, 1), (0, 2)].map(((column, row)) => {
-    box = tab.bounding_box(cell(column, row))
+  has_bubble = [(2, 1), (2, 2), (2, 4), (3, 1)].map(((row, column)) => {
+    box = tab.bounding_box(cell(row, column))
     color = tab.color_at(css("#scene"), box.x + box.width / 2.0, box.y + box.height / 2.0)
     color.r > 240 and color.b < 110
   })
@@ -86,9 +86,9 @@ test "a pressed reading puts a bubble in just the cells that its air could reach
 
 test "each sign stands over its own blowhole" {
   tab = open_game()
-  for (name, column) in [("Blowhole A", 1), ("Blowhole B", 3)] {
+  for (name, column) in [("Blowhole A", 2), ("Blowhole B", 4)] {
     (sign, blowhole) =
-      (tab.bounding_box(css("[aria-label='{name}']")), tab.bounding_box(cell(column, 0)))
+      (tab.bounding_box(css("[aria-label='{name}']")), tab.bounding_box(cell(1, column)))
     expect (sign.x + sign.width / 2.0 - blowhole.x - blowhole.width / 2.0).abs() < 1.0
   }
 }

@@ -10,25 +10,25 @@ const start_over = role(:button, "Start over")
 
 fn is_asking(tab: BrowserTab) -> Bool { tab.is_visible("Clear this chart?") }
 
-// The Twins, with a hollow at row 2, column 2, as the labels count.
+// The Twins, with a hollow at (2, 2).
 fn open_begun_game() -> BrowserTab {
   tab = open_game()
-  tab.click(cell(1, 1))
+  tab.click(cell(2, 2))
   tab
 }
 
 test "Start over asks first, and Undo brings back a chart that was cleared" {
   tab = open_begun_game()
   tab.click(start_over)
-  expect is_asking(tab) and tab.is_focused("Keep it") and row_marks(tab, 1) == "?.???"
+  expect is_asking(tab) and tab.is_focused("Keep it") and row_marks(tab, 2) == "?.???"
   tab.click("Keep it")
   tab.reload()
-  expect row_marks(tab, 1) == "?.???"
+  expect row_marks(tab, 2) == "?.???"
   tab.click(start_over)
   tab.click("Clear the chart")
-  expect not is_asking(tab) and row_marks(tab, 1) == "?????"
+  expect not is_asking(tab) and row_marks(tab, 2) == "?????"
   tab.click("Undo")
-  expect row_marks(tab, 1) == "?.???"
+  expect row_marks(tab, 2) == "?.???"
 }
 
 type Refusal = button | escape | press_beside
@@ -36,7 +36,7 @@ type Refusal = button | escape | press_beside
 test "keeping the chart keeps Undo, Redo and the hint too" {
   set_time_limit(120s)
   tab = open_begun_game()
-  tab.click(cell(3, 1))
+  tab.click(cell(2, 4))
   for button in ["Undo", "Hint", "Explain"] { tab.click(button) }
   reason = remark(tab)
   tab.click(start_over)
@@ -52,11 +52,11 @@ test "keeping the chart keeps Undo, Redo and the hint too" {
   }
 
   expect not is_asking(tab) and tab.is_focused(start_over)
-  expect remark(tab) == reason and tab.is_visible("Shade it") and row_marks(tab, 1) == "?.???"
+  expect remark(tab) == reason and tab.is_visible("Shade it") and row_marks(tab, 2) == "?.???"
   tab.click("Redo")
-  expect row_marks(tab, 1) == "?.?.?"
+  expect row_marks(tab, 2) == "?.?.?"
   for _ in 0..2 { tab.click("Undo") }
-  expect row_marks(tab, 1) == "?????" and tab.is_disabled("Undo")
+  expect row_marks(tab, 2) == "?????" and tab.is_disabled("Undo")
 }
 
 type Focus = answer | question | outside
@@ -64,7 +64,7 @@ type Focus = answer | question | outside
 test "the game's keys do nothing while the question is up, wherever the focus is" {
   set_time_limit(120s)
   tab = open_begun_game()
-  tab.click(cell(3, 1))
+  tab.click(cell(2, 4))
   tab.click("Undo")
   tab.click(start_over)
   match each(Focus.all) {
@@ -75,14 +75,14 @@ test "the game's keys do nothing while the question is up, wherever the focus is
 
   for key in ["2", "3", "a", "b", "h", "ctrl+z", "ctrl+shift+z"] {
     tab.press(key)
-    expect is_asking(tab) and row_marks(tab, 1) == "?.???" and tide(tab) == "Low"
+    expect is_asking(tab) and row_marks(tab, 2) == "?.???" and tide(tab) == "Low"
   }
 
   tab.click("Keep it")
   expect tab.is_visible("Hint") and tab.attribute("Hollow", "aria-pressed") == "true"
   expect not tab.is_checked("Auto wall")
   tab.press("ctrl+z")
-  expect row_marks(tab, 1) == "?????"
+  expect row_marks(tab, 2) == "?????"
 }
 
 test "the question closes when another tab changes this chart" {
@@ -90,9 +90,9 @@ test "the question closes when another tab changes this chart" {
   first.click(start_over)
   second = open_game()
   expect is_asking(first)
-  second.click(cell(3, 1))
+  second.click(cell(2, 4))
   expect not is_asking(first)
-  expect row_marks(first, 1) == "?.?.?" and row_marks(second, 1) == "?.?.?"
+  expect row_marks(first, 2) == "?.?.?" and row_marks(second, 2) == "?.?.?"
 }
 
 test "the question stays when another tab changes another chart" {
@@ -100,7 +100,7 @@ test "the question stays when another tab changes another chart" {
   first.click(start_over)
   second = open_game()
   go_to(second, "Limpet Hole")
-  second.click(cell(1, 1))
+  second.click(cell(2, 2))
   first.click("Clear the chart")
   expect saved_logbook(first).charts.keys() == ["Limpet Hole"]
 }
@@ -112,24 +112,24 @@ test "no button clears a chart that another tab has changed, even if this one ha
   if button == "Chart it again" {
     solve(tab)
   } else {
-    tab.click(cell(1, 1))
+    tab.click(cell(2, 2))
     tab.click(start_over)
   }
 
   tab.store(:local, "sea-cave", `{"charts":{"The Twins":"???#.#..??????????"}}`, is_heard: false)
   tab.click(button)
-  expect not is_asking(tab) and row_marks(tab, 1) == "#.#.."
+  expect not is_asking(tab) and row_marks(tab, 2) == "#.#.."
   tab.reload()
-  expect row_marks(tab, 1) == "#.#.."
+  expect row_marks(tab, 2) == "#.#.."
 }
 
 test "a stroke that's under way ends when the question comes up" {
   tab = open_begun_game()
-  tab.finger_down(cell(0, 2), 20.0, 20.0)
+  tab.finger_down(cell(3, 1), 20.0, 20.0)
   tab.press_in(start_over, "enter")
   tab.finger_move(css("dialog"), 250.0, 50.0)
   tab.finger_up()
-  expect is_asking(tab) and row_marks(tab, 2) == ".????"
+  expect is_asking(tab) and row_marks(tab, 3) == ".????"
 }
 
 test "pressing twice on Start over clears nothing, and twice on an answer misses the board" {
@@ -163,12 +163,12 @@ test "pressing twice on Start over clears nothing, even with Clear the chart rig
   expect answer.y < button.y + button.height / 2.0 - 6.0
     and answer.y + answer.height > button.y + button.height / 2.0
   expect answer.x < button.x and button.x + button.width < answer.x + answer.width
-  expect is_asking(tab) and row_marks(tab, 1) == "?.???"
+  expect is_asking(tab) and row_marks(tab, 2) == "?.???"
 }
 
 test "a double click beside the question doesn't move the tide" {
   tab = open_begun_game()
-  (pole, high) = (tab.bounding_box("Tide"), tab.bounding_box(cell(0, 2)).y)
+  (pole, high) = (tab.bounding_box("Tide"), tab.bounding_box(cell(3, 1)).y)
   tab.click(start_over)
   wait(600ms)
   dialog = tab.bounding_box(css("dialog"))
