@@ -1,5 +1,8 @@
 import test_tabs { BrowserTab, TestColor, css, role, wait }
-import ./player { Pointer, cell, color_of, go_to, open_game, press_twice, saved_logbook, solve }
+import ./player {
+  Pointer, cave_button, cell, choose_tide, color_of, go_to, open_game, press_twice, saved_logbook,
+  solve,
+}
 import ./rules/atlas { atlas }
 
 with test_tabs
@@ -32,9 +35,9 @@ test "the sea floods the rows below the tide, and parts a shared chamber" {
   tab.drag(cell(1, 4), cell(4, 4))
   tab.click(cell(3, 3))
   expect [3, 4].map(row => is_blue(color_of(tab, row, 4))) == [false, false]
-  tab.type("Tide", "1")
+  choose_tide(tab, :middle)
   expect [3, 4].map(row => is_blue(color_of(tab, row, 4))) == [false, true]
-  tab.type("Tide", "2")
+  choose_tide(tab, :high)
   expect [2, 3].map(row => is_blue(color_of(tab, row, 4))) == [false, true]
 
   // A's air is tinted amber, and B's pink.
@@ -126,7 +129,7 @@ test "no chart is changed by pressing twice on something that leads to it" {
   for level in turn..atlas.size by 3 {
     entry = atlas[level]
     tab.click("Caves")
-    press_twice(tab, css(".cave", showing: entry.name), pointer)
+    press_twice(tab, cave_button(entry.name), pointer)
     expect saved_logbook(tab).open_cave == entry.name and saved_logbook(tab).charts == charts
   }
 
@@ -158,7 +161,7 @@ test "a given rock has a pale fossil, and a given hollow has green glow-worms" {
   set_time_limit(120s)
   tab = open_game()
   go_to(tab, "Lantern Gallery")
-  tab.type("Tide", "0")
+  choose_tide(tab, :low)
   wait(2s)
   (fossil, worms) = (colors_across(tab, 5, 1), colors_across(tab, 6, 3))
   expect fossil.any(is_pale) and not fossil.any(is_green)

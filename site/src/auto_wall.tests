@@ -1,7 +1,8 @@
 // Auto wall, as it's played on the page.
 import test_tabs { BrowserTab, css, role, wait }
 import ./player {
-  Pointer, almost_solve, cell, contents, go_to, open_game, remark, row_marks, solve,
+  Pointer, almost_solve, cell, contents, go_to, is_charted, open_game, remark, row_marks, solve,
+  wait_out_double_press,
 }
 
 with test_tabs
@@ -166,7 +167,7 @@ test "the move that solves the cave is inked in with its wall, and one Undo take
   before = marks(tab)
   for key in ["a", "w"] { tab.press(key) }
   tab.click(cell(4, 5))
-  expect remark(tab).starts_with("Charted!") and contents(tab, 1, 1) == "rock"
+  expect is_charted(tab) and contents(tab, 1, 1) == "rock"
   tab.press("ctrl+z")
   expect marks(tab) == before and tab.is_visible("Drop")
 }
@@ -194,7 +195,7 @@ test "every tab and cave shares it, and a move goes by a change that this tab ha
   tab.click(cell(2, 2))
   for either in [tab, second] { expect marks(either) == walled }
   go_to(tab, "Limpet Hole")
-  wait(600ms)
+  wait_out_double_press()
   tab.click(cell(2, 2))
   expect row_marks(tab, 2) == "#.#???"
   tab.click("Undo")
@@ -242,7 +243,7 @@ test "the second half of a double press on Next cave doesn't flip the switch tha
   box = tab.bounding_box(css(".auto-wall"))
   (x, y) = (box.x + box.width * 0.6, box.y + box.height * depth)
   solve(tab)
-  wait(600ms)
+  wait_out_double_press()
   if pointer == :mouse {
     tab.point_at(css("main"), x, y)
     tab.double_click(css("main"))

@@ -1,7 +1,7 @@
 import test_tabs { BrowserTab, css, role }
 import ./player {
-  almost_solve, cell, contents, go_to, open_game, place, remark, row_marks, saved_logbook, solve,
-  tide,
+  almost_solve, cell, contents, go_to, is_charted, open_game, place, remark, row_marks,
+  saved_logbook, solve, tide,
 }
 
 with test_tabs
@@ -46,11 +46,11 @@ test "keys don't shade a solved cave, or one that's behind a dialog" {
   solve(tab)
   tab.press("space")
   tab.press("h")
-  expect remark(tab).starts_with("Charted!")
+  expect is_charted(tab)
   tab.click("Caves")
   tab.press("ctrl+z")
   tab.press("escape")
-  expect remark(tab).starts_with("Charted!")
+  expect is_charted(tab)
 }
 
 test "Undo in the middle of a drag takes back the drag, and ends it" {
@@ -164,14 +164,14 @@ test "a stroke that solves the cave inks the trial in, whichever key ends it" {
   tab.finger_move(cell(4, 5), 20.0, 20.0)
   expect contents(tab, 4, 5) == "hollow, pencil, the guess"
   tab.press_in("The cliff", each("d", "r", "space"))
-  expect remark(tab).starts_with("Charted!") and row_marks(tab, 4) == "###.."
+  expect is_charted(tab) and row_marks(tab, 4) == "###.."
 }
 
 test "a key that solves the cave ends the trial, and no other can start" {
   tab = open_game()
   almost_solve(tab)
   for key in "w right right down {each("space", "shift+space r")} w".words() { tab.press(key) }
-  expect remark(tab).starts_with("Charted!") and contents(tab, 4, 5) == "hollow"
+  expect is_charted(tab) and contents(tab, 4, 5) == "hollow"
   expect saved_logbook(tab).charted == ["The Twins"] and not has_trial(tab)
   tab.press("ctrl+z")
   expect has_trial(tab)
@@ -221,11 +221,11 @@ test "the keys for Undo and Redo work in a solved cave" {
     tab.click(cell(row, column))
   }
 
-  expect remark(tab).starts_with("Charted!")
+  expect is_charted(tab)
   tab.press("ctrl+z")
   expect contents(tab, 4, 5) == "unknown" and remark(tab) == "4 of 6 readings met."
   tab.press("ctrl+shift+z")
-  expect remark(tab).starts_with("Charted!")
+  expect is_charted(tab)
 }
 
 type Past = nothing | a_move | an_undone_move

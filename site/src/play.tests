@@ -1,9 +1,9 @@
 import test_tabs { BrowserTab, css, wait }
-import ./player { almost_solve, cell, open_game, remark, row_marks, solve, tide }
+import ./player {
+  almost_solve, cell, choose_tide, is_charted, open_game, remark, row_marks, solve, tide,
+}
 
 with test_tabs
-
-fn is_charted(tab: BrowserTab) -> Bool { remark(tab).starts_with("Charted!") }
 
 // The tides that come, without repeats, over some seconds.
 fn tides_during(tab: BrowserTab, seconds: Int) -> List<Text> {
@@ -50,7 +50,7 @@ test "a solved cave breathes, and waits while the player has the slider" {
   tab = open_game()
   solve(tab)
   expect tides_during(tab, 9) == ["Low", "Middle", "High", "Middle", "Low"]
-  tab.type("Tide", "2")
+  choose_tide(tab, :high)
   expect tides_during(tab, 6) == ["High"]
   expect tides_during(tab, 4).has("Low")
 }
@@ -70,7 +70,7 @@ test "the sea is still for someone who asks for less motion" {
   tab.set_reduced_motion(true)
   solve(tab)
   expect tides_during(tab, 4) == ["Low"] and not is_spouting(tab)
-  tab.type("Tide", "2")
+  choose_tide(tab, :high)
   wait(1s)
   expect is_spouting(tab)
 }

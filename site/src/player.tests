@@ -3,6 +3,7 @@
 import json
 import test_tabs { BrowserTab, TestColor, css, open_tab, wait }
 import ./rules/atlas { atlas }
+import ./rules/cave { Tide }
 import ./rules/deduce { direct_deductions }
 import ./rules/grid { Cell, cell_at }
 import ./rules/logbook { Logbook }
@@ -21,7 +22,7 @@ pub fn open_game() -> BrowserTab {
   tab = open_tab("/")
   tab.resize(1000, 700)
   tab.set_frame_rate(5)
-  tab.type("Tide", "0")
+  choose_tide(tab, :low)
   tab
 }
 
@@ -77,6 +78,11 @@ pub fn contents(tab: BrowserTab, row: Int, column: Int) -> Text {
   label(tab, row, column).cut_text(": ").1 else panic("the cell has no label")
 }
 
+// How many cells have these words in their labels.
+pub fn count_labels(tab: BrowserTab, words: Str) -> Int {
+  tab.count(css("[role=gridcell][aria-label*='{words}']"))
+}
+
 // The label of the cell that a screen reader is told is the keyboard's place.
 pub fn place(tab: BrowserTab) -> Text {
   id = tab.attribute("The cliff", "aria-activedescendant") else panic("the board has no place")
@@ -91,6 +97,13 @@ pub fn color_of(tab: BrowserTab, row: Int, column: Int) -> TestColor {
 }
 
 pub fn remark(tab: BrowserTab) -> Text { tab.texts(css(".remark [role=status]")).join("") }
+
+pub fn is_charted(tab: BrowserTab) -> Bool { remark(tab).starts_with("Charted!") }
+
+pub fn tip(tab: BrowserTab) -> Text { tab.texts(css(".tip")).join("") }
+
+// How many readings are flagged.
+pub fn flags(tab: BrowserTab) -> Int { tab.count(css(".too_much, .too_little")) }
 
 // Digs every hollow of The Twins but the last, which is at (4, 5).
 pub fn almost_solve(tab: BrowserTab) {
@@ -107,9 +120,17 @@ pub fn solve(tab: BrowserTab) {
 
 pub fn tide(tab: BrowserTab) -> Text { tab.attribute("Tide", "aria-valuetext") else "" }
 
-pub fn go_to(tab: BrowserTab, cave: Str) {
+// This uses the slider's input, which keeps the focus.
+pub fn choose_tide(tab: BrowserTab, wanted: Tide) { tab.type("Tide", "{Int(wanted)}") }
+
+pub fn title(tab: BrowserTab) -> Text { tab.texts(css("main > header h2")).join("") }
+
+pub fn cave_button(cave: Str) -> Text { css(".cave", showing: cave) }
+
+// With `listed_as`, such as "Begun", the test fails unless that's what Caves calls it.
+pub fn go_to(tab: BrowserTab, cave: Str, listed_as: Str? = none) {
   tab.click("Caves")
-  tab.click("{cave}: Uncharted")
+  tab.click(if listed_as is some(standing) { "{cave}: {standing}" } else { cave_button(cave) })
 }
 
 // What a reload would find.
@@ -117,12 +138,17 @@ pub fn saved_logbook(tab: BrowserTab) -> Logbook {
   json.decode<Logbook>(tab.stored(:local, "sea-cave") else "\{}")
 }
 
+// After this, the next press isn't taken for the second half of a double click or tap.
+pub fn wait_out_double_press() { wait(600ms) }
+
+// This gives the page three frames, at the rate that `open_game` sets.
+pub fn let_it_draw() { wait(600ms) }
+
 pub type Pointer = mouse | finger
 
 // The second press is at the same point, whatever the first has put there.
 pub fn press_twice(tab: BrowserTab, target: Str, pointer: Pointer) {
-  // Without a pause, the first press could itself be taken for the rest of the one before.
-  wait(600ms)
+  wait_out_double_press()
   tab.hover(target)
   box = tab.bounding_box(target)
   if pointer == :mouse {
@@ -137,5 +163,5 @@ pub fn press_twice(tab: BrowserTab, target: Str, pointer: Pointer) {
     tab.finger_up()
   }
 
-  wait(600ms)
+  wait_out_double_press()
 }

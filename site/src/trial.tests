@@ -1,9 +1,9 @@
 // Trials, as they're played on the page.
 import json
-import test_tabs { BrowserTab, css, role, wait }
+import test_tabs { BrowserTab, css, role }
 import ./player {
-  Pointer, almost_solve, cell, cell_number, contents, go_to, label, open_game, press_twice, remark,
-  row_marks, saved_logbook,
+  Pointer, almost_solve, cell, cell_number, contents, count_labels, flags, go_to, is_charted, label,
+  let_it_draw, open_game, press_twice, remark, row_marks, saved_logbook, wait_out_double_press,
 }
 import ./rules/atlas { atlas }
 
@@ -22,14 +22,8 @@ fn is_in_trial(tab: BrowserTab) -> Bool {
 
 // Without the pause, a button that has just replaced another would take this for a double click.
 fn press(tab: BrowserTab, button: Str) {
-  wait(600ms)
+  wait_out_double_press()
   tab.click(role(:button, button))
-}
-
-fn flags(tab: BrowserTab) -> Int { tab.count(css(".reading.too_much, .reading.too_little")) }
-
-fn count_labels(tab: BrowserTab, words: Str) -> Int {
-  tab.count(css("[role=gridcell][aria-label*='{words}']"))
 }
 
 // The Twins has 18 cells to shade.
@@ -82,7 +76,8 @@ test "a trial outlasts a change of cave and a reload, and another tab can end it
   go_to(tab, "Limpet Hole")
   expect not is_in_trial(tab)
   tab.reload()
-  for button in ["Caves", "The Twins: Begun"] { press(tab, button) }
+  wait_out_double_press()
+  go_to(tab, "The Twins", listed_as: "Begun")
   expect contents(tab, 2, 4) == "hollow, pencil, the guess"
     and contents(tab, 2, 2) == "hollow, pencil"
   press(tab, "Start over")
@@ -102,7 +97,7 @@ test "the move that solves the cave inks the trial in, and Undo brings that back
     tab.click(cell(row, column))
   }
 
-  expect remark(tab).starts_with("Charted!") and count_labels(tab, "pencil") == 0
+  expect is_charted(tab) and count_labels(tab, "pencil") == 0
   expect saved_logbook(tab).charted == ["The Twins"] and not is_in_trial(tab)
   tab.press("ctrl+z")
   expect is_in_trial(tab) and count_labels(tab, "hollow, pencil") == 7
@@ -146,7 +141,7 @@ test "a reason that's acted out without raising a flag stays as the remark, unti
   for key in ["1", "b", "b", "a", "h", "w"] { tab.press(key) }
   for button in ["Start over", "Keep it"] { press(tab, button) }
   expect remark(tab) == thunder_reason
-  wait(600ms)
+  wait_out_double_press()
   tab.click(cell(1, 6))
   expect remark(tab) == "0 of 12 readings met."
 }
@@ -214,7 +209,7 @@ test "an empty trial is kept and reaches other tabs, but is nothing to clear or 
   expect is_in_trial(second) and count_labels(second, "ringed") == 0
   tab.reload()
   expect is_in_trial(tab) and tab.is_disabled("Start over")
-  for cave in ["Limpet Hole", "The Twins"] { go_to(tab, cave) }
+  for cave in ["Limpet Hole", "The Twins"] { go_to(tab, cave, listed_as: "Uncharted") }
   expect is_in_trial(tab)
 }
 
@@ -311,7 +306,7 @@ test "when a focused button goes, the focus passes to one that replaces it" {
 
   // The keys still work if Rule out is disabled while it has the focus.
   tab.press_in("Rule out", "ctrl+z")
-  wait(600ms)
+  let_it_draw()
   tab.press("d")
   expect not is_in_trial(tab)
 }

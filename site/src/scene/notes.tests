@@ -1,5 +1,7 @@
 import test_tabs { BoundingBox, BrowserTab, TestColor, css, wait }
-import ../player { cell, cell_number, go_to, label, open_game, open_with, stuck_survey }
+import ../player {
+  cell, cell_number, choose_tide, go_to, label, let_it_draw, open_game, open_with, stuck_survey,
+}
 import ../rules/atlas { atlas }
 import ../rules/grid { cell_count }
 import ../rules/survey { Survey }
@@ -34,9 +36,9 @@ test "the canvas has each blowhole's tally at the present tide" with Lettering =
   tab.drag(cell(1, 4), cell(4, 4))
   tab.drag(cell(2, 2), cell(2, 1))
   expect written() == ["3/11 at (1, 2)", "4/11 at (1, 4)"]
-  tab.type("Tide", "1")
+  choose_tide(tab, :middle)
   expect written() == ["3/9 at (1, 2)", "3/9 at (1, 4)"]
-  tab.type("Tide", "2")
+  choose_tide(tab, :high)
   expect written() == ["3/2 at (1, 2) in red", "2/4 at (1, 4)"]
 }
 
@@ -60,7 +62,7 @@ test "just the hollows that are cut off have a mark" with Lettering = FakeLetter
 test "a tally is really inked, in white and then in red" {
   set_time_limit(120s)
   tab = open_game()
-  tab.type("Tide", "2")
+  choose_tide(tab, :high)
   calm = ink(tab)
   expect calm.any(is_white) and not calm.any(is_red)
   tab.drag(cell(2, 2), cell(2, 1))
@@ -119,7 +121,7 @@ test "each cell's label tells of just the symbols that the canvas has in it" {
   plan = atlas[level].cave.plan
   for button in buttons.split(';') {
     tab.click(button)
-    wait(600ms)
+    let_it_draw()
     for row in 1..=plan.waterlines.low + 1 {
       for column in 1..=plan.width {
         told = label(tab, row, column)
@@ -186,7 +188,7 @@ test "pencil and the guess show without color, wet or dry, in the smallest cells
   tab.set_reduced_motion(true)
   for (width, height) in [(320, 640), (1000, 800)] {
     tab.resize(width, height)
-    wait(600ms)
+    let_it_draw()
     for row in [4, 7] {
       for i, mark in ["rock", "hollow", "rock", "hollow", "unknown"] {
         column = i + 4

@@ -1,5 +1,5 @@
 import test_tabs { BrowserTab, TestColor, css, wait }
-import ../player { Pointer, cell, go_to, open_game, place, solve, tide }
+import ../player { Pointer, cell, choose_tide, go_to, let_it_draw, open_game, place, solve, tide }
 import ../rules/atlas { atlas }
 
 with test_tabs
@@ -24,7 +24,7 @@ fn open_limpet_hole() -> BrowserTab {
   tab = open_game()
   tab.resize(390, 800)
   go_to(tab, "Limpet Hole")
-  tab.type("Tide", "1")
+  choose_tide(tab, :middle)
   wait(1s)
   tab
 }
@@ -69,7 +69,7 @@ fn tide_after_click(tab: BrowserTab, point: Point) -> Text {
 }
 
 fn rest_at(tab: BrowserTab, wanted: Tide) {
-  tab.type("Tide", "{Int(wanted)}")
+  choose_tide(tab, wanted)
   wait(200ms)
 }
 
@@ -94,7 +94,7 @@ test "a press on the float keeps the tide, and one on a name sets it, wherever t
   tab.set_reduced_motion(true)
   go_to(tab, entry.name)
   tab.resize(width, height)
-  wait(600ms)
+  let_it_draw()
   lines = Tide.all.map(stop => line_at(tab, entry.cave.waterline(stop) + 1))
   for start in Tide.all {
     rest_at(tab, start)
@@ -125,7 +125,7 @@ test "a press on the float keeps the tide while the float is still on its way" {
   wait(2s)
   tab.set_frame_rate(20)
   wait(200ms)
-  tab.type("Tide", "2")
+  choose_tide(tab, :high)
   wait(pause)
   (high, low) = (line_at(tab, 3), line_at(tab, 5))
   float = edges(tab, float_colors[..1], high + 30.0, low)

@@ -1,5 +1,5 @@
 import test_tabs { open_blank_tab, wait }
-import ../player { cell, go_to, open_game, solve }
+import ../player { cell, choose_tide, go_to, open_game, solve }
 
 type FakeSpeaker {}
 
@@ -23,7 +23,7 @@ test "shading makes a sound, but the tide and a change of cave don't" {
   tab = open_game()
   tab.click(cell(2, 1))
   tab.right_click(cell(2, 3))
-  tab.type("Tide", "2")
+  choose_tide(tab, :high)
   go_to(tab, "Gull Rock")
   expect heard() == ["drip", "knock"]
 }

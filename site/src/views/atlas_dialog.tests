@@ -1,32 +1,37 @@
 import json
-import test_tabs { BrowserTab, css, wait }
-import ../player { cell, open_game, remark, row_marks, saved_logbook, solve, tide }
+import test_tabs { css }
+import ../player {
+  cave_button, cell, go_to, is_charted, open_game, remark, row_marks, saved_logbook, solve, tide,
+  title, wait_out_double_press,
+}
 import ../rules/atlas { atlas }
 
 with test_tabs
 
-fn title(tab: BrowserTab) -> Text { tab.texts(css("main > header h2")).join("") }
-
-fn choose(tab: BrowserTab, cave: Str) {
+test "a cave is listed as uncharted until it has a mark, even if it has been opened" {
+  tab = open_game()
+  go_to(tab, "Limpet Hole")
   tab.click("Caves")
-  tab.click(cave)
+  for entry in atlas {
+    expect tab.name_of(cave_button(entry.name)) == "{entry.name}: Uncharted"
+  }
 }
 
 test "each cave keeps its own chart, and Undo doesn't reach into another's" {
   tab = open_game()
   tab.click(cell(2, 2))
-  choose(tab, "Gull Rock: Uncharted")
+  go_to(tab, "Gull Rock", listed_as: "Uncharted")
   expect title(tab) == "7. Gull Rock" and tide(tab) == "High" and tab.is_disabled("Undo")
   expect tab.texts(css(".reading")) == ["6", "8", "19", "4", "7", "19", "3", "8", "11"]
   expect row_marks(tab, 1) == "?^?^  ^?" and row_marks(tab, 2) == "????????"
-  choose(tab, "The Twins: Begun")
+  go_to(tab, "The Twins", listed_as: "Begun")
   expect row_marks(tab, 2) == "?.???"
 }
 
 test "choosing the cave that's open changes nothing" {
   tab = open_game()
   tab.click(cell(2, 2))
-  choose(tab, "The Twins: Begun")
+  go_to(tab, "The Twins", listed_as: "Begun")
   expect tab.is_enabled("Undo") and tide(tab) == "Low"
 }
 
@@ -38,12 +43,12 @@ test "solving a cave charts it, and leads on to the next" {
   tab.click("Caves")
   expect tab.is_visible("1 of 24 charted") and tab.count(css(".cave")) == 24
   tab.click("The Twins: Charted")
-  expect remark(tab).starts_with("Charted!")
+  expect is_charted(tab)
 }
 
 test "a reload comes back to the same cave and chart, even after Undo" {
   tab = open_game()
-  choose(tab, "Limpet Hole: Uncharted")
+  go_to(tab, "Limpet Hole", listed_as: "Uncharted")
   tab.click(cell(2, 2))
   tab.right_click(cell(2, 3))
   tab.click(cell(2, 4))
@@ -63,7 +68,7 @@ test "two tabs on one cave keep each other's marks" {
 test "two tabs on different caves leave each other alone" {
   (first, second) = (open_game(), open_game())
   first.click(cell(2, 1))
-  choose(second, "Limpet Hole: Uncharted")
+  go_to(second, "Limpet Hole", listed_as: "Uncharted")
   second.click(cell(2, 2))
   expect title(first) == "1. The Twins" and first.is_enabled("Undo")
 }
@@ -83,8 +88,8 @@ test "the game goes on when nothing can be saved" {
   tab.set_storage_full(true)
   solve(tab)
   tab.click("Next cave")
-  choose(tab, "The Twins: Charted")
-  expect remark(tab).starts_with("Charted!")
+  go_to(tab, "The Twins", listed_as: "Charted")
+  expect is_charted(tab)
 }
 
 test "after the last cave, there's the whole coast to look back on" {
@@ -122,8 +127,8 @@ test "a press that's later or somewhere else isn't part of a double click" {
   tab.click("Caves")
   box = tab.bounding_box("Selkie's Comb: Uncharted")
   tab.click("Selkie's Comb: Uncharted")
-  (pause, shift) = each((600ms, 0.0), (0ms, 40.0))
-  wait(pause)
+  (is_later, shift) = each((true, 0.0), (false, 40.0))
+  if is_later { wait_out_double_press() }
   tab.point_at(css("main"), box.x + box.width / 2.0, box.y + box.height / 2.0 - shift)
   tab.pointer_down()
   tab.pointer_up()
@@ -133,7 +138,7 @@ test "a press that's later or somewhere else isn't part of a double click" {
 test "a double click beside a dialog closes it, and doesn't shade the cell beneath" {
   tab = open_game()
   tab.resize(1400, 1000)
-  choose(tab, "The Leviathan: Uncharted")
+  go_to(tab, "The Leviathan", listed_as: "Uncharted")
   place = tab.bounding_box(cell(6, 1))
   tab.click("How to play")
   dialog = tab.bounding_box(css("dialog"))
@@ -178,10 +183,7 @@ test "no move loses a save that this tab hasn't heard of, in this cave or anothe
     :undo => tab.click("Undo")
     :redo => tab.click("Redo")
     :hint => tab.click("Shade it")
-    :other_cave => {
-      tab.click("Caves")
-      tab.click(css(".cave", showing: "Limpet Hole"))
-    }
+    :other_cave => go_to(tab, "Limpet Hole")
   }
 
   expect saved_logbook(tab).survey_of(atlas[level]).chart[0] == :rock

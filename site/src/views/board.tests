@@ -1,5 +1,6 @@
-import test_tabs { BrowserTab, css }
-import ../player { cell, go_to, label, open_game, row_marks }
+import test_tabs
+import ../player { cell, choose_tide, count_labels, go_to, label, open_game, row_marks, tide }
+import ../rules/cave { Tide }
 
 with test_tabs
 
@@ -88,7 +89,7 @@ test "the float can be dragged to each waterline" {
   for row in [5, 4, 3, 5] {
     tab.point_at("Tide", 28.0, tab.bounding_box(cell(row, 1)).y - slider.y)
     if tides.is_empty() { tab.pointer_down() }
-    tides.push(tab.attribute("Tide", "aria-valuetext") else "")
+    tides.push(tide(tab))
   }
 
   tab.pointer_up()
@@ -109,17 +110,13 @@ test "a blowhole keeps a tally of its air at the present tide" {
   tab = open_game()
   tab.drag(cell(1, 4), cell(4, 4))
   var tallies = List<Text>()
-  for stop in ["0", "1", "2"] {
-    tab.type("Tide", stop)
-    tallies.push(tab.attribute(cell(1, 4), "aria-label") else "")
+  for stop in Tide.all {
+    choose_tide(tab, stop)
+    tallies.push(label(tab, 1, 4))
   }
 
   expect tallies
     == ["4/11", "3/9", "2/4"].map(tally => "Row 1, column 4: blowhole B, with {tally} of its air")
-}
-
-fn count_labels(tab: BrowserTab, words: Str) -> Int {
-  tab.count(css("[role=gridcell][aria-label*='{words}']"))
 }
 
 test "a hint's cell is labelled as ringed until it's shaded" {

@@ -1,5 +1,5 @@
 import test_tabs { BrowserTab, css, wait }
-import ../player { cell, go_to, open_game, open_with, remark, row_marks, stuck_survey }
+import ../player { cell, go_to, open_game, open_with, remark, row_marks, stuck_survey, tide, tip }
 import ../rules/atlas { atlas }
 import ../rules/grid { Cell, column_of, row_of }
 import ../rules/hint { find_hint }
@@ -10,7 +10,7 @@ test "a hint points to a cell, then explains it, and then shades it" {
   tab = open_game()
   tab.click("Hint")
   expect remark(tab) == "The ringed cell can be worked out from the high tide readings."
-  expect tab.attribute("Tide", "aria-valuetext") == "High"
+  expect tide(tab) == "High"
   wait(1s)
   box = tab.bounding_box(cell(1, 3))
   ring = tab.color_at(css("#scene"), box.x + box.width * 0.03, box.y + box.height / 2.0)
@@ -92,8 +92,6 @@ fn middle_of(tab: BrowserTab, place: Cell) -> Mark {
   color = tab.color_at(css("#scene"), box.x + box.width / 2.0, box.y + box.height / 2.0)
   if color.b > 130 { :unknown } else if color.r > 120 { :rock } else { :hollow }
 }
-
-fn tip(tab: BrowserTab) -> Text { tab.texts(css(".tip")).join("") }
 
 test "Otter's Stair's tip counts the dry chambers that a falling tide joins up" {
   tab = open_game()

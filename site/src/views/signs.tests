@@ -1,16 +1,14 @@
-import test_tabs { BrowserTab, css, wait }
-import ../player { cell, open_game, remark }
+import test_tabs { css, wait }
+import ../player { cell, choose_tide, flags, open_game, remark, tide }
 
 with test_tabs
-
-fn flags(tab: BrowserTab) -> Int { tab.count(css(".too_much, .too_little")) }
 
 test "each sign gives its readings from high tide down to low" {
   tab = open_game()
   expect tab.texts(css(".sign b")) == ["A", "B"]
   expect tab.texts(css(".reading")) == ["2", "9", "11", "4", "9", "11"]
   expect tab.texts(css(".reading.current")) == ["11", "11"]
-  tab.type("Tide", "2")
+  choose_tide(tab, :high)
   expect tab.texts(css(".reading.current")) == ["2", "4"]
   expect flags(tab) == 0 and remark(tab) == "0 of 6 readings met."
 }
@@ -41,7 +39,7 @@ test "of several flags, the one at the present tide is explained" {
   tab = open_game()
   for (row, column) in [(1, 1), (1, 3), (2, 2)] { tab.right_click(cell(row, column)) }
   expect remark(tab) == "A reads 11 at low tide, but the rock leaves room for only 1."
-  tab.type("Tide", "1")
+  choose_tide(tab, :middle)
   expect remark(tab) == "A reads 9 at middle tide, but the rock leaves room for only 1."
 }
 
@@ -60,7 +58,7 @@ test "pressing a reading goes to its tide and counts its air, until the next mov
   tab.click(cell(2, 4))
   tab.right_click(cell(1, 1))
   tab.click("B at middle tide: 9")
-  expect tab.attribute("Tide", "aria-valuetext") == "Middle"
+  expect tide(tab) == "Middle"
   expect remark(tab) == "B reads 9 at middle tide. Your chart has 2 settled, out of 14 possible."
   tab.click(cell(3, 4))
   expect remark(tab) == "0 of 6 readings met."

@@ -1,6 +1,7 @@
-import test_tabs { BrowserTab, css, role, wait }
+import test_tabs { BrowserTab, css, role }
 import ../player {
   Pointer, cell, go_to, open_game, press_twice, remark, row_marks, saved_logbook, solve, tide,
+  wait_out_double_press,
 }
 
 with test_tabs
@@ -170,7 +171,7 @@ test "a double click beside the question doesn't move the tide" {
   tab = open_begun_game()
   (pole, high) = (tab.bounding_box("Tide"), tab.bounding_box(cell(3, 1)).y)
   tab.click(start_over)
-  wait(600ms)
+  wait_out_double_press()
   dialog = tab.bounding_box(css("dialog"))
   expect pole.x + 5.0 < dialog.x
   tab.point_at(css("dialog"), pole.x + 5.0 - dialog.x, high - dialog.y)
