@@ -1,7 +1,7 @@
 import test_tabs { BrowserTab, TestColor, css, role, wait }
 import ./player {
-  Pointer, cave_button, cell, choose_tide, color_of, go_to, open_game, press_twice, saved_logbook,
-  solve,
+  Pointer, canvas_color, cave_button, cell, cell_box, choose_tide, color_in, go_to, open_game,
+  press_twice, saved_logbook, solve, top_of_row,
 }
 import ./rules/atlas { atlas }
 
@@ -10,10 +10,16 @@ with test_tabs
 test "the page opens on a cliff, between the sky and the sea" {
   tab = open_game()
   wait(1s)
-  sky = tab.color_at(css("#scene"), 500.0, 5.0)
-  sea = tab.color_at(css("#scene"), 20.0, 560.0)
-  rock = tab.color_at(css("#scene"), 950.0, 300.0)
+  sky = canvas_color(tab, 500.0, 5.0)
+  sea = canvas_color(tab, 20.0, 560.0)
+  rock = canvas_color(tab, 950.0, 300.0)
   expect sky.b > 200 and sea.b > sea.r + 60 and rock.r > rock.b
+}
+
+// The canvas's color in the lower part of a cell, once anything that's moving has settled.
+fn color_of(tab: BrowserTab, row: Int, column: Int) -> TestColor {
+  wait(2s)
+  color_in(tab, cell_box(tab, row, column), down: 0.75)
 }
 
 test "the canvas draws each cell as it's marked" {
@@ -59,13 +65,13 @@ test "the widest and the tallest caves fit a phone, whichever way it's held" {
     expect box.y >= 0.0 and box.y + box.height <= F64(height)
   }
 
-  expect tab.bounding_box(cell(4, 1)).width >= 22.0
+  expect cell_box(tab, 4, 1).width >= 22.0
 }
 
 test "a short window still has a board to play on" {
   tab = open_game()
   tab.resize(568, 320)
-  expect tab.bounding_box(cell(4, 1)).width >= 18.0
+  expect cell_box(tab, 4, 1).width >= 18.0
 }
 
 test "on a small phone that's held sideways, the tip doesn't cover the header's buttons" {
@@ -92,7 +98,7 @@ test "in any window, the cells can be pressed and no part of the page covers ano
 
 fn layout_faults(tab: BrowserTab) -> List<Text> {
   var faults = List<Text>()
-  if tab.bounding_box(cell(4, 1)).width < 18.0 { faults.push("the cells are tiny") }
+  if cell_box(tab, 4, 1).width < 18.0 { faults.push("the cells are tiny") }
   if tab.overflows_horizontally(css("html")) { faults.push("it's too wide") }
   page = tab.bounding_box(css("main"))
   parts = tab.bounding_boxes(css("hgroup, nav, .sign, .tide, #board, .remark p, .tools"))
@@ -150,7 +156,7 @@ test "the pole has a plate at each waterline, and its float at the tide's" {
   wait(2s)
   pole = tab.bounding_box("Tide")
   [high, middle, low] = [3, 4, 5].map(row => {
-    tab.color_at(css("#scene"), pole.x + 18.0, tab.bounding_box(cell(row, 1)).y + 7.0)
+    canvas_color(tab, pole.x + 18.0, top_of_row(tab, row) + 7.0)
   }) else panic("there are three tides")
 
   expect high.b > 220 and high.r > 240 and middle == high
@@ -173,12 +179,6 @@ fn is_green(color: TestColor) -> Bool { color.g > 120 and color.g > color.r + 30
 
 // The canvas's colors along the middle of a cell.
 fn colors_across(tab: BrowserTab, row: Int, column: Int) -> List<TestColor> {
-  box = tab.bounding_box(cell(row, column))
-  List.filled_by(24, step => {
-    tab.color_at(
-      css("#scene"),
-      box.x + box.width * (0.26 + 0.02 * F64(step)),
-      box.y + box.height / 2.0,
-    )
-  })
+  box = cell_box(tab, row, column)
+  List.filled_by(24, step => color_in(tab, box, across: 0.26 + 0.02 * F64(step)))
 }

@@ -1,9 +1,10 @@
 // Auto wall, as it's played on the page.
 import test_tabs { BrowserTab, css, role, wait }
 import ./player {
-  Pointer, almost_solve, cell, contents, go_to, is_charted, open_game, remark, row_marks, solve,
-  wait_out_double_press,
+  Pointer, almost_solve, cell, contents, go_to, hold_finger, hold_mouse, is_charted, move_mouse,
+  open_game, point_in, remark, row_marks, solve, wait_out_double_press,
 }
+import ./scene/outline { Point }
 
 with test_tabs
 
@@ -22,11 +23,6 @@ const blank = "?^?^? ????? ????? ?????"
 
 // A's chamber at high tide is dug and walled.
 const walled = "#^#^? #.#?? ????? ?????"
-
-fn hold(tab: BrowserTab, row: Int, column: Int) {
-  tab.point_at(cell(row, column), 20.0, 20.0)
-  tab.pointer_down()
-}
 
 test "a wall is part of its move, for Undo and Redo" {
   tab = open_walling()
@@ -75,7 +71,7 @@ test "a stroke is judged when it's let go, and rubbing out builds no wall" {
 
 test "a stroke is judged against the chart from before it, and one that's abandoned has no wall" {
   tab = open_walling()
-  tab.finger_down(cell(2, 2), 20.0, 20.0)
+  hold_finger(tab, 2, 2)
   expect marks(tab) == "?^?^? ?.??? ????? ?????"
   tab.cancel_touch()
   expect marks(tab) == blank
@@ -153,7 +149,7 @@ test "a key that ends a trial in the middle of a stroke acts on the stroke and i
   (key, left) = each(("i", walled), ("d", blank), ("r", "?^?^? ?#??? ????? ?????"))
   tab = open_walling()
   tab.press("w")
-  hold(tab, 2, 2)
+  hold_mouse(tab, 2, 2)
   tab.press(key)
   tab.pointer_up()
   expect marks(tab) == left and tab.is_visible("What if?")
@@ -178,11 +174,11 @@ test "switching it keeps a hint, Redo and a stroke, and a held key switches it o
   for key in ["ctrl+z", "h"] { tab.press(key) }
   for _ in 0..2 { tab.press("a") }
   expect tab.is_visible("Explain") and tab.is_enabled("Redo") and tab.is_disabled("Undo")
-  hold(tab, 3, 2)
+  hold_mouse(tab, 3, 2)
   tab.key_down("a")
   tab.key_repeat("a")
   tab.key_up("a")
-  tab.point_at(cell(2, 2), 20.0, 20.0)
+  move_mouse(tab, 2, 2)
   tab.pointer_up()
   expect marks(tab) == "#^#^? #.#?? ?.??? ?????"
 }
@@ -240,8 +236,7 @@ test "the second half of a double press on Next cave doesn't flip the switch tha
   (pointer, depth) = (each(Pointer.all), each(0.3, 0.85))  // These are the switch and its name.
   tab = open_game()
   tab.set_reduced_motion(true)
-  box = tab.bounding_box(css(".auto-wall"))
-  (x, y) = (box.x + box.width * 0.6, box.y + box.height * depth)
+  Point { x, y } = point_in(tab.bounding_box(css(".auto-wall")), across: 0.6, down: depth)
   solve(tab)
   wait_out_double_press()
   if pointer == :mouse {

@@ -1,7 +1,7 @@
 import test_tabs { BrowserTab, css, role }
 import ./player {
-  almost_solve, cell, contents, go_to, is_charted, open_game, place, remark, row_marks,
-  saved_logbook, solve, tide,
+  almost_solve, cell, cell_box, contents, go_to, hold_finger, hold_mouse, is_charted, move_finger,
+  move_mouse, open_game, place, remark, row_marks, saved_logbook, solve, tide,
 }
 
 with test_tabs
@@ -55,11 +55,10 @@ test "keys don't shade a solved cave, or one that's behind a dialog" {
 
 test "Undo in the middle of a drag takes back the drag, and ends it" {
   tab = open_game()
-  tab.point_at(cell(3, 1), 20.0, 20.0)
-  tab.pointer_down()
-  tab.point_at(cell(3, 2), 20.0, 20.0)
+  hold_mouse(tab, 3, 1)
+  move_mouse(tab, 3, 2)
   tab.press("ctrl+z")
-  tab.point_at(cell(3, 4), 20.0, 20.0)
+  move_mouse(tab, 3, 4)
   tab.pointer_up()
   expect row_marks(tab, 3) == "?????" and tab.is_disabled("Undo")
 }
@@ -127,10 +126,10 @@ test "a key that's off neither puts a hint away nor ends a stroke" {
   expect tab.is_visible("Explain") and tab.is_disabled("Undo")
   tab.press("w")
   expect contents(tab, 1, 3) == "unknown" and remark(tab) == "0 of 6 readings met."
-  tab.finger_down(cell(1, 2), 20.0, 20.0)
+  hold_finger(tab, 1, 2)
   for key in ["r", "h", "w"] { tab.press(key) }
   expect contents(tab, 1, 3) == "unknown"
-  tab.finger_move(cell(2, 2), 20.0, 20.0)
+  move_finger(tab, 2, 2)
   tab.finger_up()
   expect contents(tab, 2, 2) == "hollow, pencil, the guess"
 }
@@ -138,9 +137,9 @@ test "a key that's off neither puts a hint away nor ends a stroke" {
 test "a stroke that's under way ends before a trial starts or ends, and each is one move" {
   tab = open_game()
   for (column, key) in [(1, "w"), (3, "r")] {
-    tab.finger_down(cell(3, column), 20.0, 20.0)
+    hold_finger(tab, 3, column)
     tab.press(key)
-    tab.finger_move(cell(3, column + 1), 20.0, 20.0)
+    move_finger(tab, 3, column + 1)
     tab.finger_up()
   }
 
@@ -160,8 +159,8 @@ test "a stroke that solves the cave inks the trial in, whichever key ends it" {
   tab = open_game()
   almost_solve(tab)
   tab.press("w")
-  tab.finger_down(cell(4, 4), 20.0, 20.0)
-  tab.finger_move(cell(4, 5), 20.0, 20.0)
+  hold_finger(tab, 4, 4)
+  move_finger(tab, 4, 5)
   expect contents(tab, 4, 5) == "hollow, pencil, the guess"
   tab.press_in("The cliff", each("d", "r", "space"))
   expect is_charted(tab) and row_marks(tab, 4) == "###.."
@@ -204,10 +203,9 @@ test "with nothing to undo or redo, their keys leave a hint and a stroke alone" 
   tab = open_game()
   for key in ["h", "ctrl+z", "ctrl+shift+z"] { tab.press(key) }
   expect contents(tab, 1, 3) == "unknown, ringed" and tab.is_visible("Explain")
-  tab.point_at(cell(2, 2), 20.0, 20.0)
-  tab.pointer_down()
+  hold_mouse(tab, 2, 2)
   tab.press("ctrl+shift+z")
-  tab.point_at(cell(3, 2), 20.0, 20.0)
+  move_mouse(tab, 3, 2)
   tab.pointer_up()
   expect contents(tab, 2, 2) == "hollow" and contents(tab, 3, 2) == "hollow"
   tab.press("ctrl+z")
@@ -258,8 +256,7 @@ test "a key is off just when its button is, and then it does nothing at all" {
   if busy == :reading_a_sign {
     tab.click("A at high tide: 2")
   } else {
-    tab.point_at(cell(if busy == :idle_stroke { 1 } else { 2 }, 2), 20.0, 20.0)
-    tab.pointer_down()
+    hold_mouse(tab, if busy == :idle_stroke { 1 } else { 2 }, 2)
   }
 
   before = (tab.screen(), place(tab), saved_logbook(tab))
@@ -276,7 +273,7 @@ test "a key is off just when its button is, and then it does nothing at all" {
   }
 
   if busy != :reading_a_sign {
-    tab.point_at(cell(3, 2), 20.0, 20.0)
+    move_mouse(tab, 3, 2)
     expect row_marks(tab, 3) == "?.???"
   }
 }
@@ -308,9 +305,9 @@ test "a stroke doesn't scroll the page, even on a cell that's partly out of sigh
   tab = open_game()
   tab.resize(320, 300)
   tab.press_in("The cliff", "right")
-  box = tab.bounding_box(cell(3, 1))
+  box = cell_box(tab, 3, 1)
   tab.resize(320, box.y.to_int_clamped(0, 300) + 10)
   tab.point_at(css("main"), box.x + 5.0, box.y + 5.0)
   tab.pointer_down()
-  expect tab.bounding_box(cell(3, 1)) == box and row_marks(tab, 3) == ".????"
+  expect cell_box(tab, 3, 1) == box and row_marks(tab, 3) == ".????"
 }

@@ -1,6 +1,7 @@
-import test_tabs { BrowserTab, css, wait }
+import test_tabs { BrowserTab, wait }
 import ./player {
-  almost_solve, cell, choose_tide, is_charted, open_game, remark, row_marks, solve, tide,
+  almost_solve, cell, cell_box, choose_tide, color_in, hold_finger, is_charted, move_finger,
+  open_game, remark, row_marks, solve, tide,
 }
 
 with test_tabs
@@ -38,9 +39,9 @@ test "meeting every reading doesn't solve a cave that misses the sea" {
 test "a stroke that passes through the answer doesn't win" {
   tab = open_game()
   almost_solve(tab)
-  tab.finger_down(cell(4, 5), 20.0, 20.0)
+  hold_finger(tab, 4, 5)
   expect not is_charted(tab)
-  tab.finger_move(cell(3, 5), 20.0, 20.0)
+  move_finger(tab, 3, 5)
   tab.finger_up()
   expect remark(tab) == "A reads 11 at low tide, but 12 cells of air already reach it."
 }
@@ -85,11 +86,9 @@ test "a solved cave's blowholes spout into the evening sky" {
 
 // Whether there's white water over blowhole A, against an evening sky.
 fn is_spouting(tab: BrowserTab) -> Bool {
-  box = tab.bounding_box(cell(1, 2))
-  sky = tab.color_at(css("#scene"), box.x + box.width * 1.5, box.y - box.height * 0.7)
-  jet = [0.5, 0.6, 0.7].map(height => {
-    tab.color_at(css("#scene"), box.x + box.width * 0.5, box.y - box.height * height)
-  })
+  box = cell_box(tab, 1, 2)
+  sky = color_in(tab, box, across: 1.5, down: -0.7)
+  jet = [0.5, 0.6, 0.7].map(height => color_in(tab, box, down: -height))
 
   sky.g < 150 and jet.any(color => color.g > 200)
 }

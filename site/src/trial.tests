@@ -2,8 +2,9 @@
 import json
 import test_tabs { BrowserTab, css, role }
 import ./player {
-  Pointer, almost_solve, cell, cell_number, contents, count_labels, flags, go_to, is_charted, label,
-  let_it_draw, open_game, press_twice, remark, row_marks, saved_logbook, wait_out_double_press,
+  Pointer, almost_solve, cell, cell_number, contents, count_labels, flags, go_to, hold_finger,
+  is_charted, label, let_it_draw, open_game, press_twice, remark, row_marks, saved_logbook,
+  wait_out_double_press,
 }
 import ./rules/atlas { atlas }
 
@@ -227,7 +228,7 @@ test "a touch that the browser takes over gives the guess back" {
   tab = open_game()
   press(tab, "What if?")
   tab.click(cell(2, 2))
-  tab.finger_down(cell(2, 2), 20.0, 20.0)
+  hold_finger(tab, 2, 2)
   expect tab.is_disabled("Rule out")
   tab.cancel_touch()
   expect contents(tab, 2, 2) == "hollow, pencil, the guess"

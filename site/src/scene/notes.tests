@@ -1,6 +1,7 @@
-import test_tabs { BoundingBox, BrowserTab, TestColor, css, wait }
+import test_tabs { BoundingBox, BrowserTab, TestColor, wait }
 import ../player {
-  cell, cell_number, choose_tide, go_to, label, let_it_draw, open_game, open_with, stuck_survey,
+  canvas_color, cell, cell_box, cell_number, choose_tide, color_in, go_to, label, let_it_draw,
+  open_game, open_with, point_in, stuck_survey,
 }
 import ../rules/atlas { atlas }
 import ../rules/grid { cell_count }
@@ -73,12 +74,8 @@ test "a tally is really inked, in white and then in red" {
 // The colors on three lines through the middle of blowhole A.
 fn ink(tab: BrowserTab) -> List<TestColor> {
   wait(1s)
-  box = tab.bounding_box(cell(1, 2))
-  (x, y) = (box.x + box.width / 2.0, box.y + box.height / 2.0)
-  List.filled_by(
-    75,
-    i => tab.color_at(css("#scene"), x + F64(i / 3 - 12), y + F64(3 * (i % 3 - 1))),
-  )
+  Point { x, y } = point_in(cell_box(tab, 1, 2))
+  List.filled_by(75, i => canvas_color(tab, x + F64(i / 3 - 12), y + F64(3 * (i % 3 - 1))))
 }
 
 fn is_white(color: TestColor) -> Bool { color.g > 200 and color.b > 200 }
@@ -97,10 +94,10 @@ table color_words(red: Int, green: Int, blue: Int) -> Str {
 // What a cell's label should add, going by the canvas alone. A shaded cell's middle is left out,
 // since it may have a small mark's color.
 fn symbols_seen(tab: BrowserTab, row: Int, column: Int, is_unknown: Bool) -> Text {
-  box = tab.bounding_box(cell(row, column))
+  box = cell_box(tab, row, column)
   var seen = ""
   for (x, y, colors) in [(0.69, 0.8, "cut off"), (0.05, 0.5, "ringed"), (0.5, 0.5, "")] {
-    color = tab.color_at(css("#scene"), box.x + box.width * x, box.y + box.height * y)
+    color = color_in(tab, box, across: x, down: y)
     words = color_words(color.r, color.g, color.b)
     if words.contains(colors) and (is_unknown or not colors.is_empty()) { seen.add(words) }
   }
@@ -163,7 +160,7 @@ fn pencilled_leviathan(guess: Cell) -> Survey {
 // What the canvas has in a cell, going only by light and dark. Hatching is pale stripes across the
 // cell's top, and the guess is solid white in the middle too.
 fn pencil_seen(tab: BrowserTab, row: Int, column: Int) -> Text {
-  box = tab.bounding_box(cell(row, column))
+  box = cell_box(tab, row, column)
   pixels = (box.width * 0.8).to_int_clamped(0, 100)
   across = List.filled_by(pixels, pixel => lightness(tab, box, 0.1 + F64(pixel) / box.width, 0.17))
   var stripes = 0, was_dark = false
@@ -177,7 +174,7 @@ fn pencil_seen(tab: BrowserTab, row: Int, column: Int) -> Text {
 }
 
 fn lightness(tab: BrowserTab, box: BoundingBox, x: F64, y: F64) -> Int {
-  color = tab.color_at(css("#scene"), box.x + box.width * x, box.y + box.height * y)
+  color = color_in(tab, box, across: x, down: y)
   (3 * color.r + 6 * color.g + color.b) / 10
 }
 

@@ -1,16 +1,16 @@
 import test_tabs { BrowserTab, TestColor, css, wait }
-import ../player { Pointer, cell, choose_tide, go_to, let_it_draw, open_game, place, solve, tide }
+import ../player {
+  Pointer, canvas_color, cell, cell_box, choose_tide, go_to, let_it_draw, open_game, place,
+  point_in, solve, tide, top_of_row,
+}
 import ../rules/atlas { atlas }
 
 with test_tabs
 
-// How far down the page the top of a row is.
-fn line_at(tab: BrowserTab, row: Int) -> F64 { tab.bounding_box(cell(row, 1)).y }
-
 // Points to the pole, so many pixels below the top of a row.
 fn point_at_pole(tab: BrowserTab, row: Int, down: F64) {
   pole = tab.bounding_box("Tide")
-  tab.point_at("Tide", pole.width / 2.0, line_at(tab, row) + down - pole.y)
+  tab.point_at("Tide", pole.width / 2.0, top_of_row(tab, row) + down - pole.y)
 }
 
 fn click_pole(tab: BrowserTab, row: Int, down: F64) {
@@ -51,9 +51,9 @@ fn edges(tab: BrowserTab, colors: [TestColor], top: F64, bottom: F64) -> List<Po
   heights = List.filled_by((bottom - top).to_int_clamped(0, 1000), i => top.floor() + F64(i) + 0.5)
   var found = List<Point>()
   for across in [-21.0, 0.0, 15.0] {
-    x = (pole.x + pole.width / 2.0 + across).floor() + 0.5
+    x = (point_in(pole).x + across).floor() + 0.5
     for ys in [heights, heights.reversed()] {
-      y = ys.first_where(y => colors.has(tab.color_at(css("#scene"), x, y))) else continue
+      y = ys.first_where(y => colors.has(canvas_color(tab, x, y))) else continue
       found.push(Point { x, y })
     }
   }
@@ -95,7 +95,7 @@ test "a press on the float keeps the tide, and one on a name sets it, wherever t
   go_to(tab, entry.name)
   tab.resize(width, height)
   let_it_draw()
-  lines = Tide.all.map(stop => line_at(tab, entry.cave.waterline(stop) + 1))
+  lines = Tide.all.map(stop => top_of_row(tab, entry.cave.waterline(stop) + 1))
   for start in Tide.all {
     rest_at(tab, start)
     float = edges(tab, float_colors, lines[Int(start)] - 24.0, lines[Int(start)] + 24.0)
@@ -127,7 +127,7 @@ test "a press on the float keeps the tide while the float is still on its way" {
   wait(200ms)
   choose_tide(tab, :high)
   wait(pause)
-  (high, low) = (line_at(tab, 3), line_at(tab, 5))
+  (high, low) = (top_of_row(tab, 3), top_of_row(tab, 5))
   float = edges(tab, float_colors[..1], high + 30.0, low)
   expect float.size == 6
   for point in float { expect tide_after_click(tab, point) == "High" }
@@ -138,10 +138,10 @@ test "a dragged float goes to the waterline that's nearest its middle, wherever 
   set_time_limit(120s)
   is_finger = each(false, true)
   tab = open_limpet_hole()
-  (pole, top) = (tab.bounding_box("Tide"), tab.bounding_box(cell(1, 1)))
+  (pole, top) = (tab.bounding_box("Tide"), cell_box(tab, 1, 1))
   var tides = List<Text>()
   for level in [4.0, 4.05, 4.4, 4.6, 9.0, 3.1, 2.9, -1.0, 4.0] {
-    y = top.y + level * top.height + 14.0 - pole.y
+    y = point_in(top, down: level).y + 14.0 - pole.y
     if not is_finger {
       tab.point_at("Tide", 28.0, y)
       if tides.is_empty() { tab.pointer_down() }
@@ -163,7 +163,7 @@ test "a dragged float goes to the waterline that's nearest its middle, wherever 
 test "a second finger on the pole neither sets the tide nor ends the first one's drag" {
   tab = open_limpet_hole()
   pole = tab.bounding_box("Tide")
-  (high, middle, low) = (line_at(tab, 3), line_at(tab, 5), line_at(tab, 6))
+  (high, middle, low) = (top_of_row(tab, 3), top_of_row(tab, 5), top_of_row(tab, 6))
   tab.finger_down("Tide", 28.0, middle - pole.y)
   tab.finger_down("Tide", 28.0, high - pole.y, finger: 2)
   tab.finger_up(finger: 2)
@@ -225,8 +225,8 @@ test "any press on the pole gives the slider the keys, and never scrolls the pag
     tab.resize(390, 400)
     tab.reload()
     wait(1s)
-    (pole, top) = (tab.bounding_box("Tide"), tab.bounding_box(cell(1, 1)))
-    (x, y) = (pole.x + pole.width / 2.0, top.y + level * top.height)
+    (pole, top) = (tab.bounding_box("Tide"), cell_box(tab, 1, 1))
+    (x, y) = (point_in(pole).x, point_in(top, down: level).y)
     if is_dragged { tab.focus("The cliff") }
     tab.resize(390, y.to_int_clamped(0, 400) + 4)
     if pointer == :mouse {
@@ -241,7 +241,7 @@ test "any press on the pole gives the slider the keys, and never scrolls the pag
     }
 
     expect (level, tab.is_focused("Tide"), tide(tab)) == (level, true, name.title)
-    expect (level, tab.bounding_box(cell(1, 1))) == (level, top)
+    expect (level, cell_box(tab, 1, 1)) == (level, top)
     tab.press(if name == :high { "down" } else { "up" })
     expect (level, tide(tab)) == (level, if name == :middle { "High" } else { "Middle" })
     expect place(tab) == "Row 1, column 1: unknown"
@@ -255,7 +255,7 @@ test "a solved cave's sea waits for as long as the float is held" {
   wait(2s)
   solve(tab)
   pole = tab.bounding_box("Tide")
-  tab.finger_down("Tide", 28.0, line_at(tab, 5) - pole.y)
+  tab.finger_down("Tide", 28.0, top_of_row(tab, 5) - pole.y)
   wait(9s)
   expect tide(tab) == "Low"
   if each(false, true) { tab.cancel_touch() } else { tab.finger_up() }

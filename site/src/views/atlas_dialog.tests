@@ -1,8 +1,8 @@
 import json
 import test_tabs { css }
 import ../player {
-  cave_button, cell, go_to, is_charted, open_game, remark, row_marks, saved_logbook, solve, tide,
-  title, wait_out_double_press,
+  cave_button, cell, cell_box, go_to, hold_finger, is_charted, open_game, point_in, remark,
+  row_marks, saved_logbook, solve, tide, title, wait_out_double_press,
 }
 import ../rules/atlas { atlas }
 
@@ -125,11 +125,11 @@ test "a double click on a cave opens it, and doesn't shade the cell beneath" {
 test "a press that's later or somewhere else isn't part of a double click" {
   tab = open_game()
   tab.click("Caves")
-  box = tab.bounding_box("Selkie's Comb: Uncharted")
+  first = point_in(tab.bounding_box("Selkie's Comb: Uncharted"))
   tab.click("Selkie's Comb: Uncharted")
   (is_later, shift) = each((true, 0.0), (false, 40.0))
   if is_later { wait_out_double_press() }
-  tab.point_at(css("main"), box.x + box.width / 2.0, box.y + box.height / 2.0 - shift)
+  tab.point_at(css("main"), first.x, first.y - shift)
   tab.pointer_down()
   tab.pointer_up()
   expect tab.is_enabled("Start over")
@@ -139,11 +139,11 @@ test "a double click beside a dialog closes it, and doesn't shade the cell benea
   tab = open_game()
   tab.resize(1400, 1000)
   go_to(tab, "The Leviathan", listed_as: "Uncharted")
-  place = tab.bounding_box(cell(6, 1))
+  beneath = cell_box(tab, 6, 1)
   tab.click("How to play")
   dialog = tab.bounding_box(css("dialog"))
-  expect not dialog.overlaps(place)
-  tab.point_at(css("dialog"), place.x + 20.0 - dialog.x, place.y + 20.0 - dialog.y)
+  expect not dialog.overlaps(beneath)
+  tab.point_at(css("dialog"), point_in(beneath).x - dialog.x, point_in(beneath).y - dialog.y)
   tab.double_click(css("dialog"))
   expect tab.count(css("dialog")) == 0 and tab.is_disabled("Start over")
 }
@@ -169,7 +169,7 @@ test "no move loses a save that this tab hasn't heard of, in this cave or anothe
     for button in ["Hint", "Explain"] { tab.click(button) }
   }
 
-  if move == :end_of_drag { tab.finger_down(cell(3, 2), 20.0, 20.0) }
+  if move == :end_of_drag { hold_finger(tab, 3, 2) }
 
   var theirs = saved_logbook(tab)
   var survey = theirs.survey_of(atlas[level])

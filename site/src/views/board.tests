@@ -1,5 +1,8 @@
 import test_tabs
-import ../player { cell, choose_tide, count_labels, go_to, label, open_game, row_marks, tide }
+import ../player {
+  cell, choose_tide, count_labels, go_to, hold_finger, hold_mouse, label, move_finger, move_mouse,
+  open_game, row_marks, tide, top_of_row,
+}
 import ../rules/cave { Tide }
 
 with test_tabs
@@ -54,8 +57,7 @@ test "starting over can be undone" {
 
 test "a drag that's let go off the board ends there" {
   tab = open_game()
-  tab.point_at(cell(3, 2), 20.0, 20.0)
-  tab.pointer_down()
+  hold_mouse(tab, 3, 2)
   tab.point_at(cell(3, 1), -150.0, 20.0)
   tab.pointer_up()
   tab.hover(cell(3, 5))
@@ -64,8 +66,8 @@ test "a drag that's let go off the board ends there" {
 
 test "a touch that the browser takes over leaves no marks" {
   tab = open_game()
-  tab.finger_down(cell(3, 1), 20.0, 20.0)
-  tab.finger_move(cell(3, 3), 20.0, 20.0)
+  hold_finger(tab, 3, 1)
+  move_finger(tab, 3, 3)
   expect row_marks(tab, 3) == "...??"
   tab.cancel_touch()
   expect row_marks(tab, 3) == "?????" and tab.is_disabled("Undo")
@@ -73,11 +75,11 @@ test "a touch that the browser takes over leaves no marks" {
 
 test "a second finger neither shades nor ends the first one's stroke" {
   tab = open_game()
-  tab.finger_down(cell(3, 1), 20.0, 20.0)
-  tab.finger_down(cell(2, 5), 20.0, 20.0, finger: 2)
-  tab.finger_move(cell(2, 4), 20.0, 20.0, finger: 2)
+  hold_finger(tab, 3, 1)
+  hold_finger(tab, 2, 5, finger: 2)
+  move_finger(tab, 2, 4, finger: 2)
   tab.finger_up(finger: 2)
-  tab.finger_move(cell(3, 2), 20.0, 20.0)
+  move_finger(tab, 3, 2)
   tab.finger_up()
   expect row_marks(tab, 2) == "?????" and row_marks(tab, 3) == "..???"
 }
@@ -87,7 +89,7 @@ test "the float can be dragged to each waterline" {
   slider = tab.bounding_box("Tide")
   var tides = List<Text>()
   for row in [5, 4, 3, 5] {
-    tab.point_at("Tide", 28.0, tab.bounding_box(cell(row, 1)).y - slider.y)
+    tab.point_at("Tide", 28.0, top_of_row(tab, row) - slider.y)
     if tides.is_empty() { tab.pointer_down() }
     tides.push(tide(tab))
   }
@@ -98,11 +100,10 @@ test "the float can be dragged to each waterline" {
 
 test "a drag ends when the page loses the focus" {
   tab = open_game()
-  tab.point_at(cell(3, 1), 20.0, 20.0)
-  tab.pointer_down()
+  hold_mouse(tab, 3, 1)
   tab.hide()
   tab.show()
-  tab.point_at(cell(3, 4), 20.0, 20.0)
+  move_mouse(tab, 3, 4)
   expect row_marks(tab, 3) == ".????" and tab.is_enabled("Undo")
 }
 

@@ -1,5 +1,7 @@
 import test_tabs { BrowserTab, css, wait }
-import ../player { cell, go_to, open_game, open_with, remark, row_marks, stuck_survey, tide, tip }
+import ../player {
+  cell, cell_box, color_in, go_to, open_game, open_with, remark, row_marks, stuck_survey, tide, tip,
+}
 import ../rules/atlas { atlas }
 import ../rules/grid { Cell, column_of, row_of }
 import ../rules/hint { find_hint }
@@ -12,8 +14,7 @@ test "a hint points to a cell, then explains it, and then shades it" {
   expect remark(tab) == "The ringed cell can be worked out from the high tide readings."
   expect tide(tab) == "High"
   wait(1s)
-  box = tab.bounding_box(cell(1, 3))
-  ring = tab.color_at(css("#scene"), box.x + box.width * 0.03, box.y + box.height / 2.0)
+  ring = color_in(tab, cell_box(tab, 1, 3), across: 0.03)
   expect ring.r > 240 and ring.b < 70
 
   tab.click("Explain")
@@ -87,9 +88,8 @@ test "where counting isn't enough, a hint follows a wrong guess to its end" {
 }
 
 // Paper is pale, rock is brown, and a hollow is dark.
-fn middle_of(tab: BrowserTab, place: Cell) -> Mark {
-  box = tab.bounding_box(cell(row_of(place) + 1, column_of(place) + 1))
-  color = tab.color_at(css("#scene"), box.x + box.width / 2.0, box.y + box.height / 2.0)
+fn middle_of(tab: BrowserTab, number: Cell) -> Mark {
+  color = color_in(tab, cell_box(tab, row_of(number) + 1, column_of(number) + 1))
   if color.b > 130 { :unknown } else if color.r > 120 { :rock } else { :hollow }
 }
 

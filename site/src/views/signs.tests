@@ -1,5 +1,5 @@
 import test_tabs { css, wait }
-import ../player { cell, choose_tide, flags, open_game, remark, tide }
+import ../player { cell, cell_box, choose_tide, color_in, flags, open_game, point_in, remark, tide }
 
 with test_tabs
 
@@ -48,8 +48,7 @@ test "hollows that are cut off from the sea are pointed out, but no reading is f
   tab.right_click(cell(4, 5))
   expect remark(tab) == "Rock has cut the hollows marked ! off from the sea." and flags(tab) == 0
   wait(1s)
-  box = tab.bounding_box(cell(1, 2))
-  badge = tab.color_at(css("#scene"), box.x + box.width * 0.69, box.y + box.height * 0.8)
+  badge = color_in(tab, cell_box(tab, 1, 2), across: 0.69, down: 0.8)
   expect badge.r > 200 and badge.g < 90
 }
 
@@ -72,8 +71,7 @@ test "a pressed reading puts a bubble in just the cells that its air could reach
   tab.click("A at high tide: 2")
   wait(2s)
   has_bubble = [(2, 1), (2, 2), (2, 4), (3, 1)].map(((row, column)) => {
-    box = tab.bounding_box(cell(row, column))
-    color = tab.color_at(css("#scene"), box.x + box.width / 2.0, box.y + box.height / 2.0)
+    color = color_in(tab, cell_box(tab, row, column))
     color.r > 240 and color.b < 110
   })
 
@@ -85,8 +83,7 @@ test "a pressed reading puts a bubble in just the cells that its air could reach
 test "each sign stands over its own blowhole" {
   tab = open_game()
   for (name, column) in [("Blowhole A", 2), ("Blowhole B", 4)] {
-    (sign, blowhole) =
-      (tab.bounding_box(css("[aria-label='{name}']")), tab.bounding_box(cell(1, column)))
-    expect (sign.x + sign.width / 2.0 - blowhole.x - blowhole.width / 2.0).abs() < 1.0
+    (sign, blowhole) = (tab.bounding_box(css("[aria-label='{name}']")), cell_box(tab, 1, column))
+    expect (point_in(sign).x - point_in(blowhole).x).abs() < 1.0
   }
 }

@@ -1,7 +1,7 @@
 import test_tabs { BrowserTab, css, role }
 import ../player {
-  Pointer, cell, go_to, open_game, press_twice, remark, row_marks, saved_logbook, solve, tide,
-  wait_out_double_press,
+  Pointer, cell, go_to, hold_finger, open_game, press_twice, remark, row_marks, saved_logbook,
+  solve, tide, top_of_row, wait_out_double_press,
 }
 
 with test_tabs
@@ -126,7 +126,7 @@ test "no button clears a chart that another tab has changed, even if this one ha
 
 test "a stroke that's under way ends when the question comes up" {
   tab = open_begun_game()
-  tab.finger_down(cell(3, 1), 20.0, 20.0)
+  hold_finger(tab, 3, 1)
   tab.press_in(start_over, "enter")
   tab.finger_move(css("dialog"), 250.0, 50.0)
   tab.finger_up()
@@ -169,7 +169,7 @@ test "pressing twice on Start over clears nothing, even with Clear the chart rig
 
 test "a double click beside the question doesn't move the tide" {
   tab = open_begun_game()
-  (pole, high) = (tab.bounding_box("Tide"), tab.bounding_box(cell(3, 1)).y)
+  (pole, high) = (tab.bounding_box("Tide"), top_of_row(tab, 3))
   tab.click(start_over)
   wait_out_double_press()
   dialog = tab.bounding_box(css("dialog"))
