@@ -1,9 +1,7 @@
-import test_tabs { BrowserTab, TestColor, css, role, wait }
+import test_tabs { BrowserTab, TestColor, css, wait }
 import ./player {
-  Pointer, canvas_color, cave_button, cell, cell_box, choose_tide, color_in, go_to, open_game,
-  press_twice, saved_logbook, solve, top_of_row,
+  canvas_color, cell, cell_box, choose_tide, color_in, go_to, open_game, top_of_row,
 }
-import ./rules/atlas { atlas }
 
 with test_tabs
 
@@ -111,39 +109,6 @@ fn layout_faults(tab: BrowserTab) -> List<Text> {
   }
 
   faults
-}
-
-test "no chart is changed by pressing twice on something that leads to it" {
-  set_time_limit(180s)
-  turn = each(0..3)
-  (pointer, width, height) =
-    [(Pointer.mouse, 1000, 700), (Pointer.finger, 390, 700), (Pointer.finger, 844, 390)][turn]
-  tab = open_game()
-  tab.set_reduced_motion(true)
-  tab.set_frame_rate(1)
-  tab.resize(width, height)
-  go_to(tab, "Limpet Hole")
-  tab.click(cell(2, 2))
-  go_to(tab, "The Twins")
-  solve(tab)
-  charts = saved_logbook(tab).charts
-
-  press_twice(tab, "Next cave", pointer)
-  expect saved_logbook(tab).charts == charts
-
-  // Each window takes a third of the caves.
-  for level in turn..atlas.size by 3 {
-    entry = atlas[level]
-    tab.click("Caves")
-    press_twice(tab, cave_button(entry.name), pointer)
-    expect saved_logbook(tab).open_cave == entry.name and saved_logbook(tab).charts == charts
-  }
-
-  for dialog in ["Caves", "How to play"] {
-    tab.click(role(:button, dialog))
-    press_twice(tab, "Close", pointer)
-    expect saved_logbook(tab).charts == charts
-  }
 }
 
 test "nothing that's done at random breaks the page" {

@@ -1,9 +1,6 @@
 // Auto wall, as it's played on the page.
 import test_tabs { BrowserTab, css, role, wait }
-import ./player {
-  Pointer, almost_solve, cell, contents, go_to, hold_finger, hold_mouse, is_charted, move_mouse,
-  open_game, point_in, remark, row_marks, solve, wait_out_double_press,
-}
+import ./player { Pointer, almost_solve, cell, contents, go_to, hold_finger, hold_mouse, is_charted, move_mouse, open_game, point_in, remark, row_marks, solve, wait_out_double_press }
 import ./scene/outline { Point }
 
 with test_tabs

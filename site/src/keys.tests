@@ -1,8 +1,5 @@
 import test_tabs { BrowserTab, css, role }
-import ./player {
-  almost_solve, cell, cell_box, contents, go_to, hold_finger, hold_mouse, is_charted, move_finger,
-  move_mouse, open_game, place, remark, row_marks, saved_logbook, solve, tide,
-}
+import ./player { almost_solve, cell, cell_box, contents, go_to, hold_finger, hold_mouse, is_charted, move_finger, move_mouse, open_game, place, remark, row_marks, saved_logbook, solve, tide }
 
 with test_tabs
 

@@ -1,8 +1,5 @@
 import test_tabs { BrowserTab, wait }
-import ./player {
-  almost_solve, cell, cell_box, choose_tide, color_in, hold_finger, is_charted, move_finger,
-  open_game, remark, row_marks, solve, tide,
-}
+import ./player { almost_solve, cell, cell_box, choose_tide, color_in, hold_finger, is_charted, move_finger, open_game, remark, row_marks, solve, tide }
 
 with test_tabs
 

@@ -1,11 +1,7 @@
 // Trials, as they're played on the page.
 import json
 import test_tabs { BrowserTab, css, role }
-import ./player {
-  Pointer, almost_solve, cell, cell_number, contents, count_labels, flags, go_to, hold_finger,
-  is_charted, label, let_it_draw, open_game, press_twice, remark, row_marks, saved_logbook,
-  wait_out_double_press,
-}
+import ./player { Pointer, almost_solve, cell, cell_number, contents, count_labels, flags, go_to, hold_finger, is_charted, label, let_it_draw, open_game, press_twice, remark, row_marks, saved_logbook, wait_out_double_press }
 import ./rules/atlas { atlas }
 
 with test_tabs

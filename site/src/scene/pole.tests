@@ -1,8 +1,5 @@
 import test_tabs { BrowserTab, TestColor, css, wait }
-import ../player {
-  Pointer, canvas_color, cell, cell_box, choose_tide, go_to, let_it_draw, open_game, place,
-  point_in, solve, tide, top_of_row,
-}
+import ../player { Pointer, canvas_color, cell, cell_box, choose_tide, go_to, let_it_draw, open_game, place, point_in, solve, tide, top_of_row }
 import ../rules/atlas { atlas }
 
 with test_tabs
