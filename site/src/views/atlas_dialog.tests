@@ -1,7 +1,5 @@
 import test_tabs { css }
-import ../player {
-  cave_button, cell, go_to, is_charted, open_game, remark, row_marks, solve, tide, title,
-}
+import ../player { cave_button, cell, go_to, is_charted, open_game, remark, row_marks, solve, tide, title }
 import ../rules/atlas { atlas }
 
 with test_tabs

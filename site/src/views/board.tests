@@ -1,5 +1,8 @@
 import test_tabs
-import ../player { cell, choose_tide, count_labels, go_to, hold_finger, hold_mouse, label, move_finger, move_mouse, open_game, row_marks, tide, top_of_row }
+import ../player {
+  cell, choose_tide, count_labels, go_to, hold_finger, hold_mouse, label, move_finger, move_mouse,
+  open_game, row_marks,
+}
 import ../rules/cave { Tide }
 
 with test_tabs
@@ -79,20 +82,6 @@ test "a second finger neither shades nor ends the first one's stroke" {
   move_finger(tab, 3, 2)
   tab.finger_up()
   expect row_marks(tab, 2) == "?????" and row_marks(tab, 3) == "..???"
-}
-
-test "the float can be dragged to each waterline" {
-  tab = open_game()
-  slider = tab.bounding_box("Tide")
-  var tides = List<Text>()
-  for row in [5, 4, 3, 5] {
-    tab.point_at("Tide", 28.0, top_of_row(tab, row) - slider.y)
-    if tides.is_empty() { tab.pointer_down() }
-    tides.push(tide(tab))
-  }
-
-  tab.pointer_up()
-  expect tides == ["Low", "Middle", "High", "Low"]
 }
 
 test "a drag ends when the page loses the focus" {

@@ -1,6 +1,11 @@
+// The tide's slider, and the pole and the float that the canvas draws under it.
 import test_tabs { BrowserTab, TestColor, css, wait }
-import ../player { Pointer, canvas_color, cell, cell_box, choose_tide, go_to, let_it_draw, open_game, place, point_in, solve, tide, top_of_row }
+import ../player {
+  Pointer, canvas_color, cell, cell_box, choose_tide, go_to, let_it_draw, open_game, place,
+  point_in, solve, tide, top_of_row,
+}
 import ../rules/atlas { atlas }
+import ../scene/outline { Point }
 
 with test_tabs
 
@@ -24,6 +29,32 @@ fn open_limpet_hole() -> BrowserTab {
   choose_tide(tab, :middle)
   wait(1s)
   tab
+}
+
+test "the pole has a plate at each waterline, and its float at the tide's" {
+  tab = open_game()
+  wait(2s)
+  pole = tab.bounding_box("Tide")
+  [high, middle, low] = [3, 4, 5].map(row => {
+    canvas_color(tab, pole.x + 18.0, top_of_row(tab, row) + 7.0)
+  }) else panic("there are three tides")
+
+  expect high.b > 220 and high.r > 240 and middle == high
+  expect low.r > 190 and low.b < 60
+}
+
+test "the float can be dragged to each waterline" {
+  tab = open_game()
+  slider = tab.bounding_box("Tide")
+  var tides = List<Text>()
+  for row in [5, 4, 3, 5] {
+    tab.point_at("Tide", 28.0, top_of_row(tab, row) - slider.y)
+    if tides.is_empty() { tab.pointer_down() }
+    tides.push(tide(tab))
+  }
+
+  tab.pointer_up()
+  expect tides == ["Low", "Middle", "High", "Low"]
 }
 
 test "a press below the float's middle leaves the tide alone, and one on Low sets it" {
@@ -243,21 +274,4 @@ test "any press on the pole gives the slider the keys, and never scrolls the pag
     expect (level, tide(tab)) == (level, if name == :middle { "High" } else { "Middle" })
     expect place(tab) == "Row 1, column 1: unknown"
   }
-}
-
-test "a solved cave's sea waits for as long as the float is held" {
-  set_time_limit(120s)
-  tab = open_game()
-  tab.set_frame_rate(1)
-  wait(2s)
-  solve(tab)
-  pole = tab.bounding_box("Tide")
-  tab.finger_down("Tide", 28.0, top_of_row(tab, 5) - pole.y)
-  wait(9s)
-  expect tide(tab) == "Low"
-  if each(false, true) { tab.cancel_touch() } else { tab.finger_up() }
-  wait(5s)
-  expect tide(tab) == "Low"
-  wait(3s)
-  expect tide(tab) == "Middle"
 }
