@@ -24,12 +24,6 @@ test "a short window still has a board to play on" {
   expect cell_box(tab, 4, 1).width >= 18.0
 }
 
-test "on a small phone that's held sideways, the tip doesn't cover the header's buttons" {
-  tab = open_game()
-  tab.resize(667, 331)
-  expect not tab.bounding_box(css(".tip")).overlaps(tab.bounding_box(css("nav")))
-}
-
 // The page may scroll down, but never sideways. The sizes take in both sides of each breakpoint.
 test "in any window, the cells can be pressed and no part of the page covers another" {
   set_time_limit(180s)

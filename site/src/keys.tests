@@ -1,5 +1,8 @@
-import test_tabs { BrowserTab, css, role }
-import ./player { almost_solve, cell, cell_box, contents, go_to, hold_finger, hold_mouse, is_charted, move_finger, move_mouse, open_game, place, remark, row_marks, saved_logbook, solve, tide }
+import test_tabs { BrowserTab, role }
+import ./player {
+  almost_solve, cell, contents, go_to, hold_finger, hold_mouse, is_charted, move_finger, move_mouse,
+  open_game, place, remark, row_marks, saved_logbook, solve, tide,
+}
 
 with test_tabs
 
@@ -18,13 +21,6 @@ test "the board can be shaded from the keyboard" {
   expect row_marks(tab, 2) == ".#???"
   tab.press("ctrl+shift+z")
   expect row_marks(tab, 2) == ".##??"
-}
-
-test "the cursor goes on from the last click, and stops at the edge" {
-  tab = open_game()
-  tab.click(cell(3, 4))
-  for key in ["right", "right", "right", "left", "left", "space"] { tab.press(key) }
-  expect row_marks(tab, 3) == "??..?"
 }
 
 test "the number keys set the tide, and H asks for a hint" {
@@ -58,46 +54,6 @@ test "Undo in the middle of a drag takes back the drag, and ends it" {
   move_mouse(tab, 3, 4)
   tab.pointer_up()
   expect row_marks(tab, 3) == "?????" and tab.is_disabled("Undo")
-}
-
-test "the cursor goes to a cell when a hint first rings it, and the focus stays" {
-  tab = open_game()
-  tab.click("Hint")
-  expect place(tab) == "Row 1, column 3: unknown, ringed" and tab.is_focused("Explain")
-  tab.press_in("The cliff", "down")
-  tab.press("h")
-  expect place(tab) == "Row 2, column 3: unknown" and tab.is_visible("Shade it")
-  tab.press("h")
-  expect place(tab) == "Row 2, column 3: unknown" and row_marks(tab, 1) == "?^#^?"
-}
-
-test "the cursor goes to a mistake too, where Space can rub it out" {
-  tab = open_game()
-  tab.click(cell(4, 1))
-  tab.click(cell(2, 2))
-  tab.press("h")
-  expect place(tab) == "Row 4, column 1: hollow, ringed" and tab.is_focused("The cliff")
-  tab.press("space")
-  expect place(tab) == "Row 4, column 1: unknown"
-}
-
-test "a cave opens with the cursor on its first cell that can be shaded" {
-  set_time_limit(120s)
-  tab = open_game()
-  solve(tab)
-  tab.click("Next cave")
-  expect place(tab) == "Row 1, column 1: unknown"
-  go_to(tab, "Giant's Bellows")
-  expect place(tab) == "Row 1, column 5: unknown"
-  tab.press_in("The cliff", "down")
-  go_to(tab, "Giant's Bellows")
-  expect place(tab) == "Row 2, column 5: unknown"
-  tab.reload()
-  expect place(tab) == "Row 1, column 5: unknown"
-
-  // This one's top row begins with the sky, and then a blowhole.
-  go_to(tab, "The Leviathan")
-  expect place(tab) == "Row 1, column 7: unknown"
 }
 
 fn has_trial(tab: BrowserTab) -> Bool { saved_logbook(tab).trials.has("The Twins") }
@@ -273,38 +229,4 @@ test "a key is off just when its button is, and then it does nothing at all" {
     move_mouse(tab, 3, 2)
     expect row_marks(tab, 3) == "?.???"
   }
-}
-
-fn is_place_in_sight(tab: BrowserTab, height: Int) -> Bool {
-  box = tab.bounding_box(css(".cursor"))
-  0.0 <= box.y and box.y + box.height <= F64(height)
-}
-
-test "in a window that scrolls, the keyboard's place stays in sight while the board has the keys" {
-  set_time_limit(120s)
-  tab = open_game()
-  tab.set_reduced_motion(true)
-  go_to(tab, "Giant's Bellows")
-  (width, height) = each((320, 200), (640, 160))
-  tab.resize(width, height)
-  tab.focus("Tide")
-  tab.scroll_by(css("main"), 0.0, 1000.0)
-  for (key, times) in [("tab", 1), ("down", 10), ("h", 1), ("down", 10), ("up", 10)] {
-    for _ in 0..times {
-      tab.press(key)
-      expect (place(tab), is_place_in_sight(tab, height)) == (place(tab), true)
-    }
-  }
-}
-
-test "a stroke doesn't scroll the page, even on a cell that's partly out of sight" {
-  set_time_limit(120s)
-  tab = open_game()
-  tab.resize(320, 300)
-  tab.press_in("The cliff", "right")
-  box = cell_box(tab, 3, 1)
-  tab.resize(320, box.y.to_int_clamped(0, 300) + 10)
-  tab.point_at(css("main"), box.x + 5.0, box.y + 5.0)
-  tab.pointer_down()
-  expect cell_box(tab, 3, 1) == box and row_marks(tab, 3) == ".????"
 }

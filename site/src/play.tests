@@ -1,7 +1,5 @@
 import test_tabs
-import ./player {
-  almost_solve, cell, hold_finger, is_charted, move_finger, open_game, remark, row_marks,
-}
+import ./player { almost_solve, cell, hold_finger, is_charted, move_finger, open_game, remark, row_marks }
 
 with test_tabs
 

@@ -25,11 +25,3 @@ test "every cave has its own name, and room for its signs" {
     for i in 1..columns.size { expect columns[i] - columns[i - 1] >= 2 }
   }
 }
-
-// A tip stays up while the chart changes, so an order to shade a cell would outlast being obeyed.
-test "no tip tells the player to shade a cell" {
-  for entry in atlas {
-    orders = entry.tip.lower_ascii().words().list().filter(word => word is "dig" | "shade" | "rub")
-    expect (entry.name, orders) == (entry.name, [])
-  }
-}

@@ -1,8 +1,5 @@
 import test_tabs
-import ../player {
-  cell, choose_tide, count_labels, go_to, hold_finger, hold_mouse, label, move_finger, move_mouse,
-  open_game, row_marks,
-}
+import ../player { cell, choose_tide, count_labels, go_to, hold_finger, hold_mouse, label, move_finger, move_mouse, open_game, row_marks }
 import ../rules/cave { Tide }
 
 with test_tabs

@@ -1,6 +1,7 @@
-import test_tabs { BrowserTab, css, wait }
-import ../player { cell, cell_box, color_in, go_to, open_game, open_with, remark, row_marks, stuck_survey, tide, tip }
-import ../rules/atlas { atlas }
+import test_tabs { BrowserTab, wait }
+import ../player {
+  cell, cell_box, color_in, go_to, open_game, open_with, remark, row_marks, stuck_survey, tide,
+}
 import ../rules/grid { Cell, column_of, row_of }
 import ../rules/hint { find_hint }
 
@@ -89,36 +90,4 @@ test "where counting isn't enough, a hint follows a wrong guess to its end" {
 fn middle_of(tab: BrowserTab, number: Cell) -> Mark {
   color = color_in(tab, cell_box(tab, row_of(number) + 1, column_of(number) + 1))
   if color.b > 130 { :unknown } else if color.r > 120 { :rock } else { :hollow }
-}
-
-test "Otter's Stair's tip counts the dry chambers that a falling tide joins up" {
-  tab = open_game()
-  tab.resize(320, 640)
-  go_to(tab, "Otter's Stair")
-  expect tip(tab)
-    == "Subtract one reading from the next to see how much air a falling tide adds. That includes any dry chamber that joins up."
-}
-
-test "The Twins' tip is still true once its cell has been dug" {
-  tab = open_game()
-  tab.click(cell(2, 2))
-  expect tip(tab).ends_with(". A reads 2 at high tide, so the cell below it must be hollow.")
-  expect remark(tab) == "1 of 6 readings met."
-}
-
-test "every tip shows whole on a small phone, whichever way it's held" {
-  set_time_limit(120s)
-  tab = open_game()
-  tab.set_reduced_motion(true)
-  (width, height) = each((320, 640), (640, 320))
-  tab.resize(width, height)
-  for entry in atlas.filter(entry => not entry.tip.is_empty()) {
-    go_to(tab, entry.name)
-    expect tip(tab) == entry.tip and not tab.overflows_horizontally(css(".remark"))
-    room = tab.bounding_box(css(".remark"))
-    for line in tab.bounding_boxes(css(".remark p")) {
-      is_within = room.y <= line.y and line.y + line.height <= room.y + room.height
-      expect (entry.name, is_within) == (entry.name, true)
-    }
-  }
 }

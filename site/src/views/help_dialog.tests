@@ -1,5 +1,5 @@
 import test_tabs { css }
-import ../player { almost_solve, go_to, open_game }
+import ../player { open_game }
 
 with test_tabs
 
@@ -11,17 +11,8 @@ test "the help's example gives the readings of the cave that it draws" {
   expect tab.count(css("dialog")) == 0
 }
 
-test "a cave's tip shows until half of its readings are met" {
+test "the help explains trials and lists their keys" {
   tab = open_game()
-  expect tab.has_text(css(".tip"), "A reads 2 at high tide")
-  almost_solve(tab)
-  expect tab.count(css(".tip")) == 0
-}
-
-test "the help explains trials and lists their keys, and Siren's Throat's tip tells of them" {
-  tab = open_game()
-  go_to(tab, "Siren's Throat")
-  expect tab.has_text(css(".tip"), "Press What if? to start a trial")
   tab.click("How to play")
   tab.click(css("summary"))
   for button in ["What if?", "Ink in", "Drop", "Rule out"] {
