@@ -3,10 +3,10 @@ import ./rules/atlas { atlas }
 import ./rules/chart { Chart, Gauge, Mark, blank_chart }
 import ./rules/deduce { Shading, direct_deductions, next_deduction }
 import ./rules/model { Model, Sketch, digs, landlocked }
-import ./rules/samples { model_of, random_pair, sketch_of, twin_cave }
+import ./rules/samples { model_of, random_pair, sketch_of, sample_cave }
 
 fn explained(mark: Mark, clash: Clash, forces: List<Shading> = []) -> Text {
-  reasoning(Deduction { shading: Shading { cell: 0, mark }, forces, clash }, twin_cave())
+  reasoning(Deduction { shading: Shading { cell: 0, mark }, forces, clash }, sample_cave())
 }
 
 test "a broken reading is explained by the count that breaks it" {
@@ -21,9 +21,9 @@ test "a broken reading is explained by the count that breaks it" {
 test "a chamber that can't get down to the water is explained by what it needs" {
   high = Budget { blowhole: 0, tide: :high, reading: 2, above: 0, below: 3 }
   low = Budget { blowhole: 1, tide: :low, reading: 9, above: 8, below: 2 }
-  expect consequence(:too_deep(high), twin_cave())
+  expect consequence(:too_deep(high), sample_cave())
     == "A would need 3 cells to reach the water at high tide, but it reads 2"
-  expect consequence(:too_deep(low), twin_cave())
+  expect consequence(:too_deep(low), sample_cave())
     == "B would need 8 above the middle line and 2 below it to reach the water at low tide, but it reads 9"
 }
 

@@ -1,4 +1,4 @@
-import ./samples { at, twin_cave }
+import ./samples { at, sample_cave }
 
 type Flaw =
   | rock_blowhole
@@ -12,8 +12,8 @@ type Flaw =
   | cliff_off_the_board
 
 test "a plan is refused for any one flaw" {
-  var plan = twin_cave().plan
-  expect Cave.from(plan) == twin_cave()
+  var plan = sample_cave().plan
+  expect Cave.from(plan) == sample_cave()
   match each(Flaw.all) {
     :rock_blowhole => plan.hollows[at(0, 0)] = false
     :hidden_blowhole => plan.shown[at(0, 0)] = false

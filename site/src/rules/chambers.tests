@@ -1,13 +1,13 @@
 import ./drawing { read_cave }
 import ./grid { size_of }
-import ./samples { charted, twin_cave }
+import ./samples { charted, sample_cave }
 
 fn summary(cave: Cave, chart: Chart, tide: Tide) -> List<(List<Int>, Int)> {
   chambers(cave, chart, tide).map(found => (found.blowholes, size_of(found.cells)))
 }
 
 test "a shared chamber shrinks and then splits as the sea rises" {
-  cave = twin_cave()
+  cave = sample_cave()
   chart = charted(cave, ["^#^.#.", ".#.##.", "...@#*", "#....."])
   expect summary(cave, chart, :low) == [([0, 1], 16)]
   expect summary(cave, chart, :middle) == [([0, 1], 8)]

@@ -1,8 +1,8 @@
 import ./drawing { read_cave }
-import ./samples { at, charted, twin_cave }
+import ./samples { at, charted, sample_cave }
 
 fn first_gauge(drawing: [Str], tide: Tide) -> Gauge {
-  cave = twin_cave()
+  cave = sample_cave()
   gauge(cave, charted(cave, drawing), cave.blowholes[0], tide)
 }
 
@@ -28,13 +28,13 @@ test "a reading is flagged once rock leaves it too little room" {
 }
 
 test "a hollow is stranded only when rock walls it off from the sea" {
-  cave = twin_cave()
+  cave = sample_cave()
   expect not stranded(cave, charted(cave, ["^#", "?#"])).has(true)
   expect stranded(cave, charted(cave, ["^#", "#?"])) == cells_where(cell => cell == at(0, 0))
 }
 
 test "the right hollows solve a cave, whether or not the rock is shaded" {
-  cave = twin_cave()
+  cave = sample_cave()
   expect is_solved(cave, charted(cave, ["^#^.#.", ".#.##.", "...@#*", "#....."]))
   expect is_solved(cave, charted(cave, ["^?^.?.", ".?.??.", "...@?*", "?....."]))
   expect not is_solved(cave, charted(cave, ["^?^.??", ".?.??.", "...@?*", "?....."]))

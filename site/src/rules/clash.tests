@@ -2,9 +2,9 @@ import random
 import ./grid { cell_count }
 import ./chart { blank_chart, true_mark }
 import ./drawing { read_cave }
-import ./samples { charted, twin_cave }
+import ./samples { charted, sample_cave }
 
-fn clash_in(drawing: [Str]) -> Clash? { find_clash(twin_cave(), charted(twin_cave(), drawing)) }
+fn clash_in(drawing: [Str]) -> Clash? { find_clash(sample_cave(), charted(sample_cave(), drawing)) }
 
 test "a blank chart has no clash" { expect clash_in([]) is none }
 

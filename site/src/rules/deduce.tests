@@ -1,8 +1,8 @@
 import ./drawing { read_cave }
-import ./samples { at, charted, twin_cave }
+import ./samples { at, charted, sample_cave }
 
 test "the first thing to see is the wall between two blowholes that differ" {
-  found = next_deduction(twin_cave(), blank_chart(twin_cave())) else panic("stuck")
+  found = next_deduction(sample_cave(), blank_chart(sample_cave())) else panic("stuck")
   expect found
     == Deduction { shading: Shading { cell: at(1, 0), mark: :rock }, clash: :joined(0, 1, :high) }
 }

@@ -1,15 +1,15 @@
 import ./cave { Reading }
-import ./samples { at, twin_cave }
+import ./samples { at, sample_cave }
 
 test "a drawing gives each blowhole its readings, from left to right" {
-  cave = twin_cave()
+  cave = sample_cave()
   expect cave.blowholes.map(blowhole => blowhole.cell) == [at(0, 0), at(2, 0)]
   expect cave.blowholes[0].reading == Reading { low: 16, middle: 8, high: 2 }
   expect cave.blowholes[1].reading == Reading { low: 16, middle: 8, high: 3 }
 }
 
 test "blowholes, fossils, glow-worms and the cliff's foot are shown, and the rest is hidden" {
-  plan = twin_cave().plan
+  plan = sample_cave().plan
   expect [at(0, 0), at(3, 2), at(5, 2), at(0, 4), at(3, 4)].all(cell => plan.shown[cell])
   expect [at(1, 0), at(3, 0), at(5, 3)].all(cell => not plan.shown[cell])
 }

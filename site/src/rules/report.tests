@@ -2,10 +2,10 @@ import random
 import ./chart { Mark, true_mark }
 import ./grid { cell_count, members }
 import ./model { landlocked }
-import ./samples { random_pair, sketch_of, surveyed, twin_cave }
+import ./samples { random_pair, sketch_of, surveyed, sample_cave }
 
 // A has just its 2 cells at high tide, and is still open below. B is walled in with 3.
-fn sample() -> Report { report_on(surveyed(twin_cave(), ["^#^.#", ".#.#", "..#"])) }
+fn sample() -> Report { report_on(surveyed(sample_cave(), ["^#^.#", ".#.#", "..#"])) }
 
 test "a line has its own blowhole's counts at its own tide" {
   expect sample().line(0, :high).gauge == Gauge { reading: 2, settled: 2, possible: 2 }
@@ -17,7 +17,7 @@ test "a line has its own blowhole's counts at its own tide" {
 test "the flag that's explained is the leftmost at this tide, or else the first of all" {
   flags = Tide.all.map(tide => sample().first_flag(tide).map(line => (line.blowhole, line.tide)))
   expect flags == [some((0, :low)), some((0, :middle)), some((0, :middle))]
-  expect report_on(Survey(twin_cave())).first_flag(:high) is none
+  expect report_on(Survey(sample_cave())).first_flag(:high) is none
 }
 
 test "a report agrees with the plain model, on caves of every size" (seed: u32) {

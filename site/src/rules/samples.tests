@@ -8,9 +8,9 @@ import ./survey { Survey }
 
 pub fn at(column: Int, row: Int) -> Cell { cell_at(column, row) else panic("off the grid") }
 
-// The two blowholes share a chamber until high tide. The pocket at the top right joins them at low
-// tide alone.
-pub fn twin_cave() -> Cave {
+// This cave isn't in the atlas. Its two blowholes share a chamber until high tide, and the pocket
+// at the top right joins them at low tide alone.
+pub fn sample_cave() -> Cave {
   drawing = [
     "^#^.#.",
     ".#.##.",

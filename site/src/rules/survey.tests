@@ -1,4 +1,4 @@
-import ./samples { at, surveyed, twin_cave }
+import ./samples { at, surveyed, sample_cave }
 
 fn row_marks(survey: Survey, row: Int) -> Text {
   List
@@ -16,20 +16,20 @@ fn sweep(edit survey: Survey, brush: Mark, row: F64, from: F64, to: F64) {
 }
 
 test "a quick stroke shades every cell on its way, but for the clues" {
-  var survey = Survey(twin_cave())
+  var survey = Survey(sample_cave())
   sweep(edit survey, :hollow, 2.5, 1.5, 5.5)
   expect row_marks(survey, 2) == "?..#.."
 }
 
 test "a stroke over paper leaves earlier marks alone" {
-  var survey = Survey(twin_cave())
+  var survey = Survey(sample_cave())
   survey.shade(at(2, 3), :rock)
   sweep(edit survey, :hollow, 3.5, 0.5, 4.5)
   expect row_marks(survey, 3) == "..#..?"
 }
 
 test "a stroke that begins on the brush's mark rubs out just that mark" {
-  var survey = Survey(twin_cave())
+  var survey = Survey(sample_cave())
   sweep(edit survey, :hollow, 3.5, 0.5, 5.5)
   survey.shade(at(2, 3), :rock)
   sweep(edit survey, :hollow, 3.5, 1.5, 4.5)
@@ -37,13 +37,13 @@ test "a stroke that begins on the brush's mark rubs out just that mark" {
 }
 
 test "a stroke can begin on a blowhole, and run off the edge" {
-  var survey = Survey(twin_cave())
+  var survey = Survey(sample_cave())
   sweep(edit survey, :hollow, 0.5, 2.5, -40.0)
   expect row_marks(survey, 0) == "...???"
 }
 
 test "in a trial, a stroke treats ink as it treats what's given" {
-  var survey = surveyed(twin_cave(), ["", "", "", ".?#"])
+  var survey = surveyed(sample_cave(), ["", "", "", ".?#"])
   survey.begin_trial()
   sweep(edit survey, :hollow, 3.5, 0.5, 4.5)
   expect row_marks(survey, 3) == "..#..?" and survey.guess() == at(1, 3)
@@ -52,14 +52,14 @@ test "in a trial, a stroke treats ink as it treats what's given" {
 }
 
 test "the guess is the first cell that a stroke meets, whichever way it goes" {
-  var survey = Survey(twin_cave())
+  var survey = Survey(sample_cave())
   survey.begin_trial()
   sweep(edit survey, :rock, 3.5, 4.5, 0.5)
   expect survey.guess() == at(4, 3)
 }
 
 test "a trial is inked in once it solves the cave, and no other can then begin" {
-  var survey = surveyed(twin_cave(), ["???.?.", ".?.??.", "...", "?..."])
+  var survey = surveyed(sample_cave(), ["???.?.", ".?.??.", "...", "?..."])
   survey.begin_trial()
   for column in [4, 5] {
     expect survey.trial is not none
@@ -74,7 +74,7 @@ test "a trial is inked in once it solves the cave, and no other can then begin" 
 
 test "a move is walled just if Auto wall is on, and in a trial the wall is pencil" {
   (has_auto_wall, is_trial) = (each(false, true), each(false, true))
-  var survey = Survey(twin_cave())
+  var survey = Survey(sample_cave())
   if is_trial { survey.begin_trial() }
   before = survey.chart
   survey.shade(at(0, 1), :hollow)
@@ -86,7 +86,8 @@ test "a move is walled just if Auto wall is on, and in a trial the wall is penci
 type Column = Int where 0 <= it < 6
 type Move = shade(Column, Mark) | what_if | end(Ending)
 
-// The ticket's words, for one row. Unlike a survey, this keeps ink and pencil on separate sheets.
+// README.md's rules for trials, written plainly for one row. Unlike a survey, this keeps ink and
+// pencil on separate sheets.
 data Sheets {
   ink: [Mark; 6] = [Mark.unknown; 6],
   pencil: Map<Int, Mark> = Map(),
@@ -122,7 +123,7 @@ fn Sheets.play(edit self, move: Move) {
 }
 
 test "trials go as they would on two sheets" (rounds: List<(List<(Column, Mark)>, Move)>) {
-  var survey = Survey(twin_cave()), sheets = Sheets {}
+  var survey = Survey(sample_cave()), sheets = Sheets {}
   for (shadings, last) in rounds {
     // Several cells are shaded for each other move, so that trials are seldom empty.
     for move in shadings.map(((column, mark)) => Move.shade(column, mark)) + [last] {

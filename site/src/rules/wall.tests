@@ -4,28 +4,28 @@ import ./cave { Cave }
 import ./chart { Mark, blank_chart, true_mark }
 import ./grid { members }
 import ./model { Model, Sketch, places }
-import ./samples { at, charted, model_of, random_pair, sketch_of, twin_cave }
+import ./samples { at, charted, model_of, random_pair, sketch_of, sample_cave }
 
 fn wall_in(cave: Cave, before: Chart, after: Chart) -> List<Cell> {
   members(wall_for(cave.blowholes, cave.plan.waterlines, before, after))
 }
 
-fn twin_wall(before: [Str], after: [Str]) -> List<Cell> {
-  cave = twin_cave()
+fn sample_wall(before: [Str], after: [Str]) -> List<Cell> {
+  cave = sample_cave()
   wall_in(cave, charted(cave, before), charted(cave, after))
 }
 
 test "a wall goes round a reading that's newly met, but not under its water or at a corner" {
-  expect twin_wall([], ["", "."]) == [at(1, 0), at(1, 1)]
-  expect twin_wall(["", "#"], ["", ".#"]) == [at(1, 0)]
+  expect sample_wall([], ["", "."]) == [at(1, 0), at(1, 1)]
+  expect sample_wall(["", "#"], ["", ".#"]) == [at(1, 0)]
 }
 
 test "there's no wall for a reading that was met already, or that's met by taking air away" {
-  expect twin_wall(["", "."], ["", ".", "", "."]).is_empty()
-  expect twin_wall(["", ".."], ["", each(".?", ".#")]).is_empty()
+  expect sample_wall(["", "."], ["", ".", "", "."]).is_empty()
+  expect sample_wall(["", ".."], ["", each(".?", ".#")]).is_empty()
 }
 
-// The ticket's words, on lines of text.
+// README.md's rules for Auto wall, written plainly on lines of text.
 fn plain_wall(model: Model, before: Sketch, after: Sketch) -> List<Cell> {
   var wall = Set<Cell>()
   if places(after, '.').all(((x, y)) => before[y][x] == '.') { return [] }

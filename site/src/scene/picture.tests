@@ -1,9 +1,9 @@
 import ../rules/report { report_on }
-import ../rules/samples { twin_cave }
+import ../rules/samples { sample_cave }
 import ../rules/survey { Survey }
 
 test "the water counts as a tide's once it has all but reached that line" {
-  survey = Survey(twin_cave())
+  survey = Survey(sample_cave())
   picture = Picture {
     cave: survey.cave,
     chart: survey.chart,

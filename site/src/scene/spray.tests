@@ -1,9 +1,9 @@
-import ../rules/samples { twin_cave }
+import ../rules/samples { sample_cave }
 
 fn after_a_second(rise: F64) -> Spray {
   var spray = Spray()
   for _ in 0..60 {
-    spray.blow(twin_cave(), rise, 3.0, 1.0 / 60.0)
+    spray.blow(sample_cave(), rise, 3.0, 1.0 / 60.0)
     spray.advance(1.0 / 60.0)
   }
 

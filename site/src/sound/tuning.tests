@@ -2,7 +2,7 @@ import ../rules/atlas { atlas }
 import ../rules/chambers { chambers }
 import ../rules/chart { true_mark }
 import ../rules/grid { cell_count, size_of }
-import ../rules/samples { twin_cave }
+import ../rules/samples { sample_cave }
 import ../rules/survey { Survey }
 
 test "four times the air sounds an octave lower" {
@@ -14,7 +14,7 @@ test "more air never sounds higher" {
 }
 
 test "a shared chamber has one note, and has two once the sea parts it" {
-  expect chord(twin_cave(), :low).size == 1 and chord(twin_cave(), :high).size == 2
+  expect chord(sample_cave(), :low).size == 1 and chord(sample_cave(), :high).size == 2
 }
 
 // The notes come from the readings, and the colors from the chart.

@@ -1,5 +1,7 @@
 import test_tabs { css }
-import ../player { cave_button, cell, go_to, is_charted, open_game, remark, row_marks, solve, tide, title }
+import ../player {
+  cave_button, cell, go_to, is_charted, open_game, remark, row_marks, solve, tide, title,
+}
 import ../rules/atlas { atlas }
 
 with test_tabs
@@ -24,7 +26,7 @@ test "each cave keeps its own chart, and Undo doesn't reach into another's" {
   expect row_marks(tab, 2) == "?.???"
 }
 
-test "choosing the cave that's open changes nothing" {
+test "choosing the cave that's open keeps Undo and the tide" {
   tab = open_game()
   tab.click(cell(2, 2))
   go_to(tab, "The Twins", listed_as: "Begun")
