@@ -36,6 +36,22 @@ async function faultsOnEveryCell(tab, ringShare) {
 test("in the ordinary look, the keyboard's place is plain on every cell", () =>
   withGame({ media: lessMotion }, async tab => assert.deepEqual(await faultsOnEveryCell(tab, 0.5), [])))
 
+test("in the ordinary look, a click's outline waits for the first key", () =>
+  withGame({ media: lessMotion }, async tab => {
+    const [clicked] = await tab.boxes("[aria-label^='Row 2, column 2']")
+    const [next] = await tab.boxes("[aria-label^='Row 2, column 3']"), [board] = await tab.boxes("#board")
+    await tab.click(clicked)
+    assert.deepEqual(await effectOf(tab, board, blur), [])
+
+    // Looking for the outline takes the focus away, so the board needs another click.
+    await tab.click(clicked)
+    const plain = await tab.pixels(board)
+    await tab.press("ArrowRight")
+    assert.ok(isOutline(changed(plain, await tab.pixels(board)), next))
+    await tab.press(" ")
+    assert.ok((await tab.labels()).includes("Row 2, column 3: hollow"))
+  }))
+
 for (const theme of themes) {
   test(`in a ${theme} theme, the keyboard's place is plain on every cell`, () =>
     withTheme(theme, async tab => assert.deepEqual(await faultsOnEveryCell(tab, 0.9), [])))

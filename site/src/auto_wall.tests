@@ -1,6 +1,10 @@
 // Auto wall, as it's played on the page.
 import test_tabs { BrowserTab, css, role, wait }
-import ./player { Pointer, almost_solve, cell, contents, go_to, hold_finger, hold_mouse, is_charted, move_mouse, open_game, point_in, remark, row_marks, solve, wait_out_double_press }
+import ./player {
+  Pointer, almost_solve, cell, contents, first_visit, go_to, hold_finger, hold_mouse, is_charted,
+  move_mouse, open_game, point_in, remark, row_marks, solve, solve_by_clicks, title,
+  wait_out_double_press,
+}
 import ./scene/outline { Point }
 
 with test_tabs
@@ -195,6 +199,21 @@ test "every tab and cave shares it, and a move goes by a change that this tab ha
   tab.store(:local, "sea-cave-auto-wall", "false", is_heard: false)
   tab.click(cell(2, 2))
   expect row_marks(tab, 2) == "?.????" and not is_on(tab)
+}
+
+test "its key works in a solved cave, which doesn't show the switch" {
+  set_time_limit(120s)
+  tab = first_visit()
+  solve_by_clicks(tab)
+  expect is_charted(tab) and tab.count(role(:switch)) == 0
+  tab.press("a")
+  tab.click("Next cave")
+  tab.click(cell(2, 2))
+  for (row, column) in [(1, 1), (1, 3), (2, 1), (2, 3)] {
+    expect contents(tab, row, column) == "rock"
+  }
+
+  expect title(tab) == "2. Limpet Hole" and contents(tab, 3, 2) == "unknown"
 }
 
 test "it works for the rest of a visit when the browser has no room to save it" {

@@ -1,7 +1,8 @@
 import test_tabs { BrowserTab, role }
 import ./player {
-  almost_solve, cell, contents, go_to, hold_finger, hold_mouse, is_charted, move_finger, move_mouse,
-  open_game, place, remark, row_marks, saved_logbook, solve, tide,
+  almost_solve, cell, contents, first_visit, go_to, hold_finger, hold_mouse, is_charted,
+  move_finger, move_mouse, open_game, place, remark, row_marks, saved_logbook, solve,
+  solve_by_clicks, tide,
 }
 
 with test_tabs
@@ -32,6 +33,24 @@ test "the number keys set the tide, and H asks for a hint" {
 
   tab.press("h")
   expect tab.is_visible("Explain")
+}
+
+fn hold_key(tab: BrowserTab, key: Str) {
+  tab.key_down(key)
+  for _ in 0..3 { tab.key_repeat(key) }
+  tab.key_up(key)
+}
+
+test "H and Space act once, however long they're held" {
+  tab = first_visit()
+  hold_key(tab, "h")
+  expect contents(tab, 1, 3) == "unknown, ringed" and tab.is_visible("Explain")
+  tab.focus("The cliff")
+  for key in ["down", "left"] { tab.press(key) }
+  hold_key(tab, "space")
+  expect contents(tab, 2, 2) == "hollow"
+  tab.click("Undo")
+  expect contents(tab, 2, 2) == "unknown" and tab.is_disabled("Undo")
 }
 
 test "keys don't shade a solved cave, or one that's behind a dialog" {
@@ -168,10 +187,7 @@ test "with nothing to undo or redo, their keys leave a hint and a stroke alone" 
 test "the keys for Undo and Redo work in a solved cave" {
   set_time_limit(120s)
   tab = open_game()
-  for (row, column) in [(2, 2), (3, 2), (2, 4), (3, 4), (4, 4), (1, 5), (2, 5), (3, 3), (4, 5)] {
-    tab.click(cell(row, column))
-  }
-
+  solve_by_clicks(tab)
   expect is_charted(tab)
   tab.press("ctrl+z")
   expect contents(tab, 4, 5) == "unknown" and remark(tab) == "4 of 6 readings met."

@@ -1,5 +1,8 @@
 import test_tabs
-import ./player { almost_solve, cell, hold_finger, is_charted, move_finger, open_game, remark, row_marks }
+import ./player {
+  almost_solve, cell, contents, first_visit, hold_finger, is_charted, move_finger, open_game,
+  remark, row_marks, solve_by_clicks, wait_out_double_press,
+}
 
 with test_tabs
 
@@ -30,4 +33,18 @@ test "a stroke that passes through the answer doesn't win" {
   move_finger(tab, 3, 5)
   tab.finger_up()
   expect remark(tab) == "A reads 11 at low tide, but 12 cells of air already reach it."
+}
+
+test "Undo takes back Chart it again, and then the move that solved the cave" {
+  set_time_limit(120s)
+  tab = first_visit()
+  solve_by_clicks(tab)
+  tab.click("Chart it again")
+  expect remark(tab) == "0 of 6 readings met."
+  wait_out_double_press()
+  tab.click("Undo")
+  expect is_charted(tab) and contents(tab, 1, 1) == "rock"
+  tab.press("ctrl+z")
+  expect contents(tab, 4, 5) == "unknown" and contents(tab, 1, 1) == "unknown"
+  expect remark(tab) == "4 of 6 readings met."
 }

@@ -20,11 +20,17 @@ import ./scene/outline { Point }
 //     ###..
 //     ####.
 //
-// This opens it at low tide.
-pub fn open_game() -> BrowserTab {
+// This opens it as a newcomer finds it, at high tide.
+pub fn first_visit() -> BrowserTab {
   tab = open_tab("/")
   tab.resize(1000, 700)
   tab.set_frame_rate(5)
+  tab
+}
+
+// This opens it at low tide, where no cell that can be shaded is under water.
+pub fn open_game() -> BrowserTab {
+  tab = first_visit()
   choose_tide(tab, :low)
   tab
 }
@@ -98,6 +104,8 @@ pub fn title(tab: BrowserTab) -> Text { tab.texts(css("main > header h2")).join(
 
 pub fn tide(tab: BrowserTab) -> Text { tab.attribute("Tide", "aria-valuetext") else "" }
 
+pub fn brush(tab: BrowserTab) -> Text { tab.texts(css(".brushes [aria-pressed=true]")).join("") }
+
 // How many readings are flagged.
 pub fn flags(tab: BrowserTab) -> Int { tab.count(css(".too_much, .too_little")) }
 
@@ -163,6 +171,13 @@ pub fn almost_solve(tab: BrowserTab) {
 pub fn solve(tab: BrowserTab) {
   almost_solve(tab)
   tab.click(cell(4, 5))
+}
+
+// This solves The Twins with a move for each hollow, and ends at (4, 5) too.
+pub fn solve_by_clicks(tab: BrowserTab) {
+  for (row, column) in [(2, 2), (3, 2), (2, 4), (3, 4), (4, 4), (1, 5), (2, 5), (3, 3), (4, 5)] {
+    tab.click(cell(row, column))
+  }
 }
 
 // A stroke that's made a step at a time lands this many pixels in from each cell's corner.

@@ -1,6 +1,6 @@
 // What's kept between visits.
 import test_tabs
-import ./player { cell, go_to, is_charted, open_game, row_marks, solve, title }
+import ./player { cell, first_visit, go_to, is_charted, open_game, remark, row_marks, solve, title }
 
 with test_tabs
 
@@ -37,6 +37,19 @@ test "saved text that makes no sense gives a fresh start, with no message" {
   tab.reload()
   expect title(tab) == "1. The Twins" and row_marks(tab, 2) == "?????"
   expect tab.screen() == fresh
+}
+
+// R and H are a guess's symbols, which mean nothing in ink.
+test "an unknown symbol in saved ink loses only its own cell" {
+  tab = first_visit()
+  tab.store(
+    :local,
+    "sea-cave",
+    `{"charts":{"The Twins":"#x?#.#????????????"}}`.replace("x", each("x", "R", "H")),
+  )
+  tab.reload()
+  expect row_marks(tab, 1) == "#^?^?" and row_marks(tab, 2) == "#.#??"
+  expect remark(tab) == "1 of 6 readings met."
 }
 
 test "the game goes on when nothing can be saved" {

@@ -1,7 +1,11 @@
 // Trials, as they're played on the page.
 import json
 import test_tabs { BrowserTab, css, role }
-import ./player { Pointer, almost_solve, cell, cell_number, contents, count_labels, flags, go_to, hold_finger, is_charted, label, let_it_draw, open_game, press_twice, remark, row_marks, saved_logbook, wait_out_double_press }
+import ./player {
+  Pointer, almost_solve, cell, cell_number, contents, count_labels, flags, go_to, hold_finger,
+  is_charted, label, let_it_draw, open_game, press_twice, remark, row_marks, saved_logbook,
+  wait_out_double_press,
+}
 import ./rules/atlas { atlas }
 
 with test_tabs
@@ -165,6 +169,13 @@ test "a reason isn't acted out on a chart that another tab turns out to have cha
   press(tab, "What if?")
   expect is_in_trial(tab) and count_labels(tab, "pencil") == 0 and row_marks(tab, 2) == "#.#.."
   expect remark(tab) == "1 of 6 readings met."
+}
+
+test "there's no hint in a trial that another tab turns out to have started" {
+  tab = open_game()
+  tab.store(:local, "sea-cave", `{"trials":{"The Twins":"??????????????????"}}`, is_heard: false)
+  tab.press("h")
+  expect is_in_trial(tab) and count_labels(tab, "ringed") == 0
 }
 
 test "pencil can be cut off, and Start over clears both ink and pencil in one move" {

@@ -1,6 +1,7 @@
 import test_tabs { css }
 import ../player {
-  cave_button, cell, go_to, is_charted, open_game, remark, row_marks, solve, tide, title,
+  brush, cave_button, cell, count_labels, first_visit, go_to, is_charted, open_game, remark,
+  row_marks, solve, tide, title,
 }
 import ../rules/atlas { atlas }
 
@@ -31,6 +32,16 @@ test "choosing the cave that's open keeps Undo and the tide" {
   tab.click(cell(2, 2))
   go_to(tab, "The Twins", listed_as: "Begun")
   expect tab.is_enabled("Undo") and tide(tab) == "Low"
+}
+
+test "choosing the cave that's open puts a hint away, and only another cave resets the brush" {
+  tab = first_visit()
+  for key in ["b", "h"] { tab.press(key) }
+  expect count_labels(tab, "ringed") == 1
+  go_to(tab, "The Twins")
+  expect brush(tab) == "Rock" and count_labels(tab, "ringed") == 0 and tab.is_visible("Hint")
+  go_to(tab, "Limpet Hole")
+  expect brush(tab) == "Hollow"
 }
 
 test "solving a cave charts it, and leads on to the next" {

@@ -1,5 +1,8 @@
-import test_tabs
-import ../player { cell, choose_tide, count_labels, go_to, hold_finger, hold_mouse, label, move_finger, move_mouse, open_game, row_marks }
+import test_tabs { BrowserTab }
+import ../player {
+  brush, cell, choose_tide, contents, count_labels, first_visit, go_to, hold_finger, hold_mouse,
+  label, move_finger, move_mouse, open_game, remark, row_marks,
+}
 import ../rules/cave { Tide }
 
 with test_tabs
@@ -21,6 +24,21 @@ test "the right button shades with the other brush" {
   tab.click("Rock")
   tab.right_click(cell(2, 5))
   expect row_marks(tab, 2) == "#???."
+}
+
+fn shift_click(tab: BrowserTab, row: Int, column: Int) {
+  tab.key_down("shift")
+  tab.click(cell(row, column))
+  tab.key_up("shift")
+}
+
+test "so does Shift, and the chosen brush stays" {
+  tab = first_visit()
+  shift_click(tab, 2, 1)
+  expect contents(tab, 2, 1) == "rock" and brush(tab) == "Hollow"
+  tab.press("b")
+  shift_click(tab, 2, 2)
+  expect contents(tab, 2, 2) == "hollow" and remark(tab) == "1 of 6 readings met."
 }
 
 test "what's given can't be shaded, and leaves nothing to undo" {
