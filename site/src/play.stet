@@ -10,7 +10,7 @@ import ./rules/hint { Aid, act_out, find_hint }
 import ./rules/logbook { Logbook }
 import ./rules/report { report_on }
 import ./rules/survey { Ending, Stroke, Survey }
-import ./words { Remark }
+import ./words
 
 // A stroke that's under way. It remembers the survey from before, to undo or abandon it in one go.
 data Drag { pointer: Int, stroke: Stroke, before: Survey }
@@ -54,7 +54,6 @@ pub live report = report_on(@survey)
 
 // A stroke may pass through the answer on its way to something else, so it has to end first.
 pub live is_won = @report.is_solved and @drag is none
-pub live remark = choose_remark()
 
 // All that's proved of a hint is about the chart that it was found for, so it mustn't outlast that.
 tested claim if @aid is some(:nudge(hint)) { find_hint(@survey) == hint }
@@ -105,25 +104,6 @@ fn follow_other_tab() {
   @aid = none
   @asked_about = none
   @history.clear()
-}
-
-fn choose_remark() -> Remark {
-  if @is_won { return Remark { text: words.farewell } }
-  match @aid {
-    some(:inspection(blowhole)) => Remark { text: words.about_line(@report.line(blowhole, @tide)) }
-    some(:nudge(hint)) => Remark { text: words.nudge(hint), tone: :helpful }
-    some(:reasoning(found) | :acted_out(found)) => Remark {
-      text: words.reasoning(found, @cave),
-      tone: :helpful,
-    }
-    none if words.trouble(@report, @tide) is some(text) => Remark { text, tone: :trouble }
-    none => Remark { text: words.progress(@report), tip: tip() }
-  }
-}
-
-// A cave's tip stays up until the player is half way through.
-fn tip() -> Text {
-  if @report.met_count() * 2 < @report.lines.size { @entry.tip } else { "" }
 }
 
 // Pressing the same reading again puts it away.

@@ -7,9 +7,6 @@ import ./rules/deduce { Deduction, opposite }
 import ./rules/hint { Hint }
 import ./rules/report { Line, Report }
 
-pub type Tone = calm | trouble | helpful
-pub data Remark { text: Text, tone: Tone = :calm, tip: Text = "" }
-
 // What's wrong with the chart, if anything is.
 pub fn trouble(report: Report, tide: Tide) -> Text? {
   if report.first_flag(tide) is some(line) { return about_line(line) }

@@ -1,6 +1,7 @@
 // The tools along the bottom of the window.
 import icons { Icon }
 import ../play
+import ../remarks
 import ../rules/atlas { atlas }
 import ../rules/chart { Mark }
 import ../rules/hint { Aid }
@@ -26,9 +27,9 @@ pub view Dock(on.browse) {
   }
 
   <footer class="dock" tabindex="-1">
-    <div class="remark {play.remark.tone.name}">
-      if not play.remark.tip.is_empty() { <p class="tip">{play.remark.tip}</p> }
-      <p role="status">{play.remark.text}</p>
+    <div class="remark {remarks.current.tone.name}">
+      if not remarks.current.tip.is_empty() { <p class="tip">{remarks.current.tip}</p> }
+      <p role="status">{remarks.current.text}</p>
     </div>
     if play.is_won { <Onward on.browse={on.browse()}/> } else { <Tools/> }
   </footer>

@@ -1,5 +1,7 @@
 import test_tabs { BrowserTab, wait }
-import ../player { cell, cell_box, color_in, go_to, open_game, open_with, remark, row_marks, stuck_survey, tide }
+import ../player {
+  cell, cell_box, color_in, go_to, open_game, open_with, remark, row_marks, stuck_survey, tide,
+}
 import ../rules/grid { Cell, column_of, row_of }
 import ../rules/hint { find_hint }
 
