@@ -4,7 +4,7 @@ import extra/undo
 import ./rules/atlas { atlas }
 import ./rules/cave { Tide }
 import ./rules/chart { Mark, filled_in }
-import ./rules/deduce { Shading, opposite, shaded }
+import ./rules/deduce { Deduction, Shading, opposite, shaded }
 import ./rules/grid { Cell, cell_at }
 import ./rules/hint { Aid, act_out, find_hint }
 import ./rules/logbook { Logbook }
@@ -13,7 +13,7 @@ import ./rules/survey { Ending, Stroke, Survey }
 import ./words
 
 // A stroke that's under way. It remembers the survey from before, to undo or abandon it in one go.
-data Drag { pointer: Int, stroke: Stroke, before: Survey }
+data HeldStroke { pointer: Int, stroke: Stroke, before: Survey }
 
 live saved = storage.slot("sea-cave", Logbook {}, on.outside_change: follow_other_tab())
 pub live logbook = @saved.value
@@ -31,7 +31,7 @@ pub var aid: Aid? = none
 pub var cursor = atlas[@level].cave.first_free_cell()
 
 var history = undo.History<Survey>.new()
-var drag: Drag? = none
+var under_way: HeldStroke? = none
 
 // The chart that Start over is asking about, while its question is up.
 var asked_about: Survey? = none
@@ -42,18 +42,18 @@ pub live chart = if @is_won { filled_in(@survey.chart) } else { @survey.chart }
 pub live row_count = @cave.waterline(:low) + 1
 pub live is_blank = @survey.is_blank()
 pub live is_in_trial = @survey.trial is not none
-pub live is_stroking = @drag is not none
+pub live is_stroking = @under_way is not none
 pub live is_asking = @asked_about is not none
 
 // A stroke that has shaded something counts as the latest move, though it isn't in the history yet.
-live has_stroked = @drag is some(drag) and drag.before != @survey
+live has_stroked = @under_way is some(held) and held.before != @survey
 pub live can_undo = @has_stroked or @history.can_undo()
 pub live can_redo = not @has_stroked and @history.can_redo()
 
 pub live report = report_on(@survey)
 
 // A stroke may pass through the answer on its way to something else, so it has to end first.
-pub live is_won = @report.is_solved and @drag is none
+pub live is_won = @report.is_solved and @under_way is none
 
 // All that's proved of a hint is about the chart that it was found for, so it mustn't outlast that.
 tested claim if @aid is some(:nudge(hint)) { find_hint(@survey) == hint }
@@ -73,21 +73,64 @@ tested claim if @is_in_trial {
 tested claim @survey.cave == @entry.cave
 
 // Apart from a stroke that's under way, the chart on show is the one in the logbook.
-tested claim @logbook.survey_of(@entry) == (@drag?.before else @survey)
+tested claim @logbook.survey_of(@entry) == (@under_way?.before else @survey)
 
 // The question never outlasts its chart, so agreeing can't clear any other.
 tested claim if @asked_about is some(asked) { asked == @survey }
 
-pub fn open_cave(wanted: Int) {
-  begin_move()
-  if wanted == @level { return }
-  @level = wanted
-  @survey = @logbook.survey_of(@entry)
-  @history.clear()
-  @tide = :high
-  @brush = :hollow
-  @cursor = @cave.first_free_cell()
-  @saved.change(it => it.open_cave = atlas[wanted].name)
+// What every move does
+//
+// 1. If it's off, it returns at once, so that it neither ends a stroke nor puts a hint away.
+// 2. It calls `catch_up_and_end_stroke`, after which the chart may not be the one that was on show.
+// 3. If it still applies, it calls `make_move`. A stroke goes on until `end_stroke` instead.
+
+// What a press relies on. Most suit whatever the chart turns out to be.
+type Premise =
+  | any_chart
+  | chart_on_show
+  | pencil_stays_pencil  // If a trial is on show, it isn't over.
+
+// Another tab may have saved without this one hearing. If `save` were the first to find that, the
+// move would already have been made on the old chart. Returns false if the premise no longer holds.
+fn catch_up_and_end_stroke(premise: Premise = :any_chart) -> ignorable Bool {
+  on_show = @survey
+  @saved.read_again()
+  if premise == :chart_on_show and @survey != on_show { return false }
+  @auto_wall.read_again()
+  end_stroke()
+  is_trial_over = on_show.trial is not none and not @is_in_trial
+  not (premise == :pencil_stays_pencil and is_trial_over)
+}
+
+type Move =
+  | shade(Shading)
+  | begin_trial(reason: Deduction?)
+  | end_trial(Ending)
+  | clear
+  | undo
+  | redo
+
+// A move puts any hint away, is one step for Undo and Redo, and is saved. Only shading is finished
+// with a wall. Rule out can turn a cell hollow too, but it must change just one cell of ink.
+fn make_move(move: Move) {
+  @aid = none
+  match move {
+    :shade(shading) => @history.change(edit @survey, it => {
+      before = it.chart
+      it.shade(shading.cell, shading.mark)
+      it.finish_move(before, @has_auto_wall)
+    })
+    :begin_trial(reason) => @history.change(edit @survey, it => {
+      it.begin_trial()
+      if reason is some(found) { act_out(edit it, found) }
+    })
+    :end_trial(ending) => @history.change(edit @survey, it => it.end_trial(ending))
+    :clear => @history.change(edit @survey, it => it = Survey(it.cave))
+    :undo => @history.undo(edit @survey)
+    :redo => @history.redo(edit @survey)
+  }
+
+  save()
 }
 
 fn save() {
@@ -98,30 +141,79 @@ fn save() {
 // The history is dropped, or Undo would wipe out what was done in the other tab.
 fn follow_other_tab() {
   theirs = @logbook.survey_of(@entry)
-  if theirs == (@drag?.before else @survey) { return }
+  if theirs == (@under_way?.before else @survey) { return }
   @survey = theirs
-  @drag = none
+  @under_way = none
   @aid = none
   @asked_about = none
   @history.clear()
 }
 
-// Pressing the same reading again puts it away.
-pub fn inspect(blowhole: Int, wanted: Tide) {
-  is_repeat = @aid == some(:inspection(blowhole)) and @tide == wanted
-  @aid = if is_repeat { none } else { some(:inspection(blowhole)) }
-  @tide = wanted
+// Shading
+
+// This is a click on a cell, as the keyboard makes it. It goes by the mark that was on show.
+pub fn dab(cell: Cell, mark: Mark) {
+  if @is_won { return }
+  shading = Shading { cell, mark: if @survey.chart[cell] == mark { :unknown } else { mark } }
+  if catch_up_and_end_stroke(:pencil_stays_pencil) { make_move(:shade(shading)) }
 }
+
+// A second finger is ignored for as long as the first is down.
+pub fn begin_stroke(pointer: Int, mark: Mark, x: F64, y: F64) {
+  if @is_won or (@under_way is some(held) and held.pointer != pointer) { return }
+  if not catch_up_and_end_stroke(:pencil_stays_pencil) { return }
+  @aid = none
+  before = @survey
+  stroke = @survey.begin_stroke(mark, x, y)
+  @under_way = HeldStroke { pointer, stroke, before }
+}
+
+pub fn extend_stroke(pointer: Int, x: F64, y: F64) {
+  if edit @under_way is some(held) and held.pointer == pointer {
+    @survey.extend_stroke(edit held.stroke, x, y)
+    @aid = none
+  }
+}
+
+pub fn release_stroke(pointer: Int) {
+  if @under_way?.pointer == pointer { catch_up_and_end_stroke() }
+}
+
+// A button that's let go while another window has the focus may never be reported.
+task release_on_blur {
+  loop {
+    await Window.wait_for(["blur"])
+    catch_up_and_end_stroke()
+  }
+}
+
+// The browser has taken the pointer for a gesture of its own, so the stroke wasn't meant.
+pub fn abandon_stroke(pointer: Int) {
+  if @under_way?.pointer == pointer and @under_way.take() is some(held) { @survey = held.before }
+}
+
+// A stroke's cells are already shaded, so this only has to finish it as a move.
+fn end_stroke() {
+  if @under_way.take() is some(held) and held.before != @survey {
+    @survey.finish_move(held.before.chart, @has_auto_wall)
+    @history.record(held.before)
+    save()
+  }
+}
+
+// Hints
 
 // Each call gives more away: first the cell, then the reason, and then the move itself.
 pub fn ask_for_hint() {
   if @is_in_trial { return }
-  end_drag()
-  if @is_won or @is_in_trial { return }
+  catch_up_and_end_stroke()
+
+  // By now another tab may have begun a trial, or it or a stroke may have solved the cave.
+  if @is_in_trial or @is_won { return }
   match copy @aid {
     some(:nudge(:deduction(found))) => @aid = :reasoning(found)
-    some(:nudge(hint)) => shade(hint.advice())
-    some(:reasoning(found)) => shade(found.shading)
+    some(:nudge(hint)) => make_move(:shade(hint.advice()))
+    some(:reasoning(found)) => make_move(:shade(found.shading))
     else => {
       hint = find_hint(@survey) else return
       @tide = hint.tide() else @tide
@@ -131,51 +223,79 @@ pub fn ask_for_hint() {
   }
 }
 
-// This is a click on a cell, as the keyboard makes it.
-pub fn dab(cell: Cell, mark: Mark) {
-  if @is_won { return }
-  shade(Shading { cell, mark: if @survey.chart[cell] == mark { :unknown } else { mark } })
+// Pressing the same reading again puts it away.
+pub fn inspect(blowhole: Int, wanted: Tide) {
+  is_repeat = @aid == some(:inspection(blowhole)) and @tide == wanted
+  @aid = if is_repeat { none } else { some(:inspection(blowhole)) }
+  @tide = wanted
 }
 
-fn shade(shading: Shading) {
-  if not begin_shading() { return }
-  before = @survey.chart
-  @history.change(edit @survey, it => {
-    it.shade(shading.cell, shading.mark)
-    it.finish_move(before, @has_auto_wall)
-  })
-
-  save()
-}
+// Trials
 
 // A reason that's on show is acted out. Catching up with another tab may first put it away.
 pub fn begin_trial() {
   if @is_in_trial or @is_won { return }
-  end_drag()
-  on_show = @aid.take()
-  @history.change(edit @survey, it => {
-    it.begin_trial()
-    if on_show is some(:reasoning(found)) { act_out(edit it, found) }
-  })
+  catch_up_and_end_stroke()
+  reason = if copy @aid is some(:reasoning(found)) { some(found) } else { none }
+  make_move(:begin_trial(reason))
 
   // Some conflicts raise no flag, and then only the sentence says what's wrong.
-  if on_show is some(:reasoning(found)) and words.trouble(@report, @tide) is none {
-    @aid = :acted_out(found)
-  }
-
-  save()
+  if reason is some(found) and words.trouble(@report, @tide) is none { @aid = :acted_out(found) }
 }
 
-// This only ends the trial on show, which another tab may turn out to have changed. Rule out can
-// turn a cell hollow, but it builds no wall, since it must change just one cell of ink.
 pub fn end_trial(ending: Ending) {
   if not @survey.can_end_trial(ending) { return }
-  on_show = @survey
-  @saved.read_again()
-  if @survey != on_show { return }
-  begin_move()
-  @history.change(edit @survey, it => it.end_trial(ending))
-  save()
+  if catch_up_and_end_stroke(:chart_on_show) { make_move(:end_trial(ending)) }
+}
+
+// Undo and Redo
+
+pub fn step_back() {
+  if not @can_undo { return }
+  catch_up_and_end_stroke()
+  make_move(:undo)
+}
+
+pub fn step_forward() {
+  if not @can_redo { return }
+  catch_up_and_end_stroke()
+  make_move(:redo)
+}
+
+// Starting over
+
+pub fn ask_to_start_over() {
+  catch_up_and_end_stroke()
+  @asked_about = @survey
+}
+
+pub fn keep_chart() { @asked_about = none }
+
+// Catching up with another tab may withdraw the question, so that comes first.
+pub fn agree_to_start_over() {
+  catch_up_and_end_stroke()
+  if @asked_about.take() == @survey { make_move(:clear) }
+}
+
+// Only a solved chart is cleared without asking.
+pub fn chart_again() {
+  catch_up_and_end_stroke()
+  if @is_won { make_move(:clear) }
+}
+
+// The cave and the settings, which aren't moves
+
+pub fn open_cave(wanted: Int) {
+  catch_up_and_end_stroke()
+  @aid = none
+  if wanted == @level { return }
+  @level = wanted
+  @survey = @logbook.survey_of(@entry)
+  @history.clear()
+  @tide = :high
+  @brush = :hollow
+  @cursor = @cave.first_free_cell()
+  @saved.change(it => it.open_cave = atlas[wanted].name)
 }
 
 // The cursor stops at the board's edges.
@@ -186,106 +306,8 @@ pub fn move_cursor(column: Int, row: Int) {
 
 pub fn set_tide(wanted: Tide) { @tide = wanted }
 
-pub fn pick_brush(mark: Mark) { @brush = mark }
-
 pub fn set_auto_wall(is_on: Bool) { @auto_wall.set(is_on) }
 
-pub fn other_brush() -> Mark {
-  if @brush == :hollow { :rock } else { :hollow }
-}
+pub fn pick_brush(mark: Mark) { @brush = mark }
 
-// A second finger is ignored for as long as the first is down.
-pub fn press(pointer: Int, mark: Mark, x: F64, y: F64) {
-  if @is_won or (@drag is some(drag) and drag.pointer != pointer) { return }
-  if not begin_shading() { return }
-  before = @survey
-  stroke = @survey.begin_stroke(mark, x, y)
-  @drag = Drag { pointer, stroke, before }
-}
-
-pub fn move(pointer: Int, x: F64, y: F64) {
-  if edit @drag is some(drag) and drag.pointer == pointer {
-    @survey.extend_stroke(edit drag.stroke, x, y)
-    @aid = none
-  }
-}
-
-pub fn release(pointer: Int) {
-  if @drag?.pointer == pointer { end_drag() }
-}
-
-// The browser has taken the pointer for a gesture of its own, so the stroke wasn't meant.
-pub fn abandon(pointer: Int) {
-  if @drag?.pointer == pointer and @drag.take() is some(drag) { @survey = drag.before }
-}
-
-// A button that's let go while another window has the focus may never be reported.
-task end_drag_on_blur {
-  loop {
-    await Window.wait_for(["blur"])
-    end_drag()
-  }
-}
-
-// Every move starts here, so this is where the page catches up with a save that it hasn't heard of.
-// If `save` were the first to find that, the move would already have been made on the old chart.
-fn end_drag() {
-  @saved.read_again()
-  @auto_wall.read_again()
-  if @drag.take() is some(drag) and drag.before != @survey {
-    @survey.finish_move(drag.before.chart, @has_auto_wall)
-    @history.record(drag.before)
-    save()
-  }
-}
-
-fn begin_move() {
-  end_drag()
-  @aid = none
-}
-
-// Returns false if the trial turns out to be over, so that what was meant as pencil isn't inked.
-fn begin_shading() -> Bool {
-  was_in_trial = @is_in_trial
-  begin_move()
-  @is_in_trial or not was_in_trial
-}
-
-pub fn step_back() {
-  if not @can_undo { return }
-  begin_move()
-  @history.undo(edit @survey)
-  save()
-}
-
-pub fn step_forward() {
-  if not @can_redo { return }
-  begin_move()
-  @history.redo(edit @survey)
-  save()
-}
-
-pub fn ask_to_start_over() {
-  end_drag()
-  @asked_about = @survey
-}
-
-pub fn keep_chart() { @asked_about = none }
-
-// Catching up with another tab may withdraw the question, so that comes first.
-pub fn agree_to_start_over() {
-  end_drag()
-  if @asked_about.take() == @survey { clear_chart() }
-}
-
-// Only a solved chart is cleared without asking.
-pub fn chart_again() {
-  end_drag()
-  if @is_won { clear_chart() }
-}
-
-fn clear_chart() {
-  @aid = none
-  @history.change(edit @survey, it => it = Survey(it.cave))
-  save()
-}
+pub fn other_brush() -> Mark { opposite(@brush) }

@@ -10,8 +10,9 @@ pub live current = choose_remark()
 fn choose_remark() -> Remark {
   if play.is_won { return Remark { text: words.farewell } }
   match play.aid {
-    some(:inspection(blowhole)) =>
-      Remark { text: words.about_line(play.report.line(blowhole, play.tide)) }
+    some(:inspection(blowhole)) => Remark {
+      text: words.about_line(play.report.line(blowhole, play.tide)),
+    }
     some(:nudge(hint)) => Remark { text: words.nudge(hint), tone: :helpful }
     some(:reasoning(found) | :acted_out(found)) => Remark {
       text: words.reasoning(found, play.cave),

@@ -1,5 +1,8 @@
 import test_tabs { BoundingBox, BrowserTab, TestColor, wait }
-import ../player { canvas_color, cell, cell_box, cell_number, choose_tide, color_in, go_to, label, let_it_draw, open_game, open_with, point_in, stuck_survey }
+import ../player {
+  canvas_color, cell, cell_box, cell_number, choose_tide, color_in, go_to, label, let_it_draw,
+  open_game, open_with, point_in, stuck_survey,
+}
 import ../rules/atlas { atlas }
 import ../rules/grid { cell_count }
 import ../rules/survey { Survey }

@@ -45,10 +45,10 @@ view Grid() {
     on.focus={show_cursor()}
     on.keydown={press_key(event)}
     on.pointerdown={press(event)}
-    on.pointermove={play.move(event.id, in_cells(event.x, event), in_cells(event.y, event))}
-    on.pointerup={play.release(event.id)}
-    on.lostpointercapture={play.release(event.id)}
-    on.pointercancel={play.abandon(event.id)}
+    on.pointermove={move(event)}
+    on.pointerup={play.release_stroke(event.id)}
+    on.lostpointercapture={play.release_stroke(event.id)}
+    on.pointercancel={play.abandon_stroke(event.id)}
     on.contextmenu={event.prevent_default()}
   >
     for row in 0..play.row_count {
@@ -83,7 +83,11 @@ fn press(event: PointerEvent) {
     in_cells(event.y, event).to_int_clamped(0, rows),
   )
   mark = brush_for(event.button == right_button or event.shift)
-  play.press(event.id, mark, in_cells(event.x, event), in_cells(event.y, event))
+  play.begin_stroke(event.id, mark, in_cells(event.x, event), in_cells(event.y, event))
+}
+
+fn move(event: PointerEvent) {
+  play.extend_stroke(event.id, in_cells(event.x, event), in_cells(event.y, event))
 }
 
 fn press_key(event: KeyEvent) {

@@ -1,7 +1,10 @@
 // The second half of a double press misses what the first uncovers. Trials, Auto wall and Start
 // over test their own buttons.
 import test_tabs { css, role }
-import ../player { Pointer, cave_button, cell, cell_box, go_to, open_game, point_in, press_twice, saved_logbook, solve, title, wait_out_double_press }
+import ../player {
+  Pointer, cave_button, cell, cell_box, go_to, open_game, point_in, press_twice, saved_logbook,
+  solve, title, wait_out_double_press,
+}
 import ../rules/atlas { atlas }
 
 with test_tabs

@@ -1,5 +1,8 @@
 import test_tabs { BrowserTab, css, role }
-import ../player { Pointer, cell, go_to, hold_finger, open_game, press_twice, remark, row_marks, saved_logbook, solve, tide, top_of_row, wait_out_double_press }
+import ../player {
+  Pointer, cell, go_to, hold_finger, open_game, press_twice, remark, row_marks, saved_logbook,
+  solve, tide, top_of_row, wait_out_double_press,
+}
 
 with test_tabs
 

@@ -1,6 +1,9 @@
 // The tide's slider, and the pole and the float that the canvas draws under it.
 import test_tabs { BrowserTab, TestColor, css, wait }
-import ../player { Pointer, canvas_color, cell, cell_box, choose_tide, go_to, let_it_draw, open_game, place, point_in, solve, tide, top_of_row }
+import ../player {
+  Pointer, canvas_color, cell, cell_box, choose_tide, go_to, let_it_draw, open_game, place,
+  point_in, solve, tide, top_of_row,
+}
 import ../rules/atlas { atlas }
 import ../scene/outline { Point }
 
