@@ -10,7 +10,7 @@ import ./rules/report { Line, Report }
 // What's wrong with the chart, if anything is.
 pub fn trouble(report: Report, tide: Tide) -> Text? {
   if report.first_flag(tide) is some(line) { return about_line(line) }
-  if report.stranded.has(true) { return "Rock has cut the hollows marked ! off from the sea." }
+  if report.cut_off.has(true) { return "Rock has cut the hollows marked ! off from the sea." }
   none
 }
 
@@ -64,7 +64,7 @@ pub fn reasoning(found: Deduction, cave: Cave) -> Text {
 
 fn consequence(clash: Clash, cave: Cave) -> Text {
   match clash {
-    :stranded => "a hollow would be cut off from the sea"
+    :cut_off => "a hollow would be cut off from the sea"
     :flagged(line) => overrun(line)
     :too_deep(budget) => overspend(budget)
     :joined(first, second, tide) => {

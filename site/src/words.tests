@@ -2,8 +2,8 @@ import random
 import ./rules/atlas { atlas }
 import ./rules/chart { Chart, Gauge, Mark, blank_chart }
 import ./rules/deduce { Shading, direct_deductions, next_deduction }
-import ./rules/model { Model, Sketch, digs, landlocked }
-import ./rules/samples { model_of, random_pair, sketch_of, sample_cave }
+import ./rules/model { Model, Sketch, cut_off, digs }
+import ./rules/samples { model_of, random_pair, sample_cave, sketch_of }
 
 fn explained(mark: Mark, clash: Clash, forces: List<Shading> = []) -> Text {
   reasoning(Deduction { shading: Shading { cell: 0, mark }, forces, clash }, sample_cave())
@@ -28,7 +28,7 @@ test "a chamber that can't get down to the water is explained by what it needs" 
 }
 
 test "a supposition mentions what it forces" {
-  expect explained(:hollow, :stranded, forces: [Shading { cell: 1, mark: :rock }])
+  expect explained(:hollow, :cut_off, forces: [Shading { cell: 1, mark: :rock }])
     == "It's hollow. If it were rock, that would force the small mark, and then a hollow would be cut off from the sea."
 }
 
@@ -88,7 +88,7 @@ fn check_reason(cave: Cave, model: Model, chart: Chart, found: Deduction) {
 
 fn check_by_counting(sentence: Str, model: Model, sketch: Sketch) {
   if sentence.ends_with("a hollow would be cut off from the sea.") {
-    expect not landlocked(sketch, ".?").is_empty()
+    expect not cut_off(sketch, ".?").is_empty()
     return
   }
 

@@ -14,7 +14,7 @@ test "every cell of every cave can be deduced, and only the far cliffs need supp
 }
 
 test "every cave has a cell to shade" {
-  for entry in atlas { expect entry.cave.plan.shown.has(false) }
+  for entry in atlas { expect entry.cave.plan.given.has(false) }
 }
 
 test "every cave has its own name, and room for its signs" {

@@ -25,7 +25,7 @@ pub data Plan {
   waterlines: Waterlines,
   cliff: Cells,    // This leaves out the sky and the open sea.
   hollows: Cells,  // This takes in the open sea, which runs under the cliff.
-  shown: Cells,    // The player sees these from the start, and can't change them.
+  given: Cells,    // The player sees these from the start, and can't change them.
   blowholes: List<Cell>,
   sea: Cell,
 } where row_of(sea) >= waterlines.low
@@ -75,7 +75,7 @@ pub spec fn is_playable(plan: Plan) -> Bool {
 // sky, and the sea is open.
 pub spec fn has_fixed_surroundings(plan: Plan) -> Bool {
   0 < plan.width <= columns and plan.hollows[plan.sea] and every cell: Cell {
-    (plan.shown[cell] or (plan.cliff[cell] and row_of(cell) < plan.waterlines.low))
+    (plan.given[cell] or (plan.cliff[cell] and row_of(cell) < plan.waterlines.low))
       and (if plan.cliff[cell] { column_of(cell) < plan.width })
       and (if plan.hollows[cell] { plan.cliff[cell] or row_of(cell) > plan.waterlines.low })
   }
@@ -85,7 +85,7 @@ pub spec fn has_fixed_surroundings(plan: Plan) -> Bool {
 pub spec fn has_sound_blowholes(plan: Plan) -> Bool {
   every index, cell in plan.blowholes {
     plan.hollows[cell]
-      and plan.shown[cell]
+      and plan.given[cell]
       and row_of(cell) < plan.waterlines.high
       and every earlier in 0..index { column_of(plan.blowholes[earlier]) < column_of(cell) }
   }
@@ -109,10 +109,10 @@ fn surroundings_are_fixed(plan: Plan) -> Bool {
 
   for cell in 0..cell_count {
     (row, foot) = (row_of(cell), plan.waterlines.low)
-    if row >= foot and not plan.shown[cell] { return false }
+    if row >= foot and not plan.given[cell] { return false }
     if plan.cliff[cell] {
       if column_of(cell) >= plan.width { return false }
-    } else if not plan.shown[cell] or (plan.hollows[cell] and row <= foot) {
+    } else if not plan.given[cell] or (plan.hollows[cell] and row <= foot) {
       return false
     }
   }
@@ -125,7 +125,7 @@ fn blowholes_are_sound(plan: Plan) -> Bool {
 
   var last_column = -1
   for cell in plan.blowholes {
-    if not plan.hollows[cell] or not plan.shown[cell] { return false }
+    if not plan.hollows[cell] or not plan.given[cell] { return false }
     if row_of(cell) >= plan.waterlines.high or column_of(cell) <= last_column { return false }
     last_column = column_of(cell)
   }
@@ -145,10 +145,10 @@ pub fn Cave.waterline(self, tide: Tide) -> Int { @plan.waterlines.at(tide) }
 
 // The first cell that the player can shade, reading by rows from the top left.
 pub fn Cave.first_free_cell(self) -> Cell {
-  claim not @plan.shown[result] and every earlier in 0..result { @plan.shown[earlier] }
+  claim not @plan.given[result] and every earlier in 0..result { @plan.given[earlier] }
   claim column_of(result) < @plan.width and row_of(result) < @waterline(:low)
 
-  @plan.shown.find(false) else panic("the cave has nothing to shade")
+  @plan.given.find(false) else panic("the cave has nothing to shade")
 }
 
 // The hollows that aren't flooded.

@@ -10,12 +10,12 @@ pub type Chart = [Mark; cell_count]
 // The chart that a player starts with.
 pub fn blank_chart(cave: Cave) -> Chart {
   claim every cell: Cell {
-    result[cell] == if cave.plan.shown[cell] { true_mark(cave, cell) } else { :unknown }
+    result[cell] == if cave.plan.given[cell] { true_mark(cave, cell) } else { :unknown }
   }
 
   var chart = [Mark.unknown; cell_count]
   for cell in 0..cell_count {
-    if cave.plan.shown[cell] { chart[cell] = true_mark(cave, cell) }
+    if cave.plan.given[cell] { chart[cell] = true_mark(cave, cell) }
   }
 
   chart
@@ -74,7 +74,7 @@ pub fn gauge(cave: Cave, chart: Chart, blowhole: Blowhole, tide: Tide) -> Gauge 
 }
 
 // The chart's hollows that its rock has walled off from the sea.
-pub fn stranded(cave: Cave, chart: Chart) -> Cells {
+pub fn cut_off_hollows(cave: Cave, chart: Chart) -> Cells {
   claim every cell: Cell {
     result[cell] == (chart[cell] == :hollow and not connects(possible(chart), cave.plan.sea, cell))
   }
@@ -151,10 +151,10 @@ pub proof fn no_false_flag(
   chamber_grows(finished, possible(chart), cave.waterline(tide), blowhole.cell)
 }
 
-// Nor is a hollow called stranded while there's a way to finish that joins everything to the sea.
-pub proof fn no_false_stranding(cave: Cave, chart: Chart, finished: Cells) {
+// Nor is a hollow called cut off while there's a way to finish that joins everything to the sea.
+pub proof fn no_false_cut_off(cave: Cave, chart: Chart, finished: Cells) {
   require could_become(chart, finished) and all_reach_sea(finished, cave.plan.sea)
-  claim every cell: Cell { not stranded(cave, chart)[cell] }
+  claim every cell: Cell { not cut_off_hollows(cave, chart)[cell] }
 
   more_open_connects(finished, possible(chart), cave.plan.sea)
 }

@@ -27,10 +27,10 @@ test "a reading is flagged once rock leaves it too little room" {
   expect first_gauge(["^#", "#?"], :high).verdict() == :too_little
 }
 
-test "a hollow is stranded only when rock walls it off from the sea" {
+test "a hollow is cut off only when rock walls it off from the sea" {
   cave = sample_cave()
-  expect not stranded(cave, charted(cave, ["^#", "?#"])).has(true)
-  expect stranded(cave, charted(cave, ["^#", "#?"])) == cells_where(cell => cell == at(0, 0))
+  expect not cut_off_hollows(cave, charted(cave, ["^#", "?#"])).has(true)
+  expect cut_off_hollows(cave, charted(cave, ["^#", "#?"])) == cells_where(cell => cell == at(0, 0))
 }
 
 test "the right hollows solve a cave, whether or not the rock is shaded" {

@@ -3,8 +3,8 @@
 import ./budget { Need, is_needed, least_air }
 import ./cave { Cave, Tide, air, chamber }
 import ./chart {
-  Chart, chamber_grows, gauge, is_answer, no_false_flag, no_false_stranding, possible, settled,
-  stranded,
+  Chart, chamber_grows, cut_off_hollows, gauge, is_answer, no_false_cut_off, no_false_flag,
+  possible, settled,
 }
 import ./flood { connects, floods_agree }
 import ./grid { Cell, Cells }
@@ -13,7 +13,7 @@ import ./report { Line, is_true_line }
 // These are listed from the easiest to see to the hardest.
 pub type Clash =
   | flagged(Line)
-  | stranded
+  | cut_off
   | joined(first: Int, second: Int, tide: Tide)  // They share air, but their readings differ.
   | too_deep(Budget)
 
@@ -26,7 +26,7 @@ pub spec fn is_true_clash(cave: Cave, chart: Chart, clash: Clash) -> Bool {
   count = cave.blowholes.size
   match clash {
     :flagged(line) => is_true_line(cave, chart, line) and line.gauge.is_flagged()
-    :stranded => any cell: Cell {
+    :cut_off => any cell: Cell {
       chart[cell] == :hollow and not connects(possible(chart), cave.plan.sea, cell)
     }
     :joined(first, second, tide) => 0 <= first < count
@@ -57,14 +57,14 @@ pub fn find_clash(cave: Cave, chart: Chart, changed_row: Int = 0) -> Clash? {
     }
   }
 
-  if not stranded(cave, chart).has(true) { return none }
+  if not cut_off_hollows(cave, chart).has(true) { return none }
   prove every answer: Cells {
     if is_answer(cave, chart, answer) { false }
   } by {
-    no_false_stranding(cave, chart, answer)
+    no_false_cut_off(cave, chart, answer)
   }
 
-  :stranded
+  :cut_off
 }
 
 pub spec fn is_hopeless(cave: Cave, chart: Chart) -> Bool {

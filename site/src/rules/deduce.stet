@@ -93,7 +93,7 @@ fn difficulty(clash: Clash) -> Int {
   match clash {
     :flagged(line) => 2 - Int(line.tide)
     :joined(_, _, tide) => 2 - Int(tide)
-    :stranded => 2
+    :cut_off => 2
     :too_deep(budget) => 2 * (2 - Int(budget.tide)) + 1
   }
 }

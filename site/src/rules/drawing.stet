@@ -1,10 +1,10 @@
 // Caves are written as small drawings, with one character for each cell:
 //
-//     #  hidden rock        @  rock that's shown, by a fossil
-//     .  a hidden hollow    *  a hollow that's shown, by glow-worms
+//     #  hidden rock        @  given rock, with a fossil
+//     .  a hidden hollow    *  a given hollow, with glow-worms
 //     ^  a blowhole         a space is the sky
 //
-// The last row is the cliff's foot, which is just under water at low tide and is always shown. The
+// The last row is the cliff's foot, which is just under water at low tide and is always given. The
 // open sea runs beneath it, and isn't drawn. Each blowhole is above high tide, in its own column.
 import ./cave { Cave, Plan, Waterlines, all_reach_sea }
 import ./grid { Cell, Cells, cell_at, cell_count, column_of, columns, row_of, rows, set_of }
@@ -32,7 +32,7 @@ pub fn read_cave(drawing: [Str], high: Int, middle: Int) -> Cave? {
     waterlines: Waterlines { high, middle, low: foot },
     cliff: [false; cell_count],
     hollows: [false; cell_count],
-    shown: [true; cell_count],
+    given: [true; cell_count],
     blowholes: [],
     sea: try cell_at(0, foot + 1),
   }
@@ -52,7 +52,7 @@ pub fn read_cave(drawing: [Str], high: Int, middle: Int) -> Cave? {
       if not " #@.*^".has(symbol) { return none }
       plan.cliff[cell] = symbol != ' '
       plan.hollows[cell] = symbol is '.' | '*' | '^'
-      plan.shown[cell] = row == foot or symbol is not ('#' | '.')
+      plan.given[cell] = row == foot or symbol is not ('#' | '.')
       if symbol == '^' { plan.blowholes.push(cell) }
     }
   }
@@ -82,7 +82,7 @@ spec fn depicts(drawing: [Str], plan: Plan) -> Bool {
     and every cell: Cell {
       symbol = symbol_at(drawing, cell)
       plan.cliff[cell] == (symbol != ' ')
-        and plan.shown[cell]
+        and plan.given[cell]
           == (row_of(cell) == drawing.size - 1 or symbol is ' ' | '@' | '*' | '^')
         and plan.blowholes.has(cell) == (symbol == '^')
     }

@@ -8,10 +8,10 @@ test "a drawing gives each blowhole its readings, from left to right" {
   expect cave.blowholes[1].reading == Reading { low: 16, middle: 8, high: 3 }
 }
 
-test "blowholes, fossils, glow-worms and the cliff's foot are shown, and the rest is hidden" {
+test "blowholes, fossils, glow-worms and the cliff's foot are given, and the rest is hidden" {
   plan = sample_cave().plan
-  expect [at(0, 0), at(3, 2), at(5, 2), at(0, 4), at(3, 4)].all(cell => plan.shown[cell])
-  expect [at(1, 0), at(3, 0), at(5, 3)].all(cell => not plan.shown[cell])
+  expect [at(0, 0), at(3, 2), at(5, 2), at(0, 4), at(3, 4)].all(cell => plan.given[cell])
+  expect [at(1, 0), at(3, 0), at(5, 3)].all(cell => not plan.given[cell])
 }
 
 test "a cave is refused if a hollow is cut off from the sea" {

@@ -29,7 +29,7 @@ pub fn find_hint(survey: Survey) -> Hint? {
   claim if result is some(hint) {
     Shading { cell, mark } = hint.advice()
     truth = true_mark(survey.cave, cell)
-    not survey.cave.plan.shown[cell]
+    not survey.cave.plan.given[cell]
       and mark != survey.chart[cell]
       and survey.chart[cell] != truth
       and (mark == truth or mark == :unknown)
@@ -86,6 +86,6 @@ pub fn Hint.tide(self) -> Tide? {
     :flagged(line) => line.tide
     :joined(_, _, tide) => tide
     :too_deep(budget) => budget.tide
-    :stranded => none
+    :cut_off => none
   }
 }

@@ -208,7 +208,7 @@ fn trial_symbol(survey: Survey, cell: Cell) -> u8 {
   pencil_symbol(mark, survey.guess() == cell)
 }
 
-fn free_cells(cave: Cave) -> List<Cell> { members(cells_where(cell => not cave.plan.shown[cell])) }
+fn free_cells(cave: Cave) -> List<Cell> { members(cells_where(cell => not cave.plan.given[cell])) }
 
 table symbol(mark: Mark) -> u8 {
   :unknown => '?'

@@ -33,7 +33,7 @@ pub fn places(sketch: [List<u8>], symbol: u8) -> List<Place> {
 }
 
 // The hollows that have no way to the sea over these symbols.
-pub fn landlocked(sketch: Sketch, symbols: Str) -> List<Place> {
+pub fn cut_off(sketch: Sketch, symbols: Str) -> List<Place> {
   joined = reach(sketch, (0, sketch.size - 1), symbols, sketch.size)
   places(sketch, '.').filter(place => not joined.has(place))
 }

@@ -1,6 +1,6 @@
 // Everything that the page says about how a chart is going.
 import ./cave { Cave, Tide }
-import ./chart { Chart, Gauge, gauge, is_solved, meets_readings, stranded }
+import ./chart { Chart, Gauge, cut_off_hollows, gauge, is_solved, meets_readings }
 import ./grid { Cells }
 import ./survey { Survey }
 
@@ -15,7 +15,7 @@ pub spec fn is_true_line(cave: Cave, chart: Chart, line: Line) -> Bool {
 
 pub type Report {
   pub readonly lines: List<Line>,
-  pub readonly stranded: Cells,
+  pub readonly cut_off: Cells,
   pub readonly is_solved: Bool,
 }
   // The lines go from the left blowhole to the right, and from high tide down to low.
@@ -23,7 +23,7 @@ pub type Report {
 
 pub fn report_on(survey: Survey) -> Report {
   claim is_report_on(survey, result)
-  claim result.stranded == stranded(survey.cave, survey.chart)
+  claim result.cut_off == cut_off_hollows(survey.cave, survey.chart)
   claim result.is_solved == is_solved(survey.cave, survey.chart)
 
   Report {
@@ -31,7 +31,7 @@ pub fn report_on(survey: Survey) -> Report {
       3 * survey.cave.blowholes.size,
       at => line_for(survey, at / 3, Tide.all[2 - at % 3]),
     ),
-    stranded: stranded(survey.cave, survey.chart),
+    cut_off: cut_off_hollows(survey.cave, survey.chart),
     is_solved: is_solved(survey.cave, survey.chart),
   }
 }
@@ -103,5 +103,5 @@ pub proof fn met_count_is_true(survey: Survey, report: Report) {
 pub proof fn pencil_counts_as_ink(pencilled: Survey, inked: Survey) {
   require inked.cave == pencilled.cave and inked.trial is none and inked.ink() == pencilled.chart
   claim report_on(pencilled).lines == report_on(inked).lines
-  claim report_on(pencilled).stranded == report_on(inked).stranded
+  claim report_on(pencilled).cut_off == report_on(inked).cut_off
 }

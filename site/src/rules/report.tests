@@ -1,7 +1,7 @@
 import random
 import ./chart { Mark, true_mark }
 import ./grid { cell_count, members }
-import ./model { landlocked }
+import ./model { cut_off }
 import ./samples { random_pair, sketch_of, surveyed, sample_cave }
 
 // A has just its 2 cells at high tide, and is still open below. B is walled in with 3.
@@ -45,6 +45,6 @@ test "a report agrees with the plain model, on caves of every size" (seed: u32) 
   }
 
   expect report.lines.size == 3 * model.blowholes.size and report.met_count() == met
-  expect members(report.stranded) == landlocked(sketch, ".?").map(((x, y)) => 16 * y + x).sorted()
-  expect report.is_solved == (met == report.lines.size and landlocked(sketch, ".").is_empty())
+  expect members(report.cut_off) == cut_off(sketch, ".?").map(((x, y)) => 16 * y + x).sorted()
+  expect report.is_solved == (met == report.lines.size and cut_off(sketch, ".").is_empty())
 }

@@ -3,7 +3,7 @@ import ./cave { Cave }
 import ./chart { Chart, blank_chart }
 import ./drawing { read_cave }
 import ./grid { Cell, cell_at }
-import ./model { Model, Sketch, landlocked }
+import ./model { Model, Sketch, cut_off }
 import ./survey { Survey }
 
 pub fn at(column: Int, row: Int) -> Cell { cell_at(column, row) else panic("off the grid") }
@@ -61,7 +61,7 @@ pub fn random_pair(edit rng: random.Rng, widest: Int = 16, deepest: Int = 10) ->
   }
 
   // Whatever misses the sea is turned to rock.
-  for (x, y) in landlocked(Model.of(lines, high, middle).truth, ".") { lines[y][x] = '#' }
+  for (x, y) in cut_off(Model.of(lines, high, middle).truth, ".") { lines[y][x] = '#' }
   drawing = lines.map(line => line.utf8_lossy())
   cave = read_cave(drawing.map(line => line[..]), high, middle)
     else panic("refused: {drawing.join("/")}")

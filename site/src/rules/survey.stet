@@ -11,16 +11,16 @@ pub data Trial { ink: Chart, guess: Cell? = none }
 
 // The chart has ink and pencil together, so nothing that judges it can tell them apart.
 pub type Survey { pub readonly cave: Cave, pub readonly chart: Chart, pub readonly trial: Trial? }
-  // What the cave shows can never be shaded over.
+  // What's given can never be shaded over.
   claim every cell: Cell {
-    if @cave.plan.shown[cell] { @chart[cell] == true_mark(@cave, cell) }
+    if @cave.plan.given[cell] { @chart[cell] == true_mark(@cave, cell) }
   }
   claim if @trial is some(trial) { fits(trial, @cave, @chart) }
 
 // What's given is ink, pencil is only where there's no ink, and the guess is in pencil.
 spec fn fits(trial: Trial, cave: Cave, chart: Chart) -> Bool {
   (if trial.guess is some(guess) { chart[guess] != trial.ink[guess] }) and every cell: Cell {
-    if cave.plan.shown[cell] or trial.ink[cell] != :unknown { chart[cell] == trial.ink[cell] }
+    if cave.plan.given[cell] or trial.ink[cell] != :unknown { chart[cell] == trial.ink[cell] }
   }
 }
 
@@ -51,13 +51,13 @@ pub fn Survey.is_blank(self) -> Bool { @chart == blank_chart(@cave) }
 
 // A trial treats ink as it treats what's given.
 pub fn Survey.is_fixed(self, cell: Cell) -> Bool {
-  @cave.plan.shown[cell] or (@trial is some(trial) and trial.ink[cell] != :unknown)
+  @cave.plan.given[cell] or (@trial is some(trial) and trial.ink[cell] != :unknown)
 }
 
 pub fn Survey.shade(edit self, cell: Cell, mark: Mark) {
   claim @cave == old @cave
   claim @chart[cell]
-    == if @cave.plan.shown[cell] or (@trial is not none and @ink()[cell] != :unknown) {
+    == if @cave.plan.given[cell] or (@trial is not none and @ink()[cell] != :unknown) {
       old @chart[cell]
     } else {
       mark

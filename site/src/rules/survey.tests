@@ -15,7 +15,7 @@ fn sweep(edit survey: Survey, brush: Mark, row: F64, from: F64, to: F64) {
   survey.extend_stroke(edit stroke, to, row)
 }
 
-test "a quick stroke shades every cell on its way, but for the clues" {
+test "a quick stroke shades every cell on its way, but for those that are given" {
   var survey = Survey(sample_cave())
   sweep(edit survey, :hollow, 2.5, 1.5, 5.5)
   expect row_marks(survey, 2) == "?..#.."

@@ -34,11 +34,11 @@ pub fn paint_joints(pen: Pen, plan: Plan, strength: F64) {
   }
 }
 
-pub fn paint_clues(pen: Pen, plan: Plan, seconds: F64) {
-  clues = cells_where(
-    cell => plan.cliff[cell] and plan.shown[cell] and row_of(cell) < plan.waterlines.low
+pub fn paint_givens(pen: Pen, plan: Plan, seconds: F64) {
+  givens = cells_where(
+    cell => plan.cliff[cell] and plan.given[cell] and row_of(cell) < plan.waterlines.low
   )
-  for cell in members(clues) {
+  for cell in members(givens) {
     if not plan.hollows[cell] {
       paint_fossil(pen, cell)
     } else if not plan.blowholes.has(cell) {

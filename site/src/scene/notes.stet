@@ -22,7 +22,7 @@ pub fn paint_notes(pen: Pen, picture: Picture, motion: Motion, rem: F64) {
     match note.symbol {
       :pencil => paint_pencil(pen, note.cell, rem)
       :guess => paint_guess(pen, note.cell)
-      :cut_off => paint_stranded(pen, note.cell)
+      :cut_off => paint_cut_off(pen, note.cell)
       :ring => paint_ring(pen, note.cell, motion.seconds)
       :small(mark) => paint_supposed(pen, note.cell, mark)
       :bubble(blowhole) => paint_bubble(pen, note.cell, badge(blowhole).color)
@@ -78,7 +78,7 @@ fn paint_guess(pen: Pen, cell: Cell) {
   }
 }
 
-fn paint_stranded(pen: Pen, cell: Cell) {
+fn paint_cut_off(pen: Pen, cell: Cell) {
   center = center_of(cell)
   pen.fill_style = "#e5392b"
   disc(pen, center.x + 0.3, center.y + 0.3, 0.17)

@@ -31,7 +31,7 @@ pub fn Picture.notes(self) -> List<Note> {
 
   var notes = members(@pencil).map(cell => Note { cell, symbol: :pencil })
   if @guess is some(cell) { notes.push(Note { cell, symbol: :guess }) }
-  notes.append(members(@report.stranded).map(cell => Note { cell, symbol: :cut_off }))
+  notes.append(members(@report.cut_off).map(cell => Note { cell, symbol: :cut_off }))
   match @aid else return notes {
     :inspection(blowhole) =>
       notes.append(@prospects(blowhole).map(cell => Note { cell, symbol: :bubble(blowhole) }))
@@ -50,7 +50,7 @@ spec fn Picture.shows(self, note: Note) -> Bool {
   match note.symbol {
     :pencil => @pencil[note.cell]
     :guess => @guess == note.cell
-    :cut_off => @report.stranded[note.cell]
+    :cut_off => @report.cut_off[note.cell]
     :ring => (@aid is some(:nudge(hint)) and hint.advice().cell == note.cell)
       or (@aid is some(:reasoning(found)) and found.shading.cell == note.cell)
     :small(mark) =>

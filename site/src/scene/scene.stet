@@ -5,7 +5,7 @@ import ../rules/chart { settled }
 import ./cavern { cavern_shape, paint_air, paint_walls }
 import ./cliff { paint_cliff, paint_nightfall, silhouette }
 import ./life { paint_gulls, paint_lighthouse, paint_sea_life }
-import ./marks { paint_clues, paint_joints, paint_paper }
+import ./marks { paint_givens, paint_joints, paint_paper }
 import ./motion { Motion }
 import ./notes { paint_notes }
 import ./outline { Point }
@@ -92,5 +92,5 @@ fn Painter.paint_section(self, picture: Picture, motion: Motion, frame: Frame, w
   @pen.clip(cavern, :nonzero)
   paint_water(@pen, plan, frame, waves, motion.dusk)
   @pen.restore()
-  paint_clues(@pen, plan, motion.seconds)
+  paint_givens(@pen, plan, motion.seconds)
 }

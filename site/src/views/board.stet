@@ -119,7 +119,7 @@ fn describe(cell: Cell) -> Text {
     "sky"
   } else if plan.blowholes.find(cell) is some(index) {
     "blowhole {badge(index).letter}, with {tally(play.report.line(index, play.tide))} of its air"
-  } else if plan.shown[cell] {
+  } else if plan.given[cell] {
     "{play.chart[cell].name}, given"
   } else {
     "{play.chart[cell].name}"

@@ -8,7 +8,7 @@ spec fn is_read_up_to(drawing: [Str], plan: Plan, column: Int, row: Int) -> Bool
     symbol is ' ' | '#' | '@' | '.' | '*' | '^'
       and plan.cliff[cell] == (symbol != ' ')
       and (row_of(cell) >= drawing.size or plan.hollows[cell] == (symbol is '.' | '*' | '^'))
-      and plan.shown[cell] == (row_of(cell) == drawing.size - 1 or symbol is ' ' | '@' | '*' | '^')
+      and plan.given[cell] == (row_of(cell) == drawing.size - 1 or symbol is ' ' | '@' | '*' | '^')
       and plan.blowholes.has(cell) == (symbol == '^')
   })
     and every later in 0..plan.blowholes.size {
