@@ -40,7 +40,7 @@ pub fn press(event: KeyEvent) {
     :hint => if not event.repeat { play.ask_for_hint() }
     :begin_trial => play.begin_trial()
     :end_trial(ending) => play.end_trial(ending)
-    :undo => play.step_back()
-    :redo => play.step_forward()
+    :undo => play.undo()
+    :redo => play.redo()
   }
 }

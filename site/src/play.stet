@@ -61,7 +61,7 @@ tested claim if @aid is some(:reasoning(found)) { find_hint(@survey) == some(:de
 
 tested claim if @aid is some(:acted_out(found)) {
   guess = Shading { ..found.shading, mark: opposite(found.shading.mark) }
-  @is_in_trial and @survey.chart == shaded(@survey.ink(), [guess] + found.forces)
+  @is_in_trial and @survey.chart == shaded(@survey.ink(), [guess] + found.small_marks)
 }
 
 // A hint would give the guess away, and a cave is only charted in ink.
@@ -250,13 +250,13 @@ pub fn end_trial(ending: Ending) {
 
 // Undo and Redo
 
-pub fn step_back() {
+pub fn undo() {
   if not @can_undo { return }
   catch_up_and_end_stroke()
   make_move(:undo)
 }
 
-pub fn step_forward() {
+pub fn redo() {
   if not @can_redo { return }
   catch_up_and_end_stroke()
   make_move(:redo)

@@ -41,7 +41,7 @@ pub fn about_line(line: Line) -> Text {
 // The first thing that a hint says, which leaves the reasoning to the player.
 pub fn nudge(hint: Hint) -> Text {
   :deduction(found) = hint else return "The ringed cell is shaded wrongly."
-  if not found.forces.is_empty() {
+  if not found.small_marks.is_empty() {
     return "Try the ringed cell each way, and follow where it leads. One way goes wrong."
   }
 
@@ -53,7 +53,7 @@ pub fn nudge(hint: Hint) -> Text {
 
 pub fn reasoning(found: Deduction, cave: Cave) -> Text {
   (mark, wrong) = (found.shading.mark, opposite(found.shading.mark))
-  forced = match found.forces.size {
+  forced = match found.small_marks.size {
     0 => ""
     1 => "that would force the small mark, and then "
     else => "that would force the small marks, and then "

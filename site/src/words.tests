@@ -5,8 +5,8 @@ import ./rules/deduce { Shading, direct_deductions, next_deduction }
 import ./rules/model { Model, Sketch, cut_off, digs }
 import ./rules/samples { model_of, random_pair, sample_cave, sketch_of }
 
-fn explained(mark: Mark, clash: Clash, forces: List<Shading> = []) -> Text {
-  reasoning(Deduction { shading: Shading { cell: 0, mark }, forces, clash }, sample_cave())
+fn explained(mark: Mark, clash: Clash, small_marks: List<Shading> = []) -> Text {
+  reasoning(Deduction { shading: Shading { cell: 0, mark }, small_marks, clash }, sample_cave())
 }
 
 test "a broken reading is explained by the count that breaks it" {
@@ -28,7 +28,7 @@ test "a chamber that can't get down to the water is explained by what it needs" 
 }
 
 test "a supposition mentions what it forces" {
-  expect explained(:hollow, :cut_off, forces: [Shading { cell: 1, mark: :rock }])
+  expect explained(:hollow, :cut_off, small_marks: [Shading { cell: 1, mark: :rock }])
     == "It's hollow. If it were rock, that would force the small mark, and then a hollow would be cut off from the sea."
 }
 
@@ -66,11 +66,11 @@ fn check_reason(cave: Cave, model: Model, chart: Chart, found: Deduction) {
     if is_rock { "It's rock. If it were hollow, " } else { "It's hollow. If it were rock, " }
   )
 
-  expect sentence.contains("the small mark") == (found.forces.size > 0)
-  expect sentence.contains("the small marks") == (found.forces.size > 1)
+  expect sentence.contains("the small mark") == (found.small_marks.size > 0)
+  expect sentence.contains("the small marks") == (found.small_marks.size > 1)
 
   // A nudge sends the player to the tide that the reason is about.
-  if found.forces.is_empty() {
+  if found.small_marks.is_empty() {
     nudged = nudge(:deduction(found))
     for tide in ["low tide", "middle tide", "high tide"] {
       expect nudged.contains(tide) == sentence.contains(tide)
@@ -79,8 +79,8 @@ fn check_reason(cave: Cave, model: Model, chart: Chart, found: Deduction) {
 
   var sketch = sketch_of(model, chart)
   sketch[y][x] = if is_rock { '.' } else { '#' }
-  for force in found.forces {
-    sketch[force.cell / 16][force.cell % 16] = "?#."[Int(force.mark)]
+  for small_mark in found.small_marks {
+    sketch[small_mark.cell / 16][small_mark.cell % 16] = "?#."[Int(small_mark.mark)]
   }
 
   check_by_counting(sentence, model, sketch)

@@ -9,12 +9,12 @@ import ./grid { Cell, Cells, around, cells_where, distance, members, row_of }
 const short_chain = 3
 
 // A supposition is only followed this many cells away, which is as far as a person would look.
-const farthest_force = 4
+const farthest_small_mark = 4
 
 pub data Shading { cell: Cell, mark: Mark }
 
-// The opposite of `shading` would force the cells in `forces`, if any, and then meet `clash`.
-pub data Deduction { shading: Shading, forces: List<Shading> = [], clash: Clash }
+// The opposite of `shading` would force `small_marks`, if there are any, and then meet `clash`.
+pub data Deduction { shading: Shading, small_marks: List<Shading> = [], clash: Clash }
 
 pub table opposite(mark: Mark) -> Mark {
   :rock    => :hollow
@@ -34,18 +34,18 @@ pub spec fn is_forced(cave: Cave, chart: Chart, shading: Shading) -> Bool {
 pub spec fn has_true_reason(cave: Cave, chart: Chart, found: Deduction) -> Bool {
   supposed = with_wrong_mark(chart, found.shading)
   is_new(chart, found.shading)
-    and are_in_order(found.forces)
-    and (every force in found.forces { is_forced_at_once(cave, supposed, force) })
-    and is_true_clash(cave, shaded(supposed, found.forces), found.clash)
+    and are_in_order(found.small_marks)
+    and (every small_mark in found.small_marks { is_forced_at_once(cave, supposed, small_mark) })
+    and is_true_clash(cave, shaded(supposed, found.small_marks), found.clash)
 }
 
 // The other mark would clash. `is_forced` wouldn't do for a small mark, since anything is forced on
 // a chart that has no right answer.
-spec fn is_forced_at_once(cave: Cave, chart: Chart, force: Shading) -> Bool {
+spec fn is_forced_at_once(cave: Cave, chart: Chart, small_mark: Shading) -> Bool {
   opaque
 
-  is_new(chart, force)
-    and find_clash(cave, with_wrong_mark(chart, force), row_of(force.cell)) is not none
+  is_new(chart, small_mark)
+    and find_clash(cave, with_wrong_mark(chart, small_mark), row_of(small_mark.cell)) is not none
 }
 
 // They're in the grid's order, so no two are for the same cell.
@@ -81,11 +81,11 @@ pub fn next_deduction(cave: Cave, chart: Chart) -> Deduction? {
 
     if not around(cell).any(next => chart[next] == :hollow) { continue }
     found = suppose(cave, chart, cell) else continue
-    if found.forces.size <= short_chain { return found }
+    if found.small_marks.size <= short_chain { return found }
     supposed.push(found)
   }
 
-  supposed.min_by(found => found.forces.size)
+  supposed.min_by(found => found.small_marks.size)
 }
 
 // Small numbers are easier to count, so higher tides come first.
@@ -160,23 +160,23 @@ fn suppose(cave: Cave, chart: Chart, cell: Cell) -> Deduction? {
 
   mark = true_mark(cave, cell)
   supposed = shaded(chart, [Shading { cell, mark: opposite(mark) }])
-  nearby = unknown_cells(supposed).filter(other => distance(cell, other) <= farthest_force)
-  var forces = deductions_among(cave, supposed, nearby).map(found => found.shading)
-  var clash = try find_clash(cave, shaded(supposed, forces))
+  nearby = unknown_cells(supposed).filter(other => distance(cell, other) <= farthest_small_mark)
+  var small_marks = deductions_among(cave, supposed, nearby).map(found => found.shading)
+  var clash = try find_clash(cave, shaded(supposed, small_marks))
   prove is_forced(cave, chart, Shading { cell, mark })
 
-  // The player is only shown the forced cells that matter.
+  // The player is only shown the small marks that matter.
   prove supposed == with_wrong_mark(chart, Shading { cell, mark })
-  for at in reverse 0..forces.size {
+  for at in reverse 0..small_marks.size {
     // The clash is found afresh whenever a mark is dropped, since its numbers may change.
-    invariant is_true_clash(cave, shaded(supposed, forces), clash)
+    invariant is_true_clash(cave, shaded(supposed, small_marks), clash)
 
-    fewer = forces[..at] + forces[at + 1..]
+    fewer = small_marks[..at] + small_marks[at + 1..]
     clash = find_clash(cave, shaded(supposed, fewer)) else continue
-    forces = fewer
+    small_marks = fewer
   }
 
-  Deduction { shading: Shading { cell, mark }, forces, clash }
+  Deduction { shading: Shading { cell, mark }, small_marks, clash }
 }
 
 pub fn shaded(chart: Chart, shadings: [Shading]) -> Chart {

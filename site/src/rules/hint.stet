@@ -67,7 +67,8 @@ pub fn act_out(edit survey: Survey, found: Deduction) {
   // The ringed cell is the guess, and the chart is the one in which the reason finds its conflict.
   claim if is_apt {
     survey.guess() == found.shading.cell
-      and survey.chart == shaded(with_wrong_mark(old survey.chart, found.shading), found.forces)
+      and survey.chart
+        == shaded(with_wrong_mark(old survey.chart, found.shading), found.small_marks)
   }
 
   // So Rule out would then make the hint's own move.
@@ -76,7 +77,7 @@ pub fn act_out(edit survey: Survey, found: Deduction) {
   }
 
   survey.shade(found.shading.cell, opposite(found.shading.mark))
-  for force in found.forces { survey.shade(force.cell, force.mark) }
+  for small_mark in found.small_marks { survey.shade(small_mark.cell, small_mark.mark) }
 }
 
 // The tide at which the hint's reason can be seen.

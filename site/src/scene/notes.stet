@@ -24,7 +24,7 @@ pub fn paint_notes(pen: Pen, picture: Picture, motion: Motion, rem: F64) {
       :guess => paint_guess(pen, note.cell)
       :cut_off => paint_cut_off(pen, note.cell)
       :ring => paint_ring(pen, note.cell, motion.seconds)
-      :small(mark) => paint_supposed(pen, note.cell, mark)
+      :small_mark(mark) => paint_small_mark(pen, note.cell, mark)
       :bubble(blowhole) => paint_bubble(pen, note.cell, badge(blowhole).color)
     }
   }
@@ -103,8 +103,8 @@ fn paint_ring(pen: Pen, cell: Cell, seconds: F64) {
   }
 }
 
-// A small mark, for a cell that a wrong guess would force.
-fn paint_supposed(pen: Pen, cell: Cell, mark: Mark) {
+// This is for a cell that a wrong guess would force.
+fn paint_small_mark(pen: Pen, cell: Cell, mark: Mark) {
   if mark == :hollow {
     center = center_of(cell)
     pen.fill_style = "#1c2140"

@@ -20,7 +20,7 @@ pub data Picture {
   is_won: Bool,
 }
 
-pub type Symbol = pencil | guess | cut_off | ring | small(Mark) | bubble(blowhole: Int)
+pub type Symbol = pencil | guess | cut_off | ring | small_mark(Mark) | bubble(blowhole: Int)
 
 // A symbol that's drawn over a cell, to warn or help the player.
 pub data Note { cell: Cell, symbol: Symbol }
@@ -38,7 +38,10 @@ pub fn Picture.notes(self) -> List<Note> {
     :nudge(hint) => notes.push(Note { cell: hint.advice().cell, symbol: :ring })
     :reasoning(found) => {
       notes.push(Note { cell: found.shading.cell, symbol: :ring })
-      notes.append(found.forces.map(force => Note { cell: force.cell, symbol: :small(force.mark) }))
+      notes.append(found.small_marks.map(it => Note {
+        cell: it.cell,
+        symbol: :small_mark(it.mark),
+      }))
     }
     :acted_out(_) => {}
   }
@@ -53,8 +56,8 @@ spec fn Picture.shows(self, note: Note) -> Bool {
     :cut_off => @report.cut_off[note.cell]
     :ring => (@aid is some(:nudge(hint)) and hint.advice().cell == note.cell)
       or (@aid is some(:reasoning(found)) and found.shading.cell == note.cell)
-    :small(mark) =>
-      @aid is some(:reasoning(found)) and found.forces.has(Shading { cell: note.cell, mark })
+    :small_mark(mark) =>
+      @aid is some(:reasoning(found)) and found.small_marks.has(Shading { cell: note.cell, mark })
     :bubble(blowhole) => @aid == some(:inspection(blowhole)) and @prospects(blowhole).has(note.cell)
   }
 }

@@ -135,7 +135,7 @@ fn spoken(symbol: Symbol) -> Text {
     :guess => "the guess"
     :cut_off => "cut off from the sea"
     :ring => "ringed"
-    :small(mark) => "small {mark.name} mark"
+    :small_mark(mark) => "small {mark.name} mark"
     :bubble(blowhole) => "{badge(blowhole).letter}'s air could reach here"
   }
 }

@@ -60,13 +60,13 @@ view Tools() {
       label="Undo"
       icon={icons.undo_2}
       disabled={not play.can_undo}
-      on.click={play.step_back()}
+      on.click={play.undo()}
     />
     <IconButton
       label="Redo"
       icon={icons.redo_2}
       disabled={not play.can_redo}
-      on.click={play.step_forward()}
+      on.click={play.redo()}
     />
     <IconButton
       label="Start over"

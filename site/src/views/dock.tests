@@ -75,14 +75,14 @@ test "where counting isn't enough, a hint follows a wrong guess to its end" {
   expect remark(tab).starts_with("Try the ringed cell each way")
   some(:deduction(found)) = find_hint(survey) else panic("there's no deduction")
   wait(1s)
-  expect found.forces.all(force => middle_of(tab, force.cell) == :unknown)
+  expect found.small_marks.all(small_mark => middle_of(tab, small_mark.cell) == :unknown)
   tab.click("Explain")
   expect remark(tab).contains("that would force the small mark")
 
   // The small marks are on the canvas, and the ringed cell is still blank.
   wait(1s)
-  expect found.forces.map(force => middle_of(tab, force.cell))
-    == found.forces.map(force => force.mark)
+  expect found.small_marks.map(small_mark => middle_of(tab, small_mark.cell))
+    == found.small_marks.map(small_mark => small_mark.mark)
   expect middle_of(tab, found.shading.cell) == :unknown
 }
 
