@@ -43,7 +43,9 @@ view Page() {
 
 view Header() {
   <header>
-    <hgroup><h1>"The Breathing Sea Cave"</h1><h2>"{play.level + 1}. {play.entry.name}"</h2></hgroup>
+    <hgroup>
+      <h1>"The Breathing Sea Cave"</h1><h2>"{play.cave_index + 1}. {play.entry.name}"</h2>
+    </hgroup>
     <nav>
       <IconButton
         label="Sound"

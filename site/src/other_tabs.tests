@@ -34,7 +34,7 @@ type Move = click | key | end_of_drag | undo | redo | hint | other_cave
 
 test "no move loses a save that this tab hasn't heard of, in this cave or another" {
   set_time_limit(120s)
-  (move, level) = (each(Move.all), each(0, 1))
+  (move, cave_index) = (each(Move.all), each(0, 1))
   tab = open_game()
   tab.click(cell(2, 2))
   tab.click(cell(2, 4))
@@ -46,9 +46,9 @@ test "no move loses a save that this tab hasn't heard of, in this cave or anothe
   if move == :end_of_drag { hold_finger(tab, 3, 2) }
 
   var theirs = saved_logbook(tab)
-  var survey = theirs.survey_of(atlas[level])
+  var survey = theirs.survey_of(atlas[cave_index])
   survey.shade(0, :rock)
-  theirs.write(atlas[level].name, survey)
+  theirs.write(atlas[cave_index].name, survey)
   tab.store(:local, "sea-cave", json.encode(theirs), is_heard: false)
   match move {
     :click => tab.click(cell(3, 2))
@@ -60,5 +60,5 @@ test "no move loses a save that this tab hasn't heard of, in this cave or anothe
     :other_cave => go_to(tab, "Limpet Hole")
   }
 
-  expect saved_logbook(tab).survey_of(atlas[level]).chart[0] == :rock
+  expect saved_logbook(tab).survey_of(atlas[cave_index]).chart[0] == :rock
 }

@@ -21,14 +21,15 @@ pub live logbook = @saved.value
 live auto_wall = storage.slot("sea-cave-auto-wall", false)
 pub live has_auto_wall = @auto_wall.value
 
-pub var level = atlas.find_where(entry => entry.name == @logbook.open_cave) else 0
-pub var survey = @logbook.survey_of(atlas[@level])
+// The open cave's position in the atlas.
+pub var cave_index = atlas.find_where(entry => entry.name == @logbook.open_cave) else 0
+pub var survey = @logbook.survey_of(atlas[@cave_index])
 pub var brush = Mark.hollow
 pub var tide = Tide.high
 pub var aid: Aid? = none
 
 // The keyboard's place on the board.
-pub var cursor = atlas[@level].cave.first_free_cell()
+pub var cursor = atlas[@cave_index].cave.first_free_cell()
 
 var history = undo.History<Survey>.new()
 var under_way: HeldStroke? = none
@@ -36,7 +37,7 @@ var under_way: HeldStroke? = none
 // The chart that Start over is asking about, while its question is up.
 var asked_about: Survey? = none
 
-pub live entry = atlas[@level]
+pub live entry = atlas[@cave_index]
 pub live cave = @survey.cave
 pub live chart = if @is_won { filled_in(@survey.chart) } else { @survey.chart }
 pub live row_count = @cave.waterline(:low) + 1
@@ -288,8 +289,8 @@ pub fn chart_again() {
 pub fn open_cave(wanted: Int) {
   catch_up_and_end_stroke()
   @aid = none
-  if wanted == @level { return }
-  @level = wanted
+  if wanted == @cave_index { return }
+  @cave_index = wanted
   @survey = @logbook.survey_of(@entry)
   @history.clear()
   @tide = :high

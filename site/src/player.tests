@@ -36,9 +36,9 @@ pub fn open_game() -> BrowserTab {
 }
 
 // This opens a cave whose chart was begun on an earlier visit.
-pub fn open_with(level: Int, survey: Survey) -> BrowserTab {
-  var logbook = Logbook { open_cave: atlas[level].name }
-  logbook.write(atlas[level].name, survey)
+pub fn open_with(cave_index: Int, survey: Survey) -> BrowserTab {
+  var logbook = Logbook { open_cave: atlas[cave_index].name }
+  logbook.write(atlas[cave_index].name, survey)
   tab = open_game()
   tab.store(:local, "sea-cave", json.encode(logbook))
   tab.reload()
@@ -46,8 +46,8 @@ pub fn open_with(level: Int, survey: Survey) -> BrowserTab {
 }
 
 // A cave on the far cliffs, shaded as far as counting alone can take it.
-pub fn stuck_survey(level: Int) -> Survey {
-  var survey = Survey(atlas[level].cave)
+pub fn stuck_survey(cave_index: Int) -> Survey {
+  var survey = Survey(atlas[cave_index].cave)
   loop {
     found = direct_deductions(survey.cave, survey.chart)
     if found.is_empty() { return survey }

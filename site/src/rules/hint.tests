@@ -8,8 +8,8 @@ import ./report { Line }
 // A player doesn't shade in the order that hints do, and makes mistakes on the way.
 test "hints lead to the answer from any chart" {
   set_time_limit(180s)
-  level = each(0..atlas.size)
-  var survey = Survey(atlas[level].cave), rng = random.new(level)
+  cave_index = each(0..atlas.size)
+  var survey = Survey(atlas[cave_index].cave), rng = random.new(cave_index)
   for cell in 0..cell_count {
     if rng.chance(0.4) { survey.shade(cell, true_mark(survey.cave, cell)) }
     if rng.chance(0.05) {

@@ -165,9 +165,9 @@ pub fn Logbook.standing(self, entry: Entry) -> Standing {
 }
 
 // The first cave after this one that's yet to be charted, going round to the start if need be.
-pub fn Logbook.next_after(self, level: Int, entries: [Entry]) -> Int? {
+pub fn Logbook.next_after(self, cave_index: Int, entries: [Entry]) -> Int? {
   for step in 1..entries.size {
-    next = (level + step) % entries.size
+    next = (cave_index + step) % entries.size
     if not @charted.has(entries[next].name) { return next }
   }
 

@@ -69,9 +69,9 @@ fn dig_out(cave: Cave, model: Model, edit rng: random.Rng, slips: F64) -> Int {
 
 test "in each cave of the atlas, the walls are the plain model's, and are really rock" {
   set_time_limit(120s)
-  level = each(0..atlas.size)
-  var rng = random.new(level)
-  expect dig_out(atlas[level].cave, model_of(atlas[level].cave), edit rng, 0.0) > 0
+  cave_index = each(0..atlas.size)
+  var rng = random.new(cave_index)
+  expect dig_out(atlas[cave_index].cave, model_of(atlas[cave_index].cave), edit rng, 0.0) > 0
 }
 
 test "the walls are the plain model's in any cave, even on a chart with mistakes" (seed: u16) {

@@ -107,15 +107,18 @@ fn symbols_seen(tab: BrowserTab, row: Int, column: Int, is_unknown: Bool) -> Tex
 
 test "each cell's label tells of just the symbols that the canvas has in it" {
   set_time_limit(180s)
-  (level, buttons) = each(
+  (cave_index, buttons) = each(
     (0, "Hint;A at low tide: 11, too little room;B at high tide: 4;Hint;Clear it;Undo"),
     (18, "Hint;Explain;Shade it"),  // Its small marks are rock, and the next cave's are hollows.
     (23, "Hint;Explain;B at high tide: 5"),
   )
 
-  tab = open_with(level, if level == 0 { walled_twins() } else { stuck_survey(level) })
+  tab = open_with(
+    cave_index,
+    if cave_index == 0 { walled_twins() } else { stuck_survey(cave_index) },
+  )
   tab.set_reduced_motion(true)
-  plan = atlas[level].cave.plan
+  plan = atlas[cave_index].cave.plan
   for button in buttons.split(';') {
     tab.click(button)
     let_it_draw()

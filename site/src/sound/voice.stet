@@ -40,7 +40,7 @@ live rocks = play.survey.chart.count(mark => mark == :rock)
 
 // A new hollow drips, and new rock knocks.
 task follow_marks {
-  restart on play.level
+  restart on play.cave_index
 
   loop {
     before = (@hollows, @rocks)

@@ -31,13 +31,13 @@ pub view AtlasDialog(on.close) {
       <section>
         <h3>{coast.title} <small>{coast.blurb}</small></h3>
         <div class="caves">
-          for level, entry in atlas {
+          for cave_index, entry in atlas {
             if entry.coast != coast { continue }
             <CaveButton
               entry={entry}
-              is_open={level == play.level}
+              is_open={cave_index == play.cave_index}
               on.choose={
-                play.open_cave(level)
+                play.open_cave(cave_index)
                 on.close()
               }
             />

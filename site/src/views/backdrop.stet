@@ -36,7 +36,7 @@ fn animate(canvas: HTMLCanvasElement) {
   var painter = Painter.on(canvas) else return
   for sheet in painter.canvases() { sheet.on_contextrestored(_ => @is_wiped = true) }
   var motion = Motion.at_rest(@picture)
-  var level = play.level
+  var last_cave = play.cave_index
   var still_of: (Picture, Frame)? = none
   var last_frame = await Window.next_frame()
   loop {
@@ -58,11 +58,11 @@ fn animate(canvas: HTMLCanvasElement) {
       motion = Motion.frozen(@picture, frame)
     } else {
       still_of = none
-      if level != play.level { motion = Motion.at_rest(@picture) }
+      if last_cave != play.cave_index { motion = Motion.at_rest(@picture) }
       motion.advance(@picture, frame, elapsed)
     }
 
-    level = play.level
+    last_cave = play.cave_index
     painter.paint(@picture, motion, frame)
     @float_level = motion.float_level()
   }

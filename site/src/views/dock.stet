@@ -38,7 +38,7 @@ pub view Dock(on.browse) {
 view Onward(on.browse) {
   <div class="tools">
     <button class="plain pill" on.click={play.chart_again()}>"Chart it again"</button>
-    if play.logbook.next_after(play.level, atlas) is some(next) {
+    if play.logbook.next_after(play.cave_index, atlas) is some(next) {
       <button class="plain pill onward" id={heir} on.click={play.open_cave(next)}>
         "Next cave" <Icon name={icons.arrow_right}/>
       </button>

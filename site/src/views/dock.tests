@@ -68,9 +68,9 @@ test "so does every other way of changing the chart" {
 
 test "where counting isn't enough, a hint follows a wrong guess to its end" {
   set_time_limit(120s)
-  level = each(18, 23)  // The small marks are rock in the first, and hollows in the second.
-  survey = stuck_survey(level)
-  tab = open_with(level, survey)
+  cave_index = each(18, 23)  // The small marks are rock in the first, and hollows in the second.
+  survey = stuck_survey(cave_index)
+  tab = open_with(cave_index, survey)
   tab.click("Hint")
   expect remark(tab).starts_with("Try the ringed cell each way")
   some(:deduction(found)) = find_hint(survey) else panic("there's no deduction")

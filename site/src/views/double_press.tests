@@ -61,8 +61,8 @@ test "no chart is changed by pressing twice on something that leads to it" {
   expect saved_logbook(tab).charts == charts
 
   // Each window takes a third of the caves.
-  for level in turn..atlas.size by 3 {
-    entry = atlas[level]
+  for cave_index in turn..atlas.size by 3 {
+    entry = atlas[cave_index]
     tab.click("Caves")
     press_twice(tab, cave_button(entry.name), pointer)
     expect saved_logbook(tab).open_cave == entry.name and saved_logbook(tab).charts == charts

@@ -103,13 +103,13 @@ fn rest_at(tab: BrowserTab, wanted: Tide) {
 
 // The first cave to have each spacing of the waterlines.
 fn differently_spaced() -> List<Int> {
-  var levels = Map<(Int, Int), Int>()
-  for level, entry in atlas {
+  var caves = Map<(Int, Int), Int>()
+  for cave_index, entry in atlas {
     lines = entry.cave.plan.waterlines
-    _ = levels.get_or_insert((lines.middle - lines.high, lines.low - lines.middle), level)
+    _ = caves.get_or_insert((lines.middle - lines.high, lines.low - lines.middle), cave_index)
   }
 
-  levels.values()
+  caves.values()
 }
 
 // The canvas says where the float and the names are. The first window has the smallest cells, and
