@@ -3,8 +3,8 @@ import storage
 import extra/undo
 import ./rules/atlas { atlas }
 import ./rules/cave { Tide }
-import ./rules/chart { Mark, filled_in }
-import ./rules/deduce { Deduction, Shading, opposite, shaded }
+import ./rules/chart { Mark, filled_in, opposite }
+import ./rules/deduce { Deduction, Shading, shaded }
 import ./rules/grid { Cell, cell_at }
 import ./rules/hint { Aid, act_out, find_hint }
 import ./rules/logbook { Logbook }

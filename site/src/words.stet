@@ -1,9 +1,9 @@
 // The sentences that the page says about a chart.
 import ./blowholes { badge }
-import ./rules/budget { higher }
-import ./rules/cave { Cave, Tide }
+import ./rules/cave { Cave, Tide, higher }
+import ./rules/chart { opposite }
 import ./rules/clash { Budget, Clash }
-import ./rules/deduce { Deduction, opposite }
+import ./rules/deduce { Deduction }
 import ./rules/hint { Hint }
 import ./rules/report { Line, Report }
 

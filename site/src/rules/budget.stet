@@ -1,6 +1,6 @@
 // A chamber has to get down to the water, since every hollow connects to the sea. This works out
 // the least air that it needs for that.
-import ./cave { Cave, Tide, air, all_reach_sea, chamber }
+import ./cave { Cave, Tide, air, all_reach_sea, chamber, higher }
 import ./chart { Chart, chamber_grows, could_become, is_answer, possible, settled }
 import ./flood { connects, flood, flood_is_closed, floods_agree, more_open_connects, stays_inside }
 import ./grid {
@@ -108,14 +108,6 @@ pub fn least_air(cave: Cave, chart: Chart, blowhole: Cell, tide: Tide) -> Need {
 
   need
 }
-
-pub table higher(tide: Tide) -> Tide? {
-  :low    => some(:middle)
-  :middle => some(:high)
-  :high   => none
-}
-
-claim every tide: Tide { higher(tide) == Tide.all.get(Int(tide) + 1) }
 
 fn under(cells: Cells, ceiling: Int) -> Cells {
   claim every cell: Cell { result[cell] == (cells[cell] and row_of(cell) >= ceiling) }

@@ -1,12 +1,22 @@
 // A cave: the hollows that are really inside the cliff, and what its blowholes read.
 import ./flood { connects, flood }
-import ./grid { Cell, Cells, cell_count, cells_where, column_of, columns, row_of, rows, size_of }
+import ./grid {
+  Cell, Cells, cell_count, cells_where, column_of, columns, members, row_of, rows, size_of,
+}
 
 pub table Tide | title: Str {
   low          | "Low"
   middle       | "Middle"
   high         | "High"
 }
+
+pub table higher(tide: Tide) -> Tide? {
+  :low    => some(:middle)
+  :middle => some(:high)
+  :high   => none
+}
+
+claim every tide: Tide { higher(tide) == Tide.all.get(Int(tide) + 1) }
 
 // The first flooded row at each tide. Rows count downward, so high tide's is the smallest.
 pub data Waterlines { high: Int, middle: Int, low: Int } where 0 < high < middle < low < rows
@@ -143,7 +153,10 @@ fn measure(plan: Plan, blowhole: Cell) -> Reading {
 
 pub fn Cave.waterline(self, tide: Tide) -> Int { @plan.waterlines.at(tide) }
 
-// The first cell that the player can shade, reading by rows from the top left.
+// The cells that the player can shade, reading by rows from the top left. Charts are saved in this
+// order.
+pub fn Cave.free_cells(self) -> List<Cell> { members(cells_where(cell => not @plan.given[cell])) }
+
 pub fn Cave.first_free_cell(self) -> Cell {
   claim not @plan.given[result] and every earlier in 0..result { @plan.given[earlier] }
   claim column_of(result) < @plan.width and row_of(result) < @waterline(:low)

@@ -7,6 +7,12 @@ import ./grid { Cell, Cells, cell_count, cells_where, is_within, size_of }
 pub type Mark = unknown | rock | hollow
 pub type Chart = [Mark; cell_count]
 
+pub table opposite(mark: Mark) -> Mark {
+  :rock    => :hollow
+  :hollow  => :rock
+  :unknown => :unknown
+}
+
 // The chart that a player starts with.
 pub fn blank_chart(cave: Cave) -> Chart {
   claim every cell: Cell {

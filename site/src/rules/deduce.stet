@@ -1,7 +1,7 @@
 // Works a cave out a cell at a time, as a person would: a cell must be rock if a hollow there would
 // lead to a clash, and the other way about.
 import ./cave { Cave }
-import ./chart { Chart, Mark, blank_chart, could_become, is_answer, true_mark }
+import ./chart { Chart, Mark, blank_chart, could_become, is_answer, opposite, true_mark }
 import ./clash { Clash, find_clash, is_true_clash }
 import ./grid { Cell, Cells, around, cells_where, distance, members, row_of }
 
@@ -15,12 +15,6 @@ pub data Shading { cell: Cell, mark: Mark }
 
 // The opposite of `shading` would force `small_marks`, if there are any, and then meet `clash`.
 pub data Deduction { shading: Shading, small_marks: List<Shading> = [], clash: Clash }
-
-pub table opposite(mark: Mark) -> Mark {
-  :rock    => :hollow
-  :hollow  => :rock
-  :unknown => :unknown
-}
 
 // Every right answer that agrees with the chart has this cell shaded this way.
 pub spec fn is_forced(cave: Cave, chart: Chart, shading: Shading) -> Bool {

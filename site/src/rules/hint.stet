@@ -1,8 +1,8 @@
 // Chooses what to tell a player who is stuck.
 import ./cave { Tide }
-import ./chart { is_answer, true_mark }
+import ./chart { is_answer, opposite, true_mark }
 import ./deduce {
-  Deduction, Shading, has_true_reason, is_forced, next_deduction, opposite, shaded, with_wrong_mark,
+  Deduction, Shading, has_true_reason, is_forced, next_deduction, shaded, with_wrong_mark,
 }
 import ./grid { Cell, cells_where, members }
 import ./survey { Survey, Trial }

@@ -1,9 +1,8 @@
 // What's kept between visits. It may have been edited by hand, so nothing in it is trusted.
 import json { Json }
 import ./atlas { Entry }
-import ./cave { Cave }
 import ./chart { Chart, Mark, blank_chart, is_solved }
-import ./grid { Cell, cell_count, cells_where, members }
+import ./grid { Cell, cell_count }
 import ./survey { Survey }
 
 // Caves go by their names. A chart has a character for each cell that the player can shade.
@@ -95,7 +94,7 @@ fn Logbook.ink_of(self, entry: Entry) -> Survey {
   }
 
   var survey = Survey(entry.cave)
-  cells = free_cells(entry.cave)
+  cells = entry.cave.free_cells()
   if @charts.get(entry.name) is some(symbols) and symbols.size == cells.size {
     for at, cell in cells {
       invariant survey.cave == entry.cave and survey.trial is none
@@ -129,7 +128,7 @@ fn with_trial(inked: Survey, symbols: Str) -> Survey {
     }
   }
 
-  cells = free_cells(inked.cave)
+  cells = inked.cave.free_cells()
   if symbols.size != cells.size { return inked }
   var pencil = [Mark.unknown; cell_count], guess: Cell? = none
   for at, cell in cells {
@@ -179,12 +178,12 @@ fn spelled(survey: Survey) -> Text {
 
   var symbols = ""
   ink = survey.ink()
-  for cell in free_cells(survey.cave) { symbols.push(symbol(ink[cell])) }
+  for cell in survey.cave.free_cells() { symbols.push(symbol(ink[cell])) }
   symbols
 }
 
 spec fn spells(symbols: Str, survey: Survey) -> Bool {
-  cells = free_cells(survey.cave)
+  cells = survey.cave.free_cells()
   symbols.size == cells.size
     and every at, cell in cells { symbols[at] == symbol(survey.ink()[cell]) }
 }
@@ -193,12 +192,12 @@ fn spelled_trial(survey: Survey) -> Text {
   claim spells_trial(result, survey)
 
   var symbols = ""
-  for cell in free_cells(survey.cave) { symbols.push(trial_symbol(survey, cell)) }
+  for cell in survey.cave.free_cells() { symbols.push(trial_symbol(survey, cell)) }
   symbols
 }
 
 spec fn spells_trial(symbols: Str, survey: Survey) -> Bool {
-  cells = free_cells(survey.cave)
+  cells = survey.cave.free_cells()
   symbols.size == cells.size
     and every at, cell in cells { symbols[at] == trial_symbol(survey, cell) }
 }
@@ -207,8 +206,6 @@ fn trial_symbol(survey: Survey, cell: Cell) -> u8 {
   mark = if survey.is_pencilled(cell) { survey.chart[cell] } else { Mark.unknown }
   pencil_symbol(mark, survey.guess() == cell)
 }
-
-fn free_cells(cave: Cave) -> List<Cell> { members(cells_where(cell => not cave.plan.given[cell])) }
 
 table symbol(mark: Mark) -> u8 {
   :unknown => '?'

@@ -1,7 +1,6 @@
 // A survey is a cave and the player's chart of it. Every change to a chart goes through here.
 import ./cave { Cave, Tide, air, chamber }
-import ./chart { Chart, Mark, blank_chart, could_become, is_solved, settled, true_mark }
-import ./deduce { opposite }
+import ./chart { Chart, Mark, blank_chart, could_become, is_solved, opposite, settled, true_mark }
 import ./flood { flood_is_closed }
 import ./grid { Cell, Cells, cell_at, cells_where }
 import ./wall { is_walled, no_false_wall, wall_for }

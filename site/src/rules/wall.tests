@@ -50,7 +50,7 @@ fn plain_wall(model: Model, before: Sketch, after: Sketch) -> List<Cell> {
 // walled.
 fn dig_out(cave: Cave, model: Model, edit rng: random.Rng, slips: F64) -> Int {
   var chart = blank_chart(cave), walled = 0
-  free = members(cells_where(cell => not cave.plan.given[cell]))
+  free = cave.free_cells()
   var hollows = free.filter(cell => cave.plan.hollows[cell])
   rng.shuffle(edit hollows)
   for move in hollows.chunks(1 + rng.below(3)) {
