@@ -87,9 +87,10 @@ fn overrun(line: Line) -> Text {
 }
 
 fn overspend(budget: Budget) -> Text {
+  (above, below) = (budget.need.above, budget.need.below)
   need = match higher(budget.tide) {
-    some(next) => "{budget.above} above the {next.name} line and {budget.below} below it"
-    none => "{budget.below} cells"
+    some(next) => "{above} above the {next.name} line and {below} below it"
+    none => "{below} cells"
   }
 
   "{badge(budget.blowhole).letter} would need {need} to reach the water at {budget.tide.name} tide, but it reads {budget.reading}"

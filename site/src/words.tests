@@ -1,5 +1,6 @@
 import random
 import ./rules/atlas { atlas }
+import ./rules/budget { Need }
 import ./rules/chart { Chart, Gauge, Mark, blank_chart }
 import ./rules/deduce { Shading, direct_deductions, next_deduction }
 import ./rules/model { Model, Sketch, cut_off, digs }
@@ -19,8 +20,8 @@ test "a broken reading is explained by the count that breaks it" {
 }
 
 test "a chamber that can't get down to the water is explained by what it needs" {
-  high = Budget { blowhole: 0, tide: :high, reading: 2, above: 0, below: 3 }
-  low = Budget { blowhole: 1, tide: :low, reading: 9, above: 8, below: 2 }
+  high = Budget { blowhole: 0, tide: :high, reading: 2, need: Need { above: 0, below: 3 } }
+  low = Budget { blowhole: 1, tide: :low, reading: 9, need: Need { above: 8, below: 2 } }
   expect consequence(:too_deep(high), sample_cave())
     == "A would need 3 cells to reach the water at high tide, but it reads 2"
   expect consequence(:too_deep(low), sample_cave())

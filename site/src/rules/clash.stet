@@ -17,9 +17,8 @@ pub type Clash =
   | joined(first: Int, second: Int, tide: Tide)  // They share air, but their readings differ.
   | too_deep(Budget)
 
-// The least air that a chamber needs if it's to reach the water, as it must to reach the sea.
-// `above` is what lies over the next higher tide's line, and `below` is the rest.
-pub data Budget { blowhole: Int, tide: Tide, reading: Int, above: Int, below: Int }
+// One reading, beside the air that its chamber needs to reach the water.
+pub data Budget { blowhole: Int, tide: Tide, reading: Int, need: Need }
 
 // Each blowhole, tide and number in the clash is true of this chart, and they do conflict.
 pub spec fn is_true_clash(cave: Cave, chart: Chart, clash: Clash) -> Bool {
@@ -37,10 +36,10 @@ pub spec fn is_true_clash(cave: Cave, chart: Chart, clash: Clash) -> Bool {
         cave.blowholes[first].cell,
         cave.blowholes[second].cell,
       )
-    :too_deep(Budget { blowhole, tide, reading, above, below }) => 0 <= blowhole < count
+    :too_deep(Budget { blowhole, tide, reading, need }) => 0 <= blowhole < count
       and reading == cave.blowholes[blowhole].reading.at(tide)
-      and above + below > reading
-      and is_needed(cave, chart, cave.blowholes[blowhole].cell, tide, Need { above, below })
+      and need.above + need.below > reading
+      and is_needed(cave, chart, cave.blowholes[blowhole].cell, tide, need)
   }
 }
 
@@ -104,5 +103,5 @@ fn clash_at(cave: Cave, chart: Chart, index: Int, tide: Tide) -> Clash? {
 
   need = least_air(cave, chart, blowhole.cell, tide)
   if need.above + need.below <= reading { return none }
-  :too_deep(Budget { blowhole: index, tide, reading, above: need.above, below: need.below })
+  :too_deep(Budget { blowhole: index, tide, reading, need })
 }

@@ -14,14 +14,14 @@ test "blowholes whose readings differ can't share air" {
 
 test "a chamber has to keep enough air to get down to the water" {
   expect clash_in(["^#", "??"]) is none
-  budget = Budget { blowhole: 1, tide: :high, reading: 3, above: 0, below: 4 }
+  budget = Budget { blowhole: 1, tide: :high, reading: 3, need: Need { above: 0, below: 4 } }
   expect clash_in(["^#^.."]) == some(:too_deep(budget))
 }
 
 test "air that's counted at high tide is spoken for at middle tide" {
   drawing = ["#^.#", "#..#", "#.##", "#.##", "#.##"]
   cave = read_cave(drawing, high: 2, middle: 3) else panic("malformed")
-  budget = Budget { blowhole: 0, tide: :middle, reading: 5, above: 4, below: 2 }
+  budget = Budget { blowhole: 0, tide: :middle, reading: 5, need: Need { above: 4, below: 2 } }
   expect find_clash(cave, charted(cave, ["?^", "?.", "?.."])) == some(:too_deep(budget))
 }
 

@@ -1,5 +1,6 @@
 import random
 import ./atlas { atlas }
+import ./budget { Need }
 import ./chart { Gauge, is_solved }
 import ./clash { Budget, Clash }
 import ./grid { cell_count }
@@ -26,7 +27,7 @@ test "hints lead to the answer from any chart" {
 
 test "a hint is shown at the tide that its reason is about" {
   line = Line { blowhole: 0, tide: :middle, gauge: Gauge { reading: 2, settled: 3, possible: 3 } }
-  budget = Budget { blowhole: 0, tide: :middle, reading: 2, above: 1, below: 2 }
+  budget = Budget { blowhole: 0, tide: :middle, reading: 2, need: Need { above: 1, below: 2 } }
   clash: Clash = each(:flagged(line), :joined(0, 1, :middle), :too_deep(budget))
   expect Hint.deduction(Deduction { shading: Shading { cell: 0, mark: :rock }, clash }).tide()
     == :middle

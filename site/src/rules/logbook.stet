@@ -104,8 +104,7 @@ fn Logbook.ink_of(self, entry: Entry) -> Survey {
         }
       }
 
-      mark = Mark.all.first_where(mark => symbol(mark) == symbols[at]) else :unknown
-      survey.shade(cell, mark)
+      survey.shade(cell, read_symbol(symbols[at]))
     }
   }
 
@@ -133,13 +132,13 @@ fn with_trial(inked: Survey, symbols: Str) -> Survey {
   var pencil = [Mark.unknown; cell_count], guess: Cell? = none
   for at, cell in cells {
     invariant if guess is some(found) {
-      any done in 0..at { cells[done] == found and read_pencil(symbols[done]).1 }
+      any done in 0..at { cells[done] == found and marks_guess(symbols[done]) }
     } else {
-      every done in 0..at { not read_pencil(symbols[done]).1 }
+      every done in 0..at { not marks_guess(symbols[done]) }
     }
 
-    (mark, is_guess) = read_pencil(symbols[at])
-    pencil[cell] = mark
+    is_guess = marks_guess(symbols[at])
+    pencil[cell] = read_symbol(symbols[at], is_guess)
     if is_guess { guess = cell }
   }
 
@@ -204,25 +203,21 @@ spec fn spells_trial(symbols: Str, survey: Survey) -> Bool {
 
 fn trial_symbol(survey: Survey, cell: Cell) -> u8 {
   mark = if survey.is_pencilled(cell) { survey.chart[cell] } else { Mark.unknown }
-  pencil_symbol(mark, survey.guess() == cell)
+  symbol(mark, survey.guess() == cell)
 }
 
-table symbol(mark: Mark) -> u8 {
-  :unknown => '?'
-  :rock    => '#'
-  :hollow  => '.'
+// Ink and pencil share their symbols, and only the guess has its own.
+table symbol(mark: Mark, is_guess: Bool = false) -> u8 {
+  :unknown | _     => '?'
+  :rock    | false => '#'
+  :hollow  | false => '.'
+  :rock    | true  => 'R'
+  :hollow  | true  => 'H'
 }
 
-table pencil_symbol(mark: Mark, is_guess: Bool) -> u8 {
-  :rock   | true => 'R'
-  :hollow | true => 'H'
-  _       | _    => symbol(mark)
+// The mark that has this symbol. If none has, the cell is left unknown.
+fn read_symbol(written: u8, is_guess: Bool = false) -> Mark {
+  Mark.all.first_where(mark => symbol(mark, is_guess) == written) else :unknown
 }
 
-table read_pencil(written: u8) -> (Mark, Bool) {
-  '#'  => (:rock, false)
-  '.'  => (:hollow, false)
-  'R'  => (:rock, true)
-  'H'  => (:hollow, true)
-  else => (:unknown, false)
-}
+fn marks_guess(written: u8) -> Bool { read_symbol(written, is_guess: true) != :unknown }
