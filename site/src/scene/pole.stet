@@ -6,18 +6,30 @@ import ./cliff { sea_bed }
 import ./outline { Point }
 import ./pen { Frame, Pen, plate, stroke_through }
 
+// The pole stands in the middle of a lane, which the slider fills. views/board.stet hands the
+// public measurements to the style sheets, so that what's pressed lies over what's drawn.
+
+// These are in cells.
+pub const lane_gap = 0.42  // This is between the lane and the board.
+pub const pole_rise = 0.5  // This is from high tide's line up to the pole's tip.
+
 // These are in rems.
+pub const lane_width = 3.5  // This has to be more than the float's width and its height.
+pub const pole_tip = 1.0    // This is the tip's length.
+const pole_width = 0.4
 const float_width = 3.3
 const float_height = 2.3
 
-// The slider in views/tide_slider.css lies over this.
-fn pole_x(frame: Frame) -> F64 { -0.42 - 1.75 * frame.rem }
+fn pole_x(frame: Frame) -> F64 { -lane_gap - lane_width / 2.0 * frame.rem }
 
 pub fn paint_pole(pen: Pen, plan: Plan, frame: Frame, tide: Tide, dusk: F64) {
   x = pole_x(frame)
-  top = Point { x, y: F64(plan.waterlines.high) - 0.5 - 0.8 * frame.rem }
+
+  // A line's round end reaches half its width past its last point.
+  tip = (pole_tip - pole_width / 2.0) * frame.rem
+  top = Point { x, y: F64(plan.waterlines.high) - pole_rise - tip }
   pen.stroke_style = "#2a3346"
-  pen.line_width = 0.4 * frame.rem
+  pen.line_width = pole_width * frame.rem
   stroke_through(pen, [top, Point { x, y: sea_bed(plan, x) }])
   for stop in Tide.all {
     if stop == tide { continue }

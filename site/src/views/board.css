@@ -6,7 +6,7 @@
   place-items: end center;
   --sign-line: clamp(1.15rem, 3.3dvh, 1.65rem);
   --sign-room: calc(var(--sign-line) * 3.75 + 1.2rem);
-  --pole-room: 58px;
+  --pole-room: calc(var(--lane-width) + 2px);
   --smallest-cell: 20px;
   min-height: calc(var(--sign-room) + var(--smallest-cell) * (var(--rows) + 1.3));
 }

@@ -5,7 +5,10 @@ import ../blowholes { badge }
 import ../play
 import ../rules/chart { Mark }
 import ../rules/grid { Cell, cell_at, column_of, columns, row_of, rows }
+import ../scene/cliff { crust }
+import ../scene/pen { pixels_per_rem }
 import ../scene/picture { Note, Symbol }
+import ../scene/pole { lane_gap, lane_width, pole_rise, pole_tip }
 import ../words { tally }
 import ./backdrop
 import ./double_press
@@ -16,8 +19,18 @@ const right_button = 2
 
 live notes = backdrop.picture.notes()
 
+// The style sheets get the measurements that they share with the canvas from here.
 pub view Board() {
-  <div class="stage" style.--columns={play.cave.plan.width} style.--rows={play.row_count}>
+  <div
+    class="stage"
+    style.--columns={play.cave.plan.width}
+    style.--rows={play.row_count}
+    style.--crust={crust}
+    style.--lane-gap={lane_gap}
+    style.--lane-width="{lane_width * pixels_per_rem}px"
+    style.--pole-rise={pole_rise}
+    style.--pole-tip="{pole_tip * pixels_per_rem}px"
+  >
     <div id="board">
       <Signs/>
       <TideSlider/>

@@ -1,7 +1,7 @@
 /* The signs share one baseline, so that each tide's readings make a row. */
 .signs {
   position: absolute;
-  bottom: calc(100% + var(--cell) * 0.34 + 0.85rem);
+  bottom: calc(100% + var(--cell) * var(--crust) + 0.85rem);
   width: 100%;
   color: var(--ink);
 

@@ -1,24 +1,29 @@
+/* The --lane and --pole measurements come from scene/pole.stet. The bare numbers needn't match
+   any there, so long as these two boxes take in the pole and the float. */
+
 /* The pole runs on above and below the slider, where a press only gives that the focus. */
 .pole {
+  --width: 16px;
   position: absolute;
-  top: calc(var(--cell) * (var(--high) - 0.5) - 16px);
-  right: calc(100% + var(--cell) * 0.42 + 20px);
+  top: calc(var(--cell) * (var(--high) - var(--pole-rise)) - var(--pole-tip));
+  right: calc(100% + var(--cell) * var(--lane-gap) + (var(--lane-width) - var(--width)) / 2);
   bottom: calc(var(--cell) * -1);
-  width: 16px;
+  width: var(--width);
   touch-action: none;
 }
 
 /* It reaches past the highest and the lowest waterline, far enough to take in all of the float. */
 .tide {
   --span: calc(var(--cell) * (var(--low) - var(--high)));
-  --overhang: max(var(--span) / 4, 28px);
+  --end-radius: calc(var(--lane-width) / 2);
+  --overhang: max(var(--span) / 4, var(--end-radius));
   position: absolute;
   top: calc(var(--cell) * var(--high) - var(--overhang));
-  right: calc(100% + var(--cell) * 0.42);
-  width: 56px;
+  right: calc(100% + var(--cell) * var(--lane-gap));
+  width: var(--lane-width);
   height: calc(var(--span) + var(--overhang) * 2);
   margin: 0;
-  border-radius: 28px;
+  border-radius: var(--end-radius);
   cursor: ns-resize;
   touch-action: none;
   user-select: none;

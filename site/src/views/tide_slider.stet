@@ -23,7 +23,8 @@ pub view TideSlider() {
   <div
     class="pole"
     style.--high={play.cave.waterline(:high)}
-    on.pointerdown={take_keys(event)}
+    on.pointerdown={press(event, is_on_slider: false)}
+    // A mousedown would take away the focus that `press` has just given.
     on.mousedown.prevent={}
   ></div>
   <label
@@ -31,10 +32,8 @@ pub view TideSlider() {
     class.keyed={@has_had_key}
     style.--high={play.cave.waterline(:high)}
     style.--low={play.cave.waterline(:low)}
-    on.pointerdown={
-      take_keys(event)
-      press(event)
-    }
+    on.pointerdown={press(event)}
+    // A mousedown would move the input to the pointer.
     on.mousedown.prevent={}
     on.pointermove={move(event)}
     on.pointerup={release(event.id)}
@@ -50,21 +49,27 @@ pub view TideSlider() {
       max="2"
       value={Int(play.tide)}
       on.keydown={@has_had_key = true}
+      // A touch would move it too.
       on.touchstart.prevent={}
       on.input={breath.slide_tide(Tide.all[value])}
     />
   </label>
 }
 
-// The browser would do this itself, if a press weren't kept from moving the input.
-fn take_keys(event: PointerEvent) {
+fn press(event: PointerEvent, is_on_slider: Bool = true) {
   if double_press.is_second_half(event) { return }
+  take_focus()
+  if is_on_slider and event.button == 0 { take_grip(event) }
+}
+
+// The browser would do this itself, if a press weren't kept from moving the input.
+fn take_focus() {
   @has_had_key = false
   document.element("input#tide").focus(focus_visible: false, prevent_scroll: true)
 }
 
-fn press(event: PointerEvent) {
-  if event.button != 0 or double_press.is_second_half(event) { return }
+// A second finger is ignored for as long as the first is down.
+fn take_grip(event: PointerEvent) {
   if @grip is some(grip) and grip.pointer != event.id { return }
   (level, cell) = measure(event)
   across = (event.x - event.width / 2.0) / pixels_per_rem
