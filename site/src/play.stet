@@ -240,7 +240,7 @@ pub fn begin_trial() {
   reason = if copy @aid is some(:reasoning(found)) { some(found) } else { none }
   make_move(:begin_trial(reason))
 
-  // Some conflicts raise no flag, and then only the sentence says what's wrong.
+  // Some clashes raise no flag, and then only the sentence says what's wrong.
   if reason is some(found) and words.trouble(@report, @tide) is none { @aid = :acted_out(found) }
 }
 

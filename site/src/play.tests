@@ -1,10 +1,39 @@
-import test_tabs
+import test_tabs { BrowserTab }
 import ./player {
   almost_solve, cell, contents, first_visit, hold_finger, is_charted, move_finger, open_game,
-  remark, row_marks, solve_by_clicks, wait_out_double_press,
+  remark, row_marks, solve_by_clicks, tide, title, wait_out_double_press,
 }
 
 with test_tabs
+
+fn dig(tab: BrowserTab, cells: [(Int, Int)]) {
+  for (row, column) in cells { tab.click(cell(row, column)) }
+}
+
+test "the first cave goes as README.md shows it" {
+  set_time_limit(120s)
+  tab = first_visit()
+  expect title(tab) == "1. The Twins" and tide(tab) == "High"
+  dig(tab, [(2, 2)])
+  expect remark(tab) == "1 of 6 readings met."
+  dig(tab, [(2, 3)])
+  expect remark(tab) == "A reads 2 at high tide, but 3 cells of air already reach it."
+  tab.right_click(cell(2, 3))
+  expect remark(tab) == "1 of 6 readings met." and contents(tab, 2, 3) == "rock"
+  tab.click("Hint")
+  expect contents(tab, 1, 1) == "unknown, ringed"
+  expect remark(tab) == "The ringed cell can be worked out from the high tide readings."
+  tab.click("Explain")
+  expect remark(tab)
+    == "It's rock. If it were hollow, A would have 3 cells of air at high tide, but it reads 2."
+  tab.click("Shade it")
+  dig(tab, [(2, 4), (2, 5), (1, 5)])
+  expect remark(tab) == "2 of 6 readings met."
+  dig(tab, [(3, 2), (3, 3), (3, 4)])
+  expect remark(tab) == "4 of 6 readings met."
+  dig(tab, [(4, 4), (4, 5)])
+  expect remark(tab) == "Charted! The cave breathes with the sea. Slide the tide to make it spout."
+}
 
 test "the last hollow solves the cave, fills in the rock and locks the chart" {
   tab = open_game()

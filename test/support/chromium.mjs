@@ -1,5 +1,5 @@
-// Opens the built site in Chromium, through DevTools. This is for the two things that a page test
-// can't ask of a browser: to reset its graphics, and to use a high contrast theme.
+// Opens the built site in Chromium, through DevTools. This is for what a page test can't ask of a
+// browser: to reset its graphics, to use a high contrast theme, and to show the screen's pixels.
 import { spawn } from "node:child_process"
 import { once } from "node:events"
 import { mkdtemp, readFile, rm } from "node:fs/promises"

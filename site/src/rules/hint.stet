@@ -64,7 +64,7 @@ pub fn act_out(edit survey: Survey, found: Deduction) {
     and has_true_reason(old survey.cave, old survey.chart, found)
   claim survey.cave == old survey.cave and survey.trial?.ink == (old survey).trial?.ink
 
-  // The ringed cell is the guess, and the chart is the one in which the reason finds its conflict.
+  // The ringed cell is the guess, and the chart is the one in which the reason finds its clash.
   claim if is_apt {
     survey.guess() == found.shading.cell
       and survey.chart
