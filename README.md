@@ -147,7 +147,7 @@ These hold for every cave and every chart, of calls that return, so a panic or a
 - **Trials.** A trial begins only in an unsolved cave, and no shading changes its ink. The guess is always in pencil, and stays until it's rubbed out. Each ending leaves just the chart that the rules above give, and acting out a reason gives just the chart in which that finds its clash.
 - **Finishing a move.** This step builds exactly the wall that the rules above give, and inks a trial in exactly when the cave is solved. The wall is rock in every way of finishing the chart that gives the readings.
 - **The logbook.** Ink comes back as it was written, whatever has become of its trial, and so does a trial in an unsolved cave. Writing one cave leaves the others alone, charts it only if its ink solves it, and never uncharts it.
-- **Hints.** A hint points to a cell that differs from the real cave, if there is one. Otherwise, any cell that it deduces is shaded that way in every right answer that agrees with your chart. Its move always changes the chart, and neither makes a mistake nor rubs out a right mark.
+- **Hints.** A hint points to a cell that's shaded otherwise than in the real cave, if there is one. Otherwise, any cell that it deduces is shaded that way in every right answer that agrees with your chart. Its move always changes the chart, and neither makes a mistake nor rubs out a right mark.
 - **Reasons.** A reason's blowholes, tide and numbers are true of your chart with the wrong mark and the small marks in it, and they do clash. Each small mark is forced by the wrong mark, and what a chamber "would need" is never overstated.
 - **The solver.** If it leaves no cell of a cave unknown, the cave has no other answer.
 

@@ -1,14 +1,10 @@
-import test_tabs { BrowserTab }
+import test_tabs
 import ./player {
-  almost_solve, cell, contents, first_visit, hold_finger, is_charted, move_finger, open_game,
+  almost_solve, cell, contents, dig, first_visit, hold_finger, is_charted, move_finger, open_game,
   remark, row_marks, solve_by_clicks, tide, title, wait_out_double_press,
 }
 
 with test_tabs
-
-fn dig(tab: BrowserTab, cells: [(Int, Int)]) {
-  for (row, column) in cells { tab.click(cell(row, column)) }
-}
 
 test "the first cave goes as README.md shows it" {
   set_time_limit(120s)

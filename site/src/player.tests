@@ -173,11 +173,14 @@ pub fn solve(tab: BrowserTab) {
   tab.click(cell(4, 5))
 }
 
+// Clicks each cell in turn.
+pub fn dig(tab: BrowserTab, cells: [(Int, Int)]) {
+  for (row, column) in cells { tab.click(cell(row, column)) }
+}
+
 // This solves The Twins with a move for each hollow, and ends at (4, 5) too.
 pub fn solve_by_clicks(tab: BrowserTab) {
-  for (row, column) in [(2, 2), (3, 2), (2, 4), (3, 4), (4, 4), (1, 5), (2, 5), (3, 3), (4, 5)] {
-    tab.click(cell(row, column))
-  }
+  dig(tab, [(2, 2), (3, 2), (2, 4), (3, 4), (4, 4), (1, 5), (2, 5), (3, 3), (4, 5)])
 }
 
 // A stroke that's made a step at a time lands this many pixels in from each cell's corner.
